@@ -1,0 +1,36 @@
+// What an activity is, and where and when it runs. This is what people say yes or no to.
+import time { Date, TimeOfDay }
+
+// A form shows the message that follows each `where`.
+pub type Title = Text
+  where not it.is_blank() and it.char_count() <= 80, "Enter a title of up to 80 characters."
+
+pub type Place = Text
+  where not it.is_blank() and it.char_count() <= 120, "Enter a place of up to 120 characters."
+
+pub type Paragraph = Text where it.char_count() <= 2_000, "Keep this to 2,000 characters."
+
+pub type Repeat = once | daily | weekly
+
+// `until` is ignored for an activity that runs once.
+pub data Schedule {
+  first_day: Date,
+  starts: TimeOfDay,
+  repeat: Repeat = :once,
+  until: Date? = none,
+}
+  where repeat is :once
+      or (until is some(last) and 0 <= last.day_number() - first_day.day_number() <= 366),
+    "Choose a last day that's within a year after the first."
+
+pub data Terms { title: Title, place: Place, description: Paragraph = "", schedule: Schedule }
+
+// The date of each session, in order.
+pub fn Schedule.days(self) -> List<Date> {
+  last = @until else @first_day
+  match @repeat {
+    :once => [@first_day]
+    :daily => @first_day.through(last)
+    :weekly => @first_day.through(last).filter(day => day.weekday() == @first_day.weekday())
+  }
+}

@@ -1,0 +1,14 @@
+// Plain values that the tests share. A scene starts on Monday 2027-03-01.
+import time { Date, TimeOfDay }
+import ../share/terms { Repeat, Schedule, Terms }
+
+pub fn day(text: Str) -> Date { Date.parse(text) else never }
+
+pub fn terms_of(title: Str, first: Str, repeat: Repeat = :once, until: Str = "") -> Terms {
+  starts = TimeOfDay.of(18, 30, 0) else never
+  schedule = Schedule { first_day: day(first), starts, repeat, until: Date.parse(until) }
+  Terms { title, place: "The hall", schedule }
+}
+
+// This runs on five Wednesdays: March 3, 10, 17, 24 and 31.
+pub fn climbing() -> Terms { terms_of("Climbing", "2027-03-03", :weekly, "2027-03-31") }
