@@ -1,6 +1,8 @@
 // Joining, signing in, and a user's own account.
 import calls
-import server/backend { Password, Session, User }
+import time { Date }
+import server/backend { Now, Password, Session, User }
+import ../share/ages { Ages }
 import ../share/joining { anyone_may_join }
 import ./account_mail
 import ./roles { Role }
@@ -10,10 +12,27 @@ pub type UserName = state.UserName
 
 pub fn name_of(db: State, user_id: Str) -> Text { db.names.get(user_id) else "" }
 
-export query my_name(user: User, db: State) -> Text { name_of(db, user.id) }
+// What every screen needs to know about the user and their club.
+pub data Me {
+  name: Text,
+  is_leader: Bool,
+  is_admin: Bool,
+  club_name: Text,
+  ages: Ages,
+  today: Date,
+}
 
-export query is_leader(user: User) -> Bool { user.role >= Role.leader.rank() }
-export query is_admin(user: User) -> Bool { user.role >= Role.admin.rank() }
+export query me(user: User, db: State, now: Now) -> Me {
+  today = db.today(now)
+  Me {
+    name: name_of(db, user.id),
+    is_leader: user.role >= Role.leader.rank(),
+    is_admin: user.role >= Role.admin.rank(),
+    club_name: db.club.name,
+    ages: db.ages_on(today),
+    today,
+  }
+}
 
 // The page calls this twice: the first call mails a code, and the second brings it. Without that, a
 // stranger could take someone's address, and be given their records by staff who go by it. The

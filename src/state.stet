@@ -1,8 +1,11 @@
 // What the server saves, and the rules that it follows. Rows are held in memory, and each change is
 // synced to a log on disk before the reply is sent.
+import time { Date }
+import tzdata
 import server/members
 import server/saved_state
 import server/store
+import ../share/ages { Ages }
 import ../share/terms { Terms }
 import ./roles { Role }
 
@@ -10,15 +13,39 @@ import ./roles { Role }
 pub type UserName = Text
   where not it.is_blank() and it.char_count() <= 100, "Enter a name of up to 100 characters."
 
+pub type ClubName = Text
+  where not it.is_blank() and it.char_count() <= 60, "Enter a name of up to 60 characters."
+
+pub data Club { name: ClubName = "Our youth club", time_zone: Text = "UTC" }
+
+// The ages are kept as a history, so that changing them doesn't rewrite the days that have passed.
+pub data AgeChange { since: Date, ages: Ages }
+
 pub data Activity { terms: Terms }
 
 pub type State {
   // By user id. Show these to others, and not email addresses.
   pub names: store.Table<Text, UserName> = store.Table(),
-  pub activities: store.Table<Text, Activity> = store.Table(),  // by id
+  pub club: Club = Club {},
+  pub age_changes: store.Table<Text, AgeChange> = store.Table(),  // by id, so the oldest is first
+  pub activities: store.Table<Text, Activity> = store.Table(),    // by id
 }
 
 pub State is store.Tables
+
+// The date at the club.
+pub fn State.today(self, now: Moment) -> Date {
+  // A zone is checked when it's saved, but a later release of the zone database may drop it.
+  tzdata.load(@club.time_zone)?.to_local(now).date else time.date(now)
+}
+
+pub fn State.ages_on(self, day: Date) -> Ages {
+  for row in @age_changes.all().reversed() {
+    if row.value().since <= day { return row.value().ages }
+  }
+
+  Ages { agree: 12, alone: 16 }
+}
 
 pub const database = saved_state.Database<State>.new()
 
@@ -41,13 +68,15 @@ pub State is saved_state.Stored {
   // This runs after every change, whichever mutation, job or sign-up made it. If a rule is broken,
   // nothing is saved. A rule that's followed by `proved require` is also proved of every mutation.
   fn rules(before: State, after: State, edit tx: saved_state.Tx) {
-    State { names, activities } = after
+    State { names, club, age_changes, activities } = after
     is_leader = tx.role >= Role.leader.rank()
 
     only_own_name = names.all_changes(before.names, (member_id, _, _) => member_id == tx.user_id)
     tx.guard_rule("only a leader can set someone else's name", only_own_name or is_leader)
 
-    is_club_unchanged = activities.all_changes(before.activities, (_, _, _) => false)
+    is_club_unchanged = club == before.club
+      and age_changes.all_changes(before.age_changes, (_, _, _) => false)
+      and activities.all_changes(before.activities, (_, _, _) => false)
     kept_leaders = tx.keeps_rule("only a leader runs the club", is_leader or is_club_unchanged)
     proved require kept_leaders
   }

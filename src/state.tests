@@ -1,6 +1,6 @@
 // These tests break each rule in `State.rules` on purpose. The mutations never do, so nothing else
 // would notice if a rule were weakened or removed.
-import ./samples { climbing }
+import ./samples { climbing, day }
 
 fn sample_state() -> State {
   var db = State {}
@@ -26,6 +26,9 @@ test "only a leader can set someone else's name" {
 test "only a leader runs the club" {
   role: Role = each(:member, :leader)
   is_leader = role is :leader
+  change = AgeChange { since: day("2027-03-01"), ages: Ages { agree: 5, alone: 6 } }
+  expect is_allowed("lee", role, db => db.age_changes.put("1", change)) == is_leader
+  expect is_allowed("lee", role, db => { db.club.name = "Otters" }) == is_leader
   expect is_allowed("lee", role, db => db.activities.put("new", Activity { terms: climbing() }))
     == is_leader
 }

@@ -1,17 +1,16 @@
 // A user's own account.
 import ../../src/account
-import ./layout { Field, Layout }
+import ./layout { Field }
+import ./shell { Shell }
 
-view AccountScreen() at "/account" in Layout {
-  live is_leader = await Server.account.is_leader()
+view AccountScreen() at "/account" in Shell {
   var is_changed = false
 
   <title>"Your account"</title>
-  <nav class="row">
-    <a href="/">"Back"</a>
-    if @is_leader { <a href="/people">"People"</a> }
-  </nav>
-  <h1>"Your account"</h1>
+  <hgroup>
+    <h1>"Your account"</h1>
+    <p>"Your answers are your own, so keep your password from everyone, even your family."</p>
+  </hgroup>
   <form
     class="card"
     on.submit={

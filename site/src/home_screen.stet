@@ -1,0 +1,21 @@
+// The first screen, which shows each person whatever is waiting for them.
+import locale
+import ../../src/account
+import ./shell { Shell }
+import ./stages { StagePath }
+
+view HomeScreen() at "/" in Shell {
+  live me = await Server.account.me()
+
+  <title>{@me.club_name}</title>
+  <header>
+    <hgroup><h1>"Hello, {@me.name}"</h1><p>{locale.date(@me.today, :full)}</p></hgroup>
+  </header>
+  <section>
+    <h2>"How consent grows up here"</h2>
+    <StagePath club_ages={@me.ages}/>
+    <p class="muted">
+      "Each session goes by the child's age on its date. A no from anyone whose answer is needed blocks it."
+    </p>
+  </section>
+}

@@ -1,0 +1,31 @@
+// The club's name, its time zone and its two ages.
+import calls { Edit }
+import tzdata
+import server/backend { Now, Staff, Tx }
+import ../share/ages { Ages }
+import ./state { AgeChange, Club, State }
+
+pub type ClubName = state.ClubName
+
+pub data Settings { name: ClubName, time_zone: Text, ages: Ages }
+
+fn current(db: State, now: Moment) -> Settings {
+  Settings { name: db.club.name, time_zone: db.club.time_zone, ages: db.ages_on(db.today(now)) }
+}
+
+export query settings(_: Staff, db: State, now: Now) -> Settings { current(db, now) }
+
+export query time_zones(_: Staff) -> List<Text> { tzdata.names() }
+
+export mutation update(_: Staff, edit db: State, edit tx: Tx, change: Edit<Settings>) -> Settings {
+  wanted = change.over(current(db, tx.now))
+  if tzdata.load(wanted.time_zone) is none {
+    fail calls.invalid("Choose a time zone from the list.", field: "time_zone")
+  }
+
+  db.club = Club { name: wanted.name, time_zone: wanted.time_zone }
+
+  // This comes second, since a new time zone may change today's date.
+  db.age_changes.insert(tx.new_id(), AgeChange { since: db.today(tx.now), ages: wanted.ages })
+  wanted
+}

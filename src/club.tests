@@ -1,0 +1,52 @@
+import test_tabs { css }
+import server/scenarios { TestClient, wait }
+import ./account { joined, signed_in }
+import ./main { play }
+import ./samples { day }
+
+pub fn set_ages(leader: TestClient, agree: Int, alone: Int) {
+  saved = leader.send(Server.club.settings())
+  wanted = Settings { ..saved, ages: Ages { agree, alone } }
+  _ = leader.send(Server.club.update(Edit.of(saved, wanted)))
+}
+
+pub fn set_time_zone(leader: TestClient, time_zone: Str) {
+  saved = leader.send(Server.club.settings())
+  _ = leader.send(Server.club.update(Edit.of(saved, Settings { ..saved, time_zone })))
+}
+
+test "a leader sets the two ages, in order, and everyone sees them" with scenarios, test_tabs {
+  play(() => {
+    home = joined("ann").open_tab("/")
+    expect home.texts(css(".stage-path small")) == ["Under 12", "Ages 12 to 15", "16 and over"]
+
+    tab = signed_in("admin").open_tab("/club")
+    tab.type("A child must also agree from age", "17")
+    tab.click("Save")
+    expect tab.has_text(css("form"), "can't be below the age for also agreeing")
+    tab.type("A young person decides alone from age", "18")
+    tab.click("Save")
+    wait(5s)
+    expect home.texts(css(".stage-path small")) == ["Under 17", "Age 17", "18 and over"]
+  })
+}
+
+test "today's date follows the club's time zone, which has to be a real one" with scenarios {
+  play(() => {
+    leader = signed_in("admin")
+    set_time_zone(leader, "Pacific/Honolulu")
+    expect leader.send(Server.account.me()).today == day("2027-02-28")
+    expect set_time_zone(leader, "Narnia") fails e
+      and e.message == "Choose a time zone from the list."
+  })
+}
+
+test "one leader's settings don't overwrite another's unseen" with scenarios {
+  play(() => {
+    leader = signed_in("admin")
+    seen = leader.send(Server.club.settings())
+    set_ages(leader, 10, 14)
+    renaming = Edit.of(seen, Settings { ..seen, name: "Otters" })
+    expect leader.send(Server.club.update(renaming)) fails e and e.code == "changed_elsewhere"
+  })
+}
