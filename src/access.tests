@@ -1,9 +1,13 @@
+import calls { Edit, Seen }
 import server/access_test { Customer }
-import server/scenarios { anonymous }
+import server/scenarios { TestClient, anonymous }
 import server/two_worlds
+import ../share/child { Details }
 import ./account { joined, signed_in }
+import ./children { enrolled, registered }
 import ./main { play }
 import ./people { invited }
+import ./samples { maya }
 
 // This fails if a user can see or change what's another's, or use what's only for leaders. It finds
 // each export by itself. Whatever the app is meant to share is listed here.
@@ -43,11 +47,24 @@ fn set_up_users(name: Str) -> Customer {
   expect signed_out.post("/_calls/sign_out", "").status() == 204
   ((clerk, _), (leaver, leaver_id)) =
     (invited("clerk-{name}", :leader), invited("left-{name}", :leader))
+  set_up_family(user, name)
   Customer {
     people: [user],
     staff: [copy admin, copy clerk],  // They may see every user's data.
-    staff_only: ["/_calls/people/*", "/_calls/club/*", "/_calls/activities/*"],
+    staff_only: [
+      "/_calls/people/*", "/_calls/club/*", "/_calls/children/admit",
+      "/_calls/children/mark_as_left", "/_calls/activities/*",
+    ],
     refused: [(signed_out, "/_calls/account/me"), (clerk, only_for_admins)],
     leavers: [(leaver, admin.new_call(Server.people.set_disabled(leaver_id, true)))],
   }
+}
+
+fn set_up_family(parent: TestClient, name: Str) {
+  mistake = registered(parent, Details { ..maya(), name: "mistake of {name}" })
+  parent.send(Server.children.remove(Seen.of(mistake)))
+  pending = registered(parent, maya())
+  renaming = Edit.of(maya(), Details { ..maya(), name: "baby of {name}" })
+  _ = parent.send(Server.children.correct(pending.id, renaming))
+  _ = enrolled(parent, Details { ..maya(), name: "child of {name}" })
 }

@@ -1,5 +1,6 @@
 // Plain values that the tests share. A scene starts on Monday 2027-03-01.
 import time { Date, TimeOfDay }
+import ../share/child { Details }
 import ../share/terms { Repeat, Schedule, Terms }
 
 pub fn day(text: Str) -> Date { Date.parse(text) else never }
@@ -12,3 +13,6 @@ pub fn terms_of(title: Str, first: Str, repeat: Repeat = :once, until: Str = "")
 
 // This runs on five Wednesdays: March 3, 10, 17, 24 and 31.
 pub fn climbing() -> Terms { terms_of("Climbing", "2027-03-03", :weekly, "2027-03-31") }
+
+// She turns 12, the age for also agreeing, on the day of the third climbing session.
+pub fn maya() -> Details { Details { name: "Maya", born: day("2015-03-17") } }

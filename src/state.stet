@@ -3,9 +3,12 @@
 import time { Date }
 import tzdata
 import server/members
+import server/private_rows { Private }
 import server/saved_state
 import server/store
 import ../share/ages { Ages }
+import ../share/child { Details, Membership }
+import ../share/consent { Seat }
 import ../share/terms { Terms }
 import ./roles { Role }
 
@@ -23,12 +26,38 @@ pub data AgeChange { since: Date, ages: Ages }
 
 pub data Activity { terms: Terms }
 
+pub data Registration { details: Details, membership: Membership }
+
+// A tie says that an account belongs to a child's parent, or to the child. Its key is the child's
+// id and the account's.
+pub data TieIndexes {
+  account: store.Index<Text>,
+  young_person: store.Index<Text>,
+  has_own_account: store.Index<Text>,
+}
+
+pub TieIndexes is store.Indexes<(Text, Text), Seat> {
+  fn add_keys(edit self, key: (Text, Text), seat: Seat) {
+    (child_id, account_id) = key
+    @account.add(account_id)
+
+    // An account is at most one young person, and a child has at most one account.
+    if seat is :young_person {
+      @young_person.add_unique(account_id)
+      @has_own_account.add_unique(child_id)
+    }
+  }
+}
+
+// The owner of each private row is a child's id.
 pub type State {
   // By user id. Show these to others, and not email addresses.
   pub names: store.Table<Text, UserName> = store.Table(),
   pub club: Club = Club {},
   pub age_changes: store.Table<Text, AgeChange> = store.Table(),  // by id, so the oldest is first
-  pub activities: store.Table<Text, Activity> = store.Table(),    // by id
+  pub activities: store.Table<Text, Activity> = store.Table(),  // by id
+  pub children: store.Table<Text, Private<Registration>> = store.Table(),  // by id
+  pub ties: store.Table<(Text, Text), Seat, store.InMemory, TieIndexes> = store.Table(),
 }
 
 pub State is store.Tables
@@ -45,6 +74,14 @@ pub fn State.ages_on(self, day: Date) -> Ages {
   }
 
   Ages { agree: 12, alone: 16 }
+}
+
+pub fn State.seat_of(self, child_id: Str, account_id: Str) -> Seat? {
+  @ties.get((child_id, account_id))
+}
+
+pub fn State.put_child(edit self, id: Str, details: Details, membership: Membership) {
+  @children.put(id, Private(id, Registration { details, membership }))
 }
 
 pub const database = saved_state.Database<State>.new()
@@ -68,7 +105,7 @@ pub State is saved_state.Stored {
   // This runs after every change, whichever mutation, job or sign-up made it. If a rule is broken,
   // nothing is saved. A rule that's followed by `proved require` is also proved of every mutation.
   fn rules(before: State, after: State, edit tx: saved_state.Tx) {
-    State { names, club, age_changes, activities } = after
+    State { names, club, age_changes, activities, children, ties } = after
     is_leader = tx.role >= Role.leader.rank()
 
     only_own_name = names.all_changes(before.names, (member_id, _, _) => member_id == tx.user_id)
@@ -79,5 +116,45 @@ pub State is saved_state.Stored {
       and activities.all_changes(before.activities, (_, _, _) => false)
     kept_leaders = tx.keeps_rule("only a leader runs the club", is_leader or is_club_unchanged)
     proved require kept_leaders
+
+    only_leaders_admit = children.all_changes(before.children, (_, _, new_row) => {
+      row = new_row else return true
+      is_leader or row.read(private_rows.read_as(row.owner))?.membership is some(:pending)
+    })
+
+    kept_admissions = tx.keeps_rule("only a leader confirms a registration", only_leaders_admit)
+    proved require kept_admissions
+
+    details_are_safe = children.all_changes(before.children, (id, old_row, new_row) => {
+      row = old_row else return true
+      was = row.read(private_rows.read_as(row.owner)) else return true
+      was.membership is :pending
+        or (is_leader and not before.ties.has((id, tx.user_id)))
+        or (new_row is some(kept)
+          and kept.read(private_rows.read_as(kept.owner)) is some(now)
+          and now.details == was.details
+          and now.membership is not :pending)
+    })
+
+    kept_details = tx.keeps_rule(
+      "only a leader from outside the family corrects a confirmed child",
+      details_are_safe,
+    )
+    proved require kept_details
+
+    ties_are_safe = ties.all_changes(before.ties, (key, old_seat, new_seat) => {
+      (child_id, account_id) = key
+      if new_seat is none {
+        not children.has(child_id) or (is_leader and not before.ties.has((child_id, tx.user_id)))
+      } else {
+        old_seat is none and account_id == tx.user_id
+      }
+    })
+
+    kept_ties = tx.keeps_rule(
+      "people join a family themselves, and only a leader from outside it unlinks them",
+      ties_are_safe,
+    )
+    proved require kept_ties
   }
 }

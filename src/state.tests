@@ -1,10 +1,13 @@
 // These tests break each rule in `State.rules` on purpose. The mutations never do, so nothing else
 // would notice if a rule were weakened or removed.
-import ./samples { climbing, day }
+import ./samples { climbing, day, maya }
 
+// Maya is in the club, and her parents are Ann and Bo.
 fn sample_state() -> State {
   var db = State {}
   db.activities.insert("climbing", Activity { terms: climbing() })
+  db.put_child("maya", maya(), :member(day("2027-03-01")))
+  for parent in ["ann", "bo"] { db.ties.insert(("maya", parent), :parent) }
   db
 }
 
@@ -31,4 +34,28 @@ test "only a leader runs the club" {
   expect is_allowed("lee", role, db => { db.club.name = "Otters" }) == is_leader
   expect is_allowed("lee", role, db => db.activities.put("new", Activity { terms: climbing() }))
     == is_leader
+}
+
+test "only a leader confirms a registration" {
+  member = Membership.member(day("2027-03-01"))
+  expect is_allowed("cy", :member, db => db.put_child("new", maya(), :pending))
+  expect not is_allowed("cy", :member, db => db.put_child("new", maya(), member))
+  expect is_allowed("lee", :leader, db => db.put_child("new", maya(), member))
+}
+
+test "only a leader from outside the family corrects a confirmed child" {
+  (younger, member) =
+    (Details { ..maya(), born: day("2019-01-01") }, Membership.member(day("2027-03-01")))
+  expect is_allowed("lee", :leader, db => db.put_child("maya", younger, member))
+  expect not is_allowed("ann", :leader, db => db.put_child("maya", younger, member))
+  expect not is_allowed("ann", :member, db => db.put_child("maya", maya(), :pending))
+  expect not is_allowed("ann", :member, db => db.children.remove("maya"))
+}
+
+test "people join a family themselves, and only a leader from outside it unlinks them" {
+  expect not is_allowed("ann", :leader, db => db.ties.put(("maya", "cy"), :parent))
+  expect not is_allowed("ann", :member, db => db.ties.put(("maya", "ann"), :young_person))
+  expect not is_allowed("ann", each(:member, :leader), db => db.ties.remove(("maya", "bo")))
+  expect not is_allowed("cy", :member, db => db.ties.remove(("maya", "bo")))
+  expect is_allowed("lee", :leader, db => db.ties.remove(("maya", "bo")))
 }

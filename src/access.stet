@@ -1,0 +1,82 @@
+// Who may see and do what. Queries and mutations get their rows from these functions, and don't
+// test the user themselves.
+import calls
+import time { Date }
+import unicode
+import server/backend { Tx, User }
+import server/private_rows { Private }
+import ../share/child { Child }
+import ./roles { Role }
+import ./state { State }
+
+// Who is asking, and when. Only this module can make one, so no query can ask as someone else.
+pub check Viewer { pub readonly id: Text, pub readonly is_leader: Bool, pub readonly today: Date }
+
+pub fn viewer(db: State, user: User, now: Moment) -> Viewer {
+  Viewer { id: user.id, is_leader: user.role >= Role.leader.rank(), today: db.today(now) }
+}
+
+// The same for a mutation, whose rules go by its transaction.
+pub fn writer(db: State, tx: Tx) -> Viewer {
+  Viewer { id: tx.user_id, is_leader: tx.role >= Role.leader.rank(), today: db.today(tx.now) }
+}
+
+// Each private row's owner is a child. This is the only way for a query to look inside one.
+pub fn open<T>(db: State, viewer: Viewer, stored: Private<T>) -> read T? {
+  from stored
+
+  claim (result is not none) == (viewer.is_leader or db.ties.has((stored.owner, viewer.id)))
+
+  if not viewer.is_leader and db.seat_of(stored.owner, viewer.id) is none { return none }
+  stored.read(private_rows.read_as(stored.owner))
+}
+
+// ## Children
+
+// A stranger gets the same refusal whether or not the child exists.
+pub fn child(db: State, viewer: Viewer, id: Str) -> Child {
+  if db.children.get(id) is some(stored) and open(db, viewer, stored) is some(found) {
+    return Child { id, details: found.details, membership: found.membership }
+  }
+
+  fail calls.not_found("We can't find that child. Their registration may have been removed.")
+}
+
+// A parent's children, or a young person's own record.
+pub fn own_children(db: State, viewer: Viewer) -> List<Child> {
+  keys = db.ties.all_with_key(it => it.account, viewer.id).keys()
+  keys.map(((child_id, _)) => child(db, viewer, child_id))
+}
+
+// Every child for a leader, and their own for anyone else, in order of name.
+pub fn children(db: State, viewer: Viewer) -> List<Child> {
+  visible = if viewer.is_leader {
+    db.children.all().keys().map(id => child(db, viewer, id))
+  } else {
+    own_children(db, viewer)
+  }
+
+  visible.sorted_by(it => unicode.name_key(it.details.name))
+}
+
+pub fn may_register(db: State, viewer: Viewer) -> Bool {
+  db.ties.count_by(it => it.young_person, viewer.id) == 0
+}
+
+// To `amend` is to correct a child's details, unlink an account, or remove a pending registration.
+// A parent who could still do that after it's confirmed could get round a no.
+pub fn may_amend(db: State, viewer: Viewer, saved: Child) -> Bool {
+  is_family = db.seat_of(saved.id, viewer.id) is not none
+  if is_family { saved.membership is :pending } else { viewer.is_leader }
+}
+
+pub fn child_to_amend(db: State, viewer: Viewer, id: Str) -> Child {
+  saved = child(db, viewer, id)
+  if not may_amend(db, viewer, saved) {
+    fail calls.forbidden(
+      "This registration has been confirmed, so only a leader from outside the family can change it."
+    )
+  }
+
+  saved
+}

@@ -1,0 +1,98 @@
+// Registering a child, and their place in the club.
+import calls { Edit, Seen }
+import time { Date }
+import unicode
+import server/backend { Now, Staff, Tx, User }
+import server/private_rows { Private }
+import ../share/ages { age_on }
+import ../share/child { Child, Details }
+import ./access { Viewer }
+import ./state { Registration, State }
+
+// Anyone can join and register, so this keeps one account from flooding the leaders.
+const max_pending = 10
+
+export query mine(user: User, db: State, now: Now) -> List<Child> {
+  access.own_children(db, access.viewer(db, user, now))
+}
+
+export mutation register(edit db: State, edit tx: Tx, details: Details) -> Text {
+  viewer = access.writer(db, tx)
+  if not access.may_register(db, viewer) {
+    fail calls.forbidden("This is a young person's account, so it can't register a child.")
+  }
+
+  check_birth_date(details.born, viewer.today)
+  check_room_for(db, viewer, details)
+
+  id = tx.new_id()
+  db.children.insert(id, Private(id, Registration { details, membership: :pending }))
+  db.ties.insert((id, viewer.id), :parent)
+  id
+}
+
+fn check_birth_date(born: Date, today: Date) {
+  if born > today {
+    fail calls.invalid("A birth date can't be in the future.", field: "born")
+  }
+
+  if age_on(born, today) > 25 {
+    fail calls.invalid("That would make them over 25. Check the year.", field: "born")
+  }
+}
+
+fn check_room_for(db: State, viewer: Viewer, details: Details) {
+  siblings = access.own_children(db, viewer)
+  if siblings.any(it => unicode.name_key(it.details.name) == unicode.name_key(details.name)) {
+    fail calls.invalid("You've already registered a child with that name.", field: "name")
+  }
+
+  if siblings.count(it => it.membership is :pending) >= max_pending {
+    fail calls.invalid("Wait for a leader to confirm the children you've already registered.")
+  }
+}
+
+export mutation correct(edit db: State, edit tx: Tx, id: Text, change: Edit<Details>) -> Details {
+  viewer = access.writer(db, tx)
+  saved = access.child_to_amend(db, viewer, id)
+  details = change.over(saved.details)
+  check_birth_date(details.born, viewer.today)
+  db.put_child(id, details, saved.membership)
+  details
+}
+
+// Confirms a registration, or takes back a child who has left. The leader vouches for the birth
+// date that they saw, so this is refused if the parent has changed it since.
+export mutation admit(_: Staff, edit db: State, edit tx: Tx, seen: Seen<Child>) {
+  (viewer, id) = (access.writer(db, tx), seen.value.id)
+  saved = access.child(db, viewer, id)
+  seen.check_unchanged(saved)
+  since = match saved.membership {
+    :pending => viewer.today
+    :member(first_day) | :left(first_day, _) => first_day
+  }
+
+  db.put_child(id, saved.details, :member(since))
+}
+
+// Takes a child off the register from today. Earlier days keep them.
+export mutation mark_as_left(_: Staff, edit db: State, edit tx: Tx, seen: Seen<Child>) {
+  (viewer, id) = (access.writer(db, tx), seen.value.id)
+  saved = access.child(db, viewer, id)
+  seen.check_unchanged(saved)
+  :member(since) = saved.membership else fail calls.invalid("That child isn't in the club.")
+  db.put_child(id, saved.details, :left(since, viewer.today))
+}
+
+// A parent withdraws a pending registration, or a leader turns it down.
+export mutation remove(edit db: State, edit tx: Tx, seen: Seen<Child>) {
+  id = seen.value.id
+  saved = access.child_to_amend(db, access.writer(db, tx), id)
+  seen.check_unchanged(saved)
+  if saved.membership is not :pending {
+    fail calls.invalid("A confirmed child's record is kept. Mark them as having left instead.")
+  }
+
+  for key in db.ties.all().under(id).keys() { db.ties.remove(key) }
+  db.children.remove(id)
+}
