@@ -16,6 +16,7 @@ form.full { max-width: none }
 .brand { font-family: var(--font-heading); white-space: normal }
 .whoami { flex-wrap: nowrap }
 .whoami a { display: flex; align-items: center; gap: .5rem; min-width: 0; color: inherit; text-decoration: none }
+.stage-date { margin-top: .25rem; font-size: .875rem }
 
 /* Signing in */
 .welcome { display: grid; grid-template-columns: minmax(0, 3fr) minmax(0, 2fr); align-items: center; gap: 3rem; max-width: 68rem; min-height: 100dvh; margin-inline: auto; padding: 2rem 1.25rem }

@@ -4,6 +4,7 @@ import time { Date }
 import server/backend { Now, Password, Session, User }
 import ../share/ages { Ages }
 import ../share/joining { anyone_may_join }
+import ./access
 import ./account_mail
 import ./roles { Role }
 import ./state { database, State }
@@ -17,20 +18,22 @@ pub data Me {
   name: Text,
   is_leader: Bool,
   is_admin: Bool,
+  may_register: Bool,
   club_name: Text,
   ages: Ages,
   today: Date,
 }
 
 export query me(user: User, db: State, now: Now) -> Me {
-  today = db.today(now)
+  viewer = access.viewer(db, user, now)
   Me {
     name: name_of(db, user.id),
-    is_leader: user.role >= Role.leader.rank(),
+    is_leader: viewer.is_leader,
     is_admin: user.role >= Role.admin.rank(),
+    may_register: access.may_register(db, viewer),
     club_name: db.club.name,
-    ages: db.ages_on(today),
-    today,
+    ages: db.ages_on(viewer.today),
+    today: viewer.today,
   }
 }
 

@@ -16,6 +16,18 @@ export query mine(user: User, db: State, now: Now) -> List<Child> {
   access.own_children(db, access.viewer(db, user, now))
 }
 
+export query list(user: User, db: State, now: Now) -> List<Child> {
+  access.children(db, access.viewer(db, user, now))
+}
+
+pub data Profile { child: Child, may_amend: Bool }
+
+export query profile(user: User, db: State, now: Now, id: Text) -> Profile {
+  viewer = access.viewer(db, user, now)
+  saved = access.child(db, viewer, id)
+  Profile { child: saved, may_amend: access.may_amend(db, viewer, saved) }
+}
+
 export mutation register(edit db: State, edit tx: Tx, details: Details) -> Text {
   viewer = access.writer(db, tx)
   if not access.may_register(db, viewer) {

@@ -1,4 +1,5 @@
-import server/scenarios { TestClient, kill, start }
+import test_tabs { css }
+import server/scenarios { TestClient, kill, start, wait }
 import ./account { joined, signed_in }
 import ./main { play }
 import ./samples { day, maya }
@@ -87,5 +88,56 @@ test "a leader corrects a confirmed child, but can't erase them" with scenarios 
     expect own_child(ann, id).details.born == day("2019-03-17")
     expect leader.send(Server.children.remove(Seen.of(own_child(ann, id)))) fails e
       and e.message.contains("record is kept")
+  })
+}
+
+// ## Through the page
+
+test "a parent registers a child, and a leader confirms them" with scenarios, test_tabs {
+  play(() => {
+    home = joined("ann").open_tab("/children")
+    home.click("Register a child")
+    home.type("Child's name", "Maya")
+    home.type("Birth date", "2015-03-17")
+    home.click("Register")
+    expect home.is_visible("Age 11, born March 17, 2015")
+    expect home.texts(css(".stage-date")) == ["Now", "From Mar 17, 2027", "From Mar 17, 2031"]
+    expect home.is_visible("Manage") and not home.is_visible("Confirm registration")
+
+    office = signed_in("admin").open_tab("/children")
+    expect office.texts(css("tbody tr > *"))
+      == ["Maya", "11", "Mar 17, 2015", "Parent decides", "Not yet confirmed"]
+    office.click("Maya")
+    office.click("Confirm registration")
+    wait(5s)
+    expect not home.is_visible("Manage") and home.count(css(".alert")) == 0
+  })
+}
+
+test "a parent corrects a pending registration, and then removes it" with scenarios, test_tabs {
+  play(() => {
+    ann = joined("ann")
+    tab = ann.open_tab("/children/{registered(ann, maya()).id}")
+    tab.click("Manage")
+    tab.click("Correct name or birth date")
+    tab.type("Birth date", "2014-03-17")
+    tab.click("Save")
+    expect tab.texts(css("[aria-current=step] strong")) == ["Both agree"]
+    tab.click("Manage")
+    tab.click("Remove registration")
+    tab.click("Remove")
+    expect tab.is_visible("You haven't registered a child yet.")
+  })
+}
+
+test "a leader marks a child as having left, and takes them back" with scenarios, test_tabs {
+  play(() => {
+    tab = signed_in("admin").open_tab("/children/{enrolled(joined("ann"), maya())}")
+    tab.click("Manage")
+    tab.click("Mark as having left")
+    tab.click("They've left")
+    expect tab.is_visible("Maya left the club on Mar 1, 2027.")
+    tab.click("Take back into the club")
+    expect tab.count(css(".alert")) == 0
   })
 }

@@ -3,6 +3,8 @@
 import calls { CallError }
 import site
 import ./account_screen
+import ./child_screen
+import ./children_screen
 import ./club_screen
 import ./home_screen
 import ./layout { Layout }

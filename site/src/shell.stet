@@ -18,6 +18,9 @@ pub view Shell(children: view()) in Layout {
       <a class="brand" href="/"><Icon name={icons.sprout}/>{@me.club_name}</a>
       <nav>
         <NavLink section=""><Icon name={icons.house}/>"Home"</NavLink>
+        <NavLink section="children">
+          <Icon name={icons.users}/>if @me.is_leader { "Children" } else { "Family" }
+        </NavLink>
         if @me.is_leader {
           <NavLink section="club"><Icon name={icons.settings}/>"Club"</NavLink>
         }

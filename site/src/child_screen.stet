@@ -1,0 +1,43 @@
+// One child's page, for their family and the leaders.
+import locale
+import time { Date }
+import ../../share/ages { Ages, Stage, age_on, birthday_in }
+import ../../src/account
+import ../../src/children
+import ./registration { RegistrationMenu, RegistrationNotice }
+import ./shell { Shell }
+import ./stages { StagePath }
+
+view ChildScreen(id: Text) at "/children/{id}" in Shell {
+  live me = await Server.account.me()
+  live profile = await Server.children.profile(id)
+  live details = @profile.child.details
+  live age = age_on(@details.born, @me.today)
+
+  <title>{@details.name}</title>
+  <header>
+    <hgroup>
+      <h1>{@details.name}</h1>
+      <p>"Age {@age}, born {locale.date(@details.born, :long)}"</p>
+    </hgroup>
+    <RegistrationMenu profile={@profile} is_leader={@me.is_leader}/>
+  </header>
+  <RegistrationNotice saved={@profile.child} is_leader={@me.is_leader}/>
+  <StagePath club_ages={@me.ages} current={@me.ages.stage_at(@age)}>
+    view note(stage) {
+      if stage == @me.ages.stage_at(@age) {
+        <b class="stage-date">"Now"</b>
+      } else if start_of(stage, @me.ages, @details.born) is some(day) and day > @me.today {
+        <span class="stage-date">"From {locale.date(day)}"</span>
+      }
+    }
+  </StagePath>
+}
+
+fn start_of(stage: Stage, club_ages: Ages, born: Date) -> Date? {
+  match stage {
+    :parent_decides => born
+    :both_agree => birthday_in(born, Int(born.year) + club_ages.agree)
+    :decides_alone => birthday_in(born, Int(born.year) + club_ages.alone)
+  }
+}
