@@ -7,7 +7,7 @@ import server/backend { Tx, User }
 import server/private_rows { Private }
 import ../share/child { Child }
 import ./roles { Role }
-import ./state { State }
+import ./state { Invitation, State }
 
 // Who is asking, and when. Only this module can make one, so no query can ask as someone else.
 pub check Viewer { pub readonly id: Text, pub readonly is_leader: Bool, pub readonly today: Date }
@@ -59,11 +59,9 @@ pub fn children(db: State, viewer: Viewer) -> List<Child> {
   visible.sorted_by(it => unicode.name_key(it.details.name))
 }
 
-pub fn may_register(db: State, viewer: Viewer) -> Bool {
-  db.ties.count_by(it => it.young_person, viewer.id) == 0
-}
+pub fn may_register(db: State, viewer: Viewer) -> Bool { not db.is_young_person(viewer.id) }
 
-// To `amend` is to correct a child's details, unlink an account, or remove a pending registration.
+// To `amend` is to correct a child's details, or remove a pending registration.
 // A parent who could still do that after it's confirmed could get round a no.
 pub fn may_amend(db: State, viewer: Viewer, saved: Child) -> Bool {
   is_family = db.seat_of(saved.id, viewer.id) is not none
@@ -79,4 +77,32 @@ pub fn child_to_amend(db: State, viewer: Viewer, id: Str) -> Child {
   }
 
   saved
+}
+
+// ## Families
+
+pub fn may_unlink(db: State, viewer: Viewer, saved: Child) -> Bool {
+  saved.membership is not :pending and may_amend(db, viewer, saved)
+}
+
+// Returns why the viewer may not invite someone to this child's family, or none if they may.
+pub fn invitation_refusal(db: State, viewer: Viewer, saved: Child) -> Text? {
+  if not viewer.is_leader and db.seat_of(saved.id, viewer.id) is not some(:parent) {
+    return "Only a parent or a leader can invite someone."
+  }
+
+  if saved.membership is :member(_) {
+    none
+  } else {
+    "Nobody can be invited until the child is in the club."
+  }
+}
+
+// If any parent could cancel one, they could keep another parent from ever having a say.
+pub fn may_cancel(viewer: Viewer, invitation: Invitation) -> Bool {
+  viewer.is_leader or invitation.sender_id == viewer.id
+}
+
+pub fn invitations_to(db: State, viewer: Viewer) -> List<((Text, Text), Invitation)> {
+  db.invitations.all_with_key(it => it.email, db.email_of(viewer.id)).to_list()
 }

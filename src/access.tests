@@ -4,7 +4,8 @@ import server/scenarios { TestClient, anonymous }
 import server/two_worlds
 import ../share/child { Details }
 import ./account { joined, signed_in }
-import ./children { enrolled, registered }
+import ./children { enrolled, own_child, registered }
+import ./family { inviting, linked, unlinking }
 import ./main { play }
 import ./people { invited }
 import ./samples { maya }
@@ -47,12 +48,11 @@ fn set_up_users(name: Str) -> Customer {
   expect signed_out.post("/_calls/sign_out", "").status() == 204
   ((clerk, _), (leaver, leaver_id)) =
     (invited("clerk-{name}", :leader), invited("left-{name}", :leader))
-  set_up_family(user, name)
   Customer {
-    people: [user],
+    people: set_up_family(user, name),
     staff: [copy admin, copy clerk],  // They may see every user's data.
     staff_only: [
-      "/_calls/people/*", "/_calls/club/*", "/_calls/children/admit",
+      "/_calls/people/*", "/_calls/club/*", "/_calls/family/unlink", "/_calls/children/admit",
       "/_calls/children/mark_as_left", "/_calls/activities/*",
     ],
     refused: [(signed_out, "/_calls/account/me"), (clerk, only_for_admins)],
@@ -60,11 +60,25 @@ fn set_up_users(name: Str) -> Customer {
   }
 }
 
-fn set_up_family(parent: TestClient, name: Str) {
+// Returns a parent, their child, and someone who has been invited to their family.
+fn set_up_family(parent: TestClient, name: Str) -> List<TestClient> {
   mistake = registered(parent, Details { ..maya(), name: "mistake of {name}" })
   parent.send(Server.children.remove(Seen.of(mistake)))
   pending = registered(parent, maya())
   renaming = Edit.of(maya(), Details { ..maya(), name: "baby of {name}" })
   _ = parent.send(Server.children.correct(pending.id, renaming))
-  _ = enrolled(parent, Details { ..maya(), name: "child of {name}" })
+  leader = signed_in("admin")
+  leaver = enrolled(parent, Details { ..maya(), name: "eldest of {name}" })
+  leader.send(Server.children.mark_as_left(Seen.of(own_child(parent, leaver))))
+
+  id = enrolled(parent, Details { ..maya(), name: "child of {name}" })
+  _ = linked(parent, id, :parent, "ex-{name}")
+  leader.send(unlinking(id, "ex-{name}"))
+  parent.send(inviting(id, :parent, "typo-{name}"))
+  parent.send(Server.family.cancel_invitation(id, "typo-{name}@example.com"))
+  aunt = joined("aunt-{name}")
+  parent.send(inviting(id, :parent, "aunt-{name}"))
+  aunt.send(Server.family.decline(id))
+  parent.send(inviting(id, :parent, "aunt-{name}"))
+  [copy parent, linked(parent, id, :young_person, "teen-{name}"), aunt]
 }

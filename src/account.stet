@@ -11,8 +11,6 @@ import ./state { database, State }
 
 pub type UserName = state.UserName
 
-pub fn name_of(db: State, user_id: Str) -> Text { db.names.get(user_id) else "" }
-
 // What every screen needs to know about the user and their club.
 pub data Me {
   name: Text,
@@ -27,7 +25,7 @@ pub data Me {
 export query me(user: User, db: State, now: Now) -> Me {
   viewer = access.viewer(db, user, now)
   Me {
-    name: name_of(db, user.id),
+    name: db.name_of(user.id),
     is_leader: viewer.is_leader,
     is_admin: user.role >= Role.admin.rank(),
     may_register: access.may_register(db, viewer),
@@ -53,7 +51,7 @@ export mutation join(
   if not anyone_may_join { fail calls.forbidden("You need an invitation to join.") }
   account_mail.check_can_send()
   backend.sign_up_with_code(edit session, email, password, code, database, (draft, user) => {
-    draft.state.names.insert(user.id, name)
+    draft.state.put_account(user.id, name, user.name)
   })
 }
 

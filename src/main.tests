@@ -1,5 +1,5 @@
 // Scenes run the real main on a simulated network, disk and clock.
-import server/scenarios
+import server/scenarios { kill, start, wait }
 import ./account { joined }  // so that stet eval has it
 
 // Starts the server and runs a scene. Put any settings that the server needs here, as in "LIMIT=5".
@@ -13,4 +13,11 @@ pub fn play(scene: fn()) {
   ]
 
   scenarios.run(main, settings: settings, scene)
+}
+
+// Lets days pass with the server off, which is quick, and also tests a restart.
+pub fn skip_days(count: Int) {
+  kill()
+  wait(24h * count)
+  start([])
 }

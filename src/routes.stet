@@ -6,6 +6,8 @@ import ./account_mail
 import ./activities
 import ./children
 import ./club
+import ./family
+import ./letters
 import ./people
 import ./reset
 import ./state { database }
@@ -23,11 +25,13 @@ pub fn add(edit router: backend.Router) {
   activities.add_routes(edit router)
   children.add_routes(edit router)
   club.add_routes(edit router)
+  family.add_routes(edit router)
   people.add_routes(edit router)
   reset.add_routes(edit router)
   backend.add_sign_out(edit router, database)
   router.background(() => account_mail.send_codes(database))
   router.background(() => account_mail.send_links(database))
+  router.background(() => letters.deliver())
 }
 
 // Says who sent each request.

@@ -16,6 +16,9 @@ import ./roles { Role }
 pub type UserName = Text
   where not it.is_blank() and it.char_count() <= 100, "Enter a name of up to 100 characters."
 
+// The address is one that they've shown is theirs, in lower case.
+pub data Account { name: UserName, email: Text }
+
 pub type ClubName = Text
   where not it.is_blank() and it.char_count() <= 60, "Enter a name of up to 60 characters."
 
@@ -49,15 +52,26 @@ pub TieIndexes is store.Indexes<(Text, Text), Seat> {
   }
 }
 
+// Its key is the child's id and the address. It has a copy of the child's name, which is all that
+// the invitee may know of them until they accept.
+pub data Invitation { child_name: Text, seat: Seat, sender_id: Text, expires: Moment }
+
+pub data InvitationIndexes { email: store.Index<Text> }
+
+pub InvitationIndexes is store.Indexes<(Text, Text), Invitation> {
+  fn add_keys(edit self, key: (Text, Text), _invitation: Invitation) { @email.add(key.1) }
+}
+
 // The owner of each private row is a child's id.
 pub type State {
-  // By user id. Show these to others, and not email addresses.
-  pub names: store.Table<Text, UserName> = store.Table(),
+  pub accounts: store.Table<Text, Account> = store.Table(),  // by id
   pub club: Club = Club {},
   pub age_changes: store.Table<Text, AgeChange> = store.Table(),  // by id, so the oldest is first
   pub activities: store.Table<Text, Activity> = store.Table(),  // by id
   pub children: store.Table<Text, Private<Registration>> = store.Table(),  // by id
   pub ties: store.Table<(Text, Text), Seat, store.InMemory, TieIndexes> = store.Table(),
+  pub invitations: store.Table<(Text, Text), Invitation, store.InMemory, InvitationIndexes> =
+    store.Table(),
 }
 
 pub State is store.Tables
@@ -74,6 +88,27 @@ pub fn State.ages_on(self, day: Date) -> Ages {
   }
 
   Ages { agree: 12, alone: 16 }
+}
+
+pub fn State.name_of(self, account_id: Str) -> Text { @accounts.get(account_id)?.name else "" }
+pub fn State.email_of(self, account_id: Str) -> Text { @accounts.get(account_id)?.email else "" }
+
+pub fn State.put_account(edit self, id: Str, name: UserName, email: Str) {
+  @accounts.put(id, Account { name, email: email.lower_ascii() })
+}
+
+// The id and the seat of each account that's tied to a child, with the parents first.
+pub fn State.family_of(self, child_id: Str) -> List<(Text, Seat)> {
+  family = @ties.all().under(child_id).map(row => (row.key().1, row.value()))
+  family.sorted_by(((id, seat)) => (Int(seat), @name_of(id)))
+}
+
+pub fn State.has_own_account(self, child_id: Str) -> Bool {
+  @ties.count_by(it => it.has_own_account, child_id) > 0
+}
+
+pub fn State.is_young_person(self, account_id: Str) -> Bool {
+  @ties.count_by(it => it.young_person, account_id) > 0
 }
 
 pub fn State.seat_of(self, child_id: Str, account_id: Str) -> Seat? {
@@ -105,10 +140,11 @@ pub State is saved_state.Stored {
   // This runs after every change, whichever mutation, job or sign-up made it. If a rule is broken,
   // nothing is saved. A rule that's followed by `proved require` is also proved of every mutation.
   fn rules(before: State, after: State, edit tx: saved_state.Tx) {
-    State { names, club, age_changes, activities, children, ties } = after
+    State { accounts, club, age_changes, activities, children, ties, invitations } = after
     is_leader = tx.role >= Role.leader.rank()
 
-    only_own_name = names.all_changes(before.names, (member_id, _, _) => member_id == tx.user_id)
+    only_own_name =
+      accounts.all_changes(before.accounts, (member_id, _, _) => member_id == tx.user_id)
     tx.guard_rule("only a leader can set someone else's name", only_own_name or is_leader)
 
     is_club_unchanged = club == before.club
@@ -156,5 +192,22 @@ pub State is saved_state.Stored {
       ties_are_safe,
     )
     proved require kept_ties
+
+    only_when_invited = ties.all_changes(before.ties, (key, _, new_seat) => {
+      (child_id, account_id) = key
+      new_seat is none
+        or not before.children.has(child_id)
+        or before.invitations.get((child_id, before.email_of(account_id)))?.seat == new_seat
+    })
+
+    only_parents_invite = invitations.all_changes(before.invitations, (key, _, invitation) => {
+      invitation is none or is_leader or before.ties.get((key.0, tx.user_id)) is some(:parent)
+    })
+
+    kept_invitations = tx.keeps_rule(
+      "joining a child's family takes an invitation from a parent or a leader",
+      only_when_invited and only_parents_invite,
+    )
+    proved require kept_invitations
   }
 }

@@ -2,13 +2,19 @@
 // would notice if a rule were weakened or removed.
 import ./samples { climbing, day, maya }
 
-// Maya is in the club, and her parents are Ann and Bo.
+// Maya is in the club, and her parents are Ann and Bo. Cy has been invited as a third.
 fn sample_state() -> State {
   var db = State {}
   db.activities.insert("climbing", Activity { terms: climbing() })
   db.put_child("maya", maya(), :member(day("2027-03-01")))
   for parent in ["ann", "bo"] { db.ties.insert(("maya", parent), :parent) }
+  db.put_account("cy", "Cy", "cy@example.com")
+  db.invitations.insert(("maya", "cy@example.com"), invitation())
   db
+}
+
+fn invitation() -> Invitation {
+  Invitation { child_name: "Maya", seat: :parent, sender_id: "ann", expires: Moment.epoch() }
 }
 
 // Returns whether the rules let this user make this edit to the sample.
@@ -21,9 +27,9 @@ fn is_allowed(user_id: Str, role: Role, make_edit: fn(edit State)) -> Bool {
 }
 
 test "only a leader can set someone else's name" {
-  expect is_allowed("ann", :member, db => db.names.put("ann", "Ann"))
-  expect not is_allowed("bo", :member, db => db.names.put("ann", "Ann"))
-  expect is_allowed("bo", :leader, db => db.names.put("ann", "Ann"))
+  expect is_allowed("ann", :member, db => db.put_account("ann", "Ann", "ann@example.com"))
+  expect not is_allowed("bo", :member, db => db.put_account("ann", "Ann", "ann@example.com"))
+  expect is_allowed("bo", :leader, db => db.put_account("ann", "Ann", "ann@example.com"))
 }
 
 test "only a leader runs the club" {
@@ -58,4 +64,20 @@ test "people join a family themselves, and only a leader from outside it unlinks
   expect not is_allowed("ann", each(:member, :leader), db => db.ties.remove(("maya", "bo")))
   expect not is_allowed("cy", :member, db => db.ties.remove(("maya", "bo")))
   expect is_allowed("lee", :leader, db => db.ties.remove(("maya", "bo")))
+}
+
+test "joining a child's family takes an invitation from a parent or a leader" {
+  expect is_allowed("cy", :member, db => db.ties.put(("maya", "cy"), :parent))
+  expect not is_allowed("cy", :member, db => db.ties.put(("maya", "cy"), :young_person))
+  expect not is_allowed("mal", each(:member, :leader), db => db.ties.put(("maya", "mal"), :parent))
+  expect is_allowed(
+    "ann",
+    :member,
+    db => db.invitations.put(("maya", "mal@example.com"), invitation()),
+  )
+  expect not is_allowed(
+    "mal",
+    :member,
+    db => db.invitations.put(("maya", "mal@example.com"), invitation()),
+  )
 }

@@ -1,0 +1,179 @@
+// The accounts that are tied to a child, and the invitations that add to them.
+import calls { Seen }
+import email { Email }
+import server/backend { Now, Staff, Tx, User }
+import ../share/consent { Seat }
+import ./access
+import ./letters { Letter }
+import ./roles { Role }
+import ./state { Invitation, State }
+
+const invitation_life = 336h
+const max_invitations = 5
+
+pub data Relative { key id: Text, name: Text, email: Text, seat: Seat }
+pub data Invitee { key email: Text, seat: Seat, may_cancel: Bool }
+
+pub data Family {
+  relatives: List<Relative>,
+  invitees: List<Invitee>,
+  may_invite: Bool,
+  may_unlink: Bool,
+}
+
+export query of_child(user: User, db: State, now: Now, child_id: Text) -> Family {
+  viewer = access.viewer(db, user, now)
+  saved = access.child(db, viewer, child_id)
+  Family {
+    relatives: db.family_of(child_id)
+      .map(((id, seat)) => Relative { id, name: db.name_of(id), email: db.email_of(id), seat }),
+    invitees: open_invitations(db, child_id, now).map(((key, invitation)) => Invitee {
+      email: key.1,
+      seat: invitation.seat,
+      may_cancel: access.may_cancel(viewer, invitation),
+    }),
+    may_invite: access.invitation_refusal(db, viewer, saved) is none,
+    may_unlink: access.may_unlink(db, viewer, saved),
+  }
+}
+
+fn open_invitations(db: State, child_id: Str, now: Moment) -> List<((Text, Text), Invitation)> {
+  db.invitations.all().under(child_id).to_list().filter(((_, it)) => now < it.expires)
+}
+
+// This goes the same way whether or not the address has an account, so it can't be used to look
+// for members.
+export mutation invite(edit db: State, edit tx: Tx, child_id: Text, seat: Seat, address: Email) {
+  viewer = access.writer(db, tx)
+  saved = access.child(db, viewer, child_id)
+  if access.invitation_refusal(db, viewer, saved) is some(reason) { fail calls.forbidden(reason) }
+
+  to = "{address}".lower_ascii()
+  if to == db.email_of(viewer.id) {
+    fail calls.invalid(
+      "That's your own address. Each person needs one of their own.",
+      field: "address",
+    )
+  }
+
+  check_invitee(db, child_id, seat, to, tx.now)
+  (child_name, expires) = (saved.details.name, tx.now + invitation_life)
+  db.invitations.put((child_id, to), Invitation { child_name, seat, sender_id: viewer.id, expires })
+  letters.post(edit tx, Letter {
+    to,
+    subject: "You're invited to give your own answers",
+    text: "{db.name_of(viewer.id)} has invited you to answer the consent forms of {db.club.name}. To accept, sign in or create an account with this address within two weeks.",
+  })
+}
+
+fn check_invitee(db: State, child_id: Str, seat: Seat, address: Str, now: Moment) {
+  if db.family_of(child_id).any(((id, _)) => db.email_of(id) == address) {
+    fail calls.invalid(
+      "That address is already in this family. Each person needs their own.",
+      field: "address",
+    )
+  }
+
+  waiting = open_invitations(db, child_id, now)
+  if waiting.any(((key, _)) => key.1 == address) {
+    fail calls.invalid("That address has already been invited.", field: "address")
+  }
+
+  if seat is :young_person
+      and (db.has_own_account(child_id) or waiting.any(((_, it)) => it.seat == seat)) {
+    fail calls.invalid("This child already has an account or an invitation of their own.")
+  }
+
+  if waiting.size >= max_invitations {
+    fail calls.invalid("Cancel one of the other invitations first.")
+  }
+}
+
+export mutation cancel_invitation(edit db: State, edit tx: Tx, child_id: Text, address: Text) {
+  viewer = access.writer(db, tx)
+  _ = access.child(db, viewer, child_id)
+  invitation = db.invitations.get((child_id, address))
+    else fail calls.not_found("That invitation has already been answered or canceled.")
+  if not access.may_cancel(viewer, invitation) {
+    fail calls.forbidden("Only its sender or a leader can cancel an invitation.")
+  }
+
+  db.invitations.remove((child_id, address))
+}
+
+// The account loses sight of the child, and its answers stop counting. The child's invitations go
+// too, since one of them might let the same person back in.
+export mutation unlink(_: Staff, edit db: State, edit tx: Tx, child_id: Text, account_id: Text) {
+  viewer = access.writer(db, tx)
+  if not access.may_unlink(db, viewer, access.child(db, viewer, child_id)) {
+    fail calls.forbidden(
+      "Only a leader from outside the family can unlink an account, once the child is confirmed."
+    )
+  }
+
+  if not db.ties.has((child_id, account_id)) {
+    fail calls.not_found("That account isn't linked to this child.")
+  }
+
+  db.ties.remove((child_id, account_id))
+  for key in db.invitations.all().under(child_id).keys() { db.invitations.remove(key) }
+}
+
+// ## For the person who was invited
+
+pub data Offer { key child_id: Text, child_name: Text, seat: Seat, sender: Text }
+
+fn offer_for(db: State, child_id: Str, invitation: Invitation) -> Offer {
+  Invitation { child_name, seat, sender_id, .. } = invitation
+  Offer { child_id, child_name, seat, sender: db.name_of(sender_id) }
+}
+
+export query offers(user: User, db: State, now: Now) -> List<Offer> {
+  mine = access.invitations_to(db, access.viewer(db, user, now))
+  mine.filter(((_, it)) => now < it.expires).map(((key, it)) => offer_for(db, key.0, it))
+}
+
+export mutation accept(edit db: State, edit tx: Tx, seen: Seen<Offer>) {
+  child_id = seen.value.child_id
+  key = (child_id, db.email_of(tx.user_id))
+  invitation = db.invitations.get(key) else fail no_longer_open()
+  if tx.now >= invitation.expires or not is_still_backed(db, tx, child_id, invitation) {
+    fail no_longer_open()
+  }
+
+  seen.check_unchanged(offer_for(db, child_id, invitation))
+  check_seat_is_free(db, tx.user_id, child_id, invitation.seat)
+  db.ties.insert((child_id, tx.user_id), invitation.seat)
+  db.invitations.remove(key)
+}
+
+fn no_longer_open() -> calls.CallError {
+  calls.not_found("That invitation is no longer open. Ask to be invited again.")
+}
+
+// An invitation is only good while its sender could still send it.
+fn is_still_backed(db: State, tx: Tx, child_id: Str, invitation: Invitation) -> Bool {
+  sender = tx.members.get(invitation.sender_id) else return false
+  is_parent = db.seat_of(child_id, sender.id) is some(:parent)
+  not sender.disabled and (is_parent or sender.role >= Role.leader.rank())
+}
+
+fn check_seat_is_free(db: State, account_id: Str, child_id: Str, seat: Seat) {
+  if db.ties.has((child_id, account_id)) { fail calls.invalid("You're already in this family.") }
+  if db.is_young_person(account_id)
+      or (seat is :young_person and db.ties.count_by(it => it.account, account_id) > 0) {
+    fail calls.invalid(
+      "A young person needs an account that's theirs alone, and this one already answers for someone."
+    )
+  }
+
+  if seat is :young_person and db.has_own_account(child_id) {
+    fail calls.invalid("This child already has an account of their own.")
+  }
+}
+
+export mutation decline(edit db: State, edit tx: Tx, child_id: Text) {
+  key = (child_id, db.email_of(tx.user_id))
+  if not db.invitations.has(key) { fail no_longer_open() }
+  db.invitations.remove(key)
+}

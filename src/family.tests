@@ -1,0 +1,117 @@
+import calls { ExportCall }
+import server/scenarios { TestClient, checkpoint, last_as_reply, wait }
+import ../share/child { Details }
+import ./account { joined, signed_in }
+import ./children { enrolled, registered }
+import ./main { play, skip_days }
+import ./people { invited }
+import ./samples { maya }
+
+pub fn inviting(child_id: Str, seat: Seat, name: Str) -> ExportCall<()> {
+  Server.family.invite(child_id, seat, Email.read("{name}@example.com") else never)
+}
+
+fn accepting(person: TestClient) -> ExportCall<()> {
+  Server.family.accept(Seen.of(person.send(Server.family.offers())[0]))
+}
+
+// Has someone join, and accept this parent's invitation.
+pub fn linked(parent: TestClient, child_id: Str, seat: Seat, name: Str) -> TestClient {
+  person = joined(name)
+  parent.send(inviting(child_id, seat, name))
+  person.send(accepting(person))
+  person
+}
+
+pub fn unlinking(child_id: Str, name: Str) -> ExportCall<()> {
+  family = signed_in("admin").send(Server.family.of_child(child_id))
+  Server.family.unlink(
+    child_id,
+    (family.relatives.first_where(it => it.name == name) else never).id,
+  )
+}
+
+test "an invitation is mailed, and only its address can accept it, in any case" with scenarios {
+  play(() => {
+    (ann, own, mal) = (joined("ann"), joined("maya"), joined("mal"))
+    (id, since) = (enrolled(ann, maya()), checkpoint())
+    ann.send(inviting(id, :young_person, "MAYA"))
+    wait(20s)
+    expect last_as_reply(since.outgoing_calls("MAIL maya@example.com"))
+      .contains("ann has invited you")
+    expect mal.send(accepting(own)) fails e and e.kind is :not_found
+    expect own.send(Server.children.profile(id)) fails e and e.kind is :not_found
+    own.send(accepting(own))
+    expect own.send(Server.children.profile(id)).child.details == maya()
+  })
+}
+
+test "a parent can't take their child's seat, and a leader can't make themselves a parent"
+    with scenarios {
+  play(() => {
+    (ann, leader) = (joined("ann"), signed_in("admin"))
+    id = enrolled(ann, maya())
+    expect ann.send(inviting(id, :young_person, "Ann")) fails e
+      and e.message.contains("your own address")
+    expect leader.send(inviting(id, :parent, "admin")) fails e
+      and e.message.contains("your own address")
+    expect leader.send(inviting(id, :young_person, "ann")) fails e
+      and e.message.contains("already in this family")
+  })
+}
+
+test "a young person's account is theirs alone, and has none of a parent's powers" with scenarios {
+  play(() => {
+    ann = joined("ann")
+    (id, sibling) = (enrolled(ann, maya()), enrolled(ann, Details { ..maya(), name: "Twin" }))
+    own = linked(ann, id, :young_person, "maya")
+    expect ann.send(inviting(id, :young_person, "puppet")) fails e
+      and e.message.contains("already has an account")
+    expect own.send(inviting(id, :parent, "friend")) fails e and e.kind is :forbidden
+    expect registered(own, maya()) fails e and e.kind is :forbidden
+    ann.send(inviting(sibling, each(:parent, :young_person), "maya"))
+    expect own.send(accepting(own)) fails e and e.message.contains("theirs alone")
+  })
+}
+
+test "nobody is invited to a pending child, or by a stranger" with scenarios {
+  play(() => {
+    ann = joined("ann")
+    call = inviting(registered(ann, maya()).id, :parent, "bo")
+    expect ann.send(call) fails e and e.kind is :forbidden
+    expect joined("mal").send(call) fails e and e.kind is :not_found
+  })
+}
+
+test "an invitation ends when it's canceled, declined or old, or its sender goes" with scenarios {
+  play(() => {
+    ((ann, ann_id), bo, leader) = (invited("ann"), joined("bo"), signed_in("admin"))
+    id = enrolled(ann, maya())
+    ann.send(inviting(id, :parent, "bo"))
+    call = accepting(bo)
+    match each("canceled", "declined", "old", "unlinked", "disabled") {
+      "canceled" => ann.send(Server.family.cancel_invitation(id, "bo@example.com"))
+      "declined" => bo.send(Server.family.decline(id))
+      "old" => skip_days(15)
+      "unlinked" => leader.send(unlinking(id, "ann"))
+      else => leader.send(Server.people.set_disabled(ann_id, true))
+    }
+
+    expect signed_in("bo").send(call) fails e and e.message.contains("no longer open")
+  })
+}
+
+test "one parent can't shut another out, even if they're a leader" with scenarios {
+  play(() => {
+    (ann, leader) = (joined("ann"), signed_in("admin"))
+    id = enrolled(ann, maya())
+    leader.send(inviting(id, :parent, "bo"))
+    expect ann.send(Server.family.cancel_invitation(id, "bo@example.com")) fails e
+      and e.kind is :forbidden
+
+    ann.send(inviting(id, :parent, "admin"))
+    leader.send(accepting(leader))
+    expect ann.send(unlinking(id, "Admin")) fails e and e.kind is :forbidden
+    expect leader.send(unlinking(id, "ann")) fails e and e.kind is :forbidden
+  })
+}
