@@ -1,7 +1,8 @@
 import calls { ExportCall }
+import test_tabs { css, open_tab }
 import server/scenarios { TestClient, checkpoint, last_as_reply, wait }
 import ../share/child { Details }
-import ./account { joined, signed_in }
+import ./account { join_by_form, joined, signed_in }
 import ./children { enrolled, registered }
 import ./main { play, skip_days }
 import ./people { invited }
@@ -113,5 +114,38 @@ test "one parent can't shut another out, even if they're a leader" with scenario
     leader.send(accepting(leader))
     expect ann.send(unlinking(id, "Admin")) fails e and e.kind is :forbidden
     expect leader.send(unlinking(id, "ann")) fails e and e.kind is :forbidden
+  })
+}
+
+// ## Through the page
+
+test "a parent invites their child, who joins and accepts, and a leader unlinks them"
+    with scenarios, test_tabs {
+  play(() => {
+    ann = joined("ann")
+    address = "/children/{enrolled(ann, maya())}"
+    home = ann.open_tab(address)
+    home.click("Invite Maya")
+    home.type("Their email", "mya@example.com")
+    home.click("Send invitation")
+    home.click("Cancel the invitation to mya@example.com")
+    home.click("Invite Maya")
+    home.type("Their email", "maya@example.com")
+    home.click("Send invitation")
+
+    phone = open_tab("/", browser: "phone")
+    join_by_form(phone, "maya")
+    expect phone.is_visible("Are you Maya? ann has invited you to give your own answers.")
+    phone.click("Accept")
+    phone.visit(address)
+    expect phone.texts(css(".family small"))
+      == ["Parent · ann@example.com", "Young person · maya@example.com"]
+    expect home.is_visible("Invite a parent") and not phone.is_visible("Invite a parent")
+
+    office = signed_in("admin").open_tab(address)
+    office.click("Unlink maya")
+    office.click(css("dialog button", text: "Unlink"))
+    wait(5s)
+    expect phone.has_text(css("body"), "We can't find that child.")
   })
 }

@@ -4,6 +4,8 @@ import time { Date }
 import ../../share/ages { Ages, Stage, age_on, birthday_in }
 import ../../src/account
 import ../../src/children
+import ../../src/family
+import ./family_section { FamilySection }
 import ./registration { RegistrationMenu, RegistrationNotice }
 import ./shell { Shell }
 import ./stages { StagePath }
@@ -11,6 +13,7 @@ import ./stages { StagePath }
 view ChildScreen(id: Text) at "/children/{id}" in Shell {
   live me = await Server.account.me()
   live profile = await Server.children.profile(id)
+  live members = await Server.family.of_child(id)
   live details = @profile.child.details
   live age = age_on(@details.born, @me.today)
 
@@ -32,6 +35,7 @@ view ChildScreen(id: Text) at "/children/{id}" in Shell {
       }
     }
   </StagePath>
+  <FamilySection saved={@profile.child} members={@members}/>
 }
 
 fn start_of(stage: Stage, club_ages: Ages, born: Date) -> Date? {

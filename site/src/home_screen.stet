@@ -1,16 +1,20 @@
 // The first screen, which shows each person whatever is waiting for them.
 import locale
 import ../../src/account
+import ../../src/family
+import ./offer_notice { OfferNotice }
 import ./shell { Shell }
 import ./stages { StagePath }
 
 view HomeScreen() at "/" in Shell {
   live me = await Server.account.me()
+  live offers = await Server.family.offers()
 
   <title>{@me.club_name}</title>
   <header>
     <hgroup><h1>"Hello, {@me.name}"</h1><p>{locale.date(@me.today, :full)}</p></hgroup>
   </header>
+  for offer in @offers { <OfferNotice offer={offer}/> }
   <section>
     <h2>"How consent grows up here"</h2>
     <StagePath club_ages={@me.ages}/>
