@@ -6,8 +6,9 @@ import unicode
 import server/backend { Tx, User }
 import server/private_rows { Private }
 import ../share/child { Child }
+import ../share/listing { Listing }
 import ./roles { Role }
-import ./state { Invitation, State }
+import ./state { Activity, Invitation, State }
 
 // Who is asking, and when. Only this module can make one, so no query can ask as someone else.
 pub check Viewer { pub readonly id: Text, pub readonly is_leader: Bool, pub readonly today: Date }
@@ -105,4 +106,30 @@ pub fn may_cancel(viewer: Viewer, invitation: Invitation) -> Bool {
 
 pub fn invitations_to(db: State, viewer: Viewer) -> List<((Text, Text), Invitation)> {
   db.invitations.all_with_key(it => it.email, db.email_of(viewer.id)).to_list()
+}
+
+// ## Activities
+// They say where children will be and when, so just having an account isn't enough to see them.
+
+fn may_see_activities(db: State, viewer: Viewer) -> Bool {
+  viewer.is_leader or own_children(db, viewer).any(it => it.membership is :member(_))
+}
+
+fn listing_of(id: Str, saved: Activity) -> Listing {
+  Listing { id, terms: saved.terms, notice: saved.notice, canceled: saved.canceled }
+}
+
+pub fn activity(db: State, viewer: Viewer, id: Str) -> Listing {
+  if may_see_activities(db, viewer) and db.activities.get(id) is some(saved) {
+    return listing_of(id, saved)
+  }
+
+  fail calls.not_found("We can't find that activity. It may have been deleted.")
+}
+
+// These are in the order that they begin.
+pub fn activities(db: State, viewer: Viewer) -> List<Listing> {
+  if not may_see_activities(db, viewer) { return [] }
+  all = db.activities.all().map(row => listing_of(row.key(), row.value()))
+  all.sorted_by(it => (it.terms.schedule.first_day, it.terms.schedule.starts))
 }

@@ -53,7 +53,7 @@ fn set_up_users(name: Str) -> Customer {
     staff: [copy admin, copy clerk],  // They may see every user's data.
     staff_only: [
       "/_calls/people/*", "/_calls/club/*", "/_calls/family/unlink", "/_calls/children/admit",
-      "/_calls/children/mark_as_left", "/_calls/activities/*",
+      "/_calls/children/mark_as_left", "/_calls/planning/*",
     ],
     refused: [(signed_out, "/_calls/account/me"), (clerk, only_for_admins)],
     leavers: [(leaver, admin.new_call(Server.people.set_disabled(leaver_id, true)))],

@@ -1,16 +1,13 @@
-// The club's activities.
-import server/backend { Staff, Tx }
-import ../share/terms { Terms }
-import ./state { Activity, State }
+// Reading the club's activities. Leaders change them through planning.stet.
+import server/backend { Now, User }
+import ../share/listing { Listing }
+import ./access
+import ./state { State }
 
-pub data Listing { key id: Text, terms: Terms }
-
-export query list(_: Staff, db: State) -> List<Listing> {
-  db.activities.all().map(row => Listing { id: row.key(), terms: row.value().terms })
+export query list(user: User, db: State, now: Now) -> List<Listing> {
+  access.activities(db, access.viewer(db, user, now))
 }
 
-export mutation add(_: Staff, edit db: State, edit tx: Tx, terms: Terms) -> Text {
-  id = tx.new_id()
-  db.activities.insert(id, Activity { terms })
-  id
+export query one(user: User, db: State, now: Now, id: Text) -> Listing {
+  access.activity(db, access.viewer(db, user, now), id)
 }

@@ -9,6 +9,7 @@ import ./club
 import ./family
 import ./letters
 import ./people
+import ./planning
 import ./reset
 import ./state { database }
 
@@ -27,6 +28,7 @@ pub fn add(edit router: backend.Router) {
   club.add_routes(edit router)
   family.add_routes(edit router)
   people.add_routes(edit router)
+  planning.add_routes(edit router)
   reset.add_routes(edit router)
   backend.add_sign_out(edit router, database)
   router.background(() => account_mail.send_codes(database))

@@ -9,7 +9,7 @@ import server/store
 import ../share/ages { Ages }
 import ../share/child { Details, Membership }
 import ../share/consent { Seat }
-import ../share/terms { Terms }
+import ../share/terms { Paragraph, Terms }
 import ./roles { Role }
 
 // A form shows the message that follows each `where`.
@@ -27,7 +27,7 @@ pub data Club { name: ClubName = "Our youth club", time_zone: Text = "UTC" }
 // The ages are kept as a history, so that changing them doesn't rewrite the days that have passed.
 pub data AgeChange { since: Date, ages: Ages }
 
-pub data Activity { terms: Terms }
+pub data Activity { terms: Terms, notice: Paragraph = "", canceled: List<Date> = [] }
 
 pub data Registration { details: Details, membership: Membership }
 

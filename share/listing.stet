@@ -1,0 +1,11 @@
+// An activity as it's listed for the club's families.
+import time { Date }
+import ./terms { Paragraph, Terms }
+
+// The `notice` is for practical news, such as what to bring. It isn't part of what's agreed to.
+pub data Listing { key id: Text, terms: Terms, notice: Paragraph, canceled: List<Date> }
+
+// The sessions that are going ahead, from `first` on.
+pub fn Listing.sessions_from(self, first: Date) -> List<Date> {
+  @terms.schedule.days().filter(day => day >= first and not @canceled.has(day))
+}

@@ -1,0 +1,87 @@
+// What leaders do to the list of activities.
+import calls { Edit, Seen }
+import time { Date }
+import server/backend { Staff, Tx }
+import ../share/listing { Listing }
+import ../share/terms { Paragraph, Terms }
+import ./access
+import ./state { Activity, State }
+
+export mutation add(_: Staff, edit db: State, edit tx: Tx, terms: Terms) -> Text {
+  check_first_day(terms, db.today(tx.now))
+  id = tx.new_id()
+  db.activities.insert(id, Activity { terms })
+  id
+}
+
+fn check_first_day(terms: Terms, today: Date) {
+  if terms.schedule.first_day < today {
+    fail calls.invalid("That date has already passed.", field: "schedule.first_day")
+  }
+}
+
+export mutation update(
+  _: Staff,
+  edit db: State,
+  edit tx: Tx,
+  id: Text,
+  change: Edit<Terms>,
+) -> Terms {
+  viewer = access.writer(db, tx)
+  saved = access.activity(db, viewer, id)
+  terms = change.over(saved.terms)
+  if terms.schedule.first_day != saved.terms.schedule.first_day {
+    check_first_day(terms, viewer.today)
+  }
+
+  days = terms.schedule.days()
+  canceled = saved.canceled.filter(day => days.has(day))
+  db.activities.put(id, Activity { terms, notice: saved.notice, canceled })
+  terms
+}
+
+export mutation set_notice(
+  _: Staff,
+  edit db: State,
+  edit tx: Tx,
+  id: Text,
+  change: Edit<Paragraph>,
+) -> Paragraph {
+  saved = access.activity(db, access.writer(db, tx), id)
+  notice = change.over(saved.notice)
+  db.activities.put(id, Activity { terms: saved.terms, notice, canceled: saved.canceled })
+  notice
+}
+
+// Cancels some sessions, or puts them back on.
+export mutation set_canceled(
+  _: Staff,
+  edit db: State,
+  edit tx: Tx,
+  id: Text,
+  days: List<Date>,
+  is_canceled: Bool,
+) {
+  viewer = access.writer(db, tx)
+  saved = access.activity(db, viewer, id)
+  sessions = saved.terms.schedule.days()
+  for day in days {
+    if not sessions.has(day) {
+      fail calls.invalid("This activity has no session on that date.")
+    }
+
+    if day < viewer.today {
+      fail calls.invalid("That session's date has already passed.")
+    }
+  }
+
+  canceled =
+    sessions.filter(day => if days.has(day) { is_canceled } else { saved.canceled.has(day) })
+  db.activities.put(id, Activity { terms: saved.terms, notice: saved.notice, canceled })
+}
+
+export mutation remove(_: Staff, edit db: State, edit tx: Tx, seen: Seen<Listing>) {
+  id = seen.value.id
+  seen.check_unchanged(access.activity(db, access.writer(db, tx), id))
+  db.activities.remove(id)
+}
