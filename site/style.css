@@ -16,6 +16,10 @@ form.full { max-width: none }
 .brand { font-family: var(--font-heading); white-space: normal }
 .whoami { flex-wrap: nowrap }
 .whoami a { display: flex; align-items: center; gap: .5rem; min-width: 0; color: inherit; text-decoration: none }
+.field-pair { display: grid; grid-template-columns: 1fr 1fr; align-items: start; gap: 1rem }
+.prose { max-width: 46rem; white-space: pre-line; overflow-wrap: anywhere }
+a.title { color: inherit; font: 600 1.1rem var(--font-heading); text-decoration: none }
+a.title:hover { color: var(--primary-text); text-decoration: underline }
 .stage-date { margin-top: .25rem; font-size: .875rem }
 
 /* Signing in */

@@ -1,7 +1,7 @@
 // What leaders do to the list of activities.
 import calls { Edit, Seen }
 import time { Date }
-import server/backend { Staff, Tx }
+import server/backend { Now, Staff, Tx, User }
 import ../share/listing { Listing }
 import ../share/terms { Paragraph, Terms }
 import ./access
@@ -18,6 +18,10 @@ fn check_first_day(terms: Terms, today: Date) {
   if terms.schedule.first_day < today {
     fail calls.invalid("That date has already passed.", field: "schedule.first_day")
   }
+}
+
+export query to_edit(staff: Staff, db: State, now: Now, id: Text) -> Listing {
+  access.activity(db, access.viewer(db, User.of_staff(staff), now), id)
 }
 
 export mutation update(

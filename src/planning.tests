@@ -1,9 +1,10 @@
+import test_tabs { css }
 import server/scenarios
 import ./account { joined, signed_in }
+import ./activities
 import ./children { own_child, registered }
 import ./main { play, skip_days }
 import ./samples { climbing, day, maya, terms_of }
-import ./activities
 
 // Has a leader list an activity, and returns its id.
 pub fn listed(terms: Terms) -> Text { signed_in("admin").send(Server.planning.add(terms)) }
@@ -42,5 +43,58 @@ test "a session can be canceled until its day is over" with scenarios {
     leader.send(Server.planning.set_canceled(id, [day("2027-03-10"), day("2027-03-24")], true))
     leader.send(Server.planning.set_canceled(id, [day("2027-03-24")], false))
     expect leader.send(Server.activities.one(id)).canceled == [day("2027-03-10")]
+  })
+}
+
+// ## Through the page
+
+test "a leader adds a weekly activity, edits it and deletes it" with scenarios, test_tabs {
+  play(() => {
+    tab = signed_in("admin").open_tab("/activities")
+    tab.click("New activity")
+    tab.type("Title", "Climbing")
+    tab.type("Place", "The wall")
+    tab.type("Starts at", "18:30")
+    tab.type("Repeats", "Every week")
+    tab.type("First day", "2027-03-03")
+    tab.type("Last day", "2027-03-02")
+    tab.click("Add activity")
+    expect tab.is_visible("Choose a last day that's within a year after the first.")
+    tab.type("Last day", "2027-03-20")
+    tab.click("Add activity")
+    expect tab.texts(css(".sessions .date-leaf b")) == ["3", "10", "17"]
+
+    tab.click("Manage")
+    tab.click("Edit details")
+    tab.type("Place", "The quarry")
+    tab.click("Save")
+    expect tab.is_visible("Every Wednesday at 6:30 PM, Mar 3 to Mar 17, 2027 · The quarry")
+    tab.click("Manage")
+    tab.click("Delete activity")
+    tab.click("Delete")
+    expect tab.has_text(css(".empty"), "Nothing is coming up.")
+  })
+}
+
+test "a leader posts a notice and cancels sessions, and the list follows"
+    with scenarios, test_tabs {
+  play(() => {
+    (id, _) = (listed(climbing()), listed(terms_of("Quiz", "2027-03-05")))
+    tab = signed_in("admin").open_tab("/activities/{id}")
+    tab.click("Manage")
+    tab.click("Post a notice")
+    tab.type("Notice", "Bring socks.")
+    tab.click("Save")
+    expect tab.texts(css(".alert")) == ["Bring socks."]
+
+    tab.click("Manage")
+    tab.click("Cancel what's left")
+    tab.click("Yes, cancel")
+    tab.click("Restore Mar 10, 2027")
+    tab.click("Restore Mar 31, 2027")
+    tab.click("Activities")
+    expect tab.texts(css("a.title")) == ["Quiz", "Climbing"]
+    expect tab.texts(css(".date-leaf b")) == ["5", "10"]
+    expect tab.texts(css("li .badge")) == ["2 sessions left"]
   })
 }

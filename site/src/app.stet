@@ -3,6 +3,9 @@
 import calls { CallError }
 import site
 import ./account_screen
+import ./activities_screen
+import ./activity_forms
+import ./activity_screen
 import ./child_screen
 import ./children_screen
 import ./club_screen
