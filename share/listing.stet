@@ -3,7 +3,13 @@ import time { Date }
 import ./terms { Paragraph, Terms }
 
 // The `notice` is for practical news, such as what to bring. It isn't part of what's agreed to.
-pub data Listing { key id: Text, terms: Terms, notice: Paragraph, canceled: List<Date> }
+pub data Listing {
+  key id: Text,
+  terms: Terms,
+  notice: Paragraph,
+  canceled: List<Date>,
+  may_edit: Bool,
+}
 
 // The sessions that are going ahead, from `first` on.
 pub fn Listing.sessions_from(self, first: Date) -> List<Date> {

@@ -6,9 +6,10 @@ import unicode
 import server/backend { Tx, User }
 import server/private_rows { Private }
 import ../share/child { Child }
+import ../share/consent { Seat }
 import ../share/listing { Listing }
 import ./roles { Role }
-import ./state { Activity, Invitation, State }
+import ./state { Activity, Answer, Invitation, State }
 
 // Who is asking, and when. Only this module can make one, so no query can ask as someone else.
 pub check Viewer { pub readonly id: Text, pub readonly is_leader: Bool, pub readonly today: Date }
@@ -115,13 +116,14 @@ fn may_see_activities(db: State, viewer: Viewer) -> Bool {
   viewer.is_leader or own_children(db, viewer).any(it => it.membership is :member(_))
 }
 
-fn listing_of(id: Str, saved: Activity) -> Listing {
-  Listing { id, terms: saved.terms, notice: saved.notice, canceled: saved.canceled }
+fn listing_of(db: State, viewer: Viewer, id: Str, saved: Activity) -> Listing {
+  Activity { terms, notice, canceled } = saved
+  Listing { id, terms, notice, canceled, may_edit: viewer.is_leader and not db.is_answered(id) }
 }
 
 pub fn activity(db: State, viewer: Viewer, id: Str) -> Listing {
   if may_see_activities(db, viewer) and db.activities.get(id) is some(saved) {
-    return listing_of(id, saved)
+    return listing_of(db, viewer, id, saved)
   }
 
   fail calls.not_found("We can't find that activity. It may have been deleted.")
@@ -130,6 +132,24 @@ pub fn activity(db: State, viewer: Viewer, id: Str) -> Listing {
 // These are in the order that they begin.
 pub fn activities(db: State, viewer: Viewer) -> List<Listing> {
   if not may_see_activities(db, viewer) { return [] }
-  all = db.activities.all().map(row => listing_of(row.key(), row.value()))
+  all = db.activities.all().map(row => listing_of(db, viewer, row.key(), row.value()))
   all.sorted_by(it => (it.terms.schedule.first_day, it.terms.schedule.starts))
+}
+
+pub fn coming_activities(db: State, viewer: Viewer) -> List<Listing> {
+  activities(db, viewer).filter(it => not it.sessions_from(viewer.today).is_empty())
+}
+
+// ## Answers
+
+// The oldest comes first.
+pub fn answers(db: State, viewer: Viewer, activity_id: Str, child_id: Str) -> List<Answer> {
+  rows = db.answers.all().under((activity_id, child_id)).values()
+  rows.filter_map(stored => open(db, viewer, stored).map(answer => copy answer))
+}
+
+pub fn seat_to_answer_in(db: State, viewer: Viewer, child_id: Str) -> Seat {
+  db.seat_of(child_id, viewer.id) else fail calls.forbidden(
+    "Only a child and their parents can answer, each from their own account."
+  )
 }

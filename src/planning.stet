@@ -4,7 +4,7 @@ import time { Date }
 import server/backend { Now, Staff, Tx, User }
 import ../share/listing { Listing }
 import ../share/terms { Paragraph, Terms }
-import ./access
+import ./access { Viewer }
 import ./state { Activity, State }
 
 export mutation add(_: Staff, edit db: State, edit tx: Tx, terms: Terms) -> Text {
@@ -20,8 +20,20 @@ fn check_first_day(terms: Terms, today: Date) {
   }
 }
 
+// Returns an activity that may still be edited or deleted.
+fn unanswered(db: State, viewer: Viewer, id: Str) -> Listing {
+  saved = access.activity(db, viewer, id)
+  if not saved.may_edit {
+    fail calls.forbidden(
+      "Someone has already answered, so this activity is fixed. Cancel it and list a new one instead."
+    )
+  }
+
+  saved
+}
+
 export query to_edit(staff: Staff, db: State, now: Now, id: Text) -> Listing {
-  access.activity(db, access.viewer(db, User.of_staff(staff), now), id)
+  unanswered(db, access.viewer(db, User.of_staff(staff), now), id)
 }
 
 export mutation update(
@@ -32,7 +44,7 @@ export mutation update(
   change: Edit<Terms>,
 ) -> Terms {
   viewer = access.writer(db, tx)
-  saved = access.activity(db, viewer, id)
+  saved = unanswered(db, viewer, id)
   terms = change.over(saved.terms)
   if terms.schedule.first_day != saved.terms.schedule.first_day {
     check_first_day(terms, viewer.today)
@@ -86,6 +98,6 @@ export mutation set_canceled(
 
 export mutation remove(_: Staff, edit db: State, edit tx: Tx, seen: Seen<Listing>) {
   id = seen.value.id
-  seen.check_unchanged(access.activity(db, access.writer(db, tx), id))
+  seen.check_unchanged(unanswered(db, access.writer(db, tx), id))
   db.activities.remove(id)
 }

@@ -4,6 +4,7 @@ import server/http
 import ./account
 import ./account_mail
 import ./activities
+import ./answers
 import ./children
 import ./club
 import ./family
@@ -24,6 +25,7 @@ pub fn config() -> http.Config {
 pub fn add(edit router: backend.Router) {
   account.add_routes(edit router)
   activities.add_routes(edit router)
+  answers.add_routes(edit router)
   children.add_routes(edit router)
   club.add_routes(edit router)
   family.add_routes(edit router)

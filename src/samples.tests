@@ -16,3 +16,6 @@ pub fn climbing() -> Terms { terms_of("Climbing", "2027-03-03", :weekly, "2027-0
 
 // She turns 12, the age for also agreeing, on the day of the third climbing session.
 pub fn maya() -> Details { Details { name: "Maya", born: day("2015-03-17") } }
+
+// He turns 16, the age for deciding alone, on the day of the fourth.
+pub fn theo() -> Details { Details { name: "Theo", born: day("2011-03-24") } }

@@ -8,7 +8,7 @@ import server/saved_state
 import server/store
 import ../share/ages { Ages }
 import ../share/child { Details, Membership }
-import ../share/consent { Seat }
+import ../share/consent { Choice, Seat }
 import ../share/terms { Paragraph, Terms }
 import ./roles { Role }
 
@@ -62,6 +62,10 @@ pub InvitationIndexes is store.Indexes<(Text, Text), Invitation> {
   fn add_keys(edit self, key: (Text, Text), _invitation: Invitation) { @email.add(key.1) }
 }
 
+// Its key is the activity's id, the child's and its own, which sorts after those of earlier
+// answers. `day` is the club's date at the moment `at`.
+pub data Answer { account_id: Text, seat: Seat, choice: Choice, at: Moment, day: Date }
+
 // The owner of each private row is a child's id.
 pub type State {
   pub accounts: store.Table<Text, Account> = store.Table(),  // by id
@@ -72,6 +76,7 @@ pub type State {
   pub ties: store.Table<(Text, Text), Seat, store.InMemory, TieIndexes> = store.Table(),
   pub invitations: store.Table<(Text, Text), Invitation, store.InMemory, InvitationIndexes> =
     store.Table(),
+  pub answers: store.Table<(Text, Text, Text), Private<Answer>> = store.Table(),
 }
 
 pub State is store.Tables
@@ -111,6 +116,8 @@ pub fn State.is_young_person(self, account_id: Str) -> Bool {
   @ties.count_by(it => it.young_person, account_id) > 0
 }
 
+pub fn State.is_answered(self, activity_id: Str) -> Bool { @answers.count_under(activity_id) > 0 }
+
 pub fn State.seat_of(self, child_id: Str, account_id: Str) -> Seat? {
   @ties.get((child_id, account_id))
 }
@@ -140,7 +147,7 @@ pub State is saved_state.Stored {
   // This runs after every change, whichever mutation, job or sign-up made it. If a rule is broken,
   // nothing is saved. A rule that's followed by `proved require` is also proved of every mutation.
   fn rules(before: State, after: State, edit tx: saved_state.Tx) {
-    State { accounts, club, age_changes, activities, children, ties, invitations } = after
+    State { accounts, club, age_changes, activities, children, ties, invitations, answers } = after
     is_leader = tx.role >= Role.leader.rank()
 
     only_own_name =
@@ -209,5 +216,28 @@ pub State is saved_state.Stored {
       only_when_invited and only_parents_invite,
     )
     proved require kept_invitations
+
+    only_own_answers = answers.all_changes(before.answers, (key, _, new_row) => {
+      row = new_row else return true
+      row.owner == key.1
+        and row.read(private_rows.read_as(row.owner)) is some(answer)
+        and answer.account_id == tx.user_id
+        and before.ties.get((row.owner, tx.user_id)) == answer.seat
+    })
+
+    kept_own_answers =
+      tx.keeps_rule("everyone answers for themselves, in their own seat", only_own_answers)
+    proved require kept_own_answers
+
+    answers_stay = answers.all_old_rows(before.answers, _ => false)
+    kept_answers = tx.keeps_rule("an answer is never rewritten or erased", answers_stay)
+    proved require kept_answers
+
+    terms_stay = activities.all_changes(before.activities, (id, old_row, new_row) => {
+      old_row is none or old_row?.terms == new_row?.terms or before.answers.count_under(id) == 0
+    })
+
+    kept_terms = tx.keeps_rule("an activity's terms are fixed once it has an answer", terms_stay)
+    proved require kept_terms
   }
 }

@@ -2,7 +2,8 @@
 // would notice if a rule were weakened or removed.
 import ./samples { climbing, day, maya }
 
-// Maya is in the club, and her parents are Ann and Bo. Cy has been invited as a third.
+// Maya is in the club, and her parents are Ann and Bo. Cy has been invited as a third. Bo has said
+// no to climbing.
 fn sample_state() -> State {
   var db = State {}
   db.activities.insert("climbing", Activity { terms: climbing() })
@@ -10,7 +11,12 @@ fn sample_state() -> State {
   for parent in ["ann", "bo"] { db.ties.insert(("maya", parent), :parent) }
   db.put_account("cy", "Cy", "cy@example.com")
   db.invitations.insert(("maya", "cy@example.com"), invitation())
+  db.answers.insert(("climbing", "maya", "1"), answer_from("bo", :parent, :no))
   db
+}
+
+fn answer_from(account_id: Str, seat: Seat, choice: Choice) -> Private<Answer> {
+  Private("maya", Answer { account_id, seat, choice, at: Moment.epoch(), day: day("2027-03-01") })
 }
 
 fn invitation() -> Invitation {
@@ -80,4 +86,37 @@ test "joining a child's family takes an invitation from a parent or a leader" {
     :member,
     db => db.invitations.put(("maya", "mal@example.com"), invitation()),
   )
+}
+
+fn may_answer(user_id: Str, role: Role, account_id: Str, seat: Seat) -> Bool {
+  is_allowed(
+    user_id,
+    role,
+    db => db.answers.put(("climbing", "maya", "2"), answer_from(account_id, seat, :yes)),
+  )
+}
+
+test "everyone answers for themselves, in their own seat" {
+  role: Role = each(:member, :admin)
+  expect may_answer("ann", role, "ann", :parent)
+  expect not may_answer("ann", role, "bo", :parent)
+  expect not may_answer("ann", role, "ann", :young_person)
+  expect not may_answer("mal", role, "mal", :parent)
+}
+
+test "an answer is never rewritten or erased" {
+  expect not is_allowed("bo", :admin, db => db.answers.remove(("climbing", "maya", "1")))
+  expect not is_allowed(
+    "bo",
+    :admin,
+    db => db.answers.put(("climbing", "maya", "1"), answer_from("bo", :parent, :yes)),
+  )
+}
+
+test "an activity's terms are fixed once it has an answer" {
+  moved = Activity { terms: Terms { ..climbing(), place: "A cliff" } }
+  expect not is_allowed("lee", :admin, db => db.activities.put("climbing", moved))
+  expect not is_allowed("lee", :admin, db => db.activities.remove("climbing"))
+  with_notice = Activity { terms: climbing(), notice: "Bring socks." }
+  expect is_allowed("lee", :leader, db => db.activities.put("climbing", with_notice))
 }

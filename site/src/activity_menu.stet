@@ -42,8 +42,10 @@ pub view ActivityMenu(activity: Listing, today: Date) {
     if not @remaining.is_empty() {
       <MenuItem on.click={cancel_remaining()}>"Cancel what's left"</MenuItem>
     }
-    <MenuLink href="/activities/{activity.id}/edit">"Edit details"</MenuLink>
-    <MenuItem on.click={remove()}>"Delete activity"</MenuItem>
+    if activity.may_edit {
+      <MenuLink href="/activities/{activity.id}/edit">"Edit details"</MenuLink>
+      <MenuItem on.click={remove()}>"Delete activity"</MenuItem>
+    }
   </Menu>
   if @is_writing_notice {
     <NoticeDialog activity={activity} on.close={@is_writing_notice = false}/>

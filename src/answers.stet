@@ -1,0 +1,108 @@
+// The consent forms, and answering them.
+import calls { Seen }
+import server/backend { Now, Tx, User }
+import server/private_rows { Private }
+import ../share/child { Child }
+import ../share/consent { Choice, Seat, is_needed }
+import ../share/listing { Listing }
+import ../share/standing { Standing }
+import ../share/terms { Terms }
+import ./access { Viewer }
+import ./sheet { Sheet }
+import ./state { Answer, State }
+
+// What someone saw when they answered. If the terms have changed since, they'd be agreeing to
+// something unread. If their own answer has, a late yes could undo a newer no.
+pub data Question { activity_id: Text, child_id: Text, terms: Terms, my_choice: Choice? }
+
+// `seat` is the viewer's, and `question` is none if they have no say in any of the `sessions`.
+pub data Form {
+  child_id: Text,
+  child_name: Text,
+  activity: Listing,
+  sessions: List<Standing>,
+  seat: Seat?,
+  question: Question?,
+}
+
+// One child's forms for all that's coming up, with the soonest first.
+export query of_child(user: User, db: State, now: Now, child_id: Text) -> List<Form> {
+  viewer = access.viewer(db, user, now)
+  forms(db, viewer, [access.child(db, viewer, child_id)])
+}
+
+// The same for all of the user's own children.
+export query mine(user: User, db: State, now: Now) -> List<Form> {
+  viewer = access.viewer(db, user, now)
+  forms(db, viewer, access.own_children(db, viewer))
+}
+
+fn forms(db: State, viewer: Viewer, subjects: [Child]) -> List<Form> {
+  all = access.coming_activities(db, viewer).flat_map(activity => {
+    subjects.map(subject => form_from(db, viewer, Sheet(db, viewer, subject, activity)))
+  })
+
+  all.filter(form => not form.sessions.is_empty()).sorted_by(form => form.sessions[0].day)
+}
+
+fn form_from(db: State, viewer: Viewer, record: Sheet) -> Form {
+  (sessions, seat) = (record.coming(db), db.seat_of(record.child.id, viewer.id))
+  Form {
+    child_id: record.child.id,
+    child_name: record.child.details.name,
+    activity: record.activity,
+    question: if seat is some(own) and has_a_say(own, sessions) {
+      question_for(record, viewer, own)
+    } else {
+      none
+    },
+    sessions,
+    seat,
+  }
+}
+
+fn has_a_say(seat: Seat, sessions: [Standing]) -> Bool {
+  sessions.any(session => is_needed(seat, session.stage))
+}
+
+fn question_for(record: Sheet, viewer: Viewer, seat: Seat) -> Question {
+  Question {
+    activity_id: record.activity.id,
+    child_id: record.child.id,
+    terms: record.activity.terms,
+    my_choice: record.choice_of(viewer.id, seat),
+  }
+}
+
+// The caller can't say who is answering, or in which seat. Both come from their session.
+export mutation give(edit db: State, edit tx: Tx, seen: Seen<Question>, choice: Choice) {
+  viewer = access.writer(db, tx)
+  Question { activity_id, child_id, .. } = seen.value
+  record =
+    Sheet(db, viewer, access.child(db, viewer, child_id), access.activity(db, viewer, activity_id))
+  seat = access.seat_to_answer_in(db, viewer, child_id)
+  check_has_a_say(db, record, seat)
+
+  question = question_for(record, viewer, seat)
+  seen.check_unchanged(question)
+  if question.my_choice == choice { return }
+  answer = Answer { account_id: tx.user_id, seat, choice, at: tx.now, day: viewer.today }
+  db.answers.insert((activity_id, child_id, tx.new_id()), Private(child_id, answer))
+}
+
+fn check_has_a_say(db: State, record: Sheet, seat: Seat) {
+  (name, sessions) = (record.child.details.name, record.coming(db))
+  if record.child.membership is not :member(_) {
+    fail calls.invalid("{name} isn't in the club at the moment.")
+  }
+
+  if sessions.is_empty() {
+    fail calls.invalid("That activity is over, or has been canceled.")
+  }
+
+  if has_a_say(seat, sessions) { return }
+  fail calls.forbidden(match seat {
+    :parent => "{name} will be old enough to decide this alone, so a parent's answer doesn't count."
+    :young_person => "You won't be old enough to be asked about this one, so a parent decides."
+  })
+}

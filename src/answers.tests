@@ -1,0 +1,160 @@
+import calls { Edit, ExportCall }
+import tasks
+import server/scenarios { TestClient, anonymous }
+import ../share/consent { Status }
+import ./account { joined, signed_in }
+import ./children { enrolled }
+import ./club { set_ages }
+import ./family { linked, unlinking }
+import ./main { play, skip_days }
+import ./planning { listed }
+import ./samples { climbing, maya, terms_of, theo }
+import ./activities
+
+// Ann and Bo are the parents of one child, whose account is `own`.
+pub data Household { ann: TestClient, bo: TestClient, own: TestClient, child_id: Text }
+
+pub fn household(details: child.Details) -> Household {
+  ann = joined("ann")
+  child_id = enrolled(ann, details)
+  (bo, own) = (linked(ann, child_id, :parent, "bo"), linked(ann, child_id, :young_person, "own"))
+  Household { ann, bo, own, child_id }
+}
+
+// The call that answers this person's first form.
+pub fn answering(person: TestClient, choice: Choice) -> ExportCall<()> {
+  question = person.send(Server.answers.mine())[0].question else panic("they have no say")
+  Server.answers.give(Seen.of(question), choice)
+}
+
+pub fn say(person: TestClient, choice: Choice) { person.send(answering(person, choice)) }
+
+fn statuses(person: TestClient) -> List<Status> {
+  person.send(Server.answers.mine())[0].sessions.map(session => session.status)
+}
+
+test "a parent's yes covers the sessions before a birthday, and the rest need the child's"
+    with scenarios {
+  play(() => {
+    (home, _) = (household(maya()), listed(climbing()))
+    say(home.ann, :yes)
+    expect statuses(home.bo) == [:allowed, :allowed, :waiting, :waiting, :waiting]
+    say(home.own, :no)
+    expect statuses(home.bo) == [:allowed, :allowed, :blocked, :blocked, :blocked]
+    say(home.own, :yes)
+    expect statuses(home.bo) == List.filled(5, Status.allowed)
+    say(home.bo, :no)
+    expect statuses(home.ann) == List.filled(5, Status.blocked)
+    signed_in("admin").send(unlinking(home.child_id, "bo"))
+    expect statuses(home.ann) == List.filled(5, Status.allowed)
+  })
+}
+
+test "a parent's answer stops counting on the birthday when the child decides alone"
+    with scenarios {
+  play(() => {
+    (home, _) = (household(theo()), listed(climbing()))
+    say(home.ann, :yes)
+    expect statuses(home.ann) == List.filled(5, Status.waiting)
+    say(home.ann, :no)
+    expect statuses(home.ann) == [:blocked, :blocked, :blocked, :waiting, :waiting]
+    say(home.own, :yes)
+    expect statuses(home.ann) == [:blocked, :blocked, :blocked, :allowed, :allowed]
+
+    late = answering(home.bo, :no)
+    skip_days(17)
+    expect signed_in("bo").send(late) fails e
+      and e.message.contains("a parent's answer doesn't count")
+  })
+}
+
+test "a child who is too young for every session isn't asked" with scenarios {
+  play(() => {
+    (home, _) = (household(maya()), listed(climbing()))
+    call = answering(home.own, :yes)
+    set_ages(signed_in("admin"), 13, 16)
+    expect home.own.send(Server.answers.mine())[0].question is none
+    expect home.own.send(call) fails e and e.message.contains("a parent decides")
+  })
+}
+
+test "a call that's copied from someone else never answers for them" with scenarios {
+  play(() => {
+    (home, _, neighbor) = (household(maya()), listed(climbing()), joined("cy"))
+    _ = enrolled(neighbor, theo())
+    childs_yes = answering(home.own, :yes)
+    expect anonymous().send(childs_yes) fails e and e.kind is :signed_out
+    expect neighbor.send(childs_yes) fails e and e.kind is :not_found
+    expect signed_in("admin").send(childs_yes) fails e and e.kind is :forbidden
+
+    // From Ann's account, it's Ann's answer.
+    home.ann.send(childs_yes)
+    expect home.ann.send(Server.answers.mine())[0].sessions[2].reason == "Waiting for Maya"
+  })
+}
+
+test "an activity can be answered on its day, but not after" with scenarios {
+  play(() => {
+    (home, _) = (household(maya()), listed(terms_of("Quiz", "2027-03-01")))
+    say(home.ann, :yes)
+    late = answering(home.bo, :no)
+    skip_days(1)
+    expect home.bo.send(late) fails e
+      and e.message == "That activity is over, or has been canceled."
+  })
+}
+
+test "if a leader edits while a parent answers, the yes is never for unread terms" with scenarios {
+  play(() => {
+    (home, id, leader) = (household(maya()), listed(climbing()), signed_in("admin"))
+    yes = answering(home.ann, :yes)
+    moving =
+      Server.planning.update(id, Edit.of(climbing(), Terms { ..climbing(), place: "A cliff" }))
+    simulate(only: [], () => {
+      replies = tasks.map_index(2, i => if i == 0 {
+        home.ann.post_call(yes)
+      } else {
+        leader.post_call(moving)
+      })
+
+      expect replies.count(reply => reply.status() == 200) == 1
+      form = copy home.ann.send(Server.answers.mine())[0]
+      expect (form.sessions[0].status is :allowed) == (form.activity.terms == climbing())
+    })
+  })
+}
+
+test "an activity that has an answer can't be edited or deleted" with scenarios {
+  play(() => {
+    (home, id, leader) = (household(maya()), listed(climbing()), signed_in("admin"))
+    say(home.ann, :no)
+    moving =
+      Server.planning.update(id, Edit.of(climbing(), Terms { ..climbing(), place: "A cliff" }))
+    expect leader.send(moving) fails e and e.message.contains("already answered")
+    removing = Server.planning.remove(Seen.of(leader.send(Server.activities.one(id))))
+    expect leader.send(removing) fails e and e.message.contains("already answered")
+  })
+}
+
+test "when a whole family answers at once, no answer is lost" with scenarios {
+  play(() => {
+    (home, _) = (household(theo()), listed(climbing()))
+    everyone = [copy home.ann, copy home.bo, copy home.own]
+    sent = [answering(home.ann, :yes), answering(home.bo, :no), answering(home.own, :yes)]
+    simulate(only: [], () => {
+      _ = tasks.map_index(3, i => everyone[i].post_call(sent[i]))
+      saved = everyone.map(person => person.send(Server.answers.mine())[0].question?.my_choice)
+      expect saved == [some(:yes), some(:no), some(:yes)]
+      expect statuses(home.ann) == [:blocked, :blocked, :blocked, :allowed, :allowed]
+    })
+  })
+}
+
+test "a yes that arrives late doesn't undo a no" with scenarios {
+  play(() => {
+    (home, _) = (household(maya()), listed(climbing()))
+    late_yes = answering(home.ann, :yes)
+    say(home.ann, :no)
+    expect home.ann.send(late_yes) fails e and e.code == "changed_elsewhere"
+  })
+}
