@@ -105,6 +105,6 @@ export mutation remove(edit db: State, edit tx: Tx, seen: Seen<Child>) {
     fail calls.invalid("A confirmed child's record is kept. Mark them as having left instead.")
   }
 
-  for key in db.ties.all().under(id).keys() { db.ties.remove(key) }
+  _ = db.ties.remove_range(:under(id))
   db.children.remove(id)
 }

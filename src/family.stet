@@ -116,7 +116,7 @@ export mutation unlink(_: Staff, edit db: State, edit tx: Tx, child_id: Text, ac
   }
 
   db.ties.remove((child_id, account_id))
-  for key in db.invitations.all().under(child_id).keys() { db.invitations.remove(key) }
+  _ = db.invitations.remove_range(:under(child_id))
 }
 
 // ## For the person who was invited

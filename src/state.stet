@@ -1,10 +1,12 @@
 // What the server saves, and the rules that it follows. Rows are held in memory, and each change is
 // synced to a log on disk before the reply is sent.
+part rules
+
 import time { Date }
 import tzdata
 import server/members
 import server/private_rows { Private }
-import server/saved_state
+import server/saved_state { Tx }
 import server/store
 import ../share/ages { Ages }
 import ../share/child { Details, Membership }
@@ -146,98 +148,49 @@ pub State is saved_state.Stored {
 
   // This runs after every change, whichever mutation, job or sign-up made it. If a rule is broken,
   // nothing is saved. A rule that's followed by `proved require` is also proved of every mutation.
-  fn rules(before: State, after: State, edit tx: saved_state.Tx) {
-    State { accounts, club, age_changes, activities, children, ties, invitations, answers } = after
-    is_leader = tx.role >= Role.leader.rank()
+  fn rules(before: State, after: State, edit tx: Tx) {
+    tx.guard_rule("only a leader can set someone else's name", only_own_account(before, after, tx))
 
-    only_own_name =
-      accounts.all_changes(before.accounts, (member_id, _, _) => member_id == tx.user_id)
-    tx.guard_rule("only a leader can set someone else's name", only_own_name or is_leader)
+    kept_club =
+      tx.keeps_rule("only a leader runs the club", only_leaders_run_the_club(before, after, tx))
+    proved require kept_club
 
-    is_club_unchanged = club == before.club
-      and age_changes.all_changes(before.age_changes, (_, _, _) => false)
-      and activities.all_changes(before.activities, (_, _, _) => false)
-    kept_leaders = tx.keeps_rule("only a leader runs the club", is_leader or is_club_unchanged)
-    proved require kept_leaders
-
-    only_leaders_admit = children.all_changes(before.children, (_, _, new_row) => {
-      row = new_row else return true
-      is_leader or row.read(private_rows.read_as(row.owner))?.membership is some(:pending)
-    })
-
-    kept_admissions = tx.keeps_rule("only a leader confirms a registration", only_leaders_admit)
+    kept_admissions =
+      tx.keeps_rule("only a leader confirms a registration", only_leaders_admit(before, after, tx))
     proved require kept_admissions
-
-    details_are_safe = children.all_changes(before.children, (id, old_row, new_row) => {
-      row = old_row else return true
-      was = row.read(private_rows.read_as(row.owner)) else return true
-      was.membership is :pending
-        or (is_leader and not before.ties.has((id, tx.user_id)))
-        or (new_row is some(kept)
-          and kept.read(private_rows.read_as(kept.owner)) is some(now)
-          and now.details == was.details
-          and now.membership is not :pending)
-    })
 
     kept_details = tx.keeps_rule(
       "only a leader from outside the family corrects a confirmed child",
-      details_are_safe,
+      confirmed_details_are_safe(before, after, tx),
     )
     proved require kept_details
 
-    ties_are_safe = ties.all_changes(before.ties, (key, old_seat, new_seat) => {
-      (child_id, account_id) = key
-      if new_seat is none {
-        not children.has(child_id) or (is_leader and not before.ties.has((child_id, tx.user_id)))
-      } else {
-        old_seat is none and account_id == tx.user_id
-      }
-    })
-
     kept_ties = tx.keeps_rule(
       "people join a family themselves, and only a leader from outside it unlinks them",
-      ties_are_safe,
+      ties_are_safe(before, after, tx),
     )
     proved require kept_ties
 
-    only_when_invited = ties.all_changes(before.ties, (key, _, new_seat) => {
-      (child_id, account_id) = key
-      new_seat is none
-        or not before.children.has(child_id)
-        or before.invitations.get((child_id, before.email_of(account_id)))?.seat == new_seat
-    })
-
-    only_parents_invite = invitations.all_changes(before.invitations, (key, _, invitation) => {
-      invitation is none or is_leader or before.ties.get((key.0, tx.user_id)) is some(:parent)
-    })
-
     kept_invitations = tx.keeps_rule(
       "joining a child's family takes an invitation from a parent or a leader",
-      only_when_invited and only_parents_invite,
+      only_invitees_join(before, after) and only_parents_and_leaders_invite(before, after, tx),
     )
     proved require kept_invitations
 
-    only_own_answers = answers.all_changes(before.answers, (key, _, new_row) => {
-      row = new_row else return true
-      row.owner == key.1
-        and row.read(private_rows.read_as(row.owner)) is some(answer)
-        and answer.account_id == tx.user_id
-        and before.ties.get((row.owner, tx.user_id)) == answer.seat
-    })
-
-    kept_own_answers =
-      tx.keeps_rule("everyone answers for themselves, in their own seat", only_own_answers)
+    kept_own_answers = tx.keeps_rule(
+      "everyone answers for themselves, in their own seat",
+      only_own_answers(before, after, tx),
+    )
     proved require kept_own_answers
 
-    answers_stay = answers.all_old_rows(before.answers, _ => false)
-    kept_answers = tx.keeps_rule("an answer is never rewritten or erased", answers_stay)
+    kept_answers =
+      tx.keeps_rule("an answer is never rewritten or erased", answers_stay(before, after))
     proved require kept_answers
 
-    terms_stay = activities.all_changes(before.activities, (id, old_row, new_row) => {
-      old_row is none or old_row?.terms == new_row?.terms or before.answers.count_under(id) == 0
-    })
-
-    kept_terms = tx.keeps_rule("an activity's terms are fixed once it has an answer", terms_stay)
+    kept_terms = tx.keeps_rule(
+      "an activity's terms are fixed once it has an answer",
+      answered_terms_stay(before, after),
+    )
     proved require kept_terms
   }
 }

@@ -1,0 +1,97 @@
+// The rules that `State.rules` holds every change to. Each compares the state before a change with
+// the state after it. A row is none before it's added, and after it's removed.
+part of state
+
+fn is_leader(tx: Tx) -> Bool { tx.role >= Role.leader.rank() }
+
+fn is_outside_leader(before: State, tx: Tx, child_id: Str) -> Bool {
+  is_leader(tx) and not before.ties.has((child_id, tx.user_id))
+}
+
+// A rule has to see every family's rows. The claim in main.stet keeps this from any other use.
+fn inside<T>(row: Private<T>) -> read T? {
+  from row
+
+  row.read(private_rows.read_as(row.owner))
+}
+
+// ## The club
+
+fn only_own_account(before: State, after: State, tx: Tx) -> Bool {
+  is_leader(tx) or after.accounts.all_changes(before.accounts, (id, _, _) => id == tx.user_id)
+}
+
+fn only_leaders_run_the_club(before: State, after: State, tx: Tx) -> Bool {
+  is_leader(tx)
+    or (after.club == before.club
+      and after.age_changes.all_changes(before.age_changes, (_, _, _) => false)
+      and after.activities.all_changes(before.activities, (_, _, _) => false))
+}
+
+// ## Families
+
+fn only_leaders_admit(before: State, after: State, tx: Tx) -> Bool {
+  after.children.all_changes(before.children, (_, _, new_row) => {
+    row = new_row else return true
+    is_leader(tx) or inside(row)?.membership is some(:pending)
+  })
+}
+
+fn confirmed_details_are_safe(before: State, after: State, tx: Tx) -> Bool {
+  after.children.all_changes(before.children, (id, old_row, new_row) => {
+    row = old_row else return true
+    was = inside(row) else return false
+    if was.membership is :pending or is_outside_leader(before, tx, id) { return true }
+    kept = new_row else return false
+    inside(kept) is some(now) and now.details == was.details and now.membership is not :pending
+  })
+}
+
+fn ties_are_safe(before: State, after: State, tx: Tx) -> Bool {
+  after.ties.all_changes(before.ties, (key, old_seat, new_seat) => {
+    (child_id, account_id) = key
+    if new_seat is none {
+      not after.children.has(child_id) or is_outside_leader(before, tx, child_id)
+    } else {
+      old_seat is none and account_id == tx.user_id
+    }
+  })
+}
+
+fn only_invitees_join(before: State, after: State) -> Bool {
+  after.ties.all_changes(before.ties, (key, _, new_seat) => {
+    (child_id, account_id) = key
+    new_seat is none
+      or not before.children.has(child_id)
+      or before.invitations.get((child_id, before.email_of(account_id)))?.seat == new_seat
+  })
+}
+
+fn only_parents_and_leaders_invite(before: State, after: State, tx: Tx) -> Bool {
+  after.invitations.all_changes(before.invitations, (key, _, invitation) => {
+    invitation is none or is_leader(tx) or before.ties.get((key.0, tx.user_id)) is some(:parent)
+  })
+}
+
+// ## Answers
+
+fn only_own_answers(before: State, after: State, tx: Tx) -> Bool {
+  after.answers.all_changes(before.answers, (key, _, new_row) => {
+    (_, child_id, _) = key
+    row = new_row else return true
+    row.owner == child_id
+      and inside(row) is some(answer)
+      and answer.account_id == tx.user_id
+      and before.ties.get((child_id, tx.user_id)) == answer.seat
+  })
+}
+
+fn answers_stay(before: State, after: State) -> Bool {
+  after.answers.all_old_rows(before.answers, _ => false)
+}
+
+fn answered_terms_stay(before: State, after: State) -> Bool {
+  after.activities.all_changes(before.activities, (id, old_row, new_row) => {
+    old_row is none or old_row?.terms == new_row?.terms or before.answers.count_under(id) == 0
+  })
+}
