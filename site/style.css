@@ -8,9 +8,11 @@
   --font-heading: "Iowan Old Style", Charter, Georgia, serif;
 }
 
-h1 { font-size: 1.9rem }
-h2 { font-size: 1.3rem }
-h3 { font-size: 1.15rem }
+h1, h2, h3 { font-family: var(--font-heading); overflow-wrap: anywhere }
+h1 { font-size: 2rem }
+h2 { font-size: 1.4rem }
+h3 { font-size: 1.25rem }
+main section { border-top: 1px solid var(--border) }
 form.full { max-width: none }
 
 .brand { font-family: var(--font-heading); white-space: normal }
@@ -20,6 +22,10 @@ form.full { max-width: none }
 .prose { max-width: 46rem; white-space: pre-line; overflow-wrap: anywhere }
 a.title { color: inherit; font: 600 1.1rem var(--font-heading); text-decoration: none }
 a.title:hover { color: var(--primary-text); text-decoration: underline }
+.tiles { display: grid; grid-template-columns: repeat(auto-fill, minmax(15rem, 1fr)); gap: .75rem }
+.child-tile { display: flex; align-items: center; gap: .75rem; padding: .75rem 1rem; color: inherit; text-decoration: none }
+.child-tile:hover { border-color: var(--primary) }
+.child-tile small { display: block; color: var(--muted-foreground) }
 .stage-date { margin-top: .25rem; font-size: .875rem }
 
 /* Signing in */

@@ -23,6 +23,7 @@ pub data Form {
   sessions: List<Standing>,
   seat: Seat?,
   question: Question?,
+  needs_account: Bool,  // The child has a say, but no account to answer from.
 }
 
 // One child's forms for all that's coming up, with the soonest first.
@@ -56,6 +57,7 @@ fn form_from(db: State, viewer: Viewer, record: Sheet) -> Form {
     } else {
       none
     },
+    needs_account: has_a_say(:young_person, sessions) and not db.has_own_account(record.child.id),
     sessions,
     seat,
   }

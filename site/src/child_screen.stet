@@ -3,8 +3,10 @@ import locale
 import time { Date }
 import ../../share/ages { Ages, Stage, age_on, birthday_in }
 import ../../src/account
+import ../../src/answers
 import ../../src/children
 import ../../src/family
+import ./family_home { FormList }
 import ./family_section { FamilySection }
 import ./registration { RegistrationMenu, RegistrationNotice }
 import ./shell { Shell }
@@ -14,6 +16,7 @@ view ChildScreen(id: Text) at "/children/{id}" in Shell {
   live me = await Server.account.me()
   live profile = await Server.children.profile(id)
   live members = await Server.family.of_child(id)
+  live forms = await Server.answers.of_child(id)
   live details = @profile.child.details
   live age = age_on(@details.born, @me.today)
 
@@ -36,6 +39,7 @@ view ChildScreen(id: Text) at "/children/{id}" in Shell {
     }
   </StagePath>
   <FamilySection saved={@profile.child} members={@members}/>
+  <FormList forms={@forms}/>
 }
 
 fn start_of(stage: Stage, club_ages: Ages, born: Date) -> Date? {

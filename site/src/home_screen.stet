@@ -1,7 +1,10 @@
 // The first screen, which shows each person whatever is waiting for them.
 import locale
 import ../../src/account
+import ../../src/answers
+import ../../src/children
 import ../../src/family
+import ./family_home { ChildTiles, FirstSteps, FormList }
 import ./offer_notice { OfferNotice }
 import ./shell { Shell }
 import ./stages { StagePath }
@@ -9,12 +12,20 @@ import ./stages { StagePath }
 view HomeScreen() at "/" in Shell {
   live me = await Server.account.me()
   live offers = await Server.family.offers()
+  live own = await Server.children.mine()
+  live forms = await Server.answers.mine()
 
   <title>{@me.club_name}</title>
   <header>
     <hgroup><h1>"Hello, {@me.name}"</h1><p>{locale.date(@me.today, :full)}</p></hgroup>
   </header>
   for offer in @offers { <OfferNotice offer={offer}/> }
+  if not @own.is_empty() {
+    <ChildTiles own={@own} me={@me}/>
+    <FormList forms={@forms}/>
+  } else if not @me.is_leader and @offers.is_empty() {
+    <FirstSteps/>
+  }
   <section>
     <h2>"How consent grows up here"</h2>
     <StagePath club_ages={@me.ages}/>

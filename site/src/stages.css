@@ -20,7 +20,7 @@
 }
 .stage-path small { color: var(--stage); font-weight: 600 }
 .stage-path strong { font: 600 1.15rem var(--font-heading) }
-.stage-path p { color: var(--muted-foreground); font-size: .875rem }
+.stage-path p { margin: 0; color: var(--muted-foreground); font-size: .875rem }
 
 @media (width < 40rem) {
   .stage-path { flex-direction: column; gap: .25rem }

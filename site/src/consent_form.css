@@ -1,0 +1,27 @@
+.consent-form { display: grid; gap: .85rem }
+.consent-form > *, h3, p { margin: 0 }
+.needs-me { border-color: var(--primary); box-shadow: 0 0 0 1px var(--primary) }
+
+header { display: flex; flex-wrap: nowrap; align-items: start; gap: .85rem }
+h3 a { color: inherit; text-decoration: none }
+h3 a:hover { text-decoration: underline }
+h3 .muted { font-weight: 400 }
+header p { font-size: .9rem }
+
+.periods { padding: 0; border-radius: var(--radius); background: var(--muted); list-style: none }
+.periods li { display: grid; grid-template-columns: 12.5rem 1fr auto; align-items: center; gap: .25rem 1rem; margin: 0; padding: .6rem .9rem }
+.periods li + li { border-top: 1px dashed var(--input) }
+.periods small { display: flex; align-items: center; gap: .3rem; color: var(--muted-foreground) }
+.periods .birthday { color: var(--primary-text); font-weight: 600 }
+
+footer { display: flex; flex-wrap: wrap; align-items: center; justify-content: space-between; gap: .6rem }
+.choices { display: flex; gap: .5rem }
+.choices button { min-width: 6.5rem; min-height: 2.6rem }
+.choice-yes[aria-pressed=true] { border-color: transparent; background: #1c7444; color: white }
+.choice-no[aria-pressed=true] { border-color: transparent; background: #b3312c; color: white }
+
+@media (width < 40rem) {
+  .periods li { grid-template-columns: 1fr auto; column-gap: .25rem }
+  .periods .reason { grid-area: 2 / 1 / 3 / 3 }
+  .choices, .choices button { flex: 1 1 100% }
+}

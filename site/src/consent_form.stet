@@ -1,0 +1,138 @@
+// The consent form for one child and one activity.
+import calls
+import icons { Icon }
+import ../../share/consent { Choice, Seat, is_needed }
+import ../../share/standing { Standing }
+import ../../src/answers { Form, Question }
+import ./dates { DateLeaf, short_date }
+import ./stages { stage_name }
+import ./status { StatusBadge }
+
+pub fn needs_my_answer(sheet: Form) -> Bool {
+  seat = sheet.seat else return false
+  sheet.sessions.any(session => session.status is :waiting and session.missing.has(seat))
+}
+
+pub view ConsentForm(sheet: Form) {
+  live terms = sheet.activity.terms
+
+  <article class="card consent-form" class.needs-me={needs_my_answer(sheet)}>
+    <header>
+      if sheet.sessions.first() is some(next) { <DateLeaf day={next.day}/> }
+      <div>
+        <h3>
+          <a href="/activities/{sheet.activity.id}">{@terms.title}</a>
+          <span class="muted">" for {sheet.child_name}"</span>
+        </h3>
+        <p class="muted">"{dates.describe(@terms.schedule)} · {@terms.place}"</p>
+      </div>
+    </header>
+    if not @terms.description.is_blank() { <p class="prose">{@terms.description}</p> }
+    if not sheet.activity.notice.is_blank() {
+      <p class="prose"><b>"Notice: "</b>{sheet.activity.notice}</p>
+    }
+    if not sheet.activity.canceled.is_empty() {
+      <p><b>"Canceled: "</b>{sheet.activity.canceled.map(short_date).join(", ")}</p>
+    }
+    <ol class="periods">
+      for i, period in periods_of(sheet.sessions) key i {
+        <PeriodRow period={period} follows_birthday={i > 0}/>
+      }
+    </ol>
+    if sheet.needs_account {
+      <p>
+        "{sheet.child_name} needs an account to answer. "
+        <a href="/children/{sheet.child_id}">"Invite them"</a>
+      </p>
+    }
+    match (sheet.seat, sheet.question) {
+      (some(seat), some(question)) => <AnswerButtons sheet={sheet} seat={seat} question={question}/>
+      (some(:parent), none) => <footer class="muted">
+        "{sheet.child_name} decides this one alone."
+      </footer>
+      (some(:young_person), none) => <footer class="muted">"A parent decides this one."</footer>
+      (none, _) => {}
+    }
+  </article>
+}
+
+// A run of sessions that need the same answers, and so have the same status.
+data Period { first: Standing, last: Standing }
+
+fn periods_of(sessions: [Standing]) -> List<Period> {
+  var periods = List<Period>()
+  for session in sessions {
+    if periods.last()?.first.stage == session.stage {
+      periods[periods.size - 1].last = session
+    } else {
+      periods.push(Period { first: session, last: session })
+    }
+  }
+
+  periods
+}
+
+view PeriodRow(period: Period, follows_birthday: Bool) {
+  Period { first, last } = period
+
+  <li>
+    <span>
+      <b>
+        if first.day == last.day {
+          "{short_date(first.day)}"
+        } else {
+          "{short_date(first.day)} to {short_date(last.day)}"
+        }
+      </b>
+      <small class.birthday={follows_birthday}>
+        if follows_birthday { <Icon name={icons.cake}/> }
+        "Age {first.age} · {stage_name(first.stage)}"
+      </small>
+    </span>
+    <span class="reason">{first.reason}</span>
+    <StatusBadge status={first.status}/>
+  </li>
+}
+
+view AnswerButtons(sheet: Form, seat: Seat, question: Question) {
+  live decision = calls.deciding_on(question)
+
+  <footer>
+    <p>
+      <b>
+        if question.my_choice is some(choice) {
+          "You said {choice.name}."
+        } else {
+          "What's your answer?"
+        }
+      </b>
+      if reach_of(seat, sheet.sessions) is some(note) { <span class="muted">" {note}"</span> }
+    </p>
+    <div class="choices">
+      for choice in Choice.all {
+        <button
+          class="choice-{choice.name}"
+          aria-label="Say {choice.name} to {question.terms.title} for {sheet.child_name}"
+          aria-pressed={question.my_choice == choice}
+          on.click={await Server.answers.give(@decision.seen, choice)}
+        >
+          if choice is :yes {
+            <Icon name={icons.check}/> "Yes"
+          } else {
+            <Icon name={icons.x}/> "No"
+          }
+        </button>
+      }
+    </div>
+  </footer>
+}
+
+// Says which sessions an answer counts for, unless that's all of them.
+fn reach_of(seat: Seat, sessions: [Standing]) -> Text? {
+  counted = sessions.filter(session => is_needed(seat, session.stage))
+  if counted.size == sessions.size { return none }
+  match seat {
+    :parent => "It counts up to {short_date((try counted.last()).day)}."
+    :young_person => "It counts from {short_date((try counted.first()).day)}."
+  }
+}

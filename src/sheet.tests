@@ -1,0 +1,71 @@
+// The consent forms, as a family sees them on the page.
+import test_tabs { BrowserTab, css }
+import server/scenarios { wait }
+import ./account { joined, signed_in }
+import ./answers { household }
+import ./children { enrolled }
+import ./main { play }
+import ./planning { listed }
+import ./samples { climbing, maya, terms_of, theo }
+
+fn periods(tab: BrowserTab) -> List<Text> {
+  tab.texts(css(".periods b, .periods small, .periods .reason, .periods .badge"))
+    .chunks(4)
+    .map(row => row.join(" | "))
+}
+
+test "a parent and a child each answer, and see the other's answer arrive"
+    with scenarios, test_tabs {
+  play(() => {
+    (home, _) = (household(maya()), listed(climbing()))
+    (laptop, phone) = (home.ann.open_tab("/"), home.own.open_tab("/"))
+    expect laptop.texts(css(".to-do")) == ["1 needs your answer"]
+    laptop.click("Say yes to Climbing for Maya")
+    wait(5s)
+    expect laptop.count(css(".to-do")) == 0
+    expect periods(phone) == [
+      "Mar 3 to Mar 10 | Age 11 · Parent decides | ann said yes | May take part",
+      "Mar 17 to Mar 31 | Age 12 · Both agree | Waiting for Maya | Answer missing",
+    ]
+
+    expect phone.is_visible("What's your answer? It counts from Mar 17.")
+    phone.click("Say yes to Climbing for Maya")
+    wait(5s)
+    expect periods(laptop)[1].ends_with("ann and Maya said yes | May take part")
+    phone.click("Say no to Climbing for Maya")
+    wait(5s)
+    expect periods(laptop)[1].ends_with("Maya said no | Blocked")
+    expect phone.texts(css("[aria-pressed=true]")) == ["No"]
+    expect laptop.texts(css("[aria-pressed=true]")) == ["Yes"]
+  })
+}
+
+test "only those who have a say get the buttons" with scenarios, test_tabs {
+  play(() => {
+    home = household(theo())
+    _ = (listed(terms_of("Hike", "2027-04-10")), listed(climbing()))
+    tab = home.ann.open_tab("/")
+    expect tab.texts(css(".consent-form h3")) == ["Climbing for Theo", "Hike for Theo"]
+    expect tab.is_visible("What's your answer? It counts up to Mar 17.")
+    expect tab.is_visible("Theo decides this one alone.") and tab.count(css(".choices")) == 1
+    expect home.own.open_tab("/").texts(css(".to-do")) == ["2 need your answer"]
+
+    office = signed_in("admin").open_tab("/children/{home.child_id}")
+    expect office.count(css(".consent-form")) == 2 and office.count(css(".choices")) == 0
+  })
+}
+
+test "an answer is for one child and one activity" with scenarios, test_tabs {
+  play(() => {
+    ann = joined("ann")
+    _ = (enrolled(ann, maya()), enrolled(ann, theo()))
+    _ = (listed(terms_of("Quiz", "2027-03-05")), listed(terms_of("Hike", "2027-03-06")))
+    tab = ann.open_tab("/")
+    expect tab.texts(css(".child-tile small")) == ["Age 11 · Parent decides", "Age 15 · Both agree"]
+    expect tab.has_text(css("main"), "Theo needs an account")
+      and not tab.has_text(css("main"), "Maya needs an account")
+    tab.click("Say no to Quiz for Theo")
+    expect tab.texts(css(".periods .badge"))
+      == ["Answer missing", "Blocked", "Answer missing", "Answer missing"]
+  })
+}
