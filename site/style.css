@@ -26,6 +26,10 @@ a.title:hover { color: var(--primary-text); text-decoration: underline }
 .child-tile { display: flex; align-items: center; gap: .75rem; padding: .75rem 1rem; color: inherit; text-decoration: none }
 .child-tile:hover { border-color: var(--primary) }
 .child-tile small { display: block; color: var(--muted-foreground) }
+a.quiet { color: inherit; text-decoration: none }
+a.quiet:hover { text-decoration: underline }
+.date-picker { width: auto }
+@media print { .screen-only { display: none } }
 .stage-date { margin-top: .25rem; font-size: .875rem }
 
 /* Signing in */

@@ -11,6 +11,7 @@ import ./family
 import ./letters
 import ./people
 import ./planning
+import ./registers
 import ./reset
 import ./state { database }
 
@@ -31,6 +32,7 @@ pub fn add(edit router: backend.Router) {
   family.add_routes(edit router)
   people.add_routes(edit router)
   planning.add_routes(edit router)
+  registers.add_routes(edit router)
   reset.add_routes(edit router)
   backend.add_sign_out(edit router, database)
   router.background(() => account_mail.send_codes(database))

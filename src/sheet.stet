@@ -65,6 +65,6 @@ pub fn Sheet.standing_on(self, db: State, day: Date) -> Standing {
 
 // Where the child stands for each session that's still to come, including today's.
 pub fn Sheet.coming(self, db: State) -> List<Standing> {
-  if @child.membership is not :member(_) { return [] }
-  @activity.sessions_from(@today).map(day => @standing_on(db, day))
+  days = @activity.sessions_from(@today).filter(day => @child.is_member_on(day))
+  days.map(day => @standing_on(db, day))
 }

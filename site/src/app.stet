@@ -12,6 +12,7 @@ import ./club_screen
 import ./home_screen
 import ./layout { Layout }
 import ./people_screen
+import ./register_screen
 import ./reset_screens
 import ./sign_in { Welcome }
 

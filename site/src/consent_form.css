@@ -3,8 +3,6 @@
 .needs-me { border-color: var(--primary); box-shadow: 0 0 0 1px var(--primary) }
 
 header { display: flex; flex-wrap: nowrap; align-items: start; gap: .85rem }
-h3 a { color: inherit; text-decoration: none }
-h3 a:hover { text-decoration: underline }
 h3 .muted { font-weight: 400 }
 header p { font-size: .9rem }
 

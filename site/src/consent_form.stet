@@ -21,7 +21,7 @@ pub view ConsentForm(sheet: Form) {
       if sheet.sessions.first() is some(next) { <DateLeaf day={next.day}/> }
       <div>
         <h3>
-          <a href="/activities/{sheet.activity.id}">{@terms.title}</a>
+          <a class="quiet" href="/activities/{sheet.activity.id}">{@terms.title}</a>
           <span class="muted">" for {sheet.child_name}"</span>
         </h3>
         <p class="muted">"{dates.describe(@terms.schedule)} · {@terms.place}"</p>

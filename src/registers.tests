@@ -1,0 +1,122 @@
+import calls { Seen }
+import test_tabs { BrowserTab, css }
+import server/scenarios { wait }
+import ../share/child { Details }
+import ./account { joined, signed_in }
+import ./answers { Household, household, say }
+import ./children { enrolled, own_child, registered }
+import ./club { set_ages, set_time_zone }
+import ./family { linked }
+import ./main { play, skip_days }
+import ./planning { listed }
+import ./samples { climbing, day, maya, theo }
+
+// For climbing, Maya has a parent's yes. Theo wants to go, but his parent Cy has said no. Nobody
+// has answered for Zoe, and Pip's registration is pending. This returns Maya's household and the
+// activity's id.
+pub fn sample_club() -> (Household, Text) {
+  (home, id, cy, di) = (household(maya()), listed(climbing()), joined("cy"), joined("di"))
+  say(home.ann, :yes)
+  say(linked(cy, enrolled(cy, theo()), :young_person, "theo"), :yes)
+  say(cy, :no)
+  _ = enrolled(di, Details { name: "Zoe", born: day("2013-01-01") })
+  _ = registered(di, Details { name: "Pip", born: day("2015-03-20") })
+  (home, id)
+}
+
+fn rows_on(tab: BrowserTab, date: Str) -> List<Text> {
+  tab.visit("/register?date={date}")
+  tab.texts(css("tbody tr > *")).chunks(5).map(row => row.join(" | "))
+}
+
+test "the register follows each child's age on its date" with scenarios, test_tabs {
+  play(() => {
+    (home, _) = sample_club()
+    tab = signed_in("admin").open_tab("/register")
+    expect rows_on(tab, "2027-03-10") == [
+      "Maya | May take part | ann said yes | Parent decides | 11",
+      "Theo | Blocked | cy said no | Both agree | 15",
+      "Zoe | Answer missing | Waiting for di, and for Zoe, who has no account yet | Both agree | 14",
+    ]
+    expect rows_on(tab, "2027-03-24")[..2] == [
+      "Maya | Answer missing | Waiting for Maya | Both agree | 12",
+      "Theo | May take part | Theo said yes | Decides alone | 16",
+    ]
+    expect tab.texts(css(".tally .status")) == ["1 may take part", "2 waiting"]
+    expect rows_on(home.ann.open_tab("/"), "2027-03-10")
+      == ["Maya | May take part | ann said yes | Parent decides | 11"]
+  })
+}
+
+test "any date can be reached, and one with nothing on leads to the next"
+    with scenarios, test_tabs {
+  play(() => {
+    _ = listed(climbing())
+    tab = signed_in("admin").open_tab("/register")
+    tab.click("Go to the next one, on Mar 3, 2027")
+    expect tab.is_visible("No children are in the club on this day.")
+    expect tab.is_visible("Mar 3, 2027, 1 session")
+    tab.click("Next week")
+    tab.click("Mar 12, 2027, 0 sessions")
+    expect tab.is_visible("Go to the next one, on Mar 17, 2027")
+    tab.type("Go to a date", "9999-12-31")
+    tab.press("enter")
+    expect tab.is_visible("Friday, December 31, 9999")
+  })
+}
+
+test "an activity counts each of its sessions, unless it's canceled" with scenarios, test_tabs {
+  play(() => {
+    (_, id) = sample_club()
+    tab = signed_in("admin").open_tab("/activities/{id}")
+    tab.click("Cancel Mar 3, 2027")
+    tab.click("Cancel Mar 31, 2027")
+    expect tab.texts(css(".tally .status")).join(", ")
+      == "1 may take part, 1 waiting, 1 blocked, 2 waiting, 1 blocked, 1 may take part, 2 waiting"
+    expect rows_on(tab, "2027-03-03").is_empty() and tab.is_visible("This session is canceled.")
+  })
+}
+
+test "a past day isn't changed by new answers, ages, members or leavers" with scenarios, test_tabs {
+  play(() => {
+    (home, _) = sample_club()
+    skip_days(2)
+    say(home.bo, :yes)
+    skip_days(1)
+    leader = signed_in("admin")
+    tab = leader.open_tab("/")
+    as_it_was = rows_on(tab, "2027-03-03")
+    expect as_it_was[0].contains("ann and bo said yes")
+
+    say(home.ann, :no)
+    set_ages(leader, 8, 10)
+    _ = enrolled(home.bo, Details { name: "Abe", born: day("2018-01-01") })
+    leader.send(Server.children.mark_as_left(Seen.of(own_child(home.ann, home.child_id))))
+    expect rows_on(tab, "2027-03-03") == as_it_was
+    expect rows_on(tab, "2027-03-10").map(row => Text(row.cut(' ').0)) == ["Abe", "Theo", "Zoe"]
+    expect rows_on(tab, "2027-03-10")[1].contains("May take part")
+  })
+}
+
+test "a no still counts if a new time zone puts the date back" with scenarios {
+  play(() => {
+    ((home, _), leader) = (sample_club(), signed_in("admin"))
+    skip_days(3)
+    say(home.ann, :no)
+    set_time_zone(leader, "Pacific/Honolulu")
+    today = leader.send(Server.registers.of_day(none))
+    expect today.date == day("2027-03-03")
+    expect today.registers[0].entries[0].standing.status is :blocked
+  })
+}
+
+test "a register that's left open moves on to the next day" with scenarios, test_tabs {
+  play(() => {
+    leader = signed_in("admin")
+    set_time_zone(leader, "Pacific/Honolulu")
+    tab = leader.open_tab("/register")
+    expect tab.is_visible("Sunday, February 28, 2027")
+    wait(62m)
+    expect tab.is_visible("Monday, March 1, 2027")
+  })
+}
