@@ -5,6 +5,7 @@ import ./account
 import ./account_mail
 import ./activities
 import ./answers
+import ./birthdays
 import ./children
 import ./club
 import ./family
@@ -27,6 +28,7 @@ pub fn add(edit router: backend.Router) {
   account.add_routes(edit router)
   activities.add_routes(edit router)
   answers.add_routes(edit router)
+  birthdays.add_routes(edit router)
   children.add_routes(edit router)
   club.add_routes(edit router)
   family.add_routes(edit router)

@@ -6,6 +6,7 @@ import ./account_screen
 import ./activities_screen
 import ./activity_forms
 import ./activity_screen
+import ./birthdays_screen
 import ./child_screen
 import ./children_screen
 import ./club_screen

@@ -20,6 +20,7 @@ pub view Shell(children: view()) in Layout {
         <NavLink section=""><Icon name={icons.house}/>"Home"</NavLink>
         <NavLink section="register"><Icon name={icons.clipboard_check}/>"Register"</NavLink>
         <NavLink section="activities"><Icon name={icons.tent}/>"Activities"</NavLink>
+        <NavLink section="birthdays"><Icon name={icons.cake}/>"Birthdays"</NavLink>
         <NavLink section="children">
           <Icon name={icons.users}/>if @me.is_leader { "Children" } else { "Family" }
         </NavLink>

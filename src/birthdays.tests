@@ -1,0 +1,67 @@
+import test_tabs { css }
+import server/scenarios { wait }
+import ./account { signed_in }
+import ./answers { household, say }
+import ./club { set_ages }
+import ./main { play, skip_days }
+import ./planning { listed }
+import ./registers { sample_club }
+import ./samples { day, maya, terms_of }
+
+fn lapsing_days() -> List<Date> {
+  signed_in("admin")
+    .send(Server.birthdays.coming())
+    .filter(it => it.ends_a_permission)
+    .map(it => it.day)
+}
+
+test "a birthday is flagged until the child has said yes too" with scenarios, test_tabs {
+  play(() => {
+    (home, _) = sample_club()
+    tab = signed_in("admin").open_tab("/birthdays")
+    expect tab.texts(css(".lapsing h3, .lapsing small, .lapsing .badge"))
+      == ["Maya turns 12", "From Mar 17, 2027: Waiting for Maya", "May take part", "Answer missing"]
+    expect tab.texts(css(".others h3, .others small, .others .badge"))
+      == ["Theo turns 16", "From Mar 24, 2027: Theo said yes", "Blocked", "May take part"]
+    expect home.ann.open_tab("/birthdays").texts(css("h3")) == ["Maya turns 12"]
+
+    say(home.own, :no)
+    wait(5s)
+    expect tab.texts(css(".lapsing .badge")) == ["May take part", "Blocked"]
+    say(home.own, :yes)
+    wait(5s)
+    expect tab.is_visible("No birthday will interrupt a permission that stands today.")
+    expect tab.texts(css(".others h3")) == ["Maya turns 12", "Theo turns 16"]
+  })
+}
+
+test "a birthday is flagged only if a session goes ahead on or after it" with scenarios {
+  play(() => {
+    date = each("2027-03-16", "2027-03-17", "2027-08-01")
+    (home, id) = (household(maya()), listed(terms_of("Hike", date)))
+    expect lapsing_days().is_empty()
+    say(home.ann, :yes)
+    expect lapsing_days().has(day("2027-03-17")) == (date != "2027-03-16")
+    signed_in("admin").send(Server.planning.set_canceled(id, [day(date)], true))
+    expect lapsing_days().is_empty()
+  })
+}
+
+test "a distant birthday is flagged once, even if the two ages are equal or close" with scenarios {
+  play(() => {
+    (home, _) = (household(maya()), listed(terms_of("Exchange trip", "2029-07-01")))
+    say(home.ann, :yes)
+    set_ages(signed_in("admin"), 13, each(13, 14))
+    expect lapsing_days() == [day("2028-03-17")]
+  })
+}
+
+test "a birthday is coming until the day itself" with scenarios {
+  play(() => {
+    _ = sample_club()
+    skip_days(15)
+    expect lapsing_days() == [day("2027-03-17")]
+    skip_days(1)
+    expect lapsing_days().is_empty()
+  })
+}
