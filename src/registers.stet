@@ -5,6 +5,7 @@ import server/backend { Now, User }
 import ../share/consent { Status }
 import ../share/listing { Listing }
 import ../share/standing { Standing }
+import ../share/terms { Terms }
 import ./access { Viewer }
 import ./sheet { Sheet }
 import ./state { State }
@@ -39,6 +40,20 @@ export query of_activity(user: User, db: State, now: Now, id: Text) -> List<Sess
   sheets = sheets_for(db, viewer, activity)
   activity.terms.schedule.days()
     .map(day => SessionTally { day, tally: tally_of(entries_on(db, sheets, day)) })
+}
+
+pub data NextSession { key activity_id: Text, terms: Terms, day: Date, tally: Tally }
+
+// The next session of each activity, with the soonest first.
+export query next_sessions(user: User, db: State, now: Now) -> List<NextSession> {
+  viewer = access.viewer(db, user, now)
+  sessions = access.activities(db, viewer).filter_map(activity => {
+    day = try activity.sessions_from(viewer.today).first()
+    tally = tally_of(entries_on(db, sheets_for(db, viewer, activity), day))
+    some(NextSession { activity_id: activity.id, terms: activity.terms, day, tally })
+  })
+
+  sessions.sorted_by(it => (it.day, it.terms.schedule.starts))
 }
 
 pub fn sheets_for(db: State, viewer: Viewer, activity: Listing) -> List<Sheet> {

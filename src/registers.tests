@@ -9,7 +9,7 @@ import ./club { set_ages, set_time_zone }
 import ./family { linked }
 import ./main { play, skip_days }
 import ./planning { listed }
-import ./samples { climbing, day, maya, theo }
+import ./samples { climbing, day, maya, terms_of, theo }
 
 // For climbing, Maya has a parent's yes. Theo wants to go, but his parent Cy has said no. Nobody
 // has answered for Zoe, and Pip's registration is pending. This returns Maya's household and the
@@ -118,5 +118,18 @@ test "a register that's left open moves on to the next day" with scenarios, test
     expect tab.is_visible("Sunday, February 28, 2027")
     wait(62m)
     expect tab.is_visible("Monday, March 1, 2027")
+  })
+}
+
+test "a leader's home screen has what needs their attention" with scenarios, test_tabs {
+  play(() => {
+    (home, _) = sample_club()
+    _ = listed(terms_of("Quiz", "2027-03-02"))
+    tab = signed_in("admin").open_tab("/")
+    expect tab.texts(css(".to-confirm b")) == ["Pip"]
+    expect tab.texts(css(".sessions .title, .sessions .status"))
+      == ["Quiz", "3 waiting", "Climbing", "1 may take part", "1 waiting", "1 blocked"]
+    expect tab.texts(css(".lapsing h3")) == ["Maya turns 12"]
+    expect home.own.open_tab("/").texts(css(".lapsing h3")) == ["Maya turns 12"]
   })
 }
