@@ -148,6 +148,18 @@ pub fn answers(db: State, viewer: Viewer, activity_id: Str, child_id: Str) -> Li
   rows.filter_map(stored => open(db, viewer, stored).map(answer => copy answer))
 }
 
+// Each answer for a child, with its activity's title. A family keeps these after they've left.
+pub fn all_answers(db: State, viewer: Viewer, child_id: Str) -> List<(Text, Answer)> {
+  var found = List<(Text, Answer)>()
+  for row in db.activities.all() {
+    for answer in answers(db, viewer, row.key(), child_id) {
+      found.push((row.value().terms.title, answer))
+    }
+  }
+
+  found
+}
+
 pub fn seat_to_answer_in(db: State, viewer: Viewer, child_id: Str) -> Seat {
   db.seat_of(child_id, viewer.id) else fail calls.forbidden(
     "Only a child and their parents can answer, each from their own account."

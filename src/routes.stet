@@ -9,6 +9,7 @@ import ./birthdays
 import ./children
 import ./club
 import ./family
+import ./history
 import ./letters
 import ./people
 import ./planning
@@ -32,6 +33,7 @@ pub fn add(edit router: backend.Router) {
   children.add_routes(edit router)
   club.add_routes(edit router)
   family.add_routes(edit router)
+  history.add_routes(edit router)
   people.add_routes(edit router)
   planning.add_routes(edit router)
   registers.add_routes(edit router)

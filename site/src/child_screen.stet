@@ -6,8 +6,10 @@ import ../../src/account
 import ../../src/answers
 import ../../src/children
 import ../../src/family
+import ../../src/history
 import ./family_home { FormList }
 import ./family_section { FamilySection }
+import ./history_section { HistorySection }
 import ./registration { RegistrationMenu, RegistrationNotice }
 import ./shell { Shell }
 import ./stages { StagePath }
@@ -17,6 +19,7 @@ view ChildScreen(id: Text) at "/children/{id}" in Shell {
   live profile = await Server.children.profile(id)
   live members = await Server.family.of_child(id)
   live forms = await Server.answers.of_child(id)
+  live events = await Server.history.of_child(id)
   live details = @profile.child.details
   live age = age_on(@details.born, @me.today)
 
@@ -40,6 +43,7 @@ view ChildScreen(id: Text) at "/children/{id}" in Shell {
   </StagePath>
   <FamilySection saved={@profile.child} members={@members}/>
   <FormList forms={@forms}/>
+  <HistorySection events={@events}/>
 }
 
 fn start_of(stage: Stage, club_ages: Ages, born: Date) -> Date? {
