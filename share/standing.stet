@@ -27,6 +27,8 @@ pub fn Standing.new(club_ages: Ages, details: Details, day: Date, voices: [Voice
   Standing { day, age, stage, status, missing, reason }
 }
 
+pub fn Standing.waits_for(self, seat: Seat) -> Bool { @status is :waiting and @missing.has(seat) }
+
 // This names only those whose answer counts.
 fn who_said(choice: Choice, stage: Stage, voices: [Voice]) -> Text {
   counted = voices.filter(voice => is_needed(voice.seat, stage) and voice.choice == choice)

@@ -100,4 +100,5 @@ export mutation remove(_: Staff, edit db: State, edit tx: Tx, seen: Seen<Listing
   id = seen.value.id
   seen.check_unchanged(unanswered(db, access.writer(db, tx), id))
   db.activities.remove(id)
+  db.reminded_on.remove(id)
 }

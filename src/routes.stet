@@ -14,6 +14,7 @@ import ./letters
 import ./people
 import ./planning
 import ./registers
+import ./reminders
 import ./reset
 import ./state { database }
 
@@ -37,6 +38,7 @@ pub fn add(edit router: backend.Router) {
   people.add_routes(edit router)
   planning.add_routes(edit router)
   registers.add_routes(edit router)
+  reminders.add_routes(edit router)
   reset.add_routes(edit router)
   backend.add_sign_out(edit router, database)
   router.background(() => account_mail.send_codes(database))

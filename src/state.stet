@@ -79,6 +79,7 @@ pub type State {
   pub invitations: store.Table<(Text, Text), Invitation, store.InMemory, InvitationIndexes> =
     store.Table(),
   pub answers: store.Table<(Text, Text, Text), Private<Answer>> = store.Table(),
+  pub reminded_on: store.Table<Text, Date> = store.Table(),  // by activity id
 }
 
 pub State is store.Tables

@@ -6,8 +6,10 @@ import router
 import time { Date }
 import widgets/dialog { Dialog }
 import widgets/menus { Menu, MenuItem, MenuLink }
+import widgets/toasts
 import ../../share/listing { Listing }
 import ../../src/planning
+import ../../src/reminders
 
 pub view ActivityMenu(activity: Listing, today: Date) {
   live decision = calls.deciding_on(activity)
@@ -36,6 +38,23 @@ pub view ActivityMenu(activity: Listing, today: Date) {
     }
   }
 
+  action remind() {
+    skip if running
+
+    sent = await Server.reminders.send(activity.id)
+    if sent == 0 {
+      toasts.show("Nobody who has an account is holding this up.")
+    } else {
+      toasts.show(
+        "A reminder is on its way to {sent.with_noun("person", "people")}.",
+        kind: :success,
+      )
+    }
+  }
+
+  if not @remaining.is_empty() {
+    <button on.click={remind()}><Icon name={icons.mail}/>"Send reminders"</button>
+  }
   <Menu>
     view label() { "Manage" <Icon name={icons.chevron_down}/> }
     <MenuItem on.click={@is_writing_notice = true}>"Post a notice"</MenuItem>

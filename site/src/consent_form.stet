@@ -10,7 +10,7 @@ import ./status { StatusBadge }
 
 pub fn needs_my_answer(sheet: Form) -> Bool {
   seat = sheet.seat else return false
-  sheet.sessions.any(session => session.status is :waiting and session.missing.has(seat))
+  sheet.sessions.any(session => session.waits_for(seat))
 }
 
 pub view ConsentForm(sheet: Form) {
