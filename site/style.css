@@ -28,7 +28,9 @@ a.title:hover { color: var(--primary-text); text-decoration: underline }
 .child-tile small { display: block; color: var(--muted-foreground) }
 a.quiet { color: inherit; text-decoration: none }
 a.quiet:hover { text-decoration: underline }
-.date-picker { width: auto }
+.date-picker { flex-wrap: nowrap }
+.date-picker input { width: auto }
+.alert > .row { flex: 1 }
 @media print { .screen-only { display: none } }
 .stage-date { margin-top: .25rem; font-size: .875rem }
 
@@ -40,6 +42,7 @@ a.quiet:hover { text-decoration: underline }
 @media (width < 52rem) { .welcome { grid-template-columns: 1fr; align-content: center; gap: 1.5rem } }
 
 .sign-in { width: 100%; max-width: 24rem; margin-inline: auto }
+.sign-in button { width: 100%; min-height: 2.5rem }
 .signed-out { visibility: hidden }
 .sign-in-again { width: 26rem; border: 0; background: none; box-shadow: none }
 .sign-in-again[open] { display: grid; gap: 1rem }

@@ -112,7 +112,7 @@ pub fn invitations_to(db: State, viewer: Viewer) -> List<((Text, Text), Invitati
 // ## Activities
 // They say where children will be and when, so just having an account isn't enough to see them.
 
-fn may_see_activities(db: State, viewer: Viewer) -> Bool {
+pub fn may_see_activities(db: State, viewer: Viewer) -> Bool {
   viewer.is_leader or own_children(db, viewer).any(it => it.membership is :member(_))
 }
 

@@ -17,6 +17,7 @@ pub data Me {
   is_leader: Bool,
   is_admin: Bool,
   may_register: Bool,
+  may_see_activities: Bool,
   club_name: Text,
   ages: Ages,
   today: Date,
@@ -29,6 +30,7 @@ export query me(user: User, db: State, now: Now) -> Me {
     is_leader: viewer.is_leader,
     is_admin: user.role >= Role.admin.rank(),
     may_register: access.may_register(db, viewer),
+    may_see_activities: access.may_see_activities(db, viewer),
     club_name: db.club.name,
     ages: db.ages_on(viewer.today),
     today: viewer.today,

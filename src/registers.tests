@@ -25,14 +25,14 @@ pub fn sample_club() -> (Household, Text) {
 }
 
 fn rows_on(tab: BrowserTab, date: Str) -> List<Text> {
-  tab.visit("/register?date={date}")
+  tab.visit("/calendar?date={date}")
   tab.texts(css("tbody tr > *")).chunks(5).map(row => row.join(" | "))
 }
 
 test "the register follows each child's age on its date" with scenarios, test_tabs {
   play(() => {
     (home, _) = sample_club()
-    tab = signed_in("admin").open_tab("/register")
+    tab = signed_in("admin").open_tab("/calendar")
     expect rows_on(tab, "2027-03-10") == [
       "Maya | May take part | ann said yes | Parent decides | 11",
       "Theo | Blocked | cy said no | Both agree | 15",
@@ -52,7 +52,7 @@ test "any date can be reached, and one with nothing on leads to the next"
     with scenarios, test_tabs {
   play(() => {
     _ = listed(climbing())
-    tab = signed_in("admin").open_tab("/register")
+    tab = signed_in("admin").open_tab("/calendar")
     tab.click("Go to the next one, on Mar 3, 2027")
     expect tab.is_visible("No children are in the club on this day.")
     expect tab.is_visible("Mar 3, 2027, 1 session")
@@ -60,7 +60,7 @@ test "any date can be reached, and one with nothing on leads to the next"
     tab.click("Mar 12, 2027, 0 sessions")
     expect tab.is_visible("Go to the next one, on Mar 17, 2027")
     tab.type("Go to a date", "9999-12-31")
-    tab.press("enter")
+    tab.click("Go")
     expect tab.is_visible("Friday, December 31, 9999")
   })
 }
@@ -114,7 +114,7 @@ test "a register that's left open moves on to the next day" with scenarios, test
   play(() => {
     leader = signed_in("admin")
     set_time_zone(leader, "Pacific/Honolulu")
-    tab = leader.open_tab("/register")
+    tab = leader.open_tab("/calendar")
     expect tab.is_visible("Sunday, February 28, 2027")
     wait(62m)
     expect tab.is_visible("Monday, March 1, 2027")

@@ -20,10 +20,10 @@ view ActivitiesScreen() at "/activities" in Shell {
       <a class="button primary" href="/activities/new"><Icon name={icons.plus}/>"New activity"</a>
     }
   </header>
-  if @coming.is_empty() {
-    <p class="empty">
-      "Nothing is coming up. Families see the activities here once their child is confirmed."
-    </p>
+  if not @me.may_see_activities {
+    <p class="empty">"You'll see the activities once your family has a child in the club."</p>
+  } else if @coming.is_empty() {
+    <p class="empty">"Nothing is coming up."</p>
   }
   <ul class="list">
     for activity in @coming.sorted_by(it => next_day(it, @me.today)) {

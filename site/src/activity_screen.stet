@@ -53,7 +53,7 @@ view SessionRow(activity: Listing, session: SessionTally, me: Me) {
   <li>
     <DateLeaf day={day}/>
     <div>
-      <a class="title" href="/register?date={day}">{locale.date(day, :weekday)}</a>
+      <a class="title" href="/calendar?date={day}">{locale.date(day, :weekday)}</a>
       <small>{locale.relative_date(day, me.today)}</small>
     </div>
     <TallyBar tally={session.tally}/>

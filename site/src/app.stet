@@ -7,13 +7,13 @@ import ./activities_screen
 import ./activity_forms
 import ./activity_screen
 import ./birthdays_screen
+import ./calendar_screen
 import ./child_screen
 import ./children_screen
 import ./club_screen
 import ./home_screen
 import ./layout { Layout }
 import ./people_screen
-import ./register_screen
 import ./reset_screens
 import ./sign_in { Welcome }
 

@@ -75,7 +75,7 @@ view BirthdayCard(birthday: Birthday, today: Date) {
 view EffectRow(effect: Effect) {
   <li>
     <div>
-      <a class="quiet" href="/register?date={effect.becomes.day}"><b>{effect.title}</b></a>
+      <a class="quiet" href="/calendar?date={effect.becomes.day}"><b>{effect.title}</b></a>
       <small>"From {locale.date(effect.becomes.day)}: {effect.becomes.reason}"</small>
     </div>
     <div class="change">

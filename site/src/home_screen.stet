@@ -32,13 +32,15 @@ view HomeScreen() at "/" in Shell {
     <ToConfirm everyone={@everyone}/>
     <NextSessions sessions={@sessions}/>
   }
-  if @milestones.any(it => it.ends_a_permission) {
-    <LapsingPermissions all={@milestones} today={@me.today}/>
-  }
   if not @own.is_empty() {
     <FormList forms={@forms}/>
   } else if not @me.is_leader and @offers.is_empty() {
     <FirstSteps/>
+  }
+
+  // This comes and goes as people answer, so above the forms it would move their buttons.
+  if @milestones.any(it => it.ends_a_permission) {
+    <LapsingPermissions all={@milestones} today={@me.today}/>
   }
   <section>
     <h2>"How consent grows up here"</h2>

@@ -47,7 +47,7 @@ pub view NextSessions(sessions: List<NextSession>) {
         <li>
           <DateLeaf day={session.day}/>
           <div>
-            <a class="title" href="/register?date={session.day}">{session.terms.title}</a>
+            <a class="title" href="/calendar?date={session.day}">{session.terms.title}</a>
             <small>
               "{locale.date(session.day, :weekday)} at {locale.time(session.terms.schedule.starts)} · {session.terms.place}"
             </small>

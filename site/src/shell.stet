@@ -18,7 +18,7 @@ pub view Shell(children: view()) in Layout {
       <a class="brand" href="/"><Icon name={icons.sprout}/>{@me.club_name}</a>
       <nav>
         <NavLink section=""><Icon name={icons.house}/>"Home"</NavLink>
-        <NavLink section="register"><Icon name={icons.clipboard_check}/>"Register"</NavLink>
+        <NavLink section="calendar"><Icon name={icons.calendar_check}/>"Calendar"</NavLink>
         <NavLink section="activities"><Icon name={icons.tent}/>"Activities"</NavLink>
         <NavLink section="birthdays"><Icon name={icons.cake}/>"Birthdays"</NavLink>
         <NavLink section="children">

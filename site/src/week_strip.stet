@@ -9,7 +9,7 @@ pub view WeekStrip(chosen: Date, today: Date, sessions: List<Date>) {
 
   <nav class="week" aria-label="Days of the week">
     if chosen.plus_days(-7) is some(day) {
-      <a class="button ghost icon" href="/register?date={day}" aria-label="Previous week">
+      <a class="button ghost icon" href="/calendar?date={day}" aria-label="Previous week">
         <Icon name={icons.chevron_left}/>
       </a>
     }
@@ -18,7 +18,7 @@ pub view WeekStrip(chosen: Date, today: Date, sessions: List<Date>) {
       <a
         class="day"
         class.today={day == today}
-        href="/register?date={day}"
+        href="/calendar?date={day}"
         aria-label="{locale.date(day)}, {count.with_noun("session", "sessions")}"
         aria-current={if day == chosen { "date" }}
       >
@@ -28,7 +28,7 @@ pub view WeekStrip(chosen: Date, today: Date, sessions: List<Date>) {
       </a>
     }
     if chosen.plus_days(7) is some(day) {
-      <a class="button ghost icon" href="/register?date={day}" aria-label="Next week">
+      <a class="button ghost icon" href="/calendar?date={day}" aria-label="Next week">
         <Icon name={icons.chevron_right}/>
       </a>
     }

@@ -15,7 +15,7 @@ import ./stages { stage_name }
 import ./status { StatusBadge, TallyBar }
 import ./week_strip { WeekStrip }
 
-view RegisterScreen(date: Date? = none) at "/register" in Shell {
+view CalendarScreen(date: Date? = none) at "/calendar" in Shell {
   live me = await Server.account.me()
   live day = await Server.registers.of_day(date)
   live all = await Server.activities.list()
@@ -25,25 +25,21 @@ view RegisterScreen(date: Date? = none) at "/register" in Shell {
   <header>
     <hgroup><h1>"Who may take part"</h1><p>{locale.date(@day.date, :full)}</p></hgroup>
     <div class="row screen-only">
-      <input
-        type="date"
-        class="date-picker"
-        aria-label="Go to a date"
-        value={@day.date}
-        on.change={router.replace("/register?date={value}")}
-      />
-      <a class="button" href="/register">"Today"</a>
+      <DatePicker shown={@day.date} key={@day.date.day_number()}/>
+      <a class="button" href="/calendar">"Today"</a>
       <button class="wide-only" on.click={Window.print()}>
         <Icon name={icons.printer}/>"Print"
       </button>
     </div>
   </header>
   <WeekStrip chosen={@day.date} today={@me.today} sessions={@sessions}/>
-  if @day.registers.is_empty() {
+  if not @me.may_see_activities {
+    <p class="empty">"You'll see the calendar once your family has a child in the club."</p>
+  } else if @day.registers.is_empty() {
     <div class="empty">
       <p>"There's no activity on this day."</p>
       if @sessions.filter(it => it > @day.date).min() is some(next) {
-        <a class="button" href="/register?date={next}">
+        <a class="button" href="/calendar?date={next}">
           "Go to the next one, on {locale.date(next)}"
         </a>
       }
@@ -54,6 +50,16 @@ view RegisterScreen(date: Date? = none) at "/register" in Shell {
   for register in @day.registers key register.activity.id {
     <RegisterTable register={register} day={@day.date}/>
   }
+}
+
+// This waits for a press, since a date that's half typed is still a valid one.
+view DatePicker(shown: Date) {
+  fn go_to(date: Date) { router.push("/calendar?date={date}") }
+
+  <form class="row date-picker" data-never-store="" on.submit={go_to(form)}>
+    <input type="date" name="date" aria-label="Go to a date" value={shown} required/>
+    <button>"Go"</button>
+  </form>
 }
 
 data Row { id: Text, name: Text, age: Int, stage: Text, status: Status, reason: Text }
@@ -71,8 +77,8 @@ view RegisterTable(register: Register, day: Date) {
     column("name", "Child"),
     column("status", "Status", cell_class: "card-top"),
     column("reason", "Why", sortable: false, cell_class: "wrap"),
-    column("stage", "Who decides"),
-    column("age", "Age that day"),
+    column("stage", "Stage", cell_class: "wide-only"),
+    column("age", "Age that day", cell_class: "wide-only"),
   ]
   live rows = register.entries.map(row_for)
 
