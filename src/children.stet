@@ -20,12 +20,23 @@ export query list(user: User, db: State, now: Now) -> List<Child> {
   access.children(db, access.viewer(db, user, now))
 }
 
-pub data Profile { child: Child, may_amend: Bool }
+// If two parents each registered the same child, one's no wouldn't block the other's yes. So a
+// leader is shown the `lookalikes`, which have the same name or the same birth date.
+pub data Profile { child: Child, may_amend: Bool, lookalikes: List<Child> }
 
 export query profile(user: User, db: State, now: Now, id: Text) -> Profile {
   viewer = access.viewer(db, user, now)
   saved = access.child(db, viewer, id)
-  Profile { child: saved, may_amend: access.may_amend(db, viewer, saved) }
+  lookalikes = access.children(db, viewer).filter(other => {
+    other.id != id
+      and (other.details.born == saved.details.born or have_same_name(other.details, saved.details))
+  })
+
+  Profile { child: saved, may_amend: access.may_amend(db, viewer, saved), lookalikes }
+}
+
+fn have_same_name(one: Details, other: Details) -> Bool {
+  unicode.name_key(one.name) == unicode.name_key(other.name)
 }
 
 export mutation register(edit db: State, edit tx: Tx, details: Details) -> Text {
@@ -55,7 +66,7 @@ fn check_birth_date(born: Date, today: Date) {
 
 fn check_room_for(db: State, viewer: Viewer, details: Details) {
   siblings = access.own_children(db, viewer)
-  if siblings.any(it => unicode.name_key(it.details.name) == unicode.name_key(details.name)) {
+  if siblings.any(it => have_same_name(it.details, details)) {
     fail calls.invalid("You've already registered a child with that name.", field: "name")
   }
 

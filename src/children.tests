@@ -2,7 +2,7 @@ import test_tabs { css }
 import server/scenarios { TestClient, kill, start, wait }
 import ./account { joined, signed_in }
 import ./main { play }
-import ./samples { day, maya }
+import ./samples { day, maya, theo }
 
 // Returns the parent's new child, who is still pending.
 pub fn registered(parent: TestClient, details: Details) -> Child {
@@ -139,5 +139,18 @@ test "a leader marks a child as having left, and takes them back" with scenarios
     expect tab.is_visible("Maya left the club on Mar 1, 2027.")
     tab.click("Take back into the club")
     expect tab.count(css(".alert")) == 0
+  })
+}
+
+test "a leader is warned if a second parent registers the same child" with scenarios, test_tabs {
+  play(() => {
+    (ann, bo) = (joined("ann"), joined("bo"))
+    _ = (enrolled(ann, maya()), enrolled(ann, theo()))
+    again =
+      each(Details { ..maya(), name: "Maya O." }, Details { name: "maya", born: day("2015-03-18") })
+    id = registered(bo, again).id
+    office = signed_in("admin").open_tab("/children/{id}")
+    expect office.texts(css(".alert.danger a")) == ["Maya, born Mar 17, 2015"]
+    expect bo.send(Server.children.profile(id)).lookalikes.is_empty()
   })
 }

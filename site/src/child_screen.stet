@@ -10,7 +10,7 @@ import ../../src/history
 import ./family_home { FormList }
 import ./family_section { FamilySection }
 import ./history_section { HistorySection }
-import ./registration { RegistrationMenu, RegistrationNotice }
+import ./registration { DuplicateWarning, RegistrationMenu, RegistrationNotice }
 import ./shell { Shell }
 import ./stages { StagePath }
 
@@ -31,6 +31,9 @@ view ChildScreen(id: Text) at "/children/{id}" in Shell {
     </hgroup>
     <RegistrationMenu profile={@profile} is_leader={@me.is_leader}/>
   </header>
+  if @me.is_leader and @profile.child.membership is :pending {
+    for other in @profile.lookalikes { <DuplicateWarning other={other}/> }
+  }
   <RegistrationNotice saved={@profile.child} is_leader={@me.is_leader}/>
   <StagePath club_ages={@me.ages} current={@me.ages.stage_at(@age)}>
     view note(stage) {

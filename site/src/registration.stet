@@ -9,6 +9,18 @@ import ../../share/child { Child }
 import ../../src/children { Profile }
 import ./child_forms { CorrectionDialog }
 
+pub view DuplicateWarning(other: Child) {
+  <div class="alert danger">
+    <p>
+      "Is this the same child as "
+      <a href="/children/{other.id}">
+        "{other.details.name}, born {locale.date(other.details.born)}"
+      </a>
+      "? If so, remove this registration and invite the parent to that one, so that every parent's no counts."
+    </p>
+  </div>
+}
+
 pub view RegistrationNotice(saved: Child, is_leader: Bool) {
   live decision = calls.deciding_on(saved)
 
