@@ -12,7 +12,7 @@ pub fn inviting(child_id: Str, seat: Seat, name: Str) -> ExportCall<()> {
   Server.family.invite(child_id, seat, Email.read("{name}@example.com") else never)
 }
 
-fn accepting(person: TestClient) -> ExportCall<()> {
+pub fn accepting(person: TestClient) -> ExportCall<()> {
   Server.family.accept(Seen.of(person.send(Server.family.offers())[0]))
 }
 

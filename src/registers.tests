@@ -133,3 +133,16 @@ test "a leader's home screen has what needs their attention" with scenarios, tes
     expect home.own.open_tab("/").texts(css(".lapsing h3")) == ["Maya turns 12"]
   })
 }
+
+test "a large club's register is all on one page" with scenarios, test_tabs {
+  set_time_limit(2m)
+  play(() => {
+    (ann, leader, _) = (joined("ann"), signed_in("admin"), listed(climbing()))
+    for number in 1..=120 {
+      child = registered(ann, Details { ..maya(), name: "Child {number}" })
+      leader.send(Server.children.admit(Seen.of(child)))
+    }
+
+    expect rows_on(leader.open_tab("/"), "2027-03-03").size == 120
+  })
+}
