@@ -1,7 +1,9 @@
 import test_tabs { css }
 import server/scenarios { wait }
-import ./account { signed_in }
+import ../share/child { Details }
+import ./account { joined, signed_in }
 import ./answers { household, say }
+import ./children { enrolled }
 import ./club { set_ages }
 import ./main { play, skip_days }
 import ./planning { listed }
@@ -63,5 +65,18 @@ test "a birthday is coming until the day itself" with scenarios {
     expect lapsing_days() == [day("2027-03-17")]
     skip_days(1)
     expect lapsing_days().is_empty()
+  })
+}
+
+test "a birthday that affects no activity is listed for the year before it"
+    with scenarios, test_tabs {
+  play(() => {
+    ann = joined("ann")
+    _ = enrolled(ann, Details { name: "Leap", born: day("2016-02-29") })
+    _ = enrolled(ann, Details { name: "Later", born: day("2016-03-01") })
+    expect ann.open_tab("/birthdays").texts(css(".birthday h3, .birthday p")) == [
+      "Leap turns 12",
+      "Feb 29, 2028, in 11 months. From then, they have to agree too. They'll need an account.",
+    ]
   })
 }

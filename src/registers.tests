@@ -3,13 +3,14 @@ import test_tabs { BrowserTab, css }
 import server/scenarios { wait }
 import ../share/child { Details }
 import ./account { joined, signed_in }
-import ./answers { Household, household, say }
+import ./answers { Household, answering, household, say }
 import ./children { enrolled, own_child, registered }
 import ./club { set_ages, set_time_zone }
 import ./family { linked }
 import ./main { play, skip_days }
 import ./planning { listed }
 import ./samples { climbing, day, maya, terms_of, theo }
+import ./birthdays
 
 // For climbing, Maya has a parent's yes. Theo wants to go, but his parent Cy has said no. Nobody
 // has answered for Zoe, and Pip's registration is pending. This returns Maya's household and the
@@ -43,6 +44,7 @@ test "the register follows each child's age on its date" with scenarios, test_ta
       "Theo | May take part | Theo said yes | Decides alone | 16",
     ]
     expect tab.texts(css(".tally .status")) == ["1 may take part", "2 waiting"]
+    expect (tab.attribute(css(".bar-waiting"), "style") else "").contains("flex-grow: 2")
     expect rows_on(home.ann.open_tab("/"), "2027-03-10")
       == ["Maya | May take part | ann said yes | Parent decides | 11"]
   })
@@ -144,5 +146,18 @@ test "a large club's register is all on one page" with scenarios, test_tabs {
     }
 
     expect rows_on(leader.open_tab("/"), "2027-03-03").size == 120
+  })
+}
+
+test "a child who leaves is off today's register, and nobody is asked about them" with scenarios {
+  play(() => {
+    (home, leader) = (household(maya()), signed_in("admin"))
+    _ = (enrolled(home.ann, theo()), listed(terms_of("Quiz", "2027-03-01")))
+    late = answering(home.ann, :yes)
+    leader.send(Server.children.mark_as_left(Seen.of(own_child(home.ann, home.child_id))))
+    expect leader.send(Server.registers.of_day(none)).registers[0].entries.map(it => it.name)
+      == ["Theo"]
+    expect leader.send(Server.birthdays.coming()).map(it => it.name) == ["Theo"]
+    expect home.ann.send(late) fails e and e.message == "Maya isn't in the club at the moment."
   })
 }

@@ -2,7 +2,7 @@
 import test_tabs { BrowserTab, css }
 import server/scenarios { wait }
 import ./account { joined, signed_in }
-import ./answers { household }
+import ./answers { household, say }
 import ./children { enrolled }
 import ./main { play }
 import ./planning { listed }
@@ -67,5 +67,15 @@ test "an answer is for one child and one activity" with scenarios, test_tabs {
     tab.click("Say no to Quiz for Theo")
     expect tab.texts(css(".periods .badge"))
       == ["Answer missing", "Blocked", "Answer missing", "Answer missing"]
+  })
+}
+
+test "nobody is pressed to answer for what's already blocked" with scenarios, test_tabs {
+  play(() => {
+    (home, _) = (household(theo()), listed(terms_of("Camp", "2027-03-05", :daily, "2027-03-07")))
+    say(home.own, :no)
+    tab = home.ann.open_tab("/")
+    expect tab.is_visible("Every day at 6:30 PM, Mar 5 to Mar 7, 2027 · The hall")
+    expect tab.count(css(".to-do")) == 0 and tab.count(css(".choices")) == 1
   })
 }
