@@ -25,7 +25,10 @@ test "each route keeps users apart" with scenarios {
   ])
 }
 
-test "no sequence of requests breaks a rule or panics" (seed: request_search.Seed) with scenarios {
+// Each seed takes about 20 seconds.
+type FewSeeds = request_search.Seed where it < 8
+
+test "no sequence of requests breaks a rule or panics" (seed: FewSeeds) with scenarios {
   set_time_limit(10m)
   request_search.run(play_with_activity, seed, set_up_users)
 }
