@@ -35,3 +35,17 @@ The brief is silent on these. Each says what the app does today.
 - Once a child is confirmed, only a leader from outside their family can change their birth date or unlink an account. So nobody gets round a no by making a child younger or removing whoever said it.
 - Nobody is put in a family by someone else. They register the child, or accept an invitation.
 - A child has at most one account of their own, and that account is never also a parent's.
+
+## Other rules that a user would notice
+- The ages start at 12 and 16, and can be from 1 to 25. If they're equal, the decision passes straight from parent to child.
+- A day that has passed keeps the answers and the ages that it ended with. Correcting a birth date, unlinking an account or taking a child back into the club applies to past days too.
+- A child is on the register of every session from the day that they're confirmed until the day before they're marked as having left.
+- Someone can answer, or change their answer, while they have a say in a session that's today or later and isn't canceled. An answer covers canceled sessions too, if they're restored.
+- An unlinked account's answers stop counting, but stay in the record. A disabled account's go on counting until it's unlinked.
+- Everyone in a family sees each other's answers and addresses.
+- An invitation lasts two weeks, and only while its sender could still send it. Only its sender or a leader can cancel it. Nobody can invite their own address, and a child can have five open at once.
+- A child can be up to 25 when they're registered. A parent can have ten registrations pending, and can't register the same name twice.
+- A leader is warned if a pending child has another's name or birth date, and can confirm their own child.
+- A permission counts as current if today's answers would allow it on the eve of the birthday, even if the activity hasn't begun. The birthday list also has the next year's other birthdays that change whose answer counts.
+- An activity can't begin in the past, and a past session can't be canceled or restored.
+- Reminders go out when a leader asks, at most once a day for each activity. Nobody is reminded about a session that's already blocked.
