@@ -15,6 +15,8 @@ import ./state { Activity, Answer, Invitation, State }
 pub check Viewer { pub readonly id: Text, pub readonly is_leader: Bool, pub readonly today: Date }
 
 pub fn viewer(db: State, user: User, now: Moment) -> Viewer {
+  claim result.id == user.id and result.is_leader == (user.role >= Role.leader.rank())
+
   Viewer { id: user.id, is_leader: user.role >= Role.leader.rank(), today: db.today(now) }
 }
 
