@@ -107,6 +107,22 @@ pub fn may_cancel(viewer: Viewer, invitation: Invitation) -> Bool {
   viewer.is_leader or invitation.sender_id == viewer.id
 }
 
+// A disabled account can't say no, and its yes goes on counting. So a leader mustn't disable anyone
+// who is in one of their own families, or has an open invitation to one.
+pub fn may_disable(db: State, leader_id: Str, account_id: Str, now: Moment) -> Bool {
+  claim result == every child_id: Text {
+    if db.ties.has((child_id, leader_id)) { not is_in_or_invited(db, child_id, account_id, now) }
+  }
+
+  own_ties = db.ties.all_with_key(it => it.account, leader_id).keys()
+  not own_ties.any(((child_id, _)) => is_in_or_invited(db, child_id, account_id, now))
+}
+
+fn is_in_or_invited(db: State, child_id: Str, account_id: Str, now: Moment) -> Bool {
+  db.ties.has((child_id, account_id))
+    or (db.invitations.get((child_id, db.email_of(account_id))) is some(it) and now < it.expires)
+}
+
 pub fn invitations_to(db: State, viewer: Viewer) -> List<((Text, Text), Invitation)> {
   db.invitations.all_with_key(it => it.email, db.email_of(viewer.id)).to_list()
 }

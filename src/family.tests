@@ -5,7 +5,7 @@ import ../share/child { Details }
 import ./account { join_by_form, joined, signed_in }
 import ./children { enrolled, registered }
 import ./main { play, skip_days }
-import ./people { invited }
+import ./people { id_of, invited }
 import ./samples { maya }
 
 pub fn inviting(child_id: Str, seat: Seat, name: Str) -> ExportCall<()> {
@@ -117,7 +117,44 @@ test "one parent can't shut another out, even if they're a leader" with scenario
   })
 }
 
+test "a leader can't disable anyone who is in their own family, or invited to it" with scenarios {
+  play(() => {
+    ((ann, _), outsider) = (invited("ann", each(:leader, :admin)), signed_in("admin"))
+    id = enrolled(ann, maya())
+    relatives = [
+      linked(ann, id, :parent, "bo"),
+      linked(ann, id, :young_person, "own"),
+      joined("cy"),
+    ]
+    outsider.send(inviting(id, :parent, "cy"))
+    for at, name in ["bo", "own", "cy"] {
+      disabling = Server.people.set_disabled(id_of(ann, name), true)
+      expect ann.send(disabling) fails e and e.message.contains("from outside the family")
+      expect relatives[at].send(Server.account.me()).name == name
+      outsider.send(disabling)
+      expect relatives[at].send(Server.account.me()) fails e and e.kind is :signed_out
+    }
+
+    // To any other family, she's an outside leader.
+    _ = enrolled(joined("di"), maya())
+    expect ann.send(Server.people.set_disabled(id_of(ann, "di"), true)) succeeds
+  })
+}
+
 // ## Through the page
+
+test "a leader has no button to disable a relative, but can let one back in"
+    with scenarios, test_tabs {
+  play(() => {
+    ((ann, _), _) = (invited("ann", :leader), joined("di"))
+    _ = linked(ann, enrolled(ann, maya()), :parent, "bo")
+    signed_in("admin").send(Server.people.set_disabled(id_of(ann, "bo"), true))
+    tab = ann.open_tab("/club/people")
+    tab.click("Enable bo@example.com")
+    expect tab.is_visible("Disable di@example.com") and not tab.is_visible("Disable bo@example.com")
+    expect signed_in("bo").send(Server.children.mine()).size == 1
+  })
+}
 
 test "a parent invites their child, who joins and accepts, and a leader unlinks them"
     with scenarios, test_tabs {

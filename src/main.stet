@@ -10,6 +10,7 @@ import server/compression
 import server/config
 import server/earlier_pages
 import server/http
+import server/members
 import server/private_rows
 import server/saved_state
 import ./access
@@ -19,6 +20,11 @@ import ./state { database }
 
 // Only access.open and the store's rules can look inside a child's private rows.
 claim never uses private_rows.read_as except [access.open, state.State.rules]
+
+// Only people.disable can shut someone out of their account.
+claim never uses members.disable except [people.disable]
+claim never uses members.remove_account
+claim never uses members.set_password
 
 fn main() {
   system.private_file_modes()  // so that this machine's other users can't read what it saves

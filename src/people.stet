@@ -4,9 +4,11 @@
 //
 // Nothing here sets a password or an address, since whoever can do that can sign in as anyone, and
 // read what's private to them. People choose their own passwords, by a link that's mailed to them.
-import server/backend { After, Staff, Tx }
+import calls
+import server/backend { After, Now, Staff, Tx }
 import server/members
 import server/password_reset
+import ./access
 import ./account { UserName }
 import ./account_mail
 import ./roles
@@ -33,9 +35,10 @@ pub data Person {
   is_invited: Bool,
   is_disabled: Bool,
   may_change: Bool,
+  is_relative: Bool,  // If so, they can't be disabled by whoever is looking.
 }
 
-export query list(staff: Staff) -> List<Person> {
+export query list(staff: Staff, now: Now) -> List<Person> {
   database.members().list().items.map(member => Person {
     id: member.id,
     name: database.state().name_of(member.id),
@@ -45,6 +48,7 @@ export query list(staff: Staff) -> List<Person> {
     is_disabled: member.disabled,
     may_change: member.role < staff.role
       or (member.role == staff.role and staff.role >= Role.admin.rank() and member.id != staff.id),
+    is_relative: not access.may_disable(database.state().value, staff.id, member.id, now),
   })
 }
 
@@ -81,14 +85,30 @@ export mutation set_role(staff: Staff, edit _db: State, edit tx: Tx, id: Text, r
 // For someone who has left. They're signed out and can't sign in, and their rows stay.
 export mutation set_disabled(
   staff: Staff,
-  edit _db: State,
+  edit db: State,
   edit tx: Tx,
   id: Text,
   is_disabled: Bool,
 ) {
   if is_disabled {
-    members.disable(edit tx, id, members.as_staff(staff), database)
+    disable(staff, db, edit tx, id)
   } else {
     members.enable(edit tx, id, members.as_staff(staff), database)
   }
+}
+
+// A claim in main.stet keeps this the only way to disable anyone.
+fn disable(staff: Staff, db: State, edit tx: Tx, id: Str) {
+  // Nobody disables an account that's tied to the same child as their own.
+  claim before members.disable(_, disabled_id, _, _) {
+    every child_id: Text {
+      not (db.ties.has((child_id, old tx.user_id)) and db.ties.has((child_id, disabled_id)))
+    }
+  }
+
+  if not access.may_disable(db, tx.user_id, id, tx.now) {
+    fail calls.forbidden("Only a leader from outside the family can disable this account.")
+  }
+
+  members.disable(edit tx, id, members.as_staff(staff), database)
 }
