@@ -44,7 +44,7 @@ The brief is silent on these. Each says what the app does today.
 - Someone can answer, or change their answer, while they have a say in a session that's today or later and isn't canceled. An answer covers canceled sessions too, if they're restored.
 - An unlinked account's answers stop counting, but stay in the record. A disabled account's go on counting until it's unlinked.
 - Everyone in a family sees each other's answers and addresses.
-- An invitation lasts two weeks, and only while its sender could still send it. Only its sender or a leader can cancel it. Nobody can invite their own address, and a child can have five open at once.
+- An invitation lasts two weeks, and only while its sender could still send it. Only its sender or a leader from outside the family can cancel it. Nobody can invite their own address, and a child can have five open at once.
 - A child can be up to 25 when they're registered. A parent can have ten registrations pending, and can't register the same name twice.
 - A leader is warned if a pending child has another's name or birth date, and can confirm their own child.
 - A permission counts as current if today's answers would allow it on the eve of the birthday, even if the activity hasn't begun. The birthday list also has the next year's other birthdays that change whose answer counts.

@@ -30,7 +30,7 @@ export query of_child(user: User, db: State, now: Now, child_id: Text) -> Family
     invitees: open_invitations(db, child_id, now).map(((key, invitation)) => Invitee {
       email: key.1,
       seat: invitation.seat,
-      may_cancel: access.may_cancel(viewer, invitation),
+      may_cancel: access.may_cancel(db, viewer, child_id, invitation),
     }),
     may_invite: access.invitation_refusal(db, viewer, saved) is none,
     may_unlink: access.may_unlink(db, viewer, saved),
@@ -94,8 +94,10 @@ export mutation cancel_invitation(edit db: State, edit tx: Tx, child_id: Text, a
   _ = access.child(db, viewer, child_id)
   invitation = db.invitations.get((child_id, address))
     else fail calls.not_found("That invitation has already been answered or canceled.")
-  if not access.may_cancel(viewer, invitation) {
-    fail calls.forbidden("Only its sender or a leader can cancel an invitation.")
+  if not access.may_cancel(db, viewer, child_id, invitation) {
+    fail calls.forbidden(
+      "Only its sender or a leader from outside the family can cancel an invitation."
+    )
   }
 
   db.invitations.remove((child_id, address))

@@ -114,6 +114,12 @@ test "one parent can't shut another out, even if they're a leader" with scenario
     leader.send(accepting(leader))
     expect ann.send(unlinking(id, "Admin")) fails e and e.kind is :forbidden
     expect leader.send(unlinking(id, "ann")) fails e and e.kind is :forbidden
+
+    ann.send(inviting(id, each(:parent, :young_person), "cy"))
+    expect leader.send(Server.family.cancel_invitation(id, "cy@example.com")) fails e
+      and e.kind is :forbidden
+    (outsider, _) = invited("lee", :leader)
+    expect outsider.send(Server.family.cancel_invitation(id, "cy@example.com")) succeeds
   })
 }
 

@@ -73,6 +73,18 @@ fn only_parents_and_leaders_invite(before: State, after: State, tx: Tx) -> Bool 
   })
 }
 
+// Until it expires, an invitation is only ended by its sender, its invitee or an outside leader.
+fn open_invitations_are_safe(before: State, after: State, tx: Tx) -> Bool {
+  after.invitations.all_changes(before.invitations, (key, old_row, _) => {
+    (child_id, address) = key
+    invitation = old_row else return true
+    tx.now >= invitation.expires
+      or invitation.sender_id == tx.user_id
+      or address == before.email_of(tx.user_id)
+      or is_outside_leader(before, tx, child_id)
+  })
+}
+
 // ## Answers
 
 fn only_own_answers(before: State, after: State, tx: Tx) -> Bool {

@@ -178,6 +178,12 @@ pub State is saved_state.Stored {
     )
     proved require kept_invitations
 
+    kept_open_invitations = tx.keeps_rule(
+      "nobody in a family cancels an invitation that someone else sent",
+      open_invitations_are_safe(before, after, tx),
+    )
+    proved require kept_open_invitations
+
     kept_own_answers = tx.keeps_rule(
       "everyone answers for themselves, in their own seat",
       only_own_answers(before, after, tx),

@@ -20,7 +20,7 @@ fn answer_from(account_id: Str, seat: Seat, choice: Choice) -> Private<Answer> {
 }
 
 fn invitation() -> Invitation {
-  Invitation { child_name: "Maya", seat: :parent, sender_id: "ann", expires: Moment.epoch() }
+  Invitation { child_name: "Maya", seat: :parent, sender_id: "ann", expires: Moment.epoch() + 1h }
 }
 
 // Returns whether the rules let this user make this edit to the sample.
@@ -86,6 +86,15 @@ test "joining a child's family takes an invitation from a parent or a leader" {
     :member,
     db => db.invitations.put(("maya", "mal@example.com"), invitation()),
   )
+}
+
+test "nobody in a family cancels an invitation that someone else sent" {
+  key: (Text, Text) = ("maya", "cy@example.com")
+  expect is_allowed(each("ann", "cy"), :member, db => db.invitations.remove(key))
+  expect is_allowed("lee", :leader, db => db.invitations.remove(key))
+  expect not is_allowed("bo", each(:member, :admin), db => db.invitations.remove(key))
+  expired = Invitation { ..invitation(), expires: Moment.epoch() }
+  expect not is_allowed("bo", :member, db => db.invitations.put(key, expired))
 }
 
 fn may_answer(user_id: Str, role: Role, account_id: Str, seat: Seat) -> Bool {
