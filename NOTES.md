@@ -28,6 +28,7 @@ The brief is silent on these. Each says what the app does today.
 - A parent's answer, yes or no, stops counting on the birthday when the child decides alone.
 - Silence is never a yes.
 - An answer is never rewritten or erased. A change of mind is a new answer.
+- An answer carries the time when it was given, and the club's date then. A change of the ages, a confirmation and a leaving are dated the day that they're made, and the history of the ages is never rewritten.
 - Once anyone has answered, what the activity is, and where and when it runs, can't be rewritten or deleted.
 
 ### Families

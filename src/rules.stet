@@ -28,6 +28,12 @@ fn only_leaders_run_the_club(before: State, after: State, tx: Tx) -> Bool {
       and after.activities.all_changes(before.activities, (_, _, _) => false))
 }
 
+fn ages_change_from_today(before: State, after: State, tx: Tx) -> Bool {
+  after.age_changes.all_changes(before.age_changes, (_, old_row, new_row) => {
+    old_row is none and new_row?.since == after.today(tx.now)
+  })
+}
+
 // ## Families
 
 fn only_leaders_admit(before: State, after: State, tx: Tx) -> Bool {
@@ -45,6 +51,25 @@ fn confirmed_details_are_safe(before: State, after: State, tx: Tx) -> Bool {
     kept = new_row else return false
     inside(kept) is some(now) and now.details == was.details and now.membership is not :pending
   })
+}
+
+// A child who is taken back keeps their first day.
+fn memberships_change_from_today(before: State, after: State, tx: Tx) -> Bool {
+  after.children.all_changes(before.children, (_, old_row, new_row) => {
+    today = before.today(tx.now)
+    match (membership_in(old_row), membership_in(new_row)) {
+      (:pending, :member(since)) => since == today
+      (:member(first_day), :left(since, until)) => since == first_day and until == today
+      (:left(first_day, _), :member(since)) => since == first_day
+      (was, now) => was == now
+    }
+  })
+}
+
+// A child who has no row is on no register, just like one who is pending.
+fn membership_in(row: Private<Registration>?) -> Membership {
+  saved = row else return :pending
+  inside(saved)?.membership else :pending
 }
 
 fn ties_are_safe(before: State, after: State, tx: Tx) -> Bool {
@@ -96,6 +121,23 @@ fn only_own_answers(before: State, after: State, tx: Tx) -> Bool {
       and answer.account_id == tx.user_id
       and before.ties.get((child_id, tx.user_id)) == answer.seat
   })
+}
+
+fn answers_are_dated_when_given(before: State, after: State, tx: Tx) -> Bool {
+  after.answers.all_changes(before.answers, (_, _, new_row) => {
+    row = new_row else return true
+    inside(row) is some(answer) and answer.at == tx.now and answer.day == before.today(tx.now)
+  })
+}
+
+// The latest answer, and the latest change of the ages, is the one whose key comes last.
+fn new_rows_come_last(before: State, after: State) -> Bool {
+  after.answers.all_changes(before.answers, (key, _, _) => {
+    before.answers.all().under((key.0, key.1)).after(key).count() == 0
+  })
+    and after.age_changes.all_changes(before.age_changes, (id, _, _) => {
+      before.age_changes.all().after(id).count() == 0
+    })
 }
 
 fn answers_stay(before: State, after: State) -> Bool {

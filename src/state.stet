@@ -156,6 +156,18 @@ pub State is saved_state.Stored {
       tx.keeps_rule("only a leader runs the club", only_leaders_run_the_club(before, after, tx))
     proved require kept_club
 
+    kept_ages = tx.keeps_rule(
+      "the ages change from today, and their history is never rewritten",
+      ages_change_from_today(before, after, tx),
+    )
+    proved require kept_ages
+
+    kept_memberships = tx.keeps_rule(
+      "a child joins or leaves from today, and is never erased once confirmed",
+      memberships_change_from_today(before, after, tx),
+    )
+    proved require kept_memberships
+
     kept_admissions =
       tx.keeps_rule("only a leader confirms a registration", only_leaders_admit(before, after, tx))
     proved require kept_admissions
@@ -189,6 +201,15 @@ pub State is saved_state.Stored {
       only_own_answers(before, after, tx),
     )
     proved require kept_own_answers
+
+    kept_dates = tx.keeps_rule(
+      "an answer has the day and time when it was given",
+      answers_are_dated_when_given(before, after, tx),
+    )
+    proved require kept_dates
+
+    // A proof doesn't know that a new id sorts after the earlier ones.
+    tx.guard_rule("a new answer or change of ages is the latest", new_rows_come_last(before, after))
 
     kept_answers =
       tx.keeps_rule("an answer is never rewritten or erased", answers_stay(before, after))

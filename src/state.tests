@@ -2,12 +2,16 @@
 // would notice if a rule were weakened or removed.
 import ./samples { climbing, day, maya }
 
+// Every change is made at this moment.
+fn now() -> Moment { day("2027-03-01").start_of_day() + 9h }
+
 // Maya is in the club, and her parents are Ann and Bo. Cy has been invited as a third. Bo has said
 // no to climbing.
 fn sample_state() -> State {
   var db = State {}
+  db.age_changes.insert("1", ages_since("2027-02-01"))
   db.activities.insert("climbing", Activity { terms: climbing() })
-  db.put_child("maya", maya(), :member(day("2027-03-01")))
+  db.put_child("maya", maya(), :member(day("2027-02-01")))
   for parent in ["ann", "bo"] { db.ties.insert(("maya", parent), :parent) }
   db.put_account("cy", "Cy", "cy@example.com")
   db.invitations.insert(("maya", "cy@example.com"), invitation())
@@ -15,18 +19,25 @@ fn sample_state() -> State {
   db
 }
 
+fn ages_since(date: Str) -> AgeChange {
+  AgeChange { since: day(date), ages: Ages { agree: 5, alone: 6 } }
+}
+
 fn answer_from(account_id: Str, seat: Seat, choice: Choice) -> Private<Answer> {
-  Private("maya", Answer { account_id, seat, choice, at: Moment.epoch(), day: day("2027-03-01") })
+  Private("maya", Answer { account_id, seat, choice, at: now(), day: day("2027-03-01") })
 }
 
 fn invitation() -> Invitation {
-  Invitation { child_name: "Maya", seat: :parent, sender_id: "ann", expires: Moment.epoch() + 1h }
+  Invitation { child_name: "Maya", seat: :parent, sender_id: "ann", expires: now() + 1h }
 }
 
 // Returns whether the rules let this user make this edit to the sample.
 fn is_allowed(user_id: Str, role: Role, make_edit: fn(edit State)) -> Bool {
-  before = sample_state()
-  var after = copy before, tx = saved_state.fake_tx(user_id, Moment.epoch(), role.rank())
+  is_allowed_from(sample_state(), user_id, role, make_edit)
+}
+
+fn is_allowed_from(before: State, user_id: Str, role: Role, make_edit: fn(edit State)) -> Bool {
+  var after = copy before, tx = saved_state.fake_tx(user_id, now(), role.rank())
   make_edit(edit after)
   saved_state.run_rules(before, after, edit tx)
   tx.broken_rule is none
@@ -41,11 +52,32 @@ test "only a leader can set someone else's name" {
 test "only a leader runs the club" {
   role: Role = each(:member, :leader)
   is_leader = role is :leader
-  change = AgeChange { since: day("2027-03-01"), ages: Ages { agree: 5, alone: 6 } }
-  expect is_allowed("lee", role, db => db.age_changes.put("1", change)) == is_leader
+  change = ages_since("2027-03-01")
+  expect is_allowed("lee", role, db => db.age_changes.put("2", change)) == is_leader
   expect is_allowed("lee", role, db => { db.club.name = "Otters" }) == is_leader
   expect is_allowed("lee", role, db => db.activities.put("new", Activity { terms: climbing() }))
     == is_leader
+}
+
+test "the ages change from today, and their history is never rewritten" {
+  date = each("2027-02-28", "2027-03-01", "2027-03-02")
+  expect is_allowed("lee", :admin, db => db.age_changes.put("2", ages_since(date)))
+    == (date == "2027-03-01")
+  expect not is_allowed("lee", :admin, db => db.age_changes.put("1", ages_since(date)))
+  expect not is_allowed("lee", :admin, db => db.age_changes.remove("1"))
+}
+
+fn may_set_membership(child_id: Str, membership: Membership) -> Bool {
+  is_allowed("lee", :admin, db => db.put_child(child_id, maya(), membership))
+}
+
+test "a child joins or leaves from today, and is never erased once confirmed" {
+  date = day(each("2027-02-28", "2027-03-01", "2027-03-02"))
+  is_today = date == day("2027-03-01")
+  expect may_set_membership("new", :member(date)) == is_today
+  expect may_set_membership("maya", :left(day("2027-02-01"), date)) == is_today
+  expect not may_set_membership("maya", each(:pending, :member(date), :left(date, date)))
+  expect not is_allowed("lee", :admin, db => db.children.remove("maya"))
 }
 
 test "only a leader confirms a registration" {
@@ -57,7 +89,7 @@ test "only a leader confirms a registration" {
 
 test "only a leader from outside the family corrects a confirmed child" {
   (younger, member) =
-    (Details { ..maya(), born: day("2019-01-01") }, Membership.member(day("2027-03-01")))
+    (Details { ..maya(), born: day("2019-01-01") }, Membership.member(day("2027-02-01")))
   expect is_allowed("lee", :leader, db => db.put_child("maya", younger, member))
   expect not is_allowed("ann", :leader, db => db.put_child("maya", younger, member))
   expect not is_allowed("ann", :member, db => db.put_child("maya", maya(), :pending))
@@ -111,6 +143,35 @@ test "everyone answers for themselves, in their own seat" {
   expect not may_answer("ann", role, "bo", :parent)
   expect not may_answer("ann", role, "ann", :young_person)
   expect not may_answer("mal", role, "mal", :parent)
+}
+
+test "an answer has the day and time when it was given, by the club's clock" {
+  var before = sample_state()
+  before.club.time_zone = "Pacific/Honolulu"
+  (at, date) =
+    (each(now() - 1ms, now(), now() + 1ms), each("2027-02-27", "2027-02-28", "2027-03-01"))
+  row = Private("maya", Answer {
+    account_id: "ann",
+    seat: :parent,
+    choice: :yes,
+    at,
+    day: day(date),
+  })
+
+  expect is_allowed_from(
+    before,
+    "ann",
+    :admin,
+    db => db.answers.put(("climbing", "maya", "2"), row),
+  ) == (at == now() and date == "2027-02-28")
+}
+
+test "a new answer or change of ages is the latest" {
+  id = each("0", "2")
+  (answer, change) = (answer_from("bo", :parent, :yes), ages_since("2027-03-01"))
+  expect is_allowed("bo", :member, db => db.answers.put(("climbing", "maya", id), answer))
+    == (id == "2")
+  expect is_allowed("lee", :leader, db => db.age_changes.put(id, change)) == (id == "2")
 }
 
 test "an answer is never rewritten or erased" {
