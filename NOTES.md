@@ -33,6 +33,7 @@ The brief is silent on these. Each says what the app does today.
 
 ### Families
 - Only a leader can confirm a registration, change an activity or set the ages.
+- Only its family or a leader can change or remove a pending registration.
 - Once a child is confirmed, only a leader from outside their family can change their birth date or unlink an account. So nobody gets round a no by making a child younger or removing whoever said it.
 - Only a leader from outside a family can disable an account that's in it, or that has an open invitation to it. So nobody can stop a relative from saying no.
 - Nobody is put in a family by someone else. They register the child, or accept an invitation.

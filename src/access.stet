@@ -105,7 +105,8 @@ pub fn invitation_refusal(db: State, viewer: Viewer, saved: Child) -> Text? {
 // If any parent could cancel one, they could keep another parent from ever having a say. That goes
 // for a parent who is a leader too.
 pub fn may_cancel(db: State, viewer: Viewer, child_id: Str, invitation: Invitation) -> Bool {
-  invitation.sender_id == viewer.id or (viewer.is_leader and db.seat_of(child_id, viewer.id) is none)
+  invitation.sender_id == viewer.id
+    or (viewer.is_leader and db.seat_of(child_id, viewer.id) is none)
 }
 
 // A disabled account can't say no, and its yes goes on counting. So a leader mustn't disable anyone

@@ -74,11 +74,11 @@ fn check_invitee(db: State, child_id: Str, seat: Seat, address: Str, now: Moment
     )
   }
 
-  waiting = open_invitations(db, child_id, now)
-  if waiting.any(((key, _)) => key.1 == address) {
+  if db.invitations.get((child_id, address)) is some(earlier) and now < earlier.expires {
     fail calls.invalid("That address has already been invited.", field: "address")
   }
 
+  waiting = open_invitations(db, child_id, now)
   if seat is :young_person
       and (db.has_own_account(child_id) or waiting.any(((_, it)) => it.seat == seat)) {
     fail calls.invalid("This child already has an account or an invitation of their own.")

@@ -43,6 +43,12 @@ fn only_leaders_admit(before: State, after: State, tx: Tx) -> Bool {
   })
 }
 
+fn registrations_are_safe(before: State, after: State, tx: Tx) -> Bool {
+  after.children.all_changes(before.children, (id, old_row, _) => {
+    old_row is none or is_leader(tx) or before.ties.has((id, tx.user_id))
+  })
+}
+
 fn confirmed_details_are_safe(before: State, after: State, tx: Tx) -> Bool {
   after.children.all_changes(before.children, (id, old_row, new_row) => {
     row = old_row else return true
@@ -147,5 +153,28 @@ fn answers_stay(before: State, after: State) -> Bool {
 fn answered_terms_stay(before: State, after: State) -> Bool {
   after.activities.all_changes(before.activities, (id, old_row, new_row) => {
     old_row is none or old_row?.terms == new_row?.terms or before.answers.count_under(id) == 0
+  })
+}
+
+// ## True of all the rows
+// `State.invariants` tests these after each change, and of the rows that a new release starts with.
+
+fn rows_are_filed_under_their_child(before: State, after: State) -> Bool {
+  after.children.all_changes(before.children, (id, _, row) => row is none or row?.owner == id)
+    and after.answers.all_changes(
+      before.answers,
+      (key, _, row) => row is none or row?.owner == key.1,
+    )
+}
+
+fn own_accounts_are_not_shared(before: State, after: State) -> Bool {
+  after.ties.all_changes(before.ties, (key, _, seat) => {
+    (child_id, account_id) = key
+    match seat {
+      none => true
+      some(:parent) => after.ties.count_by(it => it.young_person, account_id) == 0
+      some(:young_person) => after.ties.count_by(it => it.account, account_id) == 1
+        and after.ties.count_by(it => it.has_own_account, child_id) == 1
+    }
   })
 }

@@ -172,6 +172,12 @@ pub State is saved_state.Stored {
       tx.keeps_rule("only a leader confirms a registration", only_leaders_admit(before, after, tx))
     proved require kept_admissions
 
+    kept_registrations = tx.keeps_rule(
+      "only its family or a leader changes or removes a registration",
+      registrations_are_safe(before, after, tx),
+    )
+    proved require kept_registrations
+
     kept_details = tx.keeps_rule(
       "only a leader from outside the family corrects a confirmed child",
       confirmed_details_are_safe(before, after, tx),
@@ -220,5 +226,19 @@ pub State is saved_state.Stored {
       answered_terms_stay(before, after),
     )
     proved require kept_terms
+  }
+
+  fn invariants(before: State, after: State, edit checks: saved_state.Checks) {
+    kept_accounts = checks.keeps_rule(
+      "a child has at most one account, and it's nobody else's",
+      own_accounts_are_not_shared(before, after),
+    )
+    proved require kept_accounts
+
+    kept_filing = checks.keeps_rule(
+      "a child's details and answers are filed under that child",
+      rows_are_filed_under_their_child(before, after),
+    )
+    proved require kept_filing
   }
 }

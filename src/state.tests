@@ -87,6 +87,17 @@ test "only a leader confirms a registration" {
   expect is_allowed("lee", :leader, db => db.put_child("new", maya(), member))
 }
 
+test "only its family or a leader changes or removes a pending registration" {
+  var before = sample_state()
+  before.put_child("pip", maya(), :pending)
+  before.ties.put(("pip", "ann"), :parent)
+  (user, role, renamed) =
+    (each("ann", "bo", ""), each(Role.member, Role.leader), Details { ..maya(), name: "Pip" })
+  may = user == "ann" or role is :leader
+  expect is_allowed_from(before, user, role, db => db.put_child("pip", renamed, :pending)) == may
+  expect is_allowed_from(before, user, role, db => db.children.remove("pip")) == may
+}
+
 test "only a leader from outside the family corrects a confirmed child" {
   (younger, member) =
     (Details { ..maya(), born: day("2019-01-01") }, Membership.member(day("2027-02-01")))
@@ -118,6 +129,34 @@ test "joining a child's family takes an invitation from a parent or a leader" {
     :member,
     db => db.invitations.put(("maya", "mal@example.com"), invitation()),
   )
+}
+
+test "only a parent's account can be tied to a second child" {
+  (first, second) = (each(Seat.all), each(Seat.all))
+  var before = sample_state()
+  before.ties.put(("theo", "cy"), first)
+  before.invitations.put(("maya", "cy@example.com"), Invitation { ..invitation(), seat: second })
+  expect is_allowed_from(before, "cy", :admin, db => db.ties.put(("maya", "cy"), second))
+    == (first is :parent and second is :parent)
+}
+
+test "a child can't have a second account" {
+  var before = sample_state()
+  before.invitations.put(("maya", "cy@example.com"), Invitation {
+    ..invitation(),
+    seat: :young_person,
+  })
+
+  has_account = each(true, false)
+  if has_account { before.ties.put(("maya", "own"), :young_person) }
+  expect is_allowed_from(before, "cy", :admin, db => db.ties.put(("maya", "cy"), :young_person))
+    != has_account
+}
+
+test "a child's details are filed under that child" {
+  owner = each("new", "maya")
+  row = Private(owner, Registration { details: maya(), membership: :pending })
+  expect is_allowed("cy", :admin, db => db.children.put("new", row)) == (owner == "new")
 }
 
 test "nobody in a family cancels an invitation that someone else sent" {
