@@ -42,6 +42,7 @@ The brief is silent on these. Each says what the app does today.
 ## Other rules that a user would notice
 - The ages start at 12 and 16, and can be from 1 to 25. If they're equal, the decision passes straight from parent to child.
 - A day that has passed keeps the answers and the ages that it ended with. Correcting a birth date, unlinking an account or taking a child back into the club applies to past days too.
+- If a new time zone puts the date back, that day is open for answers again, and those given since count for it. If it has a session, its ages can't be changed.
 - A child is on the register of every session from the day that they're confirmed until the day before they're marked as having left.
 - Someone can answer, or change their answer, while they have a say in a session that's today or later and isn't canceled. An answer covers canceled sessions too, if they're restored.
 - An unlinked account's answers stop counting, but stay in the record. A disabled account's go on counting until it's unlinked.

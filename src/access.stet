@@ -162,17 +162,17 @@ pub fn coming_activities(db: State, viewer: Viewer) -> List<Listing> {
 
 // ## Answers
 
-// The oldest comes first.
-pub fn answers(db: State, viewer: Viewer, activity_id: Str, child_id: Str) -> List<Answer> {
-  rows = db.answers.all().under((activity_id, child_id)).values()
-  rows.filter_map(stored => open(db, viewer, stored).map(answer => copy answer))
+// Each comes with its id, and the oldest comes first.
+pub fn answers(db: State, viewer: Viewer, activity_id: Str, child_id: Str) -> List<(Text, Answer)> {
+  rows = db.answers.all().under((activity_id, child_id)).to_list()
+  rows.filter_map(((key, stored)) => open(db, viewer, stored).map(answer => (key.2, copy answer)))
 }
 
 // Each answer for a child, with its activity's title. A family keeps these after they've left.
 pub fn all_answers(db: State, viewer: Viewer, child_id: Str) -> List<(Text, Answer)> {
   var found = List<(Text, Answer)>()
   for row in db.activities.all() {
-    for answer in answers(db, viewer, row.key(), child_id) {
+    for (_, answer) in answers(db, viewer, row.key(), child_id) {
       found.push((row.value().terms.title, answer))
     }
   }

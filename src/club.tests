@@ -4,9 +4,9 @@ import ./account { joined, signed_in }
 import ./main { play }
 import ./samples { day }
 
-pub fn set_ages(leader: TestClient, agree: Int, alone: Int) {
+pub fn set_ages(leader: TestClient, agree: Int, alone: Int, zone: Text? = none) {
   saved = leader.send(Server.club.settings())
-  wanted = Settings { ..saved, ages: Ages { agree, alone } }
+  wanted = Settings { ..saved, ages: Ages { agree, alone }, time_zone: zone else saved.time_zone }
   _ = leader.send(Server.club.update(Edit.of(saved, wanted)))
 }
 
@@ -41,6 +41,14 @@ test "today's date follows the club's time zone, which has to be a real one" wit
   })
 }
 
+test "a new club can set its ages along with a zone that puts the date back" with scenarios {
+  play(() => {
+    leader = signed_in("admin")
+    set_ages(leader, 10, 14, zone: "Pacific/Honolulu")
+    expect leader.send(Server.account.me()).ages == Ages { agree: 10, alone: 14 }
+  })
+}
+
 test "one leader's settings don't overwrite another's unseen" with scenarios {
   play(() => {
     leader = signed_in("admin")
@@ -49,4 +57,12 @@ test "one leader's settings don't overwrite another's unseen" with scenarios {
     renaming = Edit.of(seen, Settings { ..seen, name: "Otters" })
     expect leader.send(Server.club.update(renaming)) fails e and e.code == "changed_elsewhere"
   })
+}
+
+test "a date that a wrong clock once reached doesn't lock the ages" {
+  var db = State {}
+  (saved, latest) =
+    each(("2027-02-28", "2027-03-01"), ("2027-03-03", "2027-03-03"), ("2027-03-04", "2027-03-01"))
+  db.club.date_reached = day(saved)
+  expect latest_date(db, day("2027-03-01").start_of_day()) == day(latest)
 }

@@ -15,7 +15,7 @@ pub type Sheet {
   pub readonly child: Child,
   pub readonly activity: Listing,
   family: List<Answerer>,
-  answers: List<Answer>,  // oldest first
+  answers: List<(Text, Answer)>,  // with their ids, oldest first
   today: Date,
 }
 
@@ -31,20 +31,29 @@ pub fn name_in(db: State, subject: Child, account_id: Str, seat: Seat) -> Text {
   if seat is :young_person { subject.details.name } else { db.name_of(account_id) }
 }
 
-// Returns this person's latest answer, or if there's a `cutoff`, their latest up to that day.
-fn latest_choice(answers: [Answer], account_id: Str, seat: Seat, cutoff: Date?) -> Choice? {
+// The end of a day that has passed. If a new time zone put the date back to it, the answers from
+// before that change were given in time too, though they have a later date.
+data Cutoff { day: Date, last_change_id: Text }
+
+// Returns this person's latest answer, or if there's a `cutoff`, their latest up to then.
+fn latest_choice(
+  answers: [(Text, Answer)],
+  account_id: Str,
+  seat: Seat,
+  cutoff: Cutoff?,
+) -> Choice? {
   // What counts as someone's answer is always one that they gave themselves.
   claim if result is some(choice) {
-    any answer in answers { answer.account_id == account_id and answer.choice == choice }
+    any (_, answer) in answers { answer.account_id == account_id and answer.choice == choice }
   }
 
-  latest = answers.last_where(answer => {
+  latest = answers.last_where(((id, answer)) => {
     answer.account_id == account_id
       and answer.seat == seat
-      and answer.day <= (cutoff else answer.day)
+      and (cutoff is not some(end) or answer.day <= end.day or id < end.last_change_id)
   })
 
-  latest?.choice
+  latest.map(((_, answer)) => answer.choice)
 }
 
 pub fn Sheet.choice_of(self, account_id: Str, seat: Seat) -> Choice? {
@@ -53,7 +62,12 @@ pub fn Sheet.choice_of(self, account_id: Str, seat: Seat) -> Choice? {
 
 // A day that has passed keeps the answers that it ended with.
 pub fn Sheet.standing_on(self, db: State, day: Date) -> Standing {
-  cutoff = if day < @today { some(day) } else { none }
+  cutoff = if day < @today {
+    some(Cutoff { day, last_change_id: db.last_change_by(day) })
+  } else {
+    none
+  }
+
   voices = @family.map(it => Voice {
     name: it.name,
     seat: it.seat,

@@ -24,7 +24,13 @@ pub data Account { name: UserName, email: Text }
 pub type ClubName = Text
   where not it.is_blank() and it.char_count() <= 60, "Enter a name of up to 60 characters."
 
-pub data Club { name: ClubName = "Our youth club", time_zone: Text = "UTC" }
+pub data Club {
+  name: ClubName = "Our youth club",
+  time_zone: Text = "UTC",
+
+  // The latest date on which these were saved. A new time zone may have put today before it.
+  date_reached: Date? = none,
+}
 
 // The ages are kept as a history, so that changing them doesn't rewrite the days that have passed.
 pub data AgeChange { since: Date, ages: Ages }
@@ -96,6 +102,15 @@ pub fn State.ages_on(self, day: Date) -> Ages {
   }
 
   Ages { agree: 12, alone: 16 }
+}
+
+// The id of the last change of settings that was made on or before this day, or else "".
+pub fn State.last_change_by(self, day: Date) -> Text {
+  for row in @age_changes.all().reversed() {
+    if row.value().since <= day { return row.key() }
+  }
+
+  ""
 }
 
 pub fn State.name_of(self, account_id: Str) -> Text { @accounts.get(account_id)?.name else "" }
