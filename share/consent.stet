@@ -49,6 +49,10 @@ pub fn decide(club_ages: Ages, born: Date, day: Date, voices: [Voice]) -> Verdic
     any voice in voices { voice.choice is some(:yes) }
   }
 
+  // The stage that's shown, and that `is_needed` goes by, asks for those same answers.
+  claim is_needed(:parent, result.stage) == needs_parent
+  claim is_needed(:young_person, result.stage) == needs_child
+
   age = age_on(born, day)
   stage = club_ages.stage_at(age)
   Verdict { age, stage, status: status_at(stage, voices) }
@@ -69,7 +73,7 @@ table combine(stage: Stage, parent: Choice?, child: Choice?) -> Status {
   _               | _          | _          => :waiting
 }
 
-spec fn said(seat: Seat, choice: Choice, voices: [Voice]) -> Bool {
+pub spec fn said(seat: Seat, choice: Choice, voices: [Voice]) -> Bool {
   any voice in voices { voice.seat == seat and voice.choice == some(choice) }
 }
 

@@ -1,8 +1,8 @@
 // Where a child stands for one session, and why, in words.
 import time { Date }
-import ./ages { Ages, Stage }
+import ./ages { Ages, Stage, age_on }
 import ./child { Details }
-import ./consent { Choice, Seat, Status, Voice, choice_of, decide, is_needed }
+import ./consent { Choice, Seat, Status, Voice, choice_of, decide, is_needed, said }
 
 // `missing` has the seats whose answer is needed and hasn't been given.
 pub data Standing {
@@ -15,6 +15,17 @@ pub data Standing {
 }
 
 pub fn Standing.new(club_ages: Ages, details: Details, day: Date, voices: [Voice]) -> Standing {
+  claim result.follows_from(Facts {
+    club_ages,
+    born: details.born,
+    day,
+    parents: joint_answer(said(:parent, :no, voices), said(:parent, :yes, voices)),
+    own: joint_answer(said(:young_person, :no, voices), said(:young_person, :yes, voices)),
+  })
+
+  // No child is kept waiting with nobody to ask, or let in while an answer is missing.
+  claim result.status is :blocked or (result.status is :allowed) == result.missing.is_empty()
+
   consent.Verdict { age, stage, status } = decide(club_ages, details.born, day, voices)
   missing = Seat.all.filter(seat => is_needed(seat, stage) and choice_of(seat, voices) is none)
   reason = match status {
@@ -39,4 +50,36 @@ fn who_sits_in(seat: Seat, child_name: Str, voices: [Voice]) -> Text {
   names = voices.filter(voice => voice.seat == seat).map(voice => voice.name)
   if not names.is_empty() { return names.join(" or ") }
   if seat is :parent { "a parent" } else { "{child_name}, who has no account yet" }
+}
+
+// ## What a standing has to be
+// These repeat SPEC.md for the claims, so they mustn't call the code that decides.
+
+// All that a standing depends on. `parents` is what the child's parents say between them.
+pub spec data Facts { club_ages: Ages, born: Date, day: Date, parents: Choice?, own: Choice? }
+
+pub spec fn joint_answer(has_no: Bool, has_yes: Bool) -> Choice? {
+  if has_no { some(:no) } else if has_yes { some(:yes) } else { none }
+}
+
+spec fn Facts.needs_parent(self) -> Bool { age_on(@born, @day) < @club_ages.alone }
+spec fn Facts.needs_child(self) -> Bool { age_on(@born, @day) >= @club_ages.agree }
+
+pub spec fn Facts.status(self) -> Status {
+  if @needs_parent() and @parents is some(:no) { return :blocked }
+  if @needs_child() and @own is some(:no) { return :blocked }
+  if @needs_parent() and @parents is none { return :waiting }
+  if @needs_child() and @own is none { return :waiting }
+  :allowed
+}
+
+// This covers all but the wording of the `reason`.
+pub spec fn Standing.follows_from(self, facts: Facts) -> Bool {
+  @day == facts.day
+    and @age == age_on(facts.born, facts.day)
+    and (@stage is not :decides_alone) == facts.needs_parent()
+    and (@stage is not :parent_decides) == facts.needs_child()
+    and @status == facts.status()
+    and @missing.has(:parent) == (facts.needs_parent() and facts.parents is none)
+    and @missing.has(:young_person) == (facts.needs_child() and facts.own is none)
 }
