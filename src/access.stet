@@ -8,6 +8,7 @@ import server/private_rows { Private }
 import ../share/child { Child }
 import ../share/consent { Seat }
 import ../share/listing { Listing }
+import ./facts
 import ./roles { Role }
 import ./state { Activity, Answer, Invitation, State }
 
@@ -164,8 +165,23 @@ pub fn coming_activities(db: State, viewer: Viewer) -> List<Listing> {
 
 // Each comes with its id, and the oldest comes first.
 pub fn answers(db: State, viewer: Viewer, activity_id: Str, child_id: Str) -> List<(Text, Answer)> {
-  rows = db.answers.all().under((activity_id, child_id)).to_list()
-  rows.filter_map(((key, stored)) => open(db, viewer, stored).map(answer => (key.2, copy answer)))
+  claim if facts.may_see(db, viewer, child_id) {
+    facts.are_saved_answers(result, db, activity_id, child_id)
+  }
+
+  if not viewer.is_leader and db.seat_of(child_id, viewer.id) is none { return [] }
+  db.answers.keys_in(:under((activity_id, child_id)))
+    .map(key => (key.2, answer_at(db, viewer, key)))
+}
+
+fn answer_at(db: State, viewer: Viewer, key: (Text, Text, Text)) -> Answer {
+  claim facts.saved_answer(db, key) == result
+
+  if db.answers.get(key) is some(stored) and open(db, viewer, stored) is some(answer) {
+    return answer
+  }
+
+  panic("the store's rules file each answer under its child")
 }
 
 // Each answer for a child, with its activity's title. A family keeps these after they've left.

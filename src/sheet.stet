@@ -2,10 +2,11 @@
 // from one, so no two screens can disagree.
 import time { Date }
 import ../share/child { Child }
-import ../share/consent { Choice, Seat, Voice }
+import ../share/consent { Choice, Seat, Voice, said }
 import ../share/listing { Listing }
 import ../share/standing { Standing }
 import ./access { Viewer }
+import ./facts { Occasion }
 import ./state { Answer, State }
 
 // An account that's tied to the child now. Answers from any other no longer count.
@@ -20,10 +21,29 @@ pub type Sheet {
 }
 
 pub fn Sheet.new(db: State, viewer: Viewer, subject: Child, activity: Listing) -> Sheet {
+  claim identical(result.child, subject) and identical(result.activity, activity)
+  claim if facts.may_see(db, viewer, subject.id) { result.is_from(db, viewer.today) }
+
   family = db.family_of(subject.id)
     .map(((id, seat)) => Answerer { id, seat, name: name_in(db, subject, id, seat) })
   answers = access.answers(db, viewer, activity.id, subject.id)
   Sheet { child: subject, activity, family, answers, today: viewer.today }
+}
+
+// Whether the sheet has just the family and the answers that are saved.
+pub spec fn Sheet.is_from(self, db: State, today: Date) -> Bool {
+  @today == today
+    and facts.are_saved_answers(@answers, db, @activity.id, @child.id)
+    and (every member in @family { db.ties.row((@child.id, member.id)) == member.seat })
+    and (every id: Text {
+      if db.ties.row((@child.id, id)) is not none {
+        any member in @family { member.id == id }
+      }
+    })
+}
+
+pub spec fn Sheet.occasion(self, day: Date) -> Occasion {
+  Occasion { activity_id: @activity.id, child: @child, day, today: @today }
 }
 
 // A young person goes by the name that a leader confirmed, whatever their account is called.
@@ -47,6 +67,19 @@ fn latest_choice(
     any (_, answer) in answers { answer.account_id == account_id and answer.choice == choice }
   }
 
+  // It's none only if they gave none in time, and otherwise no answer of theirs comes after it.
+  claim (result is none)
+    == every entry in answers { not is_theirs_by(entry, account_id, seat, cutoff) }
+  claim if result is some(choice) {
+    any at in 0..answers.size {
+      is_theirs_by(answers[at], account_id, seat, cutoff)
+        and answers[at].1.choice == choice
+        and every later in at + 1..answers.size {
+          not is_theirs_by(answers[later], account_id, seat, cutoff)
+        }
+    }
+  }
+
   latest = answers.last_where(((id, answer)) => {
     answer.account_id == account_id
       and answer.seat == seat
@@ -56,12 +89,23 @@ fn latest_choice(
   latest.map(((_, answer)) => answer.choice)
 }
 
+spec fn is_theirs_by(entry: (Text, Answer), account_id: Str, seat: Seat, cutoff: Cutoff?) -> Bool {
+  (id, answer) = entry
+  answer.account_id == account_id and answer.seat == seat and not is_late(id, answer, cutoff)
+}
+
+spec fn is_late(id: Text, answer: Answer, cutoff: Cutoff?) -> Bool {
+  cutoff is some(end) and answer.day > end.day and id >= end.last_change_id
+}
+
 pub fn Sheet.choice_of(self, account_id: Str, seat: Seat) -> Choice? {
   latest_choice(@answers, account_id, seat, none)
 }
 
 // A day that has passed keeps the answers that it ended with.
 pub fn Sheet.standing_on(self, db: State, day: Date) -> Standing {
+  claim if @is_from(db, @today) { result.follows_from(@occasion(day).facts(db)) }
+
   cutoff = if day < @today {
     some(Cutoff { day, last_change_id: db.last_change_by(day) })
   } else {
@@ -74,6 +118,10 @@ pub fn Sheet.standing_on(self, db: State, day: Date) -> Standing {
     choice: latest_choice(@answers, it.id, it.seat, cutoff),
   })
 
+  proof voices_are_last_words(db, self, day, cutoff, voices, :parent, :yes)
+  proof voices_are_last_words(db, self, day, cutoff, voices, :parent, :no)
+  proof voices_are_last_words(db, self, day, cutoff, voices, :young_person, :yes)
+  proof voices_are_last_words(db, self, day, cutoff, voices, :young_person, :no)
   Standing(db.ages_on(day), @child.details, day, voices)
 }
 
@@ -81,4 +129,63 @@ pub fn Sheet.standing_on(self, db: State, day: Date) -> Standing {
 pub fn Sheet.coming(self, db: State) -> List<Standing> {
   days = @activity.sessions_from(@today).filter(day => @child.is_member_on(day))
   days.map(day => @standing_on(db, day))
+}
+
+// ## The proof of `standing_on`
+
+spec fn is_cutoff_for(cutoff: Cutoff?, db: State, occasion: Occasion) -> Bool {
+  every id: Text {
+    if facts.saved_answer(db, (occasion.activity_id, occasion.child.id, id)) is some(answer) {
+      (occasion.answer(db, id) is none) == is_late(id, answer, cutoff)
+    }
+  }
+}
+
+proof fn latest_is_last_word(
+  db: State,
+  occasion: Occasion,
+  answers: [(Text, Answer)],
+  cutoff: Cutoff?,
+  account_id: Text,
+  seat: Seat,
+  choice: Choice,
+) {
+  require facts.are_saved_answers(answers, db, occasion.activity_id, occasion.child.id)
+  require is_cutoff_for(cutoff, db, occasion)
+  claim if latest_choice(answers, account_id, seat, cutoff) == choice {
+    occasion.is_last_word(db, account_id, seat, choice)
+  }
+
+  claim if occasion.is_last_word(db, account_id, seat, choice) {
+    latest_choice(answers, account_id, seat, cutoff) == choice
+  }
+}
+
+proof fn voices_are_last_words(
+  db: State,
+  sheet: Sheet,
+  day: Date,
+  cutoff: Cutoff?,
+  voices: [Voice],
+  seat: Seat,
+  choice: Choice,
+) {
+  require is_cutoff_for(cutoff, db, sheet.occasion(day))
+  require voices.size == sheet.family.size
+  require every at, member in sheet.family {
+    voices[at].seat == member.seat
+      and voices[at].choice == latest_choice(sheet.answers, member.id, member.seat, cutoff)
+  }
+
+  claim if sheet.is_from(db, sheet.today) {
+    said(seat, choice, voices) == sheet.occasion(day).has_said(db, seat, choice)
+  }
+
+  if not sheet.is_from(db, sheet.today) { return }
+  prove every member in sheet.family {
+    (latest_choice(sheet.answers, member.id, seat, cutoff) == choice)
+      == sheet.occasion(day).is_last_word(db, member.id, seat, choice)
+  } by {
+    latest_is_last_word(db, sheet.occasion(day), sheet.answers, cutoff, member.id, seat, choice)
+  }
 }

@@ -97,6 +97,13 @@ pub fn State.today(self, now: Moment) -> Date {
 }
 
 pub fn State.ages_on(self, day: Date) -> Ages {
+  // A day has the ages of the last change that was made on or before it, or else 12 and 16.
+  claim every id: Text {
+    if @is_last_change_by(id, day) { @age_changes.row(id)?.ages == result }
+  }
+
+  claim result == Ages { agree: 12, alone: 16 } or any id: Text { @is_change_by(id, day) }
+
   for row in @age_changes.all().reversed() {
     if row.value().since <= day { return row.value().ages }
   }
@@ -106,11 +113,26 @@ pub fn State.ages_on(self, day: Date) -> Ages {
 
 // The id of the last change of settings that was made on or before this day, or else "".
 pub fn State.last_change_by(self, day: Date) -> Text {
+  claim result == "" or @is_change_by(result, day)
+  claim every id: Text {
+    if @is_change_by(id, day) { id <= result }
+  }
+
   for row in @age_changes.all().reversed() {
     if row.value().since <= day { return row.key() }
   }
 
   ""
+}
+
+pub spec fn State.is_change_by(self, id: Text, day: Date) -> Bool {
+  @age_changes.row(id) is some(change) and change.since <= day
+}
+
+spec fn State.is_last_change_by(self, id: Text, day: Date) -> Bool {
+  @is_change_by(id, day) and every other: Text {
+    if @is_change_by(other, day) { other <= id }
+  }
 }
 
 pub fn State.name_of(self, account_id: Str) -> Text { @accounts.get(account_id)?.name else "" }
@@ -122,6 +144,11 @@ pub fn State.put_account(edit self, id: Str, name: UserName, email: Str) {
 
 // The id and the seat of each account that's tied to a child, with the parents first.
 pub fn State.family_of(self, child_id: Str) -> List<(Text, Seat)> {
+  claim every (id, seat) in result { @ties.row((child_id, id)) == seat }
+  claim every id: Text {
+    if @ties.row((child_id, id)) is some(seat) { result.has((id, seat)) }
+  }
+
   family = @ties.all().under(child_id).map(row => (row.key().1, row.value()))
   family.sorted_by(((id, seat)) => (Int(seat), @name_of(id)))
 }

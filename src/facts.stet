@@ -1,0 +1,95 @@
+// What the saved rows say, for the claims about queries. None of this is built. It reads the tables
+// row by row, so that it shares no mistake with the code that walks them.
+import time { Date }
+import server/private_rows { Private }
+import ../share/child { Child }
+import ../share/consent { Choice, Seat }
+import ../share/standing { Facts, joint_answer }
+import ./access { Viewer }
+import ./state { Answer, State }
+
+spec fn inside<T: Copy>(row: Private<T>?) -> T? {
+  stored = row else return none
+  if stored.read(private_rows.read_as(stored.owner)) is some(found) {
+    some(copy found)
+  } else {
+    none
+  }
+}
+
+pub spec fn may_see(db: State, viewer: Viewer, child_id: Str) -> Bool {
+  viewer.is_leader or db.ties.row((child_id, viewer.id)) is not none
+}
+
+pub spec fn saved_answer(db: State, key: (Text, Text, Text)) -> Answer? {
+  inside(db.answers.row(key))
+}
+
+// Whether these are all of the answers about one child and one activity, in the order of their ids.
+pub spec fn are_saved_answers(
+  answers: [(Text, Answer)],
+  db: State,
+  activity_id: Str,
+  child_id: Str,
+) -> Bool {
+  (every (id, answer) in answers { saved_answer(db, (activity_id, child_id, id)) == answer })
+    and (every id: Text {
+      if saved_answer(db, (activity_id, child_id, id)) is some(answer) { answers.has((id, answer)) }
+    })
+    and (every j in 0..answers.size {
+      every i in 0..j { answers[i].0 < answers[j].0 }
+    })
+}
+
+// One child and one activity on one `day`, as they're seen `today`.
+pub data Occasion { activity_id: Text, child: Child, day: Date, today: Date }
+
+// The answer with this id, unless it came after the day had ended. One that has a later date was in
+// time if a change of settings shows that the date was put back afterward.
+pub spec fn Occasion.answer(self, db: State, id: Text) -> Answer? {
+  answer = saved_answer(db, (@activity_id, @child.id, id)) else return none
+  is_in_time = @day >= @today
+    or answer.day <= @day
+    or any change_id: Text { db.is_change_by(change_id, @day) and id < change_id }
+  if is_in_time { some(answer) } else { none }
+}
+
+// Whether this is what the account said last, in this seat.
+pub spec fn Occasion.is_last_word(
+  self,
+  db: State,
+  account_id: Text,
+  seat: Seat,
+  choice: Choice,
+) -> Bool {
+  any id: Text {
+    @answer(db, id) is some(answer)
+      and answer.account_id == account_id
+      and answer.seat == seat
+      and answer.choice == choice
+      and every other_id: Text {
+        if @answer(db, other_id) is some(other)
+            and other.account_id == account_id
+            and other.seat == seat {
+          other_id <= id
+        }
+      }
+  }
+}
+
+// Whether it's the last word of anyone who has that seat in the child's family now.
+pub spec fn Occasion.has_said(self, db: State, seat: Seat, choice: Choice) -> Bool {
+  any account_id: Text {
+    db.ties.row((@child.id, account_id)) == seat and @is_last_word(db, account_id, seat, choice)
+  }
+}
+
+pub spec fn Occasion.facts(self, db: State) -> Facts {
+  Facts {
+    club_ages: db.ages_on(@day),
+    born: @child.details.born,
+    day: @day,
+    parents: joint_answer(@has_said(db, :parent, :no), @has_said(db, :parent, :yes)),
+    own: joint_answer(@has_said(db, :young_person, :no), @has_said(db, :young_person, :yes)),
+  }
+}
