@@ -13,5 +13,9 @@ pub data Listing {
 
 // The sessions that are going ahead, from `first` on.
 pub fn Listing.sessions_from(self, first: Date) -> List<Date> {
+  claim every day: Date {
+    result.has(day) == (day >= first and @terms.schedule.runs_on(day) and not @canceled.has(day))
+  }
+
   @terms.schedule.days().filter(day => day >= first and not @canceled.has(day))
 }

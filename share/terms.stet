@@ -27,10 +27,20 @@ pub data Terms { title: Title, place: Place, description: Paragraph = "", schedu
 
 // The date of each session, in order.
 pub fn Schedule.days(self) -> List<Date> {
+  claim every day: Date { result.has(day) == @runs_on(day) }
+
   last = @until else @first_day
   match @repeat {
     :once => [@first_day]
     :daily => @first_day.through(last)
     :weekly => @first_day.through(last).filter(day => day.weekday() == @first_day.weekday())
   }
+}
+
+pub spec fn Schedule.runs_on(self, day: Date) -> Bool {
+  if @repeat is :once { return day == @first_day }
+  @until is some(last)
+    and @first_day <= day
+    and day <= last
+    and (@repeat is :daily or day.weekday() == @first_day.weekday())
 }

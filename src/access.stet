@@ -17,6 +17,7 @@ pub check Viewer { pub readonly id: Text, pub readonly is_leader: Bool, pub read
 
 pub fn viewer(db: State, user: User, now: Moment) -> Viewer {
   claim result.id == user.id and result.is_leader == (user.role >= Role.leader.rank())
+  claim result.today == db.today(now)
 
   Viewer { id: user.id, is_leader: user.role >= Role.leader.rank(), today: db.today(now) }
 }
@@ -40,7 +41,13 @@ pub fn open<T>(db: State, viewer: Viewer, stored: Private<T>) -> read T? {
 
 // A stranger gets the same refusal whether or not the child exists.
 pub fn child(db: State, viewer: Viewer, id: Str) -> Child {
-  if db.children.get(id) is some(stored) and open(db, viewer, stored) is some(found) {
+  claim if succeeds {
+    facts.may_see(db, viewer, id) and facts.saved_child(db, id) == result
+  }
+
+  if db.children.get(id) is some(stored)
+      and stored.owner == id
+      and open(db, viewer, stored) is some(found) {
     return Child { id, details: found.details, membership: found.membership }
   }
 
@@ -49,12 +56,26 @@ pub fn child(db: State, viewer: Viewer, id: Str) -> Child {
 
 // A parent's children, or a young person's own record.
 pub fn own_children(db: State, viewer: Viewer) -> List<Child> {
+  claim if succeeds {
+    (every it in result {
+      facts.saved_child(db, it.id) == it and db.ties.has((it.id, viewer.id))
+    })
+      and (every id: Text {
+        if db.ties.has((id, viewer.id)) {
+          any it in result { it.id == id }
+        }
+      })
+      and result.all_distinct(it => it.id)
+  }
+
   keys = db.ties.all_with_key(it => it.account, viewer.id).keys()
   keys.map(((child_id, _)) => child(db, viewer, child_id))
 }
 
 // Every child for a leader, and their own for anyone else, in order of name.
 pub fn children(db: State, viewer: Viewer) -> List<Child> {
+  claim if succeeds { facts.are_visible_children(result, db, viewer) }
+
   visible = if viewer.is_leader {
     db.children.all().keys().map(id => child(db, viewer, id))
   } else {
@@ -134,6 +155,8 @@ pub fn invitations_to(db: State, viewer: Viewer) -> List<((Text, Text), Invitati
 // They say where children will be and when, so just having an account isn't enough to see them.
 
 pub fn may_see_activities(db: State, viewer: Viewer) -> Bool {
+  claim if succeeds { result == facts.may_see_activities(db, viewer) }
+
   viewer.is_leader or own_children(db, viewer).any(it => it.membership is :member(_))
 }
 
@@ -143,6 +166,10 @@ fn listing_of(db: State, viewer: Viewer, id: Str, saved: Activity) -> Listing {
 }
 
 pub fn activity(db: State, viewer: Viewer, id: Str) -> Listing {
+  claim if succeeds {
+    facts.may_see_activities(db, viewer) and result.id == id and facts.is_saved_activity(db, result)
+  }
+
   if may_see_activities(db, viewer) and db.activities.get(id) is some(saved) {
     return listing_of(db, viewer, id, saved)
   }
@@ -152,8 +179,24 @@ pub fn activity(db: State, viewer: Viewer, id: Str) -> Listing {
 
 // These are in the order that they begin.
 pub fn activities(db: State, viewer: Viewer) -> List<Listing> {
+  claim if succeeds {
+    every it in result { facts.is_saved_activity(db, it) }
+  }
+
+  claim if succeeds {
+    if facts.may_see_activities(db, viewer) {
+      every id: Text {
+        if db.activities.has(id) {
+          any it in result { it.id == id }
+        }
+      }
+    } else {
+      result.is_empty()
+    }
+  }
+
   if not may_see_activities(db, viewer) { return [] }
-  all = db.activities.all().map(row => listing_of(db, viewer, row.key(), row.value()))
+  all = db.activities.all().to_list().map(((id, saved)) => listing_of(db, viewer, id, saved))
   all.sorted_by(it => (it.terms.schedule.first_day, it.terms.schedule.starts))
 }
 

@@ -4,6 +4,7 @@ import time { Date }
 import server/private_rows { Private }
 import ../share/child { Child }
 import ../share/consent { Choice, Seat }
+import ../share/listing { Listing }
 import ../share/standing { Facts, joint_answer }
 import ./access { Viewer }
 import ./state { Answer, State }
@@ -20,6 +21,36 @@ spec fn inside<T: Copy>(row: Private<T>?) -> T? {
 pub spec fn may_see(db: State, viewer: Viewer, child_id: Str) -> Bool {
   viewer.is_leader or db.ties.row((child_id, viewer.id)) is not none
 }
+
+// ## Children and activities
+
+pub spec fn saved_child(db: State, id: Str) -> Child? {
+  found = inside(db.children.row(id)) else return none
+  Child { id, details: found.details, membership: found.membership }
+}
+
+// Whether these are all the children that the viewer may see, and each is there once.
+pub spec fn are_visible_children(children: [Child], db: State, viewer: Viewer) -> Bool {
+  (every it in children { saved_child(db, it.id) == it and may_see(db, viewer, it.id) })
+    and (every id: Text {
+      if may_see(db, viewer, id) and saved_child(db, id) is some(it) { children.has(it) }
+    })
+    and children.all_distinct(it => it.id)
+}
+
+pub spec fn is_saved_activity(db: State, activity: Listing) -> Bool {
+  db.activities.row(activity.id) is some(saved)
+    and saved.terms == activity.terms
+    and saved.canceled == activity.canceled
+}
+
+pub spec fn may_see_activities(db: State, viewer: Viewer) -> Bool {
+  viewer.is_leader or any id: Text {
+    may_see(db, viewer, id) and saved_child(db, id)?.membership is some(:member(_))
+  }
+}
+
+// ## Answers
 
 pub spec fn saved_answer(db: State, key: (Text, Text, Text)) -> Answer? {
   inside(db.answers.row(key))
