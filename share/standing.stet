@@ -56,7 +56,7 @@ fn who_sits_in(seat: Seat, child_name: Str, voices: [Voice]) -> Text {
 // These repeat SPEC.md for the claims, so they mustn't call the code that decides.
 
 // All that a standing depends on. `parents` is what the child's parents say between them.
-pub spec data Facts { club_ages: Ages, born: Date, day: Date, parents: Choice?, own: Choice? }
+pub data Facts { club_ages: Ages, born: Date, day: Date, parents: Choice?, own: Choice? }
 
 pub spec fn joint_answer(has_no: Bool, has_yes: Bool) -> Choice? {
   if has_no { some(:no) } else if has_yes { some(:yes) } else { none }

@@ -50,6 +50,12 @@ pub spec fn may_see_activities(db: State, viewer: Viewer) -> Bool {
   }
 }
 
+// A child is in the club from the day that they're confirmed until the day before they leave.
+pub spec fn is_in_club(subject: Child, day: Date) -> Bool {
+  (subject.membership is :member(since) and day >= since)
+    or (subject.membership is :left(first, until) and day >= first and day < until)
+}
+
 // ## Answers
 
 pub spec fn saved_answer(db: State, key: (Text, Text, Text)) -> Answer? {
@@ -116,8 +122,10 @@ pub spec fn Occasion.has_said(self, db: State, seat: Seat, choice: Choice) -> Bo
 }
 
 pub spec fn Occasion.facts(self, db: State) -> Facts {
+  opaque
+
   Facts {
-    club_ages: db.ages_on(@day),
+    club_ages: db.ages_in_force(@day),
     born: @child.details.born,
     day: @day,
     parents: joint_answer(@has_said(db, :parent, :no), @has_said(db, :parent, :yes)),

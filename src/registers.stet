@@ -7,6 +7,7 @@ import ../share/listing { Listing }
 import ../share/standing { Standing }
 import ../share/terms { Terms }
 import ./access { Viewer }
+import ./facts { Occasion }
 import ./sheet { Sheet }
 import ./state { State }
 
@@ -20,21 +21,60 @@ pub data Day { date: Date, registers: List<Register> }
 
 // Without a date, this gives today's.
 export query of_day(user: User, db: State, now: Now, date: Date?) -> Day {
+  spec caller = access.viewer(db, user, now)
+
+  // Each register is of an activity that runs that day, and has what the saved rows call for.
+  claim if succeeds {
+    result.date == (date else caller.today)
+      and every register in result.registers { register.is_right(db, caller, result.date) }
+  }
+
+  // No activity that runs that day is left out.
+  claim if succeeds and facts.may_see_activities(db, caller) {
+    every id: Text {
+      if db.activities.row(id) is some(saved) and saved.terms.schedule.runs_on(result.date) {
+        any register in result.registers { register.activity.id == id }
+      }
+    }
+  }
+
   viewer = access.viewer(db, user, now)
   day = date else viewer.today
-  running = access.activities(db, viewer).filter(it => it.terms.schedule.days().has(day))
-  registers = running.sorted_by(it => it.terms.schedule.starts).map(activity => {
-    entries = entries_on(db, sheets_for(db, viewer, activity), day)
-    Register { activity, tally: tally_of(entries), entries }
-  })
+  running = running_on(access.activities(db, viewer), day)
+  Day { date: day, registers: running.map(activity => register_on(db, viewer, activity, day)) }
+}
 
-  Day { date: day, registers }
+// The earliest in the day comes first.
+fn running_on(activities: [Listing], day: Date) -> List<Listing> {
+  claim every it in result { activities.has(it) and it.terms.schedule.runs_on(day) }
+  claim every it in activities {
+    if it.terms.schedule.runs_on(day) { result.has(it) }
+  }
+
+  running = activities.filter(it => it.terms.schedule.days().has(day))
+  running.sorted_by(it => it.terms.schedule.starts)
+}
+
+fn register_on(db: State, viewer: Viewer, activity: Listing, day: Date) -> Register {
+  claim if succeeds {
+    identical(result.activity, activity)
+      and are_entries_for(result.entries, db, viewer, activity, day)
+      and result.tally.counts(result.entries)
+  }
+
+  entries = entries_on(db, sheets_for(db, viewer, activity), day)
+  Register { activity, tally: tally_of(entries), entries }
 }
 
 pub data SessionTally { day: Date, tally: Tally }
 
 // This has every session of the activity, even one that's past or canceled.
 export query of_activity(user: User, db: State, now: Now, id: Text) -> List<SessionTally> {
+  spec caller = access.viewer(db, user, now)
+  claim if succeeds {
+    every session in result { session.tally.is_right(db, caller, id, session.day) }
+  }
+
   viewer = access.viewer(db, user, now)
   activity = access.activity(db, viewer, id)
   sheets = sheets_for(db, viewer, activity)
@@ -46,10 +86,17 @@ pub data NextSession { key activity_id: Text, terms: Terms, day: Date, tally: Ta
 
 // The next session of each activity, with the soonest first.
 export query next_sessions(user: User, db: State, now: Now) -> List<NextSession> {
+  spec caller = access.viewer(db, user, now)
+  claim if succeeds {
+    every session in result {
+      session.tally.is_right(db, caller, session.activity_id, session.day)
+    }
+  }
+
   viewer = access.viewer(db, user, now)
   sessions = access.activities(db, viewer).filter_map(activity => {
     day = try activity.sessions_from(viewer.today).first()
-    tally = tally_of(entries_on(db, sheets_for(db, viewer, activity), day))
+    tally = register_on(db, viewer, activity, day).tally
     some(NextSession { activity_id: activity.id, terms: activity.terms, day, tally })
   })
 
@@ -57,10 +104,20 @@ export query next_sessions(user: User, db: State, now: Now) -> List<NextSession>
 }
 
 pub fn sheets_for(db: State, viewer: Viewer, activity: Listing) -> List<Sheet> {
+  claim if succeeds { are_sheets_for(result, db, viewer, activity) }
+
   access.children(db, viewer).map(subject => Sheet(db, viewer, subject, activity))
 }
 
 fn entries_on(db: State, sheets: [Sheet], day: Date) -> List<Entry> {
+  claim every viewer: Viewer {
+    every activity: Listing {
+      if are_sheets_for(sheets, db, viewer, activity) {
+        are_entries_for(result, db, viewer, activity, day)
+      }
+    }
+  }
+
   expected = sheets.filter(it => it.child.is_member_on(day) and not it.activity.canceled.has(day))
   expected.map(it => Entry {
     child_id: it.child.id,
@@ -79,4 +136,75 @@ fn tally_of(entries: [Entry]) -> Tally {
 
 fn count(entries: [Entry], status: Status) -> Int {
   entries.count(entry => entry.standing.status == status)
+}
+
+// ## What a register has to be
+
+spec fn Register.is_right(self, db: State, viewer: Viewer, day: Date) -> Bool {
+  facts.is_saved_activity(db, @activity)
+    and @activity.terms.schedule.runs_on(day)
+    and are_entries_for(@entries, db, viewer, @activity, day)
+    and @tally.counts(@entries)
+}
+
+// There's one entry for each child who is expected, and no other.
+spec fn are_entries_for(
+  entries: [Entry],
+  db: State,
+  viewer: Viewer,
+  activity: Listing,
+  day: Date,
+) -> Bool {
+  (every entry in entries {
+    is_expected(db, viewer, entry.child_id, activity, day)
+      and entry.is_right(db, activity.id, day, viewer.today)
+  })
+    and (every id: Text {
+      if is_expected(db, viewer, id, activity, day) {
+        any entry in entries { entry.child_id == id }
+      }
+    })
+    and entries.all_distinct(entry => entry.child_id)
+}
+
+spec fn is_expected(
+  db: State,
+  viewer: Viewer,
+  child_id: Str,
+  activity: Listing,
+  day: Date,
+) -> Bool {
+  facts.may_see(db, viewer, child_id)
+    and facts.saved_child(db, child_id) is some(subject)
+    and facts.is_in_club(subject, day)
+    and not activity.canceled.has(day)
+}
+
+spec fn Entry.is_right(self, db: State, activity_id: Str, day: Date, today: Date) -> Bool {
+  subject = facts.saved_child(db, @child_id) else return false
+  @name == subject.details.name
+    and @standing.follows_from(Occasion { activity_id, child: subject, day, today }.facts(db))
+}
+
+spec fn Tally.counts(self, entries: [Entry]) -> Bool {
+  @allowed == entries.count(entry => entry.standing.status is :allowed)
+    and @waiting == entries.count(entry => entry.standing.status is :waiting)
+    and @blocked == entries.count(entry => entry.standing.status is :blocked)
+}
+
+// It counts the entries that the session's register has to have.
+spec fn Tally.is_right(self, db: State, viewer: Viewer, activity_id: Str, day: Date) -> Bool {
+  any activity: Listing {
+    activity.id == activity_id
+      and facts.is_saved_activity(db, activity)
+      and any entries: List<Entry> {
+        are_entries_for(entries, db, viewer, activity, day) and @counts(entries)
+      }
+  }
+}
+
+spec fn are_sheets_for(sheets: [Sheet], db: State, viewer: Viewer, activity: Listing) -> Bool {
+  facts.are_visible_children(sheets.map(it => it.child), db, viewer) and every it in sheets {
+    identical(it.activity, activity) and it.is_from(db, viewer.today)
+  }
 }

@@ -97,18 +97,19 @@ pub fn State.today(self, now: Moment) -> Date {
 }
 
 pub fn State.ages_on(self, day: Date) -> Ages {
-  // A day has the ages of the last change that was made on or before it, or else 12 and 16.
-  claim every id: Text {
-    if @is_last_change_by(id, day) { @age_changes.row(id)?.ages == result }
-  }
-
-  claim result == Ages { agree: 12, alone: 16 } or any id: Text { @is_change_by(id, day) }
+  claim result == @ages_in_force(day)
 
   for row in @age_changes.all().reversed() {
     if row.value().since <= day { return row.value().ages }
   }
 
   Ages { agree: 12, alone: 16 }
+}
+
+// A day has the ages of the last change that was made on or before it, or else 12 and 16.
+pub spec fn State.ages_in_force(self, day: Date) -> Ages {
+  last = @age_changes.entries().last_where(((_, change)) => change.since <= day)
+  if last is some((_, change)) { change.ages } else { Ages { agree: 12, alone: 16 } }
 }
 
 // The id of the last change of settings that was made on or before this day, or else "".
@@ -127,12 +128,6 @@ pub fn State.last_change_by(self, day: Date) -> Text {
 
 pub spec fn State.is_change_by(self, id: Text, day: Date) -> Bool {
   @age_changes.row(id) is some(change) and change.since <= day
-}
-
-spec fn State.is_last_change_by(self, id: Text, day: Date) -> Bool {
-  @is_change_by(id, day) and every other: Text {
-    if @is_change_by(other, day) { other <= id }
-  }
 }
 
 pub fn State.name_of(self, account_id: Str) -> Text { @accounts.get(account_id)?.name else "" }
