@@ -201,6 +201,10 @@ pub fn activities(db: State, viewer: Viewer) -> List<Listing> {
 }
 
 pub fn coming_activities(db: State, viewer: Viewer) -> List<Listing> {
+  claim if succeeds and facts.may_see_activities(db, viewer) {
+    facts.has_coming_activities(result, db, viewer.today)
+  }
+
   activities(db, viewer).filter(it => not it.sessions_from(viewer.today).is_empty())
 }
 

@@ -44,6 +44,24 @@ pub spec fn is_saved_activity(db: State, activity: Listing) -> Bool {
     and saved.canceled == activity.canceled
 }
 
+// Whether the activity has a session on this day, which isn't canceled.
+pub spec fn goes_ahead(db: State, activity_id: Str, day: Date) -> Bool {
+  db.activities.row(activity_id) is some(saved)
+    and saved.terms.schedule.runs_on(day)
+    and not saved.canceled.has(day)
+}
+
+// Whether these are saved activities, and include each that has a session today or later.
+pub spec fn has_coming_activities(activities: [Listing], db: State, today: Date) -> Bool {
+  (every it in activities { is_saved_activity(db, it) }) and every id: Text {
+    every day: Date {
+      if day >= today and goes_ahead(db, id, day) {
+        any it in activities { it.id == id }
+      }
+    }
+  }
+}
+
 pub spec fn may_see_activities(db: State, viewer: Viewer) -> Bool {
   viewer.is_leader or any id: Text {
     may_see(db, viewer, id) and saved_child(db, id)?.membership is some(:member(_))
