@@ -1,5 +1,6 @@
 // The consent forms, and answering them.
 import calls { Seen }
+import time { Date }
 import server/backend { Now, Tx, User }
 import server/private_rows { Private }
 import ../share/child { Child }
@@ -8,6 +9,7 @@ import ../share/listing { Listing }
 import ../share/standing { Standing }
 import ../share/terms { Terms }
 import ./access { Viewer }
+import ./facts { Occasion }
 import ./sheet { Sheet }
 import ./state { Answer, State }
 
@@ -26,19 +28,47 @@ pub data Form {
   needs_account: Bool,  // The child has a say, but no account to answer from.
 }
 
+// For each of its sessions, a form says what that day's register has to.
+spec fn Form.is_right(self, db: State, today: Date) -> Bool {
+  opaque
+
+  subject = facts.saved_child(db, @child_id) else return false
+  every it in @sessions {
+    it.follows_from(
+      Occasion { activity_id: @activity.id, child: subject, day: it.day, today }.facts(db)
+    )
+  }
+}
+
 // One child's forms for all that's coming up, with the soonest first.
 export query of_child(user: User, db: State, now: Now, child_id: Text) -> List<Form> {
+  claim if succeeds {
+    every form in result { form.is_right(db, db.today(now)) }
+  }
+
   viewer = access.viewer(db, user, now)
   forms(db, viewer, [access.child(db, viewer, child_id)])
 }
 
 // The same for all of the user's own children.
 export query mine(user: User, db: State, now: Now) -> List<Form> {
+  claim if succeeds {
+    every form in result { form.is_right(db, db.today(now)) }
+  }
+
   viewer = access.viewer(db, user, now)
   forms(db, viewer, access.own_children(db, viewer))
 }
 
 fn forms(db: State, viewer: Viewer, subjects: [Child]) -> List<Form> {
+  proved require every it in subjects {
+    facts.saved_child(db, it.id) == it and facts.may_see(db, viewer, it.id)
+  }
+
+  claim if succeeds {
+    every form in result { form.is_right(db, viewer.today) }
+  }
+
   all = access.coming_activities(db, viewer).flat_map(activity => {
     subjects.map(subject => form_from(db, viewer, Sheet(db, viewer, subject, activity)))
   })
@@ -47,6 +77,11 @@ fn forms(db: State, viewer: Viewer, subjects: [Child]) -> List<Form> {
 }
 
 fn form_from(db: State, viewer: Viewer, record: Sheet) -> Form {
+  claim if record.is_from(db, viewer.today)
+      and facts.saved_child(db, record.child.id) == record.child {
+    result.is_right(db, viewer.today)
+  }
+
   (sessions, seat) = (record.coming(db), db.seat_of(record.child.id, viewer.id))
   Form {
     child_id: record.child.id,
@@ -78,6 +113,16 @@ fn question_for(record: Sheet, viewer: Viewer, seat: Seat) -> Question {
 
 // The caller can't say who is answering, or in which seat. Both come from their session.
 export mutation give(edit db: State, edit tx: Tx, seen: Seen<Question>, choice: Choice) {
+  // All that's ever saved is the choice that was sent, for the child and the activity that were
+  // shown.
+  claim every key: (Text, Text, Text) {
+    if db.answers.has(key) and not (old db).answers.has(key) {
+      key.0 == seen.value.activity_id
+        and key.1 == seen.value.child_id
+        and facts.saved_answer(db, key)?.choice == choice
+    }
+  }
+
   viewer = access.writer(db, tx)
   Question { activity_id, child_id, .. } = seen.value
   record =

@@ -127,6 +127,10 @@ pub fn Sheet.standing_on(self, db: State, day: Date) -> Standing {
 
 // Where the child stands for each session that's still to come, including today's.
 pub fn Sheet.coming(self, db: State) -> List<Standing> {
+  claim if @is_from(db, @today) {
+    every it in result { it.follows_from(@occasion(it.day).facts(db)) }
+  }
+
   days = @activity.sessions_from(@today).filter(day => @child.is_member_on(day))
   days.map(day => @standing_on(db, day))
 }
