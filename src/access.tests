@@ -1,18 +1,19 @@
 import calls { Edit, Seen }
 import server/access_test { Customer }
 import server/request_search
-import server/scenarios { TestClient, anonymous }
+import server/scenarios { TestClient, anonymous, checkpoint }
 import server/two_worlds
 import ../share/child { Details }
-import ./account { joined, signed_in }
+import ./account { joined, mailed_code, signed_in }
 import ./answers { answering, say }
 import ./children { enrolled, own_child, registered }
 import ./family { accepting, inviting, linked, unlinking }
 import ./main { play }
-import ./people { invited }
+import ./people { id_of, invited }
 import ./planning { listed }
 import ./samples { climbing, day, maya, terms_of, theo }
 import ./reminders
+import ./reset
 import ./activities
 
 // This fails if a user can see or change what's another's, or use what's only for leaders. It finds
@@ -22,29 +23,52 @@ test "each route keeps users apart" with scenarios {
   access_test.run(play_with_activity, set_up_users, [
     :shared("/_calls/account/join"),
     :shared("/_calls/reset/*"),
+
+    // Every family gets the same activities. The two-worlds tests below show that these replies say
+    // nothing about another family, and nothing at all to someone outside the club.
+    :shared_reply("/_calls/activities/list"),
+    :shared_reply("/_calls/activities/one"),
   ])
 }
 
-// Each seed takes about 20 seconds.
+// Each seed takes about 40 seconds.
 type FewSeeds = request_search.Seed where it < 8
 
 test "no sequence of requests breaks a rule or panics" (seed: FewSeeds) with scenarios {
   set_time_limit(10m)
-  request_search.run(play_with_activity, seed, set_up_users)
+
+  // The search can't read a mailed code, so reset.tests has a scene for that route.
+  request_search.run(play_with_activity, seed, set_up_for_search, except: [
+    "POST /_calls/reset/set_password",
+  ])
 }
 
-// The test above lets a `:shared` route send anything. This one plays a scene twice, changing only
+// The search can only replay a withdrawal if it comes this early.
+fn set_up_for_search(name: Str) -> Customer {
+  admin = signed_in("admin")
+  admin.send(Server.people.invite("typo-{name}", "typo-{name}@example.com", :member))
+  admin.send(Server.people.withdraw(id_of(admin, "typo-{name}")))
+  var customer = set_up_users(name)
+  customer.staff.push(admin)
+  customer
+}
+
+// The first test lets a `:shared` route send anything. This one plays a scene twice, changing only
 // a secret, and fails if any route then sends an outsider something different.
 test "only staff can tell what a member's email address is" with scenarios {
   set_time_limit(5m)
-  two_worlds.run(play, worlds => {
+  two_worlds.run(play_with_activity, worlds => {
     (admin, (bo, _)) = (signed_in("admin"), invited("bo"))
+    _ = enrolled(bo, theo())
     _ = worlds.secretly_either(
       owner: admin,
       outsiders: [bo, anonymous()],
       () => admin.post_call(Server.people.invite("Ann", "ann@example.com", :member)),
       () => admin.post_call(Server.people.invite("Ann", "amy@example.com", :member)),
     )
+
+    say(bo, :yes)
+    try_planning([copy bo, anonymous()])
   })
 }
 
@@ -52,14 +76,51 @@ test "another family can't tell who is in the club, or what they've answered" wi
   set_time_limit(5m)
   two_worlds.run(play_with_activity, worlds => {
     (ann, neighbor, stranger) = (joined("ann"), joined("cy"), joined("mal"))
-    _ = enrolled(neighbor, theo())
+    _ = (enrolled(neighbor, theo()), joined("di"))
     _ = worlds.secretly(owner: ann, outsiders: [neighbor, stranger, anonymous()], () => {
       _ = enrolled(ann, maya())
       ann.post_call(answering(ann, :no))
     })
 
     say(neighbor, :yes)
+    reset_password("di")
   })
+}
+
+test "only a family that's in the club can tell that there's an activity" with scenarios {
+  set_time_limit(5m)
+  two_worlds.run(play_with_activity, worlds => {
+    (admin, newcomer, leaver) = (signed_in("admin"), invited("mal").0, joined("cy"))
+    _ = registered(newcomer, maya())
+    (child_id, late) = (enrolled(leaver, theo()), answering(leaver, :yes))
+    admin.send(Server.children.mark_as_left(Seen.of(own_child(leaver, child_id))))
+    outsiders = [newcomer, leaver, anonymous()]
+    _ = worlds.secretly(
+      owner: admin,
+      outsiders: outsiders,
+      () => admin.post_call(Server.planning.add(climbing())),
+    )
+    for outsider in outsiders { expect outsider.send(late) fails _ }
+    try_planning(outsiders)
+  })
+}
+
+// two_worlds can't make up these calls by itself.
+fn try_planning(outsiders: [TestClient]) {
+  drop_in = copy signed_in("admin").send(Server.activities.list())[0]
+  for outsider in outsiders {
+    expect outsider.send(Server.planning.add(climbing())) fails _
+    expect outsider.send(
+      Server.planning.update(drop_in.id, Edit.of(drop_in.terms, climbing()))
+    ) fails _
+    expect outsider.send(Server.planning.remove(Seen.of(drop_in))) fails _
+  }
+}
+
+fn reset_password(name: Str) {
+  since = checkpoint()
+  anonymous().send(Server.reset.send_link("{name}@example.com"))
+  anonymous().send(Server.reset.set_password(mailed_code(name, since), "a-password"))
 }
 
 // Every family is asked about the same activities.
@@ -80,11 +141,15 @@ const only_for_admins = """
 // prints a line to add here, and a release waits for that.
 fn set_up_users(name: Str) -> Customer {
   (user, signed_out, admin) = (joined(name), joined("old-{name}"), signed_in("admin"))
+  set_up_people(admin, name)
   expect signed_out.post("/_calls/sign_out", "").status() == 204
   ((clerk, _), (leaver, leaver_id)) =
     (invited("clerk-{name}", :leader), invited("left-{name}", :leader))
+  relatives = set_up_family(user, name)
+  admin.send(Server.people.withdraw(id_of(admin, "slow-3-{name}")))
+  set_up_planning(admin)
   Customer {
-    people: set_up_family(user, name),
+    people: relatives,
     staff: [copy admin, copy clerk],  // They may see every user's data.
     staff_only: [
       "/_calls/people/*", "/_calls/club/*", "/_calls/family/unlink", "/_calls/children/admit",
@@ -95,13 +160,23 @@ fn set_up_users(name: Str) -> Customer {
   }
 }
 
+fn set_up_people(admin: TestClient, name: Str) {
+  for number in 1..=3 {
+    admin.send(Server.people.invite("slow-{name}", "slow-{number}-{name}@example.com", :member))
+  }
+
+  admin.send(Server.people.set_role(id_of(admin, "slow-1-{name}"), :leader))
+}
+
 // Returns a parent, their child, and someone who has been invited to their family. Along the way it
 // sends each call that the test can't make up by itself.
 fn set_up_family(parent: TestClient, name: Str) -> List<TestClient> {
   (leader, id) =
     (signed_in("admin"), enrolled(parent, Details { ..maya(), name: "child of {name}" }))
   (teen, aunt) = (linked(parent, id, :young_person, "teen-{name}"), joined("aunt-{name}"))
-  say(parent, :yes)
+
+  // The two families answer differently, so that each has counts of its own.
+  say(parent, if name == access_test.names[0] { :yes } else { :no })
   parent.send(inviting(id, :parent, "aunt-{name}"))
   aunt.send(Server.family.decline(id))
   parent.send(inviting(id, :parent, "aunt-{name}"))
@@ -111,13 +186,13 @@ fn set_up_family(parent: TestClient, name: Str) -> List<TestClient> {
   parent.send(Server.family.cancel_invitation(id, "aunt-{name}@example.com"))
   parent.send(inviting(id, :parent, "aunt-{name}"))
 
+  _ = registered(aunt, Details { ..maya(), name: "cousin of {name}" })
   mistake = registered(parent, Details { ..maya(), name: "mistake of {name}" })
   parent.send(Server.children.remove(Seen.of(mistake)))
   renaming = Edit.of(maya(), Details { ..maya(), name: "youngest of {name}" })
   _ = parent.send(Server.children.correct(registered(parent, maya()).id, renaming))
   eldest = enrolled(parent, Details { ..maya(), name: "eldest of {name}" })
   leader.send(Server.children.mark_as_left(Seen.of(own_child(parent, eldest))))
-  set_up_planning(leader)
   [copy parent, teen, aunt]
 }
 
@@ -127,5 +202,9 @@ fn set_up_planning(leader: TestClient) {
   leader.send(Server.planning.set_canceled(id, [day("2027-03-03")], true))
   camp = terms_of("Camp", "2027-03-03", :daily, "2027-03-05")
   _ = leader.send(Server.planning.update(id, Edit.of(climbing(), camp)))
-  leader.send(Server.planning.remove(Seen.of(leader.send(Server.activities.one(id)))))
+
+  // An activity that stayed would look like a leak from one family to the other.
+  for done in [id, listed(camp)] {
+    leader.send(Server.planning.remove(Seen.of(leader.send(Server.activities.one(done)))))
+  }
 }

@@ -58,3 +58,16 @@ test "an admin can disable another, even the first, but not themselves" with sce
     expect ann.send(Server.people.set_disabled(ann_id, true)) fails e and e.kind is :forbidden
   })
 }
+
+test "an invitation can be withdrawn, but not once it has been accepted" with scenarios {
+  play(() => {
+    (admin, (ann, ann_id), since) = (signed_in("admin"), invited("ann"), checkpoint())
+    expect admin.send(Server.people.withdraw(ann_id)) fails e and e.code == "in_use"
+    expect ann.send(Server.account.me()).name == "ann"
+
+    admin.send(Server.people.invite("bo", "bo@example.com", :member))
+    accepting = Server.reset.set_password(mailed_code("bo", since), "a-password")
+    admin.send(Server.people.withdraw(id_of(admin, "bo")))
+    expect anonymous().send(accepting) fails e and e.code == "bad-link"
+  })
+}
