@@ -36,9 +36,7 @@ pub proof fn nothing_follows_the_eve(day: Date, eve: Date, other: Date) {
   require day.plus_days(-1) == eve
   claim (other < day) == (other <= eve)
 
-  time.date_round_trip_from_day(time.epoch_day(day) - 1)
   time.epoch_day_is_monotonic(other, day)
-  time.epoch_day_is_monotonic(eve, other)
 }
 
 // An age that's reached overnight is reached on that birthday.
@@ -47,9 +45,6 @@ pub proof fn reached_on_a_birthday(born: Date, age: Age, day: Date, eve: Date) {
   claim (age_on(born, eve) >= age) == (age_on(born, day) >= age)
     or (day.year == born.year + age and birthday_in(born, day.year) == day)
 
-  nothing_follows_the_eve(day, eve, eve)
-  age_changes_on_the_birthday(born, age, day)
-  age_changes_on_the_birthday(born, age, eve)
   if birthday_in(born, Int(born.year) + age) is some(birthday) {
     nothing_follows_the_eve(day, eve, birthday)
   }

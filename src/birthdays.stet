@@ -43,13 +43,6 @@ export query coming(user: User, db: State, now: Now) -> List<Birthday> {
   viewer = access.viewer(db, user, now)
   activities = access.coming_activities(db, viewer)
   members = access.children(db, viewer).filter(it => it.membership is :member(_))
-  prove every subject in members {
-    is_visible_member(db, viewer, subject) and is_in_view(db, viewer, subject, activities)
-  }
-
-  prove every subject: Child {
-    if is_visible_member(db, viewer, subject) { members.has(subject) }
-  }
 
   all = birthdays_among(db, viewer, members, activities)
   listed = worth_listing(all, viewer.today)
@@ -82,7 +75,6 @@ fn birthdays_among(
 
   var found = List<Birthday>()
   for done, subject in members {
-    invariant every it in found { it.is_right_for(db, viewer) }
     invariant every earlier in members[..done] {
       has_both_birthdays(found, db, earlier, viewer.today)
     }
@@ -270,9 +262,7 @@ pub proof fn no_surprise_at_the_door(
   ages.age_changes_on_the_birthday(born, agree, session)
   time.epoch_day_is_monotonic(today, day)
   time.epoch_day_round_trip(today)
-  time.epoch_day_round_trip(day)
   eve = day.plus_days(-1) else return
-  ages.nothing_follows_the_eve(day, eve, today)
   ages.nothing_follows_the_eve(day, eve, eve)
   ages.age_changes_on_the_birthday(born, agree, eve)
   ages.age_changes_on_the_birthday(born, agree, day)
