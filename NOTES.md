@@ -9,6 +9,8 @@ The brief is silent on these. Each says what the app does today.
 - **Can a child answer before the birthday from which they're asked?** Yes, if a session falls on or after it. That answer only counts from the birthday.
 - **Do parents still see the answers of someone who decides alone?** Yes, though they have no say.
 - **How does the club know that an account is really the child's?** The app can't tell who reads an email address, so a parent or a leader could invite a second address of their own. The family and the leaders see every linked address, and a leader can unlink one.
+- **What if a family has the club's only leader?** Then nobody can unlink or disable its accounts, or correct a birth date, until an admin appoints another leader. The app can't tell if that's a second address of the admin's own.
+- **Should a leader be kept from every decision that touches their own child?** They can still set the club's ages, and mark their child as having left and take them back. Nobody can answer while the child is out, and earlier answers count again on their return. An admin can also end an invitation to their family, by demoting or disabling the leader who sent it.
 
 ## Rules that must always hold
 
