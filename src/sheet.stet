@@ -106,7 +106,8 @@ pub fn Sheet.choice_of(self, account_id: Str, seat: Seat) -> Choice? {
 pub fn Sheet.standing_on(self, db: State, day: Date) -> Standing {
   claim if @is_from(db, @today) { result.follows_from(@occasion(day).facts(db)) }
 
-  cutoff = if day < @today {
+  has_later_answers = day < @today and @answers.any(((_, answer)) => answer.day > day)
+  cutoff = if has_later_answers {
     some(Cutoff { day, last_change_id: db.last_change_by(day) })
   } else {
     none
@@ -174,7 +175,7 @@ proof fn voices_are_last_words(
   seat: Seat,
   choice: Choice,
 ) {
-  require is_cutoff_for(cutoff, db, sheet.occasion(day))
+  require if sheet.is_from(db, sheet.today) { is_cutoff_for(cutoff, db, sheet.occasion(day)) }
   require voices.size == sheet.family.size
   require every at, member in sheet.family {
     voices[at].seat == member.seat
