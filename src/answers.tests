@@ -158,3 +158,15 @@ test "a yes that arrives late doesn't undo a no" with scenarios {
     expect home.ann.send(late_yes) fails e and e.code == "changed_elsewhere"
   })
 }
+
+test "a yes that arrives late doesn't undo a no that was given again" with scenarios {
+  play(() => {
+    (home, _) = (household(maya()), listed(climbing()))
+    say(home.ann, :no)
+    late_yes = answering(home.ann, :yes)
+    if each(true, false) { say(home.ann, :yes) }
+    say(home.ann, :no)
+    expect home.ann.send(late_yes) fails e and e.code == "changed_elsewhere"
+    expect statuses(home.ann) == List.filled(5, Status.blocked)
+  })
+}
