@@ -170,3 +170,24 @@ test "a yes that arrives late doesn't undo a no that was given again" with scena
     expect statuses(home.ann) == List.filled(5, Status.blocked)
   })
 }
+
+test "a press that arrives late is taken exactly if its sender has made no other since"
+    with scenarios {
+  play(() => {
+    (home, _) = (household(maya()), listed(climbing()))
+    if each(true, false) { say(home.ann, each(Choice.all)) }
+    late_choice = each(Choice.all)
+    late = answering(home.ann, late_choice)
+
+    var newer: Choice? = none
+    for _ in 0..each(0..=2) {
+      choice = each(Choice.all)
+      say(home.ann, choice)
+      newer = choice
+    }
+
+    say(home.bo, :yes)
+    expect (home.ann.post_call(late).status() == 200) == (newer is none)
+    expect home.ann.send(Server.answers.mine())[0].question?.my_choice == (newer else late_choice)
+  })
+}
