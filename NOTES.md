@@ -47,6 +47,7 @@ The brief is silent on these. Each says what the app does today.
 - If a new time zone puts the date back, that day is open for answers again, and those given since count for it. If it has a session, its ages can't be changed.
 - A child is on the register of every session from the day that they're confirmed until the day before they're marked as having left.
 - Someone can answer, or change their answer, while they have a say in a session that's today or later and isn't canceled. An answer covers canceled sessions too, if they're restored.
+- An answer is refused if its sender has given another since their screen was drawn. Saying the same thing again counts as another, and goes in the record.
 - An unlinked account's answers stop counting, but stay in the record. A disabled account's go on counting until it's unlinked.
 - Everyone in a family sees each other's answers and addresses.
 - An invitation lasts two weeks, and only while its sender could still send it. Only its sender or a leader from outside the family can cancel it. Nobody can invite their own address, and a child can have five open at once.

@@ -14,8 +14,14 @@ import ./sheet { Sheet }
 import ./state { Answer, State }
 
 // What someone saw when they answered. If the terms have changed since, they'd be agreeing to
-// something unread. If their own answer has, a late yes could undo a newer no.
-pub data Question { activity_id: Text, child_id: Text, terms: Terms, my_choice: Choice? }
+// something unread. If they've answered since, even as before, a late yes could undo a newer no.
+pub data Question {
+  activity_id: Text,
+  child_id: Text,
+  terms: Terms,
+  my_choice: Choice?,
+  times_answered: Int,
+}
 
 // `seat` is the viewer's, and `question` is none if they have no say in any of the `sessions`.
 pub data Form {
@@ -108,6 +114,7 @@ fn question_for(record: Sheet, viewer: Viewer, seat: Seat) -> Question {
     child_id: record.child.id,
     terms: record.activity.terms,
     my_choice: record.choice_of(viewer.id, seat),
+    times_answered: record.times_answered_by(viewer.id),
   }
 }
 
@@ -123,6 +130,11 @@ export mutation give(edit db: State, edit tx: Tx, seen: Seen<Question>, choice: 
     }
   }
 
+  // An answer that's accepted is saved, even if it repeats the last one.
+  claim if succeeds {
+    any key: (Text, Text, Text) { db.answers.has(key) and not (old db).answers.has(key) }
+  }
+
   viewer = access.writer(db, tx)
   Question { activity_id, child_id, .. } = seen.value
   record =
@@ -130,9 +142,7 @@ export mutation give(edit db: State, edit tx: Tx, seen: Seen<Question>, choice: 
   seat = access.seat_to_answer_in(db, viewer, child_id)
   check_has_a_say(db, record, seat)
 
-  question = question_for(record, viewer, seat)
-  seen.check_unchanged(question)
-  if question.my_choice == choice { return }
+  seen.check_unchanged(question_for(record, viewer, seat))
   answer = Answer { account_id: tx.user_id, seat, choice, at: tx.now, day: viewer.today }
   db.answers.insert((activity_id, child_id, tx.new_id()), Private(child_id, answer))
 }

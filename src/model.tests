@@ -47,6 +47,7 @@ data Model {
   current: Position = Position {},
   ended: Map<Int, Position> = Map(),
   has_bo: Bool = true,
+  times_answered: List<Int> = [0, 0, 0],
 }
 
 fn Model.go_to(edit self, day: Int) {
@@ -112,12 +113,20 @@ fn play_out(steps: [Step]) {
       next_session = sessions.first_where(day => day >= model.today) else model.today
       match step {
         :say(person, choice) => {
-          my_choice = model.current.answers[Int(person)]
-          seen =
-            Seen.of(Question { activity_id, child_id: home.child_id, terms: climbing(), my_choice })
+          seen = Seen.of(Question {
+            activity_id,
+            child_id: home.child_id,
+            terms: climbing(),
+            my_choice: model.current.answers[Int(person)],
+            times_answered: model.times_answered[Int(person)],
+          })
+
           status = signed_in(person.name).post_call(Server.answers.give(seen, choice)).status()
           expect if model.has_a_say(person) { status == 200 } else { 400 <= status < 500 }
-          if status == 200 { model.current.answers[Int(person)] = choice }
+          if status == 200 {
+            model.current.answers[Int(person)] = choice
+            model.times_answered[Int(person)] += 1
+          }
         }
         :change_ages(one, other) => {
           model.current.ages = Ages { agree: min(one, other), alone: max(one, other) }

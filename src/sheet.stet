@@ -102,6 +102,10 @@ pub fn Sheet.choice_of(self, account_id: Str, seat: Seat) -> Choice? {
   latest_choice(@answers, account_id, seat, none)
 }
 
+pub fn Sheet.times_answered_by(self, account_id: Str) -> Int {
+  @answers.count(((_, answer)) => answer.account_id == account_id)
+}
+
 // A day that has passed keeps the answers that it ended with.
 pub fn Sheet.standing_on(self, db: State, day: Date) -> Standing {
   claim if @is_from(db, @today) { result.follows_from(@occasion(day).facts(db)) }
