@@ -40,6 +40,19 @@ test "a parent and a child each answer, and see the other's answer arrive"
   })
 }
 
+test "a no that follows a mistaken yes counts, even on a slow network" with scenarios, test_tabs {
+  play(() => {
+    (home, _) = (household(maya()), listed(climbing()))
+    tab = home.ann.open_tab("/")
+    tab.set_network(:late_request(5s))
+    tab.click("Say yes to Climbing for Maya")
+    tab.set_network(:ok)
+    tab.click("Say no to Climbing for Maya")
+    wait(45s)
+    expect periods(tab)[0].ends_with("ann said no | Blocked")
+  })
+}
+
 test "only those who have a say get the buttons" with scenarios, test_tabs {
   play(() => {
     home = household(theo())
