@@ -1,9 +1,12 @@
 // The consent forms, as a family sees them on the page.
+import calls { Edit }
 import test_tabs { BrowserTab, css }
 import server/scenarios { wait }
+import ../share/terms { Terms }
 import ./account { joined, signed_in }
 import ./answers { household, say }
 import ./children { enrolled }
+import ./history
 import ./main { play }
 import ./planning { listed }
 import ./samples { climbing, maya, terms_of, theo }
@@ -50,6 +53,36 @@ test "a no that follows a mistaken yes counts, even on a slow network" with scen
     tab.click("Say no to Climbing for Maya")
     wait(45s)
     expect periods(tab)[0].ends_with("ann said no | Blocked")
+  })
+}
+
+test "of two quick presses the second stands, and a double click counts once"
+    with scenarios, test_tabs {
+  play(() => {
+    (home, _) = (household(maya()), listed(climbing()))
+    (tab, first, second) = (home.ann.open_tab("/"), each(Choice.all), each(Choice.all))
+    tab.set_network(each(:late_request(5s), :lost_request(1), :lost_reply(1)))
+    for choice in [first, second] { tab.click("Say {choice.name} to Climbing for Maya") }
+    wait(45s)
+    expect tab.is_visible("You said {second.name}.")
+    expect home.ann.send(Server.history.of_child(home.child_id)).size
+      == if first == second { 1 } else { 2 }
+  })
+}
+
+test "neither of two quick presses counts for terms that changed meanwhile"
+    with scenarios, test_tabs {
+  play(() => {
+    (home, id, leader) = (household(maya()), listed(climbing()), signed_in("admin"))
+    tab = home.ann.open_tab("/")
+    tab.set_network(:late_request(5s))
+    tab.click("Say no to Climbing for Maya")
+    tab.click("Say yes to Climbing for Maya")
+    moved = Terms { ..climbing(), place: "A cliff" }
+    _ = leader.send(Server.planning.update(id, Edit.of(climbing(), moved)))
+    wait(45s)
+    expect home.ann.send(Server.history.of_child(home.child_id)).is_empty()
+    expect tab.has_text(css("body"), "this has changed since you saw it")
   })
 }
 
