@@ -86,6 +86,20 @@ test "neither of two quick presses counts for terms that changed meanwhile"
   })
 }
 
+test "the first press after the terms change on an open form is stopped" with scenarios, test_tabs {
+  play(() => {
+    (home, id, leader) = (household(maya()), listed(climbing()), signed_in("admin"))
+    (tab, moved) = (home.ann.open_tab("/"), Terms { ..climbing(), place: "A cliff" })
+    _ = leader.send(Server.planning.update(id, Edit.of(climbing(), moved)))
+    wait(5s)
+    tab.click("Say yes to Climbing for Maya")
+    expect not tab.is_visible("You said yes.")
+    wait(5s)
+    tab.click("Say yes to Climbing for Maya")
+    expect tab.is_visible("You said yes.")
+  })
+}
+
 test "only those who have a say get the buttons" with scenarios, test_tabs {
   play(() => {
     home = household(theo())

@@ -96,6 +96,20 @@ view PeriodRow(period: Period, follows_birthday: Bool) {
 
 view AnswerButtons(sheet: Form, seat: Seat, question: Question) {
   live decision = calls.deciding_on(question)
+  var last_pressed: Choice? = none
+
+  // A change of mind is sent once the press before it is saved, with the form as that left it.
+  action send() {
+    skip if running
+
+    var seen = @decision.seen
+    while @last_pressed is some(choice) {
+      await Server.answers.give(seen, choice)
+      if @last_pressed == choice { return }
+      times_answered = seen.value.times_answered + 1
+      seen = calls.Seen.of(Question { ..seen.value, my_choice: choice, times_answered })
+    }
+  }
 
   <footer>
     <p>
@@ -114,7 +128,7 @@ view AnswerButtons(sheet: Form, seat: Seat, question: Question) {
           class="choice-{choice.name}"
           aria-label="Say {choice.name} to {question.terms.title} for {sheet.child_name}"
           aria-pressed={question.my_choice == choice}
-          on.click={await Server.answers.give(@decision.seen, choice)}
+          on.click={@last_pressed = choice; send()}
         >
           if choice is :yes {
             <Icon name={icons.check}/> "Yes"
