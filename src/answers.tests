@@ -3,10 +3,11 @@ import tasks
 import server/scenarios { TestClient, anonymous }
 import ../share/consent { Status }
 import ./account { joined, signed_in }
-import ./children { enrolled }
+import ./children { enrolled, own_child }
 import ./club { set_ages }
 import ./family { linked, unlinking }
 import ./main { play, skip_days }
+import ./people { id_of }
 import ./planning { listed }
 import ./samples { climbing, maya, terms_of, theo }
 import ./activities
@@ -90,6 +91,22 @@ test "a call that's copied from someone else never answers for them" with scenar
     // From Ann's account, it's Ann's answer.
     home.ann.send(childs_yes)
     expect home.ann.send(Server.answers.mine())[0].sessions[2].reason == "Waiting for Maya"
+  })
+}
+
+test "a parent who is a leader can't keep out a no by taking the child out of the club"
+    with scenarios {
+  play(() => {
+    (home, _, admin) = (household(maya()), listed(climbing()), signed_in("admin"))
+    admin.send(Server.people.set_role(id_of(admin, "ann"), :leader))
+    say(home.ann, :yes)
+    no = answering(home.bo, :no)
+    _ = home.ann.post_call(
+      Server.children.mark_as_left(Seen.of(own_child(home.ann, home.child_id)))
+    )
+    _ = home.bo.post_call(no)
+    _ = home.ann.post_call(Server.children.admit(Seen.of(own_child(home.ann, home.child_id))))
+    expect statuses(home.ann) == List.filled(5, Status.blocked)
   })
 }
 
