@@ -49,13 +49,13 @@ fn registrations_are_safe(before: State, after: State, tx: Tx) -> Bool {
   })
 }
 
-fn confirmed_details_are_safe(before: State, after: State, tx: Tx) -> Bool {
+fn confirmed_children_are_safe(before: State, after: State, tx: Tx) -> Bool {
   after.children.all_changes(before.children, (id, old_row, new_row) => {
     row = old_row else return true
     was = inside(row) else return false
     if was.membership is :pending or is_outside_leader(before, tx, id) { return true }
     kept = new_row else return false
-    inside(kept) is some(now) and now.details == was.details and now.membership is not :pending
+    inside(kept) is some(now) and now == was
   })
 }
 

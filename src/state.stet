@@ -215,11 +215,11 @@ pub State is saved_state.Stored {
     )
     proved require kept_registrations
 
-    kept_details = tx.keeps_rule(
-      "only a leader from outside the family corrects a confirmed child",
-      confirmed_details_are_safe(before, after, tx),
+    kept_children = tx.keeps_rule(
+      "only a leader from outside the family changes a confirmed child's record",
+      confirmed_children_are_safe(before, after, tx),
     )
-    proved require kept_details
+    proved require kept_children
 
     kept_ties = tx.keeps_rule(
       "people join a family themselves, and only a leader from outside it unlinks them",

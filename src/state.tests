@@ -98,13 +98,20 @@ test "only its family or a leader changes or removes a pending registration" {
   expect is_allowed_from(before, user, role, db => db.children.remove("pip")) == may
 }
 
-test "only a leader from outside the family corrects a confirmed child" {
+test "only a leader from outside the family changes a confirmed child's record" {
   (younger, member) =
     (Details { ..maya(), born: day("2019-01-01") }, Membership.member(day("2027-02-01")))
   expect is_allowed("lee", :leader, db => db.put_child("maya", younger, member))
   expect not is_allowed("ann", :leader, db => db.put_child("maya", younger, member))
   expect not is_allowed("ann", :member, db => db.put_child("maya", maya(), :pending))
   expect not is_allowed("ann", :member, db => db.children.remove("maya"))
+
+  (leader, left) = (each("lee", "ann"), Membership.left(day("2027-02-01"), day("2027-03-01")))
+  expect is_allowed(leader, :admin, db => db.put_child("maya", maya(), left)) == (leader == "lee")
+  var gone = sample_state()
+  gone.put_child("maya", maya(), left)
+  expect is_allowed_from(gone, leader, :admin, db => db.put_child("maya", maya(), member))
+    == (leader == "lee")
 }
 
 test "people join a family themselves, and only a leader from outside it unlinks them" {
