@@ -9,8 +9,8 @@ The brief is silent on these. Each says what the app does today.
 - **Can a child answer before the birthday from which they're asked?** Yes, if a session falls on or after it. That answer only counts from the birthday.
 - **Do parents still see the answers of someone who decides alone?** Yes, though they have no say.
 - **How does the club know that an account is really the child's?** The app can't tell who reads an email address, so a parent or a leader could invite a second address of their own. The family and the leaders see every linked address, and a leader can unlink one.
-- **What if a family has the club's only leader?** Then nobody can unlink or disable its accounts, or correct a birth date, until an admin appoints another leader. The app can't tell if that's a second address of the admin's own.
-- **Should a leader be kept from every decision that touches their own child?** They can still set the club's ages, and mark their child as having left and take them back. Nobody can answer while the child is out, and earlier answers count again on their return. An admin can also end an invitation to their family, by demoting or disabling the leader who sent it.
+- **What if a family has the club's only leader?** Then nobody can unlink or disable its accounts, correct a birth date, or mark its child as having left or take them back, until an admin appoints another leader. The app can't tell if that's a second address of the admin's own.
+- **Should a leader be kept from every decision that touches their own child?** They can still set the club's ages. An admin can also end an invitation to their family, by demoting or disabling the leader who sent it.
 
 ## Rules that must always hold
 
@@ -36,7 +36,7 @@ The brief is silent on these. Each says what the app does today.
 ### Families
 - Only a leader can confirm a registration, change an activity or set the ages.
 - Only its family or a leader can change or remove a pending registration.
-- Once a child is confirmed, only a leader from outside their family can change their birth date or unlink an account. So nobody gets round a no by making a child younger or removing whoever said it.
+- Once a child is confirmed, only a leader from outside their family can change their details, mark them as having left, take them back or unlink an account. So nobody in the family gets round a no by making the child younger, closing their forms or removing whoever said it.
 - Only a leader from outside a family can disable an account that's in it, or that has an open invitation to it. So nobody can stop a relative from saying no.
 - Nobody is put in a family by someone else. They register the child, or accept an invitation.
 - A child has at most one account of their own, and that account is never also a parent's.
@@ -45,7 +45,7 @@ The brief is silent on these. Each says what the app does today.
 - The ages start at 12 and 16, and can be from 1 to 25. If they're equal, the decision passes straight from parent to child.
 - A day that has passed keeps the answers and the ages that it ended with. Correcting a birth date, unlinking an account or taking a child back into the club applies to past days too.
 - If a new time zone puts the date back, that day is open for answers again, and those given since count for it. If it has a session, its ages can't be changed.
-- A child is on the register of every session from the day that they're confirmed until the day before they're marked as having left.
+- A child is on the register of every session from the day that they're confirmed until the day before they're marked as having left. Nobody can answer while they're out, and earlier answers count again on their return.
 - Someone can answer, or change their answer, while they have a say in a session that's today or later and isn't canceled. An answer covers canceled sessions too, if they're restored.
 - An answer is refused if its sender has given another since their screen was drawn. Saying the same thing again counts as another, and goes in the record.
 - An unlinked account's answers stop counting, but stay in the record. A disabled account's go on counting until it's unlinked.

@@ -87,7 +87,7 @@ pub fn children(db: State, viewer: Viewer) -> List<Child> {
 
 pub fn may_register(db: State, viewer: Viewer) -> Bool { not db.is_young_person(viewer.id) }
 
-// To `amend` is to correct a child's details, or remove a pending registration.
+// To `amend` is to change a child's details or membership, or remove a pending registration.
 // A parent who could still do that after it's confirmed could get round a no.
 pub fn may_amend(db: State, viewer: Viewer, saved: Child) -> Bool {
   is_family = db.seat_of(saved.id, viewer.id) is not none

@@ -88,7 +88,7 @@ export mutation correct(edit db: State, edit tx: Tx, id: Text, change: Edit<Deta
 // date that they saw, so this is refused if the parent has changed it since.
 export mutation admit(_: Staff, edit db: State, edit tx: Tx, seen: Seen<Child>) {
   (viewer, id) = (access.writer(db, tx), seen.value.id)
-  saved = access.child(db, viewer, id)
+  saved = access.child_to_amend(db, viewer, id)
   seen.check_unchanged(saved)
   since = match saved.membership {
     :pending => viewer.today
@@ -101,7 +101,7 @@ export mutation admit(_: Staff, edit db: State, edit tx: Tx, seen: Seen<Child>) 
 // Takes a child off the register from today. Earlier days keep them.
 export mutation mark_as_left(_: Staff, edit db: State, edit tx: Tx, seen: Seen<Child>) {
   (viewer, id) = (access.writer(db, tx), seen.value.id)
-  saved = access.child(db, viewer, id)
+  saved = access.child_to_amend(db, viewer, id)
   seen.check_unchanged(saved)
   :member(since) = saved.membership else fail calls.invalid("That child isn't in the club.")
   db.put_child(id, saved.details, :left(since, viewer.today))

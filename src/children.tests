@@ -2,6 +2,7 @@ import test_tabs { css }
 import server/scenarios { TestClient, kill, start, wait }
 import ./account { joined, signed_in }
 import ./main { play }
+import ./people { invited }
 import ./samples { day, maya, theo }
 
 // Returns the parent's new child, who is still pending.
@@ -139,6 +140,24 @@ test "a leader marks a child as having left, and takes them back" with scenarios
     expect tab.is_visible("Maya left the club on Mar 1, 2027.")
     tab.click("Take back into the club")
     expect tab.count(css(".alert")) == 0
+  })
+}
+
+test "a leader can't take their own child out of the club, or back in" with scenarios, test_tabs {
+  play(() => {
+    ((ann, _), outsider) = (invited("ann", :leader), signed_in("admin"))
+    id = registered(ann, maya()).id
+    tab = ann.open_tab("/children/{id}")
+    tab.click("Confirm registration")
+    leaving = Server.children.mark_as_left(Seen.of(own_child(ann, id)))
+    expect not tab.is_visible("Manage")
+    expect ann.send(leaving) fails e and e.message.contains("from outside the family")
+
+    outsider.send(leaving)
+    wait(5s)
+    expect tab.texts(css(".alert")) == ["Maya left the club on Mar 1, 2027."]
+    expect ann.send(Server.children.admit(Seen.of(own_child(ann, id)))) fails e
+      and e.message.contains("from outside the family")
   })
 }
 

@@ -29,12 +29,12 @@ view ChildScreen(id: Text) at "/children/{id}" in Shell {
       <h1>{@details.name}</h1>
       <p>"Age {@age}, born {locale.date(@details.born, :long)}"</p>
     </hgroup>
-    <RegistrationMenu profile={@profile} is_leader={@me.is_leader}/>
+    <RegistrationMenu profile={@profile}/>
   </header>
   if @me.is_leader and @profile.child.membership is :pending {
     for other in @profile.lookalikes { <DuplicateWarning other={other}/> }
   }
-  <RegistrationNotice saved={@profile.child} is_leader={@me.is_leader}/>
+  <RegistrationNotice saved={@profile.child} may_admit={@me.is_leader and @profile.may_amend}/>
   <StagePath club_ages={@me.ages} current={@me.ages.stage_at(@age)}>
     view note(stage) {
       if stage == @me.ages.stage_at(@age) {

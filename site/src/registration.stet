@@ -21,7 +21,7 @@ pub view DuplicateWarning(other: Child) {
   </div>
 }
 
-pub view RegistrationNotice(saved: Child, is_leader: Bool) {
+pub view RegistrationNotice(saved: Child, may_admit: Bool) {
   live decision = calls.deciding_on(saved)
 
   if saved.membership is :member(_) { return }
@@ -29,14 +29,14 @@ pub view RegistrationNotice(saved: Child, is_leader: Bool) {
     <div class="row">
       if saved.membership is :left(_, until) {
         <p>"{saved.details.name} left the club on {locale.date(until)}."</p>
-      } else if is_leader {
+      } else if may_admit {
         <p>"Confirm this only if you know the parent, and the birth date is right."</p>
       } else {
         <p>
           "A leader has to confirm this registration. Then you can answer for activities, and invite the rest of the family."
         </p>
       }
-      if is_leader {
+      if may_admit {
         <button class="primary end" on.click={await Server.children.admit(@decision.seen)}>
           if saved.membership is :pending {
             "Confirm registration"
@@ -49,10 +49,9 @@ pub view RegistrationNotice(saved: Child, is_leader: Bool) {
   </div>
 }
 
-pub view RegistrationMenu(profile: Profile, is_leader: Bool) {
+pub view RegistrationMenu(profile: Profile) {
   live saved = profile.child
   live decision = calls.deciding_on(@saved)
-  live may_mark_as_left = is_leader and @saved.membership is :member(_)
   var is_correcting = false
 
   action remove() {
@@ -74,17 +73,14 @@ pub view RegistrationMenu(profile: Profile, is_leader: Bool) {
     }
   }
 
-  if profile.may_amend or @may_mark_as_left {
+  if profile.may_amend {
     <Menu>
       view label() { "Manage" <Icon name={icons.chevron_down}/> }
-      if profile.may_amend {
-        <MenuItem on.click={@is_correcting = true}>"Correct name or birth date"</MenuItem>
-        if @saved.membership is :pending {
-          <MenuItem on.click={remove()}>"Remove registration"</MenuItem>
-        }
-      }
-      if @may_mark_as_left {
-        <MenuItem on.click={mark_as_left()}>"Mark as having left"</MenuItem>
+      <MenuItem on.click={@is_correcting = true}>"Correct name or birth date"</MenuItem>
+      match @saved.membership {
+        :pending => <MenuItem on.click={remove()}>"Remove registration"</MenuItem>
+        :member(_) => <MenuItem on.click={mark_as_left()}>"Mark as having left"</MenuItem>
+        :left(_, _) => {}
       }
     </Menu>
   }
