@@ -75,6 +75,28 @@ test "a young person's account is theirs alone, and has none of a parent's power
   })
 }
 
+test "a young person who is a leader can't choose a parent for themselves" with scenarios {
+  play(() => {
+    (ann, admin) = (joined("ann"), signed_in("admin"))
+    id = enrolled(ann, maya())
+    own = linked(ann, id, :young_person, "own")
+    admin.send(Server.people.set_role(id_of(admin, "own"), :leader))
+    expect own.send(inviting(id, :parent, "friend")) fails e and e.kind is :forbidden
+  })
+}
+
+test "nor can they by inviting a friend first, and joining the family afterward" with scenarios {
+  play(() => {
+    (ann, (own, _), friend) = (joined("ann"), invited("own", :leader), joined("friend"))
+    id = enrolled(ann, maya())
+    own.send(inviting(id, :parent, "friend"))
+    call = accepting(friend)
+    ann.send(inviting(id, :young_person, "own"))
+    own.send(accepting(own))
+    expect friend.send(call) fails e and e.message.contains("no longer open")
+  })
+}
+
 test "nobody is invited to a pending child, or by a stranger" with scenarios {
   play(() => {
     ann = joined("ann")
