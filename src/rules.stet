@@ -99,8 +99,10 @@ fn only_invitees_join(before: State, after: State) -> Bool {
 }
 
 fn only_parents_and_leaders_invite(before: State, after: State, tx: Tx) -> Bool {
-  after.invitations.all_changes(before.invitations, (key, _, invitation) => {
-    invitation is none or is_leader(tx) or before.ties.get((key.0, tx.user_id)) is some(:parent)
+  after.invitations.all_changes(before.invitations, (key, _, new_row) => {
+    invitation = new_row else return true
+    is_parent = before.ties.get((key.0, tx.user_id)) is some(:parent)
+    invitation.sender_id == tx.user_id and (is_parent or is_outside_leader(before, tx, key.0))
   })
 }
 

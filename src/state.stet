@@ -228,7 +228,7 @@ pub State is saved_state.Stored {
     proved require kept_ties
 
     kept_invitations = tx.keeps_rule(
-      "joining a child's family takes an invitation from a parent or a leader",
+      "joining a child's family takes an invitation from a parent or an outside leader",
       only_invitees_join(before, after) and only_parents_and_leaders_invite(before, after, tx),
     )
     proved require kept_invitations

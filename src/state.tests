@@ -122,7 +122,7 @@ test "people join a family themselves, and only a leader from outside it unlinks
   expect is_allowed("lee", :leader, db => db.ties.remove(("maya", "bo")))
 }
 
-test "joining a child's family takes an invitation from a parent or a leader" {
+test "joining a child's family takes an invitation from a parent or an outside leader" {
   expect is_allowed("cy", :member, db => db.ties.put(("maya", "cy"), :parent))
   expect not is_allowed("cy", :member, db => db.ties.put(("maya", "cy"), :young_person))
   expect not is_allowed("mal", each(:member, :leader), db => db.ties.put(("maya", "mal"), :parent))
@@ -136,6 +136,19 @@ test "joining a child's family takes an invitation from a parent or a leader" {
     :member,
     db => db.invitations.put(("maya", "mal@example.com"), invitation()),
   )
+}
+
+test "a young person invites nobody, and an invitation names its real sender" {
+  var before = sample_state()
+  before.ties.put(("maya", "own"), :young_person)
+  (user, sender_id) = (each("ann", "own", "lee"), each("ann", "own", "lee"))
+  (role, row) = (each(Role.member, Role.admin), Invitation { ..invitation(), sender_id })
+  expect is_allowed_from(
+    before,
+    user,
+    role,
+    db => db.invitations.put(("maya", "di@example.com"), row),
+  ) == (sender_id == user and (user == "ann" or (user == "lee" and role is :admin)))
 }
 
 test "only a parent's account can be tied to a second child" {
