@@ -38,7 +38,7 @@ The brief is silent on these. Each says what the app does today.
 - Only its family or a leader can change or remove a pending registration.
 - Once a child is confirmed, only a leader from outside their family can change their details, mark them as having left, take them back or unlink an account. So nobody in the family gets round a no by making the child younger, closing their forms or removing whoever said it.
 - Only a leader from outside a family can disable an account that's in it, or that has an open invitation to it. So nobody can stop a relative from saying no.
-- Nobody is put in a family by someone else. They register the child, or accept an invitation.
+- Nobody is put in a family by someone else. They register the child, or accept an invitation from a parent or from a leader outside the family.
 - A child has at most one account of their own, and that account is never also a parent's.
 
 ## Other rules that a user would notice

@@ -111,10 +111,15 @@ pub fn may_unlink(db: State, viewer: Viewer, saved: Child) -> Bool {
   saved.membership is not :pending and may_amend(db, viewer, saved)
 }
 
+// A young person who is a leader could otherwise have a friend answer as their parent.
+pub fn may_invite(db: State, child_id: Str, account_id: Str, is_leader: Bool) -> Bool {
+  if db.seat_of(child_id, account_id) is some(seat) { seat is :parent } else { is_leader }
+}
+
 // Returns why the viewer may not invite someone to this child's family, or none if they may.
 pub fn invitation_refusal(db: State, viewer: Viewer, saved: Child) -> Text? {
-  if not viewer.is_leader and db.seat_of(saved.id, viewer.id) is not some(:parent) {
-    return "Only a parent or a leader can invite someone."
+  if not may_invite(db, saved.id, viewer.id, viewer.is_leader) {
+    return "Only a parent or a leader from outside the family can invite someone."
   }
 
   if saved.membership is :member(_) {

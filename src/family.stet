@@ -156,8 +156,8 @@ fn no_longer_open() -> calls.CallError {
 // An invitation is only good while its sender could still send it.
 fn is_still_backed(db: State, tx: Tx, child_id: Str, invitation: Invitation) -> Bool {
   sender = tx.members.get(invitation.sender_id) else return false
-  is_parent = db.seat_of(child_id, sender.id) is some(:parent)
-  not sender.disabled and (is_parent or sender.role >= Role.leader.rank())
+  is_leader = sender.role >= Role.leader.rank()
+  not sender.disabled and access.may_invite(db, child_id, invitation.sender_id, is_leader)
 }
 
 fn check_seat_is_free(db: State, account_id: Str, child_id: Str, seat: Seat) {
