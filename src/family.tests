@@ -124,6 +124,17 @@ test "an invitation ends when it's canceled, declined or old, or its sender goes
   })
 }
 
+test "a child whose invitation has stopped working can be invited again" with scenarios {
+  play(() => {
+    (ann, own, (lee, lee_id)) = (joined("ann"), joined("own"), invited("lee", :leader))
+    id = enrolled(ann, maya())
+    lee.send(inviting(id, :young_person, "own"))
+    signed_in("admin").send(Server.people.set_role(lee_id, :member))
+    expect ann.send(inviting(id, :young_person, "own")) succeeds
+    expect own.send(accepting(own)) succeeds
+  })
+}
+
 test "one parent can't shut another out, even if they're a leader" with scenarios {
   play(() => {
     (ann, leader) = (joined("ann"), signed_in("admin"))
