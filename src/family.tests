@@ -3,7 +3,7 @@ import test_tabs { css, open_tab }
 import server/scenarios { TestClient, checkpoint, last_as_reply, wait }
 import ../share/child { Details }
 import ./account { join_by_form, joined, signed_in }
-import ./children { enrolled, registered }
+import ./children { enrolled, own_child, registered }
 import ./main { play, skip_days }
 import ./people { id_of, invited }
 import ./samples { maya }
@@ -106,21 +106,34 @@ test "nobody is invited to a pending child, or by a stranger" with scenarios {
   })
 }
 
-test "an invitation ends when it's canceled, declined or old, or its sender goes" with scenarios {
+test "however an invitation ends, it isn't offered or taken, and doesn't hold up another"
+    with scenarios {
   play(() => {
-    ((ann, ann_id), bo, leader) = (invited("ann"), joined("bo"), signed_in("admin"))
-    id = enrolled(ann, maya())
-    ann.send(inviting(id, :parent, "bo"))
+    ((ann, ann_id), (lee, lee_id)) = (invited("ann"), invited("lee", :leader))
+    (id, bo, admin) = (enrolled(ann, maya()), joined("bo"), signed_in("admin"))
+    _ = linked(ann, id, :parent, "cy")
+    ending = each("canceled", "declined", "old", "unlinked", "disabled", "demoted", "left")
+    (sender, seat) = (if ending == "demoted" { copy lee } else { copy ann }, each(Seat.all))
+    sender.send(inviting(id, seat, "bo"))
     call = accepting(bo)
-    match each("canceled", "declined", "old", "unlinked", "disabled") {
+    match ending {
       "canceled" => ann.send(Server.family.cancel_invitation(id, "bo@example.com"))
       "declined" => bo.send(Server.family.decline(id))
       "old" => skip_days(15)
-      "unlinked" => leader.send(unlinking(id, "ann"))
-      else => leader.send(Server.people.set_disabled(ann_id, true))
+      "unlinked" => admin.send(unlinking(id, "ann"))
+      "disabled" => admin.send(Server.people.set_disabled(ann_id, true))
+      "demoted" => admin.send(Server.people.set_role(lee_id, :member))
+      else => admin.send(Server.children.mark_as_left(Seen.of(own_child(ann, id))))
     }
 
     expect signed_in("bo").send(call) fails e and e.message.contains("no longer open")
+    expect bo.send(Server.family.offers()).is_empty()
+
+    if ending == "left" {
+      admin.send(Server.children.admit(Seen.of(own_child(ann, id))))
+    }
+
+    expect signed_in("cy").send(inviting(id, seat, each("bo", "di"))) succeeds
   })
 }
 
