@@ -98,13 +98,14 @@ export mutation admit(_: Staff, edit db: State, edit tx: Tx, seen: Seen<Child>) 
   db.put_child(id, saved.details, :member(since))
 }
 
-// Takes a child off the register from today. Earlier days keep them.
+// Takes a child off the register from today. Earlier days keep them. Their invitations end.
 export mutation mark_as_left(_: Staff, edit db: State, edit tx: Tx, seen: Seen<Child>) {
   (viewer, id) = (access.writer(db, tx), seen.value.id)
   saved = access.child_to_amend(db, viewer, id)
   seen.check_unchanged(saved)
   :member(since) = saved.membership else fail calls.invalid("That child isn't in the club.")
   db.put_child(id, saved.details, :left(since, viewer.today))
+  _ = db.invitations.remove_range(:under(id))
 }
 
 // A parent withdraws a pending registration, or a leader turns it down.

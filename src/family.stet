@@ -2,17 +2,20 @@
 import calls { Seen }
 import email { Email }
 import server/backend { Now, Staff, Tx, User }
+import server/members { Members }
 import ../share/consent { Seat }
 import ./access
 import ./letters { Letter }
 import ./roles { Role }
-import ./state { Invitation, State }
+import ./state { database, Invitation, State }
 
 const invitation_life = 336h
 const max_invitations = 5
 
 pub data Relative { key id: Text, name: Text, email: Text, seat: Seat }
-pub data Invitee { key email: Text, seat: Seat, may_cancel: Bool }
+
+// One that isn't open is listed until it expires, since it reopens if its sender is restored.
+pub data Invitee { key email: Text, seat: Seat, is_open: Bool, may_cancel: Bool }
 
 pub data Family {
   relatives: List<Relative>,
@@ -21,15 +24,18 @@ pub data Family {
   may_unlink: Bool,
 }
 
-export query of_child(user: User, db: State, now: Now, child_id: Text) -> Family {
+export query of_child(user: User, now: Now, child_id: Text) -> Family {
+  (db, everyone) = (database.state(), database.members())
   viewer = access.viewer(db, user, now)
   saved = access.child(db, viewer, child_id)
+  unexpired = invitations_for(db, child_id).filter(((_, it)) => now < it.expires)
   Family {
     relatives: db.family_of(child_id)
       .map(((id, seat)) => Relative { id, name: db.name_of(id), email: db.email_of(id), seat }),
-    invitees: open_invitations(db, child_id, now).map(((key, invitation)) => Invitee {
+    invitees: unexpired.map(((key, invitation)) => Invitee {
       email: key.1,
       seat: invitation.seat,
+      is_open: is_open(db, everyone, child_id, invitation, now),
       may_cancel: access.may_cancel(db, viewer, child_id, invitation),
     }),
     may_invite: access.invitation_refusal(db, viewer, saved) is none,
@@ -37,8 +43,24 @@ export query of_child(user: User, db: State, now: Now, child_id: Text) -> Family
   }
 }
 
-fn open_invitations(db: State, child_id: Str, now: Moment) -> List<((Text, Text), Invitation)> {
-  db.invitations.all().under(child_id).to_list().filter(((_, it)) => now < it.expires)
+fn invitations_for(db: State, child_id: Str) -> List<((Text, Text), Invitation)> {
+  db.invitations.all().under(child_id).to_list()
+}
+
+// An invitation is good until it expires, and only while its sender could still send it.
+fn is_open(
+  db: State,
+  everyone: Members,
+  child_id: Str,
+  invitation: Invitation,
+  now: Moment,
+) -> Bool {
+  sender =
+    everyone.get(invitation.sender_id) else panic("an account that has been used is never removed")
+  is_leader = sender.role >= Role.leader.rank()
+  now < invitation.expires
+    and not sender.disabled
+    and access.may_invite(db, child_id, invitation.sender_id, is_leader)
 }
 
 // This goes the same way whether or not the address has an account, so it can't be used to look
@@ -56,7 +78,7 @@ export mutation invite(edit db: State, edit tx: Tx, child_id: Text, seat: Seat, 
     )
   }
 
-  check_invitee(db, child_id, seat, to, tx.now)
+  check_invitee(db, tx, child_id, seat, to)
   (child_name, expires) = (saved.details.name, tx.now + invitation_life)
   db.invitations.put((child_id, to), Invitation { child_name, seat, sender_id: viewer.id, expires })
   letters.post(edit tx, Letter {
@@ -66,7 +88,7 @@ export mutation invite(edit db: State, edit tx: Tx, child_id: Text, seat: Seat, 
   })
 }
 
-fn check_invitee(db: State, child_id: Str, seat: Seat, address: Str, now: Moment) {
+fn check_invitee(db: State, tx: Tx, child_id: Str, seat: Seat, address: Str) {
   if db.family_of(child_id).any(((id, _)) => db.email_of(id) == address) {
     fail calls.invalid(
       "That address is already in this family. Each person needs their own.",
@@ -74,11 +96,13 @@ fn check_invitee(db: State, child_id: Str, seat: Seat, address: Str, now: Moment
     )
   }
 
-  if db.invitations.get((child_id, address)) is some(earlier) and now < earlier.expires {
+  if db.invitations.get((child_id, address)) is some(earlier)
+      and is_open(db, tx.members, child_id, earlier, tx.now) {
     fail calls.invalid("That address has already been invited.", field: "address")
   }
 
-  waiting = open_invitations(db, child_id, now)
+  waiting =
+    invitations_for(db, child_id).filter(((_, it)) => is_open(db, tx.members, child_id, it, tx.now))
   if seat is :young_person
       and (db.has_own_account(child_id) or waiting.any(((_, it)) => it.seat == seat)) {
     fail calls.invalid("This child already has an account or an invitation of their own.")
@@ -130,18 +154,19 @@ fn offer_for(db: State, child_id: Str, invitation: Invitation) -> Offer {
   Offer { child_id, child_name, seat, sender: db.name_of(sender_id) }
 }
 
-export query offers(user: User, db: State, now: Now) -> List<Offer> {
+export query offers(user: User, now: Now) -> List<Offer> {
+  (db, everyone) = (database.state(), database.members())
   mine = access.invitations_to(db, access.viewer(db, user, now))
-  mine.filter(((_, it)) => now < it.expires).map(((key, it)) => offer_for(db, key.0, it))
+  mine
+    .filter(((key, it)) => is_open(db, everyone, key.0, it, now))
+    .map(((key, it)) => offer_for(db, key.0, it))
 }
 
 export mutation accept(edit db: State, edit tx: Tx, seen: Seen<Offer>) {
   child_id = seen.value.child_id
   key = (child_id, db.email_of(tx.user_id))
   invitation = db.invitations.get(key) else fail no_longer_open()
-  if tx.now >= invitation.expires or not is_still_backed(db, tx, child_id, invitation) {
-    fail no_longer_open()
-  }
+  if not is_open(db, tx.members, child_id, invitation, tx.now) { fail no_longer_open() }
 
   seen.check_unchanged(offer_for(db, child_id, invitation))
   check_seat_is_free(db, tx.user_id, child_id, invitation.seat)
@@ -151,13 +176,6 @@ export mutation accept(edit db: State, edit tx: Tx, seen: Seen<Offer>) {
 
 fn no_longer_open() -> calls.CallError {
   calls.not_found("That invitation is no longer open. Ask to be invited again.")
-}
-
-// An invitation is only good while its sender could still send it.
-fn is_still_backed(db: State, tx: Tx, child_id: Str, invitation: Invitation) -> Bool {
-  sender = tx.members.get(invitation.sender_id) else return false
-  is_leader = sender.role >= Role.leader.rank()
-  not sender.disabled and access.may_invite(db, child_id, invitation.sender_id, is_leader)
 }
 
 fn check_seat_is_free(db: State, account_id: Str, child_id: Str, seat: Seat) {

@@ -208,6 +208,23 @@ test "a leader has no button to disable a relative, but can let one back in"
   })
 }
 
+test "a family sees that an invitation has stopped working, and sends another"
+    with scenarios, test_tabs {
+  play(() => {
+    (ann, (lee, lee_id)) = (joined("ann"), invited("lee", :leader))
+    id = enrolled(ann, maya())
+    lee.send(inviting(id, :young_person, "maya"))
+    tab = ann.open_tab("/children/{id}")
+    signed_in("admin").send(Server.people.set_disabled(lee_id, true))
+    wait(5s)
+    expect tab.is_visible("Young person · needs a new invitation")
+    tab.click("Invite Maya")
+    tab.type("Their email", "maya@example.com")
+    tab.click("Send invitation")
+    expect tab.texts(css(".family small")) == ["Parent · ann@example.com", "Young person · invited"]
+  })
+}
+
 test "a parent invites their child, who joins and accepts, and a leader unlinks them"
     with scenarios, test_tabs {
   play(() => {

@@ -107,15 +107,25 @@ fn only_parents_and_leaders_invite(before: State, after: State, tx: Tx) -> Bool 
 }
 
 // Until it expires, an invitation is only ended by its sender, its invitee or an outside leader.
+// Others may only replace one that has already stopped working.
 fn open_invitations_are_safe(before: State, after: State, tx: Tx) -> Bool {
-  after.invitations.all_changes(before.invitations, (key, old_row, _) => {
+  after.invitations.all_changes(before.invitations, (key, old_row, new_row) => {
     (child_id, address) = key
     invitation = old_row else return true
     tx.now >= invitation.expires
       or invitation.sender_id == tx.user_id
       or address == before.email_of(tx.user_id)
       or is_outside_leader(before, tx, child_id)
+      or (new_row is not none and can_no_longer_invite(before, tx, child_id, invitation.sender_id))
   })
+}
+
+fn can_no_longer_invite(before: State, tx: Tx, child_id: Str, sender_id: Str) -> Bool {
+  sender = tx.members.get(sender_id) else return false
+  sender.disabled or match before.ties.get((child_id, sender_id)) {
+    some(seat) => seat is :young_person
+    none => sender.role < Role.leader.rank()
+  }
 }
 
 // ## Answers

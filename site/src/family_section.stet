@@ -14,7 +14,7 @@ table seat_name(seat: Seat) -> Str {
 
 pub view FamilySection(saved: Child, members: Family) {
   live has_own_seat = members.relatives.any(it => it.seat is :young_person)
-    or members.invitees.any(it => it.seat is :young_person)
+    or members.invitees.any(it => it.is_open and it.seat is :young_person)
   var inviting: Seat? = none
 
   <section class="family">
@@ -68,7 +68,13 @@ view RelativeRow(saved: Child, relative: Relative, may_unlink: Bool) {
 view InviteeRow(child_id: Str, invitee: Invitee) {
   <li>
     <span class="avatar"><Icon name={icons.mail}/></span>
-    <div>{invitee.email}<small>"{seat_name(invitee.seat)} · invited"</small></div>
+    <div>
+      {invitee.email}
+      <small>
+        "{seat_name(invitee.seat)} · "
+        if invitee.is_open { "invited" } else { "needs a new invitation" }
+      </small>
+    </div>
     if invitee.may_cancel {
       <button
         class="ghost small"
