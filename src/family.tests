@@ -148,6 +148,20 @@ test "a child whose invitation has stopped working can be invited again" with sc
   })
 }
 
+test "a parent can't flood an address by inviting it over and over" with scenarios {
+  play(() => {
+    ann = joined("ann")
+    (id, since) = (enrolled(ann, maya()), checkpoint())
+    for _ in 0..60 {
+      _ = ann.post_call(inviting(id, :parent, "bo"))
+      _ = ann.post_call(Server.family.cancel_invitation(id, "bo@example.com"))
+    }
+
+    wait(5m)
+    expect since.outgoing_calls("MAIL bo@example.com").size == 50
+  })
+}
+
 test "one parent can't shut another out, even if they're a leader" with scenarios {
   play(() => {
     (ann, leader) = (joined("ann"), signed_in("admin"))
