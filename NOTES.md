@@ -51,6 +51,7 @@ The brief is silent on these. Each says what the app does today.
 - An unlinked account's answers stop counting, but stay in the record. A disabled account's go on counting until it's unlinked.
 - Everyone in a family sees each other's answers and addresses.
 - An invitation lasts two weeks, and only while its sender could still send it. If they can't, the family is shown that, and can send another. All of a child's invitations end when the child leaves, or an account is unlinked from them. Only its sender or a leader from outside the family can cancel it. Nobody can invite their own address, and a child can have five open at once.
+- A parent can try to send 50 invitations a day, and a leader any number. A restart begins the count again.
 - A child can be up to 25 when they're registered. A parent can have ten registrations pending, and can't register the same name twice.
 - A leader is warned if a pending child has another's name or birth date, and can confirm their own child.
 - A permission counts as current if today's answers would allow it on the eve of the birthday, even if the activity hasn't begun. The birthday list also has the next year's other birthdays that change whose answer counts.

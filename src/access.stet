@@ -116,6 +116,9 @@ pub fn may_invite(db: State, child_id: Str, account_id: Str, is_leader: Bool) ->
   if db.seat_of(child_id, account_id) is some(seat) { seat is :parent } else { is_leader }
 }
 
+// A leader may have the whole club to invite in one day.
+pub fn may_mail_freely(user: User) -> Bool { user.role >= Role.leader.rank() }
+
 // Returns why the viewer may not invite someone to this child's family, or none if they may.
 pub fn invitation_refusal(db: State, viewer: Viewer, saved: Child) -> Text? {
   if not may_invite(db, saved.id, viewer.id, viewer.is_leader) {

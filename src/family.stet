@@ -1,8 +1,9 @@
 // The accounts that are tied to a child, and the invitations that add to them.
 import calls { Seen }
 import email { Email }
-import server/backend { Now, Staff, Tx, User }
+import server/backend { After, Now, Staff, Tx, User }
 import server/members { Members }
+import server/rate
 import ../share/consent { Seat }
 import ./access
 import ./letters { Letter }
@@ -11,6 +12,9 @@ import ./state { database, Invitation, State }
 
 const invitation_life = 336h
 const max_invitations = 5
+
+// Each invitation is a mail to any address. This is enough for all of ten children's at once.
+const invitation_rate = rate.Rate { name: "invitations", n: 50, per: 24h }
 
 pub data Relative { key id: Text, name: Text, email: Text, seat: Seat }
 
@@ -63,9 +67,31 @@ fn is_open(
     and access.may_invite(db, child_id, invitation.sender_id, is_leader)
 }
 
+// Counting needs a port, which a transaction can't use. So this returns `After`.
+export mutation invite(
+  user: User,
+  child_id: Text,
+  seat: Seat,
+  address: Email,
+) -> After<Inviting, ()> {
+  if not access.may_mail_freely(user) and not rate.spend(invitation_rate, user.id, 1) {
+    fail calls.invalid("You've sent too many invitations. Try again tomorrow, or ask a leader.")
+  }
+
+  After(Inviting { child_id, seat, address })
+}
+
+data Inviting { child_id: Text, seat: Seat, address: Email }
+
+Inviting is backend.Change {
+  fn save(self, _: User, edit db: State, edit tx: Tx) {
+    send_invitation(edit db, edit tx, @child_id, @seat, @address)
+  }
+}
+
 // This goes the same way whether or not the address has an account, so it can't be used to look
 // for members.
-export mutation invite(edit db: State, edit tx: Tx, child_id: Text, seat: Seat, address: Email) {
+fn send_invitation(edit db: State, edit tx: Tx, child_id: Str, seat: Seat, address: Email) {
   viewer = access.writer(db, tx)
   saved = access.child(db, viewer, child_id)
   if access.invitation_refusal(db, viewer, saved) is some(reason) { fail calls.forbidden(reason) }

@@ -162,6 +162,29 @@ test "a parent can't flood an address by inviting it over and over" with scenari
   })
 }
 
+test "a parent can send all of ten children's invitations in a day, and a leader more"
+    with scenarios {
+  play(() => {
+    (ann, leader) = (joined("ann"), signed_in("admin"))
+    is_leader = each(false, true)
+    sender = if is_leader { copy leader } else { copy ann }
+    for number in 1..=10 {
+      id = enrolled(ann, Details { ..maya(), name: "Child {number}" })
+      for relative in 1..=5 { sender.send(inviting(id, :parent, "relative-{relative}")) }
+    }
+
+    one_more = inviting(enrolled(ann, maya()), :young_person, "maya")
+    if not is_leader {
+      expect ann.send(one_more) fails e and e.message.contains("too many invitations")
+      bo = joined("bo")
+      expect bo.send(inviting(enrolled(bo, maya()), :parent, "cy")) succeeds
+      wait(24h)
+    }
+
+    expect sender.send(one_more) succeeds
+  })
+}
+
 test "one parent can't shut another out, even if they're a leader" with scenarios {
   play(() => {
     (ann, leader) = (joined("ann"), signed_in("admin"))

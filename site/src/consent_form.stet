@@ -128,7 +128,10 @@ view AnswerButtons(sheet: Form, seat: Seat, question: Question) {
           class="choice-{choice.name}"
           aria-label="Say {choice.name} to {question.terms.title} for {sheet.child_name}"
           aria-pressed={question.my_choice == choice}
-          on.click={@last_pressed = choice; send()}
+          on.click={
+            @last_pressed = choice
+            send()
+          }
         >
           if choice is :yes {
             <Icon name={icons.check}/> "Yes"
