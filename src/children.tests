@@ -1,7 +1,7 @@
 import test_tabs { css }
 import server/scenarios { TestClient, kill, start, wait }
 import ./account { joined, signed_in }
-import ./main { play }
+import ./main { play, skip_days }
 import ./people { invited }
 import ./samples { day, maya, theo }
 
@@ -89,6 +89,25 @@ test "a leader corrects a confirmed child, but can't erase them" with scenarios 
     expect own_child(ann, id).details.born == day("2019-03-17")
     expect leader.send(Server.children.remove(Seen.of(own_child(ann, id)))) fails e
       and e.message.contains("record is kept")
+  })
+}
+
+test "a parent can't register a name twice by correcting another" with scenarios {
+  play(() => {
+    ann = joined("ann")
+    (_, second) = (enrolled(ann, maya()), registered(ann, theo()))
+    expect ann.send(Server.children.correct(second.id, Edit.of(theo(), maya()))) fails e
+      and e.message.contains("already registered")
+  })
+}
+
+test "the name of a member who has turned 26 can still be corrected" with scenarios {
+  play(() => {
+    eldest = Details { name: "Jon", born: day("2001-03-02") }
+    id = enrolled(joined("ann"), eldest)
+    skip_days(1)
+    renaming = Edit.of(eldest, Details { ..eldest, name: "John" })
+    expect signed_in("admin").send(Server.children.correct(id, renaming)).name == "John"
   })
 }
 
