@@ -111,6 +111,22 @@ test "the name of a member who has turned 26 can still be corrected" with scenar
   })
 }
 
+test "new details get the same reply in a correction as in a registration" with scenarios {
+  play(() => {
+    (ann, bo) = (joined("ann"), joined("bo"))
+    (_, _, second) = (registered(ann, maya()), registered(bo, maya()), registered(bo, theo()))
+    details = Details {
+      name: each("Theo", "THEO", "Zoe", "maya "),
+      born: day(each("2001-03-01", "2001-03-02", "2011-03-24", "2027-03-01", "2027-03-02")),
+    }
+
+    registering = ann.post_call(Server.children.register(details))
+    correcting = bo.post_call(Server.children.correct(second.id, Edit.of(theo(), details)))
+    expect correcting.status() == registering.status()
+    expect correcting.status() == 200 or correcting.body == registering.body
+  })
+}
+
 // ## Through the page
 
 test "a parent registers a child, and a leader confirms them" with scenarios, test_tabs {
