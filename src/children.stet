@@ -66,20 +66,29 @@ fn check_birth_date(born: Date, today: Date) {
 
 fn check_room_for(db: State, viewer: Viewer, details: Details) {
   siblings = access.own_children(db, viewer)
-  if siblings.any(it => have_same_name(it.details, details)) {
-    fail calls.invalid("You've already registered a child with that name.", field: "name")
-  }
-
+  check_name_is_new(siblings, details)
   if siblings.count(it => it.membership is :pending) >= max_pending {
     fail calls.invalid("Wait for a leader to confirm the children you've already registered.")
   }
 }
 
+fn check_name_is_new(siblings: [Child], details: Details) {
+  if siblings.any(it => have_same_name(it.details, details)) {
+    fail calls.invalid("You've already registered a child with that name.", field: "name")
+  }
+}
+
+// Whatever is changed is checked as it would be in a new registration.
 export mutation correct(edit db: State, edit tx: Tx, id: Text, change: Edit<Details>) -> Details {
   viewer = access.writer(db, tx)
   saved = access.child_to_amend(db, viewer, id)
   details = change.over(saved.details)
-  check_birth_date(details.born, viewer.today)
+  if details.born != saved.details.born { check_birth_date(details.born, viewer.today) }
+  own = access.own_children(db, viewer)
+  if own.has(saved) and not have_same_name(details, saved.details) {
+    check_name_is_new(own, details)
+  }
+
   db.put_child(id, details, saved.membership)
   details
 }

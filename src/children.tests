@@ -101,6 +101,14 @@ test "a parent can't register a name twice by correcting another" with scenarios
   })
 }
 
+test "a leader can give another family's child the name of their own" with scenarios {
+  play(() => {
+    leader = signed_in("admin")
+    (_, id) = (enrolled(leader, maya()), enrolled(joined("ann"), theo()))
+    expect leader.send(Server.children.correct(id, Edit.of(theo(), maya()))) == maya()
+  })
+}
+
 test "the name of a member who has turned 26 can still be corrected" with scenarios {
   play(() => {
     eldest = Details { name: "Jon", born: day("2001-03-02") }
