@@ -85,7 +85,7 @@ test "a young person who is a leader can't choose a parent for themselves" with 
   })
 }
 
-test "nor can they by inviting a friend first, and joining the family afterward" with scenarios {
+test "a leader's invitation ends if they join that family as its young person" with scenarios {
   play(() => {
     (ann, (own, _), friend) = (joined("ann"), invited("own", :leader), joined("friend"))
     id = enrolled(ann, maya())

@@ -56,6 +56,21 @@ test "a no that follows a mistaken yes counts, even on a slow network" with scen
   })
 }
 
+test "a no that waits for a slow yes is still sent if they leave the screen"
+    with scenarios, test_tabs {
+  play(() => {
+    (home, _) = (household(maya()), listed(climbing()))
+    (tab, record) = (home.ann.open_tab("/"), Server.history.of_child(home.child_id))
+    tab.set_network(:lost_request(each(4, 6)))
+    tab.click("Say yes to Climbing for Maya")
+    tab.click("Say no to Climbing for Maya")
+    tab.click("Birthdays")
+    expect home.ann.send(record).is_empty()
+    wait(45s)
+    expect home.ann.send(record).map(it => it.choice) == [:no, :yes]
+  })
+}
+
 test "of two quick presses the second stands, and a double click counts once"
     with scenarios, test_tabs {
   play(() => {

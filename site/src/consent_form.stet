@@ -107,6 +107,7 @@ view AnswerButtons(sheet: Form, seat: Seat, question: Question) {
       await Server.answers.give(seen, choice)
       if @last_pressed == choice { return }
       times_answered = seen.value.times_answered + 1
+      // allow(unchecked-edit): this is still the form that they read, and not a refreshed one.
       seen = calls.Seen.of(Question { ..seen.value, my_choice: choice, times_answered })
     }
   }
@@ -128,6 +129,7 @@ view AnswerButtons(sheet: Form, seat: Seat, question: Question) {
           class="choice-{choice.name}"
           aria-label="Say {choice.name} to {question.terms.title} for {sheet.child_name}"
           aria-pressed={question.my_choice == choice}
+          aria-busy={send.running and @last_pressed == choice}
           on.click={
             @last_pressed = choice
             send()
