@@ -3,14 +3,28 @@
 ## Open questions
 The brief is silent on these. Each says what the app does today.
 
+### To settle before a release
+Each of these lets a register say "May take part" without the consent that it seems to have.
+
+- **Should a leader be kept from every decision that touches their own child?** Today they can do all of the following. The alternative is to have a second leader approve each, which a club with one leader couldn't.
+  - Raise the ages so that their child's no doesn't count, and put them back after the session. No screen shows that.
+  - Register their child again with a later birth date, and confirm that. The register then has both.
+  - Cancel an activity's sessions, so that nobody can answer, and restore them just before one begins.
+  - Choose a time zone that ends the day early, so that a no comes too late for that day's session.
+  - Correct the birth date, or disable or unlink a relative, before they join the family themselves. An open invitation doesn't make them part of it.
+  - As an admin, end an invitation to their family by demoting or disabling its sender. The family is shown that. Keeping it open would also keep those of a leader who was removed for abuse.
+- **How does the club know that an account is really the child's?** The app can't tell who reads an email address, so a parent or a leader could invite a second address of their own, and answer as the child. The family and the leaders see every linked address, and a leader can unlink one. The alternative is for a leader to confirm each such account in person.
+- **Should later corrections change a past day?** Unlinking a parent who said no can turn a past "Blocked" into "May take part", though the page says that it shows the answers that the day ended with. A corrected birth date applies to past days too, and a child who is taken back appears on the registers from while they were out. The alternative is to save a history of each, as for the ages.
+- **Should a yes outlast a time when it couldn't be withdrawn?** It goes on counting while its account is disabled. It counts again, with no mail, when a canceled activity is restored or a child is taken back. The alternative is to ask again.
+
+### Others
+- **Should changes of mind be limited?** They aren't, and each is kept. A parent's script saved 10,900 in 90 seconds, which slowed the counts of a year's daily activity for 500 children from 0.1 s to 0.3 s. A leader can disable that account. A limit would have to let a no through.
 - **With two parents, must both say yes?** One parent's yes is enough, and any parent's no blocks.
 - **Is an activity one day or several?** It can be one day, or run daily or weekly for up to a year. One answer covers every session, and each session goes by the child's age on its own date. That's how a birthday can leave a permission incomplete.
 - **When is the birthday of someone born on February 29?** On March 1, in a year that has no such day.
 - **Can a child answer before the birthday from which they're asked?** Yes, if a session falls on or after it. That answer only counts from the birthday.
 - **Do parents still see the answers of someone who decides alone?** Yes, though they have no say.
-- **How does the club know that an account is really the child's?** The app can't tell who reads an email address, so a parent or a leader could invite a second address of their own. The family and the leaders see every linked address, and a leader can unlink one.
 - **What if a family has the club's only leader?** Then nobody can unlink or disable its accounts, correct a birth date, or mark its child as having left or take them back, until an admin appoints another leader. The app can't tell if that's a second address of the admin's own.
-- **Should a leader be kept from every decision that touches their own child?** They can still set the club's ages. An admin can also end an invitation to their family, by demoting or disabling the leader who sent it.
 
 ## Rules that must always hold
 
@@ -37,7 +51,7 @@ The brief is silent on these. Each says what the app does today.
 - Only a leader can confirm a registration, change an activity or set the ages.
 - Only its family or a leader can change or remove a pending registration.
 - Once a child is confirmed, only a leader from outside their family can change their details, mark them as having left, take them back or unlink an account. So nobody in the family gets round a no by making the child younger, closing their forms or removing whoever said it.
-- Only a leader from outside a family can disable an account that's in it, or that has an open invitation to it. So nobody can stop a relative from saying no.
+- Only a leader from outside a family can disable an account that's in it, or that has an open invitation to it. So nobody in a family can lock a relative out.
 - Nobody is put in a family by someone else. They register the child, or accept an invitation from a parent or from a leader outside the family.
 - A child has at most one account of their own, and that account is never also a parent's.
 
@@ -51,9 +65,10 @@ The brief is silent on these. Each says what the app does today.
 - An unlinked account's answers stop counting, but stay in the record. A disabled account's go on counting until it's unlinked.
 - Everyone in a family sees each other's answers and addresses.
 - An invitation lasts two weeks, and only while its sender could still send it. If they can't, the family is shown that, and can send another. All of a child's invitations end when the child leaves, or an account is unlinked from them. Only its sender or a leader from outside the family can cancel it. Nobody can invite their own address, and a child can have five open at once.
+- An invitation needs an address that's all ASCII, and shows the name that the child had when it was sent.
 - A parent can try to send 50 invitations a day, and a leader any number. A restart begins the count again.
 - A child can be up to 25 when they're registered. A parent can have ten registrations pending, and can't register the same name twice.
 - A leader is warned if a pending child has another's name or birth date, and can confirm their own child.
 - A permission counts as current if today's answers would allow it on the eve of the birthday, even if the activity hasn't begun. The birthday list also has the next year's other birthdays that change whose answer counts.
-- An activity can't begin in the past, and a past session can't be canceled or restored.
+- An activity can't begin in the past, and a past session can't be canceled or restored. Until someone has answered, editing or deleting an activity changes its past sessions too.
 - Reminders go out when a leader asks, at most once a day for each activity. Nobody is reminded about a session that's already blocked.
