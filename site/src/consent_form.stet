@@ -107,6 +107,7 @@ view AnswerButtons(sheet: Form, seat: Seat, question: Question) {
       await Server.answers.give(seen, choice)
       if @last_pressed == choice { return }
       times_answered = seen.value.times_answered + 1
+
       // allow(unchecked-edit): this is still the form that they read, and not a refreshed one.
       seen = calls.Seen.of(Question { ..seen.value, my_choice: choice, times_answered })
     }
