@@ -14,7 +14,7 @@ import ./family { accepting, inviting, unlinking }
 import ./main { play, skip_days }
 import ./planning { listed }
 import ./registers
-import ./samples { climbing, maya }
+import ./samples { climbing, march, maya }
 
 type Person = ann | bo | own
 
@@ -33,8 +33,6 @@ type Steps = List<Step> where it.size <= 14
 // The model's dates are days of March 2027.
 const sessions = [3, 10, 17, 24, 31]
 const birthday = 17
-
-fn march(day: Int) -> Date { Date.of(2027, 3, day) else never }
 
 // The answers are in the order of Person.
 data Position {

@@ -4,6 +4,7 @@ import ../share/child { Details }
 import ../share/terms { Repeat, Schedule, Terms }
 
 pub fn day(text: Str) -> Date { Date.parse(text) else never }
+pub fn march(number: Int) -> Date { Date.of(2027, 3, number) else never }
 
 pub fn terms_of(title: Str, first: Str, repeat: Repeat = :once, until: Str = "") -> Terms {
   starts = TimeOfDay.of(18, 30, 0) else never

@@ -1,0 +1,48 @@
+// A day that has ended keeps its registers, whatever happens to a child's record afterward.
+import server/scenarios
+import ./account { signed_in }
+import ./family { unlinking }
+import ./main { play, skip_days }
+import ./samples { day }
+import ./siblings {
+  correct_birth_date, entries_on_march, link_parent, mark_as_left, on_march, say_for, take_back,
+}
+
+test "unlinking a parent, and linking them again, apply from that day" with scenarios {
+  play(() => {
+    theo = siblings.set_up().theo
+    for name in ["ann", "theo"] { say_for(name, theo, :yes) }
+    say_for("bo", theo, :no)
+    skip_days(3)
+    signed_in("admin").send(unlinking(theo, "bo"))
+    expect on_march(3, theo).status is :blocked and on_march(3, theo).reason == "bo said no"
+    expect on_march(10, theo).status is :allowed
+
+    skip_days(7)
+    link_parent(theo, "bo")
+    expect [3, 10, 17].map(it => on_march(it, theo).status) == [:blocked, :allowed, :blocked]
+  })
+}
+
+test "a corrected birth date applies from that day" with scenarios {
+  play(() => {
+    maya = siblings.set_up().maya
+    say_for("ann", maya, :yes)
+    skip_days(3)
+    correct_birth_date(maya, day("2014-03-17"))
+    (past, coming) = (on_march(3, maya), on_march(10, maya))
+    expect past.age == 11 and past.status is :allowed
+    expect coming.age == 12 and coming.status is :waiting and coming.reason == "Waiting for Maya"
+  })
+}
+
+test "a child who is taken back stays off the days that they were out" with scenarios {
+  play(() => {
+    ids = siblings.set_up()
+    skip_days(1)
+    for id in [ids.maya, ids.theo] { mark_as_left(id) }
+    skip_days(2)
+    for id in [ids.maya, ids.theo] { take_back(id) }
+    expect entries_on_march(3).is_empty() and entries_on_march(10).size == 2
+  })
+}
