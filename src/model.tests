@@ -13,10 +13,15 @@ import ./club { set_ages }
 import ./family { accepting, inviting, unlinking }
 import ./main { play, skip_days }
 import ./planning { listed }
-import ./registers
+import ./registers { Entry }
 import ./samples { climbing, march, maya }
+import ./siblings { correct_birth_date, mark_as_left, take_back }
 
 type Person = ann | bo | own
+
+fn Person.seat(self) -> Seat {
+  if self is :own { :young_person } else { :parent }
+}
 
 // Maya turns 12 during the month, so these put her in each stage and across each change of stage.
 type NearAge = Int where 11 <= it <= 13
@@ -24,7 +29,9 @@ type NearAge = Int where 11 <= it <= 13
 type Step =
   | say(Person, Choice)
   | change_ages(NearAge, NearAge)
-  | unlink_or_relink_bo
+  | unlink_or_relink(Person)
+  | correct_birth_year
+  | leave_or_return
   | go_to_next_session
   | go_past_next_session
 
@@ -34,9 +41,12 @@ type Steps = List<Step> where it.size <= 14
 const sessions = [3, 10, 17, 24, 31]
 const birthday = 17
 
-// The answers are in the order of Person.
+// All that a day's register depends on. The lists are in the order of Person.
 data Position {
   ages: Ages = Ages { agree: 12, alone: 16 },
+  birth_year: Int = 2015,
+  is_in_club: Bool = true,
+  is_linked: List<Bool> = [true, true, true],
   answers: List<Choice?> = [none, none, none],
 }
 
@@ -44,21 +54,29 @@ data Model {
   today: Int = 1,
   current: Position = Position {},
   ended: Map<Int, Position> = Map(),
-  has_bo: Bool = true,
+  last_shown: Map<Int, List<Entry>> = Map(),  // what the server itself said as each day ended
   times_answered: List<Int> = [0, 0, 0],
 }
 
+fn entries_shown(client: TestClient, day: Int) -> List<Entry> {
+  client.send(Server.registers.of_day(march(day))).registers[0].entries
+}
+
 fn Model.go_to(edit self, day: Int) {
+  for past in sessions.filter(it => @today <= it < day) {
+    @ended[past] = @current
+    @last_shown[past] = entries_shown(signed_in("admin"), past)
+  }
+
   skip_days(day - @today)
-  for past in @today..day { @ended[past] = @current }
   @today = day
 }
 
-fn needed_seats(ages: Ages, day: Int) -> List<Seat> {
-  age = if day < birthday { 11 } else { 12 }
-  if age >= ages.alone {
+fn Position.needed_seats(self, day: Int) -> List<Seat> {
+  age = if day < birthday { 2026 - @birth_year } else { 2027 - @birth_year }
+  if age >= @ages.alone {
     [:young_person]
-  } else if age >= ages.agree {
+  } else if age >= @ages.agree {
     [:parent, :young_person]
   } else {
     [:parent]
@@ -66,22 +84,17 @@ fn needed_seats(ages: Ages, day: Int) -> List<Seat> {
 }
 
 fn Model.has_a_say(self, person: Person) -> Bool {
-  seat: Seat = if person is :own { :young_person } else { :parent }
-  (person is not :bo or @has_bo)
-    and sessions.any(day => day >= @today and needed_seats(@current.ages, day).has(seat))
+  @current.is_in_club
+    and @current.is_linked[Int(person)]
+    and sessions.any(day => day >= @today and @current.needed_seats(day).has(person.seat()))
 }
 
 // Returns Maya's status, and whose answer is missing.
-fn Model.entry_on(self, day: Int) -> (Status, List<Seat>) {
-  position = if day < @today { @ended[day] } else { @current }
+fn Position.entry_on(self, day: Int) -> (Status, List<Seat>) {
   var missing = List<Seat>(), is_blocked = false
-  for seat in needed_seats(position.ages, day) {
-    given = if seat is :young_person {
-      position.answers[2..]
-    } else {
-      position.answers[..if @has_bo { 2 } else { 1 }]
-    }
-
+  for seat in @needed_seats(day) {
+    asked = Person.all.filter(it => it.seat() == seat and @is_linked[Int(it)])
+    given = asked.map(it => @answers[Int(it)])
     if given.any(it => it is some(:no)) { is_blocked = true }
     if given.all(it => it is none) { missing.push(seat) }
   }
@@ -91,14 +104,18 @@ fn Model.entry_on(self, day: Int) -> (Status, List<Seat>) {
 
 fn Model.check(self, client: TestClient) {
   for day in sessions {
-    standing =
-      copy client.send(Server.registers.of_day(march(day))).registers[0].entries[0].standing
-    expect (standing.status, standing.missing) == @entry_on(day)
+    shown = entries_shown(client, day)
+    if day < @today { expect shown == @last_shown[day] }
+
+    position = if day < @today { @ended[day] } else { @current }
+    expect shown.map(it => (it.standing.status, it.standing.missing))
+      == [position.entry_on(day)].filter(_ => position.is_in_club)
   }
 
   will_lapse = @today < birthday
-    and @entry_on(birthday - 1).0 is :allowed
-    and @entry_on(birthday).0 is not :allowed
+    and @current.is_in_club
+    and @current.entry_on(birthday - 1).0 is :allowed
+    and @current.entry_on(birthday).0 is not :allowed
   flagged = client.send(Server.birthdays.coming()).filter(it => it.ends_a_permission)
   expect flagged.map(it => it.day) == [march(birthday)].filter(_ => will_lapse)
 }
@@ -130,15 +147,33 @@ fn play_out(steps: [Step]) {
           model.current.ages = Ages { agree: min(one, other), alone: max(one, other) }
           set_ages(signed_in("admin"), min(one, other), max(one, other))
         }
-        :unlink_or_relink_bo => {
-          if model.has_bo {
-            signed_in("admin").send(unlinking(home.child_id, "bo"))
+        :unlink_or_relink(person) => {
+          was_linked = model.current.is_linked[Int(person)]
+          if was_linked {
+            signed_in("admin").send(unlinking(home.child_id, person.name))
           } else {
-            signed_in("ann").send(inviting(home.child_id, :parent, "bo"))
-            signed_in("bo").send(accepting(signed_in("bo")))
+            if not model.current.is_in_club { continue }  // Nobody can be invited then.
+            signed_in("admin").send(inviting(home.child_id, person.seat(), person.name))
+            signed_in(person.name).send(accepting(signed_in(person.name)))
           }
 
-          model.has_bo = not model.has_bo
+          model.current.is_linked[Int(person)] = not was_linked
+        }
+        :correct_birth_year => {
+          model.current.birth_year = if model.current.birth_year == 2015 { 2014 } else { 2015 }
+          correct_birth_date(
+            home.child_id,
+            Date.of(model.current.birth_year, 3, birthday) else never,
+          )
+        }
+        :leave_or_return => {
+          if model.current.is_in_club {
+            mark_as_left(home.child_id)
+          } else {
+            take_back(home.child_id)
+          }
+
+          model.current.is_in_club = not model.current.is_in_club
         }
         :go_to_next_session => model.go_to(next_session)
         :go_past_next_session => model.go_to(next_session + 1)
@@ -147,7 +182,9 @@ fn play_out(steps: [Step]) {
       model.check(signed_in("admin"))
     }
 
-    model.check(signed_in("own"))
+    if model.current.is_in_club and model.current.is_linked[Int(Person.own)] {
+      model.check(signed_in("own"))
+    }
   })
 }
 
@@ -159,9 +196,9 @@ test "the server agrees with a plain model" (steps: Steps) with scenarios {
 test "it agrees through a whole month in which everyone changes their mind" with scenarios {
   play_out([
     :say(:ann, :yes), :say(:own, :no), :go_to_next_session, :say(:bo, :no), :go_past_next_session,
-    :say(:bo, :yes), :say(:ann, :no), :unlink_or_relink_bo, :say(:bo, :no), :say(:ann, :yes),
+    :say(:bo, :yes), :say(:ann, :no), :unlink_or_relink(:bo), :say(:bo, :no), :say(:ann, :yes),
     :go_past_next_session, :change_ages(11, 12), :say(:ann, :no), :say(:own, :yes),
-    :unlink_or_relink_bo, :go_past_next_session, :change_ages(13, 13), :say(:own, :no),
+    :unlink_or_relink(:bo), :go_past_next_session, :change_ages(13, 13), :say(:own, :no),
     :say(:bo, :no), :go_past_next_session, :change_ages(12, 12), :go_past_next_session,
     :say(:own, :no),
   ])
