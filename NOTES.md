@@ -14,7 +14,6 @@ Each of these lets a register say "May take part" without the consent that it se
   - Correct the birth date, or disable or unlink a relative, before they join the family themselves. An open invitation doesn't make them part of it.
   - As an admin, end an invitation to their family by demoting or disabling its sender. The family is shown that. Keeping it open would also keep those of a leader who was removed for abuse.
 - **How does the club know that an account is really the child's?** The app can't tell who reads an email address, so a parent or a leader could invite a second address of their own, and answer as the child. The family and the leaders see every linked address, and a leader can unlink one. The alternative is for a leader to confirm each such account in person.
-- **Should later corrections change a past day?** Unlinking a parent who said no can turn a past "Blocked" into "May take part", though the page says that it shows the answers that the day ended with. A corrected birth date applies to past days too, and a child who is taken back appears on the registers from while they were out. The alternative is to save a history of each, as for the ages.
 - **Should a yes outlast a time when it couldn't be withdrawn?** It goes on counting while its account is disabled. It counts again, with no mail, when a canceled activity is restored or a child is taken back. The alternative is to ask again.
 
 ### Others
@@ -45,6 +44,7 @@ Each of these lets a register say "May take part" without the consent that it se
 - Silence is never a yes.
 - An answer is never rewritten or erased. A change of mind is a new answer.
 - An answer carries the time when it was given, and the club's date then. A change of the ages, a confirmation and a leaving are dated the day that they're made, and the history of the ages is never rewritten.
+- Once a day has ended, nothing changes who could take part that day in an activity that anyone has answered.
 - Once anyone has answered, what the activity is, and where and when it runs, can't be rewritten or deleted.
 
 ### Families
@@ -57,7 +57,7 @@ Each of these lets a register say "May take part" without the consent that it se
 
 ## Other rules that a user would notice
 - The ages start at 12 and 16, and can be from 1 to 25. If they're equal, the decision passes straight from parent to child.
-- A day that has passed keeps the answers and the ages that it ended with. Correcting a birth date, unlinking an account or taking a child back into the club applies to past days too.
+- A day that has passed keeps who was on each register, their age, their status and whose answer was given or missing. It goes by the ages, the birth date, the linked accounts and the membership on record when it ended. Changes to those apply from the day that they're made. Names follow corrections.
 - If a new time zone puts the date back, that day is open for answers again, and those given since count for it. If it has a session, its ages can't be changed.
 - A child is on the register of every session from the day that they're confirmed until the day before they're marked as having left. Nobody can answer while they're out, and earlier answers count again on their return.
 - Someone can answer, or change their answer, while they have a say in a session that's today or later and isn't canceled. An answer covers canceled sessions too, if they're restored.

@@ -85,6 +85,29 @@ pub fn children(db: State, viewer: Viewer) -> List<Child> {
   visible.sorted_by(it => unicode.name_key(it.details.name))
 }
 
+// A child's record as it was until the amendment with this `id`, which was made on `day`.
+pub data FormerRecord { id: Text, day: Date, child: Child, family: List<(Text, Seat)> }
+
+// The oldest comes first.
+pub fn former_records(db: State, viewer: Viewer, child_id: Str) -> List<FormerRecord> {
+  claim if facts.may_see(db, viewer, child_id) { facts.are_former_records(result, db, child_id) }
+
+  if not viewer.is_leader and db.seat_of(child_id, viewer.id) is none { return [] }
+  db.amendments.keys_in(:under(child_id)).map(key => former_record_at(db, viewer, key))
+}
+
+fn former_record_at(db: State, viewer: Viewer, key: (Text, Text)) -> FormerRecord {
+  claim facts.former_record(db, key) == result
+
+  if db.amendments.get(key) is some(amendment)
+      and open(db, viewer, amendment.former_registration) is some(found) {
+    subject = Child { id: key.0, details: found.details, membership: found.membership }
+    return FormerRecord { id: key.1, day: amendment.day, child: subject, family: amendment.former_family }
+  }
+
+  panic("the store's rules file each amendment under its child")
+}
+
 pub fn may_register(db: State, viewer: Viewer) -> Bool { not db.is_young_person(viewer.id) }
 
 // To `amend` is to change a child's details or membership, or remove a pending registration.

@@ -89,6 +89,7 @@ export mutation correct(edit db: State, edit tx: Tx, id: Text, change: Edit<Deta
     check_name_is_new(own, details)
   }
 
+  if saved.membership is not :pending { db.record_amendment(edit tx, id) }
   db.put_child(id, details, saved.membership)
   details
 }
@@ -101,9 +102,11 @@ export mutation admit(_: Staff, edit db: State, edit tx: Tx, seen: Seen<Child>) 
   seen.check_unchanged(saved)
   since = match saved.membership {
     :pending => viewer.today
-    :member(first_day) | :left(first_day, _) => first_day
+    :member(_) => return
+    :left(first_day, _) => first_day
   }
 
+  db.record_amendment(edit tx, id)
   db.put_child(id, saved.details, :member(since))
 }
 
@@ -113,6 +116,7 @@ export mutation mark_as_left(_: Staff, edit db: State, edit tx: Tx, seen: Seen<C
   saved = access.child_to_amend(db, viewer, id)
   seen.check_unchanged(saved)
   :member(since) = saved.membership else fail calls.invalid("That child isn't in the club.")
+  db.record_amendment(edit tx, id)
   db.put_child(id, saved.details, :left(since, viewer.today))
   _ = db.invitations.remove_range(:under(id))
 }

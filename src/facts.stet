@@ -6,7 +6,7 @@ import ../share/child { Child }
 import ../share/consent { Choice, Seat }
 import ../share/listing { Listing }
 import ../share/standing { Facts, joint_answer }
-import ./access { Viewer }
+import ./access { FormerRecord, Viewer }
 import ./state { Answer, State }
 
 spec fn inside<T: Copy>(row: Private<T>?) -> T? {
@@ -68,10 +68,54 @@ pub spec fn may_see_activities(db: State, viewer: Viewer) -> Bool {
   }
 }
 
+// ## A child's record on one day, as it's seen today
+
+// Whether the answer or the amendment with this id came before `day` had ended. One that has a
+// later date did if a change of settings shows that the date was put back afterward.
+pub spec fn is_in_time(db: State, id: Text, made_on: Date, day: Date, today: Date) -> Bool {
+  day >= today
+    or made_on <= day
+    or any change_id: Text { db.is_change_by(change_id, day) and id < change_id }
+}
+
+pub spec fn former_record(db: State, key: (Text, Text)) -> FormerRecord? {
+  amendment = db.amendments.row(key) else return none
+  found = inside(some(amendment.former_registration)) else return none
+  subject = Child { id: key.0, details: found.details, membership: found.membership }
+  FormerRecord { id: key.1, day: amendment.day, child: subject, family: amendment.former_family }
+}
+
+// Whether these are all of one child's former records, in the order of their ids.
+pub spec fn are_former_records(records: [FormerRecord], db: State, child_id: Str) -> Bool {
+  (every it in records { former_record(db, (child_id, it.id)) == it })
+    and (every id: Text {
+      if db.amendments.row((child_id, id)) is not none {
+        any it in records { it.id == id }
+      }
+    })
+    and (every j in 0..records.size {
+      every i in 0..j { records[i].id < records[j].id }
+    })
+}
+
+// The record that the day ended with, or none if it hasn't been amended since.
+pub spec fn record_on(db: State, child_id: Str, day: Date, today: Date) -> FormerRecord? {
+  first = db.amendments.entries().first_where(((key, amendment)) => {
+    key.0 == child_id and not is_in_time(db, key.1, amendment.day, day, today)
+  })
+
+  if first is some((key, _)) { former_record(db, key) } else { none }
+}
+
+pub spec fn child_on(db: State, subject: Child, day: Date, today: Date) -> Child {
+  if record_on(db, subject.id, day, today) is some(former) { former.child } else { subject }
+}
+
 // A child is in the club from the day that they're confirmed until the day before they leave.
-pub spec fn is_in_club(subject: Child, day: Date) -> Bool {
-  (subject.membership is :member(since) and day >= since)
-    or (subject.membership is :left(first, until) and day >= first and day < until)
+pub spec fn is_in_club(db: State, subject: Child, day: Date, today: Date) -> Bool {
+  membership = child_on(db, subject, day, today).membership
+  (membership is :member(since) and day >= since)
+    or (membership is :left(first, until) and day >= first and day < until)
 }
 
 // ## Answers
@@ -99,14 +143,10 @@ pub spec fn are_saved_answers(
 // One child and one activity on one `day`, as they're seen `today`.
 pub data Occasion { activity_id: Text, child: Child, day: Date, today: Date }
 
-// The answer with this id, unless it came after the day had ended. One that has a later date was in
-// time if a change of settings shows that the date was put back afterward.
+// The answer with this id, unless it came after the day had ended.
 pub spec fn Occasion.answer(self, db: State, id: Text) -> Answer? {
   answer = saved_answer(db, (@activity_id, @child.id, id)) else return none
-  is_in_time = @day >= @today
-    or answer.day <= @day
-    or any change_id: Text { db.is_change_by(change_id, @day) and id < change_id }
-  if is_in_time { some(answer) } else { none }
+  if is_in_time(db, id, answer.day, @day, @today) { some(answer) } else { none }
 }
 
 // Whether this is what the account said last, in this seat.
@@ -132,10 +172,18 @@ pub spec fn Occasion.is_last_word(
   }
 }
 
-// Whether it's the last word of anyone who has that seat in the child's family now.
+pub spec fn Occasion.has_seat(self, db: State, account_id: Text, seat: Seat) -> Bool {
+  if record_on(db, @child.id, @day, @today) is some(former) {
+    former.family.has((account_id, seat))
+  } else {
+    db.ties.row((@child.id, account_id)) == seat
+  }
+}
+
+// Whether it's the last word of anyone who has that seat in the child's family on the day.
 pub spec fn Occasion.has_said(self, db: State, seat: Seat, choice: Choice) -> Bool {
   any account_id: Text {
-    db.ties.row((@child.id, account_id)) == seat and @is_last_word(db, account_id, seat, choice)
+    @has_seat(db, account_id, seat) and @is_last_word(db, account_id, seat, choice)
   }
 }
 
@@ -144,7 +192,7 @@ pub spec fn Occasion.facts(self, db: State) -> Facts {
 
   Facts {
     club_ages: db.ages_in_force(@day),
-    born: @child.details.born,
+    born: child_on(db, @child, @day, @today).details.born,
     day: @day,
     parents: joint_answer(@has_said(db, :parent, :no), @has_said(db, :parent, :yes)),
     own: joint_answer(@has_said(db, :young_person, :no), @has_said(db, :young_person, :yes)),

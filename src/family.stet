@@ -153,8 +153,8 @@ export mutation cancel_invitation(edit db: State, edit tx: Tx, child_id: Text, a
   db.invitations.remove((child_id, address))
 }
 
-// The account loses sight of the child, and its answers stop counting. The child's invitations go
-// too, since one of them might let the same person back in.
+// The account loses sight of the child, and its answers stop counting from today. The child's
+// invitations go too, since one of them might let the same person back in.
 export mutation unlink(_: Staff, edit db: State, edit tx: Tx, child_id: Text, account_id: Text) {
   viewer = access.writer(db, tx)
   if not access.may_unlink(db, viewer, access.child(db, viewer, child_id)) {
@@ -167,6 +167,7 @@ export mutation unlink(_: Staff, edit db: State, edit tx: Tx, child_id: Text, ac
     fail calls.not_found("That account isn't linked to this child.")
   }
 
+  db.record_amendment(edit tx, child_id)
   db.ties.remove((child_id, account_id))
   _ = db.invitations.remove_range(:under(child_id))
 }
@@ -196,6 +197,7 @@ export mutation accept(edit db: State, edit tx: Tx, seen: Seen<Offer>) {
 
   seen.check_unchanged(offer_for(db, child_id, invitation))
   check_seat_is_free(db, tx.user_id, child_id, invitation.seat)
+  db.record_amendment(edit tx, child_id)
   db.ties.insert((child_id, tx.user_id), invitation.seat)
   db.invitations.remove(key)
 }

@@ -1,9 +1,15 @@
 // A day that has ended keeps its registers, whatever happens to a child's record afterward.
-import server/scenarios
-import ./account { signed_in }
-import ./family { unlinking }
+import calls { Edit }
+import server/scenarios { wait }
+import ../share/child { Details }
+import ./account { joined, signed_in }
+import ./answers { say }
+import ./children { enrolled }
+import ./club { set_time_zone }
+import ./family { linked, unlinking }
 import ./main { play, skip_days }
-import ./samples { day }
+import ./planning { listed }
+import ./samples { day, terms_of }
 import ./siblings {
   correct_birth_date, entries_on_march, link_parent, mark_as_left, on_march, say_for, take_back,
 }
@@ -44,5 +50,30 @@ test "a child who is taken back stays off the days that they were out" with scen
     skip_days(2)
     for id in [ids.maya, ids.theo] { take_back(id) }
     expect entries_on_march(3).is_empty() and entries_on_march(10).size == 2
+  })
+}
+
+test "a past day follows a corrected name" with scenarios {
+  play(() => {
+    theo = siblings.set_up().theo
+    say_for("theo", theo, :no)
+    skip_days(3)
+    change = Edit.of(samples.theo(), Details { name: "Teo", born: day("2019-03-24") })
+    _ = signed_in("admin").send(Server.children.correct(theo, change))
+    expect entries_on_march(3)[1].name == "Teo" and on_march(3, theo).reason == "Teo said no"
+  })
+}
+
+test "a day keeps a parent who was linked before a new club's zone put the date back"
+    with scenarios {
+  play(() => {
+    id = enrolled(joined("ann"), samples.maya())
+    skip_days(1)
+    (bo, leader) = (linked(signed_in("ann"), id, :parent, "bo"), signed_in("admin"))
+    set_time_zone(leader, "Pacific/Honolulu")
+    _ = listed(terms_of("Quiz", "2027-03-01"))
+    say(bo, :no)
+    wait(2h)
+    expect on_march(1, id).reason == "bo said no"
   })
 }

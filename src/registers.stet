@@ -118,7 +118,7 @@ fn entries_on(db: State, sheets: [Sheet], day: Date) -> List<Entry> {
     }
   }
 
-  expected = sheets.filter(it => it.child.is_member_on(day) and not it.activity.canceled.has(day))
+  expected = sheets.filter(it => it.is_member_on(db, day) and not it.activity.canceled.has(day))
   expected.map(it => Entry {
     child_id: it.child.id,
     name: it.child.details.name,
@@ -176,7 +176,7 @@ spec fn is_expected(
 ) -> Bool {
   facts.may_see(db, viewer, child_id)
     and facts.saved_child(db, child_id) is some(subject)
-    and facts.is_in_club(subject, day)
+    and facts.is_in_club(db, subject, day, viewer.today)
     and not activity.canceled.has(day)
 }
 

@@ -128,6 +128,38 @@ fn can_no_longer_invite(before: State, tx: Tx, child_id: Str, sender_id: Str) ->
   }
 }
 
+// ## Amendments
+
+fn changes_are_recorded(before: State, after: State) -> Bool {
+  after.children.all_changes(before.children, (id, old_row, _) => {
+    membership_in(old_row) is :pending or is_amended(before, after, id)
+  })
+    and after.ties.all_changes(before.ties, (key, _, _) => {
+      not before.children.has(key.0)
+        or not after.children.has(key.0)
+        or is_amended(before, after, key.0)
+    })
+}
+
+fn is_amended(before: State, after: State, child_id: Str) -> Bool {
+  after.amendments.count_under(child_id) > before.amendments.count_under(child_id)
+}
+
+fn amendments_are_true(before: State, after: State, tx: Tx) -> Bool {
+  after.amendments.all_changes(before.amendments, (key, old_row, new_row) => {
+    amendment = new_row else return false
+    old_row is none
+      and amendment.day == before.today(tx.now)
+      and before.children.get(key.0) == amendment.former_registration
+      and is_family_of(before, key.0, amendment.former_family)
+  })
+}
+
+fn is_family_of(db: State, child_id: Str, family: [(Text, Seat)]) -> Bool {
+  family.all(((id, seat)) => db.ties.get((child_id, id)) == seat)
+    and db.family_of(child_id).all(member => family.has(member))
+}
+
 // ## Answers
 
 fn only_own_answers(before: State, after: State, tx: Tx) -> Bool {
@@ -148,11 +180,14 @@ fn answers_are_dated_when_given(before: State, after: State, tx: Tx) -> Bool {
   })
 }
 
-// The latest answer, and the latest change of the ages, is the one whose key comes last.
+// The latest answer, amendment or change of the ages is the one whose key comes last.
 fn new_rows_come_last(before: State, after: State) -> Bool {
   after.answers.all_changes(before.answers, (key, _, _) => {
     before.answers.all().under((key.0, key.1)).after(key).count() == 0
   })
+    and after.amendments.all_changes(before.amendments, (key, _, new_row) => {
+      new_row is none or before.amendments.all().under(key.0).after(key).count() == 0
+    })
     and after.age_changes.all_changes(before.age_changes, (id, _, _) => {
       before.age_changes.all().after(id).count() == 0
     })

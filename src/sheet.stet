@@ -1,21 +1,22 @@
 // A sheet has all that's been said about one child and one activity. Every screen gets its verdicts
 // from one, so no two screens can disagree.
 import time { Date }
-import ../share/child { Child }
+import ../share/child { Child, Details }
 import ../share/consent { Choice, Seat, Voice, said }
 import ../share/listing { Listing }
 import ../share/standing { Standing }
-import ./access { Viewer }
+import ./access { FormerRecord, Viewer }
 import ./facts { Occasion }
 import ./state { Answer, State }
 
-// An account that's tied to the child now. Answers from any other no longer count.
+// An account that's tied to the child. Answers from any other don't count.
 data Answerer { id: Text, seat: Seat, name: Text }
 
 pub type Sheet {
   pub readonly child: Child,
   pub readonly activity: Listing,
   family: List<Answerer>,
+  former_records: List<FormerRecord>,  // oldest first
   answers: List<(Text, Answer)>,  // with their ids, oldest first
   today: Date,
 }
@@ -24,16 +25,21 @@ pub fn Sheet.new(db: State, viewer: Viewer, subject: Child, activity: Listing) -
   claim identical(result.child, subject) and identical(result.activity, activity)
   claim if facts.may_see(db, viewer, subject.id) { result.is_from(db, viewer.today) }
 
-  family = db.family_of(subject.id)
-    .map(((id, seat)) => Answerer { id, seat, name: name_in(db, subject, id, seat) })
+  family = answerers(db, subject, db.family_of(subject.id))
+  former_records = access.former_records(db, viewer, subject.id)
   answers = access.answers(db, viewer, activity.id, subject.id)
-  Sheet { child: subject, activity, family, answers, today: viewer.today }
+  Sheet { child: subject, activity, family, former_records, answers, today: viewer.today }
 }
 
-// Whether the sheet has just the family and the answers that are saved.
+fn answerers(db: State, subject: Child, family: [(Text, Seat)]) -> List<Answerer> {
+  family.map(((id, seat)) => Answerer { id, seat, name: name_in(db, subject, id, seat) })
+}
+
+// Whether the sheet has just the family, the former records and the answers that are saved.
 pub spec fn Sheet.is_from(self, db: State, today: Date) -> Bool {
   @today == today
     and facts.are_saved_answers(@answers, db, @activity.id, @child.id)
+    and facts.are_former_records(@former_records, db, @child.id)
     and (every member in @family { db.ties.row((@child.id, member.id)) == member.seat })
     and (every id: Text {
       if db.ties.row((@child.id, id)) is not none {
@@ -51,9 +57,36 @@ pub fn name_in(db: State, subject: Child, account_id: Str, seat: Seat) -> Text {
   if seat is :young_person { subject.details.name } else { db.name_of(account_id) }
 }
 
-// The end of a day that has passed. If a new time zone put the date back to it, the answers from
-// before that change were given in time too, though they have a later date.
+// The end of a day that has passed. If a new time zone put the date back to it, whatever was done
+// before that change was in time too, though it has a later date.
 data Cutoff { day: Date, last_change_id: Text }
+
+fn Cutoff.admits(self, id: Str, made_on: Date) -> Bool { made_on <= @day or id < @last_change_id }
+
+// Returns none if the day hasn't ended, or nothing on the sheet has a later date.
+fn Sheet.cutoff_for(self, db: State, day: Date) -> Cutoff? {
+  has_later_rows = day < @today
+    and (@answers.any(((_, answer)) => answer.day > day) or @former_records.any(it => it.day > day))
+  if has_later_rows { some(Cutoff { day, last_change_id: db.last_change_by(day) }) } else { none }
+}
+
+// Returns the child's record as it was at the cutoff, or none if it hasn't been amended since.
+fn Sheet.record_at(self, cutoff: Cutoff?) -> read FormerRecord? {
+  from self
+
+  end = try cutoff
+  @former_records.first_where(it => not end.admits(it.id, it.day))
+}
+
+pub fn Sheet.is_member_on(self, db: State, day: Date) -> Bool {
+  claim if @is_from(db, @today) { result == facts.is_in_club(db, @child, day, @today) }
+
+  if @record_at(@cutoff_for(db, day)) is some(former) {
+    former.child.is_member_on(day)
+  } else {
+    @child.is_member_on(day)
+  }
+}
 
 // Returns this person's latest answer, or if there's a `cutoff`, their latest up to then.
 fn latest_choice(
@@ -83,7 +116,7 @@ fn latest_choice(
   latest = answers.last_where(((id, answer)) => {
     answer.account_id == account_id
       and answer.seat == seat
-      and (cutoff is not some(end) or answer.day <= end.day or id < end.last_change_id)
+      and (cutoff is not some(end) or end.admits(id, answer.day))
   })
 
   latest.map(((_, answer)) => answer.choice)
@@ -106,28 +139,25 @@ pub fn Sheet.times_answered_by(self, account_id: Str) -> Int {
   @answers.count(((_, answer)) => answer.account_id == account_id)
 }
 
-// A day that has passed keeps the answers that it ended with.
+// A day that has passed keeps the record and the answers that it ended with, apart from the names.
 pub fn Sheet.standing_on(self, db: State, day: Date) -> Standing {
   claim if @is_from(db, @today) { result.follows_from(@occasion(day).facts(db)) }
 
-  has_later_answers = day < @today and @answers.any(((_, answer)) => answer.day > day)
-  cutoff = if has_later_answers {
-    some(Cutoff { day, last_change_id: db.last_change_by(day) })
+  cutoff = @cutoff_for(db, day)
+  if @record_at(cutoff) is some(former) {
+    details = Details { ..@child.details, born: former.child.details.born }
+    Standing(db.ages_on(day), details, day, @voices(answerers(db, @child, former.family), cutoff))
   } else {
-    none
+    Standing(db.ages_on(day), @child.details, day, @voices(@family, cutoff))
   }
+}
 
-  voices = @family.map(it => Voice {
+fn Sheet.voices(self, family: [Answerer], cutoff: Cutoff?) -> List<Voice> {
+  family.map(it => Voice {
     name: it.name,
     seat: it.seat,
     choice: latest_choice(@answers, it.id, it.seat, cutoff),
   })
-
-  proof voices_are_last_words(db, self, day, cutoff, voices, :parent, :yes)
-  proof voices_are_last_words(db, self, day, cutoff, voices, :parent, :no)
-  proof voices_are_last_words(db, self, day, cutoff, voices, :young_person, :yes)
-  proof voices_are_last_words(db, self, day, cutoff, voices, :young_person, :no)
-  Standing(db.ages_on(day), @child.details, day, voices)
 }
 
 // Where the child stands for each session that's still to come, including today's.

@@ -39,6 +39,14 @@ pub data Activity { terms: Terms, notice: Paragraph = "", canceled: List<Date> =
 
 pub data Registration { details: Details, membership: Membership }
 
+// A change to a child's record, with the record as it was just before, which is what earlier days
+// go by. Its key is the child's id and its own, which sorts after those of earlier amendments.
+pub data Amendment {
+  day: Date,
+  former_registration: Private<Registration>,
+  former_family: List<(Text, Seat)>,
+}
+
 // A tie says that an account belongs to a child's parent, or to the child. Its key is the child's
 // id and the account's.
 pub data TieIndexes {
@@ -82,6 +90,7 @@ pub type State {
   pub activities: store.Table<Text, Activity> = store.Table(),  // by id
   pub children: store.Table<Text, Private<Registration>> = store.Table(),  // by id
   pub ties: store.Table<(Text, Text), Seat, store.InMemory, TieIndexes> = store.Table(),
+  pub amendments: store.Table<(Text, Text), Amendment> = store.Table(),
   pub invitations: store.Table<(Text, Text), Invitation, store.InMemory, InvitationIndexes> =
     store.Table(),
   pub answers: store.Table<(Text, Text, Text), Private<Answer>> = store.Table(),
@@ -166,6 +175,17 @@ pub fn State.put_child(edit self, id: Str, details: Details, membership: Members
   @children.put(id, Private(id, Registration { details, membership }))
 }
 
+// Call this just before a change to a child's row or ties.
+pub fn State.record_amendment(edit self, edit tx: Tx, child_id: Str) {
+  amendment = Amendment {
+    day: @today(tx.now),
+    former_registration: @children.get(child_id) else panic("only a saved child is amended"),
+    former_family: @family_of(child_id),
+  }
+
+  @amendments.insert((child_id, tx.new_id()), amendment)
+}
+
 pub const database = saved_state.Database<State>.new()
 
 // Users sign in with an email address that they've shown is theirs. Their session is in a cookie.
@@ -239,6 +259,12 @@ pub State is saved_state.Stored {
     )
     proved require kept_open_invitations
 
+    kept_records = tx.keeps_rule(
+      "a change to a confirmed child's record keeps what it was, for good",
+      changes_are_recorded(before, after) and amendments_are_true(before, after, tx),
+    )
+    proved require kept_records
+
     kept_own_answers = tx.keeps_rule(
       "everyone answers for themselves, in their own seat",
       only_own_answers(before, after, tx),
@@ -252,7 +278,10 @@ pub State is saved_state.Stored {
     proved require kept_dates
 
     // A proof doesn't know that a new id sorts after the earlier ones.
-    tx.guard_rule("a new answer or change of ages is the latest", new_rows_come_last(before, after))
+    tx.guard_rule(
+      "a new answer, amendment or change of ages is the latest",
+      new_rows_come_last(before, after),
+    )
 
     kept_answers =
       tx.keeps_rule("an answer is never rewritten or erased", answers_stay(before, after))

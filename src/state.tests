@@ -36,8 +36,10 @@ fn is_allowed(user_id: Str, role: Role, make_edit: fn(edit State)) -> Bool {
   is_allowed_from(sample_state(), user_id, role, make_edit)
 }
 
+// Each child's record is kept first, as a mutation that amends it would.
 fn is_allowed_from(before: State, user_id: Str, role: Role, make_edit: fn(edit State)) -> Bool {
   var after = copy before, tx = saved_state.fake_tx(user_id, now(), role.rank())
+  for id in before.children.all().keys() { after.record_amendment(edit tx, id) }
   make_edit(edit after)
   saved_state.run_rules(before, after, edit tx)
   tx.broken_rule is none
@@ -186,6 +188,50 @@ test "nobody in a family cancels an invitation that someone else sent" {
   expect not is_allowed("bo", each(:member, :admin), db => db.invitations.remove(key))
   expired = Invitation { ..invitation(), expires: Moment.epoch() }
   expect not is_allowed("bo", :member, db => db.invitations.put(key, expired))
+}
+
+fn newest_amendment(db: State) -> (Text, Text) {
+  copy (db.amendments.all().keys().last() else never)
+}
+
+test "a confirmed child's record isn't changed without an amendment" {
+  (change, is_recorded) = (each("correct", "leave", "unlink", "link"), each(true, false))
+  (since, today) = (day("2027-02-01"), day("2027-03-01"))
+  expect is_recorded == is_allowed("cy", :leader, db => {
+    if not is_recorded { db.amendments.remove(newest_amendment(db)) }
+    match change {
+      "correct" => db.put_child("maya", Details { ..maya(), born: since }, :member(since))
+      "leave" => db.put_child("maya", maya(), :left(since, today))
+      "unlink" => db.ties.remove(("maya", "bo"))
+      else => db.ties.put(("maya", "cy"), :parent)
+    }
+  })
+}
+
+test "an amendment has today's date, and the record as it was" {
+  fault = each("date", "registration", "too few", "too many")
+  expect not is_allowed("lee", :admin, db => {
+    _ = db.amendments.update(newest_amendment(db), it => match fault {
+      "date" => it.day = day("2027-02-28")
+      "registration" => it.former_registration =
+        Private("maya", Registration { details: maya(), membership: :pending })
+      "too few" => it.former_family.truncate(1)
+      else => it.former_family.push(("cy", :parent))
+    })
+  })
+}
+
+test "an amendment is never rewritten or erased, and a new one is the latest" {
+  var before = sample_state(), tx = saved_state.fake_tx("lee", now() - 1h, Role.leader.rank())
+  before.record_amendment(edit tx, "maya")
+  key = newest_amendment(before)
+  saved = before.amendments.get(key) else never
+  reordered = Amendment { ..saved, former_family: saved.former_family.reversed() }
+  expect not is_allowed_from(before, "lee", :admin, db => db.amendments.remove(key))
+  expect not is_allowed_from(before, "lee", :admin, db => db.amendments.put(key, reordered))
+  id = each("0", "z")
+  expect is_allowed_from(before, "lee", :admin, db => db.amendments.put(("maya", id), saved))
+    == (id == "z")
 }
 
 fn may_answer(user_id: Str, role: Role, account_id: Str, seat: Seat) -> Bool {
