@@ -77,3 +77,19 @@ test "a day keeps a parent who was linked before a new club's zone put the date 
     expect on_march(1, id).reason == "bo said no"
   })
 }
+
+test "a new time zone can't reopen a day, or end one early" with scenarios {
+  play(() => {
+    maya = siblings.set_up().maya
+    say_for("ann", maya, :no)
+    skip_days(3)
+    leader = signed_in("admin")
+    expect set_time_zone(leader, "Pacific/Honolulu") fails e and e.message.contains("another hour")
+    wait(2h)
+    expect set_time_zone(leader, "Pacific/Kiritimati") fails e
+      and e.message.contains("another hour")
+    set_time_zone(leader, "Pacific/Honolulu")
+    say_for("ann", maya, :yes)
+    expect on_march(3, maya).status is :blocked and on_march(10, maya).status is :allowed
+  })
+}
