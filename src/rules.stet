@@ -28,6 +28,10 @@ fn only_leaders_run_the_club(before: State, after: State, tx: Tx) -> Bool {
       and after.activities.all_changes(before.activities, (_, _, _) => false))
 }
 
+fn date_stays(before: State, after: State, tx: Tx) -> Bool {
+  before.activities.size() == 0 or after.today(tx.now) == before.today(tx.now)
+}
+
 fn ages_change_from_today(before: State, after: State, tx: Tx) -> Bool {
   after.age_changes.all_changes(before.age_changes, (_, old_row, new_row) => {
     old_row is none and new_row?.since == after.today(tx.now)

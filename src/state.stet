@@ -213,6 +213,12 @@ pub State is saved_state.Stored {
       tx.keeps_rule("only a leader runs the club", only_leaders_run_the_club(before, after, tx))
     proved require kept_club
 
+    kept_date = tx.keeps_rule(
+      "once there's an activity, no change moves the club's date",
+      date_stays(before, after, tx),
+    )
+    proved require kept_date
+
     kept_ages = tx.keeps_rule(
       "the ages change from today, and their history is never rewritten",
       ages_change_from_today(before, after, tx),

@@ -61,6 +61,13 @@ test "only a leader runs the club" {
     == is_leader
 }
 
+test "once there's an activity, no change moves the club's date" {
+  (has_activity, zone) = (each(true, false), each("Pacific/Honolulu", "Asia/Tokyo"))
+  before = if has_activity { sample_state() } else { State {} }
+  expect is_allowed_from(before, "lee", :admin, db => { db.club.time_zone = zone })
+    == (not has_activity or zone == "Asia/Tokyo")
+}
+
 test "the ages change from today, and their history is never rewritten" {
   date = each("2027-02-28", "2027-03-01", "2027-03-02")
   expect is_allowed("lee", :admin, db => db.age_changes.put("2", ages_since(date)))
