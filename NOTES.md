@@ -10,7 +10,6 @@ Each of these lets a register say "May take part" without the consent that it se
   - Raise the ages so that their child's no doesn't count, and put them back after the session. No screen shows that.
   - Register their child again with a later birth date, and confirm that. The register then has both.
   - Cancel an activity's sessions, so that nobody can answer, and restore them just before one begins.
-  - Choose a time zone that ends the day early, so that a no comes too late for that day's session.
   - Correct the birth date, or disable or unlink a relative, before they join the family themselves. An open invitation doesn't make them part of it.
   - As an admin, end an invitation to their family by demoting or disabling its sender. The family is shown that. Keeping it open would also keep those of a leader who was removed for abuse.
 - **How does the club know that an account is really the child's?** The app can't tell who reads an email address, so a parent or a leader could invite a second address of their own, and answer as the child. The family and the leaders see every linked address, and a leader can unlink one. The alternative is for a leader to confirm each such account in person.
@@ -58,7 +57,7 @@ Each of these lets a register say "May take part" without the consent that it se
 ## Other rules that a user would notice
 - The ages start at 12 and 16, and can be from 1 to 25. If they're equal, the decision passes straight from parent to child.
 - A day that has passed keeps who was on each register, their age, their status and whose answer was given or missing. It goes by the ages, the birth date, the linked accounts and the membership on record when it ended. Changes to those apply from the day that they're made. Names follow corrections.
-- If a new time zone puts the date back, that day is open for answers again, and those given since count for it. If it has a session, its ages can't be changed.
+- Once the club has an activity, a new time zone is refused if its date at that moment differs from the club's. It can be tried at another hour.
 - A child is on the register of every session from the day that they're confirmed until the day before they're marked as having left. Nobody can answer while they're out, and earlier answers count again on their return.
 - Someone can answer, or change their answer, while they have a say in a session that's today or later and isn't canceled. An answer covers canceled sessions too, if they're restored.
 - An answer is refused if its sender has given another since their screen was drawn. Saying the same thing again counts as another, and goes in the record.

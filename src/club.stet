@@ -1,6 +1,5 @@
 // The club's name, its time zone and its two ages.
 import calls { Edit }
-import time { Date }
 import tzdata
 import server/backend { Now, Staff, Tx }
 import ../share/ages { Ages }
@@ -24,29 +23,17 @@ export mutation update(_: Staff, edit db: State, edit tx: Tx, change: Edit<Setti
     fail calls.invalid("Choose a time zone from the list.", field: "time_zone")
   }
 
-  date_reached = latest_date(db, tx.now)
-  db.club = Club { name: wanted.name, time_zone: wanted.time_zone, date_reached }
+  today = db.today(tx.now)
+  db.club = Club { name: wanted.name, time_zone: wanted.time_zone }
 
-  // This comes second, since a new time zone may change today's date.
-  latest = AgeChange { since: db.today(tx.now), ages: wanted.ages }
-  check_spares_past_sessions(db, latest, date_reached)
-  db.age_changes.insert(tx.new_id(), latest)
-  wanted
-}
-
-// No zone puts the date back by over two days, so a date beyond that came from a wrong clock.
-fn latest_date(db: State, now: Moment) -> Date {
-  today = db.today(now)
-  saved = db.club.date_reached else today
-  if 0 < saved.day_number() - today.day_number() <= 2 { saved } else { today }
-}
-
-// Otherwise a leader could put the date back by a new time zone, and change yesterday's ages.
-fn check_spares_past_sessions(db: State, change: AgeChange, date_reached: Date) {
-  sessions = db.activities.all().values().flat_map(it => it.terms.schedule.days())
-  if sessions.any(day => change.since <= day < date_reached and db.ages_on(day) != change.ages) {
+  // An earlier date would reopen a day that has ended, and a later one would shut out today's noes.
+  if db.activities.size() > 0 and db.today(tx.now) != today {
     fail calls.invalid(
-      "In this time zone, that would change the ages for a day that has already ended. Try again tomorrow."
+      "It's a different date in that time zone just now. Try again at another hour.",
+      field: "time_zone",
     )
   }
+
+  db.age_changes.insert(tx.new_id(), AgeChange { since: db.today(tx.now), ages: wanted.ages })
+  wanted
 }

@@ -58,11 +58,3 @@ test "one leader's settings don't overwrite another's unseen" with scenarios {
     expect leader.send(Server.club.update(renaming)) fails e and e.code == "changed_elsewhere"
   })
 }
-
-test "a date that a wrong clock once reached doesn't lock the ages" {
-  var db = State {}
-  (saved, latest) =
-    each(("2027-02-28", "2027-03-01"), ("2027-03-03", "2027-03-03"), ("2027-03-04", "2027-03-01"))
-  db.club.date_reached = day(saved)
-  expect latest_date(db, day("2027-03-01").start_of_day()) == day(latest)
-}

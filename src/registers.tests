@@ -100,34 +100,14 @@ test "a past day isn't changed by new answers, ages, members or leavers" with sc
   })
 }
 
-test "a no still counts if a new time zone puts the date back" with scenarios {
-  play(() => {
-    ((home, _), leader) = (sample_club(), signed_in("admin"))
-    skip_days(3)
-    say(home.ann, :no)
-    set_time_zone(leader, "Pacific/Honolulu")
-    today = leader.send(Server.registers.of_day(none))
-    expect today.date == day("2027-03-03")
-    expect today.registers[0].entries[0].standing.status is :blocked
-
-    // The day keeps that no once it has ended again, but not a yes that comes later.
-    skip_days(1)
-    say(home.ann, :yes)
-    set_ages(leader, 13, 16)
-    expect leader.send(Server.registers.of_day(today.date)) == today
-  })
-}
-
 test "putting the date back doesn't let a leader change the ages of a past session" with scenarios {
   play(() => {
     (_, leader) = (sample_club(), signed_in("admin"))
     skip_days(3)
     as_it_was = leader.send(Server.registers.of_day(day("2027-03-03")))
-    first = each("the zone", "the ages", "neither")
-    if first == "the zone" { set_time_zone(leader, "Pacific/Honolulu") }
-    if first == "the ages" { set_ages(leader, 8, 10) }
+    if each(true, false) { set_ages(leader, 8, 10) }
     expect set_ages(leader, 8, 10, zone: "Pacific/Honolulu") fails e
-      and e.message.contains("already ended")
+      and e.message.contains("another hour")
     expect leader.send(Server.registers.of_day(as_it_was.date)) == as_it_was
     wait(1h)
     expect set_ages(leader, 8, 10, zone: "Pacific/Honolulu") succeeds

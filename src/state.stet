@@ -24,13 +24,9 @@ pub data Account { name: UserName, email: Text }
 pub type ClubName = Text
   where not it.is_blank() and it.char_count() <= 60, "Enter a name of up to 60 characters."
 
-pub data Club {
-  name: ClubName = "Our youth club",
-  time_zone: Text = "UTC",
+pub data Club { name: ClubName = "Our youth club", time_zone: Text = "UTC" }
 
-  // The latest date on which these were saved. A new time zone may have put today before it.
-  date_reached: Date? = none,
-}
+pub Club is store.Row { removed = ["date_reached"] }
 
 // The ages are kept as a history, so that changing them doesn't rewrite the days that have passed.
 pub data AgeChange { since: Date, ages: Ages }
