@@ -1,6 +1,6 @@
 // A family that several files' tests share. Ann and Bo are the parents of Maya and Theo, who have
 // their own accounts, and climbing is listed. People go by name, and sign in afresh for each call.
-import calls { Edit, ExportCall, Seen }
+import calls { Edit, Seen }
 import time { Date }
 import ../share/child { Child, Details }
 import ../share/consent { Choice }
@@ -73,4 +73,9 @@ pub fn mark_as_left(child_id: Str) {
 
 pub fn take_back(child_id: Str) {
   signed_in("admin").send(Server.children.admit(Seen.of(saved(child_id))))
+}
+
+pub fn set_disabled(name: Str, is_disabled: Bool) {
+  leader = signed_in("admin")
+  leader.send(Server.people.set_disabled(id_of(leader, name), is_disabled))
 }
