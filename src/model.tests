@@ -15,7 +15,7 @@ import ./main { play, skip_days }
 import ./planning { listed }
 import ./registers { Entry }
 import ./samples { climbing, march, maya }
-import ./siblings { correct_birth_date, mark_as_left, take_back }
+import ./siblings { correct_birth_date, mark_as_left, set_disabled, take_back }
 
 type Person = ann | bo | own
 
@@ -30,6 +30,7 @@ type Step =
   | say(Person, Choice)
   | change_ages(NearAge, NearAge)
   | unlink_or_relink(Person)
+  | disable_or_enable(Person)
   | correct_birth_year
   | leave_or_return
   | go_to_next_session
@@ -47,7 +48,21 @@ data Position {
   birth_year: Int = 2015,
   is_in_club: Bool = true,
   is_linked: List<Bool> = [true, true, true],
+  is_enabled: List<Bool> = [true, true, true],
   answers: List<Choice?> = [none, none, none],
+}
+
+fn Position.can_reach_form(self, person: Person) -> Bool {
+  @is_in_club and @is_linked[Int(person)] and @is_enabled[Int(person)]
+}
+
+// Whatever keeps someone from their form ends their yes.
+fn Position.end_stranded_yeses(edit self) {
+  for person in Person.all {
+    if not @can_reach_form(person) and @answers[Int(person)] is some(:yes) {
+      @answers[Int(person)] = none
+    }
+  }
 }
 
 data Model {
@@ -84,8 +99,7 @@ fn Position.needed_seats(self, day: Int) -> List<Seat> {
 }
 
 fn Model.has_a_say(self, person: Person) -> Bool {
-  @current.is_in_club
-    and @current.is_linked[Int(person)]
+  @current.can_reach_form(person)
     and sessions.any(day => day >= @today and @current.needed_seats(day).has(person.seat()))
 }
 
@@ -123,6 +137,7 @@ fn Model.check(self, client: TestClient) {
 fn play_out(steps: [Step]) {
   play(() => {
     (home, activity_id) = (household(maya()), listed(climbing()))
+    first_sessions = [copy home.ann, copy home.bo, copy home.own]
     var model = Model {}
     for step in steps {
       next_session = sessions.first_where(day => day >= model.today) else model.today
@@ -136,7 +151,13 @@ fn play_out(steps: [Step]) {
             times_answered: model.times_answered[Int(person)],
           })
 
-          status = signed_in(person.name).post_call(Server.answers.give(seen, choice)).status()
+          client = if model.current.is_enabled[Int(person)] {
+            signed_in(person.name)
+          } else {
+            copy first_sessions[Int(person)]
+          }
+
+          status = client.post_call(Server.answers.give(seen, choice)).status()
           expect if model.has_a_say(person) { status == 200 } else { 400 <= status < 500 }
           if status == 200 {
             model.current.answers[Int(person)] = choice
@@ -152,12 +173,18 @@ fn play_out(steps: [Step]) {
           if was_linked {
             signed_in("admin").send(unlinking(home.child_id, person.name))
           } else {
-            if not model.current.is_in_club { continue }  // Nobody can be invited then.
+            can_be_linked = model.current.is_in_club and model.current.is_enabled[Int(person)]
+            if not can_be_linked { continue }
             signed_in("admin").send(inviting(home.child_id, person.seat(), person.name))
             signed_in(person.name).send(accepting(signed_in(person.name)))
           }
 
           model.current.is_linked[Int(person)] = not was_linked
+        }
+        :disable_or_enable(person) => {
+          was_enabled = model.current.is_enabled[Int(person)]
+          set_disabled(person.name, was_enabled)
+          model.current.is_enabled[Int(person)] = not was_enabled
         }
         :correct_birth_year => {
           model.current.birth_year = if model.current.birth_year == 2015 { 2014 } else { 2015 }
@@ -179,12 +206,11 @@ fn play_out(steps: [Step]) {
         :go_past_next_session => model.go_to(next_session + 1)
       }
 
+      model.current.end_stranded_yeses()
       model.check(signed_in("admin"))
     }
 
-    if model.current.is_in_club and model.current.is_linked[Int(Person.own)] {
-      model.check(signed_in("own"))
-    }
+    if model.current.can_reach_form(:own) { model.check(signed_in("own")) }
   })
 }
 
@@ -202,4 +228,29 @@ test "it agrees through a whole month in which everyone changes their mind" with
     :say(:bo, :no), :go_past_next_session, :change_ages(12, 12), :go_past_next_session,
     :say(:own, :no),
   ])
+}
+
+test "it agrees whatever is changed and changed back, before, on or after a session's day"
+    with scenarios {
+  set_time_limit(5m)
+  choice = each(Choice.all)
+  change: Step = each(
+    :leave_or_return,
+    :correct_birth_year,
+    :unlink_or_relink(:ann),
+    :unlink_or_relink(:own),
+    :disable_or_enable(:ann),
+    :disable_or_enable(:own),
+  )
+
+  var steps: List<Step> = [
+    :change_ages(11, 12),
+    :say(:ann, :no),
+    :say(:ann, choice),
+    :say(:own, choice),
+  ]
+  steps.extend([each(:go_to_next_session, :go_past_next_session), change])
+  if each(true, false) { steps.push(:go_past_next_session) }
+  steps.extend([change, :say(:ann, :yes), :say(:own, :yes), :go_past_next_session, change])
+  play_out(steps)
 }
