@@ -13,7 +13,6 @@ Each of these lets a register say "May take part" without the consent that it se
   - Correct the birth date, or disable or unlink a relative, before they join the family themselves. An open invitation doesn't make them part of it.
   - As an admin, end an invitation to their family by demoting or disabling its sender. The family is shown that. Keeping it open would also keep those of a leader who was removed for abuse.
 - **How does the club know that an account is really the child's?** The app can't tell who reads an email address, so a parent or a leader could invite a second address of their own, and answer as the child. The family and the leaders see every linked address, and a leader can unlink one. The alternative is for a leader to confirm each such account in person.
-- **Should a yes outlast a time when it couldn't be withdrawn?** It goes on counting while its account is disabled. It counts again, with no mail, when a canceled activity is restored or a child is taken back. The alternative is to ask again.
 
 ### Others
 - **Should changes of mind be limited?** They aren't, and each is kept. A parent's script saved 10,900 in 90 seconds, which slowed the counts of a year's daily activity for 500 children from 0.1 s to 0.3 s. A leader can disable that account. A limit would have to let a no through.
@@ -41,6 +40,7 @@ Each of these lets a register say "May take part" without the consent that it se
 - A no from anyone whose answer is needed blocks the activity.
 - A parent's answer, yes or no, stops counting on the birthday when the child decides alone.
 - Silence is never a yes.
+- A yes ends when its account is disabled or unlinked, or its child is marked as having left. It counts for no session from that day on, and nothing revives it.
 - An answer is never rewritten or erased. A change of mind is a new answer.
 - An answer carries the time when it was given, and the club's date then. A change of the ages, a confirmation and a leaving are dated the day that they're made, and the history of the ages is never rewritten.
 - Once a day has ended, nothing changes who could take part that day in an activity that anyone has answered.
@@ -58,10 +58,11 @@ Each of these lets a register say "May take part" without the consent that it se
 - The ages start at 12 and 16, and can be from 1 to 25. If they're equal, the decision passes straight from parent to child.
 - A day that has passed keeps who was on each register, their age, their status and whose answer was given or missing. It goes by the ages, the birth date, the linked accounts and the membership on record when it ended. Changes to those apply from the day that they're made. Names follow corrections.
 - Once the club has an activity, a new time zone is refused if its date at that moment differs from the club's. It can be tried at another hour.
-- A child is on the register of every session from the day that they're confirmed until the day before they're marked as having left. Nobody can answer while they're out, and earlier answers count again on their return.
+- A child is on the register of every session from the day that they're confirmed until the day before they're marked as having left. They're on it again from the day that they're taken back. Nobody can answer while they're out.
 - Someone can answer, or change their answer, while they have a say in a session that's today or later and isn't canceled. An answer covers canceled sessions too, if they're restored.
 - An answer is refused if its sender has given another since their screen was drawn. Saying the same thing again counts as another, and goes in the record.
-- An unlinked account's answers stop counting, but stay in the record. A disabled account's go on counting until it's unlinked.
+- Someone whose yes has ended counts as not having answered, even if they'd said no before it. Their form asks again, and gives the first thing that ended it. The yes stays in the record.
+- A no goes on counting while its account is disabled, and when its child returns. It doesn't count while its account is unlinked, but stays in the record, and counts again if they're linked again.
 - Everyone in a family sees each other's answers and addresses.
 - An invitation lasts two weeks, and only while its sender could still send it. If they can't, the family is shown that, and can send another. All of a child's invitations end when the child leaves, or an account is unlinked from them. Only its sender or a leader from outside the family can cancel it. Nobody can invite their own address, and a child can have five open at once.
 - An invitation needs an address that's all ASCII, and shows the name that the child had when it was sent.

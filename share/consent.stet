@@ -8,6 +8,9 @@ pub type Seat = parent | young_person
 
 pub type Choice = yes | no
 
+// A yes ends for good when its giver can no longer take it back. These are the ways.
+pub type Cause = account_disabled | account_unlinked | child_left
+
 // One person in a child's family, and their latest answer, if they've given one.
 pub data Voice { name: Text, seat: Seat, choice: Choice? }
 

@@ -10,7 +10,7 @@ import ../share/consent { Seat }
 import ../share/listing { Listing }
 import ./facts
 import ./roles { Role }
-import ./state { Activity, Answer, Invitation, State }
+import ./state { Activity, Answer, Ending, Invitation, State }
 
 // Who is asking, and when. Only this module can make one, so no query can ask as someone else.
 pub check Viewer { pub readonly id: Text, pub readonly is_leader: Bool, pub readonly today: Date }
@@ -86,7 +86,7 @@ pub fn children(db: State, viewer: Viewer) -> List<Child> {
 }
 
 // A child's record as it was until the amendment with this `id`, which was made on `day`.
-pub data FormerRecord { id: Text, day: Date, child: Child, family: List<(Text, Seat)> }
+pub data FormerRecord { id: Text, day: Date, child: Child, family: List<(Text, Seat)>, ending: Ending? }
 
 // The oldest comes first.
 pub fn former_records(db: State, viewer: Viewer, child_id: Str) -> List<FormerRecord> {
@@ -102,7 +102,7 @@ fn former_record_at(db: State, viewer: Viewer, key: (Text, Text)) -> FormerRecor
   if db.amendments.get(key) is some(amendment)
       and open(db, viewer, amendment.former_registration) is some(found) {
     subject = Child { id: key.0, details: found.details, membership: found.membership }
-    return FormerRecord { id: key.1, day: amendment.day, child: subject, family: amendment.former_family }
+    return FormerRecord { id: key.1, day: amendment.day, child: subject, family: amendment.former_family, ending: amendment.ending }
   }
 
   panic("the store's rules file each amendment under its child")
@@ -162,8 +162,8 @@ pub fn may_cancel(db: State, viewer: Viewer, child_id: Str, invitation: Invitati
     or (viewer.is_leader and db.seat_of(child_id, viewer.id) is none)
 }
 
-// A disabled account can't say no, and its yes goes on counting. So a leader mustn't disable anyone
-// who is in one of their own families, or has an open invitation to one.
+// A disabled account can't say no. So a leader mustn't disable anyone who is in one of their own
+// families, or has an open invitation to one.
 pub fn may_disable(db: State, leader_id: Str, account_id: Str, now: Moment) -> Bool {
   claim result == every child_id: Text {
     if db.ties.has((child_id, leader_id)) { not is_in_or_invited(db, child_id, account_id, now) }

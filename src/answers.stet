@@ -4,7 +4,7 @@ import time { Date }
 import server/backend { Now, Tx, User }
 import server/private_rows { Private }
 import ../share/child { Child }
-import ../share/consent { Choice, Seat, is_needed }
+import ../share/consent { Cause, Choice, Seat, is_needed }
 import ../share/listing { Listing }
 import ../share/standing { Standing }
 import ../share/terms { Terms }
@@ -31,6 +31,7 @@ pub data Form {
   sessions: List<Standing>,
   seat: Seat?,
   question: Question?,
+  ended_by: Cause?,  // why the viewer's latest answer, a yes, no longer counts
   needs_account: Bool,  // The child has a say, but no account to answer from.
 }
 
@@ -98,6 +99,7 @@ fn form_from(db: State, viewer: Viewer, record: Sheet) -> Form {
     } else {
       none
     },
+    ended_by: if seat is some(own) and record.word_of(viewer.id, own) is :ended(cause) { cause } else { none },
     needs_account: has_a_say(:young_person, sessions) and not db.has_own_account(record.child.id),
     sessions,
     seat,
@@ -113,7 +115,7 @@ fn question_for(record: Sheet, viewer: Viewer, seat: Seat) -> Question {
     activity_id: record.activity.id,
     child_id: record.child.id,
     terms: record.activity.terms,
-    my_choice: record.choice_of(viewer.id, seat),
+    my_choice: record.word_of(viewer.id, seat).choice(),
     times_answered: record.times_answered_by(viewer.id),
   }
 }

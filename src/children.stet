@@ -7,7 +7,7 @@ import server/private_rows { Private }
 import ../share/ages { age_on }
 import ../share/child { Child, Details }
 import ./access { Viewer }
-import ./state { Registration, State }
+import ./state { Ending, Registration, State }
 
 // Anyone can join and register, so this keeps one account from flooding the leaders.
 const max_pending = 10
@@ -106,17 +106,18 @@ export mutation admit(_: Staff, edit db: State, edit tx: Tx, seen: Seen<Child>) 
     :left(first_day, _) => first_day
   }
 
-  db.record_amendment(edit tx, id)
+  // A child who left under an earlier release may have yeses that weren't ended then.
+  db.record_amendment(edit tx, id, if saved.membership is :pending { none } else { some(Ending { cause: :child_left }) })
   db.put_child(id, saved.details, :member(since))
 }
 
-// Takes a child off the register from today. Earlier days keep them. Their invitations end.
+// Takes a child off the register from today. Earlier days keep them. Their yeses and invitations end.
 export mutation mark_as_left(_: Staff, edit db: State, edit tx: Tx, seen: Seen<Child>) {
   (viewer, id) = (access.writer(db, tx), seen.value.id)
   saved = access.child_to_amend(db, viewer, id)
   seen.check_unchanged(saved)
   :member(since) = saved.membership else fail calls.invalid("That child isn't in the club.")
-  db.record_amendment(edit tx, id)
+  db.record_amendment(edit tx, id, Ending { cause: :child_left })
   db.put_child(id, saved.details, :left(since, viewer.today))
   _ = db.invitations.remove_range(:under(id))
 }
@@ -131,5 +132,6 @@ export mutation remove(edit db: State, edit tx: Tx, seen: Seen<Child>) {
   }
 
   _ = db.ties.remove_range(:under(id))
+  _ = db.amendments.remove_range(:under(id))
   db.children.remove(id)
 }

@@ -1,7 +1,15 @@
 // A yes ends when its giver can no longer take it back.
+import calls { Seen }
+import tasks
+import test_tabs { css }
 import time
 import server/scenarios
-import ./account { signed_in }
+import ./account { joined, signed_in }
+import ./answers { answering }
+import ./children { registered }
+import ./people { id_of }
+import ./reminders
+import ./samples
 import ./family { unlinking }
 import ./history
 import ./main { play, skip_days }
@@ -51,5 +59,81 @@ test "linking a parent again doesn't revive their yes, and a sibling keeps their
     signed_in("admin").send(unlinking(maya, "bo"))
     link_parent(maya, "bo")
     expect on_march(3, maya).missing == [:parent] and on_march(3, theo).missing == [:young_person]
+  })
+}
+
+test "the form asks again and says why, until there's a new answer" with scenarios, test_tabs {
+  play(() => {
+    maya = siblings.set_up().maya
+    say_for("ann", maya, :yes)
+    why = each("your account was disabled", "your account was unlinked", "Maya left the club")
+    if why.ends_with("disabled") {
+      for is_disabled in [true, false] { set_disabled("ann", is_disabled) }
+    } else if why.ends_with("unlinked") {
+      signed_in("admin").send(unlinking(maya, "ann"))
+      link_parent(maya, "ann")
+    }
+
+    // The reason is whatever ended it first.
+    mark_as_left(maya)
+    take_back(maya)
+    tab = signed_in("ann").open_tab("/children/{maya}")
+    expect tab.texts(css(".consent-form footer p"))
+      == ["What's your answer? Your earlier yes ended when {why}."]
+    expect tab.count(css("[aria-pressed=true]")) == 0 and tab.is_visible("1 needs your answer")
+    expect tab.texts(css(".history .status")) == ["ann said yes to Climbing"]
+    expect form_of("bo", maya).ended_by is none
+    tab.click("Say yes to Climbing for Maya")
+    expect tab.texts(css(".consent-form footer p")) == ["You said yes."]
+  })
+}
+
+test "disabling a parent ends their yes for each child, and nobody else's" with scenarios {
+  play(() => {
+    siblings.Ids { maya, theo, climbing } = siblings.set_up()
+    for (name, id) in [("ann", maya), ("ann", theo), ("maya", maya), ("theo", theo)] {
+      say_for(name, id, :yes)
+    }
+
+    set_disabled("ann", true)
+    expect entries_on_march(17).map(it => it.standing.missing) == [[:parent], [:parent]]
+    expect signed_in("admin").send(Server.reminders.send(climbing)) == 1
+  })
+}
+
+test "enabling someone who is enabled, or admitting a member, ends nothing" with scenarios {
+  play(() => {
+    maya = siblings.set_up().maya
+    say_for("ann", maya, :yes)
+    set_disabled("ann", false)
+    take_back(maya)
+    expect on_march(3, maya).status is :allowed
+  })
+}
+
+test "a disabled parent's pending registration can still be removed" with scenarios {
+  play(() => {
+    pending = registered(joined("ann"), samples.maya())
+    set_disabled("ann", true)
+    expect signed_in("admin").send(Server.children.remove(Seen.of(pending))) succeeds
+  })
+}
+
+test "a yes that races its account's disabling never counts" with scenarios {
+  play(() => {
+    maya = siblings.set_up().maya
+    (ann, leader) = (signed_in("ann"), signed_in("admin"))
+    (yes, disabling) =
+      (answering(ann, :yes), Server.people.set_disabled(id_of(leader, "ann"), true))
+    simulate(only: [], () => {
+      replies = tasks.map_index(2, i => if i == 0 {
+        ann.post_call(yes)
+      } else {
+        leader.post_call(disabling)
+      })
+
+      expect replies[1].status() == 200
+      expect leader.send(Server.answers.of_child(maya))[0].sessions[0].status is :waiting
+    })
   })
 }

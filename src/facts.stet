@@ -82,7 +82,7 @@ pub spec fn former_record(db: State, key: (Text, Text)) -> FormerRecord? {
   amendment = db.amendments.row(key) else return none
   found = inside(some(amendment.former_registration)) else return none
   subject = Child { id: key.0, details: found.details, membership: found.membership }
-  FormerRecord { id: key.1, day: amendment.day, child: subject, family: amendment.former_family }
+  FormerRecord { id: key.1, day: amendment.day, child: subject, family: amendment.former_family, ending: amendment.ending }
 }
 
 // Whether these are all of one child's former records, in the order of their ids.
@@ -149,7 +149,18 @@ pub spec fn Occasion.answer(self, db: State, id: Text) -> Answer? {
   if is_in_time(db, id, answer.day, @day, @today) { some(answer) } else { none }
 }
 
-// Whether this is what the account said last, in this seat.
+// Whether this account's yeses were ended after the answer with this id, and by the end of the day.
+pub spec fn Occasion.has_ended(self, db: State, account_id: Text, answer_id: Text) -> Bool {
+  any id: Text {
+    db.amendments.row((@child.id, id)) is some(amendment)
+      and amendment.ending is some(ending)
+      and (ending.account_id is none or ending.account_id == account_id)
+      and answer_id < id
+      and is_in_time(db, id, amendment.day, @day, @today)
+  }
+}
+
+// Whether this is what the account said last, in this seat, and isn't a yes that has ended.
 pub spec fn Occasion.is_last_word(
   self,
   db: State,
@@ -162,6 +173,7 @@ pub spec fn Occasion.is_last_word(
       and answer.account_id == account_id
       and answer.seat == seat
       and answer.choice == choice
+      and (choice is :no or not @has_ended(db, account_id, id))
       and every other_id: Text {
         if @answer(db, other_id) is some(other)
             and other.account_id == account_id

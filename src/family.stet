@@ -8,7 +8,7 @@ import ../share/consent { Seat }
 import ./access
 import ./letters { Letter }
 import ./roles { Role }
-import ./state { database, Invitation, State }
+import ./state { database, Ending, Invitation, State }
 
 const invitation_life = 336h
 const max_invitations = 5
@@ -167,7 +167,7 @@ export mutation unlink(_: Staff, edit db: State, edit tx: Tx, child_id: Text, ac
     fail calls.not_found("That account isn't linked to this child.")
   }
 
-  db.record_amendment(edit tx, child_id)
+  db.record_amendment(edit tx, child_id, Ending { cause: :account_unlinked, account_id })
   db.ties.remove((child_id, account_id))
   _ = db.invitations.remove_range(:under(child_id))
 }
@@ -197,7 +197,9 @@ export mutation accept(edit db: State, edit tx: Tx, seen: Seen<Offer>) {
 
   seen.check_unchanged(offer_for(db, child_id, invitation))
   check_seat_is_free(db, tx.user_id, child_id, invitation.seat)
-  db.record_amendment(edit tx, child_id)
+
+  // Someone who was unlinked under an earlier release may have yeses that weren't ended then.
+  db.record_amendment(edit tx, child_id, Ending { cause: :account_unlinked, account_id: tx.user_id })
   db.ties.insert((child_id, tx.user_id), invitation.seat)
   db.invitations.remove(key)
 }

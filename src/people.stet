@@ -13,7 +13,7 @@ import ./account { UserName }
 import ./account_mail
 import ./roles
 import ./roles { Role }
-import ./state { database, State }
+import ./state { database, Ending, State }
 
 // If the role went to whoever joined first, a stranger could take over a new server. If no admin
 // can sign in, a new ADMIN_EMAIL adds another, who can then disable the old ones.
@@ -82,7 +82,7 @@ export mutation set_role(staff: Staff, edit _db: State, edit tx: Tx, id: Text, r
   members.set_role(edit tx, id, role.rank(), members.as_staff(staff), database)
 }
 
-// For someone who has left. They're signed out and can't sign in, and their rows stay.
+// For someone who has left. They're signed out and can't sign in, so their yeses end.
 export mutation set_disabled(
   staff: Staff,
   edit db: State,
@@ -91,18 +91,18 @@ export mutation set_disabled(
   is_disabled: Bool,
 ) {
   if is_disabled {
-    disable(staff, db, edit tx, id)
+    disable(staff, edit db, edit tx, id)
   } else {
     members.enable(edit tx, id, members.as_staff(staff), database)
   }
 }
 
 // A claim in main.stet keeps this the only way to disable anyone.
-fn disable(staff: Staff, db: State, edit tx: Tx, id: Str) {
+fn disable(staff: Staff, edit db: State, edit tx: Tx, id: Str) {
   // Nobody disables an account that's tied to the same child as their own.
   claim before members.disable(_, disabled_id, _, _) {
     every child_id: Text {
-      not (db.ties.has((child_id, old tx.user_id)) and db.ties.has((child_id, disabled_id)))
+      not ((old db).ties.has((child_id, old tx.user_id)) and (old db).ties.has((child_id, disabled_id)))
     }
   }
 
@@ -111,4 +111,7 @@ fn disable(staff: Staff, db: State, edit tx: Tx, id: Str) {
   }
 
   members.disable(edit tx, id, members.as_staff(staff), database)
+  for (child_id, _) in db.ties.all_with_key(it => it.account, id).keys() {
+    db.record_amendment(edit tx, child_id, Ending { cause: :account_disabled, account_id: id })
+  }
 }

@@ -149,9 +149,10 @@ fn is_amended(before: State, after: State, child_id: Str) -> Bool {
   after.amendments.count_under(child_id) > before.amendments.count_under(child_id)
 }
 
+// An amendment only goes when a pending registration does.
 fn amendments_are_true(before: State, after: State, tx: Tx) -> Bool {
   after.amendments.all_changes(before.amendments, (key, old_row, new_row) => {
-    amendment = new_row else return false
+    amendment = new_row else return not after.children.has(key.0)
     old_row is none
       and amendment.day == before.today(tx.now)
       and before.children.get(key.0) == amendment.former_registration

@@ -2,7 +2,7 @@
 // from one, so no two screens can disagree.
 import time { Date }
 import ../share/child { Child, Details }
-import ../share/consent { Choice, Seat, Voice, said }
+import ../share/consent { Cause, Choice, Seat, Voice, said }
 import ../share/listing { Listing }
 import ../share/standing { Standing }
 import ./access { FormerRecord, Viewer }
@@ -17,7 +17,7 @@ pub type Sheet {
   pub readonly activity: Listing,
   family: List<Answerer>,
   former_records: List<FormerRecord>,  // oldest first
-  answers: List<(Text, Answer)>,  // with their ids, oldest first
+  answers: List<(Text, Answer)>,       // with their ids, oldest first
   today: Date,
 }
 
@@ -65,6 +65,8 @@ fn Cutoff.admits(self, id: Str, made_on: Date) -> Bool { made_on <= @day or id <
 
 // Returns none if the day hasn't ended, or nothing on the sheet has a later date.
 fn Sheet.cutoff_for(self, db: State, day: Date) -> Cutoff? {
+  claim if @is_from(db, @today) { @is_cutoff_for(result, db, day) }
+
   has_later_rows = day < @today
     and (@answers.any(((_, answer)) => answer.day > day) or @former_records.any(it => it.day > day))
   if has_later_rows { some(Cutoff { day, last_change_id: db.last_change_by(day) }) } else { none }
@@ -81,58 +83,77 @@ fn Sheet.record_at(self, cutoff: Cutoff?) -> read FormerRecord? {
 pub fn Sheet.is_member_on(self, db: State, day: Date) -> Bool {
   claim if @is_from(db, @today) { result == facts.is_in_club(db, @child, day, @today) }
 
-  if @record_at(@cutoff_for(db, day)) is some(former) {
+  cutoff = @cutoff_for(db, day)
+  proof record_is_the_days(db, self, day, cutoff)
+  if @record_at(cutoff) is some(former) {
     former.child.is_member_on(day)
   } else {
     @child.is_member_on(day)
   }
 }
 
-// Returns this person's latest answer, or if there's a `cutoff`, their latest up to then.
-fn latest_choice(
-  answers: [(Text, Answer)],
-  account_id: Str,
-  seat: Seat,
-  cutoff: Cutoff?,
-) -> Choice? {
+// Returns the position of this person's latest answer, or if there's a `cutoff`, their latest up to
+// then.
+fn find_latest(answers: [(Text, Answer)], account_id: Str, seat: Seat, cutoff: Cutoff?) -> Int? {
   // What counts as someone's answer is always one that they gave themselves.
-  claim if result is some(choice) {
-    any (_, answer) in answers { answer.account_id == account_id and answer.choice == choice }
+  claim if result is some(at) {
+    0 <= at < answers.size and answers[at].1.account_id == account_id
   }
 
   // It's none only if they gave none in time, and otherwise no answer of theirs comes after it.
   claim (result is none)
     == every entry in answers { not is_theirs_by(entry, account_id, seat, cutoff) }
-  claim if result is some(choice) {
-    any at in 0..answers.size {
-      is_theirs_by(answers[at], account_id, seat, cutoff)
-        and answers[at].1.choice == choice
-        and every later in at + 1..answers.size {
-          not is_theirs_by(answers[later], account_id, seat, cutoff)
-        }
+  claim if result is some(at) {
+    is_theirs_by(answers[at], account_id, seat, cutoff) and every later in at + 1..answers.size {
+      not is_theirs_by(answers[later], account_id, seat, cutoff)
     }
   }
 
-  latest = answers.last_where(((id, answer)) => {
+  answers.find_last_where(((id, answer)) => {
     answer.account_id == account_id
       and answer.seat == seat
       and (cutoff is not some(end) or end.admits(id, answer.day))
   })
-
-  latest.map(((_, answer)) => answer.choice)
 }
 
 spec fn is_theirs_by(entry: (Text, Answer), account_id: Str, seat: Seat, cutoff: Cutoff?) -> Bool {
   (id, answer) = entry
-  answer.account_id == account_id and answer.seat == seat and not is_late(id, answer, cutoff)
+  answer.account_id == account_id and answer.seat == seat and not is_late(id, answer.day, cutoff)
 }
 
-spec fn is_late(id: Text, answer: Answer, cutoff: Cutoff?) -> Bool {
-  cutoff is some(end) and answer.day > end.day and id >= end.last_change_id
+spec fn is_late(id: Text, made_on: Date, cutoff: Cutoff?) -> Bool {
+  cutoff is some(end) and made_on > end.day and id >= end.last_change_id
 }
 
-pub fn Sheet.choice_of(self, account_id: Str, seat: Seat) -> Choice? {
-  latest_choice(@answers, account_id, seat, none)
+// What someone's latest answer comes to.
+pub type Word = unanswered | stands(Choice) | ended(Cause)
+
+pub fn Word.choice(self) -> Choice? {
+  if self is :stands(choice) { choice } else { none }
+}
+
+pub fn Sheet.word_of(self, account_id: Str, seat: Seat) -> Word { @word_at(account_id, seat, none) }
+
+fn Sheet.word_at(self, account_id: Str, seat: Seat, cutoff: Cutoff?) -> Word {
+  at = find_latest(@answers, account_id, seat, cutoff) else return :unanswered
+  (id, answer) = @answers[at]
+  if answer.choice is :yes and @first_ending(account_id, id, cutoff) is some(cause) {
+    :ended(cause)
+  } else {
+    :stands(answer.choice)
+  }
+}
+
+// Returns what first ended this person's yeses after the answer with this id, up to the cutoff.
+fn Sheet.first_ending(self, account_id: Str, answer_id: Str, cutoff: Cutoff?) -> Cause? {
+  first = @former_records.first_where(it => {
+    answer_id < it.id
+      and it.ending is some(ending)
+      and (ending.account_id is none or ending.account_id == account_id)
+      and (cutoff is not some(end) or end.admits(it.id, it.day))
+  })
+
+  first?.ending?.cause
 }
 
 pub fn Sheet.times_answered_by(self, account_id: Str) -> Int {
@@ -144,20 +165,39 @@ pub fn Sheet.standing_on(self, db: State, day: Date) -> Standing {
   claim if @is_from(db, @today) { result.follows_from(@occasion(day).facts(db)) }
 
   cutoff = @cutoff_for(db, day)
+  proof record_is_the_days(db, self, day, cutoff)
   if @record_at(cutoff) is some(former) {
     details = Details { ..@child.details, born: former.child.details.born }
-    Standing(db.ages_on(day), details, day, @voices(answerers(db, @child, former.family), cutoff))
+    @standing_among(db, day, cutoff, details, answerers(db, @child, former.family))
   } else {
-    Standing(db.ages_on(day), @child.details, day, @voices(@family, cutoff))
+    @standing_among(db, day, cutoff, @child.details, @family)
   }
 }
 
-fn Sheet.voices(self, family: [Answerer], cutoff: Cutoff?) -> List<Voice> {
-  family.map(it => Voice {
+fn Sheet.standing_among(
+  self,
+  db: State,
+  day: Date,
+  cutoff: Cutoff?,
+  details: Details,
+  family: [Answerer],
+) -> Standing {
+  claim if @fits(db, day, cutoff, family)
+      and details.born == facts.child_on(db, @child, day, @today).details.born {
+    result.follows_from(@occasion(day).facts(db))
+  }
+
+  voices = family.map(it => Voice {
     name: it.name,
     seat: it.seat,
-    choice: latest_choice(@answers, it.id, it.seat, cutoff),
+    choice: @word_at(it.id, it.seat, cutoff).choice(),
   })
+
+  proof voices_are_last_words(db, self, day, cutoff, family, voices, :parent, :yes)
+  proof voices_are_last_words(db, self, day, cutoff, family, voices, :parent, :no)
+  proof voices_are_last_words(db, self, day, cutoff, family, voices, :young_person, :yes)
+  proof voices_are_last_words(db, self, day, cutoff, family, voices, :young_person, :no)
+  Standing(db.ages_on(day), details, day, voices)
 }
 
 // Where the child stands for each session that's still to come, including today's.
@@ -172,32 +212,57 @@ pub fn Sheet.coming(self, db: State) -> List<Standing> {
 
 // ## The proof of `standing_on`
 
-spec fn is_cutoff_for(cutoff: Cutoff?, db: State, occasion: Occasion) -> Bool {
-  every id: Text {
-    if facts.saved_answer(db, (occasion.activity_id, occasion.child.id, id)) is some(answer) {
-      (occasion.answer(db, id) is none) == is_late(id, answer, cutoff)
+spec fn Sheet.is_cutoff_for(self, cutoff: Cutoff?, db: State, day: Date) -> Bool {
+  (every (id, answer) in @answers {
+    facts.is_in_time(db, id, answer.day, day, @today) != is_late(id, answer.day, cutoff)
+  })
+    and every it in @former_records {
+      facts.is_in_time(db, it.id, it.day, day, @today) != is_late(it.id, it.day, cutoff)
     }
+}
+
+// Whether the sheet is from these rows, and this is the day's cutoff and the day's family.
+spec fn Sheet.fits(self, db: State, day: Date, cutoff: Cutoff?, family: [Answerer]) -> Bool {
+  @is_from(db, @today)
+    and @is_cutoff_for(cutoff, db, day)
+    and (every member in family { @occasion(day).has_seat(db, member.id, member.seat) })
+    and every id: Text {
+      every seat: Seat {
+        if @occasion(day).has_seat(db, id, seat) {
+          any member in family { member.id == id and member.seat == seat }
+        }
+      }
+    }
+}
+
+proof fn record_is_the_days(db: State, sheet: Sheet, day: Date, cutoff: Cutoff?) {
+  claim if sheet.is_from(db, sheet.today) and sheet.is_cutoff_for(cutoff, db, day) {
+    sheet.record_at(cutoff) == facts.record_on(db, sheet.child.id, day, sheet.today)
   }
 }
 
-proof fn latest_is_last_word(
+proof fn word_is_last_word(
   db: State,
-  occasion: Occasion,
-  answers: [(Text, Answer)],
+  sheet: Sheet,
+  day: Date,
   cutoff: Cutoff?,
   account_id: Text,
   seat: Seat,
   choice: Choice,
 ) {
-  require facts.are_saved_answers(answers, db, occasion.activity_id, occasion.child.id)
-  require is_cutoff_for(cutoff, db, occasion)
-  claim if latest_choice(answers, account_id, seat, cutoff) == choice {
-    occasion.is_last_word(db, account_id, seat, choice)
+  require sheet.is_from(db, sheet.today), sheet.is_cutoff_for(cutoff, db, day)
+  claim if sheet.word_at(account_id, seat, cutoff).choice() == choice {
+    sheet.occasion(day).is_last_word(db, account_id, seat, choice)
   }
 
-  claim if occasion.is_last_word(db, account_id, seat, choice) {
-    latest_choice(answers, account_id, seat, cutoff) == choice
+  claim if sheet.occasion(day).is_last_word(db, account_id, seat, choice) {
+    sheet.word_at(account_id, seat, cutoff).choice() == choice
   }
+
+  at = find_latest(sheet.answers, account_id, seat, cutoff) else return
+  id = sheet.answers[at].0
+  prove (sheet.first_ending(account_id, id, cutoff) is not none)
+    == sheet.occasion(day).has_ended(db, account_id, id)
 }
 
 proof fn voices_are_last_words(
@@ -205,26 +270,26 @@ proof fn voices_are_last_words(
   sheet: Sheet,
   day: Date,
   cutoff: Cutoff?,
+  family: [Answerer],
   voices: [Voice],
   seat: Seat,
   choice: Choice,
 ) {
-  require if sheet.is_from(db, sheet.today) { is_cutoff_for(cutoff, db, sheet.occasion(day)) }
-  require voices.size == sheet.family.size
-  require every at, member in sheet.family {
+  require voices.size == family.size
+  require every at, member in family {
     voices[at].seat == member.seat
-      and voices[at].choice == latest_choice(sheet.answers, member.id, member.seat, cutoff)
+      and voices[at].choice == sheet.word_at(member.id, member.seat, cutoff).choice()
   }
 
-  claim if sheet.is_from(db, sheet.today) {
+  claim if sheet.fits(db, day, cutoff, family) {
     said(seat, choice, voices) == sheet.occasion(day).has_said(db, seat, choice)
   }
 
-  if not sheet.is_from(db, sheet.today) { return }
-  prove every member in sheet.family {
-    (latest_choice(sheet.answers, member.id, seat, cutoff) == choice)
+  if not sheet.fits(db, day, cutoff, family) { return }
+  prove every member in family {
+    (sheet.word_at(member.id, seat, cutoff).choice() == choice)
       == sheet.occasion(day).is_last_word(db, member.id, seat, choice)
   } by {
-    latest_is_last_word(db, sheet.occasion(day), sheet.answers, cutoff, member.id, seat, choice)
+    word_is_last_word(db, sheet, day, cutoff, member.id, seat, choice)
   }
 }

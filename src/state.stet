@@ -10,7 +10,7 @@ import server/saved_state { Tx }
 import server/store
 import ../share/ages { Ages }
 import ../share/child { Details, Membership }
-import ../share/consent { Choice, Seat }
+import ../share/consent { Cause, Choice, Seat }
 import ../share/terms { Paragraph, Terms }
 import ./roles { Role }
 
@@ -41,7 +41,11 @@ pub data Amendment {
   day: Date,
   former_registration: Private<Registration>,
   former_family: List<(Text, Seat)>,
+  ending: Ending?,
 }
+
+// The end of every earlier yes for one child, from this account or else from everyone.
+pub data Ending { cause: Cause, account_id: Text? = none }
 
 // A tie says that an account belongs to a child's parent, or to the child. Its key is the child's
 // id and the account's.
@@ -171,12 +175,13 @@ pub fn State.put_child(edit self, id: Str, details: Details, membership: Members
   @children.put(id, Private(id, Registration { details, membership }))
 }
 
-// Call this just before a change to a child's row or ties.
-pub fn State.record_amendment(edit self, edit tx: Tx, child_id: Str) {
+// Call this just before a change to a child's row or ties, or to end some of their yeses.
+pub fn State.record_amendment(edit self, edit tx: Tx, child_id: Str, ending: Ending? = none) {
   amendment = Amendment {
     day: @today(tx.now),
     former_registration: @children.get(child_id) else panic("only a saved child is amended"),
     former_family: @family_of(child_id),
+    ending,
   }
 
   @amendments.insert((child_id, tx.new_id()), amendment)

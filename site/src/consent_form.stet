@@ -1,7 +1,7 @@
 // The consent form for one child and one activity.
 import calls
 import icons { Icon }
-import ../../share/consent { Choice, Seat, is_needed }
+import ../../share/consent { Cause, Choice, Seat, is_needed }
 import ../../share/standing { Standing }
 import ../../src/answers { Form, Question }
 import ./dates { DateLeaf, short_date }
@@ -122,6 +122,9 @@ view AnswerButtons(sheet: Form, seat: Seat, question: Question) {
           "What's your answer?"
         }
       </b>
+      if sheet.ended_by is some(cause) {
+        <span class="why">" Your earlier yes ended when {describe(cause, sheet.child_name)}."</span>
+      }
       if reach_of(seat, sheet.sessions) is some(note) { <span class="muted">" {note}"</span> }
     </p>
     <div class="choices">
@@ -145,6 +148,14 @@ view AnswerButtons(sheet: Form, seat: Seat, question: Question) {
       }
     </div>
   </footer>
+}
+
+fn describe(cause: Cause, child_name: Str) -> Text {
+  match cause {
+    :account_disabled => "your account was disabled"
+    :account_unlinked => "your account was unlinked"
+    :child_left => "{child_name} left the club"
+  }
 }
 
 // Says which sessions an answer counts for, unless that's all of them.

@@ -67,7 +67,7 @@ pub view RegistrationMenu(profile: Profile) {
   action mark_as_left() {
     skip if running
 
-    detail = "They come off every register from today. Their record and answers are kept."
+    detail = "They come off every register from today, and each yes for them ends. Their record and answers are kept."
     if await dialog.confirm("Has {@saved.details.name} left?", detail, accept: "They've left") {
       await Server.children.mark_as_left(@decision.seen)
     }
