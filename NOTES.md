@@ -63,6 +63,7 @@ Each of these lets a register say "May take part" without the consent that it se
 - An answer is refused if its sender has given another since their screen was drawn. Saying the same thing again counts as another, and goes in the record.
 - Someone whose yes has ended counts as not having answered, even if they'd said no before it. Their form asks again, and gives the first thing that ended it. The yes stays in the record.
 - A no goes on counting while its account is disabled, and when its child returns. It doesn't count while its account is unlinked, but stays in the record, and counts again if they're linked again.
+- Data from a release that kept no former records shows its past days as that release did. If an account was disabled then and still is, its yeses end at the first start. One that was still unlinked, or a child who was still out, comes back with no yes.
 - Everyone in a family sees each other's answers and addresses.
 - An invitation lasts two weeks, and only while its sender could still send it. If they can't, the family is shown that, and can send another. All of a child's invitations end when the child leaves, or an account is unlinked from them. Only its sender or a leader from outside the family can cancel it. Nobody can invite their own address, and a child can have five open at once.
 - An invitation needs an address that's all ASCII, and shows the name that the child had when it was sent.

@@ -4,6 +4,7 @@ import server/saved_state { Tx }
 import ../share/ages { Ages }
 import ../share/consent { Choice, Status }
 import ./access
+import ./people
 import ./roles { Role }
 import ./samples { climbing, march, maya }
 import ./sheet { Sheet }
@@ -48,4 +49,12 @@ test "a day that a time zone once reopened keeps the no that it ended with" {
   add_answer(edit db, "003", :yes, day: 4)
   db.age_changes.insert("004", AgeChange { since: march(4), ages: Ages { agree: 13, alone: 16 } })
   expect statuses(db) == [:blocked, :allowed]
+}
+
+test "the yes of an account that was already disabled ends from the first start" {
+  var db = club_with_maya(), tx = leader_on(4)
+  add_answer(edit db, "001", :yes, day: 1)
+  expect not people.is_disabling_recorded(db, "ann") and statuses(db) == [:allowed, :allowed]
+  people.end_yeses_of(edit db, edit tx, "ann")
+  expect people.is_disabling_recorded(db, "ann") and statuses(db) == [:allowed, :waiting]
 }
