@@ -79,3 +79,7 @@ pub fn set_disabled(name: Str, is_disabled: Bool) {
   leader = signed_in("admin")
   leader.send(Server.people.set_disabled(id_of(leader, name), is_disabled))
 }
+
+pub fn set_canceled(activity_id: Str, days: [Int], is_canceled: Bool) {
+  signed_in("admin").send(Server.planning.set_canceled(activity_id, days.map(march), is_canceled))
+}
