@@ -15,7 +15,7 @@ import ./main { play, skip_days }
 import ./planning { listed }
 import ./registers { Entry }
 import ./samples { climbing, march, maya }
-import ./siblings { correct_birth_date, mark_as_left, set_disabled, take_back }
+import ./siblings { correct_birth_date, mark_as_left, set_canceled, set_disabled, take_back }
 
 type Person = ann | bo | own
 
@@ -26,6 +26,8 @@ fn Person.seat(self) -> Seat {
 // Maya turns 12 during the month, so these put her in each stage and across each change of stage.
 type NearAge = Int where 11 <= it <= 13
 
+type Span = before_birthday | from_birthday | whole_month
+
 type Step =
   | say(Person, Choice)
   | change_ages(NearAge, NearAge)
@@ -33,6 +35,8 @@ type Step =
   | disable_or_enable(Person)
   | correct_birth_year
   | leave_or_return
+  | cancel(Span)
+  | restore(Span)
   | go_to_next_session
   | go_past_next_session
 
@@ -47,6 +51,7 @@ data Position {
   ages: Ages = Ages { agree: 12, alone: 16 },
   birth_year: Int = 2015,
   is_in_club: Bool = true,
+  canceled: Set<Int> = Set(),
   is_linked: List<Bool> = [true, true, true],
   is_enabled: List<Bool> = [true, true, true],
   answers: List<Choice?> = [none, none, none],
@@ -123,11 +128,14 @@ fn Model.check(self, client: TestClient) {
 
     position = if day < @today { @ended[day] } else { @current }
     expect shown.map(it => (it.standing.status, it.standing.missing))
-      == [position.entry_on(day)].filter(_ => position.is_in_club)
+      == [position.entry_on(day)].filter(
+        _ => position.is_in_club and not position.canceled.has(day)
+      )
   }
 
   will_lapse = @today < birthday
     and @current.is_in_club
+    and sessions.any(day => day >= birthday and not @current.canceled.has(day))
     and @current.entry_on(birthday - 1).0 is :allowed
     and @current.entry_on(birthday).0 is not :allowed
   flagged = client.send(Server.birthdays.coming()).filter(it => it.ends_a_permission)
@@ -202,6 +210,20 @@ fn play_out(steps: [Step]) {
 
           model.current.is_in_club = not model.current.is_in_club
         }
+        :cancel(span) | :restore(span) => {
+          days = sessions.filter(
+            day => day >= model.today
+              and (span is :whole_month or (day < birthday) == (span is :before_birthday))
+          )
+          set_canceled(activity_id, days, step is :cancel(_))
+          for day in days {
+            if step is :cancel(_) {
+              model.current.canceled.add(day)
+            } else {
+              model.current.canceled.swap_remove(day)
+            }
+          }
+        }
         :go_to_next_session => model.go_to(next_session)
         :go_past_next_session => model.go_to(next_session + 1)
       }
@@ -253,4 +275,15 @@ test "it agrees whatever is changed and changed back, before, on or after a sess
   if each(true, false) { steps.push(:go_past_next_session) }
   steps.extend([change, :say(:ann, :yes), :say(:own, :yes), :go_past_next_session, change])
   play_out(steps)
+}
+
+test "it agrees on who may answer, whichever sessions are canceled" with scenarios {
+  (span, person) = (each(Span.all), each(Person.ann, Person.own))
+  play_out([
+    :change_ages(12, 12),
+    :say(person, :yes),
+    :cancel(span),
+    :say(person, :no),
+    :restore(span),
+  ])
 }
