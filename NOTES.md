@@ -9,7 +9,6 @@ Each of these lets a register say "May take part" without the consent that it se
 - **Should a leader be kept from every decision that touches their own child?** Today they can do all of the following. The alternative is to have a second leader approve each, which a club with one leader couldn't.
   - Raise the ages so that their child's no doesn't count, and put them back after the session. No screen shows that.
   - Register their child again with a later birth date, and confirm that. The register then has both.
-  - Cancel an activity's sessions, so that nobody can answer, and restore them just before one begins.
   - Correct the birth date, or disable or unlink a relative, before they join the family themselves. An open invitation doesn't make them part of it.
   - As an admin, end an invitation to their family by demoting or disabling its sender. The family is shown that. Keeping it open would also keep those of a leader who was removed for abuse.
 - **How does the club know that an account is really the child's?** The app can't tell who reads an email address, so a parent or a leader could invite a second address of their own, and answer as the child. The family and the leaders see every linked address, and a leader can unlink one. The alternative is for a leader to confirm each such account in person.
@@ -59,7 +58,8 @@ Each of these lets a register say "May take part" without the consent that it se
 - A day that has passed keeps who was on each register, their age, their status and whose answer was given or missing. It goes by the ages, the birth date, the linked accounts and the membership on record when it ended. Changes to those apply from the day that they're made. Names follow corrections.
 - Once the club has an activity, a new time zone is refused if its date at that moment differs from the club's. It can be tried at another hour.
 - A child is on the register of every session from the day that they're confirmed until the day before they're marked as having left. They're on it again from the day that they're taken back. Nobody can answer while they're out.
-- Someone can answer, or change their answer, while they have a say in a session that's today or later and isn't canceled. An answer covers canceled sessions too, if they're restored.
+- Someone can answer, or change their answer, while they have a say in a session that's today or later, even a canceled one. An answer covers canceled sessions too, if they're restored.
+- A form whose coming sessions are all canceled stays, marked as canceled, below the others. Canceled sessions cause no reminders, birthday warnings or counts of answers to give.
 - An answer is refused if its sender has given another since their screen was drawn. Saying the same thing again counts as another, and goes in the record.
 - Someone whose yes has ended counts as not having answered, even if they'd said no before it. Their form asks again, and gives the first thing that ended it. The yes stays in the record.
 - A no goes on counting while its account is disabled, and when its child returns. It doesn't count while its account is unlinked, but stays in the record, and counts again if they're linked again.

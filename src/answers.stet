@@ -23,15 +23,17 @@ pub data Question {
   times_answered: Int,
 }
 
-// `seat` is the viewer's, and `question` is none if they have no say in any of the `sessions`.
+// `seat` is the viewer's, and `question` is none if they have no say in any coming session. That
+// includes a canceled one, since it may be restored.
 pub data Form {
   child_id: Text,
   child_name: Text,
   activity: Listing,
-  sessions: List<Standing>,
+  sessions: List<Standing>,  // those that are going ahead
+  canceled_sessions: List<Standing>,
   seat: Seat?,
   question: Question?,
-  ended_by: Cause?,  // why the viewer's latest answer, a yes, no longer counts
+  ended_by: Cause?,     // why the viewer's latest answer, a yes, no longer counts
   needs_account: Bool,  // The child has a say, but no account to answer from.
 }
 
@@ -47,7 +49,7 @@ spec fn Form.is_right(self, db: State, today: Date) -> Bool {
   }
 }
 
-// One child's forms for all that's coming up, with the soonest first.
+// One child's forms for all that's coming up, with the soonest first and the canceled ones last.
 export query of_child(user: User, db: State, now: Now, child_id: Text) -> List<Form> {
   claim if succeeds {
     every form in result { form.is_right(db, db.today(now)) }
@@ -76,11 +78,15 @@ fn forms(db: State, viewer: Viewer, subjects: [Child]) -> List<Form> {
     every form in result { form.is_right(db, viewer.today) }
   }
 
-  all = access.coming_activities(db, viewer).flat_map(activity => {
+  coming = access.activities(db, viewer).filter(it => not it.days_from(viewer.today).is_empty())
+  all = coming.flat_map(activity => {
     subjects.map(subject => form_from(db, viewer, Sheet(db, viewer, subject, activity)))
   })
 
-  all.filter(form => not form.sessions.is_empty()).sorted_by(form => form.sessions[0].day)
+  going_ahead = all.filter(form => not form.sessions.is_empty())
+  canceled = all.filter(form => form.sessions.is_empty() and not form.canceled_sessions.is_empty())
+  going_ahead.sorted_by(form => form.sessions[0].day)
+    + canceled.sorted_by(form => form.canceled_sessions[0].day)
 }
 
 fn form_from(db: State, viewer: Viewer, record: Sheet) -> Form {
@@ -89,19 +95,25 @@ fn form_from(db: State, viewer: Viewer, record: Sheet) -> Form {
     result.is_right(db, viewer.today)
   }
 
-  (sessions, seat) = (record.coming(db), db.seat_of(record.child.id, viewer.id))
+  (coming, seat) = (record.coming(db), db.seat_of(record.child.id, viewer.id))
+  sessions = coming.filter(it => not record.activity.canceled.has(it.day))
   Form {
     child_id: record.child.id,
     child_name: record.child.details.name,
     activity: record.activity,
-    question: if seat is some(own) and has_a_say(own, sessions) {
+    question: if seat is some(own) and has_a_say(own, coming) {
       question_for(record, viewer, own)
     } else {
       none
     },
-    ended_by: if seat is some(own) and record.word_of(viewer.id, own) is :ended(cause) { cause } else { none },
+    ended_by: if seat is some(own) and record.word_of(viewer.id, own) is :ended(cause) {
+      cause
+    } else {
+      none
+    },
     needs_account: has_a_say(:young_person, sessions) and not db.has_own_account(record.child.id),
     sessions,
+    canceled_sessions: coming.filter(it => record.activity.canceled.has(it.day)),
     seat,
   }
 }
@@ -155,9 +167,7 @@ fn check_has_a_say(db: State, record: Sheet, seat: Seat) {
     fail calls.invalid("{name} isn't in the club at the moment.")
   }
 
-  if sessions.is_empty() {
-    fail calls.invalid("That activity is over, or has been canceled.")
-  }
+  if sessions.is_empty() { fail calls.invalid("That activity is over.") }
 
   if has_a_say(seat, sessions) { return }
   fail calls.forbidden(match seat {

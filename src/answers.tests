@@ -116,8 +116,7 @@ test "an activity can be answered on its day, but not after" with scenarios {
     say(home.ann, :yes)
     late = answering(home.bo, :no)
     skip_days(1)
-    expect home.bo.send(late) fails e
-      and e.message == "That activity is over, or has been canceled."
+    expect home.bo.send(late) fails e and e.message == "That activity is over."
   })
 }
 

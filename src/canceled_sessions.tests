@@ -2,8 +2,10 @@
 import test_tabs { css }
 import server/scenarios
 import ./account { signed_in }
+import ./birthdays
 import ./main { play }
 import ./planning { listed }
+import ./reminders
 import ./samples { terms_of }
 import ./siblings { on_march, say_for, set_canceled }
 
@@ -24,5 +26,44 @@ test "a no that's given while a trip is canceled blocks it once it's restored"
     expect signed_in("theo").open_tab("/").texts(css(".to-do")) == ["1 needs your answer"]
     set_canceled(trip, [10], false)
     expect on_march(10, maya).status is :blocked
+  })
+}
+
+test "a form whose sessions are all canceled is marked, and comes after the others"
+    with scenarios, test_tabs {
+  play(() => {
+    (ids, _) = (siblings.set_up(), listed(terms_of("Trip", "2027-03-10")))
+    set_canceled(ids.climbing, [3, 10, 17, 24, 31], true)
+    tab = signed_in("ann").open_tab("/")
+    expect tab.texts(css(".consent-form h3")) == [
+      "Trip for Maya",
+      "Trip for Theo",
+      "Climbing for Maya Canceled",
+      "Climbing for Theo Canceled",
+    ]
+    expect tab.count(css(".choices")) == 4 and tab.count(css(".periods")) == 2
+  })
+}
+
+test "a parent can answer when just the sessions that they have a say in are canceled"
+    with scenarios, test_tabs {
+  play(() => {
+    ids = siblings.set_up()
+    set_canceled(ids.climbing, [3, 10, 17], true)
+    tab = signed_in("ann").open_tab("/children/{ids.theo}")
+    expect tab.texts(css(".consent-form h3")) == ["Climbing for Theo"]
+      and tab.count(css(".to-do")) == 0
+    tab.click("Say no to Climbing for Theo")
+    expect tab.is_visible("You said no. It counts if a canceled session is restored.")
+  })
+}
+
+test "canceled sessions cause no reminder, and no warning of a birthday" with scenarios {
+  play(() => {
+    (ids, leader) = (siblings.set_up(), signed_in("admin"))
+    say_for("ann", ids.maya, :yes)
+    set_canceled(ids.climbing, [3, 10, 17, 24, 31], true)
+    expect leader.send(Server.reminders.send(ids.climbing)) == 0
+    expect leader.send(Server.birthdays.coming()).map(it => it.effects.size) == [0, 0]
   })
 }

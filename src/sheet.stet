@@ -200,13 +200,13 @@ fn Sheet.standing_among(
   Standing(db.ages_on(day), details, day, voices)
 }
 
-// Where the child stands for each session that's still to come, including today's.
+// Where the child stands for each session that's today or later, even if it's canceled.
 pub fn Sheet.coming(self, db: State) -> List<Standing> {
   claim if @is_from(db, @today) {
     every it in result { it.follows_from(@occasion(it.day).facts(db)) }
   }
 
-  days = @activity.sessions_from(@today).filter(day => @child.is_member_on(day))
+  days = @activity.days_from(@today).filter(day => @child.is_member_on(day))
   days.map(day => @standing_on(db, day))
 }
 

@@ -18,11 +18,12 @@ pub view ConsentForm(sheet: Form) {
 
   <article class="card consent-form" class.needs-me={needs_my_answer(sheet)}>
     <header>
-      if sheet.sessions.first() is some(next) { <DateLeaf day={next.day}/> }
+      if (sheet.sessions.first() else sheet.canceled_sessions.first()) is some(next) { <DateLeaf day={next.day}/> }
       <div>
         <h3>
           <a class="quiet" href="/activities/{sheet.activity.id}">{@terms.title}</a>
           <span class="muted">" for {sheet.child_name}"</span>
+          if sheet.sessions.is_empty() { " " <span class="badge">"Canceled"</span> }
         </h3>
         <p class="muted">"{dates.describe(@terms.schedule)} · {@terms.place}"</p>
       </div>
@@ -34,11 +35,13 @@ pub view ConsentForm(sheet: Form) {
     if not sheet.activity.canceled.is_empty() {
       <p><b>"Canceled: "</b>{sheet.activity.canceled.map(short_date).join(", ")}</p>
     }
-    <ol class="periods">
-      for i, period in periods_of(sheet.sessions) key i {
-        <PeriodRow period={period} follows_birthday={i > 0}/>
-      }
-    </ol>
+    if not sheet.sessions.is_empty() {
+      <ol class="periods">
+        for i, period in periods_of(sheet.sessions) key i {
+          <PeriodRow period={period} follows_birthday={i > 0}/>
+        }
+      </ol>
+    }
     if sheet.needs_account {
       <p>
         "{sheet.child_name} needs an account to answer. "
@@ -161,6 +164,7 @@ fn describe(cause: Cause, child_name: Str) -> Text {
 // Says which sessions an answer counts for, unless that's all of them.
 fn reach_of(seat: Seat, sessions: [Standing]) -> Text? {
   counted = sessions.filter(session => is_needed(seat, session.stage))
+  if counted.is_empty() { return "It counts if a canceled session is restored." }
   if counted.size == sessions.size { return none }
   match seat {
     :parent => "It counts up to {short_date((try counted.last()).day)}."
