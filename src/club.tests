@@ -2,7 +2,9 @@ import test_tabs { css }
 import server/scenarios { TestClient, wait }
 import ./account { joined, signed_in }
 import ./main { play }
+import ./people { id_of }
 import ./samples { day }
+import ./siblings { on_march, say_for }
 
 pub fn set_ages(leader: TestClient, agree: Int, alone: Int, zone: Text? = none) {
   saved = leader.send(Server.club.settings())
@@ -56,5 +58,24 @@ test "one leader's settings don't overwrite another's unseen" with scenarios {
     set_ages(leader, 10, 14)
     renaming = Edit.of(seen, Settings { ..seen, name: "Otters" })
     expect leader.send(Server.club.update(renaming)) fails e and e.code == "changed_elsewhere"
+  })
+}
+
+fn made_leader(name: Str) -> TestClient {
+  admin = signed_in("admin")
+  admin.send(Server.people.set_role(id_of(admin, name), :leader))
+  signed_in(name)
+}
+
+test "a leader can't overrule her own child's no by changing the ages" with scenarios {
+  play(() => {
+    (theo, ann) = (siblings.set_up().theo, made_leader("ann"))
+    say_for("ann", theo, :yes)
+    say_for("theo", theo, :no)
+    expect set_ages(ann, 16, 18) fails e and e.message.contains("leader from outside the family")
+    set_ages(ann, 13, 16)
+    expect on_march(3, theo).status is :blocked
+    set_ages(signed_in("admin"), 16, 18)
+    expect on_march(3, theo).status is :allowed and on_march(24, theo).status is :blocked
   })
 }
