@@ -1,10 +1,10 @@
 import test_tabs { css }
 import server/scenarios { TestClient, wait }
 import ./account { joined, signed_in }
-import ./main { play }
+import ./main { play, skip_days }
 import ./people { id_of }
 import ./samples { day }
-import ./siblings { on_march, say_for }
+import ./siblings { mark_as_left, on_march, say_for, set_canceled }
 
 pub fn set_ages(leader: TestClient, agree: Int, alone: Int, zone: Text? = none) {
   saved = leader.send(Server.club.settings())
@@ -77,5 +77,36 @@ test "a leader can't overrule her own child's no by changing the ages" with scen
     expect on_march(3, theo).status is :blocked
     set_ages(signed_in("admin"), 16, 18)
     expect on_march(3, theo).status is :allowed and on_march(24, theo).status is :blocked
+  })
+}
+
+test "a leader's ages are refused exactly if they'd unblock a coming session in their family"
+    with scenarios {
+  set_time_limit(5m)
+  play(() => {
+    (ids, objector) = (siblings.set_up(), each("bo", "theo"))
+    say_for(objector, ids.theo, :no)
+    match each("on the day", "canceled", "left", "the day after") {
+      "on the day" => skip_days(16)
+      "canceled" => set_canceled(ids.climbing, [3, 10, 17, 24, 31], true)
+      "left" => mark_as_left(ids.theo)
+      else => skip_days(17)
+    }
+
+    // Theo is 15 at the sessions up to March 17, and 16 at the rest.
+    (leader, (agree, alone)) =
+      (made_leader(each("ann", "theo")), each((15, 15), (16, 16), (17, 17)))
+    has_session_at_15 = leader.send(Server.account.me()).today <= day("2027-03-17")
+    unblocks = if objector == "bo" {
+      has_session_at_15 and alone == 15
+    } else {
+      agree == 17 or (has_session_at_15 and agree == 16)
+    }
+
+    if unblocks {
+      expect set_ages(leader, agree, alone) fails e and e.kind is :forbidden
+    } else {
+      expect set_ages(leader, agree, alone) succeeds
+    }
   })
 }

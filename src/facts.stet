@@ -2,6 +2,7 @@
 // row by row, so that it shares no mistake with the code that walks them.
 import time { Date }
 import server/private_rows { Private }
+import ../share/ages { Ages }
 import ../share/child { Child }
 import ../share/consent { Choice, Seat }
 import ../share/listing { Listing }
@@ -208,5 +209,27 @@ pub spec fn Occasion.facts(self, db: State) -> Facts {
     day: @day,
     parents: joint_answer(@has_said(db, :parent, :no), @has_said(db, :parent, :yes)),
     own: joint_answer(@has_said(db, :young_person, :no), @has_said(db, :young_person, :yes)),
+  }
+}
+
+// ## A change of the ages
+
+// Whether a session that's blocked for this child wouldn't be under these ages.
+pub spec fn Occasion.is_unblocked_by(self, db: State, club_ages: Ages) -> Bool {
+  @facts(db).status() is :blocked and Facts { ..@facts(db), club_ages }.status() is not :blocked
+}
+
+// Whether these ages keep every block on this account's own children, from today on. It makes no
+// difference whether a session is canceled, or the child is in the club.
+pub spec fn keeps_own_blocks(db: State, account_id: Str, club_ages: Ages, today: Date) -> Bool {
+  every it: Occasion {
+    if db.ties.has((it.child.id, account_id))
+        and saved_child(db, it.child.id) == it.child
+        and db.activities.row(it.activity_id) is some(activity)
+        and activity.terms.schedule.runs_on(it.day)
+        and it.today == today
+        and it.day >= today {
+      not it.is_unblocked_by(db, club_ages)
+    }
   }
 }

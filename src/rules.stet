@@ -38,6 +38,15 @@ fn ages_change_from_today(before: State, after: State, tx: Tx) -> Bool {
   })
 }
 
+// No leader's change of the ages lifts a block on a child in their own family.
+spec fn lifts_no_own_block(before: State, after: State, tx: Tx) -> Bool {
+  every id: Text {
+    if after.age_changes.row(id) is some(change) and not before.age_changes.has(id) {
+      facts.keeps_own_blocks(before, tx.user_id, change.ages, before.today(tx.now))
+    }
+  }
+}
+
 // ## Families
 
 fn only_leaders_admit(before: State, after: State, tx: Tx) -> Bool {

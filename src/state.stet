@@ -12,6 +12,7 @@ import ../share/ages { Ages }
 import ../share/child { Details, Membership }
 import ../share/consent { Cause, Choice, Seat }
 import ../share/terms { Paragraph, Terms }
+import ./facts
 import ./roles { Role }
 
 // A form shows the message that follows each `where`.
@@ -225,6 +226,11 @@ pub State is saved_state.Stored {
       ages_change_from_today(before, after, tx),
     )
     proved require kept_ages
+
+    // This would take too long to check at each change, so it's only proved.
+    if not tx.skips_proof {
+      proved require lifts_no_own_block(before, after, tx)
+    }
 
     kept_memberships = tx.keeps_rule(
       "a child joins or leaves from today, and is never erased once confirmed",
