@@ -7,7 +7,6 @@ The brief is silent on these. Each says what the app does today.
 Each of these lets a register say "May take part" without the consent that it seems to have.
 
 - **Should a leader be kept from every decision that touches their own child?** Today they can do all of the following. The alternative is to have a second leader approve each, which a club with one leader couldn't.
-  - Raise the ages so that their child's no doesn't count, and put them back after the session. No screen shows that.
   - Register their child again with a later birth date, and confirm that. The register then has both.
   - Correct the birth date, or disable or unlink a relative, before they join the family themselves. An open invitation doesn't make them part of it.
   - As an admin, end an invitation to their family by demoting or disabling its sender. The family is shown that. Keeping it open would also keep those of a leader who was removed for abuse.
@@ -47,6 +46,7 @@ Each of these lets a register say "May take part" without the consent that it se
 
 ### Families
 - Only a leader can confirm a registration, change an activity or set the ages.
+- No leader's change of the ages lifts a block on a child in their own family, for any session that's today or later, canceled or not. A leader from outside the family has to make it.
 - Only its family or a leader can change or remove a pending registration.
 - Once a child is confirmed, only a leader from outside their family can change their details, mark them as having left, take them back or unlink an account. So nobody in the family gets round a no by making the child younger, closing their forms or removing whoever said it.
 - Only a leader from outside a family can disable an account that's in it, or that has an open invitation to it. So nobody in a family can lock a relative out.

@@ -3,6 +3,9 @@ import calls { Edit }
 import tzdata
 import server/backend { Now, Staff, Tx }
 import ../share/ages { Ages }
+import ./access { Viewer }
+import ./facts
+import ./sheet { Sheet }
 import ./state { AgeChange, Club, State }
 
 pub type ClubName = state.ClubName
@@ -23,11 +26,17 @@ export mutation update(_: Staff, edit db: State, edit tx: Tx, change: Edit<Setti
     fail calls.invalid("Choose a time zone from the list.", field: "time_zone")
   }
 
-  today = db.today(tx.now)
+  viewer = access.writer(db, tx)
+  if unblocks_own_child(db, viewer, wanted.ages) {
+    fail calls.forbidden(
+      "These ages would lift a block on a child in your own family, so a leader from outside the family must make this change."
+    )
+  }
+
   db.club = Club { name: wanted.name, time_zone: wanted.time_zone }
 
   // An earlier date would reopen a day that has ended, and a later one would shut out today's noes.
-  if db.activities.size() > 0 and db.today(tx.now) != today {
+  if db.activities.size() > 0 and db.today(tx.now) != viewer.today {
     fail calls.invalid(
       "It's a different date in that time zone just now. Try again at another hour.",
       field: "time_zone",
@@ -36,4 +45,16 @@ export mutation update(_: Staff, edit db: State, edit tx: Tx, change: Edit<Setti
 
   db.age_changes.insert(tx.new_id(), AgeChange { since: db.today(tx.now), ages: wanted.ages })
   wanted
+}
+
+fn unblocks_own_child(db: State, viewer: Viewer, club_ages: Ages) -> Bool {
+  proved require viewer.is_leader
+  claim if succeeds and not result {
+    facts.keeps_own_blocks(db, viewer.id, club_ages, viewer.today)
+  }
+
+  activities = access.activities(db, viewer)
+  access.own_children(db, viewer).any(subject => {
+    activities.any(activity => Sheet(db, viewer, subject, activity).is_unblocked_by(db, club_ages))
+  })
 }

@@ -110,3 +110,19 @@ test "a leader's ages are refused exactly if they'd unblock a coming session in 
     }
   })
 }
+
+test "the page says why a change of the ages or the time zone is refused"
+    with scenarios, test_tabs {
+  play(() => {
+    say_for("theo", siblings.set_up().theo, :no)
+    tab = made_leader("ann").open_tab("/club")
+    tab.type("A child must also agree from age", "16")
+    tab.click("Save")
+    expect tab.has_text(css("form"), "a leader from outside the family must make this change.")
+    tab.type("A child must also agree from age", "13")
+    tab.type("Time zone", "Pacific/Honolulu")
+    tab.click("Save")
+    expect tab.has_text(css("form"), "Try again at another hour.")
+    expect signed_in("ann").send(Server.club.settings()).ages.agree == 12
+  })
+}

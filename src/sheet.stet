@@ -1,10 +1,11 @@
 // A sheet has all that's been said about one child and one activity. Every screen gets its verdicts
 // from one, so no two screens can disagree.
 import time { Date }
+import ../share/ages { Ages }
 import ../share/child { Child, Details }
 import ../share/consent { Cause, Choice, Seat, Voice, said }
 import ../share/listing { Listing }
-import ../share/standing { Standing }
+import ../share/standing { Facts, Standing }
 import ./access { FormerRecord, Viewer }
 import ./facts { Occasion }
 import ./state { Answer, State }
@@ -164,27 +165,28 @@ pub fn Sheet.times_answered_by(self, account_id: Str) -> Int {
 pub fn Sheet.standing_on(self, db: State, day: Date) -> Standing {
   claim if @is_from(db, @today) { result.follows_from(@occasion(day).facts(db)) }
 
+  @standing_under(db, db.ages_on(day), day)
+}
+
+fn Sheet.standing_under(self, db: State, club_ages: Ages, day: Date) -> Standing {
+  claim if @is_from(db, @today) { result.follows_from(Facts { ..@occasion(day).facts(db), club_ages }) }
+
   cutoff = @cutoff_for(db, day)
   proof record_is_the_days(db, self, day, cutoff)
   if @record_at(cutoff) is some(former) {
     details = Details { ..@child.details, born: former.child.details.born }
-    @standing_among(db, day, cutoff, details, answerers(db, @child, former.family))
+    voices = @voices(db, day, cutoff, answerers(db, @child, former.family))
+    Standing(club_ages, details, day, voices)
   } else {
-    @standing_among(db, day, cutoff, @child.details, @family)
+    Standing(club_ages, @child.details, day, @voices(db, day, cutoff, @family))
   }
 }
 
-fn Sheet.standing_among(
-  self,
-  db: State,
-  day: Date,
-  cutoff: Cutoff?,
-  details: Details,
-  family: [Answerer],
-) -> Standing {
-  claim if @fits(db, day, cutoff, family)
-      and details.born == facts.child_on(db, @child, day, @today).details.born {
-    result.follows_from(@occasion(day).facts(db))
+fn Sheet.voices(self, db: State, day: Date, cutoff: Cutoff?, family: [Answerer]) -> List<Voice> {
+  claim if @fits(db, day, cutoff, family) {
+    every seat: Seat {
+      every choice: Choice { said(seat, choice, result) == @occasion(day).has_said(db, seat, choice) }
+    }
   }
 
   voices = family.map(it => Voice {
@@ -197,7 +199,7 @@ fn Sheet.standing_among(
   proof voices_are_last_words(db, self, day, cutoff, family, voices, :parent, :no)
   proof voices_are_last_words(db, self, day, cutoff, family, voices, :young_person, :yes)
   proof voices_are_last_words(db, self, day, cutoff, family, voices, :young_person, :no)
-  Standing(db.ages_on(day), details, day, voices)
+  voices
 }
 
 // Where the child stands for each session that's today or later, even if it's canceled.
@@ -208,6 +210,20 @@ pub fn Sheet.coming(self, db: State) -> List<Standing> {
 
   days = @activity.days_from(@today).filter(day => @child.is_member_on(day))
   days.map(day => @standing_on(db, day))
+}
+
+// Whether these ages would unblock a session that's today or later. A no outlasts a cancellation or
+// an absence, so it makes no difference if the session is canceled or the child has left.
+pub fn Sheet.is_unblocked_by(self, db: State, club_ages: Ages) -> Bool {
+  claim if @is_from(db, @today) {
+    result == any day: Date {
+      day >= @today and @activity.terms.schedule.runs_on(day) and @occasion(day).is_unblocked_by(db, club_ages)
+    }
+  }
+
+  @activity.days_from(@today).any(day => {
+    @standing_on(db, day).status is :blocked and @standing_under(db, club_ages, day).status is not :blocked
+  })
 }
 
 // ## The proof of `standing_on`
