@@ -22,7 +22,9 @@ pub fn Listing.sessions_from(self, first: Date) -> List<Date> {
 
 // The same, along with those that are canceled.
 pub fn Listing.days_from(self, first: Date) -> List<Date> {
-  claim every day: Date { result.has(day) == (day >= first and @terms.schedule.runs_on(day)) }
+  claim every day: Date {
+    result.has(day) == (day >= first and @terms.schedule.runs_on(day))
+  }
 
   @terms.schedule.days().filter(day => day >= first)
 }

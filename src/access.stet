@@ -86,7 +86,13 @@ pub fn children(db: State, viewer: Viewer) -> List<Child> {
 }
 
 // A child's record as it was until the amendment with this `id`, which was made on `day`.
-pub data FormerRecord { id: Text, day: Date, child: Child, family: List<(Text, Seat)>, ending: Ending? }
+pub data FormerRecord {
+  id: Text,
+  day: Date,
+  child: Child,
+  family: List<(Text, Seat)>,
+  ending: Ending?,
+}
 
 // The oldest comes first.
 pub fn former_records(db: State, viewer: Viewer, child_id: Str) -> List<FormerRecord> {
@@ -102,7 +108,13 @@ fn former_record_at(db: State, viewer: Viewer, key: (Text, Text)) -> FormerRecor
   if db.amendments.get(key) is some(amendment)
       and open(db, viewer, amendment.former_registration) is some(found) {
     subject = Child { id: key.0, details: found.details, membership: found.membership }
-    return FormerRecord { id: key.1, day: amendment.day, child: subject, family: amendment.former_family, ending: amendment.ending }
+    return FormerRecord {
+      id: key.1,
+      day: amendment.day,
+      child: subject,
+      family: amendment.former_family,
+      ending: amendment.ending,
+    }
   }
 
   panic("the store's rules file each amendment under its child")

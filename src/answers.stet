@@ -83,6 +83,15 @@ fn forms(db: State, viewer: Viewer, subjects: [Child]) -> List<Form> {
     subjects.map(subject => form_from(db, viewer, Sheet(db, viewer, subject, activity)))
   })
 
+  in_order(all)
+}
+
+// This leaves out a form that has no coming session.
+fn in_order(all: [Form]) -> List<Form> {
+  claim every form in result {
+    any it in all { identical(it, form) }
+  }
+
   going_ahead = all.filter(form => not form.sessions.is_empty())
   canceled = all.filter(form => form.sessions.is_empty() and not form.canceled_sessions.is_empty())
   going_ahead.sorted_by(form => form.sessions[0].day)

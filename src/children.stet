@@ -5,7 +5,7 @@ import unicode
 import server/backend { Now, Staff, Tx, User }
 import server/private_rows { Private }
 import ../share/ages { age_on }
-import ../share/child { Child, Details }
+import ../share/child { Child, Details, Membership }
 import ./access { Viewer }
 import ./state { Ending, Registration, State }
 
@@ -91,6 +91,8 @@ export mutation correct(edit db: State, edit tx: Tx, id: Text, change: Edit<Deta
 
   if saved.membership is not :pending { db.record_amendment(edit tx, id) }
   db.put_child(id, details, saved.membership)
+  prove state.membership_in((old db).children.row(id)) == saved.membership
+  prove state.membership_in(db.children.row(id)) == saved.membership
   details
 }
 
@@ -100,18 +102,27 @@ export mutation admit(_: Staff, edit db: State, edit tx: Tx, seen: Seen<Child>) 
   (viewer, id) = (access.writer(db, tx), seen.value.id)
   saved = access.child_to_amend(db, viewer, id)
   seen.check_unchanged(saved)
-  since = match saved.membership {
-    :pending => viewer.today
-    :member(_) => return
-    :left(first_day, _) => first_day
+  match saved.membership {
+    :member(_) => {}
+    :pending => db.put_child(id, saved.details, :member(viewer.today))
+    :left(since, _) => {
+      // A child who left under an earlier release may have yeses that weren't ended then.
+      db.record_amendment(edit tx, id, Ending { cause: :child_left })
+      db.put_child(id, saved.details, :member(since))
+    }
   }
 
-  // A child who left under an earlier release may have yeses that weren't ended then.
-  db.record_amendment(edit tx, id, if saved.membership is :pending { none } else { some(Ending { cause: :child_left }) })
-  db.put_child(id, saved.details, :member(since))
+  prove viewer.today == (old db).today(tx.now)
+  prove db.children.differs_only_at((old db).children, id)
+  prove state.membership_in((old db).children.row(id)) == saved.membership
+  prove state.membership_in(db.children.row(id)) == match saved.membership {
+    :pending => Membership.member(viewer.today)
+    :member(since) | :left(since, _) => Membership.member(since)
+  }
 }
 
-// Takes a child off the register from today. Earlier days keep them. Their yeses and invitations end.
+// Takes a child off the register from today. Earlier days keep them. Their yeses and invitations
+// end.
 export mutation mark_as_left(_: Staff, edit db: State, edit tx: Tx, seen: Seen<Child>) {
   (viewer, id) = (access.writer(db, tx), seen.value.id)
   saved = access.child_to_amend(db, viewer, id)

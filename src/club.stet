@@ -48,8 +48,7 @@ export mutation update(_: Staff, edit db: State, edit tx: Tx, change: Edit<Setti
 }
 
 fn unblocks_own_child(db: State, viewer: Viewer, club_ages: Ages) -> Bool {
-  proved require viewer.is_leader
-  claim if succeeds and not result {
+  claim if succeeds and viewer.is_leader and not result {
     facts.keeps_own_blocks(db, viewer.id, club_ages, viewer.today)
   }
 

@@ -83,7 +83,13 @@ pub spec fn former_record(db: State, key: (Text, Text)) -> FormerRecord? {
   amendment = db.amendments.row(key) else return none
   found = inside(some(amendment.former_registration)) else return none
   subject = Child { id: key.0, details: found.details, membership: found.membership }
-  FormerRecord { id: key.1, day: amendment.day, child: subject, family: amendment.former_family, ending: amendment.ending }
+  FormerRecord {
+    id: key.1,
+    day: amendment.day,
+    child: subject,
+    family: amendment.former_family,
+    ending: amendment.ending,
+  }
 }
 
 // Whether these are all of one child's former records, in the order of their ids.

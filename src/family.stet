@@ -199,7 +199,11 @@ export mutation accept(edit db: State, edit tx: Tx, seen: Seen<Offer>) {
   check_seat_is_free(db, tx.user_id, child_id, invitation.seat)
 
   // Someone who was unlinked under an earlier release may have yeses that weren't ended then.
-  db.record_amendment(edit tx, child_id, Ending { cause: :account_unlinked, account_id: tx.user_id })
+  db.record_amendment(edit tx, child_id, Ending {
+    cause: :account_unlinked,
+    account_id: tx.user_id,
+  })
+
   db.ties.insert((child_id, tx.user_id), invitation.seat)
   db.invitations.remove(key)
 }

@@ -103,9 +103,12 @@ fn disable(staff: Staff, edit db: State, edit tx: Tx, id: Str) {
   // Nobody disables an account that's tied to the same child as their own.
   claim before members.disable(_, disabled_id, _, _) {
     every child_id: Text {
-      not ((old db).ties.has((child_id, old tx.user_id)) and (old db).ties.has((child_id, disabled_id)))
+      not ((old db).ties.has((child_id, old tx.user_id))
+        and (old db).ties.has((child_id, disabled_id)))
     }
   }
+
+  claim if succeeds { has_ended_yeses_of(id, old db, db) }
 
   if not access.may_disable(db, tx.user_id, id, tx.now) {
     fail calls.forbidden("Only a leader from outside the family can disable this account.")
@@ -118,8 +121,23 @@ fn disable(staff: Staff, edit db: State, edit tx: Tx, id: Str) {
 fn disabling_of(id: Str) -> Ending { Ending { cause: :account_disabled, account_id: id } }
 
 pub fn end_yeses_of(edit db: State, edit tx: Tx, id: Str) {
-  for (child_id, _) in db.ties.all_with_key(it => it.account, id).keys() {
+  claim tx.now == old tx.now and db.only_adds_amendments_to(old db, (old db).today(tx.now))
+  claim has_ended_yeses_of(id, old db, db)
+
+  keys = db.ties.all_with_key(it => it.account, id).keys()
+  for done, (child_id, _) in keys {
+    invariant tx.now == old tx.now and db.only_adds_amendments_to(old db, (old db).today(tx.now))
+    invariant every key in keys[..done] { db.has_new_amendment(old db, key.0, disabling_of(id)) }
+
     db.record_amendment(edit tx, child_id, disabling_of(id))
+  }
+}
+
+spec fn has_ended_yeses_of(id: Str, before: State, after: State) -> Bool {
+  every child_id: Text {
+    if before.ties.has((child_id, id)) {
+      after.has_new_amendment(before, child_id, Ending { cause: :account_disabled, account_id: id })
+    }
   }
 }
 

@@ -119,6 +119,10 @@ fn entries_on(db: State, sheets: [Sheet], day: Date) -> List<Entry> {
   }
 
   expected = sheets.filter(it => it.is_member_on(db, day) and not it.activity.canceled.has(day))
+  prove if sheets.map(it => it.child).all_distinct(it => it.id) {
+    expected.all_distinct(it => it.child.id)
+  }
+
   expected.map(it => Entry {
     child_id: it.child.id,
     name: it.child.details.name,

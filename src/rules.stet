@@ -86,7 +86,7 @@ fn memberships_change_from_today(before: State, after: State, tx: Tx) -> Bool {
 }
 
 // A child who has no row is on no register, just like one who is pending.
-fn membership_in(row: Private<Registration>?) -> Membership {
+pub fn membership_in(row: Private<Registration>?) -> Membership {
   saved = row else return :pending
   inside(saved)?.membership else :pending
 }
@@ -172,6 +172,22 @@ fn amendments_are_true(before: State, after: State, tx: Tx) -> Bool {
 fn is_family_of(db: State, child_id: Str, family: [(Text, Seat)]) -> Bool {
   family.all(((id, seat)) => db.ties.get((child_id, id)) == seat)
     and db.family_of(child_id).all(member => family.has(member))
+}
+
+// Unlinking an account ends its yeses, and a child's leaving ends everyone's. `people.disable` has
+// the same claim for a disabled account.
+spec fn stranded_yeses_end(before: State, after: State) -> Bool {
+  (every key: (Text, Text) {
+    if before.ties.has(key) and not after.ties.has(key) and after.children.has(key.0) {
+      after.has_new_amendment(before, key.0, Ending { cause: :account_unlinked, account_id: key.1 })
+    }
+  })
+    and every id: Text {
+      if facts.saved_child(before, id)?.membership is some(:member(_))
+          and facts.saved_child(after, id)?.membership is not some(:member(_)) {
+        after.has_new_amendment(before, id, Ending { cause: :child_left })
+      }
+    }
 }
 
 // ## Answers

@@ -169,7 +169,9 @@ pub fn Sheet.standing_on(self, db: State, day: Date) -> Standing {
 }
 
 fn Sheet.standing_under(self, db: State, club_ages: Ages, day: Date) -> Standing {
-  claim if @is_from(db, @today) { result.follows_from(Facts { ..@occasion(day).facts(db), club_ages }) }
+  claim if @is_from(db, @today) {
+    result.follows_from(Facts { ..@occasion(day).facts(db), club_ages })
+  }
 
   cutoff = @cutoff_for(db, day)
   proof record_is_the_days(db, self, day, cutoff)
@@ -185,7 +187,9 @@ fn Sheet.standing_under(self, db: State, club_ages: Ages, day: Date) -> Standing
 fn Sheet.voices(self, db: State, day: Date, cutoff: Cutoff?, family: [Answerer]) -> List<Voice> {
   claim if @fits(db, day, cutoff, family) {
     every seat: Seat {
-      every choice: Choice { said(seat, choice, result) == @occasion(day).has_said(db, seat, choice) }
+      every choice: Choice {
+        said(seat, choice, result) == @occasion(day).has_said(db, seat, choice)
+      }
     }
   }
 
@@ -217,12 +221,15 @@ pub fn Sheet.coming(self, db: State) -> List<Standing> {
 pub fn Sheet.is_unblocked_by(self, db: State, club_ages: Ages) -> Bool {
   claim if @is_from(db, @today) {
     result == any day: Date {
-      day >= @today and @activity.terms.schedule.runs_on(day) and @occasion(day).is_unblocked_by(db, club_ages)
+      day >= @today
+        and @activity.terms.schedule.runs_on(day)
+        and @occasion(day).is_unblocked_by(db, club_ages)
     }
   }
 
   @activity.days_from(@today).any(day => {
-    @standing_on(db, day).status is :blocked and @standing_under(db, club_ages, day).status is not :blocked
+    @standing_on(db, day).status is :blocked
+      and @standing_under(db, club_ages, day).status is not :blocked
   })
 }
 

@@ -18,8 +18,12 @@ pub data Ids { maya: Text, theo: Text, climbing: Text }
 
 pub fn set_up() -> Ids {
   (ann, _) = (joined("ann"), joined("bo"))
-  ids =
-    Ids { maya: enrolled(ann, maya()), theo: enrolled(ann, theo()), climbing: listed(climbing()) }
+  ids = Ids {
+    maya: enrolled(ann, maya()),
+    theo: enrolled(ann, theo()),
+    climbing: listed(climbing()),
+  }
+
   for (name, id) in [("maya", ids.maya), ("theo", ids.theo)] {
     link_parent(id, "bo")
     _ = linked(ann, id, :young_person, name)

@@ -178,6 +178,10 @@ pub fn State.put_child(edit self, id: Str, details: Details, membership: Members
 
 // Call this just before a change to a child's row or ties, or to end some of their yeses.
 pub fn State.record_amendment(edit self, edit tx: Tx, child_id: Str, ending: Ending? = none) {
+  claim tx.now == old tx.now and @only_adds_amendments_to(old self, (old self).today(tx.now))
+  claim @amendments.count_under(child_id) > (old self).amendments.count_under(child_id)
+  claim @has_new_amendment(old self, child_id, ending)
+
   amendment = Amendment {
     day: @today(tx.now),
     former_registration: @children.get(child_id) else panic("only a saved child is amended"),
@@ -186,6 +190,32 @@ pub fn State.record_amendment(edit self, edit tx: Tx, child_id: Str, ending: End
   }
 
   @amendments.insert((child_id, tx.new_id()), amendment)
+}
+
+// Each new one has this date, and the child's record as it is.
+pub spec fn State.only_adds_amendments_to(self, before: State, today: Date) -> Bool {
+  identical(self, State { ..before, amendments: @amendments }) and every key: (Text, Text) {
+    identical(@amendments.row(key), before.amendments.row(key))
+      or (before.amendments.row(key) is none
+        and @amendments.row(key) is some(it)
+        and it.day == today
+        and before.children.row(key.0) == it.former_registration
+        and before.has_family(key.0, it.former_family))
+  }
+}
+
+spec fn State.has_family(self, child_id: Str, family: [(Text, Seat)]) -> Bool {
+  (every (id, seat) in family { @ties.row((child_id, id)) == seat }) and every id: Text {
+    if @ties.row((child_id, id)) is some(seat) { family.has((id, seat)) }
+  }
+}
+
+pub spec fn State.has_new_amendment(self, before: State, child_id: Str, ending: Ending?) -> Bool {
+  any id: Text {
+    before.amendments.row((child_id, id)) is none
+      and @amendments.row((child_id, id)) is some(it)
+      and it.ending == ending
+  }
 }
 
 pub const database = saved_state.Database<State>.new()
@@ -226,11 +256,6 @@ pub State is saved_state.Stored {
       ages_change_from_today(before, after, tx),
     )
     proved require kept_ages
-
-    // This would take too long to check at each change, so it's only proved.
-    if not tx.skips_proof {
-      proved require lifts_no_own_block(before, after, tx)
-    }
 
     kept_memberships = tx.keeps_rule(
       "a child joins or leaves from today, and is never erased once confirmed",
@@ -305,6 +330,12 @@ pub State is saved_state.Stored {
       answered_terms_stay(before, after),
     )
     proved require kept_terms
+
+    // These are proved of every mutation, and never run.
+    if not tx.skips_proof {
+      proved require lifts_no_own_block(before, after, tx)
+      proved require stranded_yeses_end(before, after)
+    }
   }
 
   fn invariants(before: State, after: State, edit checks: saved_state.Checks) {

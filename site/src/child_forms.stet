@@ -54,7 +54,9 @@ pub view CorrectionDialog(saved: Child, on.close) {
     >
       <hgroup>
         <h2>"Correct the details"</h2>
-        <p>"The birth date decides whose answers count from today. Earlier days stay as they were."</p>
+        <p>
+          "The birth date decides whose answers count from today. Earlier days stay as they were."
+        </p>
       </hgroup>
       <DetailsFields details={edit @draft}/>
       <footer>

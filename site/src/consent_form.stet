@@ -18,7 +18,9 @@ pub view ConsentForm(sheet: Form) {
 
   <article class="card consent-form" class.needs-me={needs_my_answer(sheet)}>
     <header>
-      if (sheet.sessions.first() else sheet.canceled_sessions.first()) is some(next) { <DateLeaf day={next.day}/> }
+      if (sheet.sessions.first()?.day else sheet.canceled_sessions.first()?.day) is some(next) {
+        <DateLeaf day={next}/>
+      }
       <div>
         <h3>
           <a class="quiet" href="/activities/{sheet.activity.id}">{@terms.title}</a>
