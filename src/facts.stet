@@ -8,7 +8,7 @@ import ../share/consent { Choice, Seat }
 import ../share/listing { Listing }
 import ../share/standing { Facts, joint_answer }
 import ./access { FormerRecord, Viewer }
-import ./state { Answer, State }
+import ./state { Answer, Ending, State }
 
 spec fn inside<T: Copy>(row: Private<T>?) -> T? {
   stored = row else return none
@@ -237,5 +237,26 @@ pub spec fn keeps_own_blocks(db: State, account_id: Str, club_ages: Ages, today:
         and it.day >= today {
       not it.is_unblocked_by(db, club_ages)
     }
+  }
+}
+
+// ## An ended yes
+
+// From the day of an ending, a child only takes part on a yes that's newer, or that it didn't
+// cover.
+pub proof fn an_ended_yes_lets_nobody_in(
+  db: State,
+  occasion: Occasion,
+  amendment_id: Text,
+  ending: Ending,
+) {
+  require db.amendments.row((occasion.child.id, amendment_id)) is some(amendment)
+    and amendment.ending == ending
+    and amendment.day <= occasion.day
+  require occasion.facts(db).status() is :allowed
+  claim any id: Text {
+    saved_answer(db, (occasion.activity_id, occasion.child.id, id)) is some(answer)
+      and answer.choice is :yes
+      and (id >= amendment_id or (ending.account_id is some(ended) and ended != answer.account_id))
   }
 }

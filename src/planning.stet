@@ -5,6 +5,7 @@ import server/backend { Now, Staff, Tx, User }
 import ../share/listing { Listing }
 import ../share/terms { Paragraph, Terms }
 import ./access { Viewer }
+import ./facts
 import ./state { Activity, State }
 
 export mutation add(_: Staff, edit db: State, edit tx: Tx, terms: Terms) -> Text {
@@ -81,7 +82,9 @@ export mutation set_canceled(
   viewer = access.writer(db, tx)
   saved = access.activity(db, viewer, id)
   sessions = saved.terms.schedule.days()
-  for day in days {
+  for done, day in days {
+    invariant every earlier in days[..done] { earlier >= viewer.today }
+
     if not sessions.has(day) {
       fail calls.invalid("This activity has no session on that date.")
     }
@@ -93,7 +96,16 @@ export mutation set_canceled(
 
   canceled =
     sessions.filter(day => if days.has(day) { is_canceled } else { saved.canceled.has(day) })
+  prove every day in sessions {
+    if day < viewer.today { canceled.has(day) == saved.canceled.has(day) }
+  }
+
   db.activities.put(id, Activity { terms: saved.terms, notice: saved.notice, canceled })
+  prove every day: Date {
+    if day < viewer.today {
+      facts.goes_ahead(db, id, day) == facts.goes_ahead(old db, id, day)
+    }
+  }
 }
 
 export mutation remove(_: Staff, edit db: State, edit tx: Tx, seen: Seen<Listing>) {

@@ -13,6 +13,7 @@ import ../share/child { Details, Membership }
 import ../share/consent { Cause, Choice, Seat }
 import ../share/terms { Paragraph, Terms }
 import ./facts
+import ./proofs/past_days
 import ./roles { Role }
 
 // A form shows the message that follows each `where`.
@@ -192,16 +193,24 @@ pub fn State.record_amendment(edit self, edit tx: Tx, child_id: Str, ending: End
   @amendments.insert((child_id, tx.new_id()), amendment)
 }
 
-// Each new one has this date, and the child's record as it is.
 pub spec fn State.only_adds_amendments_to(self, before: State, today: Date) -> Bool {
-  identical(self, State { ..before, amendments: @amendments }) and every key: (Text, Text) {
-    identical(@amendments.row(key), before.amendments.row(key))
-      or (before.amendments.row(key) is none
-        and @amendments.row(key) is some(it)
-        and it.day == today
-        and before.children.row(key.0) == it.former_registration
-        and before.has_family(key.0, it.former_family))
-  }
+  identical(self, State { ..before, amendments: @amendments })
+    and every key: (Text, Text) { @keeps_or_adds_amendment(before, key, today) }
+}
+
+// A new one has today's date, and the child's record as it was.
+pub spec fn State.keeps_or_adds_amendment(
+  self,
+  before: State,
+  key: (Text, Text),
+  today: Date,
+) -> Bool {
+  identical(@amendments.row(key), before.amendments.row(key))
+    or (before.amendments.row(key) is none
+      and @amendments.row(key) is some(it)
+      and it.day == today
+      and before.children.row(key.0) == it.former_registration
+      and before.has_family(key.0, it.former_family))
 }
 
 spec fn State.has_family(self, child_id: Str, family: [(Text, Seat)]) -> Bool {
@@ -333,8 +342,11 @@ pub State is saved_state.Stored {
 
     // These are proved of every mutation, and never run.
     if not tx.skips_proof {
+      today = before.today(tx.now)
       proved require lifts_no_own_block(before, after, tx)
       proved require stranded_yeses_end(before, after)
+      proved require past_days.keeps_past_sessions(today, before, after)
+      proved require before.activities.size() == 0 or past_days.only_adds_from(today, before, after)
     }
   }
 
