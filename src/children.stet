@@ -131,6 +131,10 @@ export mutation mark_as_left(_: Staff, edit db: State, edit tx: Tx, seen: Seen<C
   db.record_amendment(edit tx, id, Ending { cause: :child_left })
   db.put_child(id, saved.details, :left(since, viewer.today))
   _ = db.invitations.remove_range(:under(id))
+  prove viewer.today == (old db).today(tx.now)
+  prove db.children.differs_only_at((old db).children, id)
+  prove state.membership_in((old db).children.row(id)) == Membership.member(since)
+  prove state.membership_in(db.children.row(id)) == Membership.left(since, viewer.today)
 }
 
 // A parent withdraws a pending registration, or a leader turns it down.
