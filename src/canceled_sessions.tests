@@ -35,12 +35,8 @@ test "a form whose sessions are all canceled is marked, and comes after the othe
     (ids, _) = (siblings.set_up(), listed(terms_of("Trip", "2027-03-10")))
     set_canceled(ids.climbing, [3, 10, 17, 24, 31], true)
     tab = signed_in("ann").open_tab("/")
-    expect tab.texts(css(".consent-form h3")) == [
-      "Trip for Maya",
-      "Trip for Theo",
-      "Climbing for Maya Canceled",
-      "Climbing for Theo Canceled",
-    ]
+    expect tab.texts(css(".consent-form h3, .consent-form header .badge")).join(", ")
+      == "Trip for Maya, Trip for Theo, Climbing for Maya, Canceled, Climbing for Theo, Canceled"
     expect tab.count(css(".choices")) == 4 and tab.count(css(".periods")) == 2
   })
 }

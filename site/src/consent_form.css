@@ -4,6 +4,7 @@
 
 header { display: flex; flex-wrap: nowrap; align-items: start; gap: .85rem }
 h3 .muted { font-weight: 400 }
+header .badge { flex: none; margin-inline-start: auto }
 header p { font-size: .9rem }
 
 .periods { padding: 0; border-radius: var(--radius); background: var(--muted); list-style: none }

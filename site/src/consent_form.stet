@@ -25,10 +25,10 @@ pub view ConsentForm(sheet: Form) {
         <h3>
           <a class="quiet" href="/activities/{sheet.activity.id}">{@terms.title}</a>
           <span class="muted">" for {sheet.child_name}"</span>
-          if sheet.sessions.is_empty() { " " <span class="badge">"Canceled"</span> }
         </h3>
         <p class="muted">"{dates.describe(@terms.schedule)} · {@terms.place}"</p>
       </div>
+      if sheet.sessions.is_empty() { <span class="badge">"Canceled"</span> }
     </header>
     if not @terms.description.is_blank() { <p class="prose">{@terms.description}</p> }
     if not sheet.activity.notice.is_blank() {
@@ -128,7 +128,7 @@ view AnswerButtons(sheet: Form, seat: Seat, question: Question) {
         }
       </b>
       if sheet.ended_by is some(cause) {
-        <span class="why">" Your earlier yes ended when {describe(cause, sheet.child_name)}."</span>
+        " Your earlier yes ended when {describe(cause, sheet.child_name)}."
       }
       if reach_of(seat, sheet.sessions) is some(note) { <span class="muted">" {note}"</span> }
     </p>
