@@ -1,25 +1,7 @@
 # Notes
 
 ## Open questions
-The brief is silent on these. Each says what the app does today.
-
-### To settle before a release
-Each of these lets a register say "May take part" without the consent that it seems to have.
-
-- **Should a leader be kept from every decision that touches their own child?** Today they can do all of the following. The alternative is to have a second leader approve each, which a club with one leader couldn't.
-  - Register their child again with a later birth date, and confirm that. The register then has both.
-  - Correct the birth date, or disable or unlink a relative, before they join the family themselves. An open invitation doesn't make them part of it.
-  - As an admin, end an invitation to their family by demoting or disabling its sender. The family is shown that. Keeping it open would also keep those of a leader who was removed for abuse.
-- **How does the club know that an account is really the child's?** The app can't tell who reads an email address, so a parent or a leader could invite a second address of their own, and answer as the child. The family and the leaders see every linked address, and a leader can unlink one. The alternative is for a leader to confirm each such account in person.
-
-### Others
-- **Should changes of mind be limited?** They aren't, and each is kept. A parent's script saved 10,900 in 90 seconds, which slowed the counts of a year's daily activity for 500 children from 0.1 s to 0.3 s. A leader can disable that account. A limit would have to let a no through.
-- **With two parents, must both say yes?** One parent's yes is enough, and any parent's no blocks.
-- **Is an activity one day or several?** It can be one day, or run daily or weekly for up to a year. One answer covers every session, and each session goes by the child's age on its own date. That's how a birthday can leave a permission incomplete.
-- **When is the birthday of someone born on February 29?** On March 1, in a year that has no such day.
-- **Can a child answer before the birthday from which they're asked?** Yes, if a session falls on or after it. That answer only counts from the birthday.
-- **Do parents still see the answers of someone who decides alone?** Yes, though they have no say.
-- **What if a family has the club's only leader?** Then nobody can unlink or disable its accounts, correct a birth date, or mark its child as having left or take them back, until an admin appoints another leader. The app can't tell if that's a second address of the admin's own.
+- **Does a child who has left still limit the ages that a leader in their family can set?** They do today, since the no would count again on their return. The alternative is to look only at children who are in the club.
 
 ## Rules that must always hold
 
@@ -35,7 +17,7 @@ Each of these lets a register say "May take part" without the consent that it se
 - Nobody can answer on another person's account, or for a child outside their family.
 - Below the first age, a child needs a parent's yes. From that birthday they need a parent's yes and their own. From the second, they need only their own.
 - The answers that are needed follow the child's age on the date of the session.
-- A no from anyone whose answer is needed blocks the activity.
+- A no from anyone whose answer is needed blocks the activity. One parent's yes is enough, and any parent's no blocks.
 - A parent's answer, yes or no, stops counting on the birthday when the child decides alone.
 - Silence is never a yes.
 - A yes ends when its account is disabled or unlinked, or its child is marked as having left. It counts for no session from that day on, and nothing revives it.
@@ -54,6 +36,13 @@ Each of these lets a register say "May take part" without the consent that it se
 - A child has at most one account of their own, and that account is never also a parent's.
 
 ## Other rules that a user would notice
+- The club trusts its leaders in the ways of favoring their own child that the rules above leave open. README.md lists them.
+- Leaders vouch for who reads an address. They and the family see every linked one.
+- If a family has the club's only leader, whatever needs an outside leader waits until an admin appoints another.
+- An activity is one day, or runs daily or weekly for up to a year. One answer covers every session, and each session goes by the child's age on its own date.
+- Someone born on February 29 has their birthday on March 1, in a year that has no such day.
+- A child can answer before the birthday from which they're asked, if a session falls on or after it. That answer only counts from the birthday.
+- Changes of mind aren't limited, and each is kept.
 - The ages start at 12 and 16, and can be from 1 to 25. If they're equal, the decision passes straight from parent to child.
 - A day that has passed keeps who was on each register, their age, their status and whose answer was given or missing. It goes by the ages, the birth date, the linked accounts and the membership on record when it ended. Changes to those apply from the day that they're made. Names follow corrections.
 - Once the club has an activity, a new time zone is refused if its date at that moment differs from the club's. It can be tried at another hour.
@@ -64,12 +53,13 @@ Each of these lets a register say "May take part" without the consent that it se
 - Someone whose yes has ended counts as not having answered, even if they'd said no before it. Their form asks again, and gives the first thing that ended it. The yes stays in the record.
 - A no goes on counting while its account is disabled, and when its child returns. It doesn't count while its account is unlinked, but stays in the record, and counts again if they're linked again.
 - Data from a release that kept no former records shows its past days as that release did. If an account was disabled then and still is, its yeses end at the first start. One that was still unlinked, or a child who was still out, comes back with no yes.
-- Everyone in a family sees each other's answers and addresses.
+- Everyone in a family sees each other's answers and addresses. Parents still see those of someone who decides alone.
 - An invitation lasts two weeks, and only while its sender could still send it. If they can't, the family is shown that, and can send another. All of a child's invitations end when the child leaves, or an account is unlinked from them. Only its sender or a leader from outside the family can cancel it. Nobody can invite their own address, and a child can have five open at once.
 - An invitation needs an address that's all ASCII, and shows the name that the child had when it was sent.
 - A parent can try to send 50 invitations a day, and a leader any number. A restart begins the count again.
 - A child can be up to 25 when they're registered. A parent can have ten registrations pending, and can't register the same name twice.
 - A leader is warned if a pending child has another's name or birth date, and can confirm their own child.
+- A leader's change of the ages lifts a block even if the session would then only be waiting for an answer. A young person who is a leader is in their own family.
 - A permission counts as current if today's answers would allow it on the eve of the birthday, even if the activity hasn't begun. The birthday list also has the next year's other birthdays that change whose answer counts.
 - An activity can't begin in the past, and a past session can't be canceled or restored. Until someone has answered, editing or deleting an activity changes its past sessions too.
 - Reminders go out when a leader asks, at most once a day for each activity. Nobody is reminded about a session that's already blocked.

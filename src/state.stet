@@ -340,7 +340,7 @@ pub State is saved_state.Stored {
     )
     proved require kept_terms
 
-    // These are proved of every mutation, and never run.
+    // These four are proved of every mutation, and aren't checked as it runs.
     if not tx.skips_proof {
       today = before.today(tx.now)
       proved require lifts_no_own_block(before, after, tx)
