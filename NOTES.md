@@ -1,7 +1,7 @@
 # Notes
 
 ## Open questions
-- **Does a child who has left still limit the ages that a leader in their family can set?** They do today, since the no would count again on their return. The alternative is to look only at children who are in the club.
+- **Is a birthday flagged if it also brings the child into an activity's range?** It is today, if a parent has said yes and the child hasn't, just as for an activity that begins on that birthday. The alternative is not to warn, since the child could never have taken part.
 
 ## Rules that must always hold
 
@@ -23,12 +23,19 @@
 - A yes ends when its account is disabled or unlinked, or its child is marked as having left. It counts for no session from that day on, and nothing revives it.
 - An answer is never rewritten or erased. A change of mind is a new answer.
 - An answer carries the time when it was given, and the club's date then. A change of the ages, a confirmation and a leaving are dated the day that they're made, and the history of the ages is never rewritten.
-- Once a day has ended, nothing changes who could take part that day in an activity that anyone has answered.
-- Once anyone has answered, what the activity is, and where and when it runs, can't be rewritten or deleted.
+- Once a day has ended, nothing changes who could take part that day in an activity that anyone has answered, or its places and reserve numbers.
+- Once anyone has answered, what the activity is, which ages it's for, and where and when it runs, can't be rewritten or deleted.
+
+### Places
+- No session lets in more children than it has places, or any child who is out of range or lacks complete consent.
+- While a child stays on the register with complete consent, they never lose their place, and nobody passes them in the queue.
+- No place is empty while a reserve is waiting for it.
+- A full session never stops anyone answering.
+- A family learns their own child's place or reserve number, or else how many places are left, and nothing else about other children.
 
 ### Families
-- Only a leader can confirm a registration, change an activity or set the ages.
-- No leader's change of the ages lifts a block on a child in their own family, for any session that's today or later, canceled or not. A leader from outside the family has to make it.
+- Only a leader can confirm a registration, change an activity or set the ages or the places.
+- No leader's change of the ages lifts a block on a child in their own family, for any session that's today or later, canceled or not. That goes for a child who has left, or is outside the activity's range, too. A leader from outside the family has to make it.
 - Only its family or a leader can change or remove a pending registration.
 - Once a child is confirmed, only a leader from outside their family can change their details, mark them as having left, take them back or unlink an account. So nobody in the family gets round a no by making the child younger, closing their forms or removing whoever said it.
 - Only a leader from outside a family can disable an account that's in it, or that has an open invitation to it. So nobody in a family can lock a relative out.
@@ -40,13 +47,16 @@
 - Leaders vouch for who reads an address. They and the family see every linked one.
 - If a family has the club's only leader, whatever needs an outside leader waits until an admin appoints another.
 - An activity is one day, or runs daily or weekly for up to a year. One answer covers every session, and each session goes by the child's age on its own date.
+- An activity may have a youngest age, an oldest, or both, each from 0 to 25 and inclusive. The youngest can't be above the oldest. Every family in the club sees the range.
+- Forms, who has a say, counts, reminders and birthday warnings go only by the sessions that a child is in range for. With none coming, even a canceled one, there's no form, and an answer is refused with the reason. Earlier answers count again if a corrected birth date brings the child back into range.
+- A form names a coming birthday that brings the child into the range, or that takes them out of it by the last session.
 - Someone born on February 29 has their birthday on March 1, in a year that has no such day.
 - A child can answer before the birthday from which they're asked, if a session falls on or after it. That answer only counts from the birthday.
 - Changes of mind aren't limited, and each is kept.
 - The ages start at 12 and 16, and can be from 1 to 25. If they're equal, the decision passes straight from parent to child.
 - A day that has passed keeps who was on each register, their age, their status and whose answer was given or missing. It goes by the ages, the birth date, the linked accounts and the membership on record when it ended. Changes to those apply from the day that they're made. Names follow corrections.
 - Once the club has an activity, a new time zone is refused if its date at that moment differs from the club's. It can be tried at another hour.
-- A child is on the register of every session from the day that they're confirmed until the day before they're marked as having left. They're on it again from the day that they're taken back. Nobody can answer while they're out.
+- A child is on the register of every session that they're in range for, from the day that they're confirmed until the day before they're marked as having left. They're on it again from the day that they're taken back. Nobody can answer while they're out.
 - Someone can answer, or change their answer, while they have a say in a session that's today or later, even a canceled one. An answer covers canceled sessions too, if they're restored.
 - A form whose coming sessions are all canceled stays, marked as canceled, below the others. Canceled sessions cause no reminders, birthday warnings or counts of answers to give.
 - An answer is refused if its sender has given another since their screen was drawn. Saying the same thing again counts as another, and goes in the record.
@@ -63,3 +73,11 @@
 - A permission counts as current if today's answers would allow it on the eve of the birthday, even if the activity hasn't begun. The birthday list also has the next year's other birthdays that change whose answer counts.
 - An activity can't begin in the past, and a past session can't be canceled or restored. Until someone has answered, editing or deleting an activity changes its past sessions too.
 - Reminders go out when a leader asks, at most once a day for each activity. Nobody is reminded about a session that's already blocked.
+- An activity may have 1 to 500 places, which each session has afresh. Each session has its own queue, which carries on while it's canceled.
+- A child joins the back of a queue when they're on that register with complete consent, whatever brought that about. They leave when that stops, and can only rejoin at the back. Repeating a yes, or a second parent's yes, moves nobody.
+- If one change brings in several children, the older goes first, and then whoever was registered first.
+- The first in a queue have the places. The rest are numbered reserves, and move up as soon as someone ahead leaves. They're counted apart from those who may take part and from missing answers, and a register lists them last, in order.
+- A form shows the child's place or reserve number for each session, even a canceled one, or else how many places are left.
+- Birthday warnings treat a reserve's consent like anyone else's. For an activity with a limit they say "Consent complete", which promises no place.
+- A leader can set, change or remove the limit at any time, and it applies from that day. A number is refused if it would take a place from a child in any session that's today or later, canceled or not, and the refusal gives the lowest that would be accepted. With no limit, every child with complete consent has a place.
+- When a change moves a child from reserve to a place, each account in their family that isn't disabled gets one mail for that child and activity, with the dates gained. Raising or removing the limit counts. A place that's gained in a canceled session causes no mail, then or when it's restored.
