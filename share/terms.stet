@@ -1,4 +1,4 @@
-// What an activity is, and where and when it runs. This is what people say yes or no to.
+// What an activity is, whom it's for, and where and when it runs. This is what people say yes or no to.
 import time { Date, TimeOfDay }
 
 // A form shows the message that follows each `where`.
@@ -23,7 +23,24 @@ pub data Schedule {
       or (until is some(last) and 0 <= last.day_number() - first_day.day_number() <= 366),
     "Choose a last day that's within a year after the first."
 
-pub data Terms { title: Title, place: Place, description: Paragraph = "", schedule: Schedule }
+pub type AgeLimit = Int where 0 <= it <= 25, "Choose an age from 0 to 25."
+
+// Both ages are included, and either may be left open.
+pub data AgeRange { youngest: AgeLimit? = none, oldest: AgeLimit? = none }
+  where youngest is not some(low) or oldest is not some(high) or low <= high,
+    "The youngest age can't be above the oldest."
+
+pub data Terms {
+  title: Title,
+  place: Place,
+  description: Paragraph = "",
+  schedule: Schedule,
+  age_range: AgeRange = AgeRange {},
+}
+
+pub fn AgeRange.has(self, age: Int) -> Bool {
+  (@youngest is not some(low) or age >= low) and (@oldest is not some(high) or age <= high)
+}
 
 // The date of each session, in order.
 pub fn Schedule.days(self) -> List<Date> {

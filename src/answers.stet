@@ -163,20 +163,23 @@ export mutation give(edit db: State, edit tx: Tx, seen: Seen<Question>, choice: 
   record =
     Sheet(db, viewer, access.child(db, viewer, child_id), access.activity(db, viewer, activity_id))
   seat = access.seat_to_answer_in(db, viewer, child_id)
-  check_has_a_say(db, record, seat)
+  check_has_a_say(db, record, seat, viewer.today)
 
   seen.check_unchanged(question_for(record, viewer, seat))
   answer = Answer { account_id: tx.user_id, seat, choice, at: tx.now, day: viewer.today }
   db.answers.insert((activity_id, child_id, tx.new_id()), Private(child_id, answer))
 }
 
-fn check_has_a_say(db: State, record: Sheet, seat: Seat) {
+fn check_has_a_say(db: State, record: Sheet, seat: Seat, today: Date) {
   (name, sessions) = (record.child.details.name, record.coming(db))
   if record.child.membership is not :member(_) {
     fail calls.invalid("{name} isn't in the club at the moment.")
   }
 
-  if sessions.is_empty() { fail calls.invalid("That activity is over.") }
+  if record.activity.days_from(today).is_empty() { fail calls.invalid("That activity is over.") }
+  if sessions.is_empty() {
+    fail calls.invalid("{name} is outside this activity's age range for every session that's left.")
+  }
 
   if has_a_say(seat, sessions) { return }
   fail calls.forbidden(match seat {

@@ -138,7 +138,7 @@ fn birthday_at(
   }
 }
 
-// Returns none if the birthday makes no difference, or the activity is over by then.
+// Returns none if the birthday makes no difference, or the child has no session left by then.
 fn effect_of(
   db: State,
   viewer: Viewer,
@@ -151,7 +151,8 @@ fn effect_of(
     (result?.was is some(:allowed)) == lapses(db, activity.id, subject, birthday, viewer.today)
   }
 
-  next_session = try activity.sessions_from(birthday).first()
+  next_session = try activity.sessions_from(birthday)
+    .first_where(day => activity.terms.age_range.has(age_on(subject.details.born, day)))
   record = Sheet(db, viewer, subject, activity)
   was = record.standing_on(db, try birthday.plus_days(-1)).status
   if record.standing_on(db, birthday).status == was { return none }
@@ -176,8 +177,15 @@ spec fn lapses(db: State, activity_id: Str, subject: Child, day: Date, today: Da
     and status_on(db, activity_id, subject, eve, today) is :allowed
     and status_on(db, activity_id, subject, day, today) is not :allowed
     and any session: Date {
-      session >= day and facts.goes_ahead(db, activity_id, session)
+      session >= day and has_session(db, activity_id, subject, session)
     }
+}
+
+// Whether a session goes ahead on this coming day, and the child is in range for it.
+spec fn has_session(db: State, activity_id: Str, subject: Child, day: Date) -> Bool {
+  facts.goes_ahead(db, activity_id, day)
+    and db.activities.row(activity_id) is some(saved)
+    and facts.is_in_range(saved.terms.age_range, subject.details.born, day)
 }
 
 spec fn turns(subject: Child, age: Int, day: Date) -> Bool {
@@ -246,7 +254,7 @@ pub proof fn no_surprise_at_the_door(
   session: Date,
   today: Date,
 ) {
-  require ages_are_settled(db, today), session > today, facts.goes_ahead(db, activity_id, session)
+  require ages_are_settled(db, today), session > today, has_session(db, activity_id, subject, session)
   require status_on(db, activity_id, subject, today, today) is :allowed
   require status_on(db, activity_id, subject, session, today) is not :allowed
   claim any day: Date {

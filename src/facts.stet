@@ -2,11 +2,12 @@
 // row by row, so that it shares no mistake with the code that walks them.
 import time { Date }
 import server/private_rows { Private }
-import ../share/ages { Ages }
+import ../share/ages { Ages, age_on }
 import ../share/child { Child }
 import ../share/consent { Choice, Seat }
 import ../share/listing { Listing }
 import ../share/standing { Facts, joint_answer }
+import ../share/terms { AgeRange }
 import ./access { FormerRecord, Viewer }
 import ./state { Answer, Ending, State }
 
@@ -123,6 +124,23 @@ pub spec fn is_in_club(db: State, subject: Child, day: Date, today: Date) -> Boo
   membership = child_on(db, subject, day, today).membership
   (membership is :member(since) and day >= since)
     or (membership is :left(first, until) and day >= first and day < until)
+}
+
+pub spec fn is_in_range(range: AgeRange, born: Date, day: Date) -> Bool {
+  not (range.youngest is some(youngest) and age_on(born, day) < youngest)
+    and not (range.oldest is some(oldest) and age_on(born, day) > oldest)
+}
+
+// A child is on a session's register if they're in the club and in its age range that day.
+pub spec fn is_on_register(
+  db: State,
+  range: AgeRange,
+  subject: Child,
+  day: Date,
+  today: Date,
+) -> Bool {
+  is_in_club(db, subject, day, today)
+    and is_in_range(range, child_on(db, subject, day, today).details.born, day)
 }
 
 // ## Answers

@@ -118,7 +118,7 @@ fn entries_on(db: State, sheets: [Sheet], day: Date) -> List<Entry> {
     }
   }
 
-  expected = sheets.filter(it => it.is_member_on(db, day) and not it.activity.canceled.has(day))
+  expected = sheets.filter(it => it.is_on_register(db, day) and not it.activity.canceled.has(day))
   prove if sheets.map(it => it.child).all_distinct(it => it.id) {
     expected.all_distinct(it => it.child.id)
   }
@@ -180,7 +180,7 @@ spec fn is_expected(
 ) -> Bool {
   facts.may_see(db, viewer, child_id)
     and facts.saved_child(db, child_id) is some(subject)
-    and facts.is_in_club(db, subject, day, viewer.today)
+    and facts.is_on_register(db, activity.terms.age_range, subject, day, viewer.today)
     and not activity.canceled.has(day)
 }
 

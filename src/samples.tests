@@ -20,3 +20,7 @@ pub fn maya() -> Details { Details { name: "Maya", born: day("2015-03-17") } }
 
 // He turns 16, the age for deciding alone, on the day of the fourth.
 pub fn theo() -> Details { Details { name: "Theo", born: day("2011-03-24") } }
+
+// A parent decides for these two throughout.
+pub fn ivy() -> Details { Details { name: "Ivy", born: day("2017-06-01") } }
+pub fn jon() -> Details { Details { name: "Jon", born: day("2016-06-01") } }

@@ -1,7 +1,7 @@
 // A sheet has all that's been said about one child and one activity. Every screen gets its verdicts
 // from one, so no two screens can disagree.
 import time { Date }
-import ../share/ages { Ages }
+import ../share/ages { Ages, age_on }
 import ../share/child { Child, Details }
 import ../share/consent { Cause, Choice, Seat, Voice, said }
 import ../share/listing { Listing }
@@ -81,16 +81,22 @@ fn Sheet.record_at(self, cutoff: Cutoff?) -> read FormerRecord? {
   @former_records.first_where(it => not end.admits(it.id, it.day))
 }
 
-pub fn Sheet.is_member_on(self, db: State, day: Date) -> Bool {
-  claim if @is_from(db, @today) { result == facts.is_in_club(db, @child, day, @today) }
+pub fn Sheet.is_on_register(self, db: State, day: Date) -> Bool {
+  claim if @is_from(db, @today) {
+    result == facts.is_on_register(db, @activity.terms.age_range, @child, day, @today)
+  }
 
   cutoff = @cutoff_for(db, day)
   proof record_is_the_days(db, self, day, cutoff)
   if @record_at(cutoff) is some(former) {
-    former.child.is_member_on(day)
+    is_eligible(former.child, @activity, day)
   } else {
-    @child.is_member_on(day)
+    is_eligible(@child, @activity, day)
   }
+}
+
+fn is_eligible(subject: Child, activity: Listing, day: Date) -> Bool {
+  subject.is_member_on(day) and activity.terms.age_range.has(age_on(subject.details.born, day))
 }
 
 // Returns the position of this person's latest answer, or if there's a `cutoff`, their latest up to
@@ -206,18 +212,19 @@ fn Sheet.voices(self, db: State, day: Date, cutoff: Cutoff?, family: [Answerer])
   voices
 }
 
-// Where the child stands for each session that's today or later, even if it's canceled.
+// Where the child stands for each of their sessions that's today or later, even if it's canceled.
 pub fn Sheet.coming(self, db: State) -> List<Standing> {
   claim if @is_from(db, @today) {
     every it in result { it.follows_from(@occasion(it.day).facts(db)) }
   }
 
-  days = @activity.days_from(@today).filter(day => @child.is_member_on(day))
+  days = @activity.days_from(@today).filter(day => @is_on_register(db, day))
   days.map(day => @standing_on(db, day))
 }
 
 // Whether these ages would unblock a session that's today or later. A no outlasts a cancellation or
-// an absence, so it makes no difference if the session is canceled or the child has left.
+// an absence, so it makes no difference if the session is canceled, or the child has left or is out
+// of range.
 pub fn Sheet.is_unblocked_by(self, db: State, club_ages: Ages) -> Bool {
   claim if @is_from(db, @today) {
     result == any day: Date {

@@ -5,6 +5,7 @@ import time { Date }
 import ../share/child { Child, Details }
 import ../share/consent { Choice }
 import ../share/standing { Standing }
+import ../share/terms { Terms }
 import ./account { joined, signed_in }
 import ./answers { Form }
 import ./children { enrolled }
@@ -12,16 +13,16 @@ import ./family { accepting, inviting, linked }
 import ./people { id_of }
 import ./planning { listed }
 import ./registers { Entry }
-import ./samples { climbing, march, maya, theo }
+import ./samples { climbing, ivy, jon, march, maya, theo }
 
 pub data Ids { maya: Text, theo: Text, climbing: Text }
 
-pub fn set_up() -> Ids {
+pub fn set_up(terms: Terms = climbing()) -> Ids {
   (ann, _) = (joined("ann"), joined("bo"))
   ids = Ids {
     maya: enrolled(ann, maya()),
     theo: enrolled(ann, theo()),
-    climbing: listed(climbing()),
+    climbing: listed(terms),
   }
 
   for (name, id) in [("maya", ids.maya), ("theo", ids.theo)] {
@@ -30,6 +31,20 @@ pub fn set_up() -> Ids {
   }
 
   ids
+}
+
+pub data ClubIds { maya: Text, theo: Text, ivy: Text, jon: Text, climbing: Text }
+
+// Cy is the parent of Ivy too, and Di of Jon.
+pub fn three_families(terms: Terms) -> ClubIds {
+  ids = set_up(terms: terms)
+  ClubIds {
+    maya: ids.maya,
+    theo: ids.theo,
+    ivy: enrolled(joined("cy"), ivy()),
+    jon: enrolled(joined("di"), jon()),
+    climbing: ids.climbing,
+  }
 }
 
 // ## What the family does

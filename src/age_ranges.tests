@@ -1,0 +1,110 @@
+// An activity that's only for some ages.
+import calls { Edit, Seen }
+import server/scenarios { checkpoint, wait }
+import ../share/terms { AgeRange, Terms }
+import ./account { signed_in }
+import ./activities
+import ./answers { Question }
+import ./birthdays
+import ./club { set_ages }
+import ./main { play, skip_days }
+import ./people { id_of }
+import ./reminders
+import ./samples { climbing, day }
+import ./siblings {
+  correct_birth_date, entries_on_march, form_of, on_march, say_for, three_families,
+}
+import ./registers
+import ./planning
+
+fn climbing_for(youngest: Int?, oldest: Int?) -> Terms {
+  Terms { ..climbing(), age_range: AgeRange { youngest, oldest } }
+}
+
+fn names_on_march(number: Int) -> List<Text> { entries_on_march(number).map(it => it.name) }
+
+// Sends a first yes, whether or not they have a form.
+fn force_yes(name: Str, activity_id: Str, child_id: Str) {
+  terms = signed_in(name).send(Server.activities.one(activity_id)).terms
+  question = Question { activity_id, child_id, terms, my_choice: none, times_answered: 0 }
+  signed_in(name).send(Server.answers.give(Seen.of(question), :yes))
+}
+
+fn flagged() -> List<Text> {
+  birthdays = signed_in("admin").send(Server.birthdays.coming())
+  birthdays.filter(it => it.ends_a_permission).map(it => it.name)
+}
+
+test "a child is only listed, counted, asked and chased while they're in range" with scenarios {
+  play(() => {
+    (ids, leader) = (three_families(climbing_for(12, 15)), signed_in("admin"))
+    expect [10, 17, 24].map(names_on_march) == [["Theo"], ["Maya", "Theo"], ["Maya"]]
+    expect leader.send(Server.registers.of_activity(ids.climbing)).map(it => it.tally.waiting)
+      == [1, 1, 2, 1, 1]
+    expect form_of("ann", ids.maya).sessions.map(it => it.day.day) == [17, 24, 31]
+    expect form_of("ann", ids.theo).sessions.map(it => it.day.day) == [3, 10, 17]
+    expect signed_in("cy").send(Server.answers.mine()).is_empty()
+    expect force_yes("cy", ids.climbing, ids.ivy) fails e
+      and e.message == "Ivy is outside this activity's age range for every session that's left."
+
+    wait(1m)  // The invitations go out first.
+    since = checkpoint()
+    expect leader.send(Server.reminders.send(ids.climbing)) == 4
+    wait(1m)
+    expect ["ann", "bo", "maya", "theo", "cy", "di"].map(
+      name => since.outgoing_calls("MAIL {name}@example.com").size
+    ) == [1, 1, 1, 1, 0, 0]
+
+    say_for("ann", ids.theo, :yes)
+    widening = Edit.of(climbing_for(12, 15), climbing_for(12, 16))
+    expect leader.send(Server.planning.update(ids.climbing, widening)) fails e
+      and e.message.contains("already answered")
+  })
+}
+
+test "sessions that a child is too old for give no say or warning, and a past one keeps them"
+    with scenarios {
+  play(() => {
+    ids = three_families(climbing_for(none, 11))
+    say_for("ann", ids.maya, :yes)
+    expect flagged().is_empty()
+    expect force_yes("maya", ids.climbing, ids.maya) fails e
+      and e.message.contains("a parent decides")
+
+    skip_days(3)
+    correct_birth_date(ids.maya, day("2014-03-17"))
+    expect on_march(3, ids.maya).age == 11 and on_march(3, ids.maya).status is :allowed
+    expect names_on_march(10) == ["Ivy", "Jon"]
+    expect signed_in("ann").send(Server.answers.mine()).is_empty()
+  })
+}
+
+test "a birthday is flagged if the child is in range for a session on or after it" with scenarios {
+  play(() => {
+    (youngest, oldest) = (each(0, 12), each(12, 25))
+    say_for("ann", three_families(climbing_for(youngest, oldest)).maya, :yes)
+    expect flagged() == ["Maya"]
+  })
+}
+
+test "a form stays while the child is in range for just a canceled session" with scenarios {
+  play(() => {
+    ids = three_families(climbing_for(none, 11))
+    siblings.set_canceled(ids.climbing, [3, 10], true)
+    say_for("ann", ids.maya, :no)
+    expect form_of("ann", ids.maya).sessions.is_empty()
+    expect form_of("ann", ids.maya).canceled_sessions.map(it => it.status) == [:blocked, :blocked]
+  })
+}
+
+test "a child who is out of range still limits the ages that a leader in their family can set"
+    with scenarios {
+  play(() => {
+    (ids, admin) = (three_families(climbing_for(none, 11)), signed_in("admin"))
+    admin.send(Server.people.set_role(id_of(admin, "ann"), :leader))
+    say_for("bo", ids.maya, :no)
+
+    // These ages only lift the block from Maya's 12th birthday, when she's too old to come.
+    expect set_ages(signed_in("ann"), 12, 12) fails e and e.message.contains("your own family")
+  })
+}
