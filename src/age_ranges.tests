@@ -1,5 +1,6 @@
 // An activity that's only for some ages.
 import calls { Edit, Seen }
+import test_tabs { css }
 import server/scenarios { checkpoint, wait }
 import ../share/terms { AgeRange, Terms }
 import ./account { signed_in }
@@ -106,5 +107,59 @@ test "a child who is out of range still limits the ages that a leader in their f
 
     // These ages only lift the block from Maya's 12th birthday, when she's too old to come.
     expect set_ages(signed_in("ann"), 12, 12) fails e and e.message.contains("your own family")
+  })
+}
+
+// ## Through the page
+
+test "a leader gives a range, in order and within bounds" with scenarios, test_tabs {
+  play(() => {
+    tab = signed_in("admin").open_tab("/activities/new")
+    tab.type("Title", "Trip")
+    tab.type("Place", "The coast")
+    tab.type("Date", "2027-03-10")
+    tab.type("Starts at", "18:30")
+    for (youngest, oldest, refusal) in [
+      ("13", "12", "The youngest age can't be above the oldest."),
+      ("-1", "12", "Choose an age from 0 to 25."),
+      ("13", "26", "Choose an age from 0 to 25."),
+    ] {
+      tab.type("Youngest age", youngest)
+      tab.type("Oldest age", oldest)
+      tab.click("Add activity")
+      expect tab.is_visible(refusal)
+    }
+
+    (youngest, oldest, shown) = each(
+      ("0", "25", "Ages 0 to 25"),
+      ("12", "12", "Age 12"),
+      ("12", "", "Ages 12 and over"),
+      ("", "11", "Ages up to 11"),
+    )
+    tab.type("Youngest age", youngest)
+    tab.type("Oldest age", oldest)
+    tab.click("Add activity")
+    expect tab.is_visible("Wednesday, Mar 10, 2027 at 6:30 PM · The coast · {shown}")
+    tab.visit("/calendar?date=2027-03-10")
+    expect tab.is_visible("No children are in the age range on this day.")
+  })
+}
+
+test "a family sees the range, and the birthdays that cross it" with scenarios, test_tabs {
+  play(() => {
+    _ = three_families(climbing_for(12, 15))
+    tab = signed_in("ann").open_tab("/")
+    expect tab.texts(css(".consent-form h3, .range-birthday")) == [
+      "Climbing for Theo",
+      "Theo's birthday on Mar 24, 2027 takes them out of the age range.",
+      "Climbing for Maya",
+      "Maya's birthday on Mar 17, 2027 brings them into the age range.",
+    ]
+    expect tab.has_text(css("main"), "The hall · Ages 12 to 15")
+
+    neighbor = signed_in("cy").open_tab("/")
+    expect neighbor.count(css(".consent-form, .to-do")) == 0
+    neighbor.click("Activities")
+    expect neighbor.has_text(css("main"), "The hall · Ages 12 to 15")
   })
 }

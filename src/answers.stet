@@ -3,6 +3,7 @@ import calls { Seen }
 import time { Date }
 import server/backend { Now, Tx, User }
 import server/private_rows { Private }
+import ../share/ages { birthday_in }
 import ../share/child { Child }
 import ../share/consent { Cause, Choice, Seat, is_needed }
 import ../share/listing { Listing }
@@ -35,6 +36,8 @@ pub data Form {
   question: Question?,
   ended_by: Cause?,     // why the viewer's latest answer, a yes, no longer counts
   needs_account: Bool,  // The child has a say, but no account to answer from.
+  enters_range: Date?,  // a coming birthday that brings them into the activity's range
+  leaves_range: Date?,  // one that takes them out of it by the last session
 }
 
 // For each of its sessions, a form says what that day's register has to.
@@ -124,7 +127,21 @@ fn form_from(db: State, viewer: Viewer, record: Sheet) -> Form {
     sessions,
     canceled_sessions: coming.filter(it => record.activity.canceled.has(it.day)),
     seat,
+    enters_range: birthday_into_range(record, viewer.today),
+    leaves_range: birthday_out_of_range(record),
   }
+}
+
+fn birthday_into_range(record: Sheet, today: Date) -> Date? {
+  (born, youngest) = (record.child.details.born, try record.activity.terms.age_range.youngest)
+  birthday = try birthday_in(born, Int(born.year) + youngest)
+  if birthday > today { birthday } else { none }
+}
+
+fn birthday_out_of_range(record: Sheet) -> Date? {
+  (born, oldest) = (record.child.details.born, try record.activity.terms.age_range.oldest)
+  birthday = try birthday_in(born, Int(born.year) + oldest + 1)
+  if record.activity.days_from(birthday).is_empty() { none } else { birthday }
 }
 
 fn has_a_say(seat: Seat, sessions: [Standing]) -> Bool {

@@ -6,6 +6,7 @@ import ../../src/account
 import ../../src/activities
 import ./dates { DateLeaf }
 import ./shell { Shell }
+import ./summary { summary_of }
 
 view ActivitiesScreen() at "/activities" in Shell {
   live me = await Server.account.me()
@@ -51,7 +52,7 @@ view ActivityRow(activity: Listing, today: Date) {
     <DateLeaf day={next_day(activity, today)}/>
     <div>
       <a class="title" href="/activities/{activity.id}">{activity.terms.title}</a>
-      <small>"{dates.describe(activity.terms.schedule)} · {activity.terms.place}"</small>
+      <small>{summary_of(activity)}</small>
     </div>
     if left > 0 and activity.terms.schedule.repeat is not :once {
       <span class="badge wide-only">"{left.with_noun("session", "sessions")} left"</span>

@@ -15,7 +15,7 @@ view NewActivity() at "/activities/new" in Shell {
   <title>"New activity"</title>
   <hgroup>
     <h1>"New activity"</h1>
-    <p>"Every family in {@settings.name} will be asked about it."</p>
+    <p>"Every family in {@settings.name} with a child of the right age will be asked about it."</p>
   </hgroup>
   <form
     class="card"
@@ -90,6 +90,10 @@ view TermsFields(edit draft: Draft<Terms>) {
     if not @is_once {
       <Field label="Last day" type="date" value={edit @draft.schedule.until} required/>
     }
+  </div>
+  <div class="field-pair">
+    <Field label="Youngest age" inputmode="numeric" placeholder="Any" value={edit @draft.age_range.youngest}/>
+    <Field label="Oldest age" inputmode="numeric" placeholder="Any" value={edit @draft.age_range.oldest}/>
   </div>
   <p class="muted">
     "Once anyone has answered, these details are fixed. You can still post a notice, or cancel sessions."

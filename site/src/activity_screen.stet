@@ -11,6 +11,7 @@ import ./consent_form { ConsentForm }
 import ./dates { DateLeaf }
 import ./shell { Shell }
 import ./status { TallyBar }
+import ./summary { summary_of }
 
 view ActivityScreen(id: Text) at "/activities/{id}" in Shell {
   live me = await Server.account.me()
@@ -24,7 +25,7 @@ view ActivityScreen(id: Text) at "/activities/{id}" in Shell {
   <header>
     <hgroup>
       <h1>{@terms.title}</h1>
-      <p>"{dates.describe(@terms.schedule)} · {@terms.place}"</p>
+      <p>{summary_of(@activity)}</p>
     </hgroup>
     if @me.is_leader { <ActivityMenu activity={@activity} today={@me.today}/> }
   </header>

@@ -7,12 +7,14 @@ import time { Date }
 import extra/data_table { column }
 import ../../share/consent { Status }
 import ../../share/standing { Standing }
+import ../../share/terms { AgeRange }
 import ../../src/account
 import ../../src/activities
 import ../../src/registers { Entry, Register }
 import ./shell { Shell }
 import ./stages { stage_name }
 import ./status { StatusBadge, TallyBar }
+import ./summary { limits_of }
 import ./week_strip { WeekStrip }
 
 view CalendarScreen(date: Date? = none) at "/calendar" in Shell {
@@ -90,7 +92,7 @@ view RegisterTable(register: Register, day: Date) {
     <header>
       <hgroup>
         <h2><a class="quiet" href="/activities/{register.activity.id}">{@terms.title}</a></h2>
-        <p>"{locale.time(@terms.schedule.starts)} · {@terms.place}"</p>
+        <p>"{locale.time(@terms.schedule.starts)} · {@terms.place}{limits_of(@terms.age_range)}"</p>
       </hgroup>
       <TallyBar tally={register.tally}/>
     </header>
@@ -100,7 +102,13 @@ view RegisterTable(register: Register, day: Date) {
       <data_table.Table
         table={@table}
         label={@terms.title}
-        empty="No children are in the club on this day."
+        empty={
+          if @terms.age_range == (AgeRange {}) {
+            "No children are in the club on this day."
+          } else {
+            "No children are in the age range on this day."
+          }
+        }
       >
         view cell(row, field) {
           match field {

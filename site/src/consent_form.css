@@ -7,6 +7,8 @@ h3 .muted { font-weight: 400 }
 header .badge { flex: none; margin-inline-start: auto }
 header p { font-size: .9rem }
 
+.range-birthday { display: flex; align-items: center; gap: .4rem; color: var(--primary-text) }
+
 .periods { padding: 0; border-radius: var(--radius); background: var(--muted); list-style: none }
 .periods li { display: grid; grid-template-columns: 12.5rem 1fr auto; align-items: center; gap: .25rem 1rem; margin: 0; padding: .6rem .9rem }
 .periods li + li { border-top: 1px dashed var(--input) }

@@ -1,12 +1,14 @@
 // The consent form for one child and one activity.
 import calls
 import icons { Icon }
+import locale
 import ../../share/consent { Cause, Choice, Seat, is_needed }
 import ../../share/standing { Standing }
 import ../../src/answers { Form, Question }
 import ./dates { DateLeaf, short_date }
 import ./stages { stage_name }
 import ./status { StatusBadge }
+import ./summary { summary_of }
 
 pub fn needs_my_answer(sheet: Form) -> Bool {
   seat = sheet.seat else return false
@@ -26,7 +28,7 @@ pub view ConsentForm(sheet: Form) {
           <a class="quiet" href="/activities/{sheet.activity.id}">{@terms.title}</a>
           <span class="muted">" for {sheet.child_name}"</span>
         </h3>
-        <p class="muted">"{dates.describe(@terms.schedule)} · {@terms.place}"</p>
+        <p class="muted">{summary_of(sheet.activity)}</p>
       </div>
       if sheet.sessions.is_empty() { <span class="badge">"Canceled"</span> }
     </header>
@@ -36,6 +38,18 @@ pub view ConsentForm(sheet: Form) {
     }
     if not sheet.activity.canceled.is_empty() {
       <p><b>"Canceled: "</b>{sheet.activity.canceled.map(short_date).join(", ")}</p>
+    }
+    if sheet.enters_range is some(day) {
+      <p class="range-birthday">
+        <Icon name={icons.cake}/>
+        "{sheet.child_name}'s birthday on {locale.date(day)} brings them into the age range."
+      </p>
+    }
+    if sheet.leaves_range is some(day) {
+      <p class="range-birthday">
+        <Icon name={icons.cake}/>
+        "{sheet.child_name}'s birthday on {locale.date(day)} takes them out of the age range."
+      </p>
     }
     if not sheet.sessions.is_empty() {
       <ol class="periods">
