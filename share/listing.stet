@@ -1,5 +1,6 @@
 // An activity as it's listed for the club's families.
 import time { Date }
+import ./queue { Places }
 import ./terms { Paragraph, Terms }
 
 // The `notice` is for practical news, such as what to bring. It isn't part of what's agreed to.
@@ -8,6 +9,7 @@ pub data Listing {
   terms: Terms,
   notice: Paragraph,
   canceled: List<Date>,
+  places: Places?,
   may_edit: Bool,
 }
 

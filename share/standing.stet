@@ -3,8 +3,10 @@ import time { Date }
 import ./ages { Ages, Stage, age_on }
 import ./child { Details }
 import ./consent { Choice, Seat, Status, Voice, choice_of, decide, is_needed, said }
+import ./queue { Spot }
 
-// `missing` has the seats whose answer is needed and hasn't been given.
+// `missing` has the seats whose answer is needed and hasn't been given. The `status` is only
+// about consent, so a child who is `allowed` may still be a reserve.
 pub data Standing {
   day: Date,
   age: Int,
@@ -12,6 +14,7 @@ pub data Standing {
   status: Status,
   missing: List<Seat>,
   reason: Text,
+  spot: Spot = :unlimited,
 }
 
 pub fn Standing.new(club_ages: Ages, details: Details, day: Date, voices: [Voice]) -> Standing {
@@ -36,6 +39,10 @@ pub fn Standing.new(club_ages: Ages, details: Details, day: Date, voices: [Voice
   }
 
   Standing { day, age, stage, status, missing, reason }
+}
+
+pub fn Standing.may_take_part(self) -> Bool {
+  @status is :allowed and @spot is :unlimited | :placed
 }
 
 pub fn Standing.waits_for(self, seat: Seat) -> Bool { @status is :waiting and @missing.has(seat) }
@@ -73,7 +80,7 @@ pub spec fn Facts.status(self) -> Status {
   :allowed
 }
 
-// This covers all but the wording of the `reason`.
+// This covers all but the wording of the `reason`, and the `spot`.
 pub spec fn Standing.follows_from(self, facts: Facts) -> Bool {
   @day == facts.day
     and @age == age_on(facts.born, facts.day)

@@ -1,4 +1,5 @@
-// What an activity is, whom it's for, and where and when it runs. This is what people say yes or no to.
+// What an activity is, whom it's for, and where and when it runs. This is what people say yes or no
+// to.
 import time { Date, TimeOfDay }
 
 // A form shows the message that follows each `where`.

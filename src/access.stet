@@ -27,6 +27,12 @@ pub fn writer(db: State, tx: Tx) -> Viewer {
   Viewer { id: tx.user_id, is_leader: tx.role >= Role.leader.rank(), today: db.today(tx.now) }
 }
 
+// The queues take every family into account, whoever made the change. A claim in main.stet keeps
+// this from any other use.
+pub fn registrar(db: State, now: Moment) -> Viewer {
+  Viewer { id: "", is_leader: true, today: db.today(now) }
+}
+
 // Each private row's owner is a child. This is the only way for a query to look inside one.
 pub fn open<T>(db: State, viewer: Viewer, stored: Private<T>) -> read T? {
   from stored
@@ -204,8 +210,15 @@ pub fn may_see_activities(db: State, viewer: Viewer) -> Bool {
 }
 
 fn listing_of(db: State, viewer: Viewer, id: Str, saved: Activity) -> Listing {
-  Activity { terms, notice, canceled } = saved
-  Listing { id, terms, notice, canceled, may_edit: viewer.is_leader and not db.is_answered(id) }
+  Activity { terms, notice, canceled, places } = saved
+  Listing {
+    id,
+    terms,
+    notice,
+    canceled,
+    places,
+    may_edit: viewer.is_leader and not db.is_answered(id),
+  }
 }
 
 pub fn activity(db: State, viewer: Viewer, id: Str) -> Listing {

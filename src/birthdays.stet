@@ -254,7 +254,9 @@ pub proof fn no_surprise_at_the_door(
   session: Date,
   today: Date,
 ) {
-  require ages_are_settled(db, today), session > today, has_session(db, activity_id, subject, session)
+  require ages_are_settled(db, today),
+    session > today,
+    has_session(db, activity_id, subject, session)
   require status_on(db, activity_id, subject, today, today) is :allowed
   require status_on(db, activity_id, subject, session, today) is not :allowed
   claim any day: Date {

@@ -44,6 +44,7 @@ pub spec fn is_saved_activity(db: State, activity: Listing) -> Bool {
   db.activities.row(activity.id) is some(saved)
     and saved.terms == activity.terms
     and saved.canceled == activity.canceled
+    and saved.places == activity.places
 }
 
 // Whether the activity has a session on this day, which isn't canceled.

@@ -21,6 +21,9 @@ import ./state { database }
 // Only access.open and the store's rules can look inside a child's private rows.
 claim never uses private_rows.read_as except [access.open, state.State.rules]
 
+// Nobody but the store itself acts as the registrar, who sees every child.
+claim never uses access.registrar except [state.State.add_to_change]
+
 // Only people.disable can shut someone out of their account.
 claim never uses members.disable except [people.disable]
 claim never uses members.remove_account

@@ -3,15 +3,22 @@ import calls { Edit, Seen }
 import time { Date }
 import server/backend { Now, Staff, Tx, User }
 import ../share/listing { Listing }
+import ../share/queue { Places }
 import ../share/terms { Paragraph, Terms }
 import ./access { Viewer }
 import ./facts
 import ./state { Activity, State }
 
-export mutation add(_: Staff, edit db: State, edit tx: Tx, terms: Terms) -> Text {
+export mutation add(
+  _: Staff,
+  edit db: State,
+  edit tx: Tx,
+  terms: Terms,
+  places: Places? = none,
+) -> Text {
   check_first_day(terms, db.today(tx.now))
   id = tx.new_id()
-  db.activities.insert(id, Activity { terms })
+  db.activities.insert(id, Activity { terms, places })
   id
 }
 
@@ -19,6 +26,11 @@ fn check_first_day(terms: Terms, today: Date) {
   if terms.schedule.first_day < today {
     fail calls.invalid("That date has already passed.", field: "schedule.first_day")
   }
+}
+
+fn row_for(saved: Listing) -> Activity {
+  Listing { terms, notice, canceled, places, .. } = saved
+  Activity { terms, notice, canceled, places }
 }
 
 // Returns an activity that may still be edited or deleted.
@@ -53,7 +65,7 @@ export mutation update(
 
   days = terms.schedule.days()
   canceled = saved.canceled.filter(day => days.has(day))
-  db.activities.put(id, Activity { terms, notice: saved.notice, canceled })
+  db.activities.put(id, Activity { ..row_for(saved), terms, canceled })
   terms
 }
 
@@ -66,7 +78,7 @@ export mutation set_notice(
 ) -> Paragraph {
   saved = access.activity(db, access.writer(db, tx), id)
   notice = change.over(saved.notice)
-  db.activities.put(id, Activity { terms: saved.terms, notice, canceled: saved.canceled })
+  db.activities.put(id, Activity { ..row_for(saved), notice })
   notice
 }
 
@@ -100,7 +112,7 @@ export mutation set_canceled(
     if day < viewer.today { canceled.has(day) == saved.canceled.has(day) }
   }
 
-  db.activities.put(id, Activity { terms: saved.terms, notice: saved.notice, canceled })
+  db.activities.put(id, Activity { ..row_for(saved), canceled })
   prove every day: Date {
     if day < viewer.today {
       facts.goes_ahead(db, id, day) == facts.goes_ahead(old db, id, day)
@@ -113,4 +125,5 @@ export mutation remove(_: Staff, edit db: State, edit tx: Tx, seen: Seen<Listing
   seen.check_unchanged(unanswered(db, access.writer(db, tx), id))
   db.activities.remove(id)
   db.reminded_on.remove(id)
+  _ = db.queues.remove_range(:under(id))
 }

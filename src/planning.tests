@@ -7,7 +7,9 @@ import ./main { play, skip_days }
 import ./samples { climbing, day, maya, terms_of }
 
 // Has a leader list an activity, and returns its id.
-pub fn listed(terms: Terms) -> Text { signed_in("admin").send(Server.planning.add(terms)) }
+pub fn listed(terms: Terms, places: Places? = none) -> Text {
+  signed_in("admin").send(Server.planning.add(terms, places: places))
+}
 
 test "only a family that has a child in the club learns where and when it meets" with scenarios {
   play(() => {

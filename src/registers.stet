@@ -12,7 +12,9 @@ import ./sheet { Sheet }
 import ./state { State }
 
 pub data Entry { child_id: Text, name: Text, standing: Standing }
-pub data Tally { allowed: Int, waiting: Int, blocked: Int }
+
+// Those who are `allowed` may take part. The `reserves` have complete consent, but no place.
+pub data Tally { allowed: Int, reserves: Int, waiting: Int, blocked: Int }
 
 // A session that's canceled has no entries.
 pub data Register { activity: Listing, entries: List<Entry>, tally: Tally }
@@ -132,7 +134,8 @@ fn entries_on(db: State, sheets: [Sheet], day: Date) -> List<Entry> {
 
 fn tally_of(entries: [Entry]) -> Tally {
   Tally {
-    allowed: count(entries, :allowed),
+    allowed: entries.count(entry => entry.standing.may_take_part()),
+    reserves: entries.count(entry => entry.standing.spot is :reserve(_)),
     waiting: count(entries, :waiting),
     blocked: count(entries, :blocked),
   }
@@ -191,7 +194,8 @@ spec fn Entry.is_right(self, db: State, activity_id: Str, day: Date, today: Date
 }
 
 spec fn Tally.counts(self, entries: [Entry]) -> Bool {
-  @allowed == entries.count(entry => entry.standing.status is :allowed)
+  @allowed == entries.count(entry => entry.standing.may_take_part())
+    and @reserves == entries.count(entry => entry.standing.spot is :reserve(_))
     and @waiting == entries.count(entry => entry.standing.status is :waiting)
     and @blocked == entries.count(entry => entry.standing.status is :blocked)
 }

@@ -3,8 +3,9 @@
 import time { Date }
 import ../share/ages { Ages, age_on }
 import ../share/child { Child, Details }
-import ../share/consent { Cause, Choice, Seat, Voice, said }
+import ../share/consent { Cause, Choice, Seat, Status, Voice, said }
 import ../share/listing { Listing }
+import ../share/queue { Spot }
 import ../share/standing { Facts, Standing }
 import ./access { FormerRecord, Viewer }
 import ./facts { Occasion }
@@ -171,7 +172,23 @@ pub fn Sheet.times_answered_by(self, account_id: Str) -> Int {
 pub fn Sheet.standing_on(self, db: State, day: Date) -> Standing {
   claim if @is_from(db, @today) { result.follows_from(@occasion(day).facts(db)) }
 
-  @standing_under(db, db.ages_on(day), day)
+  var standing = @standing_under(db, db.ages_on(day), day)
+  standing.spot = @spot_on(db, day, standing.status)
+  standing
+}
+
+fn Sheet.spot_on(self, db: State, day: Date, status: Status) -> Spot {
+  spot = db.queues.read((@activity.id, day), queue => {
+    if status is :allowed { queue.spot_of(@child.id) } else { Spot.outside(queue.places_left()) }
+  })
+
+  spot else :unlimited
+}
+
+// Whether the child is on the session's register with complete consent, and so belongs in its
+// queue.
+pub fn Sheet.has_consent_on(self, db: State, day: Date) -> Bool {
+  @is_on_register(db, day) and @standing_under(db, db.ages_on(day), day).status is :allowed
 }
 
 fn Sheet.standing_under(self, db: State, club_ages: Ages, day: Date) -> Standing {

@@ -4,6 +4,7 @@ import calls { Edit, Seen }
 import time { Date }
 import ../share/child { Child, Details }
 import ../share/consent { Choice }
+import ../share/queue { Places }
 import ../share/standing { Standing }
 import ../share/terms { Terms }
 import ./account { joined, signed_in }
@@ -17,12 +18,12 @@ import ./samples { climbing, ivy, jon, march, maya, theo }
 
 pub data Ids { maya: Text, theo: Text, climbing: Text }
 
-pub fn set_up(terms: Terms = climbing()) -> Ids {
+pub fn set_up(terms: Terms = climbing(), places: Places? = none) -> Ids {
   (ann, _) = (joined("ann"), joined("bo"))
   ids = Ids {
     maya: enrolled(ann, maya()),
     theo: enrolled(ann, theo()),
-    climbing: listed(terms),
+    climbing: listed(terms, places: places),
   }
 
   for (name, id) in [("maya", ids.maya), ("theo", ids.theo)] {
@@ -36,8 +37,8 @@ pub fn set_up(terms: Terms = climbing()) -> Ids {
 pub data ClubIds { maya: Text, theo: Text, ivy: Text, jon: Text, climbing: Text }
 
 // Cy is the parent of Ivy too, and Di of Jon.
-pub fn three_families(terms: Terms) -> ClubIds {
-  ids = set_up(terms: terms)
+pub fn three_families(terms: Terms, places: Places? = none) -> ClubIds {
+  ids = set_up(terms: terms, places: places)
   ClubIds {
     maya: ids.maya,
     theo: ids.theo,

@@ -11,9 +11,11 @@ import server/store
 import ../share/ages { Ages }
 import ../share/child { Details, Membership }
 import ../share/consent { Cause, Choice, Seat }
+import ../share/queue { Places, Queue }
 import ../share/terms { Paragraph, Terms }
 import ./facts
 import ./proofs/past_days
+import ./queues
 import ./roles { Role }
 
 // A form shows the message that follows each `where`.
@@ -33,7 +35,13 @@ pub Club is store.Row { removed = ["date_reached"] }
 // The ages are kept as a history, so that changing them doesn't rewrite the days that have passed.
 pub data AgeChange { since: Date, ages: Ages }
 
-pub data Activity { terms: Terms, notice: Paragraph = "", canceled: List<Date> = [] }
+// `places` is the limit from today on. Each session's queue has the limit that applies to it.
+pub data Activity {
+  terms: Terms,
+  notice: Paragraph = "",
+  canceled: List<Date> = [],
+  places: Places? = none,
+}
 
 pub data Registration { details: Details, membership: Membership }
 
@@ -97,6 +105,9 @@ pub type State {
     store.Table(),
   pub answers: store.Table<(Text, Text, Text), Private<Answer>> = store.Table(),
   pub reminded_on: store.Table<Text, Date> = store.Table(),  // by activity id
+
+  // By activity id and date. A session that has no limit has no row.
+  pub queues: store.Table<(Text, Date), Queue> = store.Table(),
 }
 
 pub State is store.Tables
@@ -244,6 +255,10 @@ pub State is saved_state.Stored {
   keeps_members = true
   keeps_jobs = true
   staff_role = Role.leader.rank()  // The lowest rank for an export that takes `Staff`.
+
+  fn add_to_change(before: State, edit after: State, edit tx: Tx) {
+    after.queues = queues.settled(before, after, tx.now)
+  }
 
   // This runs after every change, whichever mutation, job or sign-up made it. If a rule is broken,
   // nothing is saved. A rule that's followed by `proved require` is also proved of every mutation.

@@ -92,8 +92,18 @@ view TermsFields(edit draft: Draft<Terms>) {
     }
   </div>
   <div class="field-pair">
-    <Field label="Youngest age" inputmode="numeric" placeholder="Any" value={edit @draft.age_range.youngest}/>
-    <Field label="Oldest age" inputmode="numeric" placeholder="Any" value={edit @draft.age_range.oldest}/>
+    <Field
+      label="Youngest age"
+      inputmode="numeric"
+      placeholder="Any"
+      value={edit @draft.age_range.youngest}
+    />
+    <Field
+      label="Oldest age"
+      inputmode="numeric"
+      placeholder="Any"
+      value={edit @draft.age_range.oldest}
+    />
   </div>
   <p class="muted">
     "Once anyone has answered, these details are fixed. You can still post a notice, or cancel sessions."

@@ -1,0 +1,200 @@
+// Who gets the places in a session that has a limit.
+import calls { Edit }
+import tasks
+import server/scenarios { kill, start }
+import ../share/child { Details }
+import ../share/queue { Spot }
+import ./account { joined, signed_in }
+import ./answers { answering }
+import ./birthdays
+import ./children { enrolled }
+import ./club { set_ages }
+import ./family { unlinking }
+import ./main { play, skip_days }
+import ./registers
+import ./samples { climbing, day, march, maya }
+import ./siblings {
+  ClubIds, correct_birth_date, entries_on_march, form_of, link_parent, mark_as_left, on_march,
+  say_for, set_canceled, set_disabled, take_back, three_families,
+}
+import ./planning
+
+// Those who may take part, by name, and then the reserves with their numbers.
+pub fn line_on_march(number: Int) -> Text {
+  var placed = List<Text>(), reserves = List<Text>()
+  for entry in entries_on_march(number) {
+    if entry.standing.may_take_part() { placed.push(entry.name) }
+    if entry.standing.spot is :reserve(turn) { reserves.push("{turn}: {entry.name}") }
+  }
+
+  (placed + reserves.sorted()).join(", ")
+}
+
+fn spots(name: Str, child_id: Str) -> List<Spot> {
+  form_of(name, child_id).sessions.map(it => it.spot)
+}
+
+// Ivy and Jon have both places. Maya and Theo are reserves, in an order that depends on the date.
+pub fn full_club() -> ClubIds {
+  ids = three_families(climbing(), places: 2)
+  for (name, child_id) in [
+    ("cy", ids.ivy),
+    ("di", ids.jon),
+    ("ann", ids.maya),
+    ("ann", ids.theo),
+    ("theo", ids.theo),
+    ("maya", ids.maya),
+  ] {
+    say_for(name, child_id, :yes)
+  }
+
+  ids
+}
+
+// Ivy has the only place, and Jon is the reserve.
+pub fn ivy_before_jon() -> ClubIds {
+  ids = three_families(climbing(), places: 1)
+  say_for("cy", ids.ivy, :yes)
+  say_for("di", ids.jon, :yes)
+  ids
+}
+
+test "each session has its own queue, in the order that consent became complete" with scenarios {
+  play(() => {
+    (ids, leader) = (three_families(climbing(), places: 2), signed_in("admin"))
+    say_for("cy", ids.ivy, :yes)
+    expect spots("ann", ids.maya) == List.filled(5, Spot.outside(1))
+    say_for("di", ids.jon, :yes)
+    for id in [ids.maya, ids.theo] { expect spots("ann", id) == List.filled(5, Spot.outside(0)) }
+
+    say_for("ann", ids.maya, :yes)
+    say_for("ann", ids.theo, :yes)
+    say_for("theo", ids.theo, :yes)
+    expect [3, 17].map(line_on_march) == ["Ivy, Jon, 1: Maya, 2: Theo", "Ivy, Jon, 1: Theo"]
+    expect on_march(17, ids.maya).missing == [:young_person]
+    expect leader.send(Server.birthdays.coming())
+        .filter(it => it.ends_a_permission)
+        .map(it => it.name)
+      == ["Maya"]
+    expect leader.send(Server.registers.of_day(march(17))).registers[0].tally
+      == registers.Tally { allowed: 2, reserves: 1, waiting: 1, blocked: 0 }
+
+    for (name, child_id) in [("maya", ids.maya), ("cy", ids.ivy), ("bo", ids.maya)] {
+      say_for(name, child_id, :yes)
+      expect [3, 17].map(line_on_march)
+        == ["Ivy, Jon, 1: Maya, 2: Theo", "Ivy, Jon, 1: Theo, 2: Maya"]
+    }
+
+    expect spots("ann", ids.maya)
+      == [:reserve(1), :reserve(1), :reserve(2), :reserve(2), :reserve(2)]
+  })
+}
+
+test "reserves move up from today, and whoever left rejoins at the back" with scenarios {
+  play(() => {
+    ids = full_club()
+    skip_days(3)
+    as_it_was = entries_on_march(3)
+    say_for("cy", ids.ivy, :no)
+    expect entries_on_march(3) == as_it_was
+    expect [10, 17].map(line_on_march) == ["Jon, Maya, 1: Theo", "Jon, Theo, 1: Maya"]
+    say_for("cy", ids.ivy, :yes)
+    expect line_on_march(10) == "Jon, Maya, 1: Theo, 2: Ivy"
+  })
+}
+
+test "unlinking and disabling move the queue as an answer would" with scenarios {
+  play(() => {
+    ids = three_families(climbing(), places: 1)
+    say_for("ann", ids.maya, :yes)
+    say_for("cy", ids.ivy, :yes)
+    say_for("bo", ids.maya, :no)
+    say_for("di", ids.jon, :yes)
+    signed_in("admin").send(unlinking(ids.maya, "bo"))
+    expect line_on_march(3) == "Ivy, 1: Jon, 2: Maya"
+    set_disabled("cy", true)
+    expect line_on_march(3) == "Jon, 1: Maya"
+    expect on_march(3, ids.ivy).missing == [:parent]
+
+    // Bo's no counts again.
+    link_parent(ids.maya, "bo")
+    expect line_on_march(3) == "Jon"
+  })
+}
+
+test "a leaving or a corrected birth date frees a place, and undoing it doesn't take it back"
+    with scenarios {
+  play(() => {
+    ids = ivy_before_jon()
+    if each(true, false) {
+      mark_as_left(ids.ivy)
+      take_back(ids.ivy)
+      say_for("cy", ids.ivy, :yes)
+    } else {
+      correct_birth_date(ids.ivy, day("2014-06-01"))
+      correct_birth_date(ids.ivy, day("2017-06-01"))
+    }
+
+    expect line_on_march(3) == "Jon, 1: Ivy"
+  })
+}
+
+test "if one change brings in several children, the older goes first" with scenarios {
+  play(() => {
+    ids = three_families(climbing(), places: 1)
+    say_for("ann", ids.maya, :yes)
+    say_for("ann", ids.theo, :yes)
+    set_ages(signed_in("admin"), 16, 18)
+    expect [10, 17, 24].map(line_on_march) == ["Maya, 1: Theo", "Theo, 1: Maya", "Maya"]
+    expect on_march(24, ids.theo).missing == [:young_person]
+  })
+}
+
+test "of twins, whoever was registered first goes first" with scenarios {
+  play(() => {
+    (ann, _) = (joined("ann"), planning.listed(climbing(), places: 1))
+    twins = ["Zoe", "Abe"].map(name => enrolled(ann, Details { ..maya(), name }))
+    for id in twins.reversed() { say_for("ann", id, :yes) }
+    set_ages(signed_in("admin"), 13, 16)
+    expect [10, 17].map(line_on_march) == ["Abe, 1: Zoe", "Zoe, 1: Abe"]
+  })
+}
+
+test "a canceled session's queue carries on" with scenarios {
+  play(() => {
+    ids = ivy_before_jon()
+    set_canceled(ids.climbing, [3], true)
+    say_for("cy", ids.ivy, :no)
+    say_for("ann", ids.maya, :yes)
+    say_for("cy", ids.ivy, :yes)
+    set_canceled(ids.climbing, [3], false)
+    expect line_on_march(3) == "Jon, 1: Maya, 2: Ivy"
+  })
+}
+
+test "a session that's added by an edit has the limit too" with scenarios {
+  play(() => {
+    quiz = samples.terms_of("Climbing", "2027-03-05")
+    ids = three_families(quiz, places: 1)
+    _ = signed_in("admin").send(Server.planning.update(ids.climbing, Edit.of(quiz, climbing())))
+    expect spots("cy", ids.ivy) == List.filled(5, Spot.outside(1))
+  })
+}
+
+test "of two yeses at the same moment, the same one has the place in every session, for good"
+    with scenarios {
+  play(() => {
+    _ = planning.listed(climbing(), places: 1)
+    parents = [joined("cy"), joined("di")]
+    _ = (enrolled(parents[0], samples.ivy()), enrolled(parents[1], samples.jon()))
+    yeses = parents.map(parent => answering(parent, :yes))
+    simulate(only: [], () => {
+      expect tasks.map_index(2, i => parents[i].post_call(yeses[i]).status()) == [200, 200]
+      line = line_on_march(3)
+      expect line == "Ivy, 1: Jon" or line == "Jon, 1: Ivy"
+      kill()
+      start([])
+      expect [3, 10, 17, 24, 31].map(line_on_march) == List.filled(5, line)
+    })
+  })
+}
