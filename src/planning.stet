@@ -7,6 +7,7 @@ import ../share/queue { Places }
 import ../share/terms { Paragraph, Terms }
 import ./access { Viewer }
 import ./facts
+import ./registers { sheets_for }
 import ./state { Activity, State }
 
 export mutation add(
@@ -80,6 +81,41 @@ export mutation set_notice(
   notice = change.over(saved.notice)
   db.activities.put(id, Activity { ..row_for(saved), notice })
   notice
+}
+
+// Sets, changes or removes the limit, from today on.
+export mutation set_places(
+  _: Staff,
+  edit db: State,
+  edit tx: Tx,
+  id: Text,
+  change: Edit<Places?>,
+) -> Places? {
+  viewer = access.writer(db, tx)
+  saved = access.activity(db, viewer, id)
+  places = change.over(saved.places)
+  if places is some(wanted) { check_keeps_places(db, viewer, saved, wanted) }
+  db.activities.put(id, Activity { ..row_for(saved), places })
+  places
+}
+
+// A canceled session counts too, since it may be restored.
+fn check_keeps_places(db: State, viewer: Viewer, activity: Listing, wanted: Places) {
+  sheets = sheets_for(db, viewer, activity)
+  held = activity.days_from(viewer.today).map(
+    day => sheets.count(
+      it => it.is_on_register(db, day) and it.standing_on(db, day).may_take_part()
+    )
+  )
+  lowest = held.max() else return
+  if wanted >= lowest { return }
+  fail calls.invalid(
+    if Places.of(lowest) is none {
+      "That would take a place from a child. {lowest} have one in a session, so no limit can be set."
+    } else {
+      "That would take a place from a child. The lowest that you can set is {lowest}."
+    }
+  )
 }
 
 // Cancels some sessions, or puts them back on.

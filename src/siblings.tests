@@ -8,6 +8,7 @@ import ../share/queue { Places }
 import ../share/standing { Standing }
 import ../share/terms { Terms }
 import ./account { joined, signed_in }
+import ./activities
 import ./answers { Form }
 import ./children { enrolled }
 import ./family { accepting, inviting, linked }
@@ -98,6 +99,12 @@ pub fn take_back(child_id: Str) {
 pub fn set_disabled(name: Str, is_disabled: Bool) {
   leader = signed_in("admin")
   leader.send(Server.people.set_disabled(id_of(leader, name), is_disabled))
+}
+
+pub fn set_places(activity_id: Str, places: Places?) {
+  leader = signed_in("admin")
+  change = Edit.of(leader.send(Server.activities.one(activity_id)).places, places)
+  _ = leader.send(Server.planning.set_places(activity_id, change))
 }
 
 pub fn set_canceled(activity_id: Str, days: [Int], is_canceled: Bool) {
