@@ -8,6 +8,8 @@ pub data Queue { places: Places, children: List<Text> = [] }
 // What a session's places mean for one child. It's all that their family learns about the others.
 pub type Spot = unlimited | placed | reserve(number: Int) | outside(places_left: Int)
 
+pub fn Queue.holders(self) -> [Text] { @children[..min(@places, @children.size)] }
+pub fn Queue.reserves(self) -> [Text] { @children[min(@places, @children.size)..] }
 pub fn Queue.places_left(self) -> Int { max(@places - @children.size, 0) }
 
 // For a child who has complete consent.
@@ -70,7 +72,7 @@ pub proof fn nobody_is_over_the_limit(queue: Queue, ids: [Text]) {
   require every id in ids { queue.spot_of(id) is :placed }
   claim ids.size <= queue.places
 
-  pigeonhole(ids, id => id, queue.children[..min(queue.places, queue.children.size)])
+  pigeonhole(ids, id => id, queue.holders())
 }
 
 // While there's a reserve, every place is held, each by a different child.

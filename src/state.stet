@@ -14,6 +14,7 @@ import ../share/consent { Cause, Choice, Seat }
 import ../share/queue { Places, Queue }
 import ../share/terms { Paragraph, Terms }
 import ./facts
+import ./promotions
 import ./proofs/past_days
 import ./queues
 import ./roles { Role }
@@ -256,8 +257,10 @@ pub State is saved_state.Stored {
   keeps_jobs = true
   staff_role = Role.leader.rank()  // The lowest rank for an export that takes `Staff`.
 
+  // This is part of every change, and comes just before the rules.
   fn add_to_change(before: State, edit after: State, edit tx: Tx) {
     after.queues = queues.settled(before, after, tx.now)
+    promotions.announce(before, after, edit tx)
   }
 
   // This runs after every change, whichever mutation, job or sign-up made it. If a rule is broken,
