@@ -8,6 +8,10 @@ pub data Queue { places: Places, children: List<Text> = [] }
 // What a session's places mean for one child. It's all that their family learns about the others.
 pub type Spot = unlimited | placed | reserve(number: Int) | outside(places_left: Int)
 
+pub fn Spot.reserve_number(self) -> Int? {
+  if self is :reserve(number) { number } else { none }
+}
+
 pub fn Queue.holders(self) -> [Text] { @children[..min(@places, @children.size)] }
 pub fn Queue.reserves(self) -> [Text] { @children[min(@places, @children.size)..] }
 pub fn Queue.places_left(self) -> Int { max(@places - @children.size, 0) }

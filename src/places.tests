@@ -1,6 +1,7 @@
 // A leader changes the number of places.
 import calls { Edit }
 import tasks
+import test_tabs { css }
 import server/scenarios
 import ../share/queue { Places }
 import ./account { signed_in }
@@ -85,5 +86,53 @@ test "if a yes races a lower limit, nobody loses a place" with scenarios {
       expect replies[0].status() == 200
       expect line_on_march(3) == if replies[1].status() == 200 { "Jon, 1: Ivy" } else { "Ivy, Jon" }
     })
+  })
+}
+
+// ## Through the page
+
+test "a leader lists an activity with a limit" with scenarios, test_tabs {
+  play(() => {
+    tab = signed_in("admin").open_tab("/activities/new")
+    tab.type("Title", "Trip")
+    tab.type("Place", "The coast")
+    tab.type("Date", "2027-03-10")
+    tab.type("Starts at", "18:30")
+    tab.type("Places in each session", "500")
+    tab.click("Add activity")
+    expect tab.is_visible("Wednesday, Mar 10, 2027 at 6:30 PM · The coast · 500 places")
+  })
+}
+
+test "a leader changes the limit, is told the lowest, and removes it" with scenarios, test_tabs {
+  play(() => {
+    ids = full_club()
+    skip_days(3)
+    tab = signed_in("admin").open_tab("/activities/{ids.climbing}")
+    tab.click("Manage")
+    tab.click("Set the places")
+    for (typed, shown) in [
+      ("0", "Choose a number of places from 1 to 500."),
+      ("1", refusal(2)),
+      ("501", "Choose a number of places from 1 to 500."),
+    ] {
+      tab.type("Places in each session", typed)
+      tab.click("Save")
+      expect tab.is_visible(shown)
+    }
+
+    tab.type("Places in each session", "3")
+    tab.click("Save")
+    expect tab.texts(css(".tally .status"))[..4]
+      == ["2 may take part", "2 on reserve", "3 may take part", "1 on reserve"]
+
+    tab.click("Manage")
+    tab.click("Set the places")
+    tab.type("Places in each session", "")
+    tab.click("Save")
+    expect tab.texts(css(".tally .status"))[..3]
+      == ["2 may take part", "2 on reserve", "4 may take part"]
+    tab.visit("/calendar?date=2027-03-03")
+    expect tab.is_visible("6:30 PM · The hall · 2 places")
   })
 }

@@ -1,7 +1,8 @@
 // Who gets the places in a session that has a limit.
 import calls { Edit }
 import tasks
-import server/scenarios { kill, start }
+import test_tabs { BrowserTab, css }
+import server/scenarios { kill, start, wait }
 import ../share/child { Details }
 import ../share/queue { Spot }
 import ./account { joined, signed_in }
@@ -196,5 +197,61 @@ test "of two yeses at the same moment, the same one has the place in every sessi
       start([])
       expect [3, 10, 17, 24, 31].map(line_on_march) == List.filled(5, line)
     })
+  })
+}
+
+// ## Through the page
+
+fn periods_for(tab: BrowserTab, child_id: Str) -> List<Text> {
+  tab.visit("/children/{child_id}")
+  tab.texts(css(".periods b, .periods .badge"))
+}
+
+test "a form shows the places that are left, and then the child's place or number"
+    with scenarios, test_tabs {
+  play(() => {
+    (ids, tab) = (three_families(climbing(), places: 2), signed_in("ann").open_tab("/"))
+    say_for("cy", ids.ivy, :yes)
+    say_for("ann", ids.maya, :yes)
+    expect periods_for(tab, ids.maya)
+      == ["Mar 3 to Mar 10", "May take part", "Mar 17 to Mar 31", "Answer missing", "1 place left"]
+    expect periods_for(tab, ids.theo) == [
+      "Mar 3 to Mar 10", "Answer missing", "Full", "Mar 17", "Answer missing", "1 place left",
+      "Mar 24 to Mar 31", "Answer missing", "1 place left",
+    ]
+    expect tab.texts(css(".periods .birthday")) == ["Age 16 · Decides alone"]
+
+    say_for("theo", ids.theo, :yes)
+    tab.click("Say yes to Climbing for Theo")
+    expect periods_for(tab, ids.theo)[..4]
+      == ["Mar 3 to Mar 10", "Reserve 1", "Mar 17", "May take part"]
+    set_canceled(ids.climbing, [10, 17], true)
+    wait(5s)
+    expect tab.texts(css(".if-restored")) == ["If restored: Mar 10, Reserve 1; Mar 17, Has a place"]
+  })
+}
+
+test "a register lists the reserves last and in order, however it's sorted"
+    with scenarios, test_tabs {
+  play(() => {
+    _ = full_club()
+    tab = signed_in("admin").open_tab("/calendar?date=2027-03-17")
+    listed = css("tbody .row-link, tbody .badge, section h3")
+    reserves: List<Text> = ["Reserves", "Theo", "Reserve 1", "Maya", "Reserve 2"]
+    expect tab.texts(listed) == ["Ivy", "May take part", "Jon", "May take part"] + reserves
+    for _ in 0..2 { tab.click(css("th button", text: "Child")) }
+    expect tab.texts(listed) == ["Jon", "May take part", "Ivy", "May take part"] + reserves
+    expect tab.texts(css(".tally .status")) == ["2 may take part", "2 on reserve"]
+
+    home = signed_in("ann").open_tab("/calendar?date=2027-03-17")
+    expect home.texts(listed) == reserves and home.count(css("table")) == 1
+  })
+}
+
+test "a reserve's birthday is flagged, without promising a place" with scenarios, test_tabs {
+  play(() => {
+    say_for("ann", ivy_before_jon().maya, :yes)
+    expect signed_in("ann").open_tab("/").texts(css(".lapsing h3, .lapsing .badge"))
+      == ["Maya turns 12", "Consent complete", "Answer missing"]
   })
 }

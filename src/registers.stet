@@ -4,6 +4,7 @@ import time { Date }
 import server/backend { Now, User }
 import ../share/consent { Status }
 import ../share/listing { Listing }
+import ../share/queue { Places }
 import ../share/standing { Standing }
 import ../share/terms { Terms }
 import ./access { Viewer }
@@ -16,8 +17,8 @@ pub data Entry { child_id: Text, name: Text, standing: Standing }
 // Those who are `allowed` may take part. The `reserves` have complete consent, but no place.
 pub data Tally { allowed: Int, reserves: Int, waiting: Int, blocked: Int }
 
-// A session that's canceled has no entries.
-pub data Register { activity: Listing, entries: List<Entry>, tally: Tally }
+// A session that's canceled has no entries. `places` is that day's limit.
+pub data Register { activity: Listing, places: Places?, entries: List<Entry>, tally: Tally }
 
 pub data Day { date: Date, registers: List<Register> }
 
@@ -65,7 +66,8 @@ fn register_on(db: State, viewer: Viewer, activity: Listing, day: Date) -> Regis
   }
 
   entries = entries_on(db, sheets_for(db, viewer, activity), day)
-  Register { activity, tally: tally_of(entries), entries }
+  places = db.queues.read((activity.id, day), queue => queue.places)
+  Register { activity, places, tally: tally_of(entries), entries }
 }
 
 pub data SessionTally { day: Date, tally: Tally }

@@ -28,6 +28,14 @@ view NewActivity() at "/activities/new" in Shell {
     }
   >
     <TermsFields draft={edit @draft}/>
+    <div class="field-pair">
+      <Field
+        label="Places in each session"
+        name="places"
+        inputmode="numeric"
+        placeholder="No limit"
+      />
+    </div>
     <footer>
       <button class="primary">"Add activity"</button>
       <button type="button" on.click={router.push("/activities")}>"Cancel"</button>
@@ -106,6 +114,6 @@ view TermsFields(edit draft: Draft<Terms>) {
     />
   </div>
   <p class="muted">
-    "Once anyone has answered, these details are fixed. You can still post a notice, or cancel sessions."
+    "Once anyone has answered, these details are fixed. You can still post a notice, change the number of places, or cancel sessions."
   </p>
 }

@@ -10,11 +10,13 @@ import widgets/toasts
 import ../../share/listing { Listing }
 import ../../src/planning
 import ../../src/reminders
+import ./layout { Field }
 
 pub view ActivityMenu(activity: Listing, today: Date) {
   live decision = calls.deciding_on(activity)
   live remaining = activity.sessions_from(today)
   var is_writing_notice = false
+  var is_setting_places = false
 
   action cancel_remaining() {
     skip if running
@@ -58,6 +60,7 @@ pub view ActivityMenu(activity: Listing, today: Date) {
   <Menu>
     view label() { "Manage" <Icon name={icons.chevron_down}/> }
     <MenuItem on.click={@is_writing_notice = true}>"Post a notice"</MenuItem>
+    <MenuItem on.click={@is_setting_places = true}>"Set the places"</MenuItem>
     if not @remaining.is_empty() {
       <MenuItem on.click={cancel_remaining()}>"Cancel what's left"</MenuItem>
     }
@@ -69,6 +72,41 @@ pub view ActivityMenu(activity: Listing, today: Date) {
   if @is_writing_notice {
     <NoticeDialog activity={activity} on.close={@is_writing_notice = false}/>
   }
+  if @is_setting_places {
+    <PlacesDialog activity={activity} on.close={@is_setting_places = false}/>
+  }
+}
+
+view PlacesDialog(activity: Listing, on.close) {
+  var draft = Draft.of(activity.places)
+
+  <Dialog aria-label="Limit on places" on.close={on.close()}>
+    <form
+      edits={edit @draft}
+      key={activity.id}
+      on.submit={
+        await Server.planning.set_places(activity.id, form)
+        on.close()
+      }
+    >
+      <hgroup>
+        <h2>"Limit on places"</h2>
+        <p>
+          "This applies from today, and can't take a place from a child who has one. Leave it blank for no limit."
+        </p>
+      </hgroup>
+      <Field
+        label="Places in each session"
+        inputmode="numeric"
+        placeholder="No limit"
+        value={edit @draft}
+      />
+      <footer>
+        <button class="primary">"Save"</button>
+        <button type="button" on.click={on.close()}>"Cancel"</button>
+      </footer>
+    </form>
+  </Dialog>
 }
 
 view NoticeDialog(activity: Listing, on.close) {

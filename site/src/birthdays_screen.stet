@@ -6,7 +6,7 @@ import ../../src/account
 import ../../src/birthdays { Birthday, Effect }
 import ./dates { DateLeaf }
 import ./shell { Shell }
-import ./status { StatusBadge }
+import ./status { ConsentBadge }
 
 view BirthdaysScreen() at "/birthdays" in Shell {
   live me = await Server.account.me()
@@ -73,16 +73,18 @@ view BirthdayCard(birthday: Birthday, today: Date) {
 }
 
 view EffectRow(effect: Effect) {
+  has_limit = effect.becomes.spot is not :unlimited
+
   <li>
     <div>
       <a class="quiet" href="/calendar?date={effect.becomes.day}"><b>{effect.title}</b></a>
       <small>"From {locale.date(effect.becomes.day)}: {effect.becomes.reason}"</small>
     </div>
     <div class="change">
-      <StatusBadge status={effect.was}/>
+      <ConsentBadge status={effect.was} has_limit={has_limit}/>
       <Icon name={icons.arrow_right}/>
       <span class="sr-only">"becomes"</span>
-      <StatusBadge status={effect.becomes.status}/>
+      <ConsentBadge status={effect.becomes.status} has_limit={has_limit}/>
     </div>
   </li>
 }

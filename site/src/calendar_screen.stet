@@ -50,7 +50,7 @@ view CalendarScreen(date: Date? = none) at "/calendar" in Shell {
     <p class="alert">"This day has passed, so it shows the answers that it ended with."</p>
   }
   for register in @day.registers key register.activity.id {
-    <RegisterTable register={register} day={@day.date}/>
+    <RegisterSection register={register} day={@day.date}/>
   }
 }
 
@@ -64,60 +64,92 @@ view DatePicker(shown: Date) {
   </form>
 }
 
-data Row { id: Text, name: Text, age: Int, stage: Text, status: Status, reason: Text }
+data Row {
+  id: Text,
+  name: Text,
+  age: Int,
+  stage: Text,
+  status: Status,
+  reason: Text,
+  reserve: Int?,
+}
 
 Row is fields.Fields
 
 fn row_for(entry: Entry) -> Row {
   Standing { age, stage, status, reason, .. } = entry.standing
-  Row { id: entry.child_id, name: entry.name, age, stage: stage_name(stage), status, reason }
+  reserve = entry.standing.spot.reserve_number()
+  Row {
+    id: entry.child_id,
+    name: entry.name,
+    age,
+    stage: stage_name(stage),
+    status,
+    reason,
+    reserve,
+  }
 }
 
-view RegisterTable(register: Register, day: Date) {
-  live terms = register.activity.terms
-  live columns = [
-    column("name", "Child"),
-    column("status", "Status", cell_class: "card-top"),
-    column("reason", "Why", sortable: false, cell_class: "wrap"),
-    column("stage", "Stage", cell_class: "wide-only"),
-    column("age", "Age that day", cell_class: "wide-only"),
-  ]
-  live rows = register.entries.map(row_for)
+fn reserves_in_order(rows: [Row]) -> List<Row> {
+  numbered = rows.filter_map(row => some((try row.reserve, copy row)))
+  numbered.sorted_by(((number, _)) => number).map(((_, row)) => row)
+}
 
-  // One page holds everyone, so that nobody is left off a printed register.
-  var query = data_table.Query { page_size: 10_000 }
-  live table = data_table.table(@rows, row => row.id, @columns, @query, on.query: @query = value)
+view RegisterSection(register: Register, day: Date) {
+  live terms = register.activity.terms
+  live rows = register.entries.map(row_for)
+  live others = @rows.filter(row => row.reserve is none)
+  live reserves = reserves_in_order(@rows)
+  live empty = if @terms.age_range == (AgeRange {}) {
+    "No children are in the club on this day."
+  } else {
+    "No children are in the age range on this day."
+  }
 
   <section>
     <header>
       <hgroup>
         <h2><a class="quiet" href="/activities/{register.activity.id}">{@terms.title}</a></h2>
-        <p>"{locale.time(@terms.schedule.starts)} · {@terms.place}{limits_of(@terms.age_range)}"</p>
+        <p>
+          "{locale.time(@terms.schedule.starts)} · {@terms.place}{limits_of(@terms.age_range, register.places)}"
+        </p>
       </hgroup>
       <TallyBar tally={register.tally}/>
     </header>
     if register.activity.canceled.has(day) {
       <p class="alert warning">"This session is canceled."</p>
-    } else {
-      <data_table.Table
-        table={@table}
-        label={@terms.title}
-        empty={
-          if @terms.age_range == (AgeRange {}) {
-            "No children are in the club on this day."
-          } else {
-            "No children are in the age range on this day."
-          }
-        }
-      >
-        view cell(row, field) {
-          match field {
-            "name" => <a class="row-link" href="/children/{row.id}">{row.name}</a>
-            "status" => <StatusBadge status={row.status}/>
-            else => "{@table.cell_text(row, field)}"
-          }
-        }
-      </data_table.Table>
+    } else if @reserves.is_empty() or not @others.is_empty() {
+      <RegisterTable rows={@others} label={@terms.title} empty={@empty}/>
+    }
+
+    // These can't be sorted, so that they're always in order, in print too.
+    if not @reserves.is_empty() {
+      <h3>"Reserves"</h3>
+      <RegisterTable rows={@reserves} label="Reserves for {@terms.title}" sortable={false}/>
     }
   </section>
+}
+
+view RegisterTable(rows: List<Row>, label: Str, empty: Str = "", sortable: Bool = true) {
+  live columns = [
+    column("name", "Child", sortable: sortable),
+    column("status", "Status", sortable: sortable, cell_class: "card-top"),
+    column("reason", "Why", sortable: false, cell_class: "wrap"),
+    column("stage", "Stage", sortable: sortable, cell_class: "wide-only"),
+    column("age", "Age that day", sortable: sortable, cell_class: "wide-only"),
+  ]
+
+  // One page holds everyone, so that nobody is left off a printed register.
+  var query = data_table.Query { page_size: 10_000 }
+  live table = data_table.table(rows, row => row.id, @columns, @query, on.query: @query = value)
+
+  <data_table.Table table={@table} label={label} empty={empty}>
+    view cell(row, field) {
+      match field {
+        "name" => <a class="row-link" href="/children/{row.id}">{row.name}</a>
+        "status" => <StatusBadge status={row.status} reserve={row.reserve}/>
+        else => "{@table.cell_text(row, field)}"
+      }
+    }
+  </data_table.Table>
 }

@@ -13,6 +13,7 @@ header p { font-size: .9rem }
 .periods li { display: grid; grid-template-columns: 12.5rem 1fr auto; align-items: center; gap: .25rem 1rem; margin: 0; padding: .6rem .9rem }
 .periods li + li { border-top: 1px dashed var(--input) }
 .periods small { display: flex; align-items: center; gap: .3rem; color: var(--muted-foreground) }
+.outcome { display: flex; flex-wrap: wrap; justify-content: end; gap: .25rem }
 .periods .birthday { color: var(--primary-text); font-weight: 600 }
 
 footer { display: flex; flex-wrap: wrap; align-items: center; justify-content: space-between; gap: .6rem }

@@ -3,6 +3,7 @@ import calls
 import icons { Icon }
 import locale
 import ../../share/consent { Cause, Choice, Seat, is_needed }
+import ../../share/queue { Spot }
 import ../../share/standing { Standing }
 import ../../src/answers { Form, Question }
 import ./dates { DateLeaf, short_date }
@@ -53,10 +54,14 @@ pub view ConsentForm(sheet: Form) {
     }
     if not sheet.sessions.is_empty() {
       <ol class="periods">
-        for i, period in periods_of(sheet.sessions) key i {
-          <PeriodRow period={period} follows_birthday={i > 0}/>
-        }
+        for i, period in periods_of(sheet.sessions) key i { <PeriodRow period={period}/> }
       </ol>
+    }
+    if sheet.activity.places is not none and not sheet.canceled_sessions.is_empty() {
+      <p class="if-restored">
+        <b>"If restored: "</b>
+        {sheet.canceled_sessions.map(it => "{short_date(it.day)}, {prospect(it.spot)}").join("; ")}
+      </p>
     }
     if sheet.needs_account {
       <p>
@@ -75,24 +80,36 @@ pub view ConsentForm(sheet: Form) {
   </article>
 }
 
-// A run of sessions that need the same answers, and so have the same status.
-data Period { first: Standing, last: Standing }
+// A run of sessions that need the same answers, and so have the same status. Where places are
+// limited, the child has the same spot in each too.
+data Period { first: Standing, last: Standing, follows_birthday: Bool }
 
 fn periods_of(sessions: [Standing]) -> List<Period> {
   var periods = List<Period>()
   for session in sessions {
-    if periods.last()?.first.stage == session.stage {
+    follows_birthday = periods.last() is some(period) and period.last.stage != session.stage
+    if not follows_birthday and periods.last()?.first.spot == session.spot {
       periods[periods.size - 1].last = session
     } else {
-      periods.push(Period { first: session, last: session })
+      periods.push(Period { first: session, last: session, follows_birthday })
     }
   }
 
   periods
 }
 
-view PeriodRow(period: Period, follows_birthday: Bool) {
-  Period { first, last } = period
+fn prospect(spot: Spot) -> Text {
+  match spot {
+    :unlimited => "No limit"
+    :placed => "Has a place"
+    :reserve(number) => "Reserve {number}"
+    :outside(0) => "Full"
+    :outside(left) => "{left.with_noun("place", "places")} left"
+  }
+}
+
+view PeriodRow(period: Period) {
+  Period { first, last, follows_birthday } = period
 
   <li>
     <span>
@@ -109,7 +126,10 @@ view PeriodRow(period: Period, follows_birthday: Bool) {
       </small>
     </span>
     <span class="reason">{first.reason}</span>
-    <StatusBadge status={first.status}/>
+    <span class="outcome">
+      <StatusBadge status={first.status} reserve={first.spot.reserve_number()}/>
+      if first.spot is :outside(_) { <span class="badge">{prospect(first.spot)}</span> }
+    </span>
   </li>
 }
 

@@ -3,6 +3,7 @@
 .bar { display: flex; gap: 2px; height: .5rem; print-color-adjust: exact }
 .bar span { border-radius: 4px }
 .bar-allowed { background: light-dark(#2f9560, #58c08a) }
+.bar-reserves { background: var(--primary) }
 .bar-waiting { background: light-dark(#e3a83b, #d9a441) }
 .bar-blocked { background: light-dark(#cf4b45, #ec7b75) }
 

@@ -23,29 +23,50 @@ pub view StatusIcon(status: Status) {
   }
 }
 
-pub view StatusBadge(status: Status) {
-  <span class="badge {tone(status)}"><StatusIcon status={status}/>{status_name(status)}</span>
+pub view StatusBadge(status: Status, reserve: Int?) {
+  if reserve is some(number) {
+    <span class="badge primary"><Icon name={icons.list_ordered}/>"Reserve {number}"</span>
+  } else {
+    <span class="badge {tone(status)}"><StatusIcon status={status}/>{status_name(status)}</span>
+  }
 }
 
-// How many children have each status, in words and as a bar.
+// Where places are limited, consent alone doesn't mean that a child may take part.
+pub view ConsentBadge(status: Status, has_limit: Bool) {
+  if has_limit and status is :allowed {
+    <span class="badge success"><StatusIcon status={status}/>"Consent complete"</span>
+  } else {
+    <StatusBadge status={status} reserve={none}/>
+  }
+}
+
+table Group | words: Str      | tone: Literal {
+  allowed   | "may take part" | "success"
+  reserves  | "on reserve"    | "primary"
+  waiting   | "waiting"       | "warning"
+  blocked   | "blocked"       | "danger"
+}
+
+// How many children are in each group, in words and as a bar.
 pub view TallyBar(tally: Tally) {
   all = [
-    (Status.allowed, tally.allowed, "may take part"),
-    (Status.waiting, tally.waiting, "waiting"),
-    (Status.blocked, tally.blocked, "blocked"),
+    (Group.allowed, tally.allowed),
+    (Group.reserves, tally.reserves),
+    (Group.waiting, tally.waiting),
+    (Group.blocked, tally.blocked),
   ]
-  parts = all.filter(((_, count, _)) => count > 0)
+  parts = all.filter(((_, count)) => count > 0)
 
   if parts.is_empty() { return }
   <div class="tally">
     <div class="bar" aria-hidden="true">
-      for (status, count, _) in parts key status {
-        <span class="bar-{status.name}" style.flex-grow="{count}"></span>
+      for (group, count) in parts key group {
+        <span class="bar-{group.name}" style.flex-grow="{count}"></span>
       }
     </div>
     <div class="counts">
-      for (status, count, words) in parts key status {
-        <span class="status {tone(status)}">"{count} {words}"</span>
+      for (group, count) in parts key group {
+        <span class="status {group.tone}">"{count} {group.words}"</span>
       }
     </div>
   </div>
