@@ -25,5 +25,6 @@ footer { display: flex; flex-wrap: wrap; align-items: center; justify-content: s
 @media (width < 40rem) {
   .periods li { grid-template-columns: 1fr auto; column-gap: .25rem }
   .periods .reason { grid-area: 2 / 1 / 3 / 3 }
+  .outcome { flex-direction: column; align-items: end }
   .choices, .choices button { flex: 1 1 100% }
 }
