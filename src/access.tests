@@ -11,7 +11,7 @@ import ./family { accepting, inviting, linked, unlinking }
 import ./main { play }
 import ./people { id_of, invited }
 import ./planning { listed }
-import ./samples { climbing, day, maya, terms_of, theo }
+import ./samples { climbing, day, ivy, jon, maya, terms_of, theo }
 import ./reminders
 import ./reset
 import ./activities
@@ -87,6 +87,27 @@ test "another family can't tell who is in the club, or what they've answered" wi
   })
 }
 
+test "a family can tell that a session is full, but not who has filled it" with scenarios {
+  set_time_limit(5m)
+  two_worlds.run(play_with_one_place, worlds => {
+    (ann, neighbor, _) = (joined("ann"), joined("cy"), joined("di"))
+    _ = (enrolled(ann, ivy()), enrolled(ann, jon()), enrolled(neighbor, maya()))
+    yeses = ann.send(Server.answers.mine())
+      .map(form => Server.answers.give(Seen.of(form.question else never), :yes))
+    _ = worlds.secretly_either(
+      owner: ann,
+      outsiders: [neighbor, anonymous()],
+      () => ann.post_call(yeses[0]),
+      () => ann.post_call(yeses[1]),
+    )
+
+    say(neighbor, :yes)
+    expect neighbor.send(Server.answers.mine())[0].sessions[0].spot == :reserve(1)
+    try_planning([copy neighbor, anonymous()])
+    reset_password("di")
+  })
+}
+
 test "only a family that's in the club can tell that there's an activity" with scenarios {
   set_time_limit(5m)
   two_worlds.run(play_with_activity, worlds => {
@@ -127,6 +148,13 @@ fn reset_password(name: Str) {
 fn play_with_activity(scene: fn()) {
   play(() => {
     _ = listed(terms_of("Drop-in", "2027-03-01", :daily, "2027-03-20"))
+    scene()
+  })
+}
+
+fn play_with_one_place(scene: fn()) {
+  play(() => {
+    _ = listed(climbing(), places: 1)
     scene()
   })
 }
