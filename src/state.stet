@@ -358,6 +358,17 @@ pub State is saved_state.Stored {
     )
     proved require kept_terms
 
+    kept_past_queues = tx.keeps_rule(
+      "a past day keeps its places and its queue",
+      past_queues_stay(before, after, tx),
+    )
+    proved require kept_past_queues
+
+    tx.guard_rule(
+      "nobody who stays in a queue loses their place or is passed",
+      nobody_is_set_back(before, after),
+    )
+
     // These four are proved of every mutation, and aren't checked as it runs.
     if not tx.skips_proof {
       today = before.today(tx.now)

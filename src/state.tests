@@ -302,3 +302,38 @@ test "an activity's terms are fixed once it has an answer" {
   with_notice = Activity { terms: climbing(), notice: "Bring socks." }
   expect is_allowed("lee", :leader, db => db.activities.put("climbing", with_notice))
 }
+
+fn queue_of(places: Int, names: Str) -> Queue {
+  Queue { places, children: names.words().list().map(name => Text(name)) }
+}
+
+// Returns whether the rules let one session's queue go from `was` to `wanted`.
+fn may_requeue(date: Str, was: Queue?, wanted: Queue?) -> Bool {
+  var before = sample_state()
+  for id in ["ivy", "jon", "theo", "abe"] {
+    before.put_child(id, maya(), :member(day("2027-02-01")))
+  }
+
+  key: (Text, Date) = ("climbing", day(date))
+  if was is some(queue) { before.queues.put(key, queue) }
+  is_allowed_from(before, "lee", :admin, db => {
+    if wanted is some(queue) { db.queues.put(key, queue) } else { db.queues.remove(key) }
+  })
+}
+
+test "a past day keeps its places and its queue" {
+  date = each("2027-02-28", "2027-03-01")
+  wanted = each(none, some(queue_of(2, "ivy jon")), some(queue_of(1, "jon")))
+  expect may_requeue(date, queue_of(1, "ivy jon"), wanted) == (date == "2027-03-01")
+}
+
+test "nobody who stays in a queue loses their place or is passed" {
+  (date, was) = ("2027-03-03", queue_of(2, "ivy jon maya theo"))
+  expect may_requeue(date, was, queue_of(2, "jon theo abe"))
+  expect may_requeue(date, was, queue_of(1, "jon maya theo"))
+  expect not may_requeue(date, was, queue_of(1, "ivy jon maya theo"))
+  expect not may_requeue(date, was, queue_of(2, "ivy jon theo maya"))
+  expect not may_requeue(date, was, queue_of(2, "ivy jon abe maya"))
+  expect may_requeue(date, none, queue_of(2, "ivy jon"))
+  expect not may_requeue(date, none, queue_of(1, "ivy jon"))
+}
