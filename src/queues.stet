@@ -14,9 +14,13 @@ type Queues = store.Table<(Text, Date), Queue>
 // Returns the queues as they have to be after a change. Those of days that have ended are left
 // alone.
 pub fn settled(before: State, after: State, now: Moment) -> Queues {
+  claim has_same_past(result, after.queues, after.today(now))
+
   viewer = access.registrar(after, now)
   var queues = copy after.queues
   for id in after.activities.all().keys() {
+    invariant has_same_past(queues, after.queues, viewer.today)
+
     if is_replanned(before, after, id) or after.activities.get(id)?.places is not none {
       settle_activity(edit queues, before, after, viewer, id) catch _ {
         panic("the registrar sees every activity and child")
@@ -28,6 +32,8 @@ pub fn settled(before: State, after: State, now: Moment) -> Queues {
 }
 
 fn settle_activity(edit queues: Queues, before: State, after: State, viewer: Viewer, id: Str) {
+  claim has_same_past(queues, old queues, viewer.today)
+
   activity = access.activity(after, viewer, id)
   days = activity.days_from(viewer.today)
   if days.is_empty() { return }
@@ -69,6 +75,12 @@ fn settled_on(db: State, queue: Queue, places: Places, sheets: [Sheet], day: Dat
   }
 
   queue.updated(places, leaving, ready)
+}
+
+spec fn has_same_past(queues: Queues, former: Queues, today: Date) -> Bool {
+  every key: (Text, Date) {
+    if key.1 < today { identical(queues.row(key), former.row(key)) }
+  }
 }
 
 // ## What a change may have affected
