@@ -4,6 +4,7 @@ import time { Date }
 import unicode
 import server/backend { Now, Staff, Tx, User }
 import server/private_rows { Private }
+import server/store
 import ../share/ages { age_on }
 import ../share/child { Child, Details, Membership }
 import ./access { Viewer }
@@ -146,7 +147,36 @@ export mutation remove(edit db: State, edit tx: Tx, seen: Seen<Child>) {
     fail calls.invalid("A confirmed child's record is kept. Mark them as having left instead.")
   }
 
-  _ = db.ties.remove_range(:under(id))
-  _ = db.amendments.remove_range(:under(id))
+  remove_rows_of(edit db.ties, id)
+  remove_rows_of(edit db.amendments, id)
   db.children.remove(id)
+}
+
+// This is `remove_range`, with the first claim added. The proof about the queues needs that.
+fn remove_rows_of<V: store.Row + Copy + Owned, By: store.Indexes<(Text, Text), V>>(
+  edit rows: store.Table<(Text, Text), V, store.InMemory, By>,
+  child_id: Text,
+) {
+  claim rows.has_same_origin(old rows)
+  claim every key: (Text, Text) {
+    if key.0 == child_id {
+      rows.row(key) is none
+    } else {
+      identical(rows.row(key), (old rows).row(key))
+    }
+  }
+
+  keys = rows.keys_in(:under(child_id))
+  for done, key in keys {
+    invariant rows.has_same_origin(old rows)
+    invariant every other: (Text, Text) {
+      if keys[..done].has(other) {
+        rows.row(other) is none
+      } else {
+        identical(rows.row(other), (old rows).row(other))
+      }
+    }
+
+    rows.remove(key)
+  }
 }

@@ -20,7 +20,7 @@ pub type Sheet {
   family: List<Answerer>,
   former_records: List<FormerRecord>,  // oldest first
   answers: List<(Text, Answer)>,       // with their ids, oldest first
-  today: Date,
+  pub readonly today: Date,
 }
 
 pub fn Sheet.new(db: State, viewer: Viewer, subject: Child, activity: Listing) -> Sheet {
@@ -188,7 +188,16 @@ fn Sheet.spot_on(self, db: State, day: Date, status: Status) -> Spot {
 // Whether the child is on the session's register with complete consent, and so belongs in its
 // queue.
 pub fn Sheet.has_consent_on(self, db: State, day: Date) -> Bool {
+  claim if @is_from(db, @today) { result == @is_ready_on(db, day) }
+
   @is_on_register(db, day) and @standing_under(db, db.ages_on(day), day).status is :allowed
+}
+
+pub spec fn Sheet.is_ready_on(self, db: State, day: Date) -> Bool {
+  opaque
+
+  facts.is_on_register(db, @activity.terms.age_range, @child, day, @today)
+    and @occasion(day).facts(db).status() is :allowed
 }
 
 fn Sheet.standing_under(self, db: State, club_ages: Ages, day: Date) -> Standing {

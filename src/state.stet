@@ -207,6 +207,7 @@ pub fn State.record_amendment(edit self, edit tx: Tx, child_id: Str, ending: End
 
 pub spec fn State.only_adds_amendments_to(self, before: State, today: Date) -> Bool {
   identical(self, State { ..before, amendments: @amendments })
+    and @amendments.has_same_origin(before.amendments)
     and every key: (Text, Text) { @keeps_or_adds_amendment(before, key, today) }
 }
 
@@ -369,13 +370,16 @@ pub State is saved_state.Stored {
       nobody_is_set_back(before, after),
     )
 
-    // These four are proved of every mutation, and aren't checked as it runs.
+    // These six are proved of every mutation, and aren't checked as it runs.
     if not tx.skips_proof {
       today = before.today(tx.now)
       proved require lifts_no_own_block(before, after, tx)
       proved require stranded_yeses_end(before, after)
       proved require past_days.keeps_past_sessions(today, before, after)
       proved require before.activities.size() == 0 or past_days.only_adds_from(today, before, after)
+      proved require queues.keeps_turns(after.queues, before.queues)
+      new_today = after.today(tx.now)
+      proved require queues.stay_settled(before, after, new_today)
     }
   }
 

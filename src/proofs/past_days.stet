@@ -117,7 +117,7 @@ proof fn ages_stay(before: State, after: State, day: Date, today: Date) {
   ages_are_the_latest(after, day)
 }
 
-proof fn ages_are_the_latest(db: State, day: Date) {
+pub proof fn ages_are_the_latest(db: State, day: Date) {
   claim (db.ages_in_force(day) == Ages { agree: 12, alone: 16 }
       and every id: Text { not db.is_change_by(id, day) })
     or any id: Text {
