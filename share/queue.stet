@@ -18,6 +18,12 @@ pub fn Queue.places_left(self) -> Int { max(@places - @children.size, 0) }
 
 // For a child who has complete consent.
 pub fn Queue.spot_of(self, child_id: Str) -> Spot {
+  claim result is :placed | :reserve(_)
+  claim (result is :placed) == @holders().has(child_id)
+  claim if result is :reserve(number) and @children.has(child_id) {
+    1 <= number <= @reserves().size and @reserves()[number - 1] == child_id
+  }
+
   // Only a clock that was set back could leave them out of the queue, and that wins no place.
   at = @children.find(child_id) else max(@children.size, @places)
   if at < @places { :placed } else { :reserve(at - @places + 1) }
@@ -68,15 +74,6 @@ pub spec fn Queue.keeps_turn_of(self, former: Queue, id: Text) -> Bool {
   } else {
     true
   }
-}
-
-// Whichever children are asked about, no more of them have a place than there are places.
-pub proof fn nobody_is_over_the_limit(queue: Queue, ids: [Text]) {
-  require ids.all_distinct(id => id)
-  require every id in ids { queue.spot_of(id) is :placed }
-  claim ids.size <= queue.places
-
-  pigeonhole(ids, id => id, queue.holders())
 }
 
 // While there's a reserve, every place is held, each by a different child.

@@ -46,9 +46,7 @@ spec fn Form.is_right(self, db: State, today: Date) -> Bool {
 
   subject = facts.saved_child(db, @child_id) else return false
   every it in @sessions {
-    it.follows_from(
-      Occasion { activity_id: @activity.id, child: subject, day: it.day, today }.facts(db)
-    )
+    Occasion { activity_id: @activity.id, child: subject, day: it.day, today }.has_standing(db, it)
   }
 }
 

@@ -4,9 +4,10 @@ import time { Date }
 import server/private_rows { Private }
 import ../share/ages { Ages, age_on }
 import ../share/child { Child }
-import ../share/consent { Choice, Seat }
+import ../share/consent { Choice, Seat, Status }
 import ../share/listing { Listing }
-import ../share/standing { Facts, joint_answer }
+import ../share/queue { Spot }
+import ../share/standing { Facts, Standing, joint_answer }
 import ../share/terms { AgeRange }
 import ./access { FormerRecord, Viewer }
 import ./state { Answer, Ending, State }
@@ -235,6 +236,18 @@ pub spec fn Occasion.facts(self, db: State) -> Facts {
     parents: joint_answer(@has_said(db, :parent, :no), @has_said(db, :parent, :yes)),
     own: joint_answer(@has_said(db, :young_person, :no), @has_said(db, :young_person, :yes)),
   }
+}
+
+// A child with complete consent has their turn in the session's queue, and any other is shown how
+// many places are left.
+pub spec fn Occasion.spot(self, db: State, status: Status) -> Spot {
+  queue = db.queues.row((@activity_id, @day)) else return :unlimited
+  if status is :allowed { return queue.spot_of(@child.id) }
+  :outside(if queue.children.size < queue.places { queue.places - queue.children.size } else { 0 })
+}
+
+pub spec fn Occasion.has_standing(self, db: State, shown: Standing) -> Bool {
+  shown.follows_from(@facts(db)) and shown.spot == @spot(db, shown.status)
 }
 
 // ## A change of the ages

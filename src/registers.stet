@@ -63,9 +63,11 @@ fn register_on(db: State, viewer: Viewer, activity: Listing, day: Date) -> Regis
     identical(result.activity, activity)
       and are_entries_for(result.entries, db, viewer, activity, day)
       and result.tally.counts(result.entries)
+      and result.fits_its_places(db, day)
   }
 
   entries = entries_on(db, sheets_for(db, viewer, activity), day)
+  proof entries_fit(db, viewer, activity, day, entries)
   places = db.queues.read((activity.id, day), queue => queue.places)
   Register { activity, places, tally: tally_of(entries), entries }
 }
@@ -154,6 +156,26 @@ spec fn Register.is_right(self, db: State, viewer: Viewer, day: Date) -> Bool {
     and @activity.terms.schedule.runs_on(day)
     and are_entries_for(@entries, db, viewer, @activity, day)
     and @tally.counts(@entries)
+    and @fits_its_places(db, day)
+}
+
+// No more children may take part than the session has places.
+spec fn Register.fits_its_places(self, db: State, day: Date) -> Bool {
+  @places == db.queues.row((@activity.id, day))?.places
+    and (@places is not some(limit) or @tally.allowed <= limit)
+}
+
+proof fn entries_fit(db: State, viewer: Viewer, activity: Listing, day: Date, entries: [Entry]) {
+  require are_entries_for(entries, db, viewer, activity, day)
+  claim if db.queues.row((activity.id, day)) is some(saved) {
+    entries.count(entry => entry.standing.may_take_part()) <= saved.places
+  }
+
+  saved = db.queues.row((activity.id, day)) else return
+  let_in = entries.filter(entry => entry.standing.may_take_part())
+  prove let_in.all_distinct(entry => entry.child_id)
+  prove every entry in let_in { saved.holders().has(entry.child_id) }
+  pigeonhole(let_in, entry => entry.child_id, saved.holders())
 }
 
 // There's one entry for each child who is expected, and no other.
@@ -192,7 +214,7 @@ spec fn is_expected(
 spec fn Entry.is_right(self, db: State, activity_id: Str, day: Date, today: Date) -> Bool {
   subject = facts.saved_child(db, @child_id) else return false
   @name == subject.details.name
-    and @standing.follows_from(Occasion { activity_id, child: subject, day, today }.facts(db))
+    and Occasion { activity_id, child: subject, day, today }.has_standing(db, @standing)
 }
 
 spec fn Tally.counts(self, entries: [Entry]) -> Bool {

@@ -170,7 +170,7 @@ pub fn Sheet.times_answered_by(self, account_id: Str) -> Int {
 
 // A day that has passed keeps the record and the answers that it ended with, apart from the names.
 pub fn Sheet.standing_on(self, db: State, day: Date) -> Standing {
-  claim if @is_from(db, @today) { result.follows_from(@occasion(day).facts(db)) }
+  claim if @is_from(db, @today) { @occasion(day).has_standing(db, result) }
 
   var standing = @standing_under(db, db.ages_on(day), day)
   standing.spot = @spot_on(db, day, standing.status)
@@ -178,6 +178,8 @@ pub fn Sheet.standing_on(self, db: State, day: Date) -> Standing {
 }
 
 fn Sheet.spot_on(self, db: State, day: Date, status: Status) -> Spot {
+  claim result == @occasion(day).spot(db, status)
+
   spot = db.queues.read((@activity.id, day), queue => {
     if status is :allowed { queue.spot_of(@child.id) } else { Spot.outside(queue.places_left()) }
   })
@@ -241,7 +243,7 @@ fn Sheet.voices(self, db: State, day: Date, cutoff: Cutoff?, family: [Answerer])
 // Where the child stands for each of their sessions that's today or later, even if it's canceled.
 pub fn Sheet.coming(self, db: State) -> List<Standing> {
   claim if @is_from(db, @today) {
-    every it in result { it.follows_from(@occasion(it.day).facts(db)) }
+    every it in result { @occasion(it.day).has_standing(db, it) }
   }
 
   days = @activity.days_from(@today).filter(day => @is_on_register(db, day))
