@@ -91,6 +91,26 @@ test "each session has its own queue, in the order that consent became complete"
   })
 }
 
+test "nothing that a reserve's parent is sent names those who have the places" with scenarios {
+  play(() => {
+    (ids, ann) = (full_club(), signed_in("ann"))
+    replies = [
+      ann.post_call(Server.answers.mine()),
+      ann.post_call(Server.birthdays.coming()),
+      ann.post_call(Server.registers.of_day(march(3))),
+      ann.post_call(Server.registers.of_activity(ids.climbing)),
+      ann.post_call(Server.registers.next_sessions()),
+    ]
+    for reply in replies {
+      expect reply.status() == 200
+      for secret in ["Ivy", "Jon", ids.ivy[..], ids.jon[..]] { expect not reply.contains(secret) }
+    }
+
+    expect ann.send(Server.registers.next_sessions())[0].tally
+      == registers.Tally { allowed: 0, reserves: 2, waiting: 0, blocked: 0 }
+  })
+}
+
 test "reserves move up from today, and whoever left rejoins at the back" with scenarios {
   play(() => {
     ids = full_club()
@@ -173,12 +193,16 @@ test "a canceled session's queue carries on" with scenarios {
   })
 }
 
-test "a session that's added by an edit has the limit too" with scenarios {
+test "a session that's added by an edit has the limit that applies by then" with scenarios {
   play(() => {
     quiz = samples.terms_of("Climbing", "2027-03-05")
     ids = three_families(quiz, places: 1)
     _ = signed_in("admin").send(Server.planning.update(ids.climbing, Edit.of(quiz, climbing())))
     expect spots("cy", ids.ivy) == List.filled(5, Spot.outside(1))
+
+    siblings.set_places(ids.climbing, none)
+    _ = signed_in("admin").send(Server.planning.update(ids.climbing, Edit.of(climbing(), quiz)))
+    expect spots("cy", ids.ivy) == [:unlimited]
   })
 }
 
