@@ -129,11 +129,21 @@ fn entries_on(db: State, sheets: [Sheet], day: Date) -> List<Entry> {
     expected.all_distinct(it => it.child.id)
   }
 
-  expected.map(it => Entry {
+  entries = expected.map(it => Entry {
     child_id: it.child.id,
     name: it.child.details.name,
     standing: it.standing_on(db, day),
   })
+
+  prove every it in expected {
+    any entry in entries { entry.child_id == it.child.id }
+  }
+
+  prove if expected.all_distinct(it => it.child.id) {
+    entries.all_distinct(entry => entry.child_id)
+  }
+
+  entries
 }
 
 fn tally_of(entries: [Entry]) -> Tally {

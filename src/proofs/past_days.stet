@@ -3,6 +3,7 @@
 import time { Date }
 import ../../share/ages { Ages }
 import ../../share/consent { Choice, Seat }
+import ../../share/terms { AgeRange }
 import ../facts { Occasion }
 import ../state { State }
 
@@ -12,6 +13,11 @@ pub proof fn a_past_day_stays(before: State, after: State, was: Occasion, now: O
   require is_same_past(before, after, was, now)
   claim facts.is_in_club(after, now.child, now.day, now.today)
     == facts.is_in_club(before, was.child, was.day, was.today)
+  claim every range: AgeRange {
+    facts.is_on_register(after, range, now.child, now.day, now.today)
+      == facts.is_on_register(before, range, was.child, was.day, was.today)
+  }
+
   claim if facts.is_in_club(before, was.child, was.day, was.today) {
     now.facts(after) == was.facts(before)
   }
