@@ -42,6 +42,9 @@ pub fn Standing.new(club_ages: Ages, details: Details, day: Date, voices: [Voice
 }
 
 pub fn Standing.may_take_part(self) -> Bool {
+  // Nobody is let in without complete consent, or without a place where there's a limit.
+  claim result == (@status is :allowed and @spot is not :reserve(_) and @spot is not :outside(_))
+
   @status is :allowed and @spot is :unlimited | :placed
 }
 
