@@ -2,6 +2,7 @@
 
 ## Open questions
 - **Is a birthday flagged if it also brings the child into an activity's range?** It is today, if a parent has said yes and the child hasn't, just as for an activity that begins on that birthday. The alternative is not to warn, since the child could never have taken part.
+- **Should a leader be stopped from moving their own child up a reserve list?** They aren't today. Changing the ages and changing them back sends other children to the back of a queue. README.md lists it with the trust in leaders.
 
 ## Rules that must always hold
 
@@ -79,5 +80,5 @@
 - The first in a queue have the places. The rest are numbered reserves, and move up as soon as someone ahead leaves. They're counted apart from those who may take part and from missing answers, and a register lists them last, in order.
 - A form shows the child's place or reserve number for each session, even a canceled one, or else how many places are left.
 - Birthday warnings treat a reserve's consent like anyone else's. For an activity with a limit they say "Consent complete", which promises no place.
-- A leader can set, change or remove the limit at any time, and it applies from that day. A number is refused if it would take a place from a child in any session that's today or later, canceled or not, and the refusal gives the lowest that would be accepted. With no limit, every child with complete consent has a place.
+- A leader can set, change or remove the limit at any time, and it applies from that day. A number is refused if it would take a place from a child in any session that's today or later, canceled or not, and the refusal gives the lowest that would be accepted. With no limit, every child with complete consent has a place, so if over 500 have one, no limit can be set.
 - When a change moves a child from reserve to a place, each account in their family that isn't disabled gets one mail for that child and activity, with the dates gained. Raising or removing the limit counts. A place that's gained in a canceled session causes no mail, then or when it's restored.
