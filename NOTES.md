@@ -1,8 +1,9 @@
 # Notes
 
 ## Open questions
-- **Is a birthday flagged if it also brings the child into an activity's range?** It is today, if a parent has said yes and the child hasn't, just as for an activity that begins on that birthday. The alternative is not to warn, since the child could never have taken part.
-- **Should a leader be stopped from moving their own child up a reserve list?** They aren't today. Changing the ages and changing them back sends other children to the back of a queue. README.md lists it with the trust in leaders.
+- **May anyone in a family skip a session, whatever the child's age?** Today only someone whose answer is needed on that date may skip it, or undo a skip. Otherwise a parent could give up the place of someone who decides alone, and a young child could overrule a parent.
+- **Should a skip end when its maker loses their say?** It doesn't today, whether they're unlinked or disabled, or the ages or the birth date change. Whoever has a say then can undo it. The alternative would put a child back in a queue after the family had said that they weren't coming.
+- **Should a skip fix an activity, as an answer does?** It doesn't today, so a leader can still edit or delete one that has only been skipped. The child's record keeps the skip.
 
 ## Rules that must always hold
 
@@ -27,9 +28,15 @@
 - Once a day has ended, nothing changes who could take part that day in an activity that anyone has answered, or its places and reserve numbers.
 - Once anyone has answered, what the activity is, which ages it's for, and where and when it runs, can't be rewritten or deleted.
 
+### Skips
+- A child who is shown as "Not coming" may not take part in that session, and has no place or reserve number in it.
+- A skip or an undo changes no other session, for any child.
+- Nobody can skip or undo on another person's account, for a child outside their family, or for a session in which their own answer isn't needed.
+- Each skip and undo stays in the child's record, with who made it and when. A past session's never change.
+
 ### Places
 - No session lets in more children than it has places, or any child who is out of range or lacks complete consent.
-- While a child stays on the register with complete consent, they never lose their place, and nobody passes them in the queue.
+- While a child stays on the register with complete consent, and the session isn't skipped for them, they never lose their place, and nobody passes them in the queue.
 - No place is empty while a reserve is waiting for it.
 - A full session never stops anyone answering.
 - A family learns their own child's place or reserve number, or else how many places are left, and nothing else about other children.
@@ -44,7 +51,7 @@
 - A child has at most one account of their own, and that account is never also a parent's.
 
 ## Other rules that a user would notice
-- The club trusts its leaders in the ways of favoring their own child that the rules above leave open. README.md lists them.
+- The club trusts its leaders in the ways of favoring their own child that the rules above leave open, including moving them up a reserve list. README.md lists them.
 - Leaders vouch for who reads an address. They and the family see every linked one.
 - If a family has the club's only leader, whatever needs an outside leader waits until an admin appoints another.
 - An activity is one day, or runs daily or weekly for up to a year. One answer covers every session, and each session goes by the child's age on its own date.
@@ -69,16 +76,22 @@
 - An invitation needs an address that's all ASCII, and shows the name that the child had when it was sent.
 - A parent can try to send 50 invitations a day, and a leader any number. A restart begins the count again.
 - A child can be up to 25 when they're registered. A parent can have ten registrations pending, and can't register the same name twice.
+- A session can be skipped, or its skip undone, if it's today or later and the child is on its register, even if it's canceled or the form hasn't been answered. Any other date is refused with the reason.
+- A skipped session shows "Not coming" and who said so, on the form and the register, and the child is counted apart. If a no blocks it, the no is shown and counted instead, and the skip can still be undone.
+- Only an undo ends a skip, and the session then goes by the answers again. Answering again, a cancellation and leaving the club don't. One person can undo another's skip.
+- A skipped session causes no reminder or count of answers to give. Birthday warnings take no notice of skips.
+- The form warns before a skip gives up a place or a reserve number. With no limit there's no warning. A skip or an undo is refused if, since the screen was drawn, that session has had another, or what would be given up has changed.
+- A form lists its skipped sessions apart from the rest. It shows the first five rows of each list, and any that follows a birthday, until it's asked for more. It prints them all.
 - A leader is warned if a pending child has another's name or birth date, and can confirm their own child.
 - A leader's change of the ages lifts a block even if the session would then only be waiting for an answer. A young person who is a leader is in their own family.
-- A permission counts as current if today's answers would allow it on the eve of the birthday, even if the activity hasn't begun. The birthday list also has the next year's other birthdays that change whose answer counts.
+- A permission counts as current if today's answers would allow it on the eve of the birthday, even if the activity hasn't begun, or that birthday also brings the child into its range. The birthday list also has the next year's other birthdays that change whose answer counts.
 - An activity can't begin in the past, and a past session can't be canceled or restored. Until someone has answered, editing or deleting an activity changes its past sessions too.
 - Reminders go out when a leader asks, at most once a day for each activity. Nobody is reminded about a session that's already blocked.
 - An activity may have 1 to 500 places, which each session has afresh. Each session has its own queue, which carries on while it's canceled.
-- A child joins the back of a queue when they're on that register with complete consent, whatever brought that about. They leave when that stops, and can only rejoin at the back. Repeating a yes, or a second parent's yes, moves nobody.
+- A child joins the back of a queue when they're on that register with complete consent and no skip, whatever brought that about. They leave when that stops, and can only rejoin at the back. Repeating a yes, or a second parent's yes, moves nobody.
 - If one change brings in several children, the older goes first, and then whoever was registered first.
 - The first in a queue have the places. The rest are numbered reserves, and move up as soon as someone ahead leaves. They're counted apart from those who may take part and from missing answers, and a register lists them last, in order.
 - A form shows the child's place or reserve number for each session, even a canceled one, or else how many places are left.
 - Birthday warnings treat a reserve's consent like anyone else's. For an activity with a limit they say "Consent complete", which promises no place.
-- A leader can set, change or remove the limit at any time, and it applies from that day. A number is refused if it would take a place from a child in any session that's today or later, canceled or not, and the refusal gives the lowest that would be accepted. With no limit, every child with complete consent has a place, so if over 500 have one, no limit can be set.
+- A leader can set, change or remove the limit at any time, and it applies from that day. A number is refused if it would take a place from a child in any session that's today or later, canceled or not, and the refusal gives the lowest that would be accepted. With no limit, every child with complete consent and no skip has a place, so if over 500 have one, no limit can be set.
 - When a change moves a child from reserve to a place, each account in their family that isn't disabled gets one mail for that child and activity, with the dates gained. Raising or removing the limit counts. A place that's gained in a canceled session causes no mail, then or when it's restored.
