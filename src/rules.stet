@@ -233,6 +233,29 @@ fn answered_terms_stay(before: State, after: State) -> Bool {
   })
 }
 
+// ## Skips
+
+// A log only grows, by one entry that has its sender, their seat and the time.
+fn only_adds_own_skips(before: State, after: State, tx: Tx) -> Bool {
+  after.skips.all_changes(before.skips, (key, old_row, new_row) => {
+    (earlier, entries) = (skip_entries_in(old_row), skip_entries_in(new_row))
+    entries.last() is some(added)
+      and entries[..entries.size - 1] == earlier
+      and added.account_id == tx.user_id
+      and before.ties.get((key.0, tx.user_id)) == added.seat
+      and added.at == tx.now
+  })
+}
+
+fn skip_entries_in(row: Private<SkipLog>?) -> List<SkipEntry> {
+  saved = row else return []
+  inside(saved)?.entries else []
+}
+
+fn past_skips_stay(before: State, after: State, tx: Tx) -> Bool {
+  after.skips.all_changes(before.skips, (key, _, _) => key.2 >= before.today(tx.now))
+}
+
 // ## Queues
 
 // An activity's queues only go when it's deleted, which it can't be once anyone has answered.
@@ -264,6 +287,7 @@ fn rows_are_filed_under_their_child(before: State, after: State) -> Bool {
       before.answers,
       (key, _, row) => row is none or row?.owner == key.1,
     )
+    and after.skips.all_changes(before.skips, (key, _, row) => row is none or row?.owner == key.0)
 }
 
 fn own_accounts_are_not_shared(before: State, after: State) -> Bool {

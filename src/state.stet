@@ -12,6 +12,7 @@ import ../share/ages { Ages }
 import ../share/child { Details, Membership }
 import ../share/consent { Cause, Choice, Seat }
 import ../share/queue { Places, Queue }
+import ../share/skipping { Move }
 import ../share/terms { Paragraph, Terms }
 import ./facts
 import ./promotions
@@ -93,6 +94,14 @@ pub InvitationIndexes is store.Indexes<(Text, Text), Invitation> {
 // answers. `day` is the club's date at the moment `at`.
 pub data Answer { account_id: Text, seat: Seat, choice: Choice, at: Moment, day: Date }
 
+// A skip, or the undoing of one. It has a copy of the activity's title, since one that nobody has
+// answered can still be deleted.
+pub data SkipEntry { account_id: Text, seat: Seat, move: Move, at: Moment, title: Text }
+
+// All those for one child and one session, with the oldest first. Its key is the child's id, the
+// activity's and the session's date.
+pub data SkipLog { entries: List<SkipEntry> = [] }
+
 // The owner of each private row is a child's id.
 pub type State {
   pub accounts: store.Table<Text, Account> = store.Table(),  // by id
@@ -105,6 +114,7 @@ pub type State {
   pub invitations: store.Table<(Text, Text), Invitation, store.InMemory, InvitationIndexes> =
     store.Table(),
   pub answers: store.Table<(Text, Text, Text), Private<Answer>> = store.Table(),
+  pub skips: store.Table<(Text, Text, Date), Private<SkipLog>> = store.Table(),
   pub reminded_on: store.Table<Text, Date> = store.Table(),  // by activity id
 
   // By activity id and date. A session that has no limit has no row.
@@ -359,6 +369,16 @@ pub State is saved_state.Stored {
     )
     proved require kept_terms
 
+    kept_skips = tx.keeps_rule(
+      "everyone skips or undoes in their own name, and the earlier ones are kept",
+      only_adds_own_skips(before, after, tx),
+    )
+    proved require kept_skips
+
+    kept_past_skips =
+      tx.keeps_rule("a past session's skips never change", past_skips_stay(before, after, tx))
+    proved require kept_past_skips
+
     kept_past_queues = tx.keeps_rule(
       "a past day keeps its places and its queue",
       past_queues_stay(before, after, tx),
@@ -391,7 +411,7 @@ pub State is saved_state.Stored {
     proved require kept_accounts
 
     kept_filing = checks.keeps_rule(
-      "a child's details and answers are filed under that child",
+      "a child's details, answers and skips are filed under that child",
       rows_are_filed_under_their_child(before, after),
     )
     proved require kept_filing

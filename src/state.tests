@@ -303,6 +303,44 @@ test "an activity's terms are fixed once it has an answer" {
   expect is_allowed("lee", :leader, db => db.activities.put("climbing", with_notice))
 }
 
+fn skip_by(account_id: Str) -> SkipEntry {
+  SkipEntry { account_id, seat: :parent, move: :skip, at: now(), title: "Climbing" }
+}
+
+// Bo has skipped Maya's session on this date. Returns whether the rules let this user replace its
+// log, or remove it.
+fn may_log(user_id: Str, date: Str, entries: List<SkipEntry>?, owner: Str = "maya") -> Bool {
+  var before = sample_state()
+  key: (Text, Text, Date) = ("maya", "climbing", day(date))
+  before.skips.put(key, Private("maya", SkipLog { entries: [skip_by("bo")] }))
+  is_allowed_from(before, user_id, :admin, db => {
+    if entries is some(wanted) {
+      db.skips.put(key, Private(owner, SkipLog { entries: wanted }))
+    } else {
+      db.skips.remove(key)
+    }
+  })
+}
+
+test "everyone skips or undoes in their own name, and the earlier ones are kept" {
+  (date, first, undo) = ("2027-03-03", skip_by("bo"), SkipEntry { ..skip_by("ann"), move: :undo })
+  expect may_log("ann", date, [first, undo])
+  expect not may_log("bo", date, [first, undo])
+  expect not may_log("mal", date, [first, skip_by("mal")])
+  expect not may_log("ann", date, [first, SkipEntry { ..undo, seat: :young_person }])
+  expect not may_log("ann", date, [first, SkipEntry { ..undo, at: now() - 1ms }])
+  expect not may_log("ann", date, [first, undo], owner: "theo")
+  expect not may_log("ann", date, [undo])
+  expect not may_log("ann", date, [skip_by("ann"), undo])
+  expect not may_log("ann", date, [first, skip_by("bo"), undo])
+  expect not may_log("bo", date, none)
+}
+
+test "a past session's skips never change" {
+  date = each("2027-02-28", "2027-03-01")
+  expect may_log("ann", date, [skip_by("bo"), skip_by("ann")]) == (date == "2027-03-01")
+}
+
 fn queue_of(places: Int, names: Str) -> Queue {
   Queue { places, children: names.words().list().map(name => Text(name)) }
 }
