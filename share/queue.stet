@@ -1,8 +1,8 @@
 // The queue for one session that has limited places.
 pub type Places = Int where 1 <= it <= 500, "Choose a number of places from 1 to 500."
 
-// The ids of the children who are on the register with complete consent, from the front to the
-// back.
+// The ids of the children who are on the register with complete consent and no skip, from the
+// front to the back.
 pub data Queue { places: Places, children: List<Text> = [] }
 
 // What a session's places mean for one child. It's all that their family learns about the others.
@@ -16,7 +16,7 @@ pub fn Queue.holders(self) -> [Text] { @children[..min(@places, @children.size)]
 pub fn Queue.reserves(self) -> [Text] { @children[min(@places, @children.size)..] }
 pub fn Queue.places_left(self) -> Int { max(@places - @children.size, 0) }
 
-// For a child who has complete consent.
+// For a child who has complete consent and no skip.
 pub fn Queue.spot_of(self, child_id: Str) -> Spot {
   claim result is :placed | :reserve(_)
   claim (result is :placed) == @holders().has(child_id)

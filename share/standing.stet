@@ -6,7 +6,7 @@ import ./consent { Choice, Seat, Status, Voice, choice_of, decide, is_needed, sa
 import ./queue { Spot }
 
 // `missing` has the seats whose answer is needed and hasn't been given. The `status` is only
-// about consent, so a child who is `allowed` may still be a reserve.
+// about consent, so a child who is `allowed` may still be a reserve, or be skipping the session.
 pub data Standing {
   day: Date,
   age: Int,
@@ -15,6 +15,7 @@ pub data Standing {
   missing: List<Seat>,
   reason: Text,
   spot: Spot = :unlimited,
+  skipped_by: Text? = none,  // a name
 }
 
 pub fn Standing.new(club_ages: Ages, details: Details, day: Date, voices: [Voice]) -> Standing {
@@ -42,13 +43,22 @@ pub fn Standing.new(club_ages: Ages, details: Details, day: Date, voices: [Voice
 }
 
 pub fn Standing.may_take_part(self) -> Bool {
-  // Nobody is let in without complete consent, or without a place where there's a limit.
-  claim result == (@status is :allowed and @spot is not :reserve(_) and @spot is not :outside(_))
+  // Nobody is let in without complete consent, without a place where there's a limit, or to a
+  // session that they're skipping.
+  claim result
+    == (@status is :allowed
+      and @spot is not :reserve(_)
+      and @spot is not :outside(_)
+      and @skipped_by is none)
 
-  @status is :allowed and @spot is :unlimited | :placed
+  @status is :allowed and @spot is :unlimited | :placed and @skipped_by is none
 }
 
-pub fn Standing.waits_for(self, seat: Seat) -> Bool { @status is :waiting and @missing.has(seat) }
+// A no is shown in place of a skip.
+pub fn Standing.is_not_coming(self) -> Bool { @skipped_by is not none and @status is not :blocked }
+
+pub fn Standing.is_waiting(self) -> Bool { @status is :waiting and @skipped_by is none }
+pub fn Standing.waits_for(self, seat: Seat) -> Bool { @is_waiting() and @missing.has(seat) }
 
 // This names only those whose answer counts.
 fn who_said(choice: Choice, stage: Stage, voices: [Voice]) -> Text {
@@ -83,7 +93,7 @@ pub spec fn Facts.status(self) -> Status {
   :allowed
 }
 
-// This covers all but the wording of the `reason`, and the `spot`.
+// This covers all but the wording of the `reason`, the `spot` and the skip.
 pub spec fn Standing.follows_from(self, facts: Facts) -> Bool {
   @day == facts.day
     and @age == age_on(facts.born, facts.day)

@@ -10,7 +10,7 @@ import ../share/consent { Seat }
 import ../share/listing { Listing }
 import ./facts
 import ./roles { Role }
-import ./state { Activity, Answer, Ending, Invitation, State }
+import ./state { Activity, Answer, Ending, Invitation, SkipLog, State }
 
 // Who is asking, and when. Only this module can make one, so no query can ask as someone else.
 pub check Viewer { pub readonly id: Text, pub readonly is_leader: Bool, pub readonly today: Date }
@@ -303,4 +303,24 @@ pub fn seat_to_answer_in(db: State, viewer: Viewer, child_id: Str) -> Seat {
   db.seat_of(child_id, viewer.id) else fail calls.forbidden(
     "Only a child and their parents can answer, each from their own account."
   )
+}
+
+// ## Skips
+
+// One child's logs for one activity, by the session's date.
+pub fn skips(db: State, viewer: Viewer, activity_id: Str, child_id: Str) -> Map<Date, SkipLog> {
+  claim if facts.may_see(db, viewer, child_id) {
+    facts.are_saved_skips(result, db, activity_id, child_id)
+  }
+
+  if not viewer.is_leader and db.seat_of(child_id, viewer.id) is none { return Map() }
+  keys = db.skips.keys_in(:under((child_id, activity_id)))
+  Map.of(keys, key => (key.2, skip_log_at(db, viewer, key)))
+}
+
+fn skip_log_at(db: State, viewer: Viewer, key: (Text, Text, Date)) -> SkipLog {
+  claim facts.saved_skips(db, key) == result
+
+  if db.skips.get(key) is some(stored) and open(db, viewer, stored) is some(log) { return log }
+  panic("the store's rules file each skip under its child")
 }

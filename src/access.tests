@@ -15,6 +15,7 @@ import ./samples { climbing, day, ivy, jon, maya, terms_of, theo }
 import ./reminders
 import ./reset
 import ./activities
+import ./skips
 
 // This fails if a user can see or change what's another's, or use what's only for leaders. It finds
 // each export by itself. Whatever the app is meant to share is listed here.
@@ -205,6 +206,8 @@ fn set_up_family(parent: TestClient, name: Str) -> List<TestClient> {
 
   // The two families answer differently, so that each has counts of its own.
   say(parent, if name == access_test.names[0] { :yes } else { :no })
+  form = copy parent.send(Server.answers.mine())[0]
+  parent.send(Server.skips.make(form.activity.id, id, Seen.of(form.plans[1])))
   parent.send(inviting(id, :parent, "aunt-{name}"))
   aunt.send(Server.family.decline(id))
   parent.send(inviting(id, :parent, "aunt-{name}"))

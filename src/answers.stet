@@ -7,11 +7,13 @@ import ../share/ages { birthday_in }
 import ../share/child { Child }
 import ../share/consent { Cause, Choice, Seat, is_needed }
 import ../share/listing { Listing }
+import ../share/skipping { Plan }
 import ../share/standing { Standing }
 import ../share/terms { Terms }
 import ./access { Viewer }
 import ./facts { Occasion }
 import ./sheet { Sheet }
+import ./skips
 import ./state { Answer, State }
 
 // What someone saw when they answered. If the terms have changed since, they'd be agreeing to
@@ -34,6 +36,7 @@ pub data Form {
   canceled_sessions: List<Standing>,
   seat: Seat?,
   question: Question?,
+  plans: List<Plan>,    // for each session that the viewer may skip, or undo the skip of
   ended_by: Cause?,     // why the viewer's latest answer, a yes, no longer counts
   needs_account: Bool,  // The child has a say, but no account to answer from.
   enters_range: Date?,  // a coming birthday that brings them into the activity's range
@@ -116,6 +119,7 @@ fn form_from(db: State, viewer: Viewer, record: Sheet) -> Form {
     } else {
       none
     },
+    plans: if seat is some(own) { skips.plans_for(record, own, coming) } else { [] },
     ended_by: if seat is some(own) and record.word_of(viewer.id, own) is :ended(cause) {
       cause
     } else {

@@ -10,7 +10,7 @@ import ../share/queue { Spot }
 import ../share/standing { Facts, Standing, joint_answer }
 import ../share/terms { AgeRange }
 import ./access { FormerRecord, Viewer }
-import ./state { Answer, Ending, State }
+import ./state { Answer, Ending, SkipLog, State }
 
 spec fn inside<T: Copy>(row: Private<T>?) -> T? {
   stored = row else return none
@@ -145,7 +145,7 @@ pub spec fn is_on_register(
     and is_in_range(range, child_on(db, subject, day, today).details.born, day)
 }
 
-// ## Answers
+// ## Answers and skips
 
 pub spec fn saved_answer(db: State, key: (Text, Text, Text)) -> Answer? {
   inside(db.answers.row(key))
@@ -165,6 +165,21 @@ pub spec fn are_saved_answers(
     and (every j in 0..answers.size {
       every i in 0..j { answers[i].0 < answers[j].0 }
     })
+}
+
+pub spec fn saved_skips(db: State, key: (Text, Text, Date)) -> SkipLog? {
+  inside(db.skips.row(key))
+}
+
+pub spec fn are_saved_skips(
+  logs: Map<Date, SkipLog>,
+  db: State,
+  activity_id: Str,
+  child_id: Str,
+) -> Bool {
+  every day: Date {
+    logs.get(day) == saved_skips(db, (child_id, activity_id, day))
+  }
 }
 
 // One child and one activity on one `day`, as they're seen `today`.
@@ -238,16 +253,25 @@ pub spec fn Occasion.facts(self, db: State) -> Facts {
   }
 }
 
-// A child with complete consent has their turn in the session's queue, and any other is shown how
-// many places are left.
+// A session is skipped if the last thing in its log is a skip.
+pub spec fn Occasion.is_skipped(self, db: State) -> Bool {
+  saved_skips(db, (@child.id, @activity_id, @day)) is some(log)
+    and log.entries.last() is some(entry)
+    and entry.move is :skip
+}
+
+// A child with complete consent and no skip has their turn in the session's queue, and any other is
+// shown how many places are left.
 pub spec fn Occasion.spot(self, db: State, status: Status) -> Spot {
   queue = db.queues.row((@activity_id, @day)) else return :unlimited
-  if status is :allowed { return queue.spot_of(@child.id) }
+  if status is :allowed and not @is_skipped(db) { return queue.spot_of(@child.id) }
   :outside(if queue.children.size < queue.places { queue.places - queue.children.size } else { 0 })
 }
 
 pub spec fn Occasion.has_standing(self, db: State, shown: Standing) -> Bool {
-  shown.follows_from(@facts(db)) and shown.spot == @spot(db, shown.status)
+  shown.follows_from(@facts(db))
+    and shown.spot == @spot(db, shown.status)
+    and (shown.skipped_by is not none) == @is_skipped(db)
 }
 
 // ## A change of the ages

@@ -4,7 +4,7 @@ import ./queues { full_club, ivy_before_jon }
 import ./siblings { say_for, set_canceled, set_disabled, set_places }
 
 // Returns each mail that the change causes, as its recipient, the child and the dates in March.
-fn mail_from(change: fn()) -> List<Text> {
+pub fn mail_from(change: fn()) -> List<Text> {
   wait(1m)  // Earlier mail goes out first.
   since = checkpoint()
   change()

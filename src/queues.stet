@@ -1,5 +1,5 @@
-// Keeps each session's queue in step with who has complete consent. This runs as part of every
-// change, so a child joins or leaves whatever brought that about.
+// Keeps each session's queue in step with who has complete consent and no skip. This runs as part
+// of every change, so a child joins or leaves whatever brought that about.
 part proofs/queues
 
 import time { Date }
@@ -167,7 +167,7 @@ fn settled_on(db: State, queue: Queue, places: Places, sheets: [Sheet], day: Dat
   for done, record in sheets {
     invariant if are_sound(sheets, db) { are_sorted_out(leaving, ready, db, sheets[..done], day) }
 
-    if record.has_consent_on(db, day) {
+    if record.belongs_in_queue_on(db, day) {
       ready.push(record.child.id)
     } else {
       leaving.push(record.child.id)
@@ -204,6 +204,10 @@ fn affects_child(before: State, after: State, activity_id: Str, child_id: Str) -
     and after.answers.all_changes(
       before.answers,
       (key, _, _) => key.0 != activity_id or key.1 != child_id,
+    )
+    and after.skips.all_changes(
+      before.skips,
+      (key, _, _) => key.0 != child_id or key.1 != activity_id,
     ))
 }
 
@@ -244,7 +248,8 @@ spec fn limit_for(db: State, key: (Text, Date)) -> Places? {
   if saved.terms.schedule.runs_on(key.1) { saved.places } else { none }
 }
 
-// A child belongs in a session's queue if they're on its register with complete consent.
+// A child belongs in a session's queue if they're on its register with complete consent and no
+// skip.
 spec fn belongs(db: State, key: (Text, Date), child_id: Text, today: Date) -> Bool {
   opaque
 
@@ -253,6 +258,7 @@ spec fn belongs(db: State, key: (Text, Date), child_id: Text, today: Date) -> Bo
     and facts.saved_child(db, child_id) is some(subject)
     and facts.is_on_register(db, saved.terms.age_range, subject, day, today)
     and Occasion { activity_id, child: subject, day, today }.facts(db).status() is :allowed
+    and not Occasion { activity_id, child: subject, day, today }.is_skipped(db)
 }
 
 // A new club's queues are settled, and so are those of a release that had no limits.

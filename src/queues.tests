@@ -78,7 +78,7 @@ test "each session has its own queue, in the order that consent became complete"
         .map(it => it.name)
       == ["Maya"]
     expect leader.send(Server.registers.of_day(march(17))).registers[0].tally
-      == registers.Tally { allowed: 2, reserves: 1, waiting: 1, blocked: 0 }
+      == registers.Tally { allowed: 2, reserves: 1, waiting: 1, not_coming: 0, blocked: 0 }
 
     for (name, child_id) in [("maya", ids.maya), ("cy", ids.ivy), ("bo", ids.maya)] {
       say_for(name, child_id, :yes)
@@ -107,7 +107,7 @@ test "nothing that a reserve's parent is sent names those who have the places" w
     }
 
     expect ann.send(Server.registers.next_sessions())[0].tally
-      == registers.Tally { allowed: 0, reserves: 2, waiting: 0, blocked: 0 }
+      == registers.Tally { allowed: 0, reserves: 2, waiting: 0, not_coming: 0, blocked: 0 }
   })
 }
 

@@ -2,7 +2,6 @@
 // just their own.
 import time { Date }
 import server/backend { Now, User }
-import ../share/consent { Status }
 import ../share/listing { Listing }
 import ../share/queue { Places }
 import ../share/standing { Standing }
@@ -14,8 +13,9 @@ import ./state { State }
 
 pub data Entry { child_id: Text, name: Text, standing: Standing }
 
-// Those who are `allowed` may take part. The `reserves` have complete consent, but no place.
-pub data Tally { allowed: Int, reserves: Int, waiting: Int, blocked: Int }
+// Those who are `allowed` may take part. The `reserves` have complete consent, but no place. A
+// child who is skipping the session is `not_coming`, unless they're `blocked`.
+pub data Tally { allowed: Int, reserves: Int, waiting: Int, not_coming: Int, blocked: Int }
 
 // A session that's canceled has no entries. `places` is that day's limit.
 pub data Register { activity: Listing, places: Places?, entries: List<Entry>, tally: Tally }
@@ -150,13 +150,10 @@ fn tally_of(entries: [Entry]) -> Tally {
   Tally {
     allowed: entries.count(entry => entry.standing.may_take_part()),
     reserves: entries.count(entry => entry.standing.spot is :reserve(_)),
-    waiting: count(entries, :waiting),
-    blocked: count(entries, :blocked),
+    waiting: entries.count(entry => entry.standing.is_waiting()),
+    not_coming: entries.count(entry => entry.standing.is_not_coming()),
+    blocked: entries.count(entry => entry.standing.status is :blocked),
   }
-}
-
-fn count(entries: [Entry], status: Status) -> Int {
-  entries.count(entry => entry.standing.status == status)
 }
 
 // ## What a register has to be
@@ -230,7 +227,12 @@ spec fn Entry.is_right(self, db: State, activity_id: Str, day: Date, today: Date
 spec fn Tally.counts(self, entries: [Entry]) -> Bool {
   @allowed == entries.count(entry => entry.standing.may_take_part())
     and @reserves == entries.count(entry => entry.standing.spot is :reserve(_))
-    and @waiting == entries.count(entry => entry.standing.status is :waiting)
+    and @waiting == entries.count(
+      entry => entry.standing.status is :waiting and entry.standing.skipped_by is none
+    )
+    and @not_coming == entries.count(
+      entry => entry.standing.status is not :blocked and entry.standing.skipped_by is not none
+    )
     and @blocked == entries.count(entry => entry.standing.status is :blocked)
 }
 

@@ -32,7 +32,8 @@ export mutation send(_: Staff, edit db: State, edit tx: Tx, activity_id: Text) -
   sent
 }
 
-// Nobody is chased about a session that's canceled, or that someone else has already blocked.
+// Nobody is chased about a session that's canceled or skipped, or that someone else has already
+// blocked.
 fn awaited(db: State, record: Sheet) -> List<Text> {
   sessions = record.coming(db).filter(it => not record.activity.canceled.has(it.day))
   family = db.family_of(record.child.id)

@@ -16,6 +16,7 @@ import ./planning
 import ./registers
 import ./reminders
 import ./reset
+import ./skips
 import ./state { database }
 
 // To keep one user from filling the server, add `calls_per_tenant` (`stet doc OVERLOAD`).
@@ -40,6 +41,7 @@ pub fn add(edit router: backend.Router) {
   registers.add_routes(edit router)
   reminders.add_routes(edit router)
   reset.add_routes(edit router)
+  skips.add_routes(edit router)
   backend.add_sign_out(edit router, database)
   router.background(() => account_mail.send_codes(database))
   router.background(() => account_mail.send_links(database))

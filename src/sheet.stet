@@ -9,7 +9,7 @@ import ../share/queue { Spot }
 import ../share/standing { Facts, Standing }
 import ./access { FormerRecord, Viewer }
 import ./facts { Occasion }
-import ./state { Answer, State }
+import ./state { Answer, SkipEntry, SkipLog, State }
 
 // An account that's tied to the child. Answers from any other don't count.
 data Answerer { id: Text, seat: Seat, name: Text }
@@ -20,6 +20,7 @@ pub type Sheet {
   family: List<Answerer>,
   former_records: List<FormerRecord>,  // oldest first
   answers: List<(Text, Answer)>,       // with their ids, oldest first
+  skips: Map<Date, SkipLog>,
   pub readonly today: Date,
 }
 
@@ -30,17 +31,20 @@ pub fn Sheet.new(db: State, viewer: Viewer, subject: Child, activity: Listing) -
   family = answerers(db, subject, db.family_of(subject.id))
   former_records = access.former_records(db, viewer, subject.id)
   answers = access.answers(db, viewer, activity.id, subject.id)
-  Sheet { child: subject, activity, family, former_records, answers, today: viewer.today }
+  skips = access.skips(db, viewer, activity.id, subject.id)
+  Sheet { child: subject, activity, family, former_records, answers, skips, today: viewer.today }
 }
 
 fn answerers(db: State, subject: Child, family: [(Text, Seat)]) -> List<Answerer> {
   family.map(((id, seat)) => Answerer { id, seat, name: name_in(db, subject, id, seat) })
 }
 
-// Whether the sheet has just the family, the former records and the answers that are saved.
+// Whether the sheet has just the family, the former records, the answers and the skips that are
+// saved.
 pub spec fn Sheet.is_from(self, db: State, today: Date) -> Bool {
   @today == today
     and facts.are_saved_answers(@answers, db, @activity.id, @child.id)
+    and facts.are_saved_skips(@skips, db, @activity.id, @child.id)
     and facts.are_former_records(@former_records, db, @child.id)
     and (every member in @family { db.ties.row((@child.id, member.id)) == member.seat })
     and (every id: Text {
@@ -168,31 +172,45 @@ pub fn Sheet.times_answered_by(self, account_id: Str) -> Int {
   @answers.count(((_, answer)) => answer.account_id == account_id)
 }
 
+// Each skip and undo of one session, with the oldest first.
+pub fn Sheet.skips_on(self, day: Date) -> List<SkipEntry> { @skips.get(day)?.entries else [] }
+
+// The name of whoever has skipped this session, unless that has been undone.
+fn Sheet.skipper_on(self, db: State, day: Date) -> Text? {
+  claim if @is_from(db, @today) { (result is not none) == @occasion(day).is_skipped(db) }
+
+  last = try (try @skips.get(day)).entries.last()
+  if last.move is :skip { name_in(db, @child, last.account_id, last.seat) } else { none }
+}
+
 // A day that has passed keeps the record and the answers that it ended with, apart from the names.
 pub fn Sheet.standing_on(self, db: State, day: Date) -> Standing {
   claim if @is_from(db, @today) { @occasion(day).has_standing(db, result) }
 
   var standing = @standing_under(db, db.ages_on(day), day)
+  standing.skipped_by = @skipper_on(db, day)
   standing.spot = @spot_on(db, day, standing.status)
   standing
 }
 
 fn Sheet.spot_on(self, db: State, day: Date, status: Status) -> Spot {
-  claim result == @occasion(day).spot(db, status)
+  claim if @is_from(db, @today) { result == @occasion(day).spot(db, status) }
 
+  is_queued = status is :allowed and @skipper_on(db, day) is none
   spot = db.queues.read((@activity.id, day), queue => {
-    if status is :allowed { queue.spot_of(@child.id) } else { Spot.outside(queue.places_left()) }
+    if is_queued { queue.spot_of(@child.id) } else { Spot.outside(queue.places_left()) }
   })
 
   spot else :unlimited
 }
 
-// Whether the child is on the session's register with complete consent, and so belongs in its
-// queue.
-pub fn Sheet.has_consent_on(self, db: State, day: Date) -> Bool {
+// Whether the child is on the session's register with complete consent and no skip.
+pub fn Sheet.belongs_in_queue_on(self, db: State, day: Date) -> Bool {
   claim if @is_from(db, @today) { result == @is_ready_on(db, day) }
 
-  @is_on_register(db, day) and @standing_under(db, db.ages_on(day), day).status is :allowed
+  @is_on_register(db, day)
+    and @standing_under(db, db.ages_on(day), day).status is :allowed
+    and @skipper_on(db, day) is none
 }
 
 pub spec fn Sheet.is_ready_on(self, db: State, day: Date) -> Bool {
@@ -200,6 +218,7 @@ pub spec fn Sheet.is_ready_on(self, db: State, day: Date) -> Bool {
 
   facts.is_on_register(db, @activity.terms.age_range, @child, day, @today)
     and @occasion(day).facts(db).status() is :allowed
+    and not @occasion(day).is_skipped(db)
 }
 
 fn Sheet.standing_under(self, db: State, club_ages: Ages, day: Date) -> Standing {

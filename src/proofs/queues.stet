@@ -34,6 +34,7 @@ spec fn is_one_change(before: State, after: State) -> Bool {
     and after.ties.has_same_origin(before.ties)
     and after.amendments.has_same_origin(before.amendments)
     and after.answers.has_same_origin(before.answers)
+    and after.skips.has_same_origin(before.skips)
 }
 
 spec fn has_same_ages(before: State, after: State) -> Bool {
@@ -41,12 +42,17 @@ spec fn has_same_ages(before: State, after: State) -> Bool {
 }
 
 spec fn has_same_rows(before: State, after: State, activity_id: Str, child_id: Str) -> Bool {
-  after.children.row(child_id) == before.children.row(child_id) and every id: Text {
-    after.ties.row((child_id, id)) == before.ties.row((child_id, id))
-      and after.amendments.row((child_id, id)) == before.amendments.row((child_id, id))
-      and after.answers.row((activity_id, child_id, id))
-        == before.answers.row((activity_id, child_id, id))
-  }
+  after.children.row(child_id) == before.children.row(child_id)
+    and (every day: Date {
+      after.skips.row((child_id, activity_id, day))
+        == before.skips.row((child_id, activity_id, day))
+    })
+    and every id: Text {
+      after.ties.row((child_id, id)) == before.ties.row((child_id, id))
+        and after.amendments.row((child_id, id)) == before.amendments.row((child_id, id))
+        and after.answers.row((activity_id, child_id, id))
+          == before.answers.row((activity_id, child_id, id))
+    }
 }
 
 spec fn is_unaffected(before: State, after: State, activity_id: Text, child_id: Text) -> Bool {

@@ -1,0 +1,88 @@
+// Skipping one session, and undoing that.
+import calls { Seen }
+import time { Date }
+import server/backend { Tx }
+import server/private_rows { Private }
+import ../share/consent { Seat, is_needed }
+import ../share/skipping { Plan, Stake }
+import ../share/standing { Standing }
+import ./access
+import ./sheet { Sheet }
+import ./state { SkipEntry, SkipLog, State }
+
+// One for each of these sessions that someone in this seat has a say in.
+pub fn plans_for(record: Sheet, seat: Seat, sessions: [Standing]) -> List<Plan> {
+  sessions.filter(it => is_needed(seat, it.stage)).map(it => plan_for(record, it))
+}
+
+fn plan_for(record: Sheet, session: Standing) -> Plan {
+  Plan {
+    day: session.day,
+    next_move: if session.skipped_by is none { :skip } else { :undo },
+    stake: match session.spot {
+      :placed => Stake.place
+      :reserve(_) => :reserve_number
+      :unlimited | :outside(_) => :nothing
+    },
+    moves_made: record.skips_on(session.day).size,
+  }
+}
+
+// Makes the plan's next move, in the name of whoever is signed in.
+export mutation make(
+  edit db: State,
+  edit tx: Tx,
+  activity_id: Text,
+  child_id: Text,
+  seen: Seen<Plan>,
+) {
+  (viewer, day) = (access.writer(db, tx), seen.value.day)
+  record =
+    Sheet(db, viewer, access.child(db, viewer, child_id), access.activity(db, viewer, activity_id))
+  seat = access.seat_to_answer_in(db, viewer, child_id)
+  check_is_coming_session(db, record, day)
+  session = record.standing_on(db, day)
+  check_has_a_say(seat, session, record.child.details.name)
+  seen.check_unchanged(plan_for(record, session))
+
+  entry = SkipEntry {
+    account_id: tx.user_id,
+    seat,
+    move: seen.value.next_move,
+    at: tx.now,
+    title: record.activity.terms.title,
+  }
+
+  log = SkipLog { entries: record.skips_on(day) + [entry] }
+  db.skips.put((child_id, activity_id, day), Private(child_id, log))
+}
+
+fn check_is_coming_session(db: State, record: Sheet, day: Date) {
+  name = record.child.details.name
+  if not record.activity.terms.schedule.days().has(day) {
+    fail calls.invalid("This activity has no session on that date.")
+  }
+
+  if day < record.today {
+    fail calls.invalid("That session's date has already passed.")
+  }
+
+  if record.child.membership is not :member(_) {
+    fail calls.invalid("{name} isn't in the club at the moment.")
+  }
+
+  if not record.is_on_register(db, day) {
+    fail calls.invalid("{name} is outside this activity's age range on that date.")
+  }
+}
+
+// A skip keeps a child out much as a no does, so it takes the same say.
+fn check_has_a_say(seat: Seat, session: Standing, name: Str) {
+  if is_needed(seat, session.stage) { return }
+  fail calls.forbidden(match seat {
+    :parent =>
+      "{name} is old enough to decide alone on that date, so only they can skip it or undo that."
+    :young_person =>
+      "You aren't old enough to be asked on that date, so only a parent can skip it or undo that."
+  })
+}
