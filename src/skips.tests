@@ -1,15 +1,24 @@
 import calls { ExportCall }
-import server/scenarios { kill, start }
+import tasks
+import server/scenarios { anonymous, kill, start }
 import ../share/queue { Spot }
 import ../share/skipping { Move }
+import ../share/terms { AgeRange, Terms }
 import ./account { signed_in }
+import ./birthdays
+import ./club
+import ./family { unlinking }
 import ./main { play, skip_days }
 import ./promotions { mail_from }
-import ./queues { ivy_before_jon, line_on_march }
+import ./queues { full_club, ivy_before_jon, line_on_march }
 import ./registers { Tally }
 import ./reminders
-import ./samples { climbing, march }
-import ./siblings { form_of, on_march, say_for, set_canceled, three_families }
+import ./planning { listed }
+import ./samples { climbing, march, terms_of }
+import ./siblings {
+  form_of, mark_as_left, on_march, say_for, set_canceled, set_disabled, set_places, take_back,
+  three_families,
+}
 
 // The call that this person's form for climbing would send, for a day in March.
 pub fn moving(name: Str, child_id: Str, move: Move, day: Int) -> ExportCall<()> {
@@ -160,5 +169,158 @@ test "a session can be skipped on its day, but not after, and nor can a day with
     expect signed_in("cy")
         .send(made_up(ids.climbing, ids.ivy, 11, next_move: each(Move.all))) fails e
       and e.message == "This activity has no session on that date."
+  })
+}
+
+// ## Who may, and when
+
+test "only someone whose answer is needed that day can skip it, or undo a skip" with scenarios {
+  play(() => {
+    ids = three_families(climbing())
+    expect form_of("ann", ids.theo).plans.map(it => it.day.day) == [3, 10, 17]
+    expect form_of("maya", ids.maya).plans.map(it => it.day.day) == [17, 24, 31]
+    expect form_of("admin", ids.maya).plans.is_empty()
+
+    move = each(Move.all)
+    if move is :undo {
+      skip("theo", ids.theo, 24)
+      skip("ann", ids.maya, 10)
+    }
+
+    (for_theo, for_maya) = (moving("theo", ids.theo, move, 24), moving("ann", ids.maya, move, 10))
+    expect signed_in("ann").send(for_theo) fails e and e.message.contains("decide alone")
+    expect signed_in("maya").send(for_maya) fails e and e.message.contains("only a parent")
+    expect signed_in("admin").send(for_maya) fails e and e.kind is :forbidden
+    expect signed_in(each("cy", "theo")).send(for_maya) fails e and e.kind is :not_found
+    expect anonymous().send(for_maya) fails e and e.kind is :signed_out
+    expect signed_in("bo").send(for_maya) succeeds
+  })
+}
+
+test "a session that isn't one of the child's can't be skipped" with scenarios {
+  play(() => {
+    ids = three_families(Terms { ..climbing(), age_range: AgeRange { youngest: 12 } })
+    expect signed_in("ann").send(made_up(ids.climbing, ids.maya, 10)) fails e
+      and e.message == "Maya is outside this activity's age range on that date."
+    mark_as_left(ids.maya)
+    expect signed_in("ann").send(made_up(ids.climbing, ids.maya, 17)) fails e
+      and e.message == "Maya isn't in the club at the moment."
+  })
+}
+
+test "a canceled session can be skipped, which moves its queue with no mail" with scenarios {
+  play(() => {
+    ids = ivy_before_jon()
+    expect mail_from(() => {
+      set_canceled(ids.climbing, [10], true)
+      skip("cy", ids.ivy, 10)
+      set_canceled(ids.climbing, [10], false)
+    }).is_empty()
+
+    expect [10, 17].map(line_on_march) == ["Jon", "Ivy, 1: Jon"]
+  })
+}
+
+test "a skip outlasts its maker's say, and whoever has one can undo it" with scenarios {
+  play(() => {
+    ids = three_families(climbing())
+    skip("bo", ids.theo, 10)
+    match each("unlinking", "disabling", "leaving", "ages") {
+      "unlinking" => signed_in("admin").send(unlinking(ids.theo, "bo"))
+      "disabling" => set_disabled("bo", true)
+      "leaving" => {
+        mark_as_left(ids.theo)
+        take_back(ids.theo)
+      }
+      else => club.set_ages(signed_in("admin"), 12, 15)
+    }
+
+    expect month_of(ids.theo) == "waiting, not coming (bo), waiting, waiting, waiting"
+    undo("theo", ids.theo, 10)
+    expect on_march(10, ids.theo).is_waiting()
+  })
+}
+
+// ## What a skip leaves alone
+
+test "a skip doesn't reach a sibling, or another activity on the same day" with scenarios {
+  play(() => {
+    (ids, _) = (three_families(climbing()), listed(terms_of("Quiz", "2027-03-10")))
+    skip("ann", ids.maya, 10)
+    registers = signed_in("admin").send(Server.registers.of_day(march(10))).registers
+    expect registers.map(
+      it => it.entries
+        .filter(entry => entry.standing.is_not_coming())
+        .map(entry => entry.name)
+        .join(", ")
+    ) == ["Maya", ""]
+  })
+}
+
+test "birthday warnings take no notice of skips" with scenarios {
+  play(() => {
+    ids = three_families(climbing())
+    say_for("ann", ids.maya, :yes)
+    for day in [17, 24, 31] { skip("ann", ids.maya, day) }
+    flagged = signed_in("ann").send(Server.birthdays.coming()).filter(it => it.ends_a_permission)
+    expect flagged.flat_map(it => it.effects).map(it => (it.becomes.day, it.becomes.reason))
+      == [(march(17), "Waiting for Maya")]
+  })
+}
+
+test "a skipped child has no place for a first limit to keep" with scenarios {
+  play(() => {
+    ids = three_families(terms_of("Climbing", "2027-03-10"))
+    for (name, child_id) in [("cy", ids.ivy), ("di", ids.jon)] { say_for(name, child_id, :yes) }
+    skip("di", ids.jon, 10)
+    set_places(ids.climbing, 1)
+    undo("di", ids.jon, 10)
+    expect line_on_march(10) == "Ivy, 1: Jon"
+  })
+}
+
+// ## Screens that are out of date
+
+test "a skip is refused if it would give up something that its form didn't show" with scenarios {
+  play(() => {
+    ids = ivy_before_jon()
+    (unwarned, as_reserve) = (moving("bo", ids.maya, :skip, 3), moving("di", ids.jon, :skip, 3))
+    say_for("ann", ids.maya, :yes)
+    as_second_reserve = moving("bo", ids.maya, :skip, 3)
+    skip("cy", ids.ivy, 3)
+    for (name, call) in [("bo", unwarned), ("di", as_reserve)] {
+      expect signed_in(name).send(call) fails e and e.code == "changed_elsewhere"
+    }
+
+    expect line_on_march(3) == "Jon, 1: Maya"
+    expect signed_in("bo").send(as_second_reserve) succeeds
+  })
+}
+
+test "a skip or an undo that arrives late doesn't overturn a newer one" with scenarios {
+  play(() => {
+    ids = three_families(climbing())
+    late_skip = moving("cy", ids.ivy, :skip, 10)
+    skip("cy", ids.ivy, 10)
+    late_undo = moving("cy", ids.ivy, :undo, 10)
+    undo("cy", ids.ivy, 10)
+    expect signed_in("cy").send(late_skip) fails e and e.code == "changed_elsewhere"
+    skip("cy", ids.ivy, 10)
+    expect signed_in("cy").send(late_undo) fails e and e.code == "changed_elsewhere"
+  })
+}
+
+test "when several people skip at once, each child is skipped once and the rest move up"
+    with scenarios {
+  play(() => {
+    ids = full_club()
+    senders = [("cy", ids.ivy), ("ann", ids.theo), ("theo", ids.theo)]
+    clients = senders.map(((name, _)) => signed_in(name))
+    sent = senders.map(((name, child_id)) => moving(name, child_id, :skip, 10))
+    simulate(only: [], () => {
+      statuses = tasks.map_index(3, i => clients[i].post_call(sent[i]).status())
+      expect statuses[0] == 200 and statuses.sorted() == [200, 200, 400]
+      expect [3, 10].map(line_on_march) == ["Ivy, Jon, 1: Maya, 2: Theo", "Jon, Maya"]
+    })
   })
 }
