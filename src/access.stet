@@ -10,7 +10,7 @@ import ../share/consent { Seat }
 import ../share/listing { Listing }
 import ./facts
 import ./roles { Role }
-import ./state { Activity, Answer, Ending, Invitation, SkipLog, State }
+import ./state { Activity, Answer, Ending, Invitation, SkipEntry, SkipLog, State }
 
 // Who is asking, and when. Only this module can make one, so no query can ask as someone else.
 pub check Viewer { pub readonly id: Text, pub readonly is_leader: Bool, pub readonly today: Date }
@@ -316,6 +316,13 @@ pub fn skips(db: State, viewer: Viewer, activity_id: Str, child_id: Str) -> Map<
   if not viewer.is_leader and db.seat_of(child_id, viewer.id) is none { return Map() }
   keys = db.skips.keys_in(:under((child_id, activity_id)))
   Map.of(keys, key => (key.2, skip_log_at(db, viewer, key)))
+}
+
+// Each skip and undo for a child, with its session's date, even if the activity has been deleted.
+pub fn all_skips(db: State, viewer: Viewer, child_id: Str) -> List<(Date, SkipEntry)> {
+  if not viewer.is_leader and db.seat_of(child_id, viewer.id) is none { return [] }
+  db.skips.keys_in(:under(child_id))
+    .flat_map(key => skip_log_at(db, viewer, key).entries.map(entry => (key.2, copy entry)))
 }
 
 fn skip_log_at(db: State, viewer: Viewer, key: (Text, Text, Date)) -> SkipLog {

@@ -1,11 +1,15 @@
+import calls { Seen }
 import test_tabs { css }
 import server/scenarios { wait }
 import ./account { signed_in }
+import ./activities
 import ./answers { answering, household, say }
 import ./family { unlinking }
 import ./main { play }
 import ./planning { listed }
-import ./samples { climbing, maya }
+import ./samples { climbing, march, maya }
+import ./siblings { say_for, three_families }
+import ./skips { moving, skip, undo }
 
 test "the record keeps every change of mind, even from an unlinked account"
     with scenarios, test_tabs {
@@ -48,6 +52,58 @@ test "a no is kept, and only once, even if the server crashes or its disk fails"
     (same_call, no) = (home.ann.with_header("idempotency-key", "k1"), answering(home.ann, :no))
     _ = simulate(() => same_call.post_call(no))
     same_call.send(no)
-    expect home.bo.send(Server.history.of_child(home.child_id)).map(it => it.choice) == [:no]
+    expect home.bo.send(Server.history.of_child(home.child_id)).map(it => it.act) == [:said(:no)]
+  })
+}
+
+test "the record has each skip and undo among the answers, with who made it and when"
+    with scenarios, test_tabs {
+  play(() => {
+    ivy = three_families(climbing()).ivy
+    say_for("cy", ivy, :yes)
+    wait(1h)
+    skip("cy", ivy, 10)
+    wait(1h)
+    say_for("cy", ivy, :yes)
+    wait(1h)
+    undo("cy", ivy, 10)
+    tab = signed_in("cy").open_tab("/children/{ivy}")
+    expect tab.texts(css(".history .status, .history small")) == [
+      "cy undid the skip of Climbing on Mar 10, 2027",
+      "Mar 1, 2027, 12:00 PM",
+      "cy said yes to Climbing",
+      "Mar 1, 2027, 11:00 AM",
+      "cy skipped Climbing on Mar 10, 2027",
+      "Mar 1, 2027, 10:00 AM",
+      "cy said yes to Climbing",
+      "Mar 1, 2027, 9:00 AM",
+    ]
+  })
+}
+
+test "an activity that has only been skipped can be deleted, and the record keeps the skip"
+    with scenarios {
+  play(() => {
+    (ids, leader) = (three_families(climbing(), places: 1), signed_in("admin"))
+    skip("theo", ids.theo, 10)
+    leader.send(Server.planning.remove(Seen.of(leader.send(Server.activities.one(ids.climbing)))))
+    record = signed_in("ann").send(Server.history.of_child(ids.theo))
+    expect record.map(it => (it.name, it.act, it.title))
+      == [("Theo", :moved(:skip, march(10)), "Climbing")]
+    expect signed_in("ann").send(Server.history.of_child(ids.maya)).is_empty()
+  })
+}
+
+test "a skip is kept, and only once, even if the server crashes or its disk fails" with scenarios {
+  play(() => {
+    (home, _) = (household(maya()), listed(climbing(), places: 1))
+    say(home.ann, :yes)
+    same_call = home.ann.with_header("idempotency-key", "k1")
+    skipping = moving("ann", home.child_id, :skip, 10)
+    _ = simulate(() => same_call.post_call(skipping))
+    same_call.send(skipping)
+    expect home.bo.send(Server.history.of_child(home.child_id)).map(it => it.act)
+      == [:moved(:skip, march(10)), :said(:yes)]
+    expect home.bo.send(Server.answers.mine())[0].sessions[1].spot == :outside(1)
   })
 }

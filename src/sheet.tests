@@ -67,7 +67,7 @@ test "a no that waits for a slow yes is still sent if they leave the screen"
     tab.click("Birthdays")
     expect home.ann.send(record).is_empty()
     wait(45s)
-    expect home.ann.send(record).map(it => it.choice) == [:no, :yes]
+    expect home.ann.send(record).map(it => it.act) == [:said(:no), :said(:yes)]
   })
 }
 

@@ -1,4 +1,4 @@
-// The record of a child's answers.
+// The record of a child's answers, skips and undos.
 import locale
 import ../../src/history { Event }
 
@@ -16,10 +16,10 @@ pub view HistorySection(events: List<Event>) {
           <div>
             <span
               class="status"
-              class.success={entry.choice is :yes}
-              class.danger={entry.choice is :no}
+              class.success={entry.act is :said(:yes)}
+              class.danger={entry.act is :said(:no)}
             >
-              "{entry.name} said {entry.choice.name} to {entry.title}"
+              {describe(entry)}
             </span>
             <small>{locale.date_time(entry.at)}</small>
           </div>
@@ -31,4 +31,12 @@ pub view HistorySection(events: List<Event>) {
       <div><button on.click={@shows_all = true}>"Show all {events.size}"</button></div>
     }
   </section>
+}
+
+fn describe(entry: Event) -> Text {
+  match entry.act {
+    :said(choice) => "{entry.name} said {choice.name} to {entry.title}"
+    :moved(:skip, day) => "{entry.name} skipped {entry.title} on {locale.date(day)}"
+    :moved(:undo, day) => "{entry.name} undid the skip of {entry.title} on {locale.date(day)}"
+  }
 }
