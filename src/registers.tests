@@ -10,6 +10,8 @@ import ./family { linked }
 import ./main { play, skip_days }
 import ./planning { listed }
 import ./samples { climbing, day, maya, terms_of, theo }
+import ./siblings { say_for, three_families }
+import ./skips { skip }
 import ./birthdays
 
 // For climbing, Maya has a parent's yes. Theo wants to go, but his parent Cy has said no. Nobody
@@ -161,5 +163,30 @@ test "a child who leaves is off today's register, and nobody is asked about them
       == ["Theo"]
     expect leader.send(Server.birthdays.coming()).map(it => it.name) == ["Theo"]
     expect home.ann.send(late) fails e and e.message == "Maya isn't in the club at the moment."
+  })
+}
+
+test "a register shows who isn't coming and who said so, in print too, and counts them apart"
+    with scenarios, test_tabs {
+  play(() => {
+    ids = three_families(climbing())
+    for (name, child_id) in [("cy", ids.ivy), ("di", ids.jon)] { say_for(name, child_id, :yes) }
+    say_for("theo", ids.theo, :no)
+    for (name, child_id) in [("cy", ids.ivy), ("bo", ids.maya), ("ann", ids.theo)] {
+      skip(name, child_id, 10)
+    }
+
+    tab = signed_in("admin").open_tab("/")
+    expect rows_on(tab, "2027-03-10") == [
+      "Ivy | Not coming | Skipped by cy | Parent decides | 9",
+      "Jon | May take part | di said yes | Parent decides | 10",
+      "Maya | Not coming | Skipped by bo | Parent decides | 11",
+      "Theo | Blocked | Theo said no | Both agree | 15",
+    ]
+    expect tab.texts(css(".tally .status")) == ["1 may take part", "2 not coming", "1 blocked"]
+    tab.click(css("th button", text: "Status"))
+    expect tab.texts(css("tbody .row-link")) == ["Jon", "Ivy", "Maya", "Theo"]
+    tab.set_printing(true)
+    expect tab.is_visible("Skipped by cy") and tab.texts(css("tbody .badge"))[1] == "Not coming"
   })
 }

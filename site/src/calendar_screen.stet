@@ -13,7 +13,7 @@ import ../../src/activities
 import ../../src/registers { Entry, Register }
 import ./shell { Shell }
 import ./stages { stage_name }
-import ./status { StatusBadge, TallyBar }
+import ./status { Group, NotComingBadge, StatusBadge, TallyBar, group_of }
 import ./summary { limits_of }
 import ./week_strip { WeekStrip }
 
@@ -70,6 +70,7 @@ data Row {
   age: Int,
   stage: Text,
   status: Status,
+  group: Group,
   reason: Text,
   reserve: Int?,
 }
@@ -77,7 +78,7 @@ data Row {
 Row is fields.Fields
 
 fn row_for(entry: Entry) -> Row {
-  Standing { age, stage, status, reason, .. } = entry.standing
+  Standing { age, stage, status, reason, skipped_by, .. } = entry.standing
   reserve = entry.standing.spot.reserve_number()
   Row {
     id: entry.child_id,
@@ -85,7 +86,12 @@ fn row_for(entry: Entry) -> Row {
     age,
     stage: stage_name(stage),
     status,
-    reason,
+    group: group_of(entry.standing),
+    reason: if entry.standing.is_not_coming() and skipped_by is some(name) {
+      "Skipped by {name}"
+    } else {
+      reason
+    },
     reserve,
   }
 }
@@ -133,7 +139,7 @@ view RegisterSection(register: Register, day: Date) {
 view RegisterTable(rows: List<Row>, label: Str, empty: Str = "", sortable: Bool = true) {
   live columns = [
     column("name", "Child", sortable: sortable),
-    column("status", "Status", sortable: sortable, cell_class: "card-top"),
+    column("group", "Status", sortable: sortable, cell_class: "card-top"),
     column("reason", "Why", sortable: false, cell_class: "wrap"),
     column("stage", "Stage", sortable: sortable, cell_class: "wide-only"),
     column("age", "Age that day", sortable: sortable, cell_class: "wide-only"),
@@ -147,7 +153,8 @@ view RegisterTable(rows: List<Row>, label: Str, empty: Str = "", sortable: Bool 
     view cell(row, field) {
       match field {
         "name" => <a class="row-link" href="/children/{row.id}">{row.name}</a>
-        "status" => <StatusBadge status={row.status} reserve={row.reserve}/>
+        "group" if row.group is :not_coming => <NotComingBadge/>
+        "group" => <StatusBadge status={row.status} reserve={row.reserve}/>
         else => "{@table.cell_text(row, field)}"
       }
     }

@@ -1,6 +1,7 @@
 // How a status looks. Each has an icon as well as a color, for those who can't tell colors apart.
 import icons { Icon }
 import ../../share/consent { Status }
+import ../../share/standing { Standing }
 import ../../src/registers { Tally }
 
 pub table status_name(status: Status) -> Str {
@@ -40,11 +41,25 @@ pub view ConsentBadge(status: Status, has_limit: Bool) {
   }
 }
 
-table Group | words: Str      | tone: Literal {
-  allowed   | "may take part" | "success"
-  reserves  | "on reserve"    | "primary"
-  waiting   | "waiting"       | "warning"
-  blocked   | "blocked"       | "danger"
+pub view NotComingBadge() {
+  <span class="badge"><Icon name={icons.calendar_off}/>"Not coming"</span>
+}
+
+pub table Group | words: Str      | tone: Literal {
+  allowed       | "may take part" | "success"
+  reserves      | "on reserve"    | "primary"
+  waiting       | "waiting"       | "warning"
+  not_coming    | "not coming"    | "muted"
+  blocked       | "blocked"       | "danger"
+}
+
+pub fn group_of(standing: Standing) -> Group {
+  if standing.is_not_coming() { return :not_coming }
+  match standing.status {
+    :allowed => if standing.may_take_part() { :allowed } else { :reserves }
+    :waiting => :waiting
+    :blocked => :blocked
+  }
 }
 
 // How many children are in each group, in words and as a bar.
@@ -53,6 +68,7 @@ pub view TallyBar(tally: Tally) {
     (Group.allowed, tally.allowed),
     (Group.reserves, tally.reserves),
     (Group.waiting, tally.waiting),
+    (Group.not_coming, tally.not_coming),
     (Group.blocked, tally.blocked),
   ]
   parts = all.filter(((_, count)) => count > 0)
