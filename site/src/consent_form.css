@@ -9,10 +9,12 @@ header p { font-size: .9rem }
 
 .range-birthday { display: flex; align-items: center; gap: .4rem; color: var(--primary-text) }
 
-.periods { padding: 0; border-radius: var(--radius); background: var(--muted); list-style: none }
+.periods, .skipped { padding: 0; border-radius: var(--radius); background: var(--muted); list-style: none }
 .periods li { display: grid; grid-template-columns: 12.5rem 1fr auto; align-items: center; gap: .25rem 1rem; margin: 0; padding: .6rem .9rem }
-.periods li + li { border-top: 1px dashed var(--input) }
-.periods small { display: flex; align-items: center; gap: .3rem; color: var(--muted-foreground) }
+.skipped li { display: flex; align-items: center; gap: .5rem; margin: 0; padding: .4rem .9rem }
+.skipped li > :first-child { flex: 1; min-width: 0; overflow-wrap: anywhere }
+:is(.periods, .skipped) li + li { border-top: 1px dashed var(--input) }
+:is(.periods, .skipped) small { display: flex; align-items: center; gap: .3rem; color: var(--muted-foreground) }
 .outcome { display: flex; flex-wrap: wrap; justify-content: end; gap: .25rem }
 .periods .birthday { color: var(--primary-text); font-weight: 600 }
 

@@ -2,13 +2,15 @@
 import calls
 import icons { Icon }
 import locale
+import time { Date }
 import ../../share/consent { Cause, Choice, Seat, is_needed }
 import ../../share/queue { Spot }
 import ../../share/standing { Standing }
 import ../../src/answers { Form, Question }
 import ./dates { DateLeaf, short_date }
+import ./skip_buttons { SkipButton, UndoButton }
 import ./stages { stage_name }
-import ./status { StatusBadge }
+import ./status { NotComingBadge, StatusBadge }
 import ./summary { summary_of }
 
 pub fn needs_my_answer(sheet: Form) -> Bool {
@@ -52,15 +54,13 @@ pub view ConsentForm(sheet: Form) {
         "{sheet.child_name}'s birthday on {locale.date(day)} takes them out of the age range."
       </p>
     }
-    if not sheet.sessions.is_empty() {
-      <ol class="periods">
-        for i, period in periods_of(sheet.sessions) key i { <PeriodRow period={period}/> }
-      </ol>
-    }
+    <PeriodList sessions={sheet.sessions}/>
+    <SkippedList sheet={sheet}/>
+    <SkipButton sheet={sheet}/>
     if sheet.activity.places is not none and not sheet.canceled_sessions.is_empty() {
       <p class="if-restored">
         <b>"If restored: "</b>
-        {sheet.canceled_sessions.map(it => "{short_date(it.day)}, {prospect(it.spot)}").join("; ")}
+        {sheet.canceled_sessions.map(if_restored).join("; ")}
       </p>
     }
     if sheet.needs_account {
@@ -98,6 +98,11 @@ fn periods_of(sessions: [Standing]) -> List<Period> {
   periods
 }
 
+fn if_restored(session: Standing) -> Text {
+  "{short_date(session.day)}, "
+    + if session.is_not_coming() { "Not coming" } else { prospect(session.spot) }
+}
+
 fn prospect(spot: Spot) -> Text {
   match spot {
     :unlimited => "No limit"
@@ -108,8 +113,20 @@ fn prospect(spot: Spot) -> Text {
   }
 }
 
-view PeriodRow(period: Period) {
+// The skipped sessions are listed apart, so that they don't cut a series into many rows.
+view PeriodList(sessions: List<Standing>) {
+  live periods = periods_of(sessions.filter(it => not it.is_not_coming()))
+  live skipped = sessions.filter(it => it.is_not_coming()).map(it => it.day)
+
+  if @periods.is_empty() { return }
+  <ol class="periods">
+    for i, period in @periods key i { <PeriodRow period={period} skipped={@skipped}/> }
+  </ol>
+}
+
+view PeriodRow(period: Period, skipped: List<Date>) {
   Period { first, last, follows_birthday } = period
+  gaps = skipped.filter(day => first.day < day and day < last.day)
 
   <li>
     <span>
@@ -120,6 +137,11 @@ view PeriodRow(period: Period) {
           "{short_date(first.day)} to {short_date(last.day)}"
         }
       </b>
+      match gaps {
+        [] => {}
+        [day] => <small>"Except {short_date(day)}"</small>
+        else => <small>"Except {gaps.size} skipped dates"</small>
+      }
       <small class.birthday={follows_birthday}>
         if follows_birthday { <Icon name={icons.cake}/> }
         "Age {first.age} · {stage_name(first.stage)}"
@@ -130,6 +152,43 @@ view PeriodRow(period: Period) {
       <StatusBadge status={first.status} reserve={first.spot.reserve_number()}/>
       if first.spot is :outside(_) { <span class="badge">{prospect(first.spot)}</span> }
     </span>
+  </li>
+}
+
+// This has a skip that a no has overtaken too, so that it can still be undone.
+view SkippedList(sheet: Form) {
+  live skipped = (sheet.sessions + sheet.canceled_sessions)
+    .filter(it => it.skipped_by is not none)
+    .sorted_by(it => it.day)
+
+  if @skipped.is_empty() { return }
+  <ol class="skipped">
+    for session in @skipped key session.day.day_number() {
+      <SkippedRow sheet={sheet} session={session}/>
+    }
+  </ol>
+}
+
+view SkippedRow(sheet: Form, session: Standing) {
+  name = session.skipped_by else return
+
+  <li>
+    <span>
+      <b>{short_date(session.day)}</b>
+      <small>
+        "Skipped by {name}"
+        if sheet.activity.canceled.has(session.day) { " · Canceled" }
+        if session.spot is :outside(_) { " · {prospect(session.spot)}" }
+      </small>
+    </span>
+    if session.is_not_coming() {
+      <NotComingBadge/>
+    } else {
+      <StatusBadge status={session.status} reserve={none}/>
+    }
+    if sheet.plans.first_where(it => it.day == session.day) is some(plan) {
+      <UndoButton sheet={sheet} plan={plan}/>
+    }
   </li>
 }
 

@@ -1,0 +1,1 @@
+.skip-button { justify-self: start }

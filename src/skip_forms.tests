@@ -1,0 +1,162 @@
+// Skipping a session, as a family does it on the page.
+import test_tabs { BrowserTab, css }
+import server/scenarios { wait }
+import ./account { signed_in }
+import ./history
+import ./main { play }
+import ./queues { ivy_before_jon, line_on_march }
+import ./samples { climbing }
+import ./siblings { on_march, say_for, set_canceled, three_families }
+import ./skips { skip }
+
+fn periods(tab: BrowserTab) -> Text {
+  tab.texts(css(".periods b, .periods small:not(:last-child), .periods .badge")).join(" | ")
+}
+
+fn skipped(tab: BrowserTab) -> Text {
+  tab.texts(css(".skipped b, .skipped small, .skipped .badge")).join(" | ")
+}
+
+fn choose(tab: BrowserTab, child_name: Str, day: Int) {
+  tab.click("Skip a session of Climbing for {child_name}")
+  tab.type("Session", "Wednesday, March {day}, 2027")
+}
+
+fn warnings(tab: BrowserTab) -> List<Text> { tab.texts(css("dialog .warning")) }
+
+test "a parent skips a date from the form, and undoes that" with scenarios, test_tabs {
+  play(() => {
+    ids = three_families(climbing())
+    tab = signed_in("cy").open_tab("/")
+    tab.click("Say yes to Climbing for Ivy")
+    choose(tab, "Ivy", 10)
+    expect warnings(tab).is_empty()
+    tab.click("Skip Mar 10")
+    expect tab.count(css("dialog")) == 0 and tab.is_visible("Mar 10, 2027 is skipped for Ivy.")
+    expect periods(tab) == "Mar 3 to Mar 31 | Except Mar 10 | May take part"
+    expect skipped(tab) == "Mar 10 | Skipped by cy | Not coming"
+
+    tab.click("Say no to Climbing for Ivy")
+    expect periods(tab) == "Mar 3 to Mar 31 | Blocked"
+    expect skipped(tab) == "Mar 10 | Skipped by cy | Blocked"
+    tab.click("Say yes to Climbing for Ivy")
+    tab.click("Undo the skip of Climbing on Mar 10, 2027 for Ivy")
+    expect periods(tab) == "Mar 3 to Mar 31 | May take part" and skipped(tab) == ""
+    expect on_march(10, ids.ivy).may_take_part()
+  })
+}
+
+test "the form warns before a place or a reserve number is given up" with scenarios, test_tabs {
+  play(() => {
+    _ = ivy_before_jon()
+    (name, child_name, loss) = each(("cy", "Ivy", "place"), ("di", "Jon", "reserve number"))
+    tab = signed_in(name).open_tab("/")
+    choose(tab, child_name, 10)
+    expect warnings(tab) == [
+      "{child_name} would give up their {loss} on Mar 10. If you undo the skip, they join the back of the queue.",
+    ]
+    tab.click("Cancel")
+    expect line_on_march(10) == "Ivy, 1: Jon"
+
+    choose(tab, child_name, 10)
+    tab.click("Skip Mar 10")
+    expect skipped(tab) == "Mar 10 | Skipped by {name} · Full | Not coming"
+    tab.click("Undo the skip of Climbing on Mar 10, 2027 for {child_name}")
+    expect periods(tab)
+      == if name == "di" {
+        "Mar 3 to Mar 31 | Reserve 1"
+      } else {
+        "Mar 3 | May take part | Mar 10 | Reserve 1 | Mar 17 to Mar 31 | May take part"
+      }
+  })
+}
+
+test "the first press after a warning appears is stopped" with scenarios, test_tabs {
+  play(() => {
+    ids = three_families(climbing(), places: 1)
+    tab = signed_in("bo").open_tab("/")
+    choose(tab, "Maya", 10)
+    expect warnings(tab).is_empty()
+    say_for("ann", ids.maya, :yes)
+    wait(5s)
+    tab.click("Skip Mar 10")
+    expect warnings(tab).size == 1 and line_on_march(10) == "Maya"
+    wait(5s)
+    tab.click("Skip Mar 10")
+    expect line_on_march(10) == ""
+  })
+}
+
+test "a skip is made once, whatever the network does" with scenarios, test_tabs {
+  play(() => {
+    ids = three_families(climbing())
+    tab = signed_in("cy").open_tab("/")
+    choose(tab, "Ivy", 10)
+    tab.set_network(each(:lost_request(1), :lost_reply(1), :repeat(5s)))
+    tab.double_click("Skip Mar 10")
+    wait(45s)
+    expect skipped(tab) == "Mar 10 | Skipped by cy | Not coming" and tab.count(css("dialog")) == 0
+    expect signed_in("cy").send(Server.history.of_child(ids.ivy)).size == 1
+  })
+}
+
+test "skipped sessions aren't counted as answers to give" with scenarios, test_tabs {
+  play(() => {
+    ids = three_families(climbing())
+    for day in [3, 10, 17, 24] { skip("di", ids.jon, day) }
+    tab = signed_in("di").open_tab("/")
+    expect tab.texts(css(".to-do")) == ["1 needs your answer"]
+    choose(tab, "Jon", 31)
+    tab.click("Skip Mar 31")
+    expect tab.count(css(".to-do, .periods, .skip-button")) == 0
+    tab.click("Undo the skip of Climbing on Mar 10, 2027 for Jon")
+    expect periods(tab) == "Mar 10 | Answer missing"
+    expect tab.texts(css(".to-do")) == ["1 needs your answer"]
+  })
+}
+
+test "the family sees who skipped, and only those with a say get the buttons"
+    with scenarios, test_tabs {
+  play(() => {
+    ids = three_families(climbing(), places: 2)
+    for day in [10, 24] { skip("theo", ids.theo, day) }
+    set_canceled(ids.climbing, [10], true)
+    for (name, undos, skips) in [("theo", 2, 3), ("ann", 1, 2), ("admin", 0, 0)] {
+      tab = signed_in(name).open_tab("/children/{ids.theo}")
+      expect skipped(tab)
+        == "Mar 10 | Skipped by Theo · Canceled · 2 places left | Not coming | Mar 24 | Skipped by Theo · 2 places left | Not coming"
+      expect tab.texts(css(".if-restored")) == ["If restored: Mar 10, Not coming"]
+      expect tab.count(css(".skipped button")) == undos
+      if tab.count(css(".skip-button")) > 0 { tab.click(css(".skip-button")) }
+      expect tab.count(css("option")) == skips
+    }
+  })
+}
+
+test "if someone else skips the chosen date first, another has to be chosen"
+    with scenarios, test_tabs {
+  play(() => {
+    ids = three_families(climbing())
+    tab = signed_in("ann").open_tab("/")
+    choose(tab, "Maya", 10)
+    skip("bo", ids.maya, 10)
+    wait(5s)
+    expect tab.value("Session") == "" and tab.texts(css("dialog button")) == ["Cancel"]
+    tab.type("Session", "Wednesday, March 3, 2027")
+    tab.click("Skip Mar 3")
+    expect skipped(tab)
+      == "Mar 3 | Skipped by ann | Not coming | Mar 10 | Skipped by bo | Not coming"
+  })
+}
+
+test "a double click on Undo doesn't undo the skip that moves up under it"
+    with scenarios, test_tabs {
+  play(() => {
+    ids = three_families(climbing())
+    for day in [3, 10] { skip("cy", ids.ivy, day) }
+    tab = signed_in("cy").open_tab("/")
+    tab.double_click("Undo the skip of Climbing on Mar 3, 2027 for Ivy")
+    wait(5s)
+    expect skipped(tab) == "Mar 10 | Skipped by cy | Not coming"
+  })
+}
