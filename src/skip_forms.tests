@@ -5,8 +5,8 @@ import ./account { signed_in }
 import ./history
 import ./main { play }
 import ./queues { ivy_before_jon, line_on_march }
-import ./samples { climbing }
-import ./siblings { on_march, say_for, set_canceled, three_families }
+import ./samples { climbing, terms_of }
+import ./siblings { ClubIds, on_march, say_for, set_canceled, three_families }
 import ./skips { skip }
 
 fn periods(tab: BrowserTab) -> Text {
@@ -158,5 +158,54 @@ test "a double click on Undo doesn't undo the skip that moves up under it"
     tab.double_click("Undo the skip of Climbing on Mar 3, 2027 for Ivy")
     wait(5s)
     expect skipped(tab) == "Mar 10 | Skipped by cy | Not coming"
+  })
+}
+
+// Climbing runs daily for a year, with one place. Ivy has it, but skips every other day of March.
+// Maya is the reserve, and turns 12 on March 17.
+fn patchy_year() -> ClubIds {
+  ids = three_families(terms_of("Climbing", "2027-03-03", :daily, "2028-03-02"), places: 1)
+  say_for("cy", ids.ivy, :yes)
+  say_for("ann", ids.maya, :yes)
+  for day in 4..=30 by 2 { skip("cy", ids.ivy, day) }
+  ids
+}
+
+fn fits_a_phone(tab: BrowserTab) -> Bool {
+  tab.resize(390, 844)
+  tab.bounding_box(css(".consent-form")).height < 844.0
+    and not tab.overflows_horizontally(css(".consent-form"))
+}
+
+test "a long series with many skips fits a phone, and prints in full" with scenarios, test_tabs {
+  set_time_limit(2m)
+  play(() => {
+    _ = patchy_year()
+    tab = signed_in("cy").open_tab("/")
+    expect fits_a_phone(tab)
+    expect periods(tab) == "Mar 3 to Mar 2 | Except 14 skipped dates | May take part"
+    expect tab.texts(css(".skipped b")) == ["Mar 4", "Mar 6", "Mar 8", "Mar 10", "Mar 12"]
+
+    tab.set_printing(true)
+    expect tab.texts(css(".skipped .badge")) == List.filled(14, Text("Not coming"))
+    expect tab.texts(css(".skipped small")).last() == "Skipped by cy · 1 place left"
+    tab.set_printing(false)
+    tab.click("Show 9 more skips")
+    tab.click("Undo the skip of Climbing on Mar 30, 2027 for Ivy")
+    expect tab.texts(css(".skipped li")).size == 13
+  })
+}
+
+test "a form stays short when another family's skips change its child's spot"
+    with scenarios, test_tabs {
+  set_time_limit(2m)
+  play(() => {
+    ids = patchy_year()
+    tab = signed_in("ann").open_tab("/children/{ids.maya}")
+    expect tab.texts(css(".periods b")) == ["Mar 3", "Mar 4", "Mar 5", "Mar 6", "Mar 7", "Mar 17"]
+    tab.click("Show 23 more rows")
+    expect tab.texts(css(".periods li")).size == 29
+    tab.click("Show fewer rows")
+    expect tab.texts(css(".periods li")).size == 6
   })
 }

@@ -113,22 +113,50 @@ fn prospect(spot: Spot) -> Text {
   }
 }
 
-// The skipped sessions are listed apart, so that they don't cut a series into many rows.
+// A list's later rows are folded away until they're asked for, or printed.
+const shown_at_first = 5
+
+view FoldButton(folded: Int, noun: Str, edit shows_all: Bool) {
+  if folded <= 0 { return }
+  <button
+    class="fold link screen-only"
+    aria-expanded={@shows_all}
+    on.click={@shows_all = not @shows_all}
+  >
+    if @shows_all {
+      "Show fewer {noun}s"
+    } else {
+      "Show {folded.with_noun("more {noun}", "more {noun}s")}"
+    }
+  </button>
+}
+
+// The skipped sessions are listed apart, so that they don't cut a series into many rows. Other
+// families' skips still can, by changing the child's spot from one date to the next.
 view PeriodList(sessions: List<Standing>) {
   live periods = periods_of(sessions.filter(it => not it.is_not_coming()))
   live skipped = sessions.filter(it => it.is_not_coming()).map(it => it.day)
+  live folded = @periods[min(shown_at_first, @periods.size)..].count(it => not it.follows_birthday)
+  var shows_all = false
 
   if @periods.is_empty() { return }
   <ol class="periods">
-    for i, period in @periods key i { <PeriodRow period={period} skipped={@skipped}/> }
+    for i, period in @periods key i {
+      <PeriodRow
+        period={period}
+        skipped={@skipped}
+        is_folded={not @shows_all and i >= shown_at_first and not period.follows_birthday}
+      />
+    }
   </ol>
+  <FoldButton folded={@folded} noun="row" shows_all={edit @shows_all}/>
 }
 
-view PeriodRow(period: Period, skipped: List<Date>) {
+view PeriodRow(period: Period, skipped: List<Date>, is_folded: Bool) {
   Period { first, last, follows_birthday } = period
   gaps = skipped.filter(day => first.day < day and day < last.day)
 
-  <li>
+  <li class.folded={is_folded}>
     <span>
       <b>
         if first.day == last.day {
@@ -160,27 +188,31 @@ view SkippedList(sheet: Form) {
   live skipped = (sheet.sessions + sheet.canceled_sessions)
     .filter(it => it.skipped_by is not none)
     .sorted_by(it => it.day)
+  var shows_all = false
 
   if @skipped.is_empty() { return }
   <ol class="skipped">
-    for session in @skipped key session.day.day_number() {
-      <SkippedRow sheet={sheet} session={session}/>
+    for i, session in @skipped key session.day.day_number() {
+      <SkippedRow
+        sheet={sheet}
+        session={session}
+        is_folded={not @shows_all and i >= shown_at_first}
+      />
     }
   </ol>
+  <FoldButton folded={@skipped.size - shown_at_first} noun="skip" shows_all={edit @shows_all}/>
 }
 
-view SkippedRow(sheet: Form, session: Standing) {
+view SkippedRow(sheet: Form, session: Standing, is_folded: Bool) {
   name = session.skipped_by else return
 
-  <li>
-    <span>
-      <b>{short_date(session.day)}</b>
-      <small>
-        "Skipped by {name}"
-        if sheet.activity.canceled.has(session.day) { " · Canceled" }
-        if session.spot is :outside(_) { " · {prospect(session.spot)}" }
-      </small>
-    </span>
+  <li class.folded={is_folded}>
+    <b>{short_date(session.day)}</b>
+    <small>
+      "Skipped by {name}"
+      if sheet.activity.canceled.has(session.day) { " · Canceled" }
+      if session.spot is :outside(_) { " · {prospect(session.spot)}" }
+    </small>
     if session.is_not_coming() {
       <NotComingBadge/>
     } else {

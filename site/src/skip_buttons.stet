@@ -98,7 +98,7 @@ pub view UndoButton(sheet: Form, plan: Plan) {
   live decision = calls.deciding_on(plan)
 
   <button
-    class="small screen-only"
+    class="undo-button small screen-only"
     aria-label="Undo the skip of {sheet.activity.terms.title} on {locale.date(plan.day)} for {sheet.child_name}"
     on.click={await Server.skips.make(sheet.activity.id, sheet.child_id, @decision.seen)}
   >
