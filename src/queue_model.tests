@@ -1,4 +1,4 @@
-// Compares the real server with a plain model of the rules for age ranges and places, over
+// Compares the real server with a plain model of the rules for age ranges, places and skips, over
 // generated months in a club of four children. After each step the model works out everyone's
 // consent afresh.
 import calls { Seen }
@@ -18,6 +18,7 @@ import ./siblings {
   set_disabled, set_places, take_back, three_families,
 }
 import ./answers
+import ./skips { made_up, skip, undo }
 
 // These are in the order that they were registered.
 table Kid | first_name: Str | month: Int | day: Int {
@@ -56,6 +57,7 @@ table Band | youngest: Int? | oldest: Int? {
 
 type Step =
   | say(Tie, Choice)
+  | skip_or_undo(Tie, SessionIndex)
   | change_ages(Policy)
   | change_places(FewPlaces?)
   | correct_birth_year(Kid, BirthYear)
@@ -70,7 +72,12 @@ type Steps = List<Step> where it.size <= 14
 // The model's dates are days of March 2027.
 const sessions = [3, 10, 17, 24, 31]
 
-data Session { register: List<Kid> = [], queue: List<Kid> = [], places: Int? = none }
+data Session {
+  register: List<Kid> = [],
+  queue: List<Kid> = [],
+  not_coming: List<Kid> = [],
+  places: Int? = none,
+}
 
 fn Session.spot_of(self, kid: Kid) -> Spot {
   limit = @places else return :unlimited
@@ -91,6 +98,7 @@ data Model {
   unlinked: Set<Tie> = Set(),
   canceled: Set<Int> = Set(),
   answers: Map<Tie, Choice> = Map(),
+  skipped: Set<(Text, Int)> = Set(),  // a child's name and a day
   by_day: Map<Int, Session> = Map.of(sessions, day => (day, Session {})),
 }
 
@@ -121,6 +129,17 @@ fn Model.has_consent(self, kid: Kid, day: Int) -> Bool {
   })
 }
 
+fn Model.is_blocked(self, kid: Kid, day: Int) -> Bool {
+  Tie.all.any(
+    it => it.kid == kid
+      and not @unlinked.has(it)
+      and @is_asked(kid, it.is_parent, day)
+      and @answers.get(it) is some(:no)
+  )
+}
+
+fn Model.is_skipped(self, kid: Kid, day: Int) -> Bool { @skipped.has((Text(kid.first_name), day)) }
+
 fn Model.can_reach_form(self, tie: Tie) -> Bool {
   not (@gone.has(tie.kid) or @disabled.has(tie.account) or @unlinked.has(tie))
 }
@@ -141,14 +160,15 @@ fn Model.settle(edit self) -> List<Text> {
     register = Kid.all.filter(kid => @is_listed(kid, day))
     var queue = copy earlier[day].queue
     for kid in oldest_first {
-      if not (register.has(kid) and @has_consent(kid, day)) {
+      if not (register.has(kid) and @has_consent(kid, day)) or @is_skipped(kid, day) {
         queue.retain(it => it != kid)
       } else if not queue.has(kid) {
         queue.push(kid)
       }
     }
 
-    @by_day[day] = Session { register, queue, places: @places }
+    not_coming = register.filter(kid => @is_skipped(kid, day) and not @is_blocked(kid, day))
+    @by_day[day] = Session { register, queue, not_coming, places: @places }
   }
 
   Tie.all.filter_map(tie => {
@@ -165,11 +185,13 @@ fn Model.settle(edit self) -> List<Text> {
 
 fn Model.check_registers(self) {
   for day, session in @by_day {
-    shown =
-      entries_on_march(day).map(it => (it.name, it.standing.may_take_part(), it.standing.spot))
+    entries = entries_on_march(day)
+    shown = entries.map(it => (it.name, it.standing.may_take_part(), it.standing.spot))
     listed = if @canceled.has(day) { [] } else { session.register.sorted_by(it => it.first_name) }
     expect shown
       == listed.map(kid => (Text(kid.first_name), session.lets_in(kid), session.spot_of(kid)))
+    expect entries.map(it => it.standing.is_not_coming())
+      == listed.map(kid => session.not_coming.has(kid))
   }
 }
 
@@ -186,6 +208,22 @@ fn Model.take_step(edit self, step: Step, activity_id: Str, ids: [Text]) {
       if not has_a_say { return }
       say_for(tie.account, ids[Int(tie.kid)], choice)
       @answers[tie] = choice
+    }
+    :skip_or_undo(tie, index) => {
+      if @disabled.has(tie.account) { return }
+      (day, child_id) = (sessions[index], ids[Int(tie.kid)])
+      is_allowed = @can_reach_form(tie)
+        and day >= @today
+        and @is_listed(tie.kid, day)
+        and @is_asked(tie.kid, tie.is_parent, day)
+      if not is_allowed {
+        expect signed_in(tie.account).send(made_up(activity_id, child_id, day)) fails e
+          and e.code != "changed_elsewhere"
+      } else if toggle(edit @skipped, (Text(tie.kid.first_name), day)) {
+        skip(tie.account, child_id, day)
+      } else {
+        undo(tie.account, child_id, day)
+      }
     }
     :change_ages(policy) => {
       set_ages(signed_in("admin"), policy.agree, policy.alone)
@@ -266,5 +304,20 @@ test "they agree through a month that has every kind of change" with scenarios {
     :cancel_or_restore(2), :wait_three_days, :leave_or_return(:theo), :unlink_or_relink_bo,
     :leave_or_return(:theo), :say(:ann_theo, :yes), :correct_birth_year(:jon, 2014),
     :change_places(none),
+  ])
+}
+
+test "they agree when sessions are skipped, and other things change before the undo"
+    with scenarios {
+  set_time_limit(5m)
+  play_out(each(Band.all), each(none, some(1), some(2)), Tie.all.reversed(), [
+    :skip_or_undo(:di_jon, 0), :skip_or_undo(:cy_ivy, 1), :skip_or_undo(:bo_maya, 2),
+    :skip_or_undo(:own_theo, 2), :skip_or_undo(:ann_theo, 3), :skip_or_undo(:own_maya, 1),
+    :wait_three_days, :skip_or_undo(:di_jon, 0), :say(:ann_maya, :no), :unlink_or_relink_bo,
+    :say(:ann_maya, :yes), :change_places(3), :cancel_or_restore(1), :skip_or_undo(:di_jon, 1),
+    :change_ages(:early), :skip_or_undo(:ann_maya, 2), :skip_or_undo(:own_maya, 2),
+    :leave_or_return(:ivy), :skip_or_undo(:cy_ivy, 1), :leave_or_return(:ivy), :say(:cy_ivy, :yes),
+    :skip_or_undo(:cy_ivy, 1), :cancel_or_restore(1), :change_places(none),
+    :skip_or_undo(:own_theo, 2),
   ])
 }
