@@ -63,6 +63,13 @@ def say(parent, child_id, choice):
     parent.call("answers/give", seen=question, choice=choice)
 
 
+def skip_or_undo(parent, child_id, sessions):
+    form = parent.call("answers/of_child", child_id=child_id)[0]
+    for plan in form["plans"][sessions]:
+        parent.call("skips/make", activity_id=form["activity"]["id"], child_id=child_id, seen=plan)
+    parent.call("history/of_child", child_id=child_id)
+
+
 def play():
     leader = Person()
     leader.post("account/sign_in", email="admin@example.com", password="a-password")
@@ -107,6 +114,15 @@ def play():
     for parent, child_id in children:
         say(parent, child_id, "yes")
     expect_counts(100, 100)
+
+    # One child skips the whole year, and each of the others a day of their own.
+    skip_or_undo(*children[2], slice(None))
+    for day, child in enumerate(children[3:], start=1):
+        skip_or_undo(*child, slice(day, day + 1))
+    expect_counts(100, 99)
+    skip_or_undo(*children[2], slice(1))
+    expect_counts(100, 100)
+
     say(*children[0], "no")
     expect_counts(100, 99)
     leader.call("reminders/send", activity_id=activity_id)
