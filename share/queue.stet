@@ -83,3 +83,29 @@ pub proof fn no_place_is_empty(queue: Queue, reserve: Text) {
   claim queue.children.size > queue.places and queue.places_left() == 0
   claim every id in queue.children[..queue.places] { queue.spot_of(id) is :placed }
 }
+
+// If nobody joins, leaves or is passed, nobody moves.
+pub proof fn same_children_keep_their_order(was: Queue, now: Queue) {
+  require has_same_children_in_turn(was, now)
+  claim now.children == was.children
+
+  front_stays(was, now, was.children.size)
+  if now.children.get(was.children.size) is some(extra) { prove was.children.has(extra) }
+}
+
+spec fn has_same_children_in_turn(was: Queue, now: Queue) -> Bool {
+  was.children.all_distinct(id => id) and now.children.all_distinct(id => id) and every id: Text {
+    now.children.has(id) == was.children.has(id) and now.keeps_turn_of(was, id)
+  }
+}
+
+proof fn front_stays(was: Queue, now: Queue, count: Int) {
+  require has_same_children_in_turn(was, now), 0 <= count <= was.children.size
+  claim count <= now.children.size and every at in 0..count { now.children[at] == was.children[at] }
+
+  if count == 0 { return }
+  front_stays(was, now, count - 1)
+  id = was.children[count - 1]
+  prove was.children.find(id) == count - 1 and now.keeps_turn_of(was, id)
+  prove now.children.find(id) == count - 1
+}

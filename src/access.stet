@@ -315,7 +315,20 @@ pub fn skips(db: State, viewer: Viewer, activity_id: Str, child_id: Str) -> Map<
 
   if not viewer.is_leader and db.seat_of(child_id, viewer.id) is none { return Map() }
   keys = db.skips.keys_in(:under((child_id, activity_id)))
-  Map.of(keys, key => (key.2, skip_log_at(db, viewer, key)))
+  var logs = Map<Date, SkipLog>()
+  for done, key in keys {
+    invariant every day: Date {
+      if keys[..done].has((child_id, activity_id, day)) {
+        logs.get(day) == facts.saved_skips(db, (child_id, activity_id, day))
+      } else {
+        not logs.has(day)
+      }
+    }
+
+    logs[key.2] = skip_log_at(db, viewer, key)
+  }
+
+  logs
 }
 
 // Each skip and undo for a child, with its session's date, even if the activity has been deleted.

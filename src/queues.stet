@@ -283,3 +283,35 @@ pub proof fn settled_overnight(db: State, today: Date, later: Date) {
     today_makes_no_difference(db, key, id, today, later)
   }
 }
+
+pub proof fn skipped_child_is_in_no_queue(db: State, it: Occasion) {
+  require it.is_skipped(db)
+  claim if are_settled(db.queues, db, it.today)
+      and it.day >= it.today
+      and db.queues.row((it.activity_id, it.day)) is some(saved) {
+    not saved.children.has(it.child.id)
+  }
+
+  prove not belongs(db, (it.activity_id, it.day), it.child.id, it.today)
+}
+
+// A session's queue stays just as it was, if who belongs in it does.
+pub proof fn untouched_queue_stays(before: State, after: State, key: (Text, Date), today: Date) {
+  require key.1 >= today, keeps_turns(after.queues, before.queues)
+  require are_settled(before.queues, before, today), are_settled(after.queues, after, today)
+  require every id: Text { is_unaffected_on(before, after, key, id) }
+  claim after.queues.row(key) == before.queues.row(key)
+
+  prove every id: Text {
+    belongs(after, key, id, today) == belongs(before, key, id, today)
+  } by {
+    unaffected_child_stays(before, after, key, id, today)
+  }
+
+  prove is_right(before.queues.row(key), before, key, today)
+  prove is_right(after.queues.row(key), after, key, today)
+
+  was = before.queues.row(key) else return
+  now = after.queues.row(key) else return
+  queue.same_children_keep_their_order(was, now)
+}

@@ -247,7 +247,7 @@ fn only_adds_own_skips(before: State, after: State, tx: Tx) -> Bool {
   })
 }
 
-fn skip_entries_in(row: Private<SkipLog>?) -> List<SkipEntry> {
+pub fn skip_entries_in(row: Private<SkipLog>?) -> List<SkipEntry> {
   saved = row else return []
   inside(saved)?.entries else []
 }

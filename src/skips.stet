@@ -3,10 +3,12 @@ import calls { Seen }
 import time { Date }
 import server/backend { Tx }
 import server/private_rows { Private }
+import ../share/ages { age_on }
 import ../share/consent { Seat, is_needed }
 import ../share/skipping { Plan, Stake }
 import ../share/standing { Standing }
 import ./access
+import ./facts { Occasion }
 import ./sheet { Sheet }
 import ./state { SkipEntry, SkipLog, State }
 
@@ -36,6 +38,19 @@ export mutation make(
   child_id: Text,
   seen: Seen<Plan>,
 ) {
+  spec session_key = (child_id, activity_id, seen.value.day)
+  spec today = (old db).today(old tx.now)
+
+  // The move that was shown is saved, for that child and session and no other.
+  claim db.skips.differs_only_at((old db).skips, session_key)
+  claim if succeeds {
+    facts.saved_skips(db, session_key) is some(log)
+      and log.entries.last() is some(entry)
+      and entry.move == seen.value.next_move
+  }
+
+  claim if succeeds { may_move(old db, old tx.user_id, session_key, today) }
+
   (viewer, day) = (access.writer(db, tx), seen.value.day)
   record =
     Sheet(db, viewer, access.child(db, viewer, child_id), access.activity(db, viewer, activity_id))
@@ -54,7 +69,28 @@ export mutation make(
   }
 
   log = SkipLog { entries: record.skips_on(day) + [entry] }
+  spec entries = log.entries
+  prove identical(entries[..entries.size - 1], record.skips_on(day))
   db.skips.put((child_id, activity_id, day), Private(child_id, log))
+  prove identical(state.skip_entries_in((old db).skips.row(session_key)), record.skips_on(day))
+  prove identical(state.skip_entries_in(db.skips.row(session_key)), entries)
+}
+
+// The session is one of the child's, today or later, and this account's answer is needed for it. So
+// no parent keeps out someone who decides alone, and no young child overrules a parent.
+spec fn may_move(db: State, account_id: Str, key: (Text, Text, Date), today: Date) -> Bool {
+  (child_id, activity_id, day) = key
+  subject = facts.saved_child(db, child_id) else return false
+  activity = db.activities.row(activity_id) else return false
+  known = Occasion { activity_id, child: subject, day, today }.facts(db)
+  day >= today
+    and activity.terms.schedule.runs_on(day)
+    and facts.is_on_register(db, activity.terms.age_range, subject, day, today)
+    and match db.ties.row((child_id, account_id)) {
+      some(:parent) => age_on(known.born, day) < known.club_ages.alone
+      some(:young_person) => age_on(known.born, day) >= known.club_ages.agree
+      none => false
+    }
 }
 
 fn check_is_coming_session(db: State, record: Sheet, day: Date) {

@@ -37,7 +37,12 @@ pub fn undo(name: Str, child_id: Str, day: Int) {
 }
 
 // A call that no form offered.
-pub fn made_up(activity_id: Str, child_id: Str, day: Int, next_move: Move = :skip) -> ExportCall<()> {
+pub fn made_up(
+  activity_id: Str,
+  child_id: Str,
+  day: Int,
+  next_move: Move = :skip,
+) -> ExportCall<()> {
   plan = Plan { day: march(day), next_move, stake: :nothing, moves_made: 0 }
   Server.skips.make(activity_id, child_id, Seen.of(plan))
 }

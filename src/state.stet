@@ -17,6 +17,7 @@ import ../share/terms { Paragraph, Terms }
 import ./facts
 import ./promotions
 import ./proofs/past_days
+import ./proofs/skips
 import ./queues
 import ./roles { Role }
 
@@ -390,7 +391,7 @@ pub State is saved_state.Stored {
       nobody_is_set_back(before, after),
     )
 
-    // These six are proved of every mutation, and aren't checked as it runs.
+    // These seven are proved of every mutation, and aren't checked as it runs.
     if not tx.skips_proof {
       today = before.today(tx.now)
       proved require lifts_no_own_block(before, after, tx)
@@ -398,6 +399,7 @@ pub State is saved_state.Stored {
       proved require past_days.keeps_past_sessions(today, before, after)
       proved require before.activities.size() == 0 or past_days.only_adds_from(today, before, after)
       proved require queues.keeps_turns(after.queues, before.queues)
+      proved require skips.come_alone(before, after)
       new_today = after.today(tx.now)
       proved require queues.stay_settled(before, after, new_today)
     }

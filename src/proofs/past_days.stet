@@ -22,6 +22,8 @@ pub proof fn a_past_day_stays(before: State, after: State, was: Occasion, now: O
     now.facts(after) == was.facts(before)
   }
 
+  claim now.is_skipped(after) == was.is_skipped(before)
+
   record_stays(before, after, was, now)
   ages_stay(before, after, was.day, was.today)
   words_stay(before, after, was, now, :parent, :yes)
@@ -66,6 +68,9 @@ pub spec fn only_adds_from(today: Date, before: State, after: State) -> Bool {
     and (every key: (Text, Text, Text) {
       identical(after.answers.row(key), before.answers.row(key))
         or (before.answers.row(key) is none and facts.saved_answer(after, key)?.day == today)
+    })
+    and (every key: (Text, Text, Date) {
+      if key.2 < today { identical(after.skips.row(key), before.skips.row(key)) }
     })
     and (every key: (Text, Text) {
       if after.children.has(key.0) { after.keeps_or_adds_amendment(before, key, today) }

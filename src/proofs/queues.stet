@@ -42,23 +42,37 @@ spec fn has_same_ages(before: State, after: State) -> Bool {
 }
 
 spec fn has_same_rows(before: State, after: State, activity_id: Str, child_id: Str) -> Bool {
-  after.children.row(child_id) == before.children.row(child_id)
-    and (every day: Date {
-      after.skips.row((child_id, activity_id, day))
-        == before.skips.row((child_id, activity_id, day))
-    })
-    and every id: Text {
-      after.ties.row((child_id, id)) == before.ties.row((child_id, id))
-        and after.amendments.row((child_id, id)) == before.amendments.row((child_id, id))
-        and after.answers.row((activity_id, child_id, id))
-          == before.answers.row((activity_id, child_id, id))
-    }
+  has_same_consent(before, after, activity_id, child_id) and every day: Date {
+    after.skips.row((child_id, activity_id, day)) == before.skips.row((child_id, activity_id, day))
+  }
+}
+
+spec fn has_same_consent(before: State, after: State, activity_id: Str, child_id: Str) -> Bool {
+  after.children.row(child_id) == before.children.row(child_id) and every id: Text {
+    after.ties.row((child_id, id)) == before.ties.row((child_id, id))
+      and after.amendments.row((child_id, id)) == before.amendments.row((child_id, id))
+      and after.answers.row((activity_id, child_id, id))
+        == before.answers.row((activity_id, child_id, id))
+  }
 }
 
 spec fn is_unaffected(before: State, after: State, activity_id: Text, child_id: Text) -> Bool {
   after.activities.row(activity_id) == before.activities.row(activity_id)
     and has_same_ages(before, after)
     and has_same_rows(before, after, activity_id, child_id)
+}
+
+// The same for just one session.
+pub spec fn is_unaffected_on(
+  before: State,
+  after: State,
+  key: (Text, Date),
+  child_id: Text,
+) -> Bool {
+  after.activities.row(key.0) == before.activities.row(key.0)
+    and has_same_ages(before, after)
+    and has_same_consent(before, after, key.0, child_id)
+    and after.skips.row((child_id, key.0, key.1)) == before.skips.row((child_id, key.0, key.1))
 }
 
 spec fn are_affected_sheets(
@@ -207,7 +221,7 @@ proof fn unaffected_child_stays(
   child_id: Text,
   today: Date,
 ) {
-  require key.1 >= today, is_unaffected(before, after, key.0, child_id)
+  require key.1 >= today, is_unaffected_on(before, after, key, child_id)
   claim belongs(after, key, child_id, today) == belongs(before, key, child_id, today)
 
   subject = facts.saved_child(before, child_id) else return
