@@ -15,7 +15,7 @@ import ./samples { climbing, day, ivy, jon, maya, terms_of, theo }
 import ./reminders
 import ./reset
 import ./activities
-import ./skips
+import ./skips { moving }
 
 // This fails if a user can see or change what's another's, or use what's only for leaders. It finds
 // each export by itself. Whatever the app is meant to share is listed here.
@@ -104,6 +104,24 @@ test "a family can tell that a session is full, but not who has filled it" with 
 
     say(neighbor, :yes)
     expect neighbor.send(Server.answers.mine())[0].sessions[0].spot == :reserve(1)
+    try_planning([copy neighbor, anonymous()])
+    reset_password("di")
+  })
+}
+
+test "another family can't tell who has skipped a session, or which" with scenarios {
+  set_time_limit(5m)
+  two_worlds.run(play_with_one_place, worlds => {
+    (ann, neighbor, _) = (joined("ann"), joined("cy"), joined("di"))
+    (ivy_id, maya_id) = (enrolled(ann, ivy()), enrolled(neighbor, maya()))
+    skipping = moving("ann", ivy_id, :skip, 10)
+    _ = worlds.secretly(
+      owner: ann,
+      outsiders: [neighbor, anonymous()],
+      () => ann.post_call(skipping),
+    )
+    say(neighbor, :yes)
+    neighbor.send(moving("cy", maya_id, :skip, 10))
     try_planning([copy neighbor, anonymous()])
     reset_password("di")
   })
