@@ -133,6 +133,25 @@ test "the family sees who skipped, and only those with a say get the buttons"
   })
 }
 
+test "a form names everyone who has skipped, and offers each an undo of their own alone"
+    with scenarios, test_tabs {
+  play(() => {
+    ids = three_families(climbing())
+    skip("ann", ids.maya, 24)
+    tab = signed_in("maya").open_tab("/")
+    expect tab.count(css(".skipped button")) == 0
+    choose(tab, "Maya", 24)
+    tab.click("Skip Mar 24")
+    expect skipped(tab) == "Mar 24 | Skipped by ann and Maya | Not coming"
+    expect signed_in("admin")
+      .open_tab("/calendar?date=2027-03-24")
+      .is_visible("Skipped by ann and Maya")
+    tab.click("Undo the skip of Climbing on Mar 24, 2027 for Maya")
+    expect skipped(tab) == "Mar 24 | Skipped by ann | Not coming"
+    expect tab.count(css(".skipped button")) == 0
+  })
+}
+
 test "if someone else skips the chosen date first, another has to be chosen"
     with scenarios, test_tabs {
   play(() => {

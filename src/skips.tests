@@ -8,6 +8,7 @@ import ./account { signed_in }
 import ./birthdays
 import ./club
 import ./family { unlinking }
+import ./history
 import ./main { play, skip_days }
 import ./promotions { mail_from }
 import ./queues { full_club, ivy_before_jon, line_on_march }
@@ -174,6 +175,43 @@ test "a session can be skipped on its day, but not after, and nor can a day with
     expect signed_in("cy")
         .send(made_up(ids.climbing, ids.ivy, 11, next_move: each(Move.all))) fails e
       and e.message == "This activity has no session on that date."
+  })
+}
+
+// ## Each skip is its maker's own
+
+// An undo that no form offered, but which is otherwise up to date.
+pub fn forced_undo(name: Str, child_id: Str, day: Int) -> ExportCall<()> {
+  form = form_of(name, child_id)
+  plan = form.plans.first_where(it => it.day == march(day)) else panic("they have no say then")
+  Server.skips.make(form.activity.id, child_id, Seen.of(Plan { ..plan, next_move: :undo }))
+}
+
+test "only its maker undoes a skip, and a session stays skipped while any stands" with scenarios {
+  play(() => {
+    ids = three_families(climbing())
+    for name in ["ann", "maya"] { say_for(name, ids.maya, :yes) }
+    skip("ann", ids.maya, 24)
+    for name in ["maya", "bo"] {
+      expect signed_in(name).send(forced_undo(name, ids.maya, 24)) fails e and e.kind is :forbidden
+      expect form_of(name, ids.maya).plans.all(it => it.next_move is :skip)
+    }
+
+    skip("maya", ids.maya, 24)
+    expect month_of(ids.maya) == "in, in, in, not coming (ann and Maya), in"
+    expect tally_on(24).not_coming == 1
+    undo("ann", ids.maya, 24)
+    expect month_of(ids.maya) == "in, in, in, not coming (Maya), in"
+    undo("maya", ids.maya, 24)
+    expect month_of(ids.maya) == "in, in, in, in, in"
+
+    record = signed_in("maya").send(Server.history.of_child(ids.maya)).reversed()
+    expect record[2..].map(it => (it.name, it.act)) == [
+      ("ann", :moved(:skip, march(24))),
+      ("Maya", :moved(:skip, march(24))),
+      ("ann", :moved(:undo, march(24))),
+      ("Maya", :moved(:undo, march(24))),
+    ]
   })
 }
 
