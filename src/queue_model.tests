@@ -18,7 +18,7 @@ import ./siblings {
   set_disabled, set_places, take_back, three_families,
 }
 import ./answers
-import ./skips { made_up, skip, undo }
+import ./skips { forced_undo, made_up, skip, undo }
 
 // These are in the order that they were registered.
 table Kid | first_name: Str | month: Int | day: Int {
@@ -98,7 +98,7 @@ data Model {
   unlinked: Set<Tie> = Set(),
   canceled: Set<Int> = Set(),
   answers: Map<Tie, Choice> = Map(),
-  skipped: Set<(Text, Int)> = Set(),  // a child's name and a day
+  skipped: Set<(Int, Int)> = Set(),  // a tie's number and a day
   by_day: Map<Int, Session> = Map.of(sessions, day => (day, Session {})),
 }
 
@@ -138,7 +138,9 @@ fn Model.is_blocked(self, kid: Kid, day: Int) -> Bool {
   )
 }
 
-fn Model.is_skipped(self, kid: Kid, day: Int) -> Bool { @skipped.has((Text(kid.first_name), day)) }
+fn Model.is_skipped(self, kid: Kid, day: Int) -> Bool {
+  Tie.all.any(it => it.kid == kid and @skipped.has((Int(it), day)))
+}
 
 fn Model.can_reach_form(self, tie: Tie) -> Bool {
   not (@gone.has(tie.kid) or @disabled.has(tie.account) or @unlinked.has(tie))
@@ -219,7 +221,8 @@ fn Model.take_step(edit self, step: Step, activity_id: Str, ids: [Text]) {
       if not is_allowed {
         expect signed_in(tie.account).send(made_up(activity_id, child_id, day)) fails e
           and e.code != "changed_elsewhere"
-      } else if toggle(edit @skipped, (Text(tie.kid.first_name), day)) {
+      } else if toggle(edit @skipped, (Int(tie), day)) {
+        expect signed_in(tie.account).send(forced_undo(tie.account, child_id, day)) fails _
         skip(tie.account, child_id, day)
       } else {
         undo(tie.account, child_id, day)

@@ -252,6 +252,19 @@ pub fn skip_entries_in(row: Private<SkipLog>?) -> List<SkipEntry> {
   inside(saved)?.entries else []
 }
 
+fn others_skips_stay(before: State, after: State, tx: Tx) -> Bool {
+  after.skips.all_changes(before.skips, (_, old_row, new_row) => {
+    (was, now) = (standing_skips_in(old_row), standing_skips_in(new_row))
+    was.all(it => it.0 == tx.user_id or now.has(it))
+      and now.all(it => it.0 == tx.user_id or was.has(it))
+  })
+}
+
+pub fn standing_skips_in(row: Private<SkipLog>?) -> List<(Text, Seat)> {
+  saved = row else return []
+  inside(saved)?.standing_skips() else []
+}
+
 fn past_skips_stay(before: State, after: State, tx: Tx) -> Bool {
   after.skips.all_changes(before.skips, (key, _, _) => key.2 >= before.today(tx.now))
 }

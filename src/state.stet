@@ -103,6 +103,15 @@ pub data SkipEntry { account_id: Text, seat: Seat, move: Move, at: Moment, title
 // activity's and the session's date.
 pub data SkipLog { entries: List<SkipEntry> = [] }
 
+// The id and the seat of each account whose skip stands.
+pub fn SkipLog.standing_skips(self) -> List<(Text, Seat)> {
+  if @entries.last() is some(last) and last.move is :skip {
+    [(last.account_id, last.seat)]
+  } else {
+    []
+  }
+}
+
 // The owner of each private row is a child's id.
 pub type State {
   pub accounts: store.Table<Text, Account> = store.Table(),  // by id
@@ -375,6 +384,12 @@ pub State is saved_state.Stored {
       only_adds_own_skips(before, after, tx),
     )
     proved require kept_skips
+
+    kept_others_skips = tx.keeps_rule(
+      "nobody undoes another person's skip, or makes one stand",
+      others_skips_stay(before, after, tx),
+    )
+    proved require kept_others_skips
 
     kept_past_skips =
       tx.keeps_rule("a past session's skips never change", past_skips_stay(before, after, tx))
