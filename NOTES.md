@@ -31,6 +31,7 @@
 ### Skips
 - A child who is shown as "Not coming" may not take part in that session, and has no place or reserve number in it.
 - A skip or an undo changes no other session, for any child.
+- Nobody can undo another person's skip.
 - Nobody can skip or undo on another person's account, for a child outside their family, or for a session in which their own answer isn't needed.
 - Each skip and undo stays in the child's record, with who made it and when. A past session's never change.
 
@@ -77,8 +78,9 @@
 - A parent can try to send 50 invitations a day, and a leader any number. A restart begins the count again.
 - A child can be up to 25 when they're registered. A parent can have ten registrations pending, and can't register the same name twice.
 - A session can be skipped, or its skip undone, if it's today or later and the child is on its register, even if it's canceled or the form hasn't been answered. Any other date is refused with the reason.
-- A skipped session shows "Not coming" and who said so, on the form and the register, and the child is counted apart. If a no blocks it, the no is shown and counted instead, and the skip can still be undone.
-- Only an undo ends a skip, and the session then goes by the answers again. Answering again, a cancellation and leaving the club don't. One person can undo another's skip.
+- A skipped session shows "Not coming" and each person who said so, on the form and the register, and the child is counted apart. If a no blocks it, the no is shown and counted instead, and the skip can still be undone.
+- Each skip is its maker's own. Anyone with a say in a session can skip it, even if someone else has, and it goes by the answers again once no skip is left. Answering again, a cancellation and leaving the club don't end a skip.
+- In data from a release that let one person undo another's skip, a skip that was undone stays undone.
 - A skipped session causes no reminder or count of answers to give. Birthday warnings take no notice of skips.
 - The form warns before a skip gives up a place or a reserve number. With no limit there's no warning. A skip or an undo is refused if, since the screen was drawn, that session has had another, or what would be given up has changed.
 - A form lists its skipped sessions apart from the rest. It shows the first five rows of each list, and any that follows a birthday, until it's asked for more. It prints them all.

@@ -1,4 +1,4 @@
-// A family's word that their child won't come to one session.
+// One person's word that a child won't come to one session.
 import time { Date }
 
 pub type Move = skip | undo

@@ -15,7 +15,7 @@ pub data Standing {
   missing: List<Seat>,
   reason: Text,
   spot: Spot = :unlimited,
-  skipped_by: Text? = none,  // a name
+  skipped_by: Text? = none,  // the names of those who have skipped it
 }
 
 pub fn Standing.new(club_ages: Ages, details: Details, day: Date, voices: [Voice]) -> Standing {

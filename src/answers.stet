@@ -36,7 +36,7 @@ pub data Form {
   canceled_sessions: List<Standing>,
   seat: Seat?,
   question: Question?,
-  plans: List<Plan>,    // for each session that the viewer may skip, or undo the skip of
+  plans: List<Plan>,    // for each session that the viewer may skip, or undo their skip of
   ended_by: Cause?,     // why the viewer's latest answer, a yes, no longer counts
   needs_account: Bool,  // The child has a say, but no account to answer from.
   enters_range: Date?,  // a coming birthday that brings them into the activity's range
@@ -119,7 +119,7 @@ fn form_from(db: State, viewer: Viewer, record: Sheet) -> Form {
     } else {
       none
     },
-    plans: if seat is some(own) { skips.plans_for(record, own, coming) } else { [] },
+    plans: if seat is some(own) { skips.plans_for(record, viewer.id, own, coming) } else { [] },
     ended_by: if seat is some(own) and record.word_of(viewer.id, own) is :ended(cause) {
       cause
     } else {

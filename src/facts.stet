@@ -253,11 +253,10 @@ pub spec fn Occasion.facts(self, db: State) -> Facts {
   }
 }
 
-// A session is skipped if the last thing in its log is a skip.
+// A session is skipped while anyone's skip stands.
 pub spec fn Occasion.is_skipped(self, db: State) -> Bool {
   saved_skips(db, (@child.id, @activity_id, @day)) is some(log)
-    and log.entries.last() is some(entry)
-    and entry.move is :skip
+    and not log.standing_skips().is_empty()
 }
 
 // A child with complete consent and no skip has their turn in the session's queue, and any other is

@@ -172,15 +172,14 @@ pub fn Sheet.times_answered_by(self, account_id: Str) -> Int {
   @answers.count(((_, answer)) => answer.account_id == account_id)
 }
 
-// Each skip and undo of one session, with the oldest first.
-pub fn Sheet.skips_on(self, day: Date) -> List<SkipEntry> { @skips.get(day)?.entries else [] }
+pub fn Sheet.log_on(self, day: Date) -> SkipLog { @skips.get(day) else SkipLog {} }
 
-// The name of whoever has skipped this session, unless that has been undone.
-fn Sheet.skipper_on(self, db: State, day: Date) -> Text? {
+// The names of those who have skipped this session, or none if it isn't skipped.
+fn Sheet.skippers_on(self, db: State, day: Date) -> Text? {
   claim if @is_from(db, @today) { (result is not none) == @occasion(day).is_skipped(db) }
 
-  last = try (try @skips.get(day)).entries.last()
-  if last.move is :skip { name_in(db, @child, last.account_id, last.seat) } else { none }
+  names = (try @skips.get(day)).standing_skips().map(((id, seat)) => name_in(db, @child, id, seat))
+  if names.is_empty() { none } else { names.join(" and ") }
 }
 
 // A day that has passed keeps the record and the answers that it ended with, apart from the names.
@@ -188,7 +187,7 @@ pub fn Sheet.standing_on(self, db: State, day: Date) -> Standing {
   claim if @is_from(db, @today) { @occasion(day).has_standing(db, result) }
 
   var standing = @standing_under(db, db.ages_on(day), day)
-  standing.skipped_by = @skipper_on(db, day)
+  standing.skipped_by = @skippers_on(db, day)
   standing.spot = @spot_on(db, day, standing.status)
   standing
 }
@@ -196,7 +195,7 @@ pub fn Sheet.standing_on(self, db: State, day: Date) -> Standing {
 fn Sheet.spot_on(self, db: State, day: Date, status: Status) -> Spot {
   claim if @is_from(db, @today) { result == @occasion(day).spot(db, status) }
 
-  is_queued = status is :allowed and @skipper_on(db, day) is none
+  is_queued = status is :allowed and @skippers_on(db, day) is none
   spot = db.queues.read((@activity.id, day), queue => {
     if is_queued { queue.spot_of(@child.id) } else { Spot.outside(queue.places_left()) }
   })
@@ -210,7 +209,7 @@ pub fn Sheet.belongs_in_queue_on(self, db: State, day: Date) -> Bool {
 
   @is_on_register(db, day)
     and @standing_under(db, db.ages_on(day), day).status is :allowed
-    and @skipper_on(db, day) is none
+    and @skippers_on(db, day) is none
 }
 
 pub spec fn Sheet.is_ready_on(self, db: State, day: Date) -> Bool {

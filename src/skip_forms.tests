@@ -19,7 +19,7 @@ fn skipped(tab: BrowserTab) -> Text {
 
 fn choose(tab: BrowserTab, child_name: Str, day: Int) {
   tab.click("Skip a session of Climbing for {child_name}")
-  tab.type("Session", "Wednesday, March {day}, 2027")
+  tab.type(css("dialog select"), "Wednesday, March {day}, 2027")
 }
 
 fn warnings(tab: BrowserTab) -> List<Text> { tab.texts(css("dialog .warning")) }
@@ -121,7 +121,7 @@ test "the family sees who skipped, and only those with a say get the buttons"
     ids = three_families(climbing(), places: 2)
     for day in [10, 24] { skip("theo", ids.theo, day) }
     set_canceled(ids.climbing, [10], true)
-    for (name, undos, skips) in [("theo", 2, 3), ("ann", 1, 2), ("admin", 0, 0)] {
+    for (name, undos, skips) in [("theo", 2, 3), ("ann", 0, 3), ("admin", 0, 0)] {
       tab = signed_in(name).open_tab("/children/{ids.theo}")
       expect skipped(tab)
         == "Mar 10 | Skipped by Theo · Canceled · 2 places left | Not coming | Mar 24 | Skipped by Theo · 2 places left | Not coming"
@@ -152,19 +152,34 @@ test "a form names everyone who has skipped, and offers each an undo of their ow
   })
 }
 
-test "if someone else skips the chosen date first, another has to be chosen"
+test "if the chosen date is skipped on another screen, another has to be chosen"
+    with scenarios, test_tabs {
+  play(() => {
+    ids = three_families(climbing())
+    tab = signed_in("ann").open_tab("/")
+    choose(tab, "Maya", 10)
+    skip("ann", ids.maya, 10)
+    wait(5s)
+    expect tab.value("Session") == "" and tab.texts(css("dialog button")) == ["Cancel"]
+    tab.type("Session", "Wednesday, March 3, 2027")
+    tab.click("Skip Mar 3")
+    expect skipped(tab)
+      == "Mar 3 | Skipped by ann | Not coming | Mar 10 | Skipped by ann | Not coming"
+  })
+}
+
+test "if someone else skips the chosen date first, it's skipped too at the second press"
     with scenarios, test_tabs {
   play(() => {
     ids = three_families(climbing())
     tab = signed_in("ann").open_tab("/")
     choose(tab, "Maya", 10)
     skip("bo", ids.maya, 10)
-    wait(5s)
-    expect tab.value("Session") == "" and tab.texts(css("dialog button")) == ["Cancel"]
-    tab.type("Session", "Wednesday, March 3, 2027")
-    tab.click("Skip Mar 3")
-    expect skipped(tab)
-      == "Mar 3 | Skipped by ann | Not coming | Mar 10 | Skipped by bo | Not coming"
+    for names in ["bo", "bo and ann"] {
+      wait(5s)
+      tab.click("Skip Mar 10")
+      expect on_march(10, ids.maya).skipped_by == names
+    }
   })
 }
 

@@ -12,21 +12,22 @@ import ./facts { Occasion }
 import ./sheet { Sheet }
 import ./state { SkipEntry, SkipLog, State }
 
-// One for each of these sessions that someone in this seat has a say in.
-pub fn plans_for(record: Sheet, seat: Seat, sessions: [Standing]) -> List<Plan> {
-  sessions.filter(it => is_needed(seat, it.stage)).map(it => plan_for(record, it))
+// One for each of these sessions that this account has a say in.
+pub fn plans_for(record: Sheet, account_id: Str, seat: Seat, sessions: [Standing]) -> List<Plan> {
+  sessions.filter(it => is_needed(seat, it.stage)).map(it => plan_for(record, account_id, seat, it))
 }
 
-fn plan_for(record: Sheet, session: Standing) -> Plan {
+fn plan_for(record: Sheet, account_id: Text, seat: Seat, session: Standing) -> Plan {
+  log = record.log_on(session.day)
   Plan {
     day: session.day,
-    next_move: if session.skipped_by is none { :skip } else { :undo },
+    next_move: if log.standing_skips().has((account_id, seat)) { :undo } else { :skip },
     stake: match session.spot {
       :placed => Stake.place
       :reserve(_) => :reserve_number
       :unlimited | :outside(_) => :nothing
     },
-    moves_made: record.skips_on(session.day).size,
+    moves_made: log.entries.size,
   }
 }
 
@@ -47,6 +48,23 @@ export mutation make(
     facts.saved_skips(db, session_key) is some(log)
       and log.entries.last() is some(entry)
       and entry.move == seen.value.next_move
+      and entry.account_id == old tx.user_id
+      and (old db).ties.row((child_id, entry.account_id)) == entry.seat
+      and entry.at == old tx.now
+      and log.entries[..log.entries.size - 1]
+        == state.skip_entries_in((old db).skips.row(session_key))
+  }
+
+  // It settles whether the sender's skip stands, and nobody else's.
+  claim if succeeds {
+    every it: (Text, Seat) {
+      state.standing_skips_in(db.skips.row(session_key)).has(it)
+        == if it.0 == old tx.user_id and (old db).ties.row((child_id, it.0)) == it.1 {
+          seen.value.next_move is :skip
+        } else {
+          state.standing_skips_in((old db).skips.row(session_key)).has(it)
+        }
+    }
   }
 
   claim if succeeds { may_move(old db, old tx.user_id, session_key, today) }
@@ -58,7 +76,12 @@ export mutation make(
   check_is_coming_session(db, record, day)
   session = record.standing_on(db, day)
   check_has_a_say(seat, session, record.child.details.name)
-  seen.check_unchanged(plan_for(record, session))
+  plan = plan_for(record, tx.user_id, seat, session)
+  if seen.value.next_move is :undo and plan.next_move is :skip and session.skipped_by is not none {
+    fail calls.forbidden("Only the person who made a skip can undo it.")
+  }
+
+  seen.check_unchanged(plan)
 
   entry = SkipEntry {
     account_id: tx.user_id,
@@ -68,12 +91,18 @@ export mutation make(
     title: record.activity.terms.title,
   }
 
-  log = SkipLog { entries: record.skips_on(day) + [entry] }
-  spec entries = log.entries
-  prove identical(entries[..entries.size - 1], record.skips_on(day))
+  earlier = record.log_on(day)
+  log = earlier.plus(entry)
+  spec (entries, standing) = (log.entries, log.standing_skips())
+  prove identical(entries[..entries.size - 1], earlier.entries)
   db.skips.put((child_id, activity_id, day), Private(child_id, log))
-  prove identical(state.skip_entries_in((old db).skips.row(session_key)), record.skips_on(day))
+  prove identical(state.skip_entries_in((old db).skips.row(session_key)), earlier.entries)
   prove identical(state.skip_entries_in(db.skips.row(session_key)), entries)
+  prove identical(
+    state.standing_skips_in((old db).skips.row(session_key)),
+    earlier.standing_skips(),
+  )
+  prove identical(state.standing_skips_in(db.skips.row(session_key)), standing)
 }
 
 // The session is one of the child's, today or later, and this account's answer is needed for it. So

@@ -236,7 +236,7 @@ test "only someone whose answer is needed that day can skip it, or undo a skip" 
     expect signed_in("admin").send(for_maya) fails e and e.kind is :forbidden
     expect signed_in(each("cy", "theo")).send(for_maya) fails e and e.kind is :not_found
     expect anonymous().send(for_maya) fails e and e.kind is :signed_out
-    expect signed_in("bo").send(for_maya) succeeds
+    expect signed_in(if move is :undo { "ann" } else { "bo" }).send(for_maya) succeeds
   })
 }
 
@@ -264,7 +264,7 @@ test "a canceled session can be skipped, which moves its queue with no mail" wit
   })
 }
 
-test "a skip outlasts its maker's say, and whoever has one can undo it" with scenarios {
+test "a skip outlasts its maker's say" with scenarios {
   play(() => {
     ids = three_families(climbing())
     skip("bo", ids.theo, 10)
@@ -279,8 +279,6 @@ test "a skip outlasts its maker's say, and whoever has one can undo it" with sce
     }
 
     expect month_of(ids.theo) == "waiting, not coming (bo), waiting, waiting, waiting"
-    undo("theo", ids.theo, 10)
-    expect on_march(10, ids.theo).is_waiting()
   })
 }
 

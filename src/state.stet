@@ -100,16 +100,35 @@ pub data Answer { account_id: Text, seat: Seat, choice: Choice, at: Moment, day:
 pub data SkipEntry { account_id: Text, seat: Seat, move: Move, at: Moment, title: Text }
 
 // All those for one child and one session, with the oldest first. Its key is the child's id, the
-// activity's and the session's date.
-pub data SkipLog { entries: List<SkipEntry> = [] }
+// activity's and the session's date. A log has no `skippers` if it's from a release in which a
+// session had one skip, which anyone with a say could undo.
+pub data SkipLog { entries: List<SkipEntry> = [], skippers: List<(Text, Seat)>? = none }
 
-// The id and the seat of each account whose skip stands.
+// The id and the seat of each account whose skip stands, in the order that they were made.
 pub fn SkipLog.standing_skips(self) -> List<(Text, Seat)> {
+  if @skippers is some(skippers) { return skippers }
   if @entries.last() is some(last) and last.move is :skip {
     [(last.account_id, last.seat)]
   } else {
     []
   }
+}
+
+pub fn SkipLog.plus(self, entry: SkipEntry) -> SkipLog {
+  claim identical(result.entries, @entries + [entry]) and result.skippers is not none
+  claim every it: (Text, Seat) {
+    result.standing_skips().has(it)
+      == if it == (entry.account_id, entry.seat) {
+        entry.move is :skip
+      } else {
+        @standing_skips().has(it)
+      }
+  }
+
+  maker = (entry.account_id, entry.seat)
+  var skippers = @standing_skips().filter(it => it != maker)
+  if entry.move is :skip { skippers.push(maker) }
+  SkipLog { entries: @entries + [entry], skippers }
 }
 
 // The owner of each private row is a child's id.

@@ -308,14 +308,21 @@ fn skip_by(account_id: Str) -> SkipEntry {
 }
 
 // Bo has skipped Maya's session on this date. Returns whether the rules let this user replace its
-// log, or remove it.
-fn may_log(user_id: Str, date: Str, entries: List<SkipEntry>?, owner: Str = "maya") -> Bool {
+// log, with the skips of these parents standing, or remove it.
+fn may_log(
+  user_id: Str,
+  date: Str,
+  entries: List<SkipEntry>?,
+  parents: Str = "bo",
+  owner: Str = "maya",
+) -> Bool {
+  skippers = parents.words().list().map(id => (Text(id), Seat.parent))
   var before = sample_state()
   key: (Text, Text, Date) = ("maya", "climbing", day(date))
   before.skips.put(key, Private("maya", SkipLog { entries: [skip_by("bo")] }))
   is_allowed_from(before, user_id, :admin, db => {
     if entries is some(wanted) {
-      db.skips.put(key, Private(owner, SkipLog { entries: wanted }))
+      db.skips.put(key, Private(owner, SkipLog { entries: wanted, skippers }))
     } else {
       db.skips.remove(key)
     }
@@ -326,7 +333,7 @@ test "everyone skips or undoes in their own name, and the earlier ones are kept"
   (date, first, undo) = ("2027-03-03", skip_by("bo"), SkipEntry { ..skip_by("ann"), move: :undo })
   expect may_log("ann", date, [first, undo])
   expect not may_log("bo", date, [first, undo])
-  expect not may_log("mal", date, [first, skip_by("mal")])
+  expect not may_log("mal", date, [first, skip_by("mal")], parents: "bo mal")
   expect not may_log("ann", date, [first, SkipEntry { ..undo, seat: :young_person }])
   expect not may_log("ann", date, [first, SkipEntry { ..undo, at: now() - 1ms }])
   expect not may_log("ann", date, [first, undo], owner: "theo")
@@ -336,9 +343,23 @@ test "everyone skips or undoes in their own name, and the earlier ones are kept"
   expect not may_log("bo", date, none)
 }
 
+test "nobody undoes another person's skip, or makes one stand" {
+  (move, standing) = each((Move.skip, "ann"), (Move.undo, ""))
+  (entries, others) =
+    ([skip_by("bo"), SkipEntry { ..skip_by("ann"), move }], each("", "bo", "cy", "bo cy"))
+  expect may_log("ann", "2027-03-03", entries, parents: "{others} {standing}") == (others == "bo")
+  expect may_log(
+    "bo",
+    "2027-03-03",
+    [skip_by("bo"), SkipEntry { ..skip_by("bo"), move: :undo }],
+    parents: "",
+  )
+}
+
 test "a past session's skips never change" {
   date = each("2027-02-28", "2027-03-01")
-  expect may_log("ann", date, [skip_by("bo"), skip_by("ann")]) == (date == "2027-03-01")
+  expect may_log("ann", date, [skip_by("bo"), skip_by("ann")], parents: "bo ann")
+    == (date == "2027-03-01")
 }
 
 fn queue_of(places: Int, names: Str) -> Queue {

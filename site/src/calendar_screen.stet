@@ -87,8 +87,8 @@ fn row_for(entry: Entry) -> Row {
     stage: stage_name(stage),
     status,
     group: group_of(entry.standing),
-    reason: if entry.standing.is_not_coming() and skipped_by is some(name) {
-      "Skipped by {name}"
+    reason: if entry.standing.is_not_coming() and skipped_by is some(names) {
+      "Skipped by {names}"
     } else {
       reason
     },

@@ -204,12 +204,12 @@ view SkippedList(sheet: Form) {
 }
 
 view SkippedRow(sheet: Form, session: Standing, is_folded: Bool) {
-  name = session.skipped_by else return
+  names = session.skipped_by else return
 
   <li class.folded={is_folded}>
     <b>{short_date(session.day)}</b>
     <small>
-      "Skipped by {name}"
+      "Skipped by {names}"
       if sheet.activity.canceled.has(session.day) { " · Canceled" }
       if session.spot is :outside(_) { " · {prospect(session.spot)}" }
     </small>
@@ -218,7 +218,8 @@ view SkippedRow(sheet: Form, session: Standing, is_folded: Bool) {
     } else {
       <StatusBadge status={session.status} reserve={none}/>
     }
-    if sheet.plans.first_where(it => it.day == session.day) is some(plan) {
+    if sheet.plans.first_where(it => it.day == session.day and it.next_move is :undo)
+        is some(plan) {
       <UndoButton sheet={sheet} plan={plan}/>
     }
   </li>

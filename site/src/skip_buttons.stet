@@ -58,7 +58,7 @@ view SkipDialog(sheet: Form, plans: List<Plan>, on.close) {
       if @plan is some(plan) {
         <SkipDecision sheet={sheet} plan={plan} key={plan.day.day_number()} on.close={on.close()}/>
       } else {
-        // Someone else has just skipped the chosen date, or it has passed.
+        // They've just skipped the chosen date on another screen, or it has passed.
         <div><button on.click={on.close()}>"Cancel"</button></div>
       }
     </div>
