@@ -61,7 +61,7 @@ test "one leader's settings don't overwrite another's unseen" with scenarios {
   })
 }
 
-fn made_leader(name: Str) -> TestClient {
+pub fn made_leader(name: Str) -> TestClient {
   admin = signed_in("admin")
   admin.send(Server.people.set_role(id_of(admin, name), :leader))
   signed_in(name)

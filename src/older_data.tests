@@ -1,13 +1,19 @@
 // Rows that only an earlier release could have saved.
 import server/private_rows { Private }
 import server/saved_state { Tx }
+import server/scenarios { start, wait, write_file }
 import ../share/ages { Ages }
 import ../share/consent { Choice, Status }
 import ./access
+import ./account { signed_in }
+import ./main { play, skip_days }
 import ./people
+import ./queues { line_on_march }
 import ./roles { Role }
 import ./samples { climbing, march, maya }
 import ./sheet { Sheet }
+import ./siblings { entries_on_march }
+import ./skips { forced_undo, month_of, undo }
 import ./state { Activity, AgeChange, Answer, State }
 
 fn club_with_maya() -> State {
@@ -57,4 +63,49 @@ test "the yes of an account that was already disabled ends from the first start"
   expect not people.is_disabling_recorded(db, "ann") and statuses(db) == [:allowed, :allowed]
   people.end_yeses_of(edit db, edit tx, "ann")
   expect people.is_disabling_recorded(db, "ann") and statuses(db) == [:allowed, :waiting]
+}
+
+// ## Starting on an earlier release's data
+
+// The release at acebdad saved this in a scene that began with `three_families(climbing())`.
+// - Ann and Maya said yes. Ann skipped March 24 for her, which Maya undid, and Bo skipped March 3
+//   and 10. Ann skipped March 10 for Theo.
+// - A quiz on March 11 has one place. Ann said yes for Maya, Bo skipped it, and Di said yes for
+//   Jon.
+// - Cy invited wrong as Ivy, and gran. The admin disabled Cy, invited ivy as Ivy, and enabled Cy,
+//   who then invited uncle.
+// - Lee, a leader, invited wrong as Jon, and early-1 to early-5 for Theo. The admin demoted Lee,
+//   invited jon as Jon and late-1 to late-5 for Theo, and made Lee a leader again.
+// - Max, a leader, invited aunt for Jon, and was demoted.
+// - On March 2, the admin unlinked Bo from Maya.
+const earlier_release: [u8] = embed "../test/earlier_release.state"
+
+fn upgrade_on_march_4(scene: fn()) {
+  play(autostart: false, () => {
+    write_file("data/state.1", earlier_release)
+    wait(72h)
+    start([])
+    if each(false, true) { skip_days(0) }
+    scene()
+  })
+}
+
+fn child_named(name: Str) -> Text {
+  copy (entries_on_march(10).first_where(it => it.name == name) else never).child_id
+}
+
+test "past days stay as they were shown, and coming ones go by whose skip counts" with scenarios {
+  upgrade_on_march_4(() => {
+    (maya_id, theo_id) = (child_named("Maya"), child_named("Theo"))
+    expect month_of(maya_id) == "not coming (bo), in, in, in, in"
+    expect line_on_march(11) == "Jon, 1: Maya"
+
+    expect month_of(theo_id) == "waiting, not coming (ann), waiting, waiting, waiting"
+    expect signed_in("bo").send(forced_undo("bo", theo_id, 10)) fails e and e.kind is :forbidden
+    undo("ann", theo_id, 10)
+
+    skip_days(28)
+    expect month_of(maya_id) == "not coming (bo), in, in, in, in"
+    expect month_of(theo_id) == "waiting, waiting, waiting, waiting, waiting"
+  })
 }

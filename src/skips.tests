@@ -17,8 +17,8 @@ import ./reminders
 import ./planning { listed }
 import ./samples { climbing, march, terms_of }
 import ./siblings {
-  form_of, mark_as_left, on_march, say_for, set_canceled, set_disabled, set_places, take_back,
-  three_families,
+  correct_birth_date, form_of, link_parent, mark_as_left, on_march, say_for, set_canceled,
+  set_disabled, set_places, take_back, three_families,
 }
 
 // The call that this person's form for climbing would send, for a day in March.
@@ -49,7 +49,7 @@ pub fn made_up(
 }
 
 // What the register says of a child on each of the five Wednesdays.
-fn month_of(child_id: Str) -> Text {
+pub fn month_of(child_id: Str) -> Text {
   words = [3, 10, 17, 24, 31].map(day => {
     standing = on_march(day, child_id)
     if standing.may_take_part() { return "in" }
@@ -264,21 +264,83 @@ test "a canceled session can be skipped, which moves its queue with no mail" wit
   })
 }
 
-test "a skip outlasts its maker's say" with scenarios {
+// ## A skip counts just when its maker's no would
+
+test "a skip stops counting when the ages take its maker's say, and counts when that returns"
+    with scenarios {
+  play(() => {
+    ids = three_families(climbing(), places: 1)
+    for name in ["ann", "theo"] { say_for(name, ids.theo, :yes) }
+    say_for("cy", ids.ivy, :yes)
+    skip("bo", ids.theo, 10)
+    expect line_on_march(10) == "Ivy"
+    club.set_ages(signed_in("admin"), 12, 15)
+    expect month_of(ids.theo) == "in, reserve 1, in, in, in"
+    expect form_of("theo", ids.theo).sessions.all(it => it.skipped_by is none)
+    club.set_ages(signed_in("admin"), 12, 16)
+    expect month_of(ids.theo) == "in, not coming (bo), in, in, in"
+  })
+}
+
+test "a skip counts while its maker is disabled, but not on a day when they're unlinked"
+    with scenarios {
   play(() => {
     ids = three_families(climbing())
-    skip("bo", ids.theo, 10)
-    match each("unlinking", "disabling", "leaving", "ages") {
-      "unlinking" => signed_in("admin").send(unlinking(ids.theo, "bo"))
-      "disabling" => set_disabled("bo", true)
-      "leaving" => {
-        mark_as_left(ids.theo)
-        take_back(ids.theo)
-      }
-      else => club.set_ages(signed_in("admin"), 12, 15)
-    }
+    say_for("ann", ids.maya, :yes)
+    for day in [3, 10] { skip("bo", ids.maya, day) }
+    set_disabled("bo", true)
+    expect month_of(ids.maya).starts_with("not coming (bo), not coming (bo), ")
+    skip_days(3)
+    signed_in("admin").send(unlinking(ids.maya, "bo"))
+    expect month_of(ids.maya).starts_with("not coming (bo), in, ")
+    expect signed_in("ann").send(Server.history.of_child(ids.maya)).size == 3
+    set_disabled("bo", false)
+    link_parent(ids.maya, "bo")
+    expect month_of(ids.maya).starts_with("not coming (bo), not coming (bo), ")
+  })
+}
 
-    expect month_of(ids.theo) == "waiting, not coming (bo), waiting, waiting, waiting"
+test "a corrected birth date can end a skip's effect, and the child's leaving can't"
+    with scenarios {
+  play(() => {
+    ids = three_families(terms_of("Climbing", "2027-03-10"))
+    for name in ["bo", "theo"] { skip(name, ids.theo, 10) }
+    mark_as_left(ids.theo)
+    take_back(ids.theo)
+    for (born, names) in [
+      ("2010-03-24", "Theo"), ("2017-03-24", "bo"), ("2011-03-24", "bo and Theo"),
+    ] {
+      correct_birth_date(ids.theo, samples.day(born))
+      expect on_march(10, ids.theo).skipped_by == names
+    }
+  })
+}
+
+test "a skip that doesn't count holds back no reminder" with scenarios {
+  play(() => {
+    ids = three_families(terms_of("Climbing", "2027-03-10"))
+    link_parent(ids.jon, "bo")
+    skip("bo", ids.jon, 10)
+    expect not reminder_reaches_di(ids.climbing)
+    signed_in("admin").send(unlinking(ids.jon, "bo"))
+    skip_days(1)
+    expect reminder_reaches_di(ids.climbing)
+  })
+}
+
+test "a leader can't get round a skip in her own family by changing the ages" with scenarios {
+  play(() => {
+    (ids, ann) = (three_families(climbing()), club.made_leader("ann"))
+    for name in ["ann", "theo"] { say_for(name, ids.theo, :yes) }
+    skip("bo", ids.theo, 10)
+    skip("theo", ids.theo, 31)
+    expect club.set_ages(ann, 12, 15) fails e
+      and e.message.contains("leader from outside the family")
+    club.set_ages(ann, 12, 18)
+    expect ann.send(forced_undo("ann", ids.theo, 31)) fails e and e.kind is :forbidden
+    skip("ann", ids.theo, 24)
+    club.set_ages(signed_in("admin"), 12, 16)
+    expect month_of(ids.theo) == "in, not coming (bo), in, in, not coming (Theo)"
   })
 }
 
