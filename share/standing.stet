@@ -93,6 +93,16 @@ pub spec fn Facts.status(self) -> Status {
   :allowed
 }
 
+// Whether a no from this seat would block the session by itself.
+pub spec fn Facts.would_be_blocked_by(self, seat: Seat) -> Bool {
+  lone_no = match seat {
+    :parent => Facts { ..self, parents: :no, own: none }
+    :young_person => Facts { ..self, parents: none, own: :no }
+  }
+
+  lone_no.status() is :blocked
+}
+
 // This covers all but the wording of the `reason`, the `spot` and the skip.
 pub spec fn Standing.follows_from(self, facts: Facts) -> Bool {
   @day == facts.day

@@ -4,7 +4,8 @@ import ./account { joined, signed_in }
 import ./main { play, skip_days }
 import ./people { id_of }
 import ./samples { day }
-import ./siblings { mark_as_left, on_march, say_for, set_canceled }
+import ./siblings { form_of, mark_as_left, on_march, say_for, set_canceled }
+import ./skips { skip }
 
 pub fn set_ages(leader: TestClient, agree: Int, alone: Int, zone: Text? = none) {
   saved = leader.send(Server.club.settings())
@@ -80,12 +81,17 @@ test "a leader can't overrule her own child's no by changing the ages" with scen
   })
 }
 
-test "a leader's ages are refused exactly if they'd unblock a coming session in their family"
+test "a leader's ages are refused exactly if they'd lift a coming block or skip in their family"
     with scenarios {
   set_time_limit(5m)
   play(() => {
     (ids, objector) = (siblings.set_up(), each("bo", "theo"))
-    say_for(objector, ids.theo, :no)
+    if each(true, false) {
+      say_for(objector, ids.theo, :no)
+    } else {
+      for plan in form_of(objector, ids.theo).plans { skip(objector, ids.theo, plan.day.day) }
+    }
+
     match each("on the day", "canceled", "left", "the day after") {
       "on the day" => skip_days(16)
       "canceled" => set_canceled(ids.climbing, [3, 10, 17, 24, 31], true)

@@ -253,10 +253,19 @@ pub spec fn Occasion.facts(self, db: State) -> Facts {
   }
 }
 
-// A session is skipped while anyone's skip stands.
+// A session is skipped exactly when someone whose no would block it has a standing skip. Only a log
+// that an earlier release saved has no `skippers`, and its day stays as that release showed it.
+pub spec fn Occasion.is_skipped_under(self, db: State, club_ages: Ages) -> Bool {
+  log = saved_skips(db, (@child.id, @activity_id, @day)) else return false
+  any (account_id, seat) in log.standing_skips() {
+    log.skippers is none
+      or (@has_seat(db, account_id, seat)
+        and Facts { ..@facts(db), club_ages }.would_be_blocked_by(seat))
+  }
+}
+
 pub spec fn Occasion.is_skipped(self, db: State) -> Bool {
-  saved_skips(db, (@child.id, @activity_id, @day)) is some(log)
-    and not log.standing_skips().is_empty()
+  @is_skipped_under(db, db.ages_in_force(@day))
 }
 
 // A child with complete consent and no skip has their turn in the session's queue, and any other is
@@ -280,8 +289,13 @@ pub spec fn Occasion.is_unblocked_by(self, db: State, club_ages: Ages) -> Bool {
   @facts(db).status() is :blocked and Facts { ..@facts(db), club_ages }.status() is not :blocked
 }
 
-// Whether these ages keep every block on this account's own children, from today on. It makes no
-// difference whether a session is canceled, or the child is in the club.
+// The same for one that's skipped.
+pub spec fn Occasion.is_unskipped_by(self, db: State, club_ages: Ages) -> Bool {
+  @is_skipped(db) and not @is_skipped_under(db, club_ages)
+}
+
+// Whether these ages keep every block and skip on this account's own children, from today on. It
+// makes no difference whether a session is canceled, or the child is in the club.
 pub spec fn keeps_own_blocks(db: State, account_id: Str, club_ages: Ages, today: Date) -> Bool {
   every it: Occasion {
     if db.ties.has((it.child.id, account_id))
@@ -290,7 +304,7 @@ pub spec fn keeps_own_blocks(db: State, account_id: Str, club_ages: Ages, today:
         and activity.terms.schedule.runs_on(it.day)
         and it.today == today
         and it.day >= today {
-      not it.is_unblocked_by(db, club_ages)
+      not it.is_unblocked_by(db, club_ages) and not it.is_unskipped_by(db, club_ages)
     }
   }
 }

@@ -139,7 +139,12 @@ fn Model.is_blocked(self, kid: Kid, day: Int) -> Bool {
 }
 
 fn Model.is_skipped(self, kid: Kid, day: Int) -> Bool {
-  Tie.all.any(it => it.kid == kid and @skipped.has((Int(it), day)))
+  Tie.all.any(
+    it => it.kid == kid
+      and not @unlinked.has(it)
+      and @is_asked(kid, it.is_parent, day)
+      and @skipped.has((Int(it), day))
+  )
 }
 
 fn Model.can_reach_form(self, tie: Tie) -> Bool {
@@ -323,4 +328,21 @@ test "they agree when sessions are skipped, and other things change before the u
     :skip_or_undo(:cy_ivy, 1), :cancel_or_restore(1), :change_places(none),
     :skip_or_undo(:own_theo, 2),
   ])
+}
+
+test "they agree when a skip's maker loses their say and gets it back, before or after its day"
+    with scenarios {
+  set_time_limit(5m)
+  (maker, loss, regain): (Tie, Step, Step) = each(
+    (:bo_maya, :unlink_or_relink_bo, :unlink_or_relink_bo),
+    (:bo_maya, :disable_or_enable(:bo_maya), :disable_or_enable(:bo_maya)),
+    (:bo_theo, :change_ages(:early), :change_ages(:usual)),
+    (:own_theo, :change_ages(:late), :change_ages(:usual)),
+    (:own_theo, :correct_birth_year(:theo, 2016), :correct_birth_year(:theo, 2014)),
+  )
+
+  var steps = [0, 1, 2].map(index => Step.skip_or_undo(maker, index))
+  steps.extend([:wait_three_days, loss, :wait_three_days, :wait_three_days, :wait_three_days])
+  steps.extend([regain, :skip_or_undo(maker, 2)])
+  play_out(:everyone, 1, Tie.all.reversed(), steps)
 }

@@ -38,7 +38,7 @@ fn ages_change_from_today(before: State, after: State, tx: Tx) -> Bool {
   })
 }
 
-// No leader's change of the ages lifts a block on a child in their own family.
+// No leader's change of the ages lifts a block or a skip on a child in their own family.
 spec fn lifts_no_own_block(before: State, after: State, tx: Tx) -> Bool {
   every id: Text {
     if after.age_changes.row(id) is some(change) and not before.age_changes.has(id) {
