@@ -1,9 +1,7 @@
 # Notes
 
 ## Open questions
-- **May anyone in a family skip a session, whatever the child's age?** Today only someone whose answer is needed on that date may skip it, or undo a skip. Otherwise a parent could give up the place of someone who decides alone, and a young child could overrule a parent.
-- **Should a skip end when its maker loses their say?** It doesn't today, whether they're unlinked or disabled, or the ages or the birth date change. Whoever has a say then can undo it. The alternative would put a child back in a queue after the family had said that they weren't coming.
-- **Should a skip fix an activity, as an answer does?** It doesn't today, so a leader can still edit or delete one that has only been skipped. The child's record keeps the skip.
+None.
 
 ## Rules that must always hold
 
@@ -32,6 +30,7 @@
 - A child who is shown as "Not coming" may not take part in that session, and has no place or reserve number in it.
 - A skip or an undo changes no other session, for any child.
 - Nobody can undo another person's skip.
+- A coming session is skipped exactly when someone whose no would block it has a standing skip.
 - Nobody can skip or undo on another person's account, for a child outside their family, or for a session in which their own answer isn't needed.
 - Each skip and undo stays in the child's record, with who made it and when. A past session's never change.
 
@@ -44,7 +43,7 @@
 
 ### Families
 - Only a leader can confirm a registration, change an activity or set the ages or the places.
-- No leader's change of the ages lifts a block on a child in their own family, for any session that's today or later, canceled or not. That goes for a child who has left, or is outside the activity's range, too. A leader from outside the family has to make it.
+- No leader's change of the ages lifts a block on a child in their own family, or makes a session stop being skipped for them. That covers any session that's today or later, canceled or not. That goes for a child who has left, or is outside the activity's range, too. A leader from outside the family has to make it.
 - Only its family or a leader can change or remove a pending registration.
 - Once a child is confirmed, only a leader from outside their family can change their details, mark them as having left, take them back or unlink an account. So nobody in the family gets round a no by making the child younger, closing their forms or removing whoever said it.
 - Only a leader from outside a family can disable an account that's in it, or that has an open invitation to it. So nobody in a family can lock a relative out.
@@ -78,9 +77,11 @@
 - A parent can try to send 50 invitations a day, and a leader any number. A restart begins the count again.
 - A child can be up to 25 when they're registered. A parent can have ten registrations pending, and can't register the same name twice.
 - A session can be skipped, or its skip undone, if it's today or later and the child is on its register, even if it's canceled or the form hasn't been answered. Any other date is refused with the reason.
-- A skipped session shows "Not coming" and each person who said so, on the form and the register, and the child is counted apart. If a no blocks it, the no is shown and counted instead, and the skip can still be undone.
-- Each skip is its maker's own. Anyone with a say in a session can skip it, even if someone else has, and it goes by the answers again once no skip is left. Answering again, a cancellation and leaving the club don't end a skip.
-- In data from a release that let one person undo another's skip, a skip that was undone stays undone.
+- A skipped session shows "Not coming" and each person whose skip counts, on the form and the register, and the child is counted apart. If a no blocks it, the no is shown and counted instead, and the skip can still be undone.
+- Each skip is its maker's own. Anyone with a say in a session can skip it, even if someone else has, and it goes by the answers again once no skip counts. Answering again, a cancellation and leaving the club don't end a skip.
+- A skip counts while its maker is disabled. It doesn't while they're unlinked, or while the ages or the birth date give them no say on that date, and it counts again if their say returns. Meanwhile it can't be undone, and is only shown in the child's record.
+- A skip doesn't fix an activity, so a leader can still edit or delete one that has only been skipped. The child's record keeps the skip.
+- In data from a release that let one person undo another's skip, a skip that was undone stays undone, and a day that had passed by the upgrade stays skipped even if the skip's maker had no say. A child whom the upgrade brings into a queue joins its back.
 - A skipped session causes no reminder or count of answers to give. Birthday warnings take no notice of skips.
 - The form warns before a skip gives up a place or a reserve number. With no limit there's no warning. A skip or an undo is refused if, since the screen was drawn, that session has had another, or what would be given up has changed.
 - A form lists its skipped sessions apart from the rest. It shows the first five rows of each list, and any that follows a birthday, until it's asked for more. It prints them all.

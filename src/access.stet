@@ -27,8 +27,8 @@ pub fn writer(db: State, tx: Tx) -> Viewer {
   Viewer { id: tx.user_id, is_leader: tx.role >= Role.leader.rank(), today: db.today(tx.now) }
 }
 
-// The queues take every family into account, whoever made the change. A claim in main.stet keeps
-// this from any other use.
+// The queues take every family into account, whoever made the change, and so does an upgrade. A
+// claim in main.stet keeps this from any other use.
 pub fn registrar(db: State, now: Moment) -> Viewer {
   Viewer { id: "", is_leader: true, today: db.today(now) }
 }
@@ -338,7 +338,7 @@ pub fn all_skips(db: State, viewer: Viewer, child_id: Str) -> List<(Date, SkipEn
     .flat_map(key => skip_log_at(db, viewer, key).entries.map(entry => (key.2, copy entry)))
 }
 
-fn skip_log_at(db: State, viewer: Viewer, key: (Text, Text, Date)) -> SkipLog {
+pub fn skip_log_at(db: State, viewer: Viewer, key: (Text, Text, Date)) -> SkipLog {
   claim facts.saved_skips(db, key) == result
 
   if db.skips.get(key) is some(stored) and open(db, viewer, stored) is some(log) { return log }

@@ -4,7 +4,7 @@ import tzdata
 import server/backend { Now, Staff, Tx }
 import ../share/ages { Ages }
 import ./access { Viewer }
-import ./facts
+import ./facts { Occasion }
 import ./sheet { Sheet }
 import ./state { AgeChange, Club, State }
 
@@ -33,6 +33,12 @@ export mutation update(_: Staff, edit db: State, edit tx: Tx, change: Edit<Setti
     )
   }
 
+  if unskips_own_child(db, viewer, wanted.ages) {
+    fail calls.forbidden(
+      "These ages would lift a skip for a child in your own family, so a leader from outside the family must make this change."
+    )
+  }
+
   db.club = Club { name: wanted.name, time_zone: wanted.time_zone }
 
   // An earlier date would reopen a day that has ended, and a later one would shut out today's noes.
@@ -52,8 +58,32 @@ fn unblocks_own_child(db: State, viewer: Viewer, club_ages: Ages) -> Bool {
     facts.keeps_own_blocks(db, viewer.id, club_ages, viewer.today)
   }
 
+  own_sheets(db, viewer).any(record => record.is_unblocked_by(db, club_ages))
+}
+
+fn unskips_own_child(db: State, viewer: Viewer, club_ages: Ages) -> Bool {
+  claim if succeeds and viewer.is_leader and not result {
+    facts.keeps_own_skips(db, viewer.id, club_ages, viewer.today)
+  }
+
+  own_sheets(db, viewer).any(record => record.is_unskipped_by(db, club_ages))
+}
+
+// One for each of the viewer's own children and each activity.
+fn own_sheets(db: State, viewer: Viewer) -> List<Sheet> {
+  claim if succeeds and viewer.is_leader {
+    every it: Occasion {
+      if it.is_coming_for(db, viewer.id, viewer.today) {
+        any record in result {
+          record.is_from(db, viewer.today)
+            and record.activity.terms.schedule.runs_on(it.day)
+            and identical(record.occasion(it.day), it)
+        }
+      }
+    }
+  }
+
   activities = access.activities(db, viewer)
-  access.own_children(db, viewer).any(subject => {
-    activities.any(activity => Sheet(db, viewer, subject, activity).is_unblocked_by(db, club_ages))
-  })
+  access.own_children(db, viewer)
+    .flat_map(subject => activities.map(activity => Sheet(db, viewer, subject, activity)))
 }

@@ -286,27 +286,40 @@ pub spec fn Occasion.has_standing(self, db: State, shown: Standing) -> Bool {
 
 // Whether a session that's blocked for this child wouldn't be under these ages.
 pub spec fn Occasion.is_unblocked_by(self, db: State, club_ages: Ages) -> Bool {
+  opaque
+
   @facts(db).status() is :blocked and Facts { ..@facts(db), club_ages }.status() is not :blocked
 }
 
 // The same for one that's skipped.
 pub spec fn Occasion.is_unskipped_by(self, db: State, club_ages: Ages) -> Bool {
+  opaque
+
   @is_skipped(db) and not @is_skipped_under(db, club_ages)
 }
 
-// Whether these ages keep every block and skip on this account's own children, from today on. It
-// makes no difference whether a session is canceled, or the child is in the club.
+// Whether these ages keep every block on this account's own children, from today on.
 pub spec fn keeps_own_blocks(db: State, account_id: Str, club_ages: Ages, today: Date) -> Bool {
   every it: Occasion {
-    if db.ties.has((it.child.id, account_id))
-        and saved_child(db, it.child.id) == it.child
-        and db.activities.row(it.activity_id) is some(activity)
-        and activity.terms.schedule.runs_on(it.day)
-        and it.today == today
-        and it.day >= today {
-      not it.is_unblocked_by(db, club_ages) and not it.is_unskipped_by(db, club_ages)
-    }
+    if it.is_coming_for(db, account_id, today) { not it.is_unblocked_by(db, club_ages) }
   }
+}
+
+pub spec fn keeps_own_skips(db: State, account_id: Str, club_ages: Ages, today: Date) -> Bool {
+  every it: Occasion {
+    if it.is_coming_for(db, account_id, today) { not it.is_unskipped_by(db, club_ages) }
+  }
+}
+
+// Whether it's a session that's today or later, for a child in this account's family. It makes no
+// difference whether it's canceled, or the child is in the club.
+pub spec fn Occasion.is_coming_for(self, db: State, account_id: Str, today: Date) -> Bool {
+  db.ties.has((@child.id, account_id))
+    and saved_child(db, @child.id) == @child
+    and db.activities.row(@activity_id) is some(activity)
+    and activity.terms.schedule.runs_on(@day)
+    and @today == today
+    and @day >= today
 }
 
 // ## An ended yes

@@ -14,6 +14,7 @@ import server/members
 import server/private_rows
 import server/saved_state
 import ./access
+import ./older_data
 import ./people
 import ./routes
 import ./state { database }
@@ -22,7 +23,7 @@ import ./state { database }
 claim never uses private_rows.read_as except [access.open, state.State.rules]
 
 // Nobody but the store itself acts as the registrar, who sees every child.
-claim never uses access.registrar except [state.State.add_to_change]
+claim never uses access.registrar except [state.State.add_to_change, older_data.upgrade_skips]
 
 // Only people.disable can shut someone out of their account.
 claim never uses members.disable except [people.disable]
@@ -40,6 +41,7 @@ fn main() {
     earlier_pages.remember(edit page, database.upload_folder().path)
     people.add_first_admin()
     people.record_earlier_disablings()
+    older_data.upgrade_skips()
 
     // Up to four cores serve requests. They share what's provided above, and each has its own
     // copy of anything that's created inside this call (stet doc SERVICE.cores).

@@ -287,11 +287,13 @@ pub proof fn settled_overnight(db: State, today: Date, later: Date) {
 pub proof fn skipped_child_is_in_no_queue(db: State, it: Occasion) {
   require it.is_skipped(db)
   claim if are_settled(db.queues, db, it.today)
+      and facts.saved_child(db, it.child.id) == it.child
       and it.day >= it.today
       and db.queues.row((it.activity_id, it.day)) is some(saved) {
     not saved.children.has(it.child.id)
   }
 
+  if facts.saved_child(db, it.child.id) != it.child { return }
   prove not belongs(db, (it.activity_id, it.day), it.child.id, it.today)
 }
 

@@ -39,10 +39,11 @@ fn ages_change_from_today(before: State, after: State, tx: Tx) -> Bool {
 }
 
 // No leader's change of the ages lifts a block or a skip on a child in their own family.
-spec fn lifts_no_own_block(before: State, after: State, tx: Tx) -> Bool {
+spec fn lifts_no_own_block_or_skip(before: State, after: State, tx: Tx) -> Bool {
   every id: Text {
     if after.age_changes.row(id) is some(change) and not before.age_changes.has(id) {
       facts.keeps_own_blocks(before, tx.user_id, change.ages, before.today(tx.now))
+        and facts.keeps_own_skips(before, tx.user_id, change.ages, before.today(tx.now))
     }
   }
 }
@@ -235,16 +236,26 @@ fn answered_terms_stay(before: State, after: State) -> Bool {
 
 // ## Skips
 
-// A log only grows, by one entry that has its sender, their seat and the time.
+// A log only grows, by one entry that has its sender, their seat and the time. It can also be given
+// the `skippers` that an earlier release didn't save, and is never saved without them.
 fn only_adds_own_skips(before: State, after: State, tx: Tx) -> Bool {
   after.skips.all_changes(before.skips, (key, old_row, new_row) => {
     (earlier, entries) = (skip_entries_in(old_row), skip_entries_in(new_row))
+    if not has_skippers(new_row) { return false }
+    if entries == earlier {
+      return standing_skips_in(new_row) == standing_skips_in(old_row)
+    }
+
     entries.last() is some(added)
       and entries[..entries.size - 1] == earlier
       and added.account_id == tx.user_id
       and before.ties.get((key.0, tx.user_id)) == added.seat
       and added.at == tx.now
   })
+}
+
+pub fn has_skippers(row: Private<SkipLog>?) -> Bool {
+  row is some(saved) and inside(saved) is some(log) and log.skippers is not none
 }
 
 pub fn skip_entries_in(row: Private<SkipLog>?) -> List<SkipEntry> {

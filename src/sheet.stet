@@ -3,13 +3,13 @@
 import time { Date }
 import ../share/ages { Ages, age_on }
 import ../share/child { Child, Details }
-import ../share/consent { Cause, Choice, Seat, Status, Voice, said }
+import ../share/consent { Cause, Choice, Seat, Status, Voice, is_needed, said }
 import ../share/listing { Listing }
 import ../share/queue { Spot }
 import ../share/standing { Facts, Standing }
 import ./access { FormerRecord, Viewer }
 import ./facts { Occasion }
-import ./state { Answer, SkipEntry, SkipLog, State }
+import ./state { Answer, SkipLog, State }
 
 // An account that's tied to the child. Answers from any other don't count.
 data Answerer { id: Text, seat: Seat, name: Text }
@@ -174,12 +174,48 @@ pub fn Sheet.times_answered_by(self, account_id: Str) -> Int {
 
 pub fn Sheet.log_on(self, day: Date) -> SkipLog { @skips.get(day) else SkipLog {} }
 
-// The names of those who have skipped this session, or none if it isn't skipped.
+// The names of those whose skips count for this session, or none if it isn't skipped.
 fn Sheet.skippers_on(self, db: State, day: Date) -> Text? {
   claim if @is_from(db, @today) { (result is not none) == @occasion(day).is_skipped(db) }
 
-  names = (try @skips.get(day)).standing_skips().map(((id, seat)) => name_in(db, @child, id, seat))
-  if names.is_empty() { none } else { names.join(" and ") }
+  if @skips.has(day) { @skippers_under(db, db.ages_on(day), day) } else { none }
+}
+
+fn Sheet.skippers_under(self, db: State, club_ages: Ages, day: Date) -> Text? {
+  claim if @is_from(db, @today) {
+    (result is not none) == @occasion(day).is_skipped_under(db, club_ages)
+  }
+
+  log = try @skips.get(day)
+  counted = log.standing_skips()
+    .filter(((id, seat)) => log.skippers is none or @has_a_say_under(db, club_ages, day, id, seat))
+  if counted.is_empty() { return none }
+  counted.map(((id, seat)) => name_in(db, @child, id, seat)).join(" and ")
+}
+
+fn Sheet.has_a_say_under(
+  self,
+  db: State,
+  club_ages: Ages,
+  day: Date,
+  account_id: Text,
+  seat: Seat,
+) -> Bool {
+  claim if @is_from(db, @today) {
+    result
+      == (@occasion(day).has_seat(db, account_id, seat)
+        and Facts { ..@occasion(day).facts(db), club_ages }.would_be_blocked_by(seat))
+  }
+
+  cutoff = @cutoff_for(db, day)
+  proof record_is_the_days(db, self, day, cutoff)
+  (is_linked, born) = if @record_at(cutoff) is some(former) {
+    (former.family.has((account_id, seat)), former.child.details.born)
+  } else {
+    (@family.any(it => it.id == account_id and it.seat == seat), @child.details.born)
+  }
+
+  is_linked and is_needed(seat, club_ages.stage_at(age_on(born, day)))
 }
 
 // A day that has passed keeps the record and the answers that it ended with, apart from the names.
@@ -283,6 +319,21 @@ pub fn Sheet.is_unblocked_by(self, db: State, club_ages: Ages) -> Bool {
   @activity.days_from(@today).any(day => {
     @standing_on(db, day).status is :blocked
       and @standing_under(db, club_ages, day).status is not :blocked
+  })
+}
+
+// The same for a session that would stop being skipped.
+pub fn Sheet.is_unskipped_by(self, db: State, club_ages: Ages) -> Bool {
+  claim if @is_from(db, @today) {
+    result == any day: Date {
+      day >= @today
+        and @activity.terms.schedule.runs_on(day)
+        and @occasion(day).is_unskipped_by(db, club_ages)
+    }
+  }
+
+  @activity.days_from(@today).any(day => {
+    @skippers_on(db, day) is not none and @skippers_under(db, club_ages, day) is none
   })
 }
 

@@ -46,6 +46,7 @@ export mutation make(
   claim db.skips.differs_only_at((old db).skips, session_key)
   claim if succeeds {
     facts.saved_skips(db, session_key) is some(log)
+      and log.skippers is not none
       and log.entries.last() is some(entry)
       and entry.move == seen.value.next_move
       and entry.account_id == old tx.user_id

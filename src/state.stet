@@ -428,7 +428,7 @@ pub State is saved_state.Stored {
     // These seven are proved of every mutation, and aren't checked as it runs.
     if not tx.skips_proof {
       today = before.today(tx.now)
-      proved require lifts_no_own_block(before, after, tx)
+      proved require lifts_no_own_block_or_skip(before, after, tx)
       proved require stranded_yeses_end(before, after)
       proved require past_days.keeps_past_sessions(today, before, after)
       proved require before.activities.size() == 0 or past_days.only_adds_from(today, before, after)

@@ -356,6 +356,16 @@ test "nobody undoes another person's skip, or makes one stand" {
   )
 }
 
+test "an earlier release's log can be given its skippers, and nothing else" {
+  var before = sample_state()
+  key: (Text, Text, Date) = ("maya", "climbing", day("2027-03-03"))
+  (entries, own) = ([skip_by("bo")], SkipLog {}.plus(skip_by("bo")))
+  before.skips.put(key, Private("maya", SkipLog { entries }))
+  log = each(own, SkipLog { entries, skippers: [] }, SkipLog { entries: entries[..] + entries })
+  expect is_allowed_from(before, "bo", :admin, db => db.skips.put(key, Private("maya", log)))
+    == (log == own)
+}
+
 test "a past session's skips never change" {
   date = each("2027-02-28", "2027-03-01")
   expect may_log("ann", date, [skip_by("bo"), skip_by("ann")], parents: "bo ann")

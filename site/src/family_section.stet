@@ -43,7 +43,7 @@ view RelativeRow(saved: Child, relative: Relative, may_unlink: Bool) {
   action unlink() {
     skip if running
 
-    detail = "They'll no longer see {saved.details.name}, and their answers will stop counting, including any no."
+    detail = "They'll no longer see {saved.details.name}, and their answers will stop counting, including any no or skip."
     if await dialog.confirm(
       "Unlink {relative.name}?",
       detail,

@@ -19,10 +19,8 @@ pub proof fn a_past_day_stays(before: State, after: State, was: Occasion, now: O
   }
 
   claim if facts.is_in_club(before, was.child, was.day, was.today) {
-    now.facts(after) == was.facts(before)
+    now.facts(after) == was.facts(before) and now.is_skipped(after) == was.is_skipped(before)
   }
-
-  claim now.is_skipped(after) == was.is_skipped(before)
 
   record_stays(before, after, was, now)
   ages_stay(before, after, was.day, was.today)

@@ -15,6 +15,7 @@ pub proof fn not_coming_means_out(db: State, occasion: Occasion, shown: Standing
 
   // Nor do they keep one from another child.
   claim if queues.are_settled(db.queues, db, occasion.today)
+      and facts.saved_child(db, occasion.child.id) == occasion.child
       and occasion.day >= occasion.today
       and db.queues.row((occasion.activity_id, occasion.day)) is some(saved) {
     not saved.children.has(occasion.child.id)
@@ -32,7 +33,7 @@ pub proof fn other_sessions_stay(
 ) {
   spec key = (it.activity_id, it.day)
 
-  require come_alone(before, after), not identical(after.skips.row(moved), before.skips.row(moved))
+  require come_alone(before, after), has_new_move(before, after, moved)
   require key != (moved.1, moved.2)
   require queues.are_settled(before.queues, before, it.today)
   require queues.stay_settled(before, after, it.today),
@@ -74,8 +75,12 @@ pub proof fn other_sessions_stay(
 // A change that skips a session, or undoes that, does nothing else that a register depends on.
 pub spec fn come_alone(before: State, after: State) -> Bool {
   every key: (Text, Text, Date) {
-    identical(after.skips.row(key), before.skips.row(key)) or only_moves(before, after, key)
+    if has_new_move(before, after, key) { only_moves(before, after, key) }
   }
+}
+
+spec fn has_new_move(before: State, after: State, key: (Text, Text, Date)) -> Bool {
+  state.skip_entries_in(after.skips.row(key)) != state.skip_entries_in(before.skips.row(key))
 }
 
 spec fn only_moves(before: State, after: State, key: (Text, Text, Date)) -> Bool {
