@@ -6,6 +6,7 @@ import ../share/ages { Ages }
 import ../share/consent { Choice, Status }
 import ./access
 import ./account { signed_in }
+import ./invitations { invitees_of }
 import ./main { play, skip_days }
 import ./people
 import ./queues { line_on_march }
@@ -107,5 +108,17 @@ test "past days stay as they were shown, and coming ones go by whose skip counts
     skip_days(28)
     expect month_of(maya_id) == "not coming (bo), in, in, in, in"
     expect month_of(theo_id) == "waiting, waiting, waiting, waiting, waiting"
+  })
+}
+
+test "invitations that had ended stay ended, even those that the earlier release revived"
+    with scenarios {
+  upgrade_on_march_4(() => {
+    admin = signed_in("admin")
+    admin.send(Server.people.set_role(people.id_of(admin, "max"), :leader))
+    (ids, late) = (["Ivy", "Jon", "Theo"].map(child_named), "late-1 late-2 late-3 late-4 late-5")
+    expect ids.map(id => invitees_of(id, true)) == ["ivy uncle", "jon", late]
+    expect ids.map(id => invitees_of(id, false))
+      == ["gran wrong", "aunt wrong", late.replace("late", "early")]
   })
 }
