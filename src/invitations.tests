@@ -1,10 +1,11 @@
 // An invitation that has ended stays ended.
 import server/scenarios
+import ../share/consent { Seat }
 import ./account { joined, signed_in }
 import ./children { enrolled }
 import ./family { accepting, inviting }
-import ./main { play }
-import ./people { invited }
+import ./main { play, skip_days }
+import ./people { id_of, invited }
 import ./roles { Role }
 import ./samples { ivy }
 import ./siblings { set_disabled }
@@ -52,4 +53,124 @@ test "an invitation stays ended though its sender is restored at once, and can b
     signed_in(sender).send(inviting(id, :parent, "bo"))
     expect bo.send(accepting(bo)) succeeds
   })
+}
+
+// ## A plain model of one child's invitations
+
+// Cy is Ivy's parent, and Lee begins as a leader from outside the family.
+type Sender = cy | lee
+type Address = a | b | c | d | e | f | g | lee
+
+type Step =
+  | send(Sender, Address, Seat)
+  | disable_or_enable(Sender)
+  | demote_or_promote(Sender)
+  | lee_accepts
+  | wait_eight_days
+
+type Steps = List<Step> where it.size <= 14
+
+data Sent { sender: Sender, seat: Seat, day: Int, is_open: Bool = true }
+
+// The lists are in the order of Sender.
+data Model {
+  day: Int = 0,
+  is_enabled: List<Bool> = [true, true],
+  is_leader: List<Bool> = [false, true],
+  seats: List<Seat?> = [:parent, none],
+  sent: Map<Address, Sent> = Map(),
+}
+
+fn Model.may_send(self, sender: Sender) -> Bool {
+  seat = @seats[Int(sender)]
+  @is_enabled[Int(sender)] and (seat is some(:parent) or (seat is none and @is_leader[Int(sender)]))
+}
+
+fn Model.has_room_for(self, address: Address, seat: Seat) -> Bool {
+  is_taken =
+    @seats.has(:young_person) or @sent.any((_, it) => it.is_open and it.seat is :young_person)
+  @sent.count((_, it) => it.is_open) < 5
+    and @sent.get(address)?.is_open != true
+    and not (seat is :young_person and is_taken)
+}
+
+fn Model.take_step(edit self, step: Step, child_id: Str) {
+  admin = signed_in("admin")
+  match step {
+    :send(sender, address, seat) => {
+      if not @is_enabled[Int(sender)] { return }
+      is_new = address is not :lee or (sender is :cy and @seats[1] is none)
+      status = signed_in(sender.name).post_call(inviting(child_id, seat, address.name)).status()
+      if @may_send(sender) and is_new and @has_room_for(address, seat) {
+        expect status == 200
+        @sent[address] = Sent { sender, seat, day: @day }
+      } else {
+        expect 400 <= status < 500
+      }
+    }
+    :disable_or_enable(sender) => {
+      set_disabled(sender.name, @is_enabled[Int(sender)])
+      @is_enabled[Int(sender)] = not @is_enabled[Int(sender)]
+    }
+    :demote_or_promote(sender) => {
+      role = if @is_leader[Int(sender)] { Role.member } else { Role.leader }
+      admin.send(Server.people.set_role(id_of(admin, sender.name), role))
+      @is_leader[Int(sender)] = role is :leader
+    }
+    :lee_accepts => {
+      if not @is_enabled[1] { return }
+      (lee, is_offered) = (signed_in("lee"), @sent.get(:lee)?.is_open == true)
+      expect lee.send(Server.family.offers()).is_empty() != is_offered
+      if not is_offered { return }
+      lee.send(accepting(lee))
+      @seats[1] = @sent.swap_remove(:lee)?.seat
+    }
+    :wait_eight_days => {
+      skip_days(8)
+      @day += 8
+    }
+  }
+}
+
+fn play_out(steps: [Step]) {
+  play(() => {
+    (id, _) = (enrolled(joined("cy"), ivy()), invited("lee", :leader))
+    var model = Model {}
+    for step in steps {
+      model.take_step(step, id)
+      for address in Address.all {
+        sent = copy (model.sent.get(address) else continue)
+        if not model.may_send(sent.sender) { model.sent[address].is_open = false }
+        if model.day >= sent.day + 14 { _ = model.sent.swap_remove(address) }
+      }
+
+      for is_open in [true, false] {
+        expected = Address.all.filter(it => model.sent.get(it)?.is_open == is_open)
+        expect invitees_of(id, is_open) == expected.map(it => Text(it.name)).join(" ")
+      }
+    }
+  })
+}
+
+test "invitations agree with a plain model" (steps: Steps) with scenarios {
+  set_time_limit(5m)
+  play_out(
+    [Step.send(:cy, :a, :young_person), :send(:lee, :b, :parent), :send(:cy, :lee, :parent)][..]
+      + steps
+  )
+}
+
+test "they agree however a sender loses the right to invite, and gets it back" with scenarios {
+  set_time_limit(5m)
+  changes: List<Step> = [
+    :disable_or_enable(:lee), :disable_or_enable(:cy), :demote_or_promote(:lee), :lee_accepts,
+  ]
+  var steps: List<Step> = [
+    :send(:cy, :lee, each(Seat.all)),
+    :send(:lee, :a, :parent),
+    each(changes),
+  ]
+  for address in Address.all { steps.push(:send(:cy, address, :parent)) }
+  steps.extend([each(changes), :send(:lee, :a, :parent), :wait_eight_days, :wait_eight_days])
+  play_out(steps)
 }
