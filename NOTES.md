@@ -48,6 +48,7 @@ None.
 - Once a child is confirmed, only a leader from outside their family can change their details, mark them as having left, take them back or unlink an account. So nobody in the family gets round a no by making the child younger, closing their forms or removing whoever said it.
 - Only a leader from outside a family can disable an account that's in it, or that has an open invitation to it. So nobody in a family can lock a relative out.
 - Nobody is put in a family by someone else. They register the child, or accept an invitation from a parent or from a leader outside the family.
+- An invitation that has ended never works again, and a child never has more than five open.
 - A child has at most one account of their own, and that account is never also a parent's.
 
 ## Other rules that a user would notice
@@ -72,7 +73,8 @@ None.
 - A no goes on counting while its account is disabled, and when its child returns. It doesn't count while its account is unlinked, but stays in the record, and counts again if they're linked again.
 - Data from a release that kept no former records shows its past days as that release did. If an account was disabled then and still is, its yeses end at the first start. One that was still unlinked, or a child who was still out, comes back with no yes.
 - Everyone in a family sees each other's answers and addresses. Parents still see those of someone who decides alone.
-- An invitation lasts two weeks, and only while its sender could still send it. If they can't, the family is shown that, and can send another. All of a child's invitations end when the child leaves, or an account is unlinked from them. Only its sender or a leader from outside the family can cancel it. Nobody can invite their own address, and a child can have five open at once.
+- An invitation lasts two weeks. Once its sender couldn't send it, it has ended, even if they're enabled or made a leader again. For the rest of the two weeks the family is shown that, and a leader in the family still can't disable its invitee. They can send another, to the same address too. All of a child's invitations end when the child leaves, or an account is unlinked from them. Only its sender or a leader from outside the family can cancel it. Nobody can invite their own address.
+- In data from a release that revived invitations, one ends at the first start if its sender can't send it then, or is a parent who has been disabled since. Of the rest, a child keeps the newest five, and only the newest for their own account.
 - An invitation needs an address that's all ASCII, and shows the name that the child had when it was sent.
 - A parent can try to send 50 invitations a day, and a leader any number. A restart begins the count again.
 - A child can be up to 25 when they're registered. A parent can have ten registrations pending, and can't register the same name twice.

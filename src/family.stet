@@ -2,23 +2,21 @@
 import calls { Seen }
 import email { Email }
 import server/backend { After, Now, Staff, Tx, User }
-import server/members { Members }
 import server/rate
 import ../share/consent { Seat }
 import ./access
 import ./letters { Letter }
-import ./roles { Role }
-import ./state { database, Ending, Invitation, State }
+import ./state { Ending, Invitation, State }
 
-const invitation_life = 336h
-const max_invitations = 5
+pub const invitation_life = 336h
+pub const max_invitations = 5
 
 // Each invitation is a mail to any address. This is enough for all of ten children's at once.
 const invitation_rate = rate.Rate { name: "invitations", n: 50, per: 24h }
 
 pub data Relative { key id: Text, name: Text, email: Text, seat: Seat }
 
-// One that isn't open is listed until it expires, since it reopens if its sender is restored.
+// One that has ended is listed until it would have expired, so that the family can send another.
 pub data Invitee { key email: Text, seat: Seat, is_open: Bool, may_cancel: Bool }
 
 pub data Family {
@@ -28,8 +26,7 @@ pub data Family {
   may_unlink: Bool,
 }
 
-export query of_child(user: User, now: Now, child_id: Text) -> Family {
-  (db, everyone) = (database.state(), database.members())
+export query of_child(user: User, db: State, now: Now, child_id: Text) -> Family {
   viewer = access.viewer(db, user, now)
   saved = access.child(db, viewer, child_id)
   unexpired = invitations_for(db, child_id).filter(((_, it)) => now < it.expires)
@@ -39,7 +36,7 @@ export query of_child(user: User, now: Now, child_id: Text) -> Family {
     invitees: unexpired.map(((key, invitation)) => Invitee {
       email: key.1,
       seat: invitation.seat,
-      is_open: is_open(db, everyone, child_id, invitation, now),
+      is_open: invitation.is_open(now),
       may_cancel: access.may_cancel(db, viewer, child_id, invitation),
     }),
     may_invite: access.invitation_refusal(db, viewer, saved) is none,
@@ -49,22 +46,6 @@ export query of_child(user: User, now: Now, child_id: Text) -> Family {
 
 fn invitations_for(db: State, child_id: Str) -> List<((Text, Text), Invitation)> {
   db.invitations.all().under(child_id).to_list()
-}
-
-// An invitation is good until it expires, and only while its sender could still send it.
-fn is_open(
-  db: State,
-  everyone: Members,
-  child_id: Str,
-  invitation: Invitation,
-  now: Moment,
-) -> Bool {
-  sender =
-    everyone.get(invitation.sender_id) else panic("an account that has been used is never removed")
-  is_leader = sender.role >= Role.leader.rank()
-  now < invitation.expires
-    and not sender.disabled
-    and access.may_invite(db, child_id, invitation.sender_id, is_leader)
 }
 
 // Counting needs a port, which a transaction can't use. So this returns `After`.
@@ -122,13 +103,11 @@ fn check_invitee(db: State, tx: Tx, child_id: Str, seat: Seat, address: Str) {
     )
   }
 
-  if db.invitations.get((child_id, address)) is some(earlier)
-      and is_open(db, tx.members, child_id, earlier, tx.now) {
+  if db.invitations.get((child_id, address)) is some(earlier) and earlier.is_open(tx.now) {
     fail calls.invalid("That address has already been invited.", field: "address")
   }
 
-  waiting =
-    invitations_for(db, child_id).filter(((_, it)) => is_open(db, tx.members, child_id, it, tx.now))
+  waiting = invitations_for(db, child_id).filter(((_, it)) => it.is_open(tx.now))
   if seat is :young_person
       and (db.has_own_account(child_id) or waiting.any(((_, it)) => it.seat == seat)) {
     fail calls.invalid("This child already has an account or an invitation of their own.")
@@ -181,19 +160,16 @@ fn offer_for(db: State, child_id: Str, invitation: Invitation) -> Offer {
   Offer { child_id, child_name, seat, sender: db.name_of(sender_id) }
 }
 
-export query offers(user: User, now: Now) -> List<Offer> {
-  (db, everyone) = (database.state(), database.members())
+export query offers(user: User, db: State, now: Now) -> List<Offer> {
   mine = access.invitations_to(db, access.viewer(db, user, now))
-  mine
-    .filter(((key, it)) => is_open(db, everyone, key.0, it, now))
-    .map(((key, it)) => offer_for(db, key.0, it))
+  mine.filter(((_, it)) => it.is_open(now)).map(((key, it)) => offer_for(db, key.0, it))
 }
 
 export mutation accept(edit db: State, edit tx: Tx, seen: Seen<Offer>) {
   child_id = seen.value.child_id
   key = (child_id, db.email_of(tx.user_id))
   invitation = db.invitations.get(key) else fail no_longer_open()
-  if not is_open(db, tx.members, child_id, invitation, tx.now) { fail no_longer_open() }
+  if not invitation.is_open(tx.now) { fail no_longer_open() }
 
   seen.check_unchanged(offer_for(db, child_id, invitation))
   check_seat_is_free(db, tx.user_id, child_id, invitation.seat)

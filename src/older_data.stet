@@ -1,9 +1,16 @@
 // Brings what an earlier release saved under today's rules, as the server starts.
 import time { Date }
+import server/members { Members }
 import server/private_rows { Private }
 import server/rules
+import ../share/consent { Seat }
 import ./access
-import ./state { database, SkipLog, State }
+import ./family
+import ./invitations
+import ./people
+import ./state { database, Invitation, SkipLog, State }
+
+// ## Skips
 
 // A session's one skip used to count whoever had made it. Past sessions stay that way, and each
 // coming one's skip becomes its maker's own. It's one change, so that the queues take the children
@@ -48,4 +55,47 @@ spec fn only_adds_skippers(before: State, after: State, today: Date) -> Bool {
           and identical(state.skip_entries_in(now), state.skip_entries_in(was))
           and identical(state.standing_skips_in(now), state.standing_skips_in(was)))
     }
+}
+
+// ## Invitations
+
+// An invitation's ending wasn't saved, so it reopened if its sender was restored.
+pub fn end_earlier_invitations() {
+  if unrecorded_endings(database.state().value, database.members(), Clock.now()).is_empty() {
+    return
+  }
+
+  database.change(rules.no_caller(), (db, tx) => {
+    keys = unrecorded_endings(db, tx.members, tx.now)
+    invitations.end(edit db.invitations, keys)
+  })
+}
+
+// Only the disabling of a parent left a record. Otherwise, all that shows a revival is that there's
+// no room for an invitation beside those that were sent after it.
+fn unrecorded_endings(db: State, everyone: Members, now: Moment) -> List<(Text, Text)> {
+  var ended = List<(Text, Text)>(), kept = Map<Text, List<Seat>>()
+  open = db.invitations.all().to_list().filter(((_, it)) => it.is_open(now))
+  for (key, it) in open.sorted_by(((_, it)) => it.expires).reversed() {
+    edit newer = kept.get_or_insert(key.0, [])
+    has_room =
+      newer.size < family.max_invitations and not (it.seat is :young_person and newer.has(it.seat))
+    if has_room
+        and not invitations.has_lapsed(db, everyone, key.0, it)
+        and not was_sender_disabled_since(db, key.0, it) {
+      newer.push(it.seat)
+    } else {
+      ended.push(key)
+    }
+  }
+
+  ended
+}
+
+fn was_sender_disabled_since(db: State, child_id: Str, invitation: Invitation) -> Bool {
+  // An id begins with the microsecond in which it was made.
+  first_later_id = ((invitation.expires - family.invitation_life).ms() * 1000).hex(14)
+  db.amendments.all().under(child_id).to_list().any(((key, amendment)) => {
+    key.1 > first_later_id and amendment.ending == people.disabling_of(invitation.sender_id)
+  })
 }

@@ -118,7 +118,7 @@ fn disable(staff: Staff, edit db: State, edit tx: Tx, id: Str) {
   end_yeses_of(edit db, edit tx, id)
 }
 
-fn disabling_of(id: Str) -> Ending { Ending { cause: :account_disabled, account_id: id } }
+pub fn disabling_of(id: Str) -> Ending { Ending { cause: :account_disabled, account_id: id } }
 
 pub fn end_yeses_of(edit db: State, edit tx: Tx, id: Str) {
   claim tx.now == old tx.now and db.only_adds_amendments_to(old db, (old db).today(tx.now))

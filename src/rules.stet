@@ -103,43 +103,69 @@ fn ties_are_safe(before: State, after: State, tx: Tx) -> Bool {
   })
 }
 
-fn only_invitees_join(before: State, after: State) -> Bool {
+fn only_invitees_join(before: State, after: State, tx: Tx) -> Bool {
   after.ties.all_changes(before.ties, (key, _, new_seat) => {
     (child_id, account_id) = key
-    new_seat is none
-      or not before.children.has(child_id)
-      or before.invitations.get((child_id, before.email_of(account_id)))?.seat == new_seat
+    if new_seat is none or not before.children.has(child_id) { return true }
+    invitation = before.invitations.get((child_id, before.email_of(account_id))) else return false
+    new_seat == invitation.seat and invitation.is_open(tx.now)
   })
 }
 
+// So one that has ended can only be replaced, by someone who sends a new one.
 fn only_parents_and_leaders_invite(before: State, after: State, tx: Tx) -> Bool {
-  after.invitations.all_changes(before.invitations, (key, _, new_row) => {
+  after.invitations.all_changes(before.invitations, (key, old_row, new_row) => {
     invitation = new_row else return true
+    if is_ending(old_row, new_row) { return true }
     is_parent = before.ties.get((key.0, tx.user_id)) is some(:parent)
     invitation.sender_id == tx.user_id and (is_parent or is_outside_leader(before, tx, key.0))
   })
 }
 
-// Until it expires, an invitation is only ended by its sender, its invitee or an outside leader.
-// Others may only replace one that has already stopped working.
+pub fn is_ending(old_row: Invitation?, new_row: Invitation?) -> Bool {
+  old_row is some(it) and new_row == Invitation { ..it, has_ended: true }
+}
+
+// Until it expires, an invitation is only removed by its sender, its invitee or an outside leader.
+// Others may only replace one that has stopped working. An upgrade, which has no caller, may end
+// one.
 fn open_invitations_are_safe(before: State, after: State, tx: Tx) -> Bool {
   after.invitations.all_changes(before.invitations, (key, old_row, new_row) => {
     (child_id, address) = key
     invitation = old_row else return true
+    has_lapsed =
+      invitation.has_ended or can_no_longer_invite(after, tx, child_id, invitation.sender_id)
     tx.now >= invitation.expires
       or invitation.sender_id == tx.user_id
       or address == before.email_of(tx.user_id)
       or is_outside_leader(before, tx, child_id)
-      or (new_row is not none and can_no_longer_invite(before, tx, child_id, invitation.sender_id))
+      or (new_row is not none and has_lapsed)
+      or (tx.user_id == "" and is_ending(old_row, new_row))
   })
 }
 
-fn can_no_longer_invite(before: State, tx: Tx, child_id: Str, sender_id: Str) -> Bool {
+pub fn can_no_longer_invite(db: State, tx: Tx, child_id: Str, sender_id: Str) -> Bool {
   sender = tx.members.get(sender_id) else return false
-  sender.disabled or match before.ties.get((child_id, sender_id)) {
+  sender.disabled or match db.ties.get((child_id, sender_id)) {
     some(seat) => seat is :young_person
     none => sender.role < Role.leader.rank()
   }
+}
+
+// No change leaves an invitation open that its sender couldn't send.
+spec fn lapsed_invitations_end(after: State, tx: Tx) -> Bool {
+  every key: (Text, Text) {
+    if after.invitations.row(key) is some(it) and it.is_open(tx.now) {
+      not can_no_longer_invite(after, tx, key.0, it.sender_id)
+    }
+  }
+}
+
+fn few_invitations_are_open(before: State, after: State, tx: Tx) -> Bool {
+  after.invitations.all_changes(before.invitations, (key, _, new_row) => {
+    new_row?.is_open(tx.now) != true
+      or after.invitations.all().under(key.0).values().count(it => it.is_open(tx.now)) <= 5
+  })
 }
 
 // ## Amendments

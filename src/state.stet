@@ -15,6 +15,7 @@ import ../share/queue { Places, Queue }
 import ../share/skipping { Move }
 import ../share/terms { Paragraph, Terms }
 import ./facts
+import ./invitations
 import ./promotions
 import ./proofs/past_days
 import ./proofs/skips
@@ -82,8 +83,16 @@ pub TieIndexes is store.Indexes<(Text, Text), Seat> {
 }
 
 // Its key is the child's id and the address. It has a copy of the child's name, which is all that
-// the invitee may know of them until they accept.
-pub data Invitation { child_name: Text, seat: Seat, sender_id: Text, expires: Moment }
+// the invitee may know of them until they accept. It `has_ended` once its sender couldn't send it.
+pub data Invitation {
+  child_name: Text,
+  seat: Seat,
+  sender_id: Text,
+  expires: Moment,
+  has_ended: Bool = false,
+}
+
+pub fn Invitation.is_open(self, now: Moment) -> Bool { not @has_ended and now < @expires }
 
 pub data InvitationIndexes { email: store.Index<Text> }
 
@@ -299,6 +308,7 @@ pub State is saved_state.Stored {
 
   // This is part of every change, and comes just before the rules.
   fn add_to_change(before: State, edit after: State, edit tx: Tx) {
+    after.invitations = invitations.settled(after, tx)
     after.queues = queues.settled(before, after, tx.now)
     promotions.announce(before, after, edit tx)
   }
@@ -353,8 +363,8 @@ pub State is saved_state.Stored {
     proved require kept_ties
 
     kept_invitations = tx.keeps_rule(
-      "joining a child's family takes an invitation from a parent or an outside leader",
-      only_invitees_join(before, after) and only_parents_and_leaders_invite(before, after, tx),
+      "joining a child's family takes an open invitation from a parent or an outside leader",
+      only_invitees_join(before, after, tx) and only_parents_and_leaders_invite(before, after, tx),
     )
     proved require kept_invitations
 
@@ -363,6 +373,11 @@ pub State is saved_state.Stored {
       open_invitations_are_safe(before, after, tx),
     )
     proved require kept_open_invitations
+
+    tx.guard_rule(
+      "a child has at most five open invitations",
+      few_invitations_are_open(before, after, tx),
+    )
 
     kept_records = tx.keeps_rule(
       "a change to a confirmed child's record keeps what it was, for good",
@@ -425,11 +440,12 @@ pub State is saved_state.Stored {
       nobody_is_set_back(before, after),
     )
 
-    // These seven are proved of every mutation, and aren't checked as it runs.
+    // These eight are proved of every mutation, and aren't checked as it runs.
     if not tx.skips_proof {
       today = before.today(tx.now)
       proved require lifts_no_own_block_or_skip(before, after, tx)
       proved require stranded_yeses_end(before, after)
+      proved require lapsed_invitations_end(after, tx)
       proved require past_days.keeps_past_sessions(today, before, after)
       proved require before.activities.size() == 0 or past_days.only_adds_from(today, before, after)
       proved require queues.keeps_turns(after.queues, before.queues)

@@ -131,7 +131,7 @@ test "people join a family themselves, and only a leader from outside it unlinks
   expect is_allowed("lee", :leader, db => db.ties.remove(("maya", "bo")))
 }
 
-test "joining a child's family takes an invitation from a parent or an outside leader" {
+test "joining a child's family takes an open invitation from a parent or an outside leader" {
   expect is_allowed("cy", :member, db => db.ties.put(("maya", "cy"), :parent))
   expect not is_allowed("cy", :member, db => db.ties.put(("maya", "cy"), :young_person))
   expect not is_allowed("mal", each(:member, :leader), db => db.ties.put(("maya", "mal"), :parent))
@@ -145,6 +145,34 @@ test "joining a child's family takes an invitation from a parent or an outside l
     :member,
     db => db.invitations.put(("maya", "mal@example.com"), invitation()),
   )
+}
+
+test "an invitation that has ended or expired lets nobody in, and nobody else reopens it" {
+  var before = sample_state()
+  key: (Text, Text) = ("maya", "cy@example.com")
+  before.invitations.put(
+    key,
+    each(
+      Invitation { ..invitation(), has_ended: true },
+      Invitation { ..invitation(), expires: now() },
+    ),
+  )
+  expect not is_allowed_from(before, "cy", :member, db => db.ties.put(("maya", "cy"), :parent))
+  expect not is_allowed_from(
+    before,
+    each("bo", "lee"),
+    :admin,
+    db => db.invitations.put(key, invitation()),
+  )
+}
+
+test "a child has at most five open invitations" {
+  count = each(4, 5)
+  expect (count == 4) == is_allowed("ann", :member, db => {
+    for number in 0..count {
+      db.invitations.put(("maya", "{number}@example.com"), invitation())
+    }
+  })
 }
 
 test "a young person invites nobody, and an invitation names its real sender" {
