@@ -100,3 +100,4 @@ None.
 - Birthday warnings treat a reserve's consent like anyone else's. For an activity with a limit they say "Consent complete", which promises no place.
 - A leader can set, change or remove the limit at any time, and it applies from that day. A number is refused if it would take a place from a child in any session that's today or later, canceled or not, and the refusal gives the lowest that would be accepted. With no limit, every child with complete consent and no skip has a place, so if over 500 have one, no limit can be set.
 - When a change moves a child from reserve to a place, each account in their family that isn't disabled gets one mail for that child and activity, with the dates gained. Raising or removing the limit counts. A place that's gained in a canceled session causes no mail, then or when it's restored.
+- At a phone's width of 390 pixels no screen scrolls sideways, and long text wraps and can be read in full.

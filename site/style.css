@@ -8,18 +8,25 @@
   --font-heading: "Iowan Old Style", Charter, Georgia, serif;
 }
 
-h1, h2, h3 { font-family: var(--font-heading); overflow-wrap: anywhere }
+/* A name, an address or a link can be longer than a phone is wide. It wraps, and is never cut off. */
+body { overflow-wrap: anywhere }
+.brand, .status, .list > li > div, .list small { white-space: normal }
+.family > .row > button { max-width: 100%; white-space: normal }
+.shell > header { min-height: min-content }
+@media (width < 40rem) { .people > li > div { flex-basis: 100% } }
+
+h1, h2, h3 { font-family: var(--font-heading) }
 h1 { font-size: 2rem }
 h2 { font-size: 1.4rem }
 h3 { font-size: 1.25rem }
 main section { border-top: 1px solid var(--border) }
 form.full { max-width: none }
 
-.brand { font-family: var(--font-heading); white-space: normal }
+.brand { font-family: var(--font-heading) }
 .whoami { flex-wrap: nowrap }
 .whoami a { display: flex; align-items: center; gap: .5rem; min-width: 0; color: inherit; text-decoration: none }
 .field-pair { display: grid; grid-template-columns: 1fr 1fr; align-items: start; gap: 1rem }
-.prose { max-width: 46rem; white-space: pre-line; overflow-wrap: anywhere }
+.prose { max-width: 46rem; white-space: pre-line }
 a.title { color: inherit; font: 600 1.1rem var(--font-heading); text-decoration: none }
 a.title:hover { color: var(--primary-text); text-decoration: underline }
 .tiles { display: grid; grid-template-columns: repeat(auto-fill, minmax(15rem, 1fr)); gap: .75rem }

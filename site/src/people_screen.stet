@@ -11,7 +11,7 @@ view PeopleScreen() at "/club/people" in Shell {
 
   <title>"People"</title>
   <h1>"People"</h1>
-  <ul class="list">
+  <ul class="list people">
     for person in @everyone { <PersonRow person={person} is_admin={@me.is_admin}/> }
   </ul>
   <h2>"Invite someone"</h2>
