@@ -46,6 +46,28 @@ test "a parent skips a date from the form, and undoes that" with scenarios, test
   })
 }
 
+// Once a press has been awaited, the page fades whatever has `aria-busy`, even if it's "false".
+fn faded(tab: BrowserTab) -> List<Text> { tab.texts(css("[aria-busy], .choices :disabled")) }
+
+test "Yes and No don't look disabled after a skip or an undo" with scenarios, test_tabs {
+  play(() => {
+    _ = three_families(climbing())
+    tab = signed_in("cy").open_tab("/")
+    tab.set_network(:late_request(5s))
+    tab.click("Say yes to Climbing for Ivy")
+    expect faded(tab).has("Yes")
+    tab.set_network(:ok)
+    wait(1m)
+
+    choose(tab, "Ivy", 10)
+    for press in ["Skip Mar 10", "Undo the skip of Climbing on Mar 10, 2027 for Ivy"] {
+      tab.click(press)
+      wait(1m)
+      expect faded(tab) == []
+    }
+  })
+}
+
 test "the form warns before a place or a reserve number is given up" with scenarios, test_tabs {
   play(() => {
     _ = ivy_before_jon()
