@@ -265,3 +265,31 @@ test "a form stays short when another family's skips change its child's spot"
     expect tab.texts(css(".periods li")).size == 6
   })
 }
+
+test "nothing on any screen stays faded, whatever has been pressed" with scenarios, test_tabs {
+  set_time_limit(2m)
+  play(() => {
+    ids = ivy_before_jon()
+    skip("ann", ids.maya, 10)
+    person = each("ann", "admin")
+    for address in [
+      "/",
+      "/calendar?date=2027-03-10",
+      "/activities/{ids.climbing}",
+      "/birthdays",
+      "/children",
+      "/children/{ids.maya}",
+      "/club",
+      "/account",
+    ] {
+      tab = signed_in(person).open_tab(address)
+      for steps in [0, 10] {
+        tab.run_random_steps(steps)
+        wait(1m)
+        expect faded(tab) == []
+      }
+
+      tab.close()
+    }
+  })
+}
