@@ -46,8 +46,11 @@ test "a parent skips a date from the form, and undoes that" with scenarios, test
   })
 }
 
-// Once a press has been awaited, the page fades whatever has `aria-busy`, even if it's "false".
-fn faded(tab: BrowserTab) -> List<Text> { tab.texts(css("[aria-busy], .choices :disabled")) }
+// Once a press has been awaited, the page fades a control that has `aria-busy`, even if it's
+// "false". An idle data table has that too, but isn't faded.
+fn faded(tab: BrowserTab) -> List<Text> {
+  tab.texts(css("[aria-busy]:not(table[aria-busy=false]), .choices :disabled"))
+}
 
 test "Yes and No don't look disabled after a skip or an undo" with scenarios, test_tabs {
   play(() => {

@@ -258,13 +258,14 @@ view AnswerButtons(sheet: Form, seat: Seat, question: Question) {
       }
       if reach_of(seat, sheet.sessions) is some(note) { <span class="muted">" {note}"</span> }
     </p>
+    // A button is faded if it has `aria-busy` at all, so an idle one mustn't have it as false.
     <div class="choices">
       for choice in Choice.all {
         <button
           class="choice-{choice.name}"
           aria-label="Say {choice.name} to {question.terms.title} for {sheet.child_name}"
           aria-pressed={question.my_choice == choice}
-          aria-busy={send.running and @last_pressed == choice}
+          aria-busy={if send.running and @last_pressed == choice { true }}
           on.click={
             @last_pressed = choice
             send()
