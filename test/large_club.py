@@ -107,9 +107,14 @@ def play():
     def set_places(was, now):
         leader.call("planning/set_places", id=activity_id, change={"was": was, "now": now})
 
-    def set_ages(agree):
-        was = leader.call("club/settings")
-        leader.call("club/update", change={"was": was, "now": {**was, "ages": {"agree": agree, "alone": 16}}})
+    def set_ages(agree, by=leader):
+        was = by.call("club/settings")
+        by.call("club/update", change={"was": was, "now": {**was, "ages": {"agree": agree, "alone": 16}}})
+
+    # Every change looks at the open invitations, so each child has as many as they can.
+    for _, child_id in children:
+        for number in range(5):
+            leader.call("family/invite", child_id=child_id, seat="parent", address=f"guest{number}@example.com")
 
     for parent, child_id in children:
         say(parent, child_id, "yes")
@@ -122,6 +127,11 @@ def play():
     expect_counts(100, 99)
     skip_or_undo(*children[2], slice(1))
     expect_counts(100, 100)
+
+    # The first family's skips are all checked when its parent changes the ages.
+    parent_id = next(it["id"] for it in leader.call("people/list") if it["name"] == "parent0")
+    leader.call("people/set_role", id=parent_id, role="leader")
+    set_ages(13, by=children[0][0])
 
     say(*children[0], "no")
     expect_counts(100, 99)
