@@ -16,7 +16,8 @@ pub fn joined(name: Str) -> TestClient {
 pub fn joined_at(domain: Str, name: Str) -> TestClient {
   since = checkpoint()
   _ = post_join(name, none, domain: domain)
-  as_user(name).with_login(post_join(name, mailed_code(name, since, domain: domain), domain: domain))
+  as_user(name)
+    .with_login(post_join(name, mailed_code(name, since, domain: domain), domain: domain))
 }
 
 fn post_join(name: Str, code: Text?, domain: Str = "example.com") -> Reply {
