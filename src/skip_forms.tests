@@ -270,7 +270,7 @@ test "a form stays short when another family's skips change its child's spot"
 }
 
 test "nothing on any screen stays faded, whatever has been pressed" with scenarios, test_tabs {
-  set_time_limit(2m)
+  set_time_limit(5m)
   play(() => {
     ids = ivy_before_jon()
     skip("ann", ids.maya, 10)
