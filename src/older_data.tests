@@ -1,13 +1,13 @@
 // Rows that only an earlier release could have saved.
 import server/private_rows { Private }
 import server/saved_state { Tx }
-import server/scenarios { start, wait, write_file }
+import server/scenarios { start, wait }
 import ../share/ages { Ages }
 import ../share/consent { Choice, Status }
 import ./access
 import ./account { signed_in }
 import ./invitations { invitees_of }
-import ./main { play, skip_days }
+import ./main { play_on_data, skip_days }
 import ./people
 import ./queues { line_on_march }
 import ./roles { Role }
@@ -82,8 +82,7 @@ test "the yes of an account that was already disabled ends from the first start"
 const earlier_release: [u8] = embed "../test/earlier_release.state"
 
 fn upgrade_on_march_4(scene: fn()) {
-  play(autostart: false, () => {
-    write_file("data/state.1", earlier_release)
+  play_on_data(earlier_release, () => {
     wait(72h)
     start([])
     if each(false, true) { skip_days(0) }
