@@ -5,17 +5,21 @@ import server/scenarios { TestClient, anonymous, checkpoint }
 import server/two_worlds
 import ../share/child { Details }
 import ./account { joined, mailed_code, signed_in }
-import ./answers { answering, say }
-import ./children { enrolled, own_child, registered }
-import ./family { accepting, inviting, linked, unlinking }
+import ./activities
+import ./answers
+import ./children
+import ./family
+import ./helpers/actions {
+  accepting, answering, enrolled, inviting, linked, listed, moving, registered, say, unlinking,
+}
+import ./helpers/readings { own_child }
+import ./helpers/samples { climbing, day, ivy, jon, maya, terms_of, theo }
 import ./main { play }
 import ./people { id_of, invited }
-import ./planning { listed }
-import ./samples { climbing, day, ivy, jon, maya, terms_of, theo }
+import ./planning
 import ./reminders
 import ./reset
-import ./activities
-import ./skips { moving }
+import ./skips
 
 // This fails if a user can see or change what's another's, or use what's only for leaders. It finds
 // each export by itself. Whatever the app is meant to share is listed here.

@@ -7,16 +7,15 @@ import ./account { signed_in }
 import ./activities
 import ./answers { Question }
 import ./birthdays
-import ./club { set_ages }
+import ./helpers/actions { correct_birth_date, say_for, set_ages, set_canceled }
+import ./helpers/clubs { three_families }
+import ./helpers/readings { entries_on_march, form_of, on_march }
+import ./helpers/samples { climbing, day }
 import ./main { play, skip_days }
 import ./people { id_of }
-import ./reminders
-import ./samples { climbing, day }
-import ./siblings {
-  correct_birth_date, entries_on_march, form_of, on_march, say_for, three_families,
-}
-import ./registers
 import ./planning
+import ./registers
+import ./reminders
 
 fn climbing_for(youngest: Int?, oldest: Int?) -> Terms {
   Terms { ..climbing(), age_range: AgeRange { youngest, oldest } }
@@ -91,7 +90,7 @@ test "a birthday is flagged if the child is in range for a session on or after i
 test "a form stays while the child is in range for just a canceled session" with scenarios {
   play(() => {
     ids = three_families(climbing_for(none, 11))
-    siblings.set_canceled(ids.climbing, [3, 10], true)
+    set_canceled(ids.climbing, [3, 10], true)
     say_for("ann", ids.maya, :no)
     expect form_of("ann", ids.maya).sessions.is_empty()
     expect form_of("ann", ids.maya).canceled_sessions.map(it => it.status) == [:blocked, :blocked]

@@ -1,34 +1,17 @@
-import calls { Edit, ExportCall }
+import calls { Edit }
 import tasks
 import server/scenarios { TestClient, anonymous }
 import ../share/consent { Status }
 import ./account { joined, signed_in }
-import ./children { enrolled, own_child }
-import ./club { set_ages }
-import ./family { linked, unlinking }
+import ./activities
+import ./children
+import ./helpers/actions { answering, enrolled, listed, say, set_ages, unlinking }
+import ./helpers/clubs { household }
+import ./helpers/readings { own_child }
+import ./helpers/samples { climbing, maya, terms_of, theo }
 import ./main { play, skip_days }
 import ./people { id_of }
-import ./planning { listed }
-import ./samples { climbing, maya, terms_of, theo }
-import ./activities
-
-// Ann and Bo are the parents of one child, whose account is `own`.
-pub data Household { ann: TestClient, bo: TestClient, own: TestClient, child_id: Text }
-
-pub fn household(details: child.Details) -> Household {
-  ann = joined("ann")
-  child_id = enrolled(ann, details)
-  (bo, own) = (linked(ann, child_id, :parent, "bo"), linked(ann, child_id, :young_person, "own"))
-  Household { ann, bo, own, child_id }
-}
-
-// The call that answers this person's first form.
-pub fn answering(person: TestClient, choice: Choice) -> ExportCall<()> {
-  question = person.send(Server.answers.mine())[0].question else panic("they have no say")
-  Server.answers.give(Seen.of(question), choice)
-}
-
-pub fn say(person: TestClient, choice: Choice) { person.send(answering(person, choice)) }
+import ./planning
 
 fn statuses(person: TestClient) -> List<Status> {
   person.send(Server.answers.mine())[0].sessions.map(session => session.status)

@@ -2,13 +2,11 @@ import test_tabs { css }
 import server/scenarios { wait }
 import ../share/child { Details }
 import ./account { joined, signed_in }
-import ./answers { household, say }
-import ./children { enrolled }
-import ./club { set_ages }
+import ./helpers/actions { enrolled, listed, say, set_ages }
+import ./helpers/clubs { household, sample_club }
+import ./helpers/samples { day, maya, terms_of }
 import ./main { play, skip_days }
-import ./planning { listed }
-import ./registers { sample_club }
-import ./samples { day, maya, terms_of }
+import ./planning
 
 fn lapsing_days() -> List<Date> {
   signed_in("admin")

@@ -3,16 +3,17 @@ import test_tabs { css }
 import server/scenarios
 import ./account { signed_in }
 import ./birthdays
+import ./helpers/actions { listed, say_for, set_canceled }
+import ./helpers/clubs { set_up }
+import ./helpers/readings { on_march }
+import ./helpers/samples { terms_of }
 import ./main { play }
-import ./planning { listed }
 import ./reminders
-import ./samples { terms_of }
-import ./siblings { on_march, say_for, set_canceled }
 
 test "a no that's given while a trip is canceled blocks it once it's restored"
     with scenarios, test_tabs {
   play(() => {
-    (maya, trip) = (siblings.set_up().maya, listed(terms_of("Trip", "2027-03-10")))
+    (maya, trip) = (set_up().maya, listed(terms_of("Trip", "2027-03-10")))
     say_for("ann", maya, :yes, "Trip")
     set_canceled(trip, [10], true)
     tab = signed_in("ann").open_tab("/")
@@ -32,7 +33,7 @@ test "a no that's given while a trip is canceled blocks it once it's restored"
 test "a form whose sessions are all canceled is marked, and comes after the others"
     with scenarios, test_tabs {
   play(() => {
-    (ids, _) = (siblings.set_up(), listed(terms_of("Trip", "2027-03-10")))
+    (ids, _) = (set_up(), listed(terms_of("Trip", "2027-03-10")))
     set_canceled(ids.climbing, [3, 10, 17, 24, 31], true)
     tab = signed_in("ann").open_tab("/")
     expect tab.texts(css(".consent-form h3, .consent-form header .badge")).join(", ")
@@ -44,7 +45,7 @@ test "a form whose sessions are all canceled is marked, and comes after the othe
 test "a parent can answer when just the sessions that they have a say in are canceled"
     with scenarios, test_tabs {
   play(() => {
-    ids = siblings.set_up()
+    ids = set_up()
     set_canceled(ids.climbing, [3, 10, 17], true)
     tab = signed_in("ann").open_tab("/children/{ids.theo}")
     expect tab.texts(css(".consent-form h3")) == ["Climbing for Theo"]
@@ -56,7 +57,7 @@ test "a parent can answer when just the sessions that they have a say in are can
 
 test "canceled sessions cause no reminder, and no warning of a birthday" with scenarios {
   play(() => {
-    (ids, leader) = (siblings.set_up(), signed_in("admin"))
+    (ids, leader) = (set_up(), signed_in("admin"))
     say_for("ann", ids.maya, :yes)
     set_canceled(ids.climbing, [3, 10, 17, 24, 31], true)
     expect leader.send(Server.reminders.send(ids.climbing)) == 0

@@ -1,25 +1,11 @@
 import test_tabs { css }
-import server/scenarios { TestClient, kill, start, wait }
+import server/scenarios { kill, start, wait }
 import ./account { joined, signed_in }
+import ./helpers/actions { enrolled, registered }
+import ./helpers/readings { own_child }
+import ./helpers/samples { day, maya, theo }
 import ./main { play, skip_days }
 import ./people { invited }
-import ./samples { day, maya, theo }
-
-// Returns the parent's new child, who is still pending.
-pub fn registered(parent: TestClient, details: Details) -> Child {
-  own_child(parent, parent.send(Server.children.register(details)))
-}
-
-// Returns the id of a child whom a leader has confirmed.
-pub fn enrolled(parent: TestClient, details: Details) -> Text {
-  child = registered(parent, details)
-  signed_in("admin").send(Server.children.admit(Seen.of(child)))
-  child.id
-}
-
-pub fn own_child(parent: TestClient, id: Str) -> Child {
-  copy (parent.send(Server.children.mine()).first_where(it => it.id == id) else never)
-}
 
 fn made_younger() -> Edit<Details> {
   Edit.of(maya(), Details { ..maya(), born: day("2019-03-17") })

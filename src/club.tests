@@ -1,22 +1,13 @@
 import test_tabs { css }
-import server/scenarios { TestClient, wait }
+import server/scenarios { wait }
 import ./account { joined, signed_in }
+import ./helpers/actions {
+  made_leader, mark_as_left, say_for, set_ages, set_canceled, set_time_zone, skip,
+}
+import ./helpers/clubs { set_up }
+import ./helpers/readings { form_of, on_march }
+import ./helpers/samples { day }
 import ./main { play, skip_days }
-import ./people { id_of }
-import ./samples { day }
-import ./siblings { form_of, mark_as_left, on_march, say_for, set_canceled }
-import ./skips { skip }
-
-pub fn set_ages(leader: TestClient, agree: Int, alone: Int, zone: Text? = none) {
-  saved = leader.send(Server.club.settings())
-  wanted = Settings { ..saved, ages: Ages { agree, alone }, time_zone: zone else saved.time_zone }
-  _ = leader.send(Server.club.update(Edit.of(saved, wanted)))
-}
-
-pub fn set_time_zone(leader: TestClient, time_zone: Str) {
-  saved = leader.send(Server.club.settings())
-  _ = leader.send(Server.club.update(Edit.of(saved, Settings { ..saved, time_zone })))
-}
 
 test "a leader sets the two ages, in order, and everyone sees them" with scenarios, test_tabs {
   play(() => {
@@ -62,15 +53,9 @@ test "one leader's settings don't overwrite another's unseen" with scenarios {
   })
 }
 
-pub fn made_leader(name: Str) -> TestClient {
-  admin = signed_in("admin")
-  admin.send(Server.people.set_role(id_of(admin, name), :leader))
-  signed_in(name)
-}
-
 test "a leader can't overrule her own child's no by changing the ages" with scenarios {
   play(() => {
-    (theo, ann) = (siblings.set_up().theo, made_leader("ann"))
+    (theo, ann) = (set_up().theo, made_leader("ann"))
     say_for("ann", theo, :yes)
     say_for("theo", theo, :no)
     expect set_ages(ann, 16, 18) fails e and e.message.contains("leader from outside the family")
@@ -85,7 +70,7 @@ test "a leader's ages are refused exactly if they'd lift a coming block or skip 
     with scenarios {
   set_time_limit(5m)
   play(() => {
-    (ids, objector) = (siblings.set_up(), each("bo", "theo"))
+    (ids, objector) = (set_up(), each("bo", "theo"))
     if each(true, false) {
       say_for(objector, ids.theo, :no)
     } else {
@@ -120,7 +105,7 @@ test "a leader's ages are refused exactly if they'd lift a coming block or skip 
 test "the page says why a change of the ages or the time zone is refused"
     with scenarios, test_tabs {
   play(() => {
-    say_for("theo", siblings.set_up().theo, :no)
+    say_for("theo", set_up().theo, :no)
     tab = made_leader("ann").open_tab("/club")
     tab.type("A child must also agree from age", "16")
     tab.click("Save")

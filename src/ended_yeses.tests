@@ -5,21 +5,22 @@ import test_tabs { css }
 import time
 import server/scenarios
 import ./account { joined, signed_in }
-import ./answers { answering }
-import ./children { registered }
-import ./people { id_of }
-import ./reminders
-import ./samples
-import ./family { unlinking }
+import ./answers
+import ./children
+import ./helpers/actions {
+  answering, link_parent, mark_as_left, registered, say_for, set_disabled, take_back, unlinking,
+}
+import ./helpers/clubs { Ids, set_up }
+import ./helpers/readings { entries_on_march, form_of, on_march }
+import ./helpers/samples
 import ./history
 import ./main { play, skip_days }
-import ./siblings {
-  entries_on_march, form_of, link_parent, mark_as_left, on_march, say_for, set_disabled, take_back,
-}
+import ./people { id_of }
+import ./reminders
 
 test "a disabled parent's yes ends that day, and enabling them doesn't revive it" with scenarios {
   play(() => {
-    maya = siblings.set_up().maya
+    maya = set_up().maya
     say_for("ann", maya, :yes)
     skip_days(3)
     for is_disabled in [true, false] {
@@ -37,7 +38,7 @@ test "a disabled parent's yes ends that day, and enabling them doesn't revive it
 
 test "a child who returns needs a new yes, and is still blocked by an old no" with scenarios {
   play(() => {
-    siblings.Ids { maya, theo, .. } = siblings.set_up()
+    Ids { maya, theo, .. } = set_up()
     say_for("ann", maya, :yes)
     say_for("ann", theo, :no)
     skip_days(1)
@@ -54,7 +55,7 @@ test "a child who returns needs a new yes, and is still blocked by an old no" wi
 
 test "linking a parent again doesn't revive their yes, and a sibling keeps theirs" with scenarios {
   play(() => {
-    siblings.Ids { maya, theo, .. } = siblings.set_up()
+    Ids { maya, theo, .. } = set_up()
     for id in [maya, theo] { say_for("bo", id, :yes) }
     signed_in("admin").send(unlinking(maya, "bo"))
     link_parent(maya, "bo")
@@ -64,7 +65,7 @@ test "linking a parent again doesn't revive their yes, and a sibling keeps their
 
 test "the form asks again and says why, until there's a new answer" with scenarios, test_tabs {
   play(() => {
-    maya = siblings.set_up().maya
+    maya = set_up().maya
     say_for("ann", maya, :yes)
     why = each("your account was disabled", "your account was unlinked", "Maya left the club")
     if why.ends_with("disabled") {
@@ -90,7 +91,7 @@ test "the form asks again and says why, until there's a new answer" with scenari
 
 test "disabling a parent ends their yes for each child, and nobody else's" with scenarios {
   play(() => {
-    siblings.Ids { maya, theo, climbing } = siblings.set_up()
+    Ids { maya, theo, climbing } = set_up()
     for (name, id) in [("ann", maya), ("ann", theo), ("maya", maya), ("theo", theo)] {
       say_for(name, id, :yes)
     }
@@ -103,7 +104,7 @@ test "disabling a parent ends their yes for each child, and nobody else's" with 
 
 test "enabling someone who is enabled, or admitting a member, ends nothing" with scenarios {
   play(() => {
-    maya = siblings.set_up().maya
+    maya = set_up().maya
     say_for("ann", maya, :yes)
     set_disabled("ann", false)
     take_back(maya)
@@ -121,7 +122,7 @@ test "a disabled parent's pending registration can still be removed" with scenar
 
 test "a yes that races its account's disabling never counts" with scenarios {
   play(() => {
-    maya = siblings.set_up().maya
+    maya = set_up().maya
     (ann, leader) = (signed_in("ann"), signed_in("admin"))
     (yes, disabling) =
       (answering(ann, :yes), Server.people.set_disabled(id_of(leader, "ann"), true))

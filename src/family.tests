@@ -1,36 +1,13 @@
-import calls { ExportCall }
 import test_tabs { css, open_tab }
-import server/scenarios { TestClient, checkpoint, last_as_reply, wait }
+import server/scenarios { checkpoint, last_as_reply, wait }
 import ../share/child { Details }
 import ./account { join_by_form, joined, signed_in }
-import ./children { enrolled, own_child, registered }
+import ./children
+import ./helpers/actions { accepting, enrolled, inviting, linked, registered, unlinking }
+import ./helpers/readings { own_child }
+import ./helpers/samples { maya }
 import ./main { play, skip_days }
 import ./people { id_of, invited }
-import ./samples { maya }
-
-pub fn inviting(child_id: Str, seat: Seat, name: Str) -> ExportCall<()> {
-  Server.family.invite(child_id, seat, Email.read("{name}@example.com") else never)
-}
-
-pub fn accepting(person: TestClient) -> ExportCall<()> {
-  Server.family.accept(Seen.of(person.send(Server.family.offers())[0]))
-}
-
-// Has someone join, and accept this parent's invitation.
-pub fn linked(parent: TestClient, child_id: Str, seat: Seat, name: Str) -> TestClient {
-  person = joined(name)
-  parent.send(inviting(child_id, seat, name))
-  person.send(accepting(person))
-  person
-}
-
-pub fn unlinking(child_id: Str, name: Str) -> ExportCall<()> {
-  family = signed_in("admin").send(Server.family.of_child(child_id))
-  Server.family.unlink(
-    child_id,
-    (family.relatives.first_where(it => it.name == name) else never).id,
-  )
-}
 
 test "an invitation is mailed, and only its address can accept it, in any case" with scenarios {
   play(() => {

@@ -3,13 +3,12 @@ import test_tabs { css }
 import server/scenarios { wait }
 import ./account { signed_in }
 import ./activities
-import ./answers { answering, household, say }
-import ./family { unlinking }
+import ./answers
+import ./helpers/actions { answering, listed, moving, say, say_for, skip, undo, unlinking }
+import ./helpers/clubs { household, three_families }
+import ./helpers/samples { climbing, march, maya }
 import ./main { play }
-import ./planning { listed }
-import ./samples { climbing, march, maya }
-import ./siblings { say_for, three_families }
-import ./skips { moving, skip, undo }
+import ./planning
 
 test "the record keeps every change of mind, even from an unlinked account"
     with scenarios, test_tabs {

@@ -2,19 +2,14 @@
 import server/scenarios
 import ../share/consent { Seat }
 import ./account { joined, signed_in }
-import ./children { enrolled }
-import ./family { accepting, inviting }
+import ./children
+import ./family
+import ./helpers/actions { accepting, enrolled, inviting, set_disabled }
+import ./helpers/readings { invitees_of }
+import ./helpers/samples { ivy }
 import ./main { play, skip_days }
 import ./people { id_of, invited }
 import ./roles { Role }
-import ./samples { ivy }
-import ./siblings { set_disabled }
-
-// The names in the addresses of a child's open invitations, or of those that are shown as ended.
-pub fn invitees_of(child_id: Str, is_open: Bool) -> Text {
-  invitees = signed_in("admin").send(Server.family.of_child(child_id)).invitees
-  invitees.filter(it => it.is_open == is_open).map(it => Text(it.email.cut('@').0)).join(" ")
-}
 
 test "enabling an account doesn't revive the invitations that were replaced" with scenarios {
   play(() => {

@@ -7,15 +7,16 @@ import server/scenarios { TestClient }
 import ../share/ages { Ages }
 import ../share/consent { Choice, Seat, Status }
 import ./account { signed_in }
-import ./answers { Question, household }
+import ./answers { Question }
 import ./birthdays
-import ./club { set_ages }
-import ./family { accepting, inviting, unlinking }
+import ./helpers/actions {
+  accepting, correct_birth_date, inviting, listed, mark_as_left, say, set_ages, set_canceled,
+  set_disabled, take_back, unlinking,
+}
+import ./helpers/clubs { household }
+import ./helpers/samples { climbing, march, maya }
 import ./main { play, skip_days }
-import ./planning { listed }
 import ./registers { Entry }
-import ./samples { climbing, march, maya }
-import ./siblings { correct_birth_date, mark_as_left, set_canceled, set_disabled, take_back }
 
 type Person = ann | bo | own
 

@@ -6,15 +6,13 @@ import ../share/ages { Ages }
 import ../share/consent { Choice, Status }
 import ./access
 import ./account { signed_in }
-import ./invitations { invitees_of }
+import ./helpers/actions { forced_undo, undo }
+import ./helpers/readings { entries_on_march, invitees_of, line_on_march, month_of }
+import ./helpers/samples { climbing, march, maya }
 import ./main { play_on_data, skip_days }
 import ./people
-import ./queues { line_on_march }
 import ./roles { Role }
-import ./samples { climbing, march, maya }
 import ./sheet { Sheet }
-import ./siblings { entries_on_march }
-import ./skips { forced_undo, month_of, undo }
 import ./state { Activity, AgeChange, Answer, State }
 
 fn club_with_maya() -> State {

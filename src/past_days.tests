@@ -3,20 +3,19 @@ import calls { Edit }
 import server/scenarios { wait }
 import ../share/child { Details }
 import ./account { joined, signed_in }
-import ./answers { say }
-import ./children { enrolled }
-import ./club { set_time_zone }
-import ./family { linked, unlinking }
-import ./main { play, skip_days }
-import ./planning { listed }
-import ./samples { day, terms_of }
-import ./siblings {
-  correct_birth_date, entries_on_march, link_parent, mark_as_left, on_march, say_for, take_back,
+import ./children
+import ./helpers/actions {
+  correct_birth_date, enrolled, link_parent, linked, listed, mark_as_left, say, say_for,
+  set_time_zone, take_back, unlinking,
 }
+import ./helpers/clubs { set_up }
+import ./helpers/readings { entries_on_march, on_march }
+import ./helpers/samples { day, terms_of }
+import ./main { play, skip_days }
 
 test "unlinking a parent, and linking them again, apply from that day" with scenarios {
   play(() => {
-    theo = siblings.set_up().theo
+    theo = set_up().theo
     for name in ["ann", "theo"] { say_for(name, theo, :yes) }
     say_for("bo", theo, :no)
     skip_days(3)
@@ -32,7 +31,7 @@ test "unlinking a parent, and linking them again, apply from that day" with scen
 
 test "a corrected birth date applies from that day" with scenarios {
   play(() => {
-    maya = siblings.set_up().maya
+    maya = set_up().maya
     say_for("ann", maya, :yes)
     skip_days(3)
     correct_birth_date(maya, day("2014-03-17"))
@@ -44,7 +43,7 @@ test "a corrected birth date applies from that day" with scenarios {
 
 test "a child who is taken back stays off the days that they were out" with scenarios {
   play(() => {
-    ids = siblings.set_up()
+    ids = set_up()
     skip_days(1)
     for id in [ids.maya, ids.theo] { mark_as_left(id) }
     skip_days(2)
@@ -55,7 +54,7 @@ test "a child who is taken back stays off the days that they were out" with scen
 
 test "a past day follows a corrected name" with scenarios {
   play(() => {
-    theo = siblings.set_up().theo
+    theo = set_up().theo
     say_for("theo", theo, :no)
     skip_days(3)
     change = Edit.of(samples.theo(), Details { name: "Teo", born: day("2019-03-24") })
@@ -80,7 +79,7 @@ test "a day keeps a parent who was linked before a new club's zone put the date 
 
 test "a new time zone can't reopen a day, or end one early" with scenarios {
   play(() => {
-    maya = siblings.set_up().maya
+    maya = set_up().maya
     say_for("ann", maya, :no)
     skip_days(3)
     leader = signed_in("admin")

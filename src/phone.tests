@@ -6,14 +6,16 @@ import server/scenarios { TestClient }
 import ../share/child { Details }
 import ../share/terms { AgeRange, Terms }
 import ./account { joined, joined_at, signed_in }
-import ./children { enrolled, registered }
 import ./club { Settings }
-import ./family { accepting, inviting, linked, unlinking }
+import ./family
+import ./helpers/actions {
+  accepting, enrolled, inviting, linked, listed, registered, say_for, unlinking,
+}
+import ./helpers/readings { form_of }
+import ./helpers/samples { climbing, ivy, maya }
 import ./main { play }
 import ./people { invited }
-import ./planning { listed }
-import ./samples { climbing, ivy, maya }
-import ./siblings { form_of, say_for }
+import ./planning
 import ./skips
 
 fn on_a_phone(person: TestClient, address: Str) -> BrowserTab {

@@ -5,12 +5,12 @@ import test_tabs { css }
 import server/scenarios
 import ../share/queue { Places }
 import ./account { signed_in }
-import ./answers { answering }
+import ./helpers/actions { answering, say_for, set_canceled, set_places }
+import ./helpers/clubs { full_club, ivy_before_jon, three_families }
+import ./helpers/readings { line_on_march }
+import ./helpers/samples { climbing }
 import ./main { play, skip_days }
 import ./planning
-import ./queues { full_club, ivy_before_jon, line_on_march }
-import ./samples { climbing }
-import ./siblings { say_for, set_canceled, set_places, three_families }
 
 fn refusal(lowest: Int) -> Text {
   "That would take a place from a child. The lowest that you can set is {lowest}."

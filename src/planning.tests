@@ -2,14 +2,11 @@ import test_tabs { css }
 import server/scenarios
 import ./account { joined, signed_in }
 import ./activities
-import ./children { own_child, registered }
+import ./children
+import ./helpers/actions { listed, registered }
+import ./helpers/readings { own_child }
+import ./helpers/samples { climbing, day, maya, terms_of }
 import ./main { play, skip_days }
-import ./samples { climbing, day, maya, terms_of }
-
-// Has a leader list an activity, and returns its id.
-pub fn listed(terms: Terms, places: Places? = none) -> Text {
-  signed_in("admin").send(Server.planning.add(terms, places: places))
-}
 
 test "only a family that has a child in the club learns where and when it meets" with scenarios {
   play(() => {

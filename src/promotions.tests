@@ -1,29 +1,8 @@
-import server/scenarios { Checkpoint, checkpoint, wait }
+import server/scenarios { checkpoint, wait }
+import ./helpers/actions { mark_as_left, say_for, set_canceled, set_disabled, set_places }
+import ./helpers/clubs { full_club, ivy_before_jon }
+import ./helpers/readings { mail_from }
 import ./main { play, skip_days }
-import ./queues { full_club, ivy_before_jon }
-import ./siblings { say_for, set_canceled, set_disabled, set_places }
-
-// Returns each mail that the change causes, as its recipient, the child and the dates in March.
-pub fn mail_from(change: fn()) -> List<Text> {
-  wait(1m)  // Earlier mail goes out first.
-  since = checkpoint()
-  change()
-  wait(1m)
-  mail_since(since)
-}
-
-pub fn mail_since(since: Checkpoint) -> List<Text> {
-  ["ann", "bo", "maya", "theo", "cy", "di", "admin"].flat_map(name => {
-    mails =
-      since.outgoing_calls("MAIL {name}@example.com").filter(it => it.contains("reserve list"))
-    mails.map(it => "{name}: {gist_of(it.body)}").sorted()
-  })
-}
-
-fn gist_of(body: Str) -> Text {
-  days = body.lines().filter_map(line => line.strip_prefix("March ")?.strip_suffix(", 2027"))
-  "{body.cut(' ').0} {days.join(" ")}"
-}
 
 test "a family gets one mail for each child, with the dates gained" with scenarios {
   play(() => {
@@ -61,7 +40,7 @@ test "whatever frees a place causes the mail" with scenarios {
     cause = each("disabling", "leaving", "raising", "removing")
     expect mail_from(() => match cause {
       "disabling" => set_disabled("cy", true)
-      "leaving" => siblings.mark_as_left(ids.ivy)
+      "leaving" => mark_as_left(ids.ivy)
       "raising" => set_places(ids.climbing, 2)
       else => set_places(ids.climbing, none)
     }) == ["di: Jon 3 10 17 24 31"]

@@ -1,24 +1,21 @@
 // Compares the real server with a plain model of the rules for age ranges, places and skips, over
 // generated months in a club of four children. After each step the model works out everyone's
 // consent afresh.
-import calls { Seen }
 import time { Date }
 import server/scenarios { checkpoint, wait }
 import ../share/consent { Choice }
 import ../share/queue { Spot }
 import ../share/terms { AgeRange, Terms }
 import ./account { signed_in }
-import ./club { set_ages }
-import ./family { unlinking }
-import ./main { play, skip_days }
-import ./promotions { mail_since }
-import ./samples { climbing }
-import ./siblings {
-  correct_birth_date, entries_on_march, link_parent, mark_as_left, say_for, set_canceled,
-  set_disabled, set_places, take_back, three_families,
-}
 import ./answers
-import ./skips { forced_undo, made_up, skip, undo }
+import ./helpers/actions {
+  correct_birth_date, forced_undo, link_parent, made_up, mark_as_left, say, say_for, set_ages,
+  set_canceled, set_disabled, set_places, skip, take_back, undo, unlinking,
+}
+import ./helpers/clubs { three_families }
+import ./helpers/readings { entries_on_march, mail_since }
+import ./helpers/samples { climbing }
+import ./main { play, skip_days }
 
 // These are in the order that they were registered.
 table Kid | first_name: Str | month: Int | day: Int {

@@ -6,58 +6,21 @@ import server/scenarios { kill, start, wait }
 import ../share/child { Details }
 import ../share/queue { Spot }
 import ./account { joined, signed_in }
-import ./answers { answering }
+import ./answers
 import ./birthdays
-import ./children { enrolled }
-import ./club { set_ages }
-import ./family { unlinking }
+import ./helpers/actions {
+  answering, correct_birth_date, enrolled, link_parent, listed, mark_as_left, say_for, set_ages,
+  set_canceled, set_disabled, set_places, take_back, unlinking,
+}
+import ./helpers/clubs { full_club, ivy_before_jon, three_families }
+import ./helpers/readings { entries_on_march, form_of, line_on_march, on_march }
+import ./helpers/samples { climbing, day, march, maya }
 import ./main { play, skip_days }
-import ./registers
-import ./samples { climbing, day, march, maya }
-import ./siblings {
-  ClubIds, correct_birth_date, entries_on_march, form_of, link_parent, mark_as_left, on_march,
-  say_for, set_canceled, set_disabled, take_back, three_families,
-}
 import ./planning
-
-// Those who may take part, by name, and then the reserves with their numbers.
-pub fn line_on_march(number: Int) -> Text {
-  var placed = List<Text>(), reserves = List<Text>()
-  for entry in entries_on_march(number) {
-    if entry.standing.may_take_part() { placed.push(entry.name) }
-    if entry.standing.spot is :reserve(turn) { reserves.push("{turn}: {entry.name}") }
-  }
-
-  (placed + reserves.sorted()).join(", ")
-}
+import ./registers
 
 fn spots(name: Str, child_id: Str) -> List<Spot> {
   form_of(name, child_id).sessions.map(it => it.spot)
-}
-
-// Ivy and Jon have both places. Maya and Theo are reserves, in an order that depends on the date.
-pub fn full_club() -> ClubIds {
-  ids = three_families(climbing(), places: 2)
-  for (name, child_id) in [
-    ("cy", ids.ivy),
-    ("di", ids.jon),
-    ("ann", ids.maya),
-    ("ann", ids.theo),
-    ("theo", ids.theo),
-    ("maya", ids.maya),
-  ] {
-    say_for(name, child_id, :yes)
-  }
-
-  ids
-}
-
-// Ivy has the only place, and Jon is the reserve.
-pub fn ivy_before_jon() -> ClubIds {
-  ids = three_families(climbing(), places: 1)
-  say_for("cy", ids.ivy, :yes)
-  say_for("di", ids.jon, :yes)
-  ids
 }
 
 test "each session has its own queue, in the order that consent became complete" with scenarios {
@@ -173,7 +136,7 @@ test "if one change brings in several children, the older goes first" with scena
 
 test "of twins, whoever was registered first goes first" with scenarios {
   play(() => {
-    (ann, _) = (joined("ann"), planning.listed(climbing(), places: 1))
+    (ann, _) = (joined("ann"), listed(climbing(), places: 1))
     twins = ["Zoe", "Abe"].map(name => enrolled(ann, Details { ..maya(), name }))
     for id in twins.reversed() { say_for("ann", id, :yes) }
     set_ages(signed_in("admin"), 13, 16)
@@ -200,7 +163,7 @@ test "a session that's added by an edit has the limit that applies by then" with
     _ = signed_in("admin").send(Server.planning.update(ids.climbing, Edit.of(quiz, climbing())))
     expect spots("cy", ids.ivy) == List.filled(5, Spot.outside(1))
 
-    siblings.set_places(ids.climbing, none)
+    set_places(ids.climbing, none)
     _ = signed_in("admin").send(Server.planning.update(ids.climbing, Edit.of(climbing(), quiz)))
     expect spots("cy", ids.ivy) == [:unlimited]
   })
@@ -209,7 +172,7 @@ test "a session that's added by an edit has the limit that applies by then" with
 test "of two yeses at the same moment, the same one has the place in every session, for good"
     with scenarios {
   play(() => {
-    _ = planning.listed(climbing(), places: 1)
+    _ = listed(climbing(), places: 1)
     parents = [joined("cy"), joined("di")]
     _ = (enrolled(parents[0], samples.ivy()), enrolled(parents[1], samples.jon()))
     yeses = parents.map(parent => answering(parent, :yes))

@@ -3,29 +3,15 @@ import test_tabs { BrowserTab, css }
 import server/scenarios { wait }
 import ../share/child { Details }
 import ./account { joined, signed_in }
-import ./answers { Household, answering, household, say }
-import ./children { enrolled, own_child, registered }
-import ./club { set_ages, set_time_zone }
-import ./family { linked }
-import ./main { play, skip_days }
-import ./planning { listed }
-import ./samples { climbing, day, maya, terms_of, theo }
-import ./siblings { say_for, three_families }
-import ./skips { skip }
 import ./birthdays
-
-// For climbing, Maya has a parent's yes. Theo wants to go, but his parent Cy has said no. Nobody
-// has answered for Zoe, and Pip's registration is pending. This returns Maya's household and the
-// activity's id.
-pub fn sample_club() -> (Household, Text) {
-  (home, id, cy, di) = (household(maya()), listed(climbing()), joined("cy"), joined("di"))
-  say(home.ann, :yes)
-  say(linked(cy, enrolled(cy, theo()), :young_person, "theo"), :yes)
-  say(cy, :no)
-  _ = enrolled(di, Details { name: "Zoe", born: day("2013-01-01") })
-  _ = registered(di, Details { name: "Pip", born: day("2015-03-20") })
-  (home, id)
+import ./children
+import ./helpers/actions {
+  answering, enrolled, listed, registered, say, say_for, set_ages, set_time_zone, skip,
 }
+import ./helpers/clubs { household, sample_club, three_families }
+import ./helpers/readings { own_child }
+import ./helpers/samples { climbing, day, maya, terms_of, theo }
+import ./main { play, skip_days }
 
 fn rows_on(tab: BrowserTab, date: Str) -> List<Text> {
   tab.visit("/calendar?date={date}")

@@ -1,8 +1,8 @@
 import test_tabs { css }
 import server/scenarios { checkpoint, wait }
 import ./account { signed_in }
+import ./helpers/clubs { sample_club }
 import ./main { play, skip_days }
-import ./registers { sample_club }
 
 test "a reminder goes just to those who are awaited, and once a day at most"
     with scenarios, test_tabs {

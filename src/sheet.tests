@@ -4,12 +4,12 @@ import test_tabs { BrowserTab, css }
 import server/scenarios { wait }
 import ../share/terms { Terms }
 import ./account { joined, signed_in }
-import ./answers { household, say }
-import ./children { enrolled }
+import ./helpers/actions { enrolled, listed, say }
+import ./helpers/clubs { household }
+import ./helpers/samples { climbing, maya, terms_of, theo }
 import ./history
 import ./main { play }
-import ./planning { listed }
-import ./samples { climbing, maya, terms_of, theo }
+import ./planning
 
 fn periods(tab: BrowserTab) -> List<Text> {
   tab.texts(css(".periods b, .periods small, .periods .reason, .periods .badge"))

@@ -2,12 +2,12 @@
 import test_tabs { BrowserTab, css }
 import server/scenarios { wait }
 import ./account { signed_in }
+import ./helpers/actions { say_for, set_canceled, skip }
+import ./helpers/clubs { ClubIds, ivy_before_jon, three_families }
+import ./helpers/readings { line_on_march, on_march }
+import ./helpers/samples { climbing, terms_of }
 import ./history
 import ./main { play }
-import ./queues { ivy_before_jon, line_on_march }
-import ./samples { climbing, terms_of }
-import ./siblings { ClubIds, on_march, say_for, set_canceled, three_families }
-import ./skips { skip }
 
 fn periods(tab: BrowserTab) -> Text {
   tab.texts(css(".periods b, .periods small:not(:last-child), .periods .badge")).join(" | ")

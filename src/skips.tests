@@ -1,4 +1,3 @@
-import calls { ExportCall }
 import tasks
 import server/scenarios { anonymous, kill, start }
 import ../share/queue { Spot }
@@ -6,63 +5,17 @@ import ../share/skipping { Move }
 import ../share/terms { AgeRange, Terms }
 import ./account { signed_in }
 import ./birthdays
-import ./club
-import ./family { unlinking }
+import ./helpers/actions {
+  correct_birth_date, forced_undo, link_parent, listed, made_leader, made_up, mark_as_left, moving,
+  say_for, set_ages, set_canceled, set_disabled, set_places, skip, take_back, undo, unlinking,
+}
+import ./helpers/clubs { full_club, ivy_before_jon, three_families }
+import ./helpers/readings { form_of, line_on_march, mail_from, month_of, on_march }
+import ./helpers/samples { climbing, march, terms_of }
 import ./history
 import ./main { play, skip_days }
-import ./promotions { mail_from }
-import ./queues { full_club, ivy_before_jon, line_on_march }
 import ./registers { Tally }
 import ./reminders
-import ./planning { listed }
-import ./samples { climbing, march, terms_of }
-import ./siblings {
-  correct_birth_date, form_of, link_parent, mark_as_left, on_march, say_for, set_canceled,
-  set_disabled, set_places, take_back, three_families,
-}
-
-// The call that this person's form for climbing would send, for a day in March.
-pub fn moving(name: Str, child_id: Str, move: Move, day: Int) -> ExportCall<()> {
-  form = form_of(name, child_id)
-  plan = form.plans.first_where(it => it.day == march(day)) else panic("they have no say then")
-  expect plan.next_move == move
-  Server.skips.make(form.activity.id, child_id, Seen.of(plan))
-}
-
-pub fn skip(name: Str, child_id: Str, day: Int) {
-  signed_in(name).send(moving(name, child_id, :skip, day))
-}
-
-pub fn undo(name: Str, child_id: Str, day: Int) {
-  signed_in(name).send(moving(name, child_id, :undo, day))
-}
-
-// A call that no form offered.
-pub fn made_up(
-  activity_id: Str,
-  child_id: Str,
-  day: Int,
-  next_move: Move = :skip,
-) -> ExportCall<()> {
-  plan = Plan { day: march(day), next_move, stake: :nothing, moves_made: 0 }
-  Server.skips.make(activity_id, child_id, Seen.of(plan))
-}
-
-// What the register says of a child on each of the five Wednesdays.
-pub fn month_of(child_id: Str) -> Text {
-  words = [3, 10, 17, 24, 31].map(day => {
-    standing = on_march(day, child_id)
-    if standing.may_take_part() { return "in" }
-    if standing.spot is :reserve(number) { return "reserve {number}" }
-    if standing.is_not_coming() {
-      "not coming ({standing.skipped_by else never})"
-    } else {
-      Text(standing.status.name)
-    }
-  })
-
-  words.join(", ")
-}
 
 fn tally_on(day: Int) -> Tally {
   signed_in("admin").send(Server.registers.of_day(march(day))).registers[0].tally
@@ -180,13 +133,6 @@ test "a session can be skipped on its day, but not after, and nor can a day with
 
 // ## Each skip is its maker's own
 
-// An undo that no form offered, but which is otherwise up to date.
-pub fn forced_undo(name: Str, child_id: Str, day: Int) -> ExportCall<()> {
-  form = form_of(name, child_id)
-  plan = form.plans.first_where(it => it.day == march(day)) else panic("they have no say then")
-  Server.skips.make(form.activity.id, child_id, Seen.of(Plan { ..plan, next_move: :undo }))
-}
-
 test "only its maker undoes a skip, and a session stays skipped while any stands" with scenarios {
   play(() => {
     ids = three_families(climbing())
@@ -274,10 +220,10 @@ test "a skip stops counting when the ages take its maker's say, and counts when 
     say_for("cy", ids.ivy, :yes)
     skip("bo", ids.theo, 10)
     expect line_on_march(10) == "Ivy"
-    club.set_ages(signed_in("admin"), 12, 15)
+    set_ages(signed_in("admin"), 12, 15)
     expect month_of(ids.theo) == "in, reserve 1, in, in, in"
     expect form_of("theo", ids.theo).sessions.all(it => it.skipped_by is none)
-    club.set_ages(signed_in("admin"), 12, 16)
+    set_ages(signed_in("admin"), 12, 16)
     expect month_of(ids.theo) == "in, not coming (bo), in, in, in"
   })
 }
@@ -330,16 +276,15 @@ test "a skip that doesn't count holds back no reminder" with scenarios {
 
 test "a leader can't get round a skip in her own family by changing the ages" with scenarios {
   play(() => {
-    (ids, ann) = (three_families(climbing()), club.made_leader("ann"))
+    (ids, ann) = (three_families(climbing()), made_leader("ann"))
     for name in ["ann", "theo"] { say_for(name, ids.theo, :yes) }
     skip("bo", ids.theo, 10)
     skip("theo", ids.theo, 31)
-    expect club.set_ages(ann, 12, 15) fails e
-      and e.message.contains("leader from outside the family")
-    club.set_ages(ann, 12, 18)
+    expect set_ages(ann, 12, 15) fails e and e.message.contains("leader from outside the family")
+    set_ages(ann, 12, 18)
     expect ann.send(forced_undo("ann", ids.theo, 31)) fails e and e.kind is :forbidden
     skip("ann", ids.theo, 24)
-    club.set_ages(signed_in("admin"), 12, 16)
+    set_ages(signed_in("admin"), 12, 16)
     expect month_of(ids.theo) == "in, not coming (bo), in, in, not coming (Theo)"
   })
 }

@@ -1,6 +1,6 @@
 // These tests break each rule in `State.rules` on purpose. The mutations never do, so nothing else
 // would notice if a rule were weakened or removed.
-import ./samples { climbing, day, maya }
+import ./helpers/samples { climbing, day, maya }
 
 // Every change is made at this moment.
 fn now() -> Moment { day("2027-03-01").start_of_day() + 9h }

@@ -1,7 +1,7 @@
 // Plain values that the tests share. A scene starts on Monday 2027-03-01.
 import time { Date, TimeOfDay }
-import ../share/child { Details }
-import ../share/terms { Repeat, Schedule, Terms }
+import ../../share/child { Details }
+import ../../share/terms { Repeat, Schedule, Terms }
 
 pub fn day(text: Str) -> Date { Date.parse(text) else never }
 pub fn march(number: Int) -> Date { Date.of(2027, 3, number) else never }
