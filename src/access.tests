@@ -10,7 +10,7 @@ import ./answers
 import ./children
 import ./family
 import ./helpers/actions {
-  accepting, answering, enrolled, inviting, linked, listed, moving, registered, say, unlinking,
+  accepting, answering, enrolled, inviting, linked, listed, moving, registered, unlinking,
 }
 import ./helpers/readings { own_child }
 import ./helpers/samples { climbing, day, ivy, jon, maya, terms_of, theo }
@@ -64,7 +64,7 @@ test "only staff can tell what a member's email address is" with scenarios {
   set_time_limit(5m)
   two_worlds.run(play_with_activity, worlds => {
     (admin, (bo, _)) = (signed_in("admin"), invited("bo"))
-    _ = enrolled(bo, theo())
+    theo_id = enrolled(bo, theo())
     _ = worlds.secretly_either(
       owner: admin,
       outsiders: [bo, anonymous()],
@@ -72,7 +72,7 @@ test "only staff can tell what a member's email address is" with scenarios {
       () => admin.post_call(Server.people.invite("Ann", "amy@example.com", :member)),
     )
 
-    say(bo, :yes)
+    bo.send(answering("bo", theo_id, :yes, "Drop-in"))
     try_planning([copy bo, anonymous()])
   })
 }
@@ -81,13 +81,12 @@ test "another family can't tell who is in the club, or what they've answered" wi
   set_time_limit(5m)
   two_worlds.run(play_with_activity, worlds => {
     (ann, neighbor, stranger) = (joined("ann"), joined("cy"), joined("mal"))
-    _ = (enrolled(neighbor, theo()), joined("di"))
+    (theo_id, _) = (enrolled(neighbor, theo()), joined("di"))
     _ = worlds.secretly(owner: ann, outsiders: [neighbor, stranger, anonymous()], () => {
-      _ = enrolled(ann, maya())
-      ann.post_call(answering(ann, :no))
+      ann.post_call(answering("ann", enrolled(ann, maya()), :no, "Drop-in"))
     })
 
-    say(neighbor, :yes)
+    neighbor.send(answering("cy", theo_id, :yes, "Drop-in"))
     reset_password("di")
   })
 }
@@ -96,7 +95,7 @@ test "a family can tell that a session is full, but not who has filled it" with 
   set_time_limit(5m)
   two_worlds.run(play_with_one_place, worlds => {
     (ann, neighbor, _) = (joined("ann"), joined("cy"), joined("di"))
-    _ = (enrolled(ann, ivy()), enrolled(ann, jon()), enrolled(neighbor, maya()))
+    (_, _, maya_id) = (enrolled(ann, ivy()), enrolled(ann, jon()), enrolled(neighbor, maya()))
     yeses = ann.send(Server.answers.mine())
       .map(form => Server.answers.give(Seen.of(form.question else never), :yes))
     _ = worlds.secretly_either(
@@ -106,7 +105,7 @@ test "a family can tell that a session is full, but not who has filled it" with 
       () => ann.post_call(yeses[1]),
     )
 
-    say(neighbor, :yes)
+    neighbor.send(answering("cy", maya_id, :yes))
     expect neighbor.send(Server.answers.mine())[0].sessions[0].spot == :reserve(1)
     try_planning([copy neighbor, anonymous()])
     reset_password("di")
@@ -124,7 +123,7 @@ test "another family can't tell who has skipped a session, or which" with scenar
       outsiders: [neighbor, anonymous()],
       () => ann.post_call(skipping),
     )
-    say(neighbor, :yes)
+    neighbor.send(answering("cy", maya_id, :yes))
     neighbor.send(moving("cy", maya_id, :skip, 10))
     try_planning([copy neighbor, anonymous()])
     reset_password("di")
@@ -136,7 +135,8 @@ test "only a family that's in the club can tell that there's an activity" with s
   two_worlds.run(play_with_activity, worlds => {
     (admin, newcomer, leaver) = (signed_in("admin"), invited("mal").0, joined("cy"))
     _ = registered(newcomer, maya())
-    (child_id, late) = (enrolled(leaver, theo()), answering(leaver, :yes))
+    child_id = enrolled(leaver, theo())
+    late = answering("cy", child_id, :yes, "Drop-in")
     admin.send(Server.children.mark_as_left(Seen.of(own_child(leaver, child_id))))
     outsiders = [newcomer, leaver, anonymous()]
     _ = worlds.secretly(
@@ -227,7 +227,8 @@ fn set_up_family(parent: TestClient, name: Str) -> List<TestClient> {
   (teen, aunt) = (linked(parent, id, :young_person, "teen-{name}"), joined("aunt-{name}"))
 
   // The two families answer differently, so that each has counts of its own.
-  say(parent, if name == access_test.names[0] { :yes } else { :no })
+  seen = Seen.of(parent.send(Server.answers.mine())[0].question else never)
+  parent.send(Server.answers.give(seen, if name == access_test.names[0] { :yes } else { :no }))
   form = copy parent.send(Server.answers.mine())[0]
   parent.send(Server.skips.make(form.activity.id, id, Seen.of(form.plans[1])))
   parent.send(inviting(id, :parent, "aunt-{name}"))

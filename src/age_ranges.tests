@@ -7,8 +7,8 @@ import ./account { signed_in }
 import ./activities
 import ./answers { Question }
 import ./birthdays
-import ./helpers/actions { correct_birth_date, say_for, set_ages, set_canceled }
-import ./helpers/clubs { three_families }
+import ./helpers/actions { correct_birth_date, say, set_ages, set_canceled }
+import ./helpers/clubs { set_up }
 import ./helpers/readings { entries_on_march, form_of, on_march }
 import ./helpers/samples { climbing, day }
 import ./main { play, skip_days }
@@ -37,27 +37,27 @@ fn flagged() -> List<Text> {
 
 test "a child is only listed, counted, asked and chased while they're in range" with scenarios {
   play(() => {
-    (ids, leader) = (three_families(climbing_for(12, 15)), signed_in("admin"))
+    (ids, leader) = (set_up(terms: climbing_for(12, 15)), signed_in("admin"))
     expect [10, 17, 24].map(names_on_march) == [["Theo"], ["Maya", "Theo"], ["Maya"]]
-    expect leader.send(Server.registers.of_activity(ids.climbing)).map(it => it.tally.waiting)
+    expect leader.send(Server.registers.of_activity(ids.activity)).map(it => it.tally.waiting)
       == [1, 1, 2, 1, 1]
     expect form_of("ann", ids.maya).sessions.map(it => it.day.day) == [17, 24, 31]
     expect form_of("ann", ids.theo).sessions.map(it => it.day.day) == [3, 10, 17]
     expect signed_in("cy").send(Server.answers.mine()).is_empty()
-    expect force_yes("cy", ids.climbing, ids.ivy) fails e
+    expect force_yes("cy", ids.activity, ids.ivy) fails e
       and e.message == "Ivy is outside this activity's age range for every session that's left."
 
     wait(1m)  // The invitations go out first.
     since = checkpoint()
-    expect leader.send(Server.reminders.send(ids.climbing)) == 4
+    expect leader.send(Server.reminders.send(ids.activity)) == 4
     wait(1m)
     expect ["ann", "bo", "maya", "theo", "cy", "di"].map(
       name => since.outgoing_calls("MAIL {name}@example.com").size
     ) == [1, 1, 1, 1, 0, 0]
 
-    say_for("ann", ids.theo, :yes)
+    say("ann", ids.theo, :yes)
     widening = Edit.of(climbing_for(12, 15), climbing_for(12, 16))
-    expect leader.send(Server.planning.update(ids.climbing, widening)) fails e
+    expect leader.send(Server.planning.update(ids.activity, widening)) fails e
       and e.message.contains("already answered")
   })
 }
@@ -65,10 +65,10 @@ test "a child is only listed, counted, asked and chased while they're in range" 
 test "sessions that a child is too old for give no say or warning, and a past one keeps them"
     with scenarios {
   play(() => {
-    ids = three_families(climbing_for(none, 11))
-    say_for("ann", ids.maya, :yes)
+    ids = set_up(terms: climbing_for(none, 11))
+    say("ann", ids.maya, :yes)
     expect flagged().is_empty()
-    expect force_yes("maya", ids.climbing, ids.maya) fails e
+    expect force_yes("maya", ids.activity, ids.maya) fails e
       and e.message.contains("a parent decides")
 
     skip_days(3)
@@ -82,16 +82,16 @@ test "sessions that a child is too old for give no say or warning, and a past on
 test "a birthday is flagged if the child is in range for a session on or after it" with scenarios {
   play(() => {
     (youngest, oldest) = (each(0, 12), each(12, 25))
-    say_for("ann", three_families(climbing_for(youngest, oldest)).maya, :yes)
+    say("ann", set_up(terms: climbing_for(youngest, oldest)).maya, :yes)
     expect flagged() == ["Maya"]
   })
 }
 
 test "a form stays while the child is in range for just a canceled session" with scenarios {
   play(() => {
-    ids = three_families(climbing_for(none, 11))
-    set_canceled(ids.climbing, [3, 10], true)
-    say_for("ann", ids.maya, :no)
+    ids = set_up(terms: climbing_for(none, 11))
+    set_canceled(ids.activity, [3, 10], true)
+    say("ann", ids.maya, :no)
     expect form_of("ann", ids.maya).sessions.is_empty()
     expect form_of("ann", ids.maya).canceled_sessions.map(it => it.status) == [:blocked, :blocked]
   })
@@ -100,9 +100,9 @@ test "a form stays while the child is in range for just a canceled session" with
 test "a child who is out of range still limits the ages that a leader in their family can set"
     with scenarios {
   play(() => {
-    (ids, admin) = (three_families(climbing_for(none, 11)), signed_in("admin"))
+    (ids, admin) = (set_up(terms: climbing_for(none, 11)), signed_in("admin"))
     admin.send(Server.people.set_role(id_of(admin, "ann"), :leader))
-    say_for("bo", ids.maya, :no)
+    say("bo", ids.maya, :no)
 
     // These ages only lift the block from Maya's 12th birthday, when she's too old to come.
     expect set_ages(signed_in("ann"), 12, 12) fails e and e.message.contains("your own family")
@@ -146,7 +146,7 @@ test "a leader gives a range, in order and within bounds" with scenarios, test_t
 
 test "a family sees the range, and the birthdays that cross it" with scenarios, test_tabs {
   play(() => {
-    _ = three_families(climbing_for(12, 15))
+    _ = set_up(terms: climbing_for(12, 15))
     tab = signed_in("ann").open_tab("/")
     expect tab.texts(css(".consent-form h3, .range-birthday")) == [
       "Climbing for Theo",

@@ -2,9 +2,9 @@ import test_tabs { css }
 import server/scenarios { wait }
 import ../share/child { Details }
 import ./account { joined, signed_in }
-import ./helpers/actions { enrolled, listed, say, set_ages }
-import ./helpers/clubs { household, sample_club }
-import ./helpers/samples { day, maya, terms_of }
+import ./helpers/actions { enrolled, say, set_ages }
+import ./helpers/clubs { mixed_answers, set_up }
+import ./helpers/samples { day, terms_of }
 import ./main { play, skip_days }
 import ./planning
 
@@ -17,18 +17,18 @@ fn lapsing_days() -> List<Date> {
 
 test "a birthday is flagged until the child has said yes too" with scenarios, test_tabs {
   play(() => {
-    (home, _) = sample_club()
+    ids = mixed_answers()
     tab = signed_in("admin").open_tab("/birthdays")
     expect tab.texts(css(".lapsing h3, .lapsing small, .lapsing .badge"))
       == ["Maya turns 12", "From Mar 17, 2027: Waiting for Maya", "May take part", "Answer missing"]
     expect tab.texts(css(".others h3, .others small, .others .badge"))
       == ["Theo turns 16", "From Mar 24, 2027: Theo said yes", "Blocked", "May take part"]
-    expect home.ann.open_tab("/birthdays").texts(css("h3")) == ["Maya turns 12"]
+    expect signed_in("ann").open_tab("/birthdays").texts(css("h3")) == ["Maya turns 12"]
 
-    say(home.own, :no)
+    say("maya", ids.maya, :no)
     wait(5s)
     expect tab.texts(css(".lapsing .badge")) == ["May take part", "Blocked"]
-    say(home.own, :yes)
+    say("maya", ids.maya, :yes)
     wait(5s)
     expect tab.is_visible("No birthday will interrupt a permission that stands today.")
     expect tab.texts(css(".others h3")) == ["Maya turns 12", "Theo turns 16"]
@@ -38,19 +38,19 @@ test "a birthday is flagged until the child has said yes too" with scenarios, te
 test "a birthday is flagged only if a session goes ahead on or after it" with scenarios {
   play(() => {
     date = each("2027-03-16", "2027-03-17", "2027-08-01")
-    (home, id) = (household(maya()), listed(terms_of("Hike", date)))
+    ids = set_up([:maya], terms: terms_of("Hike", date))
     expect lapsing_days().is_empty()
-    say(home.ann, :yes)
+    say("ann", ids.maya, :yes, "Hike")
     expect lapsing_days().has(day("2027-03-17")) == (date != "2027-03-16")
-    signed_in("admin").send(Server.planning.set_canceled(id, [day(date)], true))
+    signed_in("admin").send(Server.planning.set_canceled(ids.activity, [day(date)], true))
     expect lapsing_days().is_empty()
   })
 }
 
 test "a distant birthday is flagged once, even if the two ages are equal or close" with scenarios {
   play(() => {
-    (home, _) = (household(maya()), listed(terms_of("Exchange trip", "2029-07-01")))
-    say(home.ann, :yes)
+    ids = set_up([:maya], terms: terms_of("Exchange trip", "2029-07-01"))
+    say("ann", ids.maya, :yes, "Exchange trip")
     set_ages(signed_in("admin"), 13, each(13, 14))
     expect lapsing_days() == [day("2028-03-17")]
   })
@@ -58,7 +58,7 @@ test "a distant birthday is flagged once, even if the two ages are equal or clos
 
 test "a birthday is coming until the day itself" with scenarios {
   play(() => {
-    _ = sample_club()
+    _ = mixed_answers()
     skip_days(15)
     expect lapsing_days() == [day("2027-03-17")]
     skip_days(1)

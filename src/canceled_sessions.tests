@@ -3,7 +3,7 @@ import test_tabs { css }
 import server/scenarios
 import ./account { signed_in }
 import ./birthdays
-import ./helpers/actions { listed, say_for, set_canceled }
+import ./helpers/actions { listed, say, set_canceled }
 import ./helpers/clubs { set_up }
 import ./helpers/readings { on_march }
 import ./helpers/samples { terms_of }
@@ -13,8 +13,8 @@ import ./reminders
 test "a no that's given while a trip is canceled blocks it once it's restored"
     with scenarios, test_tabs {
   play(() => {
-    (maya, trip) = (set_up().maya, listed(terms_of("Trip", "2027-03-10")))
-    say_for("ann", maya, :yes, "Trip")
+    (maya, trip) = (set_up([:maya, :theo]).maya, listed(terms_of("Trip", "2027-03-10")))
+    say("ann", maya, :yes, "Trip")
     set_canceled(trip, [10], true)
     tab = signed_in("ann").open_tab("/")
     tab.click("Say no to Trip for Maya")
@@ -33,8 +33,8 @@ test "a no that's given while a trip is canceled blocks it once it's restored"
 test "a form whose sessions are all canceled is marked, and comes after the others"
     with scenarios, test_tabs {
   play(() => {
-    (ids, _) = (set_up(), listed(terms_of("Trip", "2027-03-10")))
-    set_canceled(ids.climbing, [3, 10, 17, 24, 31], true)
+    (ids, _) = (set_up([:maya, :theo]), listed(terms_of("Trip", "2027-03-10")))
+    set_canceled(ids.activity, [3, 10, 17, 24, 31], true)
     tab = signed_in("ann").open_tab("/")
     expect tab.texts(css(".consent-form h3, .consent-form header .badge")).join(", ")
       == "Trip for Maya, Trip for Theo, Climbing for Maya, Canceled, Climbing for Theo, Canceled"
@@ -45,8 +45,8 @@ test "a form whose sessions are all canceled is marked, and comes after the othe
 test "a parent can answer when just the sessions that they have a say in are canceled"
     with scenarios, test_tabs {
   play(() => {
-    ids = set_up()
-    set_canceled(ids.climbing, [3, 10, 17], true)
+    ids = set_up([:maya, :theo])
+    set_canceled(ids.activity, [3, 10, 17], true)
     tab = signed_in("ann").open_tab("/children/{ids.theo}")
     expect tab.texts(css(".consent-form h3")) == ["Climbing for Theo"]
       and tab.count(css(".to-do")) == 0
@@ -57,10 +57,10 @@ test "a parent can answer when just the sessions that they have a say in are can
 
 test "canceled sessions cause no reminder, and no warning of a birthday" with scenarios {
   play(() => {
-    (ids, leader) = (set_up(), signed_in("admin"))
-    say_for("ann", ids.maya, :yes)
-    set_canceled(ids.climbing, [3, 10, 17, 24, 31], true)
-    expect leader.send(Server.reminders.send(ids.climbing)) == 0
+    (ids, leader) = (set_up([:maya, :theo]), signed_in("admin"))
+    say("ann", ids.maya, :yes)
+    set_canceled(ids.activity, [3, 10, 17, 24, 31], true)
+    expect leader.send(Server.reminders.send(ids.activity)) == 0
     expect leader.send(Server.birthdays.coming()).map(it => it.effects.size) == [0, 0]
   })
 }

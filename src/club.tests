@@ -2,7 +2,7 @@ import test_tabs { css }
 import server/scenarios { wait }
 import ./account { joined, signed_in }
 import ./helpers/actions {
-  made_leader, mark_as_left, say_for, set_ages, set_canceled, set_time_zone, skip,
+  made_leader, mark_as_left, say, set_ages, set_canceled, set_time_zone, skip,
 }
 import ./helpers/clubs { set_up }
 import ./helpers/readings { form_of, on_march }
@@ -55,9 +55,9 @@ test "one leader's settings don't overwrite another's unseen" with scenarios {
 
 test "a leader can't overrule her own child's no by changing the ages" with scenarios {
   play(() => {
-    (theo, ann) = (set_up().theo, made_leader("ann"))
-    say_for("ann", theo, :yes)
-    say_for("theo", theo, :no)
+    (theo, ann) = (set_up([:maya, :theo]).theo, made_leader("ann"))
+    say("ann", theo, :yes)
+    say("theo", theo, :no)
     expect set_ages(ann, 16, 18) fails e and e.message.contains("leader from outside the family")
     set_ages(ann, 13, 16)
     expect on_march(3, theo).status is :blocked
@@ -70,16 +70,16 @@ test "a leader's ages are refused exactly if they'd lift a coming block or skip 
     with scenarios {
   set_time_limit(5m)
   play(() => {
-    (ids, objector) = (set_up(), each("bo", "theo"))
+    (ids, objector) = (set_up([:maya, :theo]), each("bo", "theo"))
     if each(true, false) {
-      say_for(objector, ids.theo, :no)
+      say(objector, ids.theo, :no)
     } else {
       for plan in form_of(objector, ids.theo).plans { skip(objector, ids.theo, plan.day.day) }
     }
 
     match each("on the day", "canceled", "left", "the day after") {
       "on the day" => skip_days(16)
-      "canceled" => set_canceled(ids.climbing, [3, 10, 17, 24, 31], true)
+      "canceled" => set_canceled(ids.activity, [3, 10, 17, 24, 31], true)
       "left" => mark_as_left(ids.theo)
       else => skip_days(17)
     }
@@ -105,7 +105,7 @@ test "a leader's ages are refused exactly if they'd lift a coming block or skip 
 test "the page says why a change of the ages or the time zone is refused"
     with scenarios, test_tabs {
   play(() => {
-    say_for("theo", set_up().theo, :no)
+    say("theo", set_up([:maya, :theo]).theo, :no)
     tab = made_leader("ann").open_tab("/club")
     tab.type("A child must also agree from age", "16")
     tab.click("Save")

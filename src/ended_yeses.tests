@@ -8,7 +8,7 @@ import ./account { joined, signed_in }
 import ./answers
 import ./children
 import ./helpers/actions {
-  answering, link_parent, mark_as_left, registered, say_for, set_disabled, take_back, unlinking,
+  answering, link_parent, mark_as_left, registered, say, set_disabled, take_back, unlinking,
 }
 import ./helpers/clubs { Ids, set_up }
 import ./helpers/readings { entries_on_march, form_of, on_march }
@@ -20,8 +20,8 @@ import ./reminders
 
 test "a disabled parent's yes ends that day, and enabling them doesn't revive it" with scenarios {
   play(() => {
-    maya = set_up().maya
-    say_for("ann", maya, :yes)
+    maya = set_up([:maya, :theo]).maya
+    say("ann", maya, :yes)
     skip_days(3)
     for is_disabled in [true, false] {
       set_disabled("ann", is_disabled)
@@ -38,9 +38,9 @@ test "a disabled parent's yes ends that day, and enabling them doesn't revive it
 
 test "a child who returns needs a new yes, and is still blocked by an old no" with scenarios {
   play(() => {
-    Ids { maya, theo, .. } = set_up()
-    say_for("ann", maya, :yes)
-    say_for("ann", theo, :no)
+    Ids { maya, theo, .. } = set_up([:maya, :theo])
+    say("ann", maya, :yes)
+    say("ann", theo, :no)
     skip_days(1)
     for id in [maya, theo] { mark_as_left(id) }
     skip_days(2)
@@ -48,15 +48,15 @@ test "a child who returns needs a new yes, and is still blocked by an old no" wi
     expect entries_on_march(3).is_empty()
     expect on_march(10, maya).status is :waiting and on_march(10, maya).missing == [:parent]
     expect on_march(10, theo).status is :blocked
-    say_for("ann", maya, :yes)
+    say("ann", maya, :yes)
     expect on_march(10, maya).status is :allowed
   })
 }
 
 test "linking a parent again doesn't revive their yes, and a sibling keeps theirs" with scenarios {
   play(() => {
-    Ids { maya, theo, .. } = set_up()
-    for id in [maya, theo] { say_for("bo", id, :yes) }
+    Ids { maya, theo, .. } = set_up([:maya, :theo])
+    for id in [maya, theo] { say("bo", id, :yes) }
     signed_in("admin").send(unlinking(maya, "bo"))
     link_parent(maya, "bo")
     expect on_march(3, maya).missing == [:parent] and on_march(3, theo).missing == [:young_person]
@@ -65,8 +65,8 @@ test "linking a parent again doesn't revive their yes, and a sibling keeps their
 
 test "the form asks again and says why, until there's a new answer" with scenarios, test_tabs {
   play(() => {
-    maya = set_up().maya
-    say_for("ann", maya, :yes)
+    maya = set_up([:maya, :theo]).maya
+    say("ann", maya, :yes)
     why = each("your account was disabled", "your account was unlinked", "Maya left the club")
     if why.ends_with("disabled") {
       for is_disabled in [true, false] { set_disabled("ann", is_disabled) }
@@ -91,21 +91,21 @@ test "the form asks again and says why, until there's a new answer" with scenari
 
 test "disabling a parent ends their yes for each child, and nobody else's" with scenarios {
   play(() => {
-    Ids { maya, theo, climbing } = set_up()
+    Ids { maya, theo, activity, .. } = set_up([:maya, :theo])
     for (name, id) in [("ann", maya), ("ann", theo), ("maya", maya), ("theo", theo)] {
-      say_for(name, id, :yes)
+      say(name, id, :yes)
     }
 
     set_disabled("ann", true)
     expect entries_on_march(17).map(it => it.standing.missing) == [[:parent], [:parent]]
-    expect signed_in("admin").send(Server.reminders.send(climbing)) == 1
+    expect signed_in("admin").send(Server.reminders.send(activity)) == 1
   })
 }
 
 test "enabling someone who is enabled, or admitting a member, ends nothing" with scenarios {
   play(() => {
-    maya = set_up().maya
-    say_for("ann", maya, :yes)
+    maya = set_up([:maya, :theo]).maya
+    say("ann", maya, :yes)
     set_disabled("ann", false)
     take_back(maya)
     expect on_march(3, maya).status is :allowed
@@ -122,10 +122,10 @@ test "a disabled parent's pending registration can still be removed" with scenar
 
 test "a yes that races its account's disabling never counts" with scenarios {
   play(() => {
-    maya = set_up().maya
+    maya = set_up([:maya, :theo]).maya
     (ann, leader) = (signed_in("ann"), signed_in("admin"))
     (yes, disabling) =
-      (answering(ann, :yes), Server.people.set_disabled(id_of(leader, "ann"), true))
+      (answering("ann", maya, :yes), Server.people.set_disabled(id_of(leader, "ann"), true))
     simulate(only: [], () => {
       replies = tasks.map_index(2, i => if i == 0 {
         ann.post_call(yes)

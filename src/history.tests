@@ -4,24 +4,24 @@ import server/scenarios { wait }
 import ./account { signed_in }
 import ./activities
 import ./answers
-import ./helpers/actions { answering, listed, moving, say, say_for, skip, undo, unlinking }
-import ./helpers/clubs { household, three_families }
-import ./helpers/samples { climbing, march, maya }
+import ./helpers/actions { answering, moving, say, skip, undo, unlinking }
+import ./helpers/clubs { set_up }
+import ./helpers/samples { march }
 import ./main { play }
 import ./planning
 
 test "the record keeps every change of mind, even from an unlinked account"
     with scenarios, test_tabs {
   play(() => {
-    (home, _, leader) = (household(maya()), listed(climbing()), signed_in("admin"))
+    (ids, leader) = (set_up([:maya]), signed_in("admin"))
     for _ in 0..4 {
-      say(home.ann, :no)
-      say(home.ann, :yes)
+      say("ann", ids.maya, :no)
+      say("ann", ids.maya, :yes)
     }
 
-    say(home.bo, :no)
-    leader.send(unlinking(home.child_id, "bo"))
-    tab = leader.open_tab("/children/{home.child_id}")
+    say("bo", ids.maya, :no)
+    leader.send(unlinking(ids.maya, "bo"))
+    tab = leader.open_tab("/children/{ids.maya}")
     tab.click("Show all 9")
     expect tab.count(css(".history li")) == 9
     expect tab.texts(css(".history .status, .history .badge"))[..4] == [
@@ -35,35 +35,36 @@ test "the record keeps every change of mind, even from an unlinked account"
 
 test "an answer is recorded once, whatever the network does" with scenarios, test_tabs {
   play(() => {
-    (home, _) = (household(maya()), listed(climbing()))
-    tab = home.ann.open_tab("/")
+    (ids, ann) = (set_up([:maya]), signed_in("ann"))
+    tab = ann.open_tab("/")
     tab.set_network(each(:lost_request(1), :lost_reply(1), :repeat(5s)))
     tab.click("Say no to Climbing for Maya")
     wait(45s)
     expect tab.is_visible("You said no.")
-    expect home.ann.send(Server.history.of_child(home.child_id)).size == 1
+    expect ann.send(Server.history.of_child(ids.maya)).size == 1
   })
 }
 
 test "a no is kept, and only once, even if the server crashes or its disk fails" with scenarios {
   play(() => {
-    (home, _) = (household(maya()), listed(climbing()))
-    (same_call, no) = (home.ann.with_header("idempotency-key", "k1"), answering(home.ann, :no))
+    ids = set_up([:maya])
+    (same_call, no) =
+      (signed_in("ann").with_header("idempotency-key", "k1"), answering("ann", ids.maya, :no))
     _ = simulate(() => same_call.post_call(no))
     same_call.send(no)
-    expect home.bo.send(Server.history.of_child(home.child_id)).map(it => it.act) == [:said(:no)]
+    expect signed_in("bo").send(Server.history.of_child(ids.maya)).map(it => it.act) == [:said(:no)]
   })
 }
 
 test "the record has each skip and undo among the answers, with who made it and when"
     with scenarios, test_tabs {
   play(() => {
-    ivy = three_families(climbing()).ivy
-    say_for("cy", ivy, :yes)
+    ivy = set_up().ivy
+    say("cy", ivy, :yes)
     wait(1h)
     skip("cy", ivy, 10)
     wait(1h)
-    say_for("cy", ivy, :yes)
+    say("cy", ivy, :yes)
     wait(1h)
     undo("cy", ivy, 10)
     tab = signed_in("cy").open_tab("/children/{ivy}")
@@ -83,26 +84,26 @@ test "the record has each skip and undo among the answers, with who made it and 
 test "an activity that has only been skipped can be deleted, and the record keeps the skip"
     with scenarios {
   play(() => {
-    (ids, leader) = (three_families(climbing(), places: 1), signed_in("admin"))
+    (ids, leader, ann) = (set_up(places: 1), signed_in("admin"), signed_in("ann"))
     skip("theo", ids.theo, 10)
-    leader.send(Server.planning.remove(Seen.of(leader.send(Server.activities.one(ids.climbing)))))
-    record = signed_in("ann").send(Server.history.of_child(ids.theo))
+    leader.send(Server.planning.remove(Seen.of(leader.send(Server.activities.one(ids.activity)))))
+    record = ann.send(Server.history.of_child(ids.theo))
     expect record.map(it => (it.name, it.act, it.title))
       == [("Theo", :moved(:skip, march(10)), "Climbing")]
-    expect signed_in("ann").send(Server.history.of_child(ids.maya)).is_empty()
+    expect ann.send(Server.history.of_child(ids.maya)).is_empty()
   })
 }
 
 test "a skip is kept, and only once, even if the server crashes or its disk fails" with scenarios {
   play(() => {
-    (home, _) = (household(maya()), listed(climbing(), places: 1))
-    say(home.ann, :yes)
-    same_call = home.ann.with_header("idempotency-key", "k1")
-    skipping = moving("ann", home.child_id, :skip, 10)
+    (ids, bo) = (set_up([:maya], places: 1), signed_in("bo"))
+    say("ann", ids.maya, :yes)
+    same_call = signed_in("ann").with_header("idempotency-key", "k1")
+    skipping = moving("ann", ids.maya, :skip, 10)
     _ = simulate(() => same_call.post_call(skipping))
     same_call.send(skipping)
-    expect home.bo.send(Server.history.of_child(home.child_id)).map(it => it.act)
+    expect bo.send(Server.history.of_child(ids.maya)).map(it => it.act)
       == [:moved(:skip, march(10)), :said(:yes)]
-    expect home.bo.send(Server.answers.mine())[0].sessions[1].spot == :outside(1)
+    expect bo.send(Server.answers.mine())[0].sessions[1].spot == :outside(1)
   })
 }

@@ -10,18 +10,18 @@ import ./account { signed_in }
 import ./answers { Question }
 import ./birthdays
 import ./helpers/actions {
-  accepting, correct_birth_date, inviting, listed, mark_as_left, say, set_ages, set_canceled,
-  set_disabled, take_back, unlinking,
+  accepting, correct_birth_date, inviting, mark_as_left, say, set_ages, set_canceled, set_disabled,
+  take_back, unlinking,
 }
-import ./helpers/clubs { household }
-import ./helpers/samples { climbing, march, maya }
+import ./helpers/clubs { set_up }
+import ./helpers/samples { climbing, march }
 import ./main { play, skip_days }
 import ./registers { Entry }
 
-type Person = ann | bo | own
+type Person = ann | bo | maya
 
 fn Person.seat(self) -> Seat {
-  if self is :own { :young_person } else { :parent }
+  if self is :maya { :young_person } else { :parent }
 }
 
 // Maya turns 12 during the month, so these put her in each stage and across each change of stage.
@@ -145,16 +145,16 @@ fn Model.check(self, client: TestClient) {
 
 fn play_out(steps: [Step]) {
   play(() => {
-    (home, activity_id) = (household(maya()), listed(climbing()))
-    first_sessions = [copy home.ann, copy home.bo, copy home.own]
+    ids = set_up([:maya])
+    first_sessions = Person.all.map(person => signed_in(person.name))
     var model = Model {}
     for step in steps {
       next_session = sessions.first_where(day => day >= model.today) else model.today
       match step {
         :say(person, choice) => {
           seen = Seen.of(Question {
-            activity_id,
-            child_id: home.child_id,
+            activity_id: ids.activity,
+            child_id: ids.maya,
             terms: climbing(),
             my_choice: model.current.answers[Int(person)],
             times_answered: model.times_answered[Int(person)],
@@ -180,11 +180,11 @@ fn play_out(steps: [Step]) {
         :unlink_or_relink(person) => {
           was_linked = model.current.is_linked[Int(person)]
           if was_linked {
-            signed_in("admin").send(unlinking(home.child_id, person.name))
+            signed_in("admin").send(unlinking(ids.maya, person.name))
           } else {
             can_be_linked = model.current.is_in_club and model.current.is_enabled[Int(person)]
             if not can_be_linked { continue }
-            signed_in("admin").send(inviting(home.child_id, person.seat(), person.name))
+            signed_in("admin").send(inviting(ids.maya, person.seat(), person.name))
             signed_in(person.name).send(accepting(signed_in(person.name)))
           }
 
@@ -197,17 +197,10 @@ fn play_out(steps: [Step]) {
         }
         :correct_birth_year => {
           model.current.birth_year = if model.current.birth_year == 2015 { 2014 } else { 2015 }
-          correct_birth_date(
-            home.child_id,
-            Date.of(model.current.birth_year, 3, birthday) else never,
-          )
+          correct_birth_date(ids.maya, Date.of(model.current.birth_year, 3, birthday) else never)
         }
         :leave_or_return => {
-          if model.current.is_in_club {
-            mark_as_left(home.child_id)
-          } else {
-            take_back(home.child_id)
-          }
+          if model.current.is_in_club { mark_as_left(ids.maya) } else { take_back(ids.maya) }
 
           model.current.is_in_club = not model.current.is_in_club
         }
@@ -216,7 +209,7 @@ fn play_out(steps: [Step]) {
             day => day >= model.today
               and (span is :whole_month or (day < birthday) == (span is :before_birthday))
           )
-          set_canceled(activity_id, days, step is :cancel(_))
+          set_canceled(ids.activity, days, step is :cancel(_))
           for day in days {
             if step is :cancel(_) {
               model.current.canceled.add(day)
@@ -233,7 +226,7 @@ fn play_out(steps: [Step]) {
       model.check(signed_in("admin"))
     }
 
-    if model.current.can_reach_form(:own) { model.check(signed_in("own")) }
+    if model.current.can_reach_form(:maya) { model.check(signed_in("maya")) }
   })
 }
 
@@ -244,12 +237,12 @@ test "the server agrees with a plain model" (steps: Steps) with scenarios {
 
 test "it agrees through a whole month in which everyone changes their mind" with scenarios {
   play_out([
-    :say(:ann, :yes), :say(:own, :no), :go_to_next_session, :say(:bo, :no), :go_past_next_session,
+    :say(:ann, :yes), :say(:maya, :no), :go_to_next_session, :say(:bo, :no), :go_past_next_session,
     :say(:bo, :yes), :say(:ann, :no), :unlink_or_relink(:bo), :say(:bo, :no), :say(:ann, :yes),
-    :go_past_next_session, :change_ages(11, 12), :say(:ann, :no), :say(:own, :yes),
-    :unlink_or_relink(:bo), :go_past_next_session, :change_ages(13, 13), :say(:own, :no),
+    :go_past_next_session, :change_ages(11, 12), :say(:ann, :no), :say(:maya, :yes),
+    :unlink_or_relink(:bo), :go_past_next_session, :change_ages(13, 13), :say(:maya, :no),
     :say(:bo, :no), :go_past_next_session, :change_ages(12, 12), :go_past_next_session,
-    :say(:own, :no),
+    :say(:maya, :no),
   ])
 }
 
@@ -261,25 +254,25 @@ test "it agrees whatever is changed and changed back, before, on or after a sess
     :leave_or_return,
     :correct_birth_year,
     :unlink_or_relink(:ann),
-    :unlink_or_relink(:own),
+    :unlink_or_relink(:maya),
     :disable_or_enable(:ann),
-    :disable_or_enable(:own),
+    :disable_or_enable(:maya),
   )
 
   var steps: List<Step> = [
     :change_ages(11, 12),
     :say(:ann, :no),
     :say(:ann, choice),
-    :say(:own, choice),
+    :say(:maya, choice),
   ]
   steps.extend([each(:go_to_next_session, :go_past_next_session), change])
   if each(true, false) { steps.push(:go_past_next_session) }
-  steps.extend([change, :say(:ann, :yes), :say(:own, :yes), :go_past_next_session, change])
+  steps.extend([change, :say(:ann, :yes), :say(:maya, :yes), :go_past_next_session, change])
   play_out(steps)
 }
 
 test "it agrees on who may answer, whichever sessions are canceled" with scenarios {
-  (span, person) = (each(Span.all), each(Person.ann, Person.own))
+  (span, person) = (each(Span.all), each(Person.ann, Person.maya))
   play_out([
     :change_ages(12, 12),
     :say(person, :yes),

@@ -66,7 +66,7 @@ test "the yes of an account that was already disabled ends from the first start"
 
 // ## Starting on an earlier release's data
 
-// The release at acebdad saved this in a scene that began with `three_families(climbing())`.
+// The release at acebdad saved this in a scene that began as `set_up()` does.
 // - Ann and Maya said yes. Ann skipped March 24 for her, which Maya undid, and Bo skipped March 3
 //   and 10. Ann skipped March 10 for Theo.
 // - A quiz on March 11 has one place. Ann said yes for Maya, Bo skipped it, and Di said yes for

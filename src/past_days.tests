@@ -5,8 +5,8 @@ import ../share/child { Details }
 import ./account { joined, signed_in }
 import ./children
 import ./helpers/actions {
-  correct_birth_date, enrolled, link_parent, linked, listed, mark_as_left, say, say_for,
-  set_time_zone, take_back, unlinking,
+  correct_birth_date, enrolled, link_parent, linked, listed, mark_as_left, say, set_time_zone,
+  take_back, unlinking,
 }
 import ./helpers/clubs { set_up }
 import ./helpers/readings { entries_on_march, on_march }
@@ -15,9 +15,9 @@ import ./main { play, skip_days }
 
 test "unlinking a parent, and linking them again, apply from that day" with scenarios {
   play(() => {
-    theo = set_up().theo
-    for name in ["ann", "theo"] { say_for(name, theo, :yes) }
-    say_for("bo", theo, :no)
+    theo = set_up([:maya, :theo]).theo
+    for name in ["ann", "theo"] { say(name, theo, :yes) }
+    say("bo", theo, :no)
     skip_days(3)
     signed_in("admin").send(unlinking(theo, "bo"))
     expect on_march(3, theo).status is :blocked and on_march(3, theo).reason == "bo said no"
@@ -31,8 +31,8 @@ test "unlinking a parent, and linking them again, apply from that day" with scen
 
 test "a corrected birth date applies from that day" with scenarios {
   play(() => {
-    maya = set_up().maya
-    say_for("ann", maya, :yes)
+    maya = set_up([:maya, :theo]).maya
+    say("ann", maya, :yes)
     skip_days(3)
     correct_birth_date(maya, day("2014-03-17"))
     (past, coming) = (on_march(3, maya), on_march(10, maya))
@@ -43,7 +43,7 @@ test "a corrected birth date applies from that day" with scenarios {
 
 test "a child who is taken back stays off the days that they were out" with scenarios {
   play(() => {
-    ids = set_up()
+    ids = set_up([:maya, :theo])
     skip_days(1)
     for id in [ids.maya, ids.theo] { mark_as_left(id) }
     skip_days(2)
@@ -54,8 +54,8 @@ test "a child who is taken back stays off the days that they were out" with scen
 
 test "a past day follows a corrected name" with scenarios {
   play(() => {
-    theo = set_up().theo
-    say_for("theo", theo, :no)
+    theo = set_up([:maya, :theo]).theo
+    say("theo", theo, :no)
     skip_days(3)
     change = Edit.of(samples.theo(), Details { name: "Teo", born: day("2019-03-24") })
     _ = signed_in("admin").send(Server.children.correct(theo, change))
@@ -68,10 +68,10 @@ test "a day keeps a parent who was linked before a new club's zone put the date 
   play(() => {
     id = enrolled(joined("ann"), samples.maya())
     skip_days(1)
-    (bo, leader) = (linked(signed_in("ann"), id, :parent, "bo"), signed_in("admin"))
-    set_time_zone(leader, "Pacific/Honolulu")
+    _ = linked(signed_in("ann"), id, :parent, "bo")
+    set_time_zone(signed_in("admin"), "Pacific/Honolulu")
     _ = listed(terms_of("Quiz", "2027-03-01"))
-    say(bo, :no)
+    say("bo", id, :no, "Quiz")
     wait(2h)
     expect on_march(1, id).reason == "bo said no"
   })
@@ -79,8 +79,8 @@ test "a day keeps a parent who was linked before a new club's zone put the date 
 
 test "a new time zone can't reopen a day, or end one early" with scenarios {
   play(() => {
-    maya = set_up().maya
-    say_for("ann", maya, :no)
+    maya = set_up([:maya, :theo]).maya
+    say("ann", maya, :no)
     skip_days(3)
     leader = signed_in("admin")
     expect set_time_zone(leader, "Pacific/Honolulu") fails e and e.message.contains("another hour")
@@ -88,7 +88,7 @@ test "a new time zone can't reopen a day, or end one early" with scenarios {
     expect set_time_zone(leader, "Pacific/Kiritimati") fails e
       and e.message.contains("another hour")
     set_time_zone(leader, "Pacific/Honolulu")
-    say_for("ann", maya, :yes)
+    say("ann", maya, :yes)
     expect on_march(3, maya).status is :blocked and on_march(10, maya).status is :allowed
   })
 }

@@ -9,7 +9,7 @@ import ./account { joined, joined_at, signed_in }
 import ./club { Settings }
 import ./family
 import ./helpers/actions {
-  accepting, enrolled, inviting, linked, listed, registered, say_for, unlinking,
+  accepting, enrolled, inviting, linked, listed, registered, say, unlinking,
 }
 import ./helpers/readings { form_of }
 import ./helpers/samples { climbing, ivy, maya }
@@ -104,8 +104,8 @@ test "no screen scrolls sideways or cuts text off, whatever the app has accepted
     _ = admin.send(Server.planning.set_notice(activity_id, Edit.of(Text(""), paragraph)))
     unanswered_id = listed(Terms { ..climbing(), title: title.lower_ascii(), place })
     _ = listed(Terms { ..climbing(), title: title.replace("W", "M"), place })
-    say_for("cy", enrolled(joined("cy"), ivy()), :yes, title: title)
-    for it in [copy title, title.replace("W", "M")] { say_for(parent, id, :yes, title: it) }
+    say("cy", enrolled(joined("cy"), ivy()), :yes, title: title)
+    for it in [copy title, title.replace("W", "M")] { say(parent, id, :yes, title: it) }
     _ = linked(signed_in(parent), id, :parent, other)
     for it in [parent, other] { move_for(it, id, title, 1) }
     admin.send(unlinking(id, other))

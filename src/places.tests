@@ -5,10 +5,9 @@ import test_tabs { css }
 import server/scenarios
 import ../share/queue { Places }
 import ./account { signed_in }
-import ./helpers/actions { answering, say_for, set_canceled, set_places }
-import ./helpers/clubs { full_club, ivy_before_jon, three_families }
+import ./helpers/actions { answering, say, set_canceled, set_places }
+import ./helpers/clubs { full_club, ivy_before_jon, set_up }
 import ./helpers/readings { line_on_march }
-import ./helpers/samples { climbing }
 import ./main { play, skip_days }
 import ./planning
 
@@ -21,34 +20,34 @@ test "a new limit applies from today, and takes no place even in a canceled sess
   play(() => {
     ids = ivy_before_jon()
     skip_days(3)
-    set_places(ids.climbing, 2)
+    set_places(ids.activity, 2)
     expect [3, 10].map(line_on_march) == ["Ivy, 1: Jon", "Ivy, Jon"]
-    set_canceled(ids.climbing, [10, 17, 24, 31], true)
-    expect set_places(ids.climbing, 1) fails e and e.message == refusal(2)
-    say_for("cy", ids.ivy, :no)
-    expect set_places(ids.climbing, 1) succeeds
+    set_canceled(ids.activity, [10, 17, 24, 31], true)
+    expect set_places(ids.activity, 1) fails e and e.message == refusal(2)
+    say("cy", ids.ivy, :no)
+    expect set_places(ids.activity, 1) succeeds
   })
 }
 
 test "the lowest limit counts those who have a place, and not the reserves" with scenarios {
   play(() => {
     ids = full_club()
-    expect set_places(ids.climbing, 1) fails e and e.message == refusal(2)
-    set_places(ids.climbing, 3)
+    expect set_places(ids.activity, 1) fails e and e.message == refusal(2)
+    set_places(ids.activity, 3)
     expect [3, 17].map(line_on_march) == ["Ivy, Jon, Maya, 1: Theo", "Ivy, Jon, Theo, 1: Maya"]
   })
 }
 
 test "a first limit has to fit the fullest session that's today or later" with scenarios {
   play(() => {
-    ids = three_families(climbing())
-    say_for("cy", ids.ivy, :yes)
-    say_for("ann", ids.maya, :yes)
+    ids = set_up()
+    say("cy", ids.ivy, :yes)
+    say("ann", ids.maya, :yes)
     skip_days(9)
-    expect set_places(ids.climbing, 1) fails e and e.message == refusal(2)
+    expect set_places(ids.activity, 1) fails e and e.message == refusal(2)
     skip_days(1)
-    set_places(ids.climbing, 1)
-    say_for("maya", ids.maya, :yes)
+    set_places(ids.activity, 1)
+    say("maya", ids.maya, :yes)
     expect [10, 17].map(line_on_march) == ["Ivy, Maya", "Ivy, 1: Maya"]
   })
 }
@@ -57,9 +56,9 @@ test "removing the limit lets every reserve in, except on past days" with scenar
   play(() => {
     ids = ivy_before_jon()
     skip_days(9)
-    set_places(ids.climbing, none)
+    set_places(ids.activity, none)
     expect [3, 10].map(line_on_march) == ["Ivy, 1: Jon", "Ivy, Jon"]
-    expect set_places(ids.climbing, 1) fails e and e.message == refusal(2)
+    expect set_places(ids.activity, 1) fails e and e.message == refusal(2)
   })
 }
 
@@ -67,19 +66,19 @@ test "a notice or a cancellation leaves the limit as it is" with scenarios {
   play(() => {
     ids = ivy_before_jon()
     _ = signed_in("admin")
-      .send(Server.planning.set_notice(ids.climbing, Edit.of("", "Bring socks.")))
-    set_canceled(ids.climbing, [3], true)
+      .send(Server.planning.set_notice(ids.activity, Edit.of("", "Bring socks.")))
+    set_canceled(ids.activity, [3], true)
     expect line_on_march(10) == "Ivy, 1: Jon"
   })
 }
 
 test "if a yes races a lower limit, nobody loses a place" with scenarios {
   play(() => {
-    ids = three_families(climbing(), places: 2)
-    say_for("di", ids.jon, :yes)
+    ids = set_up(places: 2)
+    say("di", ids.jon, :yes)
     (cy, leader) = (signed_in("cy"), signed_in("admin"))
-    yes = answering(cy, :yes)
-    lowering = Server.planning.set_places(ids.climbing, Edit<Places?>.of(2, 1))
+    yes = answering("cy", ids.ivy, :yes)
+    lowering = Server.planning.set_places(ids.activity, Edit<Places?>.of(2, 1))
     simulate(only: [], () => {
       replies =
         tasks.map_index(2, i => if i == 0 { cy.post_call(yes) } else { leader.post_call(lowering) })
@@ -108,7 +107,7 @@ test "a leader changes the limit, is told the lowest, and removes it" with scena
   play(() => {
     ids = full_club()
     skip_days(3)
-    tab = signed_in("admin").open_tab("/activities/{ids.climbing}")
+    tab = signed_in("admin").open_tab("/activities/{ids.activity}")
     tab.click("Manage")
     tab.click("Set the places")
     for (typed, shown) in [

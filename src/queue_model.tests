@@ -9,10 +9,10 @@ import ../share/terms { AgeRange, Terms }
 import ./account { signed_in }
 import ./answers
 import ./helpers/actions {
-  correct_birth_date, forced_undo, link_parent, made_up, mark_as_left, say, say_for, set_ages,
-  set_canceled, set_disabled, set_places, skip, take_back, undo, unlinking,
+  correct_birth_date, forced_undo, link_parent, made_up, mark_as_left, say, set_ages, set_canceled,
+  set_disabled, set_places, skip, take_back, undo, unlinking,
 }
-import ./helpers/clubs { three_families }
+import ./helpers/clubs { set_up }
 import ./helpers/readings { entries_on_march, mail_since }
 import ./helpers/samples { climbing }
 import ./main { play, skip_days }
@@ -210,7 +210,7 @@ fn Model.take_step(edit self, step: Step, activity_id: Str, ids: [Text]) {
       has_a_say = listed_on.any(day => @is_asked(tie.kid, tie.is_parent, day))
       expect (forms.first()?.question is not none) == has_a_say
       if not has_a_say { return }
-      say_for(tie.account, ids[Int(tie.kid)], choice)
+      say(tie.account, ids[Int(tie.kid)], choice)
       @answers[tie] = choice
     }
     :skip_or_undo(tie, index) => {
@@ -277,12 +277,12 @@ fn Model.take_step(edit self, step: Step, activity_id: Str, ids: [Text]) {
 fn play_out(band: Band, places: Int?, keen: [Tie], steps: [Step]) {
   play(() => {
     age_range = AgeRange { youngest: band.youngest, oldest: band.oldest }
-    ids = three_families(Terms { ..climbing(), age_range }, places: places)
+    ids = set_up(terms: Terms { ..climbing(), age_range }, places: places)
     var model = Model { band, places }
     _ = model.settle()
     for step in keen.map(tie => Step.say(tie, :yes)) + steps {
       since = checkpoint()
-      model.take_step(step, ids.climbing, [ids.maya, ids.theo, ids.ivy, ids.jon])
+      model.take_step(step, ids.activity, [ids.maya, ids.theo, ids.ivy, ids.jon])
       wait(10s)
       expect mail_since(since) == model.settle()
       model.check_registers()

@@ -9,10 +9,10 @@ import ./account { joined, signed_in }
 import ./answers
 import ./birthdays
 import ./helpers/actions {
-  answering, correct_birth_date, enrolled, link_parent, listed, mark_as_left, say_for, set_ages,
+  answering, correct_birth_date, enrolled, link_parent, listed, mark_as_left, say, set_ages,
   set_canceled, set_disabled, set_places, take_back, unlinking,
 }
-import ./helpers/clubs { full_club, ivy_before_jon, three_families }
+import ./helpers/clubs { full_club, ivy_before_jon, set_up }
 import ./helpers/readings { entries_on_march, form_of, line_on_march, on_march }
 import ./helpers/samples { climbing, day, march, maya }
 import ./main { play, skip_days }
@@ -25,15 +25,15 @@ fn spots(name: Str, child_id: Str) -> List<Spot> {
 
 test "each session has its own queue, in the order that consent became complete" with scenarios {
   play(() => {
-    (ids, leader) = (three_families(climbing(), places: 2), signed_in("admin"))
-    say_for("cy", ids.ivy, :yes)
+    (ids, leader) = (set_up(places: 2), signed_in("admin"))
+    say("cy", ids.ivy, :yes)
     expect spots("ann", ids.maya) == List.filled(5, Spot.outside(1))
-    say_for("di", ids.jon, :yes)
+    say("di", ids.jon, :yes)
     for id in [ids.maya, ids.theo] { expect spots("ann", id) == List.filled(5, Spot.outside(0)) }
 
-    say_for("ann", ids.maya, :yes)
-    say_for("ann", ids.theo, :yes)
-    say_for("theo", ids.theo, :yes)
+    say("ann", ids.maya, :yes)
+    say("ann", ids.theo, :yes)
+    say("theo", ids.theo, :yes)
     expect [3, 17].map(line_on_march) == ["Ivy, Jon, 1: Maya, 2: Theo", "Ivy, Jon, 1: Theo"]
     expect on_march(17, ids.maya).missing == [:young_person]
     expect leader.send(Server.birthdays.coming())
@@ -44,7 +44,7 @@ test "each session has its own queue, in the order that consent became complete"
       == registers.Tally { allowed: 2, reserves: 1, waiting: 1, not_coming: 0, blocked: 0 }
 
     for (name, child_id) in [("maya", ids.maya), ("cy", ids.ivy), ("bo", ids.maya)] {
-      say_for(name, child_id, :yes)
+      say(name, child_id, :yes)
       expect [3, 17].map(line_on_march)
         == ["Ivy, Jon, 1: Maya, 2: Theo", "Ivy, Jon, 1: Theo, 2: Maya"]
     }
@@ -61,7 +61,7 @@ test "nothing that a reserve's parent is sent names those who have the places" w
       ann.post_call(Server.answers.mine()),
       ann.post_call(Server.birthdays.coming()),
       ann.post_call(Server.registers.of_day(march(3))),
-      ann.post_call(Server.registers.of_activity(ids.climbing)),
+      ann.post_call(Server.registers.of_activity(ids.activity)),
       ann.post_call(Server.registers.next_sessions()),
     ]
     for reply in replies {
@@ -79,21 +79,21 @@ test "reserves move up from today, and whoever left rejoins at the back" with sc
     ids = full_club()
     skip_days(3)
     as_it_was = entries_on_march(3)
-    say_for("cy", ids.ivy, :no)
+    say("cy", ids.ivy, :no)
     expect entries_on_march(3) == as_it_was
     expect [10, 17].map(line_on_march) == ["Jon, Maya, 1: Theo", "Jon, Theo, 1: Maya"]
-    say_for("cy", ids.ivy, :yes)
+    say("cy", ids.ivy, :yes)
     expect line_on_march(10) == "Jon, Maya, 1: Theo, 2: Ivy"
   })
 }
 
 test "unlinking and disabling move the queue as an answer would" with scenarios {
   play(() => {
-    ids = three_families(climbing(), places: 1)
-    say_for("ann", ids.maya, :yes)
-    say_for("cy", ids.ivy, :yes)
-    say_for("bo", ids.maya, :no)
-    say_for("di", ids.jon, :yes)
+    ids = set_up(places: 1)
+    say("ann", ids.maya, :yes)
+    say("cy", ids.ivy, :yes)
+    say("bo", ids.maya, :no)
+    say("di", ids.jon, :yes)
     signed_in("admin").send(unlinking(ids.maya, "bo"))
     expect line_on_march(3) == "Ivy, 1: Jon, 2: Maya"
     set_disabled("cy", true)
@@ -113,7 +113,7 @@ test "a leaving or a corrected birth date frees a place, and undoing it doesn't 
     if each(true, false) {
       mark_as_left(ids.ivy)
       take_back(ids.ivy)
-      say_for("cy", ids.ivy, :yes)
+      say("cy", ids.ivy, :yes)
     } else {
       correct_birth_date(ids.ivy, day("2014-06-01"))
       correct_birth_date(ids.ivy, day("2017-06-01"))
@@ -125,9 +125,9 @@ test "a leaving or a corrected birth date frees a place, and undoing it doesn't 
 
 test "if one change brings in several children, the older goes first" with scenarios {
   play(() => {
-    ids = three_families(climbing(), places: 1)
-    say_for("ann", ids.maya, :yes)
-    say_for("ann", ids.theo, :yes)
+    ids = set_up(places: 1)
+    say("ann", ids.maya, :yes)
+    say("ann", ids.theo, :yes)
     set_ages(signed_in("admin"), 16, 18)
     expect [10, 17, 24].map(line_on_march) == ["Maya, 1: Theo", "Theo, 1: Maya", "Maya"]
     expect on_march(24, ids.theo).missing == [:young_person]
@@ -138,7 +138,7 @@ test "of twins, whoever was registered first goes first" with scenarios {
   play(() => {
     (ann, _) = (joined("ann"), listed(climbing(), places: 1))
     twins = ["Zoe", "Abe"].map(name => enrolled(ann, Details { ..maya(), name }))
-    for id in twins.reversed() { say_for("ann", id, :yes) }
+    for id in twins.reversed() { say("ann", id, :yes) }
     set_ages(signed_in("admin"), 13, 16)
     expect [10, 17].map(line_on_march) == ["Abe, 1: Zoe", "Zoe, 1: Abe"]
   })
@@ -147,11 +147,11 @@ test "of twins, whoever was registered first goes first" with scenarios {
 test "a canceled session's queue carries on" with scenarios {
   play(() => {
     ids = ivy_before_jon()
-    set_canceled(ids.climbing, [3], true)
-    say_for("cy", ids.ivy, :no)
-    say_for("ann", ids.maya, :yes)
-    say_for("cy", ids.ivy, :yes)
-    set_canceled(ids.climbing, [3], false)
+    set_canceled(ids.activity, [3], true)
+    say("cy", ids.ivy, :no)
+    say("ann", ids.maya, :yes)
+    say("cy", ids.ivy, :yes)
+    set_canceled(ids.activity, [3], false)
     expect line_on_march(3) == "Jon, 1: Maya, 2: Ivy"
   })
 }
@@ -159,12 +159,12 @@ test "a canceled session's queue carries on" with scenarios {
 test "a session that's added by an edit has the limit that applies by then" with scenarios {
   play(() => {
     quiz = samples.terms_of("Climbing", "2027-03-05")
-    ids = three_families(quiz, places: 1)
-    _ = signed_in("admin").send(Server.planning.update(ids.climbing, Edit.of(quiz, climbing())))
+    ids = set_up(terms: quiz, places: 1)
+    _ = signed_in("admin").send(Server.planning.update(ids.activity, Edit.of(quiz, climbing())))
     expect spots("cy", ids.ivy) == List.filled(5, Spot.outside(1))
 
-    set_places(ids.climbing, none)
-    _ = signed_in("admin").send(Server.planning.update(ids.climbing, Edit.of(climbing(), quiz)))
+    set_places(ids.activity, none)
+    _ = signed_in("admin").send(Server.planning.update(ids.activity, Edit.of(climbing(), quiz)))
     expect spots("cy", ids.ivy) == [:unlimited]
   })
 }
@@ -172,10 +172,9 @@ test "a session that's added by an edit has the limit that applies by then" with
 test "of two yeses at the same moment, the same one has the place in every session, for good"
     with scenarios {
   play(() => {
-    _ = listed(climbing(), places: 1)
-    parents = [joined("cy"), joined("di")]
-    _ = (enrolled(parents[0], samples.ivy()), enrolled(parents[1], samples.jon()))
-    yeses = parents.map(parent => answering(parent, :yes))
+    ids = set_up([:ivy, :jon], places: 1)
+    parents = ["cy", "di"].map(signed_in)
+    yeses = [answering("cy", ids.ivy, :yes), answering("di", ids.jon, :yes)]
     simulate(only: [], () => {
       expect tasks.map_index(2, i => parents[i].post_call(yeses[i]).status()) == [200, 200]
       line = line_on_march(3)
@@ -197,9 +196,9 @@ fn periods_for(tab: BrowserTab, child_id: Str) -> List<Text> {
 test "a form shows the places that are left, and then the child's place or number"
     with scenarios, test_tabs {
   play(() => {
-    (ids, tab) = (three_families(climbing(), places: 2), signed_in("ann").open_tab("/"))
-    say_for("cy", ids.ivy, :yes)
-    say_for("ann", ids.maya, :yes)
+    (ids, tab) = (set_up(places: 2), signed_in("ann").open_tab("/"))
+    say("cy", ids.ivy, :yes)
+    say("ann", ids.maya, :yes)
     expect periods_for(tab, ids.maya)
       == ["Mar 3 to Mar 10", "May take part", "Mar 17 to Mar 31", "Answer missing", "1 place left"]
     expect periods_for(tab, ids.theo) == [
@@ -208,11 +207,11 @@ test "a form shows the places that are left, and then the child's place or numbe
     ]
     expect tab.texts(css(".periods .birthday")) == ["Age 16 · Decides alone"]
 
-    say_for("theo", ids.theo, :yes)
+    say("theo", ids.theo, :yes)
     tab.click("Say yes to Climbing for Theo")
     expect periods_for(tab, ids.theo)[..4]
       == ["Mar 3 to Mar 10", "Reserve 1", "Mar 17", "May take part"]
-    set_canceled(ids.climbing, [10, 17], true)
+    set_canceled(ids.activity, [10, 17], true)
     wait(5s)
     expect tab.texts(css(".if-restored")) == ["If restored: Mar 10, Reserve 1; Mar 17, Has a place"]
   })
@@ -237,7 +236,7 @@ test "a register lists the reserves last and in order, however it's sorted"
 
 test "a reserve's birthday is flagged, without promising a place" with scenarios, test_tabs {
   play(() => {
-    say_for("ann", ivy_before_jon().maya, :yes)
+    say("ann", ivy_before_jon().maya, :yes)
     expect signed_in("ann").open_tab("/").texts(css(".lapsing h3, .lapsing .badge"))
       == ["Maya turns 12", "Consent complete", "Answer missing"]
   })

@@ -6,11 +6,10 @@ import ./account { joined, signed_in }
 import ./birthdays
 import ./children
 import ./helpers/actions {
-  answering, enrolled, listed, registered, say, say_for, set_ages, set_time_zone, skip,
+  answering, enrolled, listed, mark_as_left, registered, say, set_ages, set_time_zone, skip,
 }
-import ./helpers/clubs { household, sample_club, three_families }
-import ./helpers/readings { own_child }
-import ./helpers/samples { climbing, day, maya, terms_of, theo }
+import ./helpers/clubs { mixed_answers, set_up }
+import ./helpers/samples { climbing, day, maya, terms_of }
 import ./main { play, skip_days }
 
 fn rows_on(tab: BrowserTab, date: Str) -> List<Text> {
@@ -20,7 +19,7 @@ fn rows_on(tab: BrowserTab, date: Str) -> List<Text> {
 
 test "the register follows each child's age on its date" with scenarios, test_tabs {
   play(() => {
-    (home, _) = sample_club()
+    ids = mixed_answers()
     tab = signed_in("admin").open_tab("/calendar")
     expect rows_on(tab, "2027-03-10") == [
       "Maya | May take part | ann said yes | Parent decides | 11",
@@ -33,7 +32,7 @@ test "the register follows each child's age on its date" with scenarios, test_ta
     ]
     expect tab.texts(css(".tally .status")) == ["1 may take part", "2 waiting"]
     expect (tab.attribute(css(".bar-waiting"), "style") else "").contains("flex-grow: 2")
-    expect rows_on(home.ann.open_tab("/"), "2027-03-10")
+    expect rows_on(signed_in("ann").open_tab("/"), "2027-03-10")
       == ["Maya | May take part | ann said yes | Parent decides | 11"]
   })
 }
@@ -57,8 +56,8 @@ test "any date can be reached, and one with nothing on leads to the next"
 
 test "an activity counts each of its sessions, unless it's canceled" with scenarios, test_tabs {
   play(() => {
-    (_, id) = sample_club()
-    tab = signed_in("admin").open_tab("/activities/{id}")
+    ids = mixed_answers()
+    tab = signed_in("admin").open_tab("/activities/{ids.activity}")
     tab.click("Cancel Mar 3, 2027")
     tab.click("Cancel Mar 31, 2027")
     expect tab.texts(css(".tally .status")).join(", ")
@@ -69,19 +68,19 @@ test "an activity counts each of its sessions, unless it's canceled" with scenar
 
 test "a past day isn't changed by new answers, ages, members or leavers" with scenarios, test_tabs {
   play(() => {
-    (home, _) = sample_club()
+    ids = mixed_answers()
     skip_days(2)
-    say(home.bo, :yes)
+    say("bo", ids.maya, :yes)
     skip_days(1)
     leader = signed_in("admin")
     tab = leader.open_tab("/")
     as_it_was = rows_on(tab, "2027-03-03")
     expect as_it_was[0].contains("ann and bo said yes")
 
-    say(home.ann, :no)
+    say("ann", ids.maya, :no)
     set_ages(leader, 8, 10)
-    _ = enrolled(home.bo, Details { name: "Abe", born: day("2018-01-01") })
-    leader.send(Server.children.mark_as_left(Seen.of(own_child(home.ann, home.child_id))))
+    _ = enrolled(signed_in("bo"), Details { name: "Abe", born: day("2018-01-01") })
+    mark_as_left(ids.maya)
     expect rows_on(tab, "2027-03-03") == as_it_was
     expect rows_on(tab, "2027-03-10").map(row => Text(row.cut(' ').0)) == ["Abe", "Theo", "Zoe"]
     expect rows_on(tab, "2027-03-10")[1].contains("May take part")
@@ -90,7 +89,7 @@ test "a past day isn't changed by new answers, ages, members or leavers" with sc
 
 test "putting the date back doesn't let a leader change the ages of a past session" with scenarios {
   play(() => {
-    (_, leader) = (sample_club(), signed_in("admin"))
+    (_, leader) = (mixed_answers(), signed_in("admin"))
     skip_days(3)
     as_it_was = leader.send(Server.registers.of_day(day("2027-03-03")))
     if each(true, false) { set_ages(leader, 8, 10) }
@@ -115,14 +114,14 @@ test "a register that's left open moves on to the next day" with scenarios, test
 
 test "a leader's home screen has what needs their attention" with scenarios, test_tabs {
   play(() => {
-    (home, _) = sample_club()
+    ids = mixed_answers()
     _ = listed(terms_of("Quiz", "2027-03-02"))
     tab = signed_in("admin").open_tab("/")
     expect tab.texts(css(".to-confirm b")) == ["Pip"]
     expect tab.texts(css(".sessions .title, .sessions .status"))
       == ["Quiz", "3 waiting", "Climbing", "1 may take part", "1 waiting", "1 blocked"]
     expect tab.texts(css(".lapsing h3")) == ["Maya turns 12"]
-    expect home.own.open_tab("/").texts(css(".lapsing h3")) == ["Maya turns 12"]
+    expect signed_in("maya").open_tab("/").texts(css(".lapsing h3")) == ["Maya turns 12"]
   })
 }
 
@@ -141,23 +140,23 @@ test "a large club's register is all on one page" with scenarios, test_tabs {
 
 test "a child who leaves is off today's register, and nobody is asked about them" with scenarios {
   play(() => {
-    (home, leader) = (household(maya()), signed_in("admin"))
-    _ = (enrolled(home.ann, theo()), listed(terms_of("Quiz", "2027-03-01")))
-    late = answering(home.ann, :yes)
-    leader.send(Server.children.mark_as_left(Seen.of(own_child(home.ann, home.child_id))))
+    ids = set_up([:maya, :theo], terms: terms_of("Quiz", "2027-03-01"))
+    (late, leader) = (answering("ann", ids.maya, :yes, "Quiz"), signed_in("admin"))
+    mark_as_left(ids.maya)
     expect leader.send(Server.registers.of_day(none)).registers[0].entries.map(it => it.name)
       == ["Theo"]
     expect leader.send(Server.birthdays.coming()).map(it => it.name) == ["Theo"]
-    expect home.ann.send(late) fails e and e.message == "Maya isn't in the club at the moment."
+    expect signed_in("ann").send(late) fails e
+      and e.message == "Maya isn't in the club at the moment."
   })
 }
 
 test "a register shows who isn't coming and who said so, in print too, and counts them apart"
     with scenarios, test_tabs {
   play(() => {
-    ids = three_families(climbing())
-    for (name, child_id) in [("cy", ids.ivy), ("di", ids.jon)] { say_for(name, child_id, :yes) }
-    say_for("theo", ids.theo, :no)
+    ids = set_up()
+    for (name, child_id) in [("cy", ids.ivy), ("di", ids.jon)] { say(name, child_id, :yes) }
+    say("theo", ids.theo, :no)
     for (name, child_id) in [("cy", ids.ivy), ("bo", ids.maya), ("ann", ids.theo)] {
       skip(name, child_id, 10)
     }

@@ -5,7 +5,7 @@ import server/scenarios { wait }
 import ../share/terms { Terms }
 import ./account { joined, signed_in }
 import ./helpers/actions { enrolled, listed, say }
-import ./helpers/clubs { household }
+import ./helpers/clubs { set_up }
 import ./helpers/samples { climbing, maya, terms_of, theo }
 import ./history
 import ./main { play }
@@ -20,8 +20,8 @@ fn periods(tab: BrowserTab) -> List<Text> {
 test "a parent and a child each answer, and see the other's answer arrive"
     with scenarios, test_tabs {
   play(() => {
-    (home, _) = (household(maya()), listed(climbing()))
-    (laptop, phone) = (home.ann.open_tab("/"), home.own.open_tab("/"))
+    ids = set_up([:maya])
+    (laptop, phone) = (signed_in("ann").open_tab("/"), signed_in("maya").open_tab("/"))
     expect laptop.texts(css(".to-do")) == ["1 needs your answer"]
     laptop.click("Say yes to Climbing for Maya")
     wait(5s)
@@ -45,8 +45,8 @@ test "a parent and a child each answer, and see the other's answer arrive"
 
 test "a no that follows a mistaken yes counts, even on a slow network" with scenarios, test_tabs {
   play(() => {
-    (home, _) = (household(maya()), listed(climbing()))
-    tab = home.ann.open_tab("/")
+    ids = set_up([:maya])
+    tab = signed_in("ann").open_tab("/")
     tab.set_network(:late_request(5s))
     tab.click("Say yes to Climbing for Maya")
     tab.set_network(:ok)
@@ -59,53 +59,52 @@ test "a no that follows a mistaken yes counts, even on a slow network" with scen
 test "a no that waits for a slow yes is still sent if they leave the screen"
     with scenarios, test_tabs {
   play(() => {
-    (home, _) = (household(maya()), listed(climbing()))
-    (tab, record) = (home.ann.open_tab("/"), Server.history.of_child(home.child_id))
+    (ids, ann) = (set_up([:maya]), signed_in("ann"))
+    (tab, record) = (ann.open_tab("/"), Server.history.of_child(ids.maya))
     tab.set_network(:lost_request(each(4, 6)))
     tab.click("Say yes to Climbing for Maya")
     tab.click("Say no to Climbing for Maya")
     tab.click("Birthdays")
-    expect home.ann.send(record).is_empty()
+    expect ann.send(record).is_empty()
     wait(45s)
-    expect home.ann.send(record).map(it => it.act) == [:said(:no), :said(:yes)]
+    expect ann.send(record).map(it => it.act) == [:said(:no), :said(:yes)]
   })
 }
 
 test "of two quick presses the second stands, and a double click counts once"
     with scenarios, test_tabs {
   play(() => {
-    (home, _) = (household(maya()), listed(climbing()))
-    (tab, first, second) = (home.ann.open_tab("/"), each(Choice.all), each(Choice.all))
+    (ids, ann) = (set_up([:maya]), signed_in("ann"))
+    (tab, first, second) = (ann.open_tab("/"), each(Choice.all), each(Choice.all))
     tab.set_network(each(:late_request(5s), :lost_request(1), :lost_reply(1)))
     for choice in [first, second] { tab.click("Say {choice.name} to Climbing for Maya") }
     wait(45s)
     expect tab.is_visible("You said {second.name}.")
-    expect home.ann.send(Server.history.of_child(home.child_id)).size
-      == if first == second { 1 } else { 2 }
+    expect ann.send(Server.history.of_child(ids.maya)).size == if first == second { 1 } else { 2 }
   })
 }
 
 test "neither of two quick presses counts for terms that changed meanwhile"
     with scenarios, test_tabs {
   play(() => {
-    (home, id, leader) = (household(maya()), listed(climbing()), signed_in("admin"))
-    tab = home.ann.open_tab("/")
+    (ids, leader, ann) = (set_up([:maya]), signed_in("admin"), signed_in("ann"))
+    tab = ann.open_tab("/")
     tab.set_network(:late_request(5s))
     tab.click("Say no to Climbing for Maya")
     tab.click("Say yes to Climbing for Maya")
     moved = Terms { ..climbing(), place: "A cliff" }
-    _ = leader.send(Server.planning.update(id, Edit.of(climbing(), moved)))
+    _ = leader.send(Server.planning.update(ids.activity, Edit.of(climbing(), moved)))
     wait(45s)
-    expect home.ann.send(Server.history.of_child(home.child_id)).is_empty()
+    expect ann.send(Server.history.of_child(ids.maya)).is_empty()
     expect tab.has_text(css("body"), "this has changed since you saw it")
   })
 }
 
 test "the first press after the terms change on an open form is stopped" with scenarios, test_tabs {
   play(() => {
-    (home, id, leader) = (household(maya()), listed(climbing()), signed_in("admin"))
-    (tab, moved) = (home.ann.open_tab("/"), Terms { ..climbing(), place: "A cliff" })
-    _ = leader.send(Server.planning.update(id, Edit.of(climbing(), moved)))
+    (ids, leader) = (set_up([:maya]), signed_in("admin"))
+    (tab, moved) = (signed_in("ann").open_tab("/"), Terms { ..climbing(), place: "A cliff" })
+    _ = leader.send(Server.planning.update(ids.activity, Edit.of(climbing(), moved)))
     wait(5s)
     tab.click("Say yes to Climbing for Maya")
     expect not tab.is_visible("You said yes.")
@@ -117,15 +116,14 @@ test "the first press after the terms change on an open form is stopped" with sc
 
 test "only those who have a say get the buttons" with scenarios, test_tabs {
   play(() => {
-    home = household(theo())
-    _ = (listed(terms_of("Hike", "2027-04-10")), listed(climbing()))
-    tab = home.ann.open_tab("/")
+    (ids, _) = (set_up([:theo], terms: terms_of("Hike", "2027-04-10")), listed(climbing()))
+    tab = signed_in("ann").open_tab("/")
     expect tab.texts(css(".consent-form h3")) == ["Climbing for Theo", "Hike for Theo"]
     expect tab.is_visible("What's your answer? It counts up to Mar 17.")
     expect tab.is_visible("Theo decides this one alone.") and tab.count(css(".choices")) == 1
-    expect home.own.open_tab("/").texts(css(".to-do")) == ["2 need your answer"]
+    expect signed_in("theo").open_tab("/").texts(css(".to-do")) == ["2 need your answer"]
 
-    office = signed_in("admin").open_tab("/children/{home.child_id}")
+    office = signed_in("admin").open_tab("/children/{ids.theo}")
     expect office.count(css(".consent-form")) == 2 and office.count(css(".choices")) == 0
   })
 }
@@ -147,9 +145,9 @@ test "an answer is for one child and one activity" with scenarios, test_tabs {
 
 test "nobody is pressed to answer for what's already blocked" with scenarios, test_tabs {
   play(() => {
-    (home, _) = (household(theo()), listed(terms_of("Camp", "2027-03-05", :daily, "2027-03-07")))
-    say(home.own, :no)
-    tab = home.ann.open_tab("/")
+    ids = set_up([:theo], terms: terms_of("Camp", "2027-03-05", :daily, "2027-03-07"))
+    say("theo", ids.theo, :no, "Camp")
+    tab = signed_in("ann").open_tab("/")
     expect tab.is_visible("Every day at 6:30 PM, Mar 5 to Mar 7, 2027 · The hall")
     expect tab.count(css(".to-do")) == 0 and tab.count(css(".choices")) == 1
   })

@@ -2,10 +2,10 @@
 import test_tabs { BrowserTab, css }
 import server/scenarios { wait }
 import ./account { signed_in }
-import ./helpers/actions { say_for, set_canceled, skip }
-import ./helpers/clubs { ClubIds, ivy_before_jon, three_families }
+import ./helpers/actions { say, set_canceled, skip }
+import ./helpers/clubs { Ids, ivy_before_jon, set_up }
 import ./helpers/readings { line_on_march, on_march }
-import ./helpers/samples { climbing, terms_of }
+import ./helpers/samples { terms_of }
 import ./history
 import ./main { play }
 
@@ -26,7 +26,7 @@ fn warnings(tab: BrowserTab) -> List<Text> { tab.texts(css("dialog .warning")) }
 
 test "a parent skips a date from the form, and undoes that" with scenarios, test_tabs {
   play(() => {
-    ids = three_families(climbing())
+    ids = set_up()
     tab = signed_in("cy").open_tab("/")
     tab.click("Say yes to Climbing for Ivy")
     choose(tab, "Ivy", 10)
@@ -54,7 +54,7 @@ fn faded(tab: BrowserTab) -> List<Text> {
 
 test "Yes and No don't look disabled after a skip or an undo" with scenarios, test_tabs {
   play(() => {
-    _ = three_families(climbing())
+    _ = set_up()
     tab = signed_in("cy").open_tab("/")
     tab.set_network(:late_request(5s))
     tab.click("Say yes to Climbing for Ivy")
@@ -98,11 +98,11 @@ test "the form warns before a place or a reserve number is given up" with scenar
 
 test "the first press after a warning appears is stopped" with scenarios, test_tabs {
   play(() => {
-    ids = three_families(climbing(), places: 1)
+    ids = set_up(places: 1)
     tab = signed_in("bo").open_tab("/")
     choose(tab, "Maya", 10)
     expect warnings(tab).is_empty()
-    say_for("ann", ids.maya, :yes)
+    say("ann", ids.maya, :yes)
     wait(5s)
     tab.click("Skip Mar 10")
     expect warnings(tab).size == 1 and line_on_march(10) == "Maya"
@@ -114,7 +114,7 @@ test "the first press after a warning appears is stopped" with scenarios, test_t
 
 test "a skip is made once, whatever the network does" with scenarios, test_tabs {
   play(() => {
-    ids = three_families(climbing())
+    ids = set_up()
     tab = signed_in("cy").open_tab("/")
     choose(tab, "Ivy", 10)
     tab.set_network(each(:lost_request(1), :lost_reply(1), :repeat(5s)))
@@ -127,7 +127,7 @@ test "a skip is made once, whatever the network does" with scenarios, test_tabs 
 
 test "skipped sessions aren't counted as answers to give" with scenarios, test_tabs {
   play(() => {
-    ids = three_families(climbing())
+    ids = set_up()
     for day in [3, 10, 17, 24] { skip("di", ids.jon, day) }
     tab = signed_in("di").open_tab("/")
     expect tab.texts(css(".to-do")) == ["1 needs your answer"]
@@ -143,9 +143,9 @@ test "skipped sessions aren't counted as answers to give" with scenarios, test_t
 test "the family sees who skipped, and only those with a say get the buttons"
     with scenarios, test_tabs {
   play(() => {
-    ids = three_families(climbing(), places: 2)
+    ids = set_up(places: 2)
     for day in [10, 24] { skip("theo", ids.theo, day) }
-    set_canceled(ids.climbing, [10], true)
+    set_canceled(ids.activity, [10], true)
     for (name, undos, skips) in [("theo", 2, 3), ("ann", 0, 3), ("admin", 0, 0)] {
       tab = signed_in(name).open_tab("/children/{ids.theo}")
       expect skipped(tab)
@@ -161,7 +161,7 @@ test "the family sees who skipped, and only those with a say get the buttons"
 test "a form names everyone who has skipped, and offers each an undo of their own alone"
     with scenarios, test_tabs {
   play(() => {
-    ids = three_families(climbing())
+    ids = set_up()
     skip("ann", ids.maya, 24)
     tab = signed_in("maya").open_tab("/")
     expect tab.count(css(".skipped button")) == 0
@@ -180,7 +180,7 @@ test "a form names everyone who has skipped, and offers each an undo of their ow
 test "if the chosen date is skipped on another screen, another has to be chosen"
     with scenarios, test_tabs {
   play(() => {
-    ids = three_families(climbing())
+    ids = set_up()
     tab = signed_in("ann").open_tab("/")
     choose(tab, "Maya", 10)
     skip("ann", ids.maya, 10)
@@ -196,7 +196,7 @@ test "if the chosen date is skipped on another screen, another has to be chosen"
 test "if someone else skips the chosen date first, it's skipped too at the second press"
     with scenarios, test_tabs {
   play(() => {
-    ids = three_families(climbing())
+    ids = set_up()
     tab = signed_in("ann").open_tab("/")
     choose(tab, "Maya", 10)
     skip("bo", ids.maya, 10)
@@ -211,7 +211,7 @@ test "if someone else skips the chosen date first, it's skipped too at the secon
 test "a double click on Undo doesn't undo the skip that moves up under it"
     with scenarios, test_tabs {
   play(() => {
-    ids = three_families(climbing())
+    ids = set_up()
     for day in [3, 10] { skip("cy", ids.ivy, day) }
     tab = signed_in("cy").open_tab("/")
     tab.double_click("Undo the skip of Climbing on Mar 3, 2027 for Ivy")
@@ -222,10 +222,10 @@ test "a double click on Undo doesn't undo the skip that moves up under it"
 
 // Climbing runs daily for a year, with one place. Ivy has it, but skips every other day of March.
 // Maya is the reserve, and turns 12 on March 17.
-fn patchy_year() -> ClubIds {
-  ids = three_families(terms_of("Climbing", "2027-03-03", :daily, "2028-03-02"), places: 1)
-  say_for("cy", ids.ivy, :yes)
-  say_for("ann", ids.maya, :yes)
+fn patchy_year() -> Ids {
+  ids = set_up(terms: terms_of("Climbing", "2027-03-03", :daily, "2028-03-02"), places: 1)
+  say("cy", ids.ivy, :yes)
+  say("ann", ids.maya, :yes)
   for day in 4..=30 by 2 { skip("cy", ids.ivy, day) }
   ids
 }
@@ -278,7 +278,7 @@ test "nothing on any screen stays faded, whatever has been pressed" with scenari
     for address in [
       "/",
       "/calendar?date=2027-03-10",
-      "/activities/{ids.climbing}",
+      "/activities/{ids.activity}",
       "/birthdays",
       "/children",
       "/children/{ids.maya}",

@@ -7,9 +7,9 @@ import ./account { signed_in }
 import ./birthdays
 import ./helpers/actions {
   correct_birth_date, forced_undo, link_parent, listed, made_leader, made_up, mark_as_left, moving,
-  say_for, set_ages, set_canceled, set_disabled, set_places, skip, take_back, undo, unlinking,
+  say, set_ages, set_canceled, set_disabled, set_places, skip, take_back, undo, unlinking,
 }
-import ./helpers/clubs { full_club, ivy_before_jon, three_families }
+import ./helpers/clubs { full_club, ivy_before_jon, set_up }
 import ./helpers/readings { form_of, line_on_march, mail_from, month_of, on_march }
 import ./helpers/samples { climbing, march, terms_of }
 import ./history
@@ -25,12 +25,12 @@ fn tally_on(day: Int) -> Tally {
 
 test "a skip is for one date, and outlasts another yes until it's undone" with scenarios {
   play(() => {
-    ids = three_families(climbing())
-    say_for("cy", ids.ivy, :yes)
+    ids = set_up()
+    say("cy", ids.ivy, :yes)
     skip("cy", ids.ivy, 10)
     expect month_of(ids.ivy) == "in, not coming (cy), in, in, in"
     expect tally_on(10) == Tally { allowed: 0, reserves: 0, waiting: 3, not_coming: 1, blocked: 0 }
-    say_for("cy", ids.ivy, :yes)
+    say("cy", ids.ivy, :yes)
     expect month_of(ids.ivy) == "in, not coming (cy), in, in, in"
     undo("cy", ids.ivy, 10)
     expect month_of(ids.ivy) == "in, in, in, in, in"
@@ -51,7 +51,7 @@ test "a skip gives that day's place to a reserve, and an undo doesn't take it ba
 test "a reserve who skips gives up their number for that day" with scenarios {
   play(() => {
     ids = ivy_before_jon()
-    say_for("ann", ids.maya, :yes)
+    say("ann", ids.maya, :yes)
     expect mail_from(() => skip("di", ids.jon, 3)).is_empty()
     expect [3, 10].map(line_on_march) == ["Ivy, 1: Maya", "Ivy, 1: Jon, 2: Maya"]
     undo("di", ids.jon, 3)
@@ -68,15 +68,15 @@ fn reminder_reaches_di(activity_id: Str) -> Bool {
 
 test "a session can be skipped with no answer, and then causes no reminder" with scenarios {
   play(() => {
-    ids = three_families(climbing())
+    ids = set_up()
     skip("di", ids.jon, 3)
     expect month_of(ids.jon) == "not coming (di), waiting, waiting, waiting, waiting"
     expect tally_on(3) == Tally { allowed: 0, reserves: 0, waiting: 3, not_coming: 1, blocked: 0 }
-    expect reminder_reaches_di(ids.climbing)
+    expect reminder_reaches_di(ids.activity)
 
     skip_days(1)
     for day in [10, 17, 24, 31] { skip("di", ids.jon, day) }
-    expect not reminder_reaches_di(ids.climbing)
+    expect not reminder_reaches_di(ids.activity)
     undo("di", ids.jon, 10)
     expect month_of(ids.jon).starts_with("not coming (di), waiting, not coming (di)")
   })
@@ -84,26 +84,26 @@ test "a session can be skipped with no answer, and then causes no reminder" with
 
 test "a no is shown and counted in place of a skip, which outlasts it" with scenarios {
   play(() => {
-    ids = three_families(climbing())
-    say_for("cy", ids.ivy, :yes)
+    ids = set_up()
+    say("cy", ids.ivy, :yes)
     skip("cy", ids.ivy, 10)
-    say_for("cy", ids.ivy, :no)
+    say("cy", ids.ivy, :no)
     expect month_of(ids.ivy) == "blocked, blocked, blocked, blocked, blocked"
     expect [3, 10, 17, 24, 31].map(tally_on)
       == List.filled(5, Tally { allowed: 0, reserves: 0, waiting: 3, not_coming: 0, blocked: 1 })
-    say_for("cy", ids.ivy, :yes)
+    say("cy", ids.ivy, :yes)
     expect month_of(ids.ivy) == "in, not coming (cy), in, in, in"
   })
 }
 
 test "a young person's skip outlasts a cancellation and a restart" with scenarios {
   play(() => {
-    ids = three_families(climbing())
-    say_for("ann", ids.theo, :yes)
-    say_for("theo", ids.theo, :yes)
+    ids = set_up()
+    say("ann", ids.theo, :yes)
+    say("theo", ids.theo, :yes)
     skip("theo", ids.theo, 10)
     expect form_of("ann", ids.theo).sessions[1].skipped_by == "Theo"
-    for is_canceled in [true, false] { set_canceled(ids.climbing, [10], is_canceled) }
+    for is_canceled in [true, false] { set_canceled(ids.activity, [10], is_canceled) }
     kill()
     start([])
     expect month_of(ids.theo) == "in, not coming (Theo), in, in, in"
@@ -113,8 +113,8 @@ test "a young person's skip outlasts a cancellation and a restart" with scenario
 test "a session can be skipped on its day, but not after, and nor can a day with none"
     with scenarios {
   play(() => {
-    ids = three_families(climbing())
-    say_for("cy", ids.ivy, :yes)
+    ids = set_up()
+    say("cy", ids.ivy, :yes)
     skip_days(2)
     skip("cy", ids.ivy, 3)
     (late_undo, late_skip) = (moving("cy", ids.ivy, :undo, 3), moving("di", ids.jon, :skip, 3))
@@ -126,7 +126,7 @@ test "a session can be skipped on its day, but not after, and nor can a day with
 
     expect month_of(ids.ivy) == "not coming (cy), in, in, in, in"
     expect signed_in("cy")
-        .send(made_up(ids.climbing, ids.ivy, 11, next_move: each(Move.all))) fails e
+        .send(made_up(ids.activity, ids.ivy, 11, next_move: each(Move.all))) fails e
       and e.message == "This activity has no session on that date."
   })
 }
@@ -135,8 +135,8 @@ test "a session can be skipped on its day, but not after, and nor can a day with
 
 test "only its maker undoes a skip, and a session stays skipped while any stands" with scenarios {
   play(() => {
-    ids = three_families(climbing())
-    for name in ["ann", "maya"] { say_for(name, ids.maya, :yes) }
+    ids = set_up()
+    for name in ["ann", "maya"] { say(name, ids.maya, :yes) }
     skip("ann", ids.maya, 24)
     for name in ["maya", "bo"] {
       expect signed_in(name).send(forced_undo(name, ids.maya, 24)) fails e and e.kind is :forbidden
@@ -165,7 +165,7 @@ test "only its maker undoes a skip, and a session stays skipped while any stands
 
 test "only someone whose answer is needed that day can skip it, or undo a skip" with scenarios {
   play(() => {
-    ids = three_families(climbing())
+    ids = set_up()
     expect form_of("ann", ids.theo).plans.map(it => it.day.day) == [3, 10, 17]
     expect form_of("maya", ids.maya).plans.map(it => it.day.day) == [17, 24, 31]
     expect form_of("admin", ids.maya).plans.is_empty()
@@ -188,11 +188,11 @@ test "only someone whose answer is needed that day can skip it, or undo a skip" 
 
 test "a session that isn't one of the child's can't be skipped" with scenarios {
   play(() => {
-    ids = three_families(Terms { ..climbing(), age_range: AgeRange { youngest: 12 } })
-    expect signed_in("ann").send(made_up(ids.climbing, ids.maya, 10)) fails e
+    ids = set_up(terms: Terms { ..climbing(), age_range: AgeRange { youngest: 12 } })
+    expect signed_in("ann").send(made_up(ids.activity, ids.maya, 10)) fails e
       and e.message == "Maya is outside this activity's age range on that date."
     mark_as_left(ids.maya)
-    expect signed_in("ann").send(made_up(ids.climbing, ids.maya, 17)) fails e
+    expect signed_in("ann").send(made_up(ids.activity, ids.maya, 17)) fails e
       and e.message == "Maya isn't in the club at the moment."
   })
 }
@@ -201,9 +201,9 @@ test "a canceled session can be skipped, which moves its queue with no mail" wit
   play(() => {
     ids = ivy_before_jon()
     expect mail_from(() => {
-      set_canceled(ids.climbing, [10], true)
+      set_canceled(ids.activity, [10], true)
       skip("cy", ids.ivy, 10)
-      set_canceled(ids.climbing, [10], false)
+      set_canceled(ids.activity, [10], false)
     }).is_empty()
 
     expect [10, 17].map(line_on_march) == ["Jon", "Ivy, 1: Jon"]
@@ -215,9 +215,9 @@ test "a canceled session can be skipped, which moves its queue with no mail" wit
 test "a skip stops counting when the ages take its maker's say, and counts when that returns"
     with scenarios {
   play(() => {
-    ids = three_families(climbing(), places: 1)
-    for name in ["ann", "theo"] { say_for(name, ids.theo, :yes) }
-    say_for("cy", ids.ivy, :yes)
+    ids = set_up(places: 1)
+    for name in ["ann", "theo"] { say(name, ids.theo, :yes) }
+    say("cy", ids.ivy, :yes)
     skip("bo", ids.theo, 10)
     expect line_on_march(10) == "Ivy"
     set_ages(signed_in("admin"), 12, 15)
@@ -231,8 +231,8 @@ test "a skip stops counting when the ages take its maker's say, and counts when 
 test "a skip counts while its maker is disabled, but not on a day when they're unlinked"
     with scenarios {
   play(() => {
-    ids = three_families(climbing())
-    say_for("ann", ids.maya, :yes)
+    ids = set_up()
+    say("ann", ids.maya, :yes)
     for day in [3, 10] { skip("bo", ids.maya, day) }
     set_disabled("bo", true)
     expect month_of(ids.maya).starts_with("not coming (bo), not coming (bo), ")
@@ -249,7 +249,7 @@ test "a skip counts while its maker is disabled, but not on a day when they're u
 test "a corrected birth date can end a skip's effect, and the child's leaving can't"
     with scenarios {
   play(() => {
-    ids = three_families(terms_of("Climbing", "2027-03-10"))
+    ids = set_up(terms: terms_of("Climbing", "2027-03-10"))
     for name in ["bo", "theo"] { skip(name, ids.theo, 10) }
     mark_as_left(ids.theo)
     take_back(ids.theo)
@@ -264,20 +264,20 @@ test "a corrected birth date can end a skip's effect, and the child's leaving ca
 
 test "a skip that doesn't count holds back no reminder" with scenarios {
   play(() => {
-    ids = three_families(terms_of("Climbing", "2027-03-10"))
+    ids = set_up(terms: terms_of("Climbing", "2027-03-10"))
     link_parent(ids.jon, "bo")
     skip("bo", ids.jon, 10)
-    expect not reminder_reaches_di(ids.climbing)
+    expect not reminder_reaches_di(ids.activity)
     signed_in("admin").send(unlinking(ids.jon, "bo"))
     skip_days(1)
-    expect reminder_reaches_di(ids.climbing)
+    expect reminder_reaches_di(ids.activity)
   })
 }
 
 test "a leader can't get round a skip in her own family by changing the ages" with scenarios {
   play(() => {
-    (ids, ann) = (three_families(climbing()), made_leader("ann"))
-    for name in ["ann", "theo"] { say_for(name, ids.theo, :yes) }
+    (ids, ann) = (set_up(), made_leader("ann"))
+    for name in ["ann", "theo"] { say(name, ids.theo, :yes) }
     skip("bo", ids.theo, 10)
     skip("theo", ids.theo, 31)
     expect set_ages(ann, 12, 15) fails e and e.message.contains("leader from outside the family")
@@ -293,7 +293,7 @@ test "a leader can't get round a skip in her own family by changing the ages" wi
 
 test "a skip doesn't reach a sibling, or another activity on the same day" with scenarios {
   play(() => {
-    (ids, _) = (three_families(climbing()), listed(terms_of("Quiz", "2027-03-10")))
+    (ids, _) = (set_up(), listed(terms_of("Quiz", "2027-03-10")))
     skip("ann", ids.maya, 10)
     registers = signed_in("admin").send(Server.registers.of_day(march(10))).registers
     expect registers.map(
@@ -307,8 +307,8 @@ test "a skip doesn't reach a sibling, or another activity on the same day" with 
 
 test "birthday warnings take no notice of skips" with scenarios {
   play(() => {
-    ids = three_families(climbing())
-    say_for("ann", ids.maya, :yes)
+    ids = set_up()
+    say("ann", ids.maya, :yes)
     for day in [17, 24, 31] { skip("ann", ids.maya, day) }
     flagged = signed_in("ann").send(Server.birthdays.coming()).filter(it => it.ends_a_permission)
     expect flagged.flat_map(it => it.effects).map(it => (it.becomes.day, it.becomes.reason))
@@ -318,10 +318,10 @@ test "birthday warnings take no notice of skips" with scenarios {
 
 test "a skipped child has no place for a first limit to keep" with scenarios {
   play(() => {
-    ids = three_families(terms_of("Climbing", "2027-03-10"))
-    for (name, child_id) in [("cy", ids.ivy), ("di", ids.jon)] { say_for(name, child_id, :yes) }
+    ids = set_up(terms: terms_of("Climbing", "2027-03-10"))
+    for (name, child_id) in [("cy", ids.ivy), ("di", ids.jon)] { say(name, child_id, :yes) }
     skip("di", ids.jon, 10)
-    set_places(ids.climbing, 1)
+    set_places(ids.activity, 1)
     undo("di", ids.jon, 10)
     expect line_on_march(10) == "Ivy, 1: Jon"
   })
@@ -333,7 +333,7 @@ test "a skip is refused if it would give up something that its form didn't show"
   play(() => {
     ids = ivy_before_jon()
     (unwarned, as_reserve) = (moving("bo", ids.maya, :skip, 3), moving("di", ids.jon, :skip, 3))
-    say_for("ann", ids.maya, :yes)
+    say("ann", ids.maya, :yes)
     as_second_reserve = moving("bo", ids.maya, :skip, 3)
     skip("cy", ids.ivy, 3)
     for (name, call) in [("bo", unwarned), ("di", as_reserve)] {
@@ -347,7 +347,7 @@ test "a skip is refused if it would give up something that its form didn't show"
 
 test "a skip or an undo that arrives late doesn't overturn a newer one" with scenarios {
   play(() => {
-    ids = three_families(climbing())
+    ids = set_up()
     late_skip = moving("cy", ids.ivy, :skip, 10)
     skip("cy", ids.ivy, 10)
     late_undo = moving("cy", ids.ivy, :undo, 10)

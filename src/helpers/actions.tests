@@ -66,18 +66,21 @@ pub fn link_parent(child_id: Str, name: Str) {
 }
 
 // ## Answering and skipping
+// People go by name here, and sign in afresh for each call.
 
-// The call that answers this person's first form.
-pub fn answering(person: TestClient, choice: Choice) -> ExportCall<()> {
-  question = person.send(Server.answers.mine())[0].question else panic("they have no say")
+// The call that this person's form would send.
+pub fn answering(
+  name: Str,
+  child_id: Str,
+  choice: Choice,
+  title: Str = "Climbing",
+) -> ExportCall<()> {
+  question = form_of(name, child_id, title).question else panic("they have no say")
   Server.answers.give(Seen.of(question), choice)
 }
 
-pub fn say(person: TestClient, choice: Choice) { person.send(answering(person, choice)) }
-
-pub fn say_for(name: Str, child_id: Str, choice: Choice, title: Str = "Climbing") {
-  question = form_of(name, child_id, title).question else panic("they have no say")
-  signed_in(name).send(Server.answers.give(Seen.of(question), choice))
+pub fn say(name: Str, child_id: Str, choice: Choice, title: Str = "Climbing") {
+  signed_in(name).send(answering(name, child_id, choice, title))
 }
 
 // The call that this person's form for climbing would send, for a day in March.

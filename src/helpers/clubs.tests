@@ -1,57 +1,52 @@
 // The clubs that scenes start from.
-import server/scenarios { TestClient }
+import server/scenarios
 import ../../share/child { Details }
 import ../../share/queue { Places }
 import ../../share/terms { Terms }
-import ../account { joined }
-import ./actions { enrolled, link_parent, linked, listed, registered, say, say_for }
+import ../account { joined, signed_in }
+import ./actions { enrolled, link_parent, linked, listed, registered, say }
 import ./samples { climbing, day, ivy, jon, maya, theo }
 
-// Ann and Bo are the parents of one child, whose account is `own`.
-pub data Household { ann: TestClient, bo: TestClient, own: TestClient, child_id: Text }
+// Ann and Bo are the parents of Maya and Theo, who have accounts in their own names. Cy is the
+// parent of Ivy, and Di of Jon.
+pub type SampleChild = maya | theo | ivy | jon
 
-pub fn household(details: child.Details) -> Household {
-  ann = joined("ann")
-  child_id = enrolled(ann, details)
-  (bo, own) = (linked(ann, child_id, :parent, "bo"), linked(ann, child_id, :young_person, "own"))
-  Household { ann, bo, own, child_id }
-}
+// The id of a child who wasn't asked for is "".
+pub data Ids { activity: Text, maya: Text = "", theo: Text = "", ivy: Text = "", jon: Text = "" }
 
-pub data Ids { maya: Text, theo: Text, climbing: Text }
-
-pub fn set_up(terms: Terms = climbing(), places: Places? = none) -> Ids {
-  (ann, _) = (joined("ann"), joined("bo"))
-  ids = Ids {
-    maya: enrolled(ann, maya()),
-    theo: enrolled(ann, theo()),
-    climbing: listed(terms, places: places),
-  }
-
-  for (name, id) in [("maya", ids.maya), ("theo", ids.theo)] {
-    link_parent(id, "bo")
-    _ = linked(ann, id, :young_person, name)
+// Lists one activity, and puts these children in the club with their families. Nobody has answered.
+pub fn set_up(
+  children: [SampleChild] = [:maya, :theo, :ivy, :jon],
+  terms: Terms = climbing(),
+  places: Places? = none,
+) -> Ids {
+  var ids = Ids { activity: listed(terms, places: places) }
+  if children.has(:maya) or children.has(:theo) { _ = (joined("ann"), joined("bo")) }
+  for child in children {
+    match child {
+      :maya => ids.maya = child_of_ann_and_bo(maya(), "maya")
+      :theo => ids.theo = child_of_ann_and_bo(theo(), "theo")
+      :ivy => ids.ivy = enrolled(joined("cy"), ivy())
+      :jon => ids.jon = enrolled(joined("di"), jon())
+    }
   }
 
   ids
 }
 
-pub data ClubIds { maya: Text, theo: Text, ivy: Text, jon: Text, climbing: Text }
-
-// Cy is the parent of Ivy too, and Di of Jon.
-pub fn three_families(terms: Terms, places: Places? = none) -> ClubIds {
-  ids = set_up(terms: terms, places: places)
-  ClubIds {
-    maya: ids.maya,
-    theo: ids.theo,
-    ivy: enrolled(joined("cy"), ivy()),
-    jon: enrolled(joined("di"), jon()),
-    climbing: ids.climbing,
-  }
+fn child_of_ann_and_bo(details: Details, own_account: Str) -> Text {
+  ann = signed_in("ann")
+  id = enrolled(ann, details)
+  link_parent(id, "bo")
+  _ = linked(ann, id, :young_person, own_account)
+  id
 }
 
+// ## Clubs in which people have answered
+
 // Ivy and Jon have both places. Maya and Theo are reserves, in an order that depends on the date.
-pub fn full_club() -> ClubIds {
-  ids = three_families(climbing(), places: 2)
+pub fn full_club() -> Ids {
+  ids = set_up(places: 2)
   for (name, child_id) in [
     ("cy", ids.ivy),
     ("di", ids.jon),
@@ -60,29 +55,30 @@ pub fn full_club() -> ClubIds {
     ("theo", ids.theo),
     ("maya", ids.maya),
   ] {
-    say_for(name, child_id, :yes)
+    say(name, child_id, :yes)
   }
 
   ids
 }
 
 // Ivy has the only place, and Jon is the reserve.
-pub fn ivy_before_jon() -> ClubIds {
-  ids = three_families(climbing(), places: 1)
-  say_for("cy", ids.ivy, :yes)
-  say_for("di", ids.jon, :yes)
+pub fn ivy_before_jon() -> Ids {
+  ids = set_up(places: 1)
+  say("cy", ids.ivy, :yes)
+  say("di", ids.jon, :yes)
   ids
 }
 
-// For climbing, Maya has a parent's yes. Theo wants to go, but his parent Cy has said no. Nobody
-// has answered for Zoe, and Pip's registration is pending. This returns Maya's household and the
-// activity's id.
-pub fn sample_club() -> (Household, Text) {
-  (home, id, cy, di) = (household(maya()), listed(climbing()), joined("cy"), joined("di"))
-  say(home.ann, :yes)
-  say(linked(cy, enrolled(cy, theo()), :young_person, "theo"), :yes)
-  say(cy, :no)
+// For climbing, Maya has a parent's yes. Theo, who is Cy's child here, wants to go, but Cy has said
+// no. Nobody has answered for Di's child Zoe, and the registration of Pip is pending.
+pub fn mixed_answers() -> Ids {
+  (ids, cy, di) = (set_up([:maya]), joined("cy"), joined("di"))
+  say("ann", ids.maya, :yes)
+  theo_id = enrolled(cy, theo())
+  _ = linked(cy, theo_id, :young_person, "theo")
+  say("theo", theo_id, :yes)
+  say("cy", theo_id, :no)
   _ = enrolled(di, Details { name: "Zoe", born: day("2013-01-01") })
   _ = registered(di, Details { name: "Pip", born: day("2015-03-20") })
-  (home, id)
+  Ids { ..ids, theo: theo_id }
 }
