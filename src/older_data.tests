@@ -6,7 +6,7 @@ import ../share/ages { Ages }
 import ../share/consent { Choice, Status }
 import ./access
 import ./account { signed_in }
-import ./helpers/actions { forced_undo, undo }
+import ./helpers/actions { moving, undo }
 import ./helpers/readings { entries_on_march, invitees_of, line_on_march, month_of }
 import ./helpers/samples { climbing, march, maya }
 import ./main { play_on_data, skip_days }
@@ -99,7 +99,8 @@ test "past days stay as they were shown, and coming ones go by whose skip counts
     expect line_on_march(11) == "Jon, 1: Maya"
 
     expect month_of(theo_id) == "waiting, not coming (ann), waiting, waiting, waiting"
-    expect signed_in("bo").send(forced_undo("bo", theo_id, 10)) fails e and e.kind is :forbidden
+    expect signed_in("bo").send(moving("bo", theo_id, :undo, 10, is_offered: false)) fails e
+      and e.kind is :forbidden
     undo("ann", theo_id, 10)
 
     skip_days(28)

@@ -1,5 +1,5 @@
 // Long text on a phone's screen.
-import calls { Edit, Seen }
+import calls { Edit }
 import email { Email }
 import test_tabs { BrowserTab, css }
 import server/scenarios { TestClient }
@@ -9,14 +9,12 @@ import ./account { joined, joined_at, signed_in }
 import ./club { Settings }
 import ./family
 import ./helpers/actions {
-  accepting, enrolled, inviting, linked, listed, registered, say, unlinking,
+  accepting, enrolled, inviting, linked, listed, registered, say, skip, undo, unlinking,
 }
-import ./helpers/readings { form_of }
 import ./helpers/samples { climbing, ivy, maya }
 import ./main { play }
 import ./people { invited }
 import ./planning
-import ./skips
 
 fn on_a_phone(person: TestClient, address: Str) -> BrowserTab {
   tab = person.open_tab(address)
@@ -30,12 +28,6 @@ fn shows_in_full(tab: BrowserTab, selector: Str) -> Bool {
     and not tab.overflows_horizontally(css(selector))
 }
 
-// Makes the next move for the session that's at this position in the person's form.
-fn move_for(name: Str, child_id: Str, title: Str, at: Int) {
-  form = form_of(name, child_id, title)
-  signed_in(name).send(Server.skips.make(form.activity.id, child_id, Seen.of(form.plans[at])))
-}
-
 test "a link, an address and the record all fit a phone" with scenarios, test_tabs {
   play(() => {
     (cy, title, address) =
@@ -47,7 +39,8 @@ test "a link, an address and the record all fit a phone" with scenarios, test_ta
     cy.send(Server.family.invite(id, :young_person, Email.read(address) else never))
     own = joined_at("students.example.com", "ivy.robinson")
     own.send(accepting(own))
-    for _ in 0..2 { move_for("cy", id, title, 1) }
+    skip("cy", id, 10, title)
+    undo("cy", id, 10, title)
 
     home = on_a_phone(cy, "/")
     expect shows_in_full(home, ".periods .badge, .choice-yes, .choice-no")
@@ -107,7 +100,7 @@ test "no screen scrolls sideways or cuts text off, whatever the app has accepted
     say("cy", enrolled(joined("cy"), ivy()), :yes, title: title)
     for it in [copy title, title.replace("W", "M")] { say(parent, id, :yes, title: it) }
     _ = linked(signed_in(parent), id, :parent, other)
-    for it in [parent, other] { move_for(it, id, title, 1) }
+    for it in [parent, other] { skip(it, id, 10, title) }
     admin.send(unlinking(id, other))
     _ = (joined(own), joined(guest), invited("i".repeat(64)))
     signed_in(parent).send(inviting(id, :parent, guest))

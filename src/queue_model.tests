@@ -9,7 +9,7 @@ import ../share/terms { AgeRange, Terms }
 import ./account { signed_in }
 import ./answers
 import ./helpers/actions {
-  correct_birth_date, forced_undo, link_parent, made_up, mark_as_left, say, set_ages, set_canceled,
+  correct_birth_date, link_parent, made_up, mark_as_left, moving, say, set_ages, set_canceled,
   set_disabled, set_places, skip, take_back, undo, unlinking,
 }
 import ./helpers/clubs { set_up }
@@ -224,7 +224,8 @@ fn Model.take_step(edit self, step: Step, activity_id: Str, ids: [Text]) {
         expect signed_in(tie.account).send(made_up(activity_id, child_id, day)) fails e
           and e.code != "changed_elsewhere"
       } else if toggle(edit @skipped, (Int(tie), day)) {
-        expect signed_in(tie.account).send(forced_undo(tie.account, child_id, day)) fails _
+        expect signed_in(tie.account)
+          .send(moving(tie.account, child_id, :undo, day, is_offered: false)) fails _
         skip(tie.account, child_id, day)
       } else {
         undo(tie.account, child_id, day)

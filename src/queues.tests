@@ -1,7 +1,7 @@
 // Who gets the places in a session that has a limit.
 import calls { Edit }
 import tasks
-import test_tabs { BrowserTab, css }
+import test_tabs { css }
 import server/scenarios { kill, start, wait }
 import ../share/child { Details }
 import ../share/queue { Spot }
@@ -13,7 +13,7 @@ import ./helpers/actions {
   set_canceled, set_disabled, set_places, take_back, unlinking,
 }
 import ./helpers/clubs { full_club, ivy_before_jon, set_up }
-import ./helpers/readings { entries_on_march, form_of, line_on_march, on_march }
+import ./helpers/readings { entries_on_march, form_of, line_on_march, on_march, periods }
 import ./helpers/samples { climbing, day, march, maya }
 import ./main { play, skip_days }
 import ./planning
@@ -188,29 +188,33 @@ test "of two yeses at the same moment, the same one has the place in every sessi
 
 // ## Through the page
 
-fn periods_for(tab: BrowserTab, child_id: Str) -> List<Text> {
-  tab.visit("/children/{child_id}")
-  tab.texts(css(".periods b, .periods .badge"))
-}
-
 test "a form shows the places that are left, and then the child's place or number"
     with scenarios, test_tabs {
   play(() => {
     (ids, tab) = (set_up(places: 2), signed_in("ann").open_tab("/"))
     say("cy", ids.ivy, :yes)
     say("ann", ids.maya, :yes)
-    expect periods_for(tab, ids.maya)
-      == ["Mar 3 to Mar 10", "May take part", "Mar 17 to Mar 31", "Answer missing", "1 place left"]
-    expect periods_for(tab, ids.theo) == [
-      "Mar 3 to Mar 10", "Answer missing", "Full", "Mar 17", "Answer missing", "1 place left",
-      "Mar 24 to Mar 31", "Answer missing", "1 place left",
+    tab.visit("/children/{ids.maya}")
+    expect periods(tab) == [
+      "Mar 3 to Mar 10 | Age 11 · Parent decides | ann said yes | May take part",
+      "Mar 17 to Mar 31 | Age 12 · Both agree | Waiting for Maya | Answer missing | 1 place left",
+    ]
+
+    tab.visit("/children/{ids.theo}")
+    expect periods(tab) == [
+      "Mar 3 to Mar 10 | Age 15 · Both agree | Waiting for ann or bo, and for Theo | Answer missing | Full",
+      "Mar 17 | Age 15 · Both agree | Waiting for ann or bo, and for Theo | Answer missing | 1 place left",
+      "Mar 24 to Mar 31 | Age 16 · Decides alone | Waiting for Theo | Answer missing | 1 place left",
     ]
     expect tab.texts(css(".periods .birthday")) == ["Age 16 · Decides alone"]
 
     say("theo", ids.theo, :yes)
     tab.click("Say yes to Climbing for Theo")
-    expect periods_for(tab, ids.theo)[..4]
-      == ["Mar 3 to Mar 10", "Reserve 1", "Mar 17", "May take part"]
+    expect periods(tab)[..2] == [
+      "Mar 3 to Mar 10 | Age 15 · Both agree | ann and Theo said yes | Reserve 1",
+      "Mar 17 | Age 15 · Both agree | ann and Theo said yes | May take part",
+    ]
+
     set_canceled(ids.activity, [10, 17], true)
     wait(5s)
     expect tab.texts(css(".if-restored")) == ["If restored: Mar 10, Reserve 1; Mar 17, Has a place"]

@@ -1,21 +1,16 @@
 // The consent forms, as a family sees them on the page.
 import calls { Edit }
-import test_tabs { BrowserTab, css }
+import test_tabs { css }
 import server/scenarios { wait }
 import ../share/terms { Terms }
 import ./account { joined, signed_in }
 import ./helpers/actions { enrolled, listed, say }
 import ./helpers/clubs { set_up }
+import ./helpers/readings { periods }
 import ./helpers/samples { climbing, maya, terms_of, theo }
 import ./history
 import ./main { play }
 import ./planning
-
-fn periods(tab: BrowserTab) -> List<Text> {
-  tab.texts(css(".periods b, .periods small, .periods .reason, .periods .badge"))
-    .chunks(4)
-    .map(row => row.join(" | "))
-}
 
 test "a parent and a child each answer, and see the other's answer arrive"
     with scenarios, test_tabs {

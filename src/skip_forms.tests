@@ -4,14 +4,10 @@ import server/scenarios { wait }
 import ./account { signed_in }
 import ./helpers/actions { say, set_canceled, skip }
 import ./helpers/clubs { Ids, ivy_before_jon, set_up }
-import ./helpers/readings { line_on_march, on_march }
+import ./helpers/readings { line_on_march, on_march, periods }
 import ./helpers/samples { terms_of }
 import ./history
 import ./main { play }
-
-fn periods(tab: BrowserTab) -> Text {
-  tab.texts(css(".periods b, .periods small:not(:last-child), .periods .badge")).join(" | ")
-}
 
 fn skipped(tab: BrowserTab) -> Text {
   tab.texts(css(".skipped b, .skipped small, .skipped .badge")).join(" | ")
@@ -33,15 +29,18 @@ test "a parent skips a date from the form, and undoes that" with scenarios, test
     expect warnings(tab).is_empty()
     tab.click("Skip Mar 10")
     expect tab.count(css("dialog")) == 0 and tab.is_visible("Mar 10, 2027 is skipped for Ivy.")
-    expect periods(tab) == "Mar 3 to Mar 31 | Except Mar 10 | May take part"
+    expect periods(tab)
+      == ["Mar 3 to Mar 31 | Except Mar 10 | Age 9 · Parent decides | cy said yes | May take part"]
     expect skipped(tab) == "Mar 10 | Skipped by cy | Not coming"
 
     tab.click("Say no to Climbing for Ivy")
-    expect periods(tab) == "Mar 3 to Mar 31 | Blocked"
+    expect periods(tab) == ["Mar 3 to Mar 31 | Age 9 · Parent decides | cy said no | Blocked"]
     expect skipped(tab) == "Mar 10 | Skipped by cy | Blocked"
     tab.click("Say yes to Climbing for Ivy")
     tab.click("Undo the skip of Climbing on Mar 10, 2027 for Ivy")
-    expect periods(tab) == "Mar 3 to Mar 31 | May take part" and skipped(tab) == ""
+    expect periods(tab)
+      == ["Mar 3 to Mar 31 | Age 9 · Parent decides | cy said yes | May take part"]
+    expect skipped(tab) == ""
     expect on_march(10, ids.ivy).may_take_part()
   })
 }
@@ -89,9 +88,13 @@ test "the form warns before a place or a reserve number is given up" with scenar
     tab.click("Undo the skip of Climbing on Mar 10, 2027 for {child_name}")
     expect periods(tab)
       == if name == "di" {
-        "Mar 3 to Mar 31 | Reserve 1"
+        ["Mar 3 to Mar 31 | Age 10 · Parent decides | di said yes | Reserve 1"]
       } else {
-        "Mar 3 | May take part | Mar 10 | Reserve 1 | Mar 17 to Mar 31 | May take part"
+        [
+          "Mar 3 | Age 9 · Parent decides | cy said yes | May take part",
+          "Mar 10 | Age 9 · Parent decides | cy said yes | Reserve 1",
+          "Mar 17 to Mar 31 | Age 9 · Parent decides | cy said yes | May take part",
+        ]
       }
   })
 }
@@ -135,7 +138,7 @@ test "skipped sessions aren't counted as answers to give" with scenarios, test_t
     tab.click("Skip Mar 31")
     expect tab.count(css(".to-do, .periods, .skip-button")) == 0
     tab.click("Undo the skip of Climbing on Mar 10, 2027 for Jon")
-    expect periods(tab) == "Mar 10 | Answer missing"
+    expect periods(tab) == ["Mar 10 | Age 10 · Parent decides | Waiting for di | Answer missing"]
     expect tab.texts(css(".to-do")) == ["1 needs your answer"]
   })
 }
@@ -242,7 +245,9 @@ test "a long series with many skips fits a phone, and prints in full" with scena
     _ = patchy_year()
     tab = signed_in("cy").open_tab("/")
     expect fits_a_phone(tab)
-    expect periods(tab) == "Mar 3 to Mar 2 | Except 14 skipped dates | May take part"
+    expect periods(tab) == [
+      "Mar 3 to Mar 2 | Except 14 skipped dates | Age 9 · Parent decides | cy said yes | May take part",
+    ]
     expect tab.texts(css(".skipped b")) == ["Mar 4", "Mar 6", "Mar 8", "Mar 10", "Mar 12"]
 
     tab.set_printing(true)

@@ -6,8 +6,8 @@ import ../share/terms { AgeRange, Terms }
 import ./account { signed_in }
 import ./birthdays
 import ./helpers/actions {
-  correct_birth_date, forced_undo, link_parent, listed, made_leader, made_up, mark_as_left, moving,
-  say, set_ages, set_canceled, set_disabled, set_places, skip, take_back, undo, unlinking,
+  correct_birth_date, link_parent, listed, made_leader, made_up, mark_as_left, moving, say,
+  set_ages, set_canceled, set_disabled, set_places, skip, take_back, undo, unlinking,
 }
 import ./helpers/clubs { full_club, ivy_before_jon, set_up }
 import ./helpers/readings { form_of, line_on_march, mail_from, month_of, on_march }
@@ -139,7 +139,8 @@ test "only its maker undoes a skip, and a session stays skipped while any stands
     for name in ["ann", "maya"] { say(name, ids.maya, :yes) }
     skip("ann", ids.maya, 24)
     for name in ["maya", "bo"] {
-      expect signed_in(name).send(forced_undo(name, ids.maya, 24)) fails e and e.kind is :forbidden
+      expect signed_in(name).send(moving(name, ids.maya, :undo, 24, is_offered: false)) fails e
+        and e.kind is :forbidden
       expect form_of(name, ids.maya).plans.all(it => it.next_move is :skip)
     }
 
@@ -282,7 +283,8 @@ test "a leader can't get round a skip in her own family by changing the ages" wi
     skip("theo", ids.theo, 31)
     expect set_ages(ann, 12, 15) fails e and e.message.contains("leader from outside the family")
     set_ages(ann, 12, 18)
-    expect ann.send(forced_undo("ann", ids.theo, 31)) fails e and e.kind is :forbidden
+    expect ann.send(moving("ann", ids.theo, :undo, 31, is_offered: false)) fails e
+      and e.kind is :forbidden
     skip("ann", ids.theo, 24)
     set_ages(signed_in("admin"), 12, 16)
     expect month_of(ids.theo) == "in, not coming (bo), in, in, not coming (Theo)"

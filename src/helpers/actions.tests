@@ -83,30 +83,31 @@ pub fn say(name: Str, child_id: Str, choice: Choice, title: Str = "Climbing") {
   signed_in(name).send(answering(name, child_id, choice, title))
 }
 
-// The call that this person's form for climbing would send, for a day in March.
-pub fn moving(name: Str, child_id: Str, move: Move, day: Int) -> ExportCall<()> {
-  form = form_of(name, child_id)
+// The call for this move on a day in March, from a form that's up to date. It checks whether the
+// form offers the move.
+pub fn moving(
+  name: Str,
+  child_id: Str,
+  move: Move,
+  day: Int,
+  title: Str = "Climbing",
+  is_offered: Bool = true,
+) -> ExportCall<()> {
+  form = form_of(name, child_id, title)
   plan = form.plans.first_where(it => it.day == march(day)) else panic("they have no say then")
-  expect plan.next_move == move
-  Server.skips.make(form.activity.id, child_id, Seen.of(plan))
+  expect (plan.next_move == move) == is_offered
+  Server.skips.make(form.activity.id, child_id, Seen.of(Plan { ..plan, next_move: move }))
 }
 
-pub fn skip(name: Str, child_id: Str, day: Int) {
-  signed_in(name).send(moving(name, child_id, :skip, day))
+pub fn skip(name: Str, child_id: Str, day: Int, title: Str = "Climbing") {
+  signed_in(name).send(moving(name, child_id, :skip, day, title))
 }
 
-pub fn undo(name: Str, child_id: Str, day: Int) {
-  signed_in(name).send(moving(name, child_id, :undo, day))
+pub fn undo(name: Str, child_id: Str, day: Int, title: Str = "Climbing") {
+  signed_in(name).send(moving(name, child_id, :undo, day, title))
 }
 
-// An undo that no form offered, but which is otherwise up to date.
-pub fn forced_undo(name: Str, child_id: Str, day: Int) -> ExportCall<()> {
-  form = form_of(name, child_id)
-  plan = form.plans.first_where(it => it.day == march(day)) else panic("they have no say then")
-  Server.skips.make(form.activity.id, child_id, Seen.of(Plan { ..plan, next_move: :undo }))
-}
-
-// A call that no form offered.
+// A call for a date that isn't on the sender's form.
 pub fn made_up(
   activity_id: Str,
   child_id: Str,

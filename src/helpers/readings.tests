@@ -1,4 +1,5 @@
 // What scenes read back: forms, registers, invitations and mail.
+import test_tabs { BrowserTab, css }
 import server/scenarios { Checkpoint, TestClient, checkpoint, wait }
 import ../../share/child { Child }
 import ../../share/standing { Standing }
@@ -18,6 +19,13 @@ pub fn own_child(parent: TestClient, id: Str) -> Child {
 pub fn form_of(name: Str, child_id: Str, title: Str = "Climbing") -> Form {
   forms = signed_in(name).send(Server.answers.of_child(child_id))
   copy (forms.first_where(it => it.activity.terms.title == title) else panic("there's no form"))
+}
+
+// All that's shown in each row of sessions, on a screen that has one form.
+pub fn periods(tab: BrowserTab) -> List<Text> {
+  List.filled_by(tab.count(css(".periods li")), at => {
+    tab.texts(css(".periods li:nth-child({at + 1}) :is(b, small, .reason, .badge)")).join(" | ")
+  })
 }
 
 // The names in the addresses of a child's open invitations, or of those that are shown as ended.
