@@ -30,8 +30,8 @@ test "a disabled parent's yes ends that day, and enabling them doesn't revive it
     }
 
     expect form_of("ann", maya).question is some(question) and question.my_choice is none
-    record = signed_in("ann").send(Server.history.of_child(maya))
-    expect record.map(it => (it.name, it.act, "{time.date(it.at)}"))
+    events = signed_in("ann").send(Server.history.of_child(maya))
+    expect events.map(it => (it.name, it.act, "{time.date(it.at)}"))
       == [("ann", :said(:yes), "2027-03-01")]
   })
 }

@@ -87,8 +87,8 @@ test "an activity that has only been skipped can be deleted, and the record keep
     (ids, leader, ann) = (set_up(places: 1), signed_in("admin"), signed_in("ann"))
     skip("theo", ids.theo, 10)
     leader.send(Server.planning.remove(Seen.of(leader.send(Server.activities.one(ids.activity)))))
-    record = ann.send(Server.history.of_child(ids.theo))
-    expect record.map(it => (it.name, it.act, it.title))
+    events = ann.send(Server.history.of_child(ids.theo))
+    expect events.map(it => (it.name, it.act, it.title))
       == [("Theo", :moved(:skip, march(10)), "Climbing")]
     expect ann.send(Server.history.of_child(ids.maya)).is_empty()
   })

@@ -21,7 +21,7 @@ fn tally_on(day: Int) -> Tally {
   signed_in("admin").send(Server.registers.of_day(march(day))).registers[0].tally
 }
 
-// ## The ticket's cases
+// ## What a skip does
 
 test "a skip is for one date, and outlasts another yes until it's undone" with scenarios {
   play(() => {
@@ -152,8 +152,8 @@ test "only its maker undoes a skip, and a session stays skipped while any stands
     undo("maya", ids.maya, 24)
     expect month_of(ids.maya) == "in, in, in, in, in"
 
-    record = signed_in("maya").send(Server.history.of_child(ids.maya)).reversed()
-    expect record[2..].map(it => (it.name, it.act)) == [
+    events = signed_in("maya").send(Server.history.of_child(ids.maya)).reversed()
+    expect events[2..].map(it => (it.name, it.act)) == [
       ("ann", :moved(:skip, march(24))),
       ("Maya", :moved(:skip, march(24))),
       ("ann", :moved(:undo, march(24))),

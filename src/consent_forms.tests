@@ -2,6 +2,7 @@
 import calls { Edit }
 import test_tabs { css }
 import server/scenarios { wait }
+import ../share/consent { Choice }
 import ../share/terms { Terms }
 import ./account { joined, signed_in }
 import ./helpers/actions { enrolled, listed, say }
@@ -55,14 +56,14 @@ test "a no that waits for a slow yes is still sent if they leave the screen"
     with scenarios, test_tabs {
   play(() => {
     (ids, ann) = (set_up([:maya]), signed_in("ann"))
-    (tab, record) = (ann.open_tab("/"), Server.history.of_child(ids.maya))
+    (tab, reading_events) = (ann.open_tab("/"), Server.history.of_child(ids.maya))
     tab.set_network(:lost_request(each(4, 6)))
     tab.click("Say yes to Climbing for Maya")
     tab.click("Say no to Climbing for Maya")
     tab.click("Birthdays")
-    expect ann.send(record).is_empty()
+    expect ann.send(reading_events).is_empty()
     wait(45s)
-    expect ann.send(record).map(it => it.act) == [:said(:no), :said(:yes)]
+    expect ann.send(reading_events).map(it => it.act) == [:said(:no), :said(:yes)]
   })
 }
 
