@@ -2,11 +2,12 @@ import test_tabs { css }
 import server/scenarios { wait }
 import ../share/child { Details }
 import ./account { joined, signed_in }
-import ./helpers/actions { enrolled, say, set_ages }
+import ./helpers/actions { enrolled, listed, say, set_ages }
 import ./helpers/clubs { mixed_answers, set_up }
 import ./helpers/samples { day, terms_of }
 import ./main { play, skip_days }
 import ./planning
+import ./registers
 
 fn lapsing_days() -> List<Date> {
   signed_in("admin")
@@ -63,6 +64,23 @@ test "a birthday is coming until the day itself" with scenarios {
     expect lapsing_days() == [day("2027-03-17")]
     skip_days(1)
     expect lapsing_days().is_empty()
+  })
+}
+
+test "a child who was born on February 29 is asked from March 1 in other years" with scenarios {
+  play(() => {
+    (id, leader) =
+      (enrolled(joined("cy"), Details { name: "Lea", born: day("2016-02-29") }), signed_in("admin"))
+    set_ages(leader, 13, 16)
+    _ = listed(terms_of("Camp", "2029-02-27", :daily, "2029-03-02"))
+    say("cy", id, :yes, "Camp")
+    standings = ["2029-02-28", "2029-03-01"].map(date => {
+      copy leader.send(Server.registers.of_day(day(date))).registers[0].entries[0].standing
+    })
+
+    expect standings.map(it => (it.age, it.may_take_part(), it.reason))
+      == [(12, true, "cy said yes"), (13, false, "Waiting for Lea, who has no account yet")]
+    expect lapsing_days() == [day("2029-03-01")]
   })
 }
 

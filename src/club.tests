@@ -5,7 +5,7 @@ import ./helpers/actions {
   made_leader, mark_as_left, say, set_ages, set_canceled, set_time_zone, skip,
 }
 import ./helpers/clubs { set_up }
-import ./helpers/readings { form_of, on_march }
+import ./helpers/readings { form_of, month_of, on_march }
 import ./helpers/samples { day }
 import ./main { play, skip_days }
 
@@ -99,6 +99,21 @@ test "a leader's ages are refused exactly if they'd lift a coming block or skip 
     } else {
       expect set_ages(leader, agree, alone) succeeds
     }
+  })
+}
+
+test "a leader's ages are refused for a block, and then for a skip, until neither is lifted"
+    with scenarios {
+  play(() => {
+    (theo, ann) = (set_up([:maya, :theo]).theo, made_leader("ann"))
+    say("bo", theo, :no)
+    skip("bo", theo, 10)
+    expect set_ages(ann, 12, 15) fails e and e.message.contains("would lift a block")
+    say("bo", theo, :yes)
+    expect set_ages(ann, 12, 15) fails e and e.message.contains("would lift a skip")
+    skip("theo", theo, 10)
+    set_ages(ann, 12, 15)
+    expect month_of(theo) == "waiting, not coming (Theo), waiting, waiting, waiting"
   })
 }
 

@@ -1,12 +1,15 @@
 import calls { Seen }
 import test_tabs { css }
 import server/scenarios { wait }
-import ./account { signed_in }
+import ./account { joined, signed_in }
 import ./activities
 import ./answers
-import ./helpers/actions { answering, moving, say, skip, undo, unlinking }
+import ./helpers/actions {
+  accepting, answering, enrolled, inviting, linked, listed, moving, say, skip, undo, unlinking,
+}
 import ./helpers/clubs { set_up }
-import ./helpers/samples { march }
+import ./helpers/readings { form_of, month_of, on_march }
+import ./helpers/samples { climbing, march, maya }
 import ./main { play }
 import ./planning
 
@@ -29,6 +32,32 @@ test "the record keeps every change of mind, even from an unlinked account"
       "Account unlinked",
       "ann said yes to Climbing",
       "ann said no to Climbing",
+    ]
+  })
+}
+
+test "what a child's account did as a parent by mistake is kept, but doesn't count as the child's"
+    with scenarios, test_tabs {
+  play(() => {
+    (cy, _) = (joined("cy"), listed(climbing()))
+    id = enrolled(cy, maya())
+    own = linked(cy, id, :parent, "maya")
+    say("maya", id, :no)
+    skip("maya", id, 24)
+    signed_in("admin").send(unlinking(id, "maya"))
+    cy.send(inviting(id, :young_person, "maya"))
+    own.send(accepting(own))
+    say("cy", id, :yes)
+
+    expect month_of(id) == "in, in, waiting, waiting, waiting"
+    expect on_march(24, id).reason == "Waiting for Maya" and on_march(24, id).skipped_by is none
+    expect form_of("maya", id).plans.map(it => it.next_move) == [:skip, :skip, :skip]
+    expect own.open_tab("/children/{id}").texts(css(".history .status, .history .badge")) == [
+      "cy said yes to Climbing",
+      "maya skipped Climbing on Mar 24, 2027",
+      "Account unlinked",
+      "maya said no to Climbing",
+      "Account unlinked",
     ]
   })
 }

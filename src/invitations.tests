@@ -4,7 +4,8 @@ import ../share/consent { Seat }
 import ./account { joined, signed_in }
 import ./children
 import ./family
-import ./helpers/actions { accepting, enrolled, inviting, set_disabled }
+import ./helpers/actions { accepting, enrolled, inviting, made_leader, set_disabled }
+import ./helpers/clubs { set_up }
 import ./helpers/readings { invitees_of }
 import ./helpers/samples { ivy }
 import ./main { play, skip_days }
@@ -47,6 +48,22 @@ test "an invitation stays ended though its sender is restored at once, and can b
     expect invitees_of(id, true) == "" and invitees_of(id, false) == "bo"
     signed_in(sender).send(inviting(id, :parent, "bo"))
     expect bo.send(accepting(bo)) succeeds
+  })
+}
+
+test "an ended invitation keeps a leader in the family from disabling its invitee, until it expires"
+    with scenarios {
+  play(() => {
+    (id, _) = (set_up([:maya, :theo]).maya, joined("gran"))
+    disabling = Server.people.set_disabled(id_of(made_leader("ann"), "gran"), true)
+    signed_in("bo").send(inviting(id, :parent, "gran"))
+    set_disabled("bo", true)
+    skip_days(13)
+    expect invitees_of(id, true) == "" and invitees_of(id, false) == "gran"
+    expect signed_in("ann").send(disabling) fails e and e.message.contains("outside the family")
+    skip_days(1)
+    expect invitees_of(id, true) == "" and invitees_of(id, false) == ""
+    expect signed_in("ann").send(disabling) succeeds
   })
 }
 

@@ -1,7 +1,9 @@
 import test_tabs { css }
 import server/scenarios { checkpoint, wait }
-import ./account { signed_in }
-import ./helpers/clubs { mixed_answers }
+import ./account { joined, signed_in }
+import ./helpers/actions { enrolled, say }
+import ./helpers/clubs { mixed_answers, set_up }
+import ./helpers/samples { jon }
 import ./main { play, skip_days }
 
 test "a reminder goes just to those who are awaited, and once a day at most"
@@ -26,5 +28,17 @@ test "a reminder goes just to those who are awaited, and once a day at most"
     tab.close()
     skip_days(1)
     expect signed_in("admin").send(Server.reminders.send(ids.activity)) == 2
+  })
+}
+
+test "a reminder that reaches nobody doesn't use up that day's" with scenarios {
+  play(() => {
+    (ids, leader) = (set_up([:ivy]), signed_in("admin"))
+    say("cy", ids.ivy, :yes)
+    reminding = Server.reminders.send(ids.activity)
+    expect leader.send(reminding) == 0
+    _ = enrolled(joined("di"), jon())
+    expect leader.send(reminding) == 1
+    expect leader.send(reminding) fails e and e.message.contains("already gone out today")
   })
 }

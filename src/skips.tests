@@ -10,7 +10,9 @@ import ./helpers/actions {
   set_ages, set_canceled, set_disabled, set_places, skip, take_back, undo, unlinking,
 }
 import ./helpers/clubs { full_club, ivy_before_jon, set_up }
-import ./helpers/readings { form_of, line_on_march, mail_from, month_of, on_march }
+import ./helpers/readings {
+  entries_on_march, form_of, line_on_march, mail_from, month_of, on_march,
+}
 import ./helpers/samples { climbing, march, terms_of }
 import ./history
 import ./main { play, skip_days }
@@ -162,6 +164,17 @@ test "only its maker undoes a skip, and a session stays skipped while any stands
   })
 }
 
+test "a register names those who skipped in the order that their skips were made" with scenarios {
+  play(() => {
+    ids = set_up([:maya, :theo])
+    for name in ["bo", "maya", "ann"] { skip(name, ids.maya, 24) }
+    expect on_march(24, ids.maya).skipped_by == "bo and Maya and ann"
+    undo("bo", ids.maya, 24)
+    skip("bo", ids.maya, 24)
+    expect on_march(24, ids.maya).skipped_by == "Maya and ann and bo"
+  })
+}
+
 // ## Who may, and when
 
 test "only someone whose answer is needed that day can skip it, or undo a skip" with scenarios {
@@ -195,6 +208,29 @@ test "a session that isn't one of the child's can't be skipped" with scenarios {
     mark_as_left(ids.maya)
     expect signed_in("ann").send(made_up(ids.activity, ids.maya, 17)) fails e
       and e.message == "Maya isn't in the club at the moment."
+  })
+}
+
+test "a skip or a cancellation is refused for its date first, with the same reasons"
+    with scenarios {
+  play(() => {
+    ids = set_up([:maya, :theo])
+    skip_days(3)
+    mark_as_left(ids.maya)
+    (no_session, passed) =
+      ("This activity has no session on that date.", "That session's date has already passed.")
+    for (day, refusal) in [
+      (2, no_session),
+      (3, passed),
+      (10, "Maya isn't in the club at the moment."),
+    ] {
+      expect signed_in("ann").send(made_up(ids.activity, ids.maya, day)) fails e
+        and e.message == refusal
+    }
+
+    expect set_canceled(ids.activity, [10, 11], true) fails e and e.message == no_session
+    expect set_canceled(ids.activity, [10, 3], true) fails e and e.message == passed
+    expect entries_on_march(10).map(it => it.name) == ["Theo"]
   })
 }
 
