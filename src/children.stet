@@ -8,6 +8,7 @@ import server/store
 import ../share/ages { age_on }
 import ../share/child { Child, Details, Membership }
 import ./access { Viewer }
+import ./older_data
 import ./state { Ending, Registration, State }
 
 // Anyone can join and register, so this keeps one account from flooding the leaders.
@@ -107,8 +108,7 @@ export mutation admit(_: Staff, edit db: State, edit tx: Tx, seen: Seen<Child>) 
     :member(_) => {}
     :pending => db.put_child(id, saved.details, :member(viewer.today))
     :left(since, _) => {
-      // A child who left under an earlier release may have yeses that weren't ended then.
-      db.record_amendment(edit tx, id, Ending { cause: :child_left })
+      db.record_amendment(edit tx, id, older_data.missed_leaving())
       db.put_child(id, saved.details, :member(since))
     }
   }

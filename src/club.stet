@@ -49,6 +49,8 @@ export mutation update(_: Staff, edit db: State, edit tx: Tx, change: Edit<Setti
     )
   }
 
+  // This is saved even if the ages are the same, since `State.last_change_by` goes by these rows to
+  // tell what came before a new time zone.
   db.age_changes.insert(tx.new_id(), AgeChange { since: db.today(tx.now), ages: wanted.ages })
   wanted
 }

@@ -6,6 +6,7 @@ import server/rate
 import ../share/consent { Seat }
 import ./access
 import ./letters { Letter }
+import ./older_data
 import ./state { Ending, Invitation, State }
 
 pub const invitation_life = 336h
@@ -174,12 +175,7 @@ export mutation accept(edit db: State, edit tx: Tx, seen: Seen<Offer>) {
   seen.check_unchanged(offer_for(db, child_id, invitation))
   check_seat_is_free(db, tx.user_id, child_id, invitation.seat)
 
-  // Someone who was unlinked under an earlier release may have yeses that weren't ended then.
-  db.record_amendment(edit tx, child_id, Ending {
-    cause: :account_unlinked,
-    account_id: tx.user_id,
-  })
-
+  db.record_amendment(edit tx, child_id, older_data.missed_unlinking(tx.user_id))
   db.ties.insert((child_id, tx.user_id), invitation.seat)
   db.invitations.remove(key)
 }

@@ -1,4 +1,5 @@
 // Rows that only an earlier release could have saved.
+import calls { Seen }
 import server/private_rows { Private }
 import server/saved_state { Tx }
 import server/scenarios { start, wait }
@@ -56,12 +57,30 @@ test "a day that a time zone once reopened keeps the no that it ended with" {
   expect statuses(db) == [:blocked, :allowed]
 }
 
-test "the yes of an account that was already disabled ends from the first start" {
+test "the yes of an account that was already disabled ends at the upgrade" {
   var db = club_with_maya(), tx = leader_on(4)
   add_answer(edit db, "001", :yes, day: 1)
-  expect not people.is_disabling_recorded(db, "ann") and statuses(db) == [:allowed, :allowed]
+  expect not is_disabling_recorded(db, "ann") and statuses(db) == [:allowed, :allowed]
   people.end_yeses_of(edit db, edit tx, "ann")
-  expect people.is_disabling_recorded(db, "ann") and statuses(db) == [:allowed, :waiting]
+  expect is_disabling_recorded(db, "ann") and statuses(db) == [:allowed, :waiting]
+}
+
+test "the yes of an account that was already unlinked ends when it's linked again" {
+  var db = club_with_maya(), tx = saved_state.fake_tx("ann", march(4).start_of_day())
+  add_answer(edit db, "001", :yes, day: 1)
+  db.ties.remove(("maya", "ann"))
+  db.put_account("ann", "Ann", "ann@example.com")
+  invitation = Invitation {
+    child_name: "Maya",
+    seat: :parent,
+    sender_id: "lee",
+    expires: tx.now + 1h,
+  }
+
+  db.invitations.insert(("maya", "ann@example.com"), invitation)
+  offer = family.Offer { child_id: "maya", child_name: "Maya", seat: :parent, sender: "" }
+  family.accept(edit db, edit tx, Seen.of(offer))
+  expect db.seat_of("maya", "ann") == :parent and statuses(db) == [:waiting, :waiting]
 }
 
 // ## Starting on an earlier release's data

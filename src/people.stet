@@ -8,7 +8,6 @@ import calls
 import server/backend { After, Now, Staff, Tx }
 import server/members
 import server/password_reset
-import server/rules
 import ./access
 import ./account { UserName }
 import ./account_mail
@@ -139,19 +138,4 @@ spec fn has_ended_yeses_of(id: Str, before: State, after: State) -> Bool {
       after.has_new_amendment(before, child_id, Ending { cause: :account_disabled, account_id: id })
     }
   }
-}
-
-// Earlier releases didn't end a disabled account's yeses, so those end at this one's first start.
-pub fn record_earlier_disablings() {
-  for member in database.members().list().items {
-    if member.disabled and not is_disabling_recorded(database.state().value, member.id) {
-      database.change(rules.no_caller(), (db, tx) => end_yeses_of(edit db, edit tx, member.id))
-    }
-  }
-}
-
-pub fn is_disabling_recorded(db: State, id: Str) -> Bool {
-  db.ties.all_with_key(it => it.account, id).keys().all(((child_id, _)) => {
-    db.amendments.all().under(child_id).values().any(it => it.ending == disabling_of(id))
-  })
 }

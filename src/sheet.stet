@@ -187,8 +187,7 @@ fn Sheet.skippers_under(self, db: State, club_ages: Ages, day: Date) -> Text? {
   }
 
   log = try @skips.get(day)
-  counted = log.standing_skips()
-    .filter(((id, seat)) => log.skippers is none or @has_a_say_under(db, club_ages, day, id, seat))
+  counted = log.skips_that_count((id, seat) => @has_a_say_under(db, club_ages, day, id, seat))
   if counted.is_empty() { return none }
   counted.map(((id, seat)) => name_in(db, @child, id, seat)).join(" and ")
 }

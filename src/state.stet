@@ -37,6 +37,7 @@ pub data Club { name: ClubName = "Our youth club", time_zone: Text = "UTC" }
 pub Club is store.Row { removed = ["date_reached"] }
 
 // The ages are kept as a history, so that changing them doesn't rewrite the days that have passed.
+// Every change of the club's settings saves one, even with the same ages, for `last_change_by`.
 pub data AgeChange { since: Date, ages: Ages }
 
 // `places` is the limit from today on. Each session's queue has the limit that applies to it.
@@ -123,6 +124,12 @@ pub fn SkipLog.standing_skips(self) -> List<(Text, Seat)> {
   }
 }
 
+// Those of them that keep the child out, which takes a say in the session. Under that earlier
+// release it didn't, and the days that passed then stay as it showed them.
+pub fn SkipLog.skips_that_count(self, has_a_say: fn(Text, Seat) -> Bool) -> List<(Text, Seat)> {
+  @standing_skips().filter(((id, seat)) => @skippers is none or has_a_say(id, seat))
+}
+
 pub fn SkipLog.plus(self, entry: SkipEntry) -> SkipLog {
   claim identical(result.entries, @entries + [entry]) and result.skippers is not none
   claim every it: (Text, Seat) {
@@ -183,7 +190,9 @@ pub spec fn State.ages_in_force(self, day: Date) -> Ages {
   if last is some((_, change)) { change.ages } else { Ages { agree: 12, alone: 16 } }
 }
 
-// The id of the last change of settings that was made on or before this day, or else "".
+// The id of the last change of settings that was made on or before this day, or else "". If a new
+// time zone put the date back to this day, rows that have a later date and a lower id came before
+// that. Only a club with no activity can do so now, but an earlier release let any.
 pub fn State.last_change_by(self, day: Date) -> Text {
   claim result == "" or @is_change_by(result, day)
   claim every id: Text {
