@@ -1,7 +1,6 @@
 // Where a child stands for one session, and why, in words.
 import time { Date }
 import ./ages { Ages, Stage, age_on }
-import ./child { Details }
 import ./consent { Choice, Seat, Status, Voice, choice_of, decide, is_needed, said }
 import ./queue { Spot }
 
@@ -18,10 +17,16 @@ pub data Standing {
   skipped_by: Text? = none,  // the names of those who have skipped it
 }
 
-pub fn Standing.new(club_ages: Ages, details: Details, day: Date, voices: [Voice]) -> Standing {
+pub fn Standing.new(
+  club_ages: Ages,
+  child_name: Str,
+  born: Date,
+  day: Date,
+  voices: [Voice],
+) -> Standing {
   claim result.follows_from(Facts {
     club_ages,
-    born: details.born,
+    born,
     day,
     parents: joint_answer(said(:parent, :no, voices), said(:parent, :yes, voices)),
     own: joint_answer(said(:young_person, :no, voices), said(:young_person, :yes, voices)),
@@ -30,13 +35,13 @@ pub fn Standing.new(club_ages: Ages, details: Details, day: Date, voices: [Voice
   // No child is kept waiting with nobody to ask, or let in while an answer is missing.
   claim result.status is :blocked or (result.status is :allowed) == result.missing.is_empty()
 
-  consent.Verdict { age, stage, status } = decide(club_ages, details.born, day, voices)
+  consent.Verdict { age, stage, status } = decide(club_ages, born, day, voices)
   missing = Seat.all.filter(seat => is_needed(seat, stage) and choice_of(seat, voices) is none)
   reason = match status {
     :allowed => "{who_said(:yes, stage, voices)} said yes"
     :blocked => "{who_said(:no, stage, voices)} said no"
-    :waiting => "Waiting for "
-      + missing.map(seat => who_sits_in(seat, details.name, voices)).join(", and for ")
+    :waiting =>
+      "Waiting for " + missing.map(seat => who_sits_in(seat, child_name, voices)).join(", and for ")
   }
 
   Standing { day, age, stage, status, missing, reason }

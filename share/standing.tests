@@ -1,7 +1,7 @@
 // Maya is 12 on the day.
 fn reason(agree: Int, alone: Int, voices: [Voice]) -> Text {
-  details = Details { name: "Maya", born: Date.parse("2015-03-17") else never }
-  Standing(Ages { agree, alone }, details, Date.parse("2027-03-17") else never, voices).reason
+  (born, day) = (Date.parse("2015-03-17") else never, Date.parse("2027-03-17") else never)
+  Standing(Ages { agree, alone }, "Maya", born, day, voices).reason
 }
 
 fn ann(choice: Choice?) -> Voice { Voice { name: "Ann", seat: :parent, choice } }

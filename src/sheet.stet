@@ -2,7 +2,7 @@
 // from one, so no two screens can disagree.
 import time { Date }
 import ../share/ages { Ages, age_on }
-import ../share/child { Child, Details }
+import ../share/child { Child }
 import ../share/consent { Cause, Choice, Seat, Status, Voice, is_needed, said }
 import ../share/listing { Listing }
 import ../share/queue { Spot }
@@ -11,13 +11,11 @@ import ./access { FormerRecord, Viewer }
 import ./facts { Occasion }
 import ./state { Answer, SkipLog, State }
 
-// An account that's tied to the child. Answers from any other don't count.
-data Answerer { id: Text, seat: Seat, name: Text }
-
 pub type Sheet {
   pub readonly child: Child,
   pub readonly activity: Listing,
-  family: List<Answerer>,
+  family: List<(Text, Seat)>,          // Answers from any other account don't count.
+  names: List<Text>,                   // theirs, so that they aren't looked up for each session
   former_records: List<FormerRecord>,  // oldest first
   answers: List<(Text, Answer)>,       // with their ids, oldest first
   skips: Map<Date, SkipLog>,
@@ -28,15 +26,21 @@ pub fn Sheet.new(db: State, viewer: Viewer, subject: Child, activity: Listing) -
   claim identical(result.child, subject) and identical(result.activity, activity)
   claim if facts.may_see(db, viewer, subject.id) { result.is_from(db, viewer.today) }
 
-  family = answerers(db, subject, db.family_of(subject.id))
+  family = db.family_of(subject.id)
+  names = family.map(((id, seat)) => name_in(db, subject, id, seat))
   former_records = access.former_records(db, viewer, subject.id)
   answers = access.answers(db, viewer, activity.id, subject.id)
   skips = access.skips(db, viewer, activity.id, subject.id)
-  Sheet { child: subject, activity, family, former_records, answers, skips, today: viewer.today }
-}
-
-fn answerers(db: State, subject: Child, family: [(Text, Seat)]) -> List<Answerer> {
-  family.map(((id, seat)) => Answerer { id, seat, name: name_in(db, subject, id, seat) })
+  Sheet {
+    child: subject,
+    activity,
+    family,
+    names,
+    former_records,
+    answers,
+    skips,
+    today: viewer.today,
+  }
 }
 
 // Whether the sheet has just the family, the former records, the answers and the skips that are
@@ -46,11 +50,9 @@ pub spec fn Sheet.is_from(self, db: State, today: Date) -> Bool {
     and facts.are_saved_answers(@answers, db, @activity.id, @child.id)
     and facts.are_saved_skips(@skips, db, @activity.id, @child.id)
     and facts.are_former_records(@former_records, db, @child.id)
-    and (every member in @family { db.ties.row((@child.id, member.id)) == member.seat })
+    and (every (id, seat) in @family { db.ties.row((@child.id, id)) == seat })
     and (every id: Text {
-      if db.ties.row((@child.id, id)) is not none {
-        any member in @family { member.id == id }
-      }
+      if db.ties.row((@child.id, id)) is some(seat) { @family.has((id, seat)) }
     })
 }
 
@@ -62,6 +64,8 @@ pub spec fn Sheet.occasion(self, day: Date) -> Occasion {
 pub fn name_in(db: State, subject: Child, account_id: Str, seat: Seat) -> Text {
   if seat is :young_person { subject.details.name } else { db.name_of(account_id) }
 }
+
+// ## The record that a day goes by
 
 // The end of a day that has passed. If a new time zone put the date back to it, whatever was done
 // before that change was in time too, though it has a later date.
@@ -86,23 +90,37 @@ fn Sheet.record_at(self, cutoff: Cutoff?) -> read FormerRecord? {
   @former_records.first_where(it => not end.admits(it.id, it.day))
 }
 
-pub fn Sheet.is_on_register(self, db: State, day: Date) -> Bool {
+// What one day goes by: the child's record as that day ended, or else today's, and the answers up
+// to the cutoff. Only today's family comes with its `names`.
+data DayRecord { child: read Child, family: [(Text, Seat)], names: [Text], cutoff: Cutoff? }
+
+fn Sheet.record_on(self, db: State, day: Date) -> DayRecord {
+  from self
+
   claim if @is_from(db, @today) {
-    result == facts.is_on_register(db, @activity.terms.age_range, @child, day, @today)
+    result.child == facts.child_on(db, @child, day, @today)
+      and @fits(db, day, result.cutoff, result.family)
   }
 
   cutoff = @cutoff_for(db, day)
   proof record_is_the_days(db, self, day, cutoff)
   if @record_at(cutoff) is some(former) {
-    is_eligible(former.child, @activity, day)
+    DayRecord { child: former.child, family: former.family, names: [], cutoff }
   } else {
-    is_eligible(@child, @activity, day)
+    DayRecord { child: @child, family: @family, names: @names, cutoff }
   }
 }
 
-fn is_eligible(subject: Child, activity: Listing, day: Date) -> Bool {
-  subject.is_member_on(day) and activity.terms.age_range.has(age_on(subject.details.born, day))
+pub fn Sheet.is_on_register(self, db: State, day: Date) -> Bool {
+  claim if @is_from(db, @today) {
+    result == facts.is_on_register(db, @activity.terms.age_range, @child, day, @today)
+  }
+
+  subject = @record_on(db, day).child
+  subject.is_member_on(day) and @activity.terms.age_range.has(age_on(subject.details.born, day))
 }
+
+// ## Answers
 
 // Returns the position of this person's latest answer, or if there's a `cutoff`, their latest up to
 // then.
@@ -172,24 +190,30 @@ pub fn Sheet.times_answered_by(self, account_id: Str) -> Int {
   @answers.count(((_, answer)) => answer.account_id == account_id)
 }
 
+// ## Skips
+
 pub fn Sheet.log_on(self, day: Date) -> SkipLog { @skips.get(day) else SkipLog {} }
 
-// The names of those whose skips count for this session, or none if it isn't skipped.
-fn Sheet.skippers_on(self, db: State, day: Date) -> Text? {
-  claim if @is_from(db, @today) { (result is not none) == @occasion(day).is_skipped(db) }
+fn Sheet.is_skipped_on(self, db: State, day: Date) -> Bool {
+  claim if @is_from(db, @today) { result == @occasion(day).is_skipped(db) }
 
-  if @skips.has(day) { @skippers_under(db, db.ages_on(day), day) } else { none }
+  not @skippers_on(db, day).is_empty()
 }
 
-fn Sheet.skippers_under(self, db: State, club_ages: Ages, day: Date) -> Text? {
+// The id and the seat of each account whose skip counts for this session.
+fn Sheet.skippers_on(self, db: State, day: Date) -> List<(Text, Seat)> {
+  claim if @is_from(db, @today) { result.is_empty() != @occasion(day).is_skipped(db) }
+
+  if @skips.has(day) { @skippers_under(db, db.ages_on(day), day) } else { [] }
+}
+
+fn Sheet.skippers_under(self, db: State, club_ages: Ages, day: Date) -> List<(Text, Seat)> {
   claim if @is_from(db, @today) {
-    (result is not none) == @occasion(day).is_skipped_under(db, club_ages)
+    result.is_empty() != @occasion(day).is_skipped_under(db, club_ages)
   }
 
-  log = try @skips.get(day)
-  counted = log.skips_that_count((id, seat) => @has_a_say_under(db, club_ages, day, id, seat))
-  if counted.is_empty() { return none }
-  counted.map(((id, seat)) => name_in(db, @child, id, seat)).join(" and ")
+  log = @skips.get(day) else return []
+  log.skips_that_count((id, seat) => @has_a_say_under(db, club_ages, day, id, seat))
 }
 
 fn Sheet.has_a_say_under(
@@ -206,31 +230,35 @@ fn Sheet.has_a_say_under(
         and Facts { ..@occasion(day).facts(db), club_ages }.would_be_blocked_by(seat))
   }
 
-  cutoff = @cutoff_for(db, day)
-  proof record_is_the_days(db, self, day, cutoff)
-  (is_linked, born) = if @record_at(cutoff) is some(former) {
-    (former.family.has((account_id, seat)), former.child.details.born)
-  } else {
-    (@family.any(it => it.id == account_id and it.seat == seat), @child.details.born)
-  }
-
-  is_linked and is_needed(seat, club_ages.stage_at(age_on(born, day)))
+  record = @record_on(db, day)
+  record.family.any(it => it.0 == account_id and it.1 == seat)
+    and is_needed(seat, club_ages.stage_at(age_on(record.child.details.born, day)))
 }
+
+// ## Where the child stands
 
 // A day that has passed keeps the record and the answers that it ended with, apart from the names.
 pub fn Sheet.standing_on(self, db: State, day: Date) -> Standing {
   claim if @is_from(db, @today) { @occasion(day).has_standing(db, result) }
 
   var standing = @standing_under(db, db.ages_on(day), day)
-  standing.skipped_by = @skippers_on(db, day)
-  standing.spot = @spot_on(db, day, standing.status)
+  skippers = @skippers_on(db, day)
+  standing.skipped_by = if skippers.is_empty() { none } else { @names_of(db, skippers) }
+  standing.spot = @spot_on(db, day, is_queued: standing.status is :allowed and skippers.is_empty())
   standing
 }
 
-fn Sheet.spot_on(self, db: State, day: Date, status: Status) -> Spot {
-  claim if @is_from(db, @today) { result == @occasion(day).spot(db, status) }
+fn Sheet.names_of(self, db: State, people: [(Text, Seat)]) -> Text {
+  people.map(((id, seat)) => name_in(db, @child, id, seat)).join(" and ")
+}
 
-  is_queued = status is :allowed and @skippers_on(db, day) is none
+fn Sheet.spot_on(self, db: State, day: Date, is_queued: Bool) -> Spot {
+  claim every status: Status {
+    if is_queued == (status is :allowed and not @occasion(day).is_skipped(db)) {
+      result == @occasion(day).spot(db, status)
+    }
+  }
+
   spot = db.queues.read((@activity.id, day), queue => {
     if is_queued { queue.spot_of(@child.id) } else { Spot.outside(queue.places_left()) }
   })
@@ -244,7 +272,7 @@ pub fn Sheet.belongs_in_queue_on(self, db: State, day: Date) -> Bool {
 
   @is_on_register(db, day)
     and @standing_under(db, db.ages_on(day), day).status is :allowed
-    and @skippers_on(db, day) is none
+    and not @is_skipped_on(db, day)
 }
 
 pub spec fn Sheet.is_ready_on(self, db: State, day: Date) -> Bool {
@@ -260,19 +288,13 @@ fn Sheet.standing_under(self, db: State, club_ages: Ages, day: Date) -> Standing
     result.follows_from(Facts { ..@occasion(day).facts(db), club_ages })
   }
 
-  cutoff = @cutoff_for(db, day)
-  proof record_is_the_days(db, self, day, cutoff)
-  if @record_at(cutoff) is some(former) {
-    details = Details { ..@child.details, born: former.child.details.born }
-    voices = @voices(db, day, cutoff, answerers(db, @child, former.family))
-    Standing(club_ages, details, day, voices)
-  } else {
-    Standing(club_ages, @child.details, day, @voices(db, day, cutoff, @family))
-  }
+  record = @record_on(db, day)
+  voices = @voices(db, day, record)
+  Standing(club_ages, @child.details.name, record.child.details.born, day, voices)
 }
 
-fn Sheet.voices(self, db: State, day: Date, cutoff: Cutoff?, family: [Answerer]) -> List<Voice> {
-  claim if @fits(db, day, cutoff, family) {
+fn Sheet.voices(self, db: State, day: Date, record: DayRecord) -> List<Voice> {
+  claim if @fits(db, day, record.cutoff, record.family) {
     every seat: Seat {
       every choice: Choice {
         said(seat, choice, result) == @occasion(day).has_said(db, seat, choice)
@@ -280,10 +302,11 @@ fn Sheet.voices(self, db: State, day: Date, cutoff: Cutoff?, family: [Answerer])
     }
   }
 
-  voices = family.map(it => Voice {
-    name: it.name,
-    seat: it.seat,
-    choice: @word_at(it.id, it.seat, cutoff).choice(),
+  DayRecord { family, names, cutoff, .. } = record
+  voices = List.filled_by(family.size, at => {
+    (id, seat) = family[at]
+    name = names.get(at) else name_in(db, @child, id, seat)
+    Voice { name, seat, choice: @word_at(id, seat, cutoff).choice() }
   })
 
   proof voices_are_last_words(db, self, day, cutoff, family, voices, :parent, :yes)
@@ -302,6 +325,8 @@ pub fn Sheet.coming(self, db: State) -> List<Standing> {
   days = @activity.days_from(@today).filter(day => @is_on_register(db, day))
   days.map(day => @standing_on(db, day))
 }
+
+// ## A change of the ages
 
 // Whether these ages would unblock a session that's today or later. A no outlasts a cancellation or
 // an absence, so it makes no difference if the session is canceled, or the child has left or is out
@@ -332,7 +357,7 @@ pub fn Sheet.is_unskipped_by(self, db: State, club_ages: Ages) -> Bool {
   }
 
   @activity.days_from(@today).any(day => {
-    @skippers_on(db, day) is not none and @skippers_under(db, club_ages, day) is none
+    @is_skipped_on(db, day) and @skippers_under(db, club_ages, day).is_empty()
   })
 }
 
@@ -348,17 +373,12 @@ spec fn Sheet.is_cutoff_for(self, cutoff: Cutoff?, db: State, day: Date) -> Bool
 }
 
 // Whether the sheet is from these rows, and this is the day's cutoff and the day's family.
-spec fn Sheet.fits(self, db: State, day: Date, cutoff: Cutoff?, family: [Answerer]) -> Bool {
-  @is_from(db, @today)
-    and @is_cutoff_for(cutoff, db, day)
-    and (every member in family { @occasion(day).has_seat(db, member.id, member.seat) })
-    and every id: Text {
-      every seat: Seat {
-        if @occasion(day).has_seat(db, id, seat) {
-          any member in family { member.id == id and member.seat == seat }
-        }
-      }
+spec fn Sheet.fits(self, db: State, day: Date, cutoff: Cutoff?, family: [(Text, Seat)]) -> Bool {
+  @is_from(db, @today) and @is_cutoff_for(cutoff, db, day) and every id: Text {
+    every seat: Seat {
+      family.has((id, seat)) == @occasion(day).has_seat(db, id, seat)
     }
+  }
 }
 
 proof fn record_is_the_days(db: State, sheet: Sheet, day: Date, cutoff: Cutoff?) {
@@ -396,15 +416,15 @@ proof fn voices_are_last_words(
   sheet: Sheet,
   day: Date,
   cutoff: Cutoff?,
-  family: [Answerer],
+  family: [(Text, Seat)],
   voices: [Voice],
   seat: Seat,
   choice: Choice,
 ) {
   require voices.size == family.size
   require every at, member in family {
-    voices[at].seat == member.seat
-      and voices[at].choice == sheet.word_at(member.id, member.seat, cutoff).choice()
+    voices[at].seat == member.1
+      and voices[at].choice == sheet.word_at(member.0, member.1, cutoff).choice()
   }
 
   claim if sheet.fits(db, day, cutoff, family) {
@@ -413,9 +433,9 @@ proof fn voices_are_last_words(
 
   if not sheet.fits(db, day, cutoff, family) { return }
   prove every member in family {
-    (sheet.word_at(member.id, seat, cutoff).choice() == choice)
-      == sheet.occasion(day).is_last_word(db, member.id, seat, choice)
+    (sheet.word_at(member.0, seat, cutoff).choice() == choice)
+      == sheet.occasion(day).is_last_word(db, member.0, seat, choice)
   } by {
-    word_is_last_word(db, sheet, day, cutoff, member.id, seat, choice)
+    word_is_last_word(db, sheet, day, cutoff, member.0, seat, choice)
   }
 }
