@@ -102,61 +102,61 @@ fn in_order(all: [Form]) -> List<Form> {
     + canceled.sorted_by(form => form.canceled_sessions[0].day)
 }
 
-fn form_from(db: State, viewer: Viewer, record: Sheet) -> Form {
-  claim if record.is_from(db, viewer.today)
-      and facts.saved_child(db, record.child.id) == record.child {
+fn form_from(db: State, viewer: Viewer, sheet: Sheet) -> Form {
+  claim if sheet.is_from(db, viewer.today)
+      and facts.saved_child(db, sheet.child.id) == sheet.child {
     result.is_right(db, viewer.today)
   }
 
-  (coming, seat) = (record.coming(db), db.seat_of(record.child.id, viewer.id))
-  sessions = coming.filter(it => not record.activity.canceled.has(it.day))
+  (coming, seat) = (sheet.coming(db), db.seat_of(sheet.child.id, viewer.id))
+  sessions = coming.filter(it => not sheet.activity.canceled.has(it.day))
   Form {
-    child_id: record.child.id,
-    child_name: record.child.details.name,
-    activity: record.activity,
+    child_id: sheet.child.id,
+    child_name: sheet.child.details.name,
+    activity: sheet.activity,
     question: if seat is some(own) and has_a_say(own, coming) {
-      question_for(record, viewer, own)
+      question_for(sheet, viewer, own)
     } else {
       none
     },
-    plans: if seat is some(own) { skips.plans_for(record, viewer.id, own, coming) } else { [] },
-    ended_by: if seat is some(own) and record.word_of(viewer.id, own) is :ended(cause) {
+    plans: if seat is some(own) { skips.plans_for(sheet, viewer.id, own, coming) } else { [] },
+    ended_by: if seat is some(own) and sheet.word_of(viewer.id, own) is :ended(cause) {
       cause
     } else {
       none
     },
-    needs_account: has_a_say(:young_person, sessions) and not db.has_own_account(record.child.id),
+    needs_account: has_a_say(:young_person, sessions) and not db.has_own_account(sheet.child.id),
     sessions,
-    canceled_sessions: coming.filter(it => record.activity.canceled.has(it.day)),
+    canceled_sessions: coming.filter(it => sheet.activity.canceled.has(it.day)),
     seat,
-    enters_range: birthday_into_range(record, viewer.today),
-    leaves_range: birthday_out_of_range(record),
+    enters_range: birthday_into_range(sheet, viewer.today),
+    leaves_range: birthday_out_of_range(sheet),
   }
 }
 
-fn birthday_into_range(record: Sheet, today: Date) -> Date? {
-  (born, youngest) = (record.child.details.born, try record.activity.terms.age_range.youngest)
+fn birthday_into_range(sheet: Sheet, today: Date) -> Date? {
+  (born, youngest) = (sheet.child.details.born, try sheet.activity.terms.age_range.youngest)
   birthday = try birthday_in(born, Int(born.year) + youngest)
   if birthday > today { birthday } else { none }
 }
 
-fn birthday_out_of_range(record: Sheet) -> Date? {
-  (born, oldest) = (record.child.details.born, try record.activity.terms.age_range.oldest)
+fn birthday_out_of_range(sheet: Sheet) -> Date? {
+  (born, oldest) = (sheet.child.details.born, try sheet.activity.terms.age_range.oldest)
   birthday = try birthday_in(born, Int(born.year) + oldest + 1)
-  if record.activity.days_from(birthday).is_empty() { none } else { birthday }
+  if sheet.activity.days_from(birthday).is_empty() { none } else { birthday }
 }
 
 fn has_a_say(seat: Seat, sessions: [Standing]) -> Bool {
   sessions.any(session => is_needed(seat, session.stage))
 }
 
-fn question_for(record: Sheet, viewer: Viewer, seat: Seat) -> Question {
+fn question_for(sheet: Sheet, viewer: Viewer, seat: Seat) -> Question {
   Question {
-    activity_id: record.activity.id,
-    child_id: record.child.id,
-    terms: record.activity.terms,
-    my_choice: record.word_of(viewer.id, seat).choice(),
-    times_answered: record.times_answered_by(viewer.id),
+    activity_id: sheet.activity.id,
+    child_id: sheet.child.id,
+    terms: sheet.activity.terms,
+    my_choice: sheet.word_of(viewer.id, seat).choice(),
+    times_answered: sheet.times_answered_by(viewer.id),
   }
 }
 
@@ -179,23 +179,23 @@ export mutation give(edit db: State, edit tx: Tx, seen: Seen<Question>, choice: 
 
   viewer = access.writer(db, tx)
   Question { activity_id, child_id, .. } = seen.value
-  record =
+  sheet =
     Sheet(db, viewer, access.child(db, viewer, child_id), access.activity(db, viewer, activity_id))
   seat = access.seat_to_answer_in(db, viewer, child_id)
-  check_has_a_say(db, record, seat, viewer.today)
+  check_has_a_say(db, sheet, seat, viewer.today)
 
-  seen.check_unchanged(question_for(record, viewer, seat))
+  seen.check_unchanged(question_for(sheet, viewer, seat))
   answer = Answer { account_id: tx.user_id, seat, choice, at: tx.now, day: viewer.today }
   db.answers.insert((activity_id, child_id, tx.new_id()), Private(child_id, answer))
 }
 
-fn check_has_a_say(db: State, record: Sheet, seat: Seat, today: Date) {
-  (name, sessions) = (record.child.details.name, record.coming(db))
-  if record.child.membership is not :member(_) {
+fn check_has_a_say(db: State, sheet: Sheet, seat: Seat, today: Date) {
+  (name, sessions) = (sheet.child.details.name, sheet.coming(db))
+  if sheet.child.membership is not :member(_) {
     fail calls.invalid("{name} isn't in the club at the moment.")
   }
 
-  if record.activity.days_from(today).is_empty() { fail calls.invalid("That activity is over.") }
+  if sheet.activity.days_from(today).is_empty() { fail calls.invalid("That activity is over.") }
   if sessions.is_empty() {
     fail calls.invalid("{name} is outside this activity's age range for every session that's left.")
   }

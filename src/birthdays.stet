@@ -153,14 +153,14 @@ fn effect_of(
 
   next_session = try activity.sessions_from(birthday)
     .first_where(day => activity.terms.age_range.has(age_on(subject.details.born, day)))
-  record = Sheet(db, viewer, subject, activity)
-  was = record.standing_on(db, try birthday.plus_days(-1)).status
-  if record.standing_on(db, birthday).status == was { return none }
+  sheet = Sheet(db, viewer, subject, activity)
+  was = sheet.standing_on(db, try birthday.plus_days(-1)).status
+  if sheet.standing_on(db, birthday).status == was { return none }
   Effect {
     activity_id: activity.id,
     title: activity.terms.title,
     was,
-    becomes: record.standing_on(db, next_session),
+    becomes: sheet.standing_on(db, next_session),
   }
 }
 

@@ -60,7 +60,7 @@ fn unblocks_own_child(db: State, viewer: Viewer, club_ages: Ages) -> Bool {
     facts.keeps_own_blocks(db, viewer.id, club_ages, viewer.today)
   }
 
-  own_sheets(db, viewer).any(record => record.is_unblocked_by(db, club_ages))
+  own_sheets(db, viewer).any(sheet => sheet.is_unblocked_by(db, club_ages))
 }
 
 fn unskips_own_child(db: State, viewer: Viewer, club_ages: Ages) -> Bool {
@@ -68,7 +68,7 @@ fn unskips_own_child(db: State, viewer: Viewer, club_ages: Ages) -> Bool {
     facts.keeps_own_skips(db, viewer.id, club_ages, viewer.today)
   }
 
-  own_sheets(db, viewer).any(record => record.is_unskipped_by(db, club_ages))
+  own_sheets(db, viewer).any(sheet => sheet.is_unskipped_by(db, club_ages))
 }
 
 // One for each of the viewer's own children and each activity.
@@ -76,10 +76,10 @@ fn own_sheets(db: State, viewer: Viewer) -> List<Sheet> {
   claim if succeeds and viewer.is_leader {
     every it: Occasion {
       if it.is_coming_for(db, viewer.id, viewer.today) {
-        any record in result {
-          record.is_from(db, viewer.today)
-            and record.activity.terms.schedule.runs_on(it.day)
-            and identical(record.occasion(it.day), it)
+        any sheet in result {
+          sheet.is_from(db, viewer.today)
+            and sheet.activity.terms.schedule.runs_on(it.day)
+            and identical(sheet.occasion(it.day), it)
         }
       }
     }

@@ -43,9 +43,9 @@ fn leader_on(day: Int) -> Tx {
 // Maya's status on March 3 and March 10, as it's seen on March 5.
 fn statuses(db: State) -> List<Status> {
   viewer = access.writer(db, leader_on(5))
-  record =
+  sheet =
     Sheet(db, viewer, access.child(db, viewer, "maya"), access.activity(db, viewer, "climbing"))
-  [3, 10].map(day => record.standing_on(db, march(day)).status)
+  [3, 10].map(day => sheet.standing_on(db, march(day)).status)
 }
 
 test "a day that a time zone once reopened keeps the no that it ended with" {

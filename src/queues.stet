@@ -164,13 +164,13 @@ fn settled_on(db: State, queue: Queue, places: Places, sheets: [Sheet], day: Dat
   claim if are_sound(sheets, db) { is_requeued(result, queue, db, sheets, day) }
 
   var leaving = List<Text>(), ready = List<Text>()
-  for done, record in sheets {
+  for done, sheet in sheets {
     invariant if are_sound(sheets, db) { are_sorted_out(leaving, ready, db, sheets[..done], day) }
 
-    if record.belongs_in_queue_on(db, day) {
-      ready.push(record.child.id)
+    if sheet.belongs_in_queue_on(db, day) {
+      ready.push(sheet.child.id)
     } else {
-      leaving.push(record.child.id)
+      leaving.push(sheet.child.id)
     }
   }
 

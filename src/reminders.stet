@@ -15,7 +15,7 @@ export mutation send(_: Staff, edit db: State, edit tx: Tx, activity_id: Text) -
     fail calls.invalid("A reminder about this has already gone out today.")
   }
 
-  people = Set.of(sheets_for(db, viewer, activity).flat_map(record => awaited(db, record)))
+  people = Set.of(sheets_for(db, viewer, activity).flat_map(sheet => awaited(db, sheet)))
   var sent = 0
   for id in people {
     if tx.members.get(id)?.disabled != false { continue }
@@ -34,8 +34,8 @@ export mutation send(_: Staff, edit db: State, edit tx: Tx, activity_id: Text) -
 
 // Nobody is chased about a session that's canceled or skipped, or that someone else has already
 // blocked.
-fn awaited(db: State, record: Sheet) -> List<Text> {
-  sessions = record.coming(db).filter(it => not record.activity.canceled.has(it.day))
-  family = db.family_of(record.child.id)
+fn awaited(db: State, sheet: Sheet) -> List<Text> {
+  sessions = sheet.coming(db).filter(it => not sheet.activity.canceled.has(it.day))
+  family = db.family_of(sheet.child.id)
   family.filter(((_, seat)) => sessions.any(it => it.waits_for(seat))).map(((id, _)) => id)
 }

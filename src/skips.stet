@@ -13,12 +13,12 @@ import ./sheet { Sheet }
 import ./state { SkipEntry, SkipLog, State }
 
 // One for each of these sessions that this account has a say in.
-pub fn plans_for(record: Sheet, account_id: Str, seat: Seat, sessions: [Standing]) -> List<Plan> {
-  sessions.filter(it => is_needed(seat, it.stage)).map(it => plan_for(record, account_id, seat, it))
+pub fn plans_for(sheet: Sheet, account_id: Str, seat: Seat, sessions: [Standing]) -> List<Plan> {
+  sessions.filter(it => is_needed(seat, it.stage)).map(it => plan_for(sheet, account_id, seat, it))
 }
 
-fn plan_for(record: Sheet, account_id: Text, seat: Seat, session: Standing) -> Plan {
-  log = record.log_on(session.day)
+fn plan_for(sheet: Sheet, account_id: Text, seat: Seat, session: Standing) -> Plan {
+  log = sheet.log_on(session.day)
   Plan {
     day: session.day,
     next_move: if log.standing_skips().has((account_id, seat)) { :undo } else { :skip },
@@ -71,13 +71,13 @@ export mutation make(
   claim if succeeds { may_move(old db, old tx.user_id, session_key, today) }
 
   (viewer, day) = (access.writer(db, tx), seen.value.day)
-  record =
+  sheet =
     Sheet(db, viewer, access.child(db, viewer, child_id), access.activity(db, viewer, activity_id))
   seat = access.seat_to_answer_in(db, viewer, child_id)
-  check_is_coming_session(db, record, day)
-  session = record.standing_on(db, day)
-  check_has_a_say(seat, session, record.child.details.name)
-  plan = plan_for(record, tx.user_id, seat, session)
+  check_is_coming_session(db, sheet, day)
+  session = sheet.standing_on(db, day)
+  check_has_a_say(seat, session, sheet.child.details.name)
+  plan = plan_for(sheet, tx.user_id, seat, session)
   if seen.value.next_move is :undo and plan.next_move is :skip and session.skipped_by is not none {
     fail calls.forbidden("Only the person who made a skip can undo it.")
   }
@@ -89,10 +89,10 @@ export mutation make(
     seat,
     move: seen.value.next_move,
     at: tx.now,
-    title: record.activity.terms.title,
+    title: sheet.activity.terms.title,
   }
 
-  earlier = record.log_on(day)
+  earlier = sheet.log_on(day)
   log = earlier.plus(entry)
   spec (entries, standing) = (log.entries, log.standing_skips())
   prove identical(entries[..entries.size - 1], earlier.entries)
@@ -123,21 +123,21 @@ spec fn may_move(db: State, account_id: Str, key: (Text, Text, Date), today: Dat
     }
 }
 
-fn check_is_coming_session(db: State, record: Sheet, day: Date) {
-  name = record.child.details.name
-  if not record.activity.terms.schedule.days().has(day) {
+fn check_is_coming_session(db: State, sheet: Sheet, day: Date) {
+  name = sheet.child.details.name
+  if not sheet.activity.terms.schedule.days().has(day) {
     fail calls.invalid("This activity has no session on that date.")
   }
 
-  if day < record.today {
+  if day < sheet.today {
     fail calls.invalid("That session's date has already passed.")
   }
 
-  if record.child.membership is not :member(_) {
+  if sheet.child.membership is not :member(_) {
     fail calls.invalid("{name} isn't in the club at the moment.")
   }
 
-  if not record.is_on_register(db, day) {
+  if not sheet.is_on_register(db, day) {
     fail calls.invalid("{name} is outside this activity's age range on that date.")
   }
 }

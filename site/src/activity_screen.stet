@@ -29,7 +29,7 @@ view ActivityScreen(id: Text) at "/activities/{id}" in Shell {
     </hgroup>
     if @me.is_leader { <ActivityMenu activity={@activity} today={@me.today}/> }
   </header>
-  for sheet in @own_forms key sheet.child_id { <ConsentForm sheet={sheet}/> }
+  for form in @own_forms key form.child_id { <ConsentForm form={form}/> }
 
   // A consent form already has the description and the notice.
   if @own_forms.is_empty() {

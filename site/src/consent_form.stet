@@ -13,66 +13,66 @@ import ./stages { stage_name }
 import ./status { NotComingBadge, StatusBadge }
 import ./summary { summary_of }
 
-pub fn needs_my_answer(sheet: Form) -> Bool {
-  seat = sheet.seat else return false
-  sheet.sessions.any(session => session.waits_for(seat))
+pub fn needs_my_answer(form: Form) -> Bool {
+  seat = form.seat else return false
+  form.sessions.any(session => session.waits_for(seat))
 }
 
-pub view ConsentForm(sheet: Form) {
-  live terms = sheet.activity.terms
+pub view ConsentForm(form: Form) {
+  live terms = form.activity.terms
 
-  <article class="card consent-form" class.needs-me={needs_my_answer(sheet)}>
+  <article class="card consent-form" class.needs-me={needs_my_answer(form)}>
     <header>
-      if (sheet.sessions.first()?.day else sheet.canceled_sessions.first()?.day) is some(next) {
+      if (form.sessions.first()?.day else form.canceled_sessions.first()?.day) is some(next) {
         <DateLeaf day={next}/>
       }
       <div>
         <h3>
-          <a class="quiet" href="/activities/{sheet.activity.id}">{@terms.title}</a>
-          <span class="muted">" for {sheet.child_name}"</span>
+          <a class="quiet" href="/activities/{form.activity.id}">{@terms.title}</a>
+          <span class="muted">" for {form.child_name}"</span>
         </h3>
-        <p class="muted">{summary_of(sheet.activity)}</p>
+        <p class="muted">{summary_of(form.activity)}</p>
       </div>
-      if sheet.sessions.is_empty() { <span class="badge">"Canceled"</span> }
+      if form.sessions.is_empty() { <span class="badge">"Canceled"</span> }
     </header>
     if not @terms.description.is_blank() { <p class="prose">{@terms.description}</p> }
-    if not sheet.activity.notice.is_blank() {
-      <p class="prose"><b>"Notice: "</b>{sheet.activity.notice}</p>
+    if not form.activity.notice.is_blank() {
+      <p class="prose"><b>"Notice: "</b>{form.activity.notice}</p>
     }
-    if not sheet.activity.canceled.is_empty() {
-      <p><b>"Canceled: "</b>{sheet.activity.canceled.map(short_date).join(", ")}</p>
+    if not form.activity.canceled.is_empty() {
+      <p><b>"Canceled: "</b>{form.activity.canceled.map(short_date).join(", ")}</p>
     }
-    if sheet.enters_range is some(day) {
+    if form.enters_range is some(day) {
       <p class="range-birthday">
         <Icon name={icons.cake}/>
-        "{sheet.child_name}'s birthday on {locale.date(day)} brings them into the age range."
+        "{form.child_name}'s birthday on {locale.date(day)} brings them into the age range."
       </p>
     }
-    if sheet.leaves_range is some(day) {
+    if form.leaves_range is some(day) {
       <p class="range-birthday">
         <Icon name={icons.cake}/>
-        "{sheet.child_name}'s birthday on {locale.date(day)} takes them out of the age range."
+        "{form.child_name}'s birthday on {locale.date(day)} takes them out of the age range."
       </p>
     }
-    <PeriodList sessions={sheet.sessions}/>
-    <SkippedList sheet={sheet}/>
-    <SkipButton sheet={sheet}/>
-    if sheet.activity.places is not none and not sheet.canceled_sessions.is_empty() {
+    <PeriodList sessions={form.sessions}/>
+    <SkippedList form={form}/>
+    <SkipButton form={form}/>
+    if form.activity.places is not none and not form.canceled_sessions.is_empty() {
       <p class="if-restored">
         <b>"If restored: "</b>
-        {sheet.canceled_sessions.map(if_restored).join("; ")}
+        {form.canceled_sessions.map(if_restored).join("; ")}
       </p>
     }
-    if sheet.needs_account {
+    if form.needs_account {
       <p>
-        "{sheet.child_name} needs an account to answer. "
-        <a href="/children/{sheet.child_id}">"Invite them"</a>
+        "{form.child_name} needs an account to answer. "
+        <a href="/children/{form.child_id}">"Invite them"</a>
       </p>
     }
-    match (sheet.seat, sheet.question) {
-      (some(seat), some(question)) => <AnswerButtons sheet={sheet} seat={seat} question={question}/>
+    match (form.seat, form.question) {
+      (some(seat), some(question)) => <AnswerButtons form={form} seat={seat} question={question}/>
       (some(:parent), none) => <footer class="muted">
-        "{sheet.child_name} decides this one alone."
+        "{form.child_name} decides this one alone."
       </footer>
       (some(:young_person), none) => <footer class="muted">"A parent decides this one."</footer>
       (none, _) => {}
@@ -184,8 +184,8 @@ view PeriodRow(period: Period, skipped: List<Date>, is_folded: Bool) {
 }
 
 // This has a skip that a no has overtaken too, so that it can still be undone.
-view SkippedList(sheet: Form) {
-  live skipped = (sheet.sessions + sheet.canceled_sessions)
+view SkippedList(form: Form) {
+  live skipped = (form.sessions + form.canceled_sessions)
     .filter(it => it.skipped_by is not none)
     .sorted_by(it => it.day)
   var shows_all = false
@@ -193,24 +193,20 @@ view SkippedList(sheet: Form) {
   if @skipped.is_empty() { return }
   <ol class="skipped">
     for i, session in @skipped key session.day.day_number() {
-      <SkippedRow
-        sheet={sheet}
-        session={session}
-        is_folded={not @shows_all and i >= shown_at_first}
-      />
+      <SkippedRow form={form} session={session} is_folded={not @shows_all and i >= shown_at_first}/>
     }
   </ol>
   <FoldButton folded={@skipped.size - shown_at_first} noun="skip" shows_all={edit @shows_all}/>
 }
 
-view SkippedRow(sheet: Form, session: Standing, is_folded: Bool) {
+view SkippedRow(form: Form, session: Standing, is_folded: Bool) {
   names = session.skipped_by else return
 
   <li class.folded={is_folded}>
     <b>{short_date(session.day)}</b>
     <small>
       "Skipped by {names}"
-      if sheet.activity.canceled.has(session.day) { " · Canceled" }
+      if form.activity.canceled.has(session.day) { " · Canceled" }
       if session.spot is :outside(_) { " · {prospect(session.spot)}" }
     </small>
     if session.is_not_coming() {
@@ -218,14 +214,13 @@ view SkippedRow(sheet: Form, session: Standing, is_folded: Bool) {
     } else {
       <StatusBadge status={session.status} reserve={none}/>
     }
-    if sheet.plans.first_where(it => it.day == session.day and it.next_move is :undo)
-        is some(plan) {
-      <UndoButton sheet={sheet} plan={plan}/>
+    if form.plans.first_where(it => it.day == session.day and it.next_move is :undo) is some(plan) {
+      <UndoButton form={form} plan={plan}/>
     }
   </li>
 }
 
-view AnswerButtons(sheet: Form, seat: Seat, question: Question) {
+view AnswerButtons(form: Form, seat: Seat, question: Question) {
   live decision = calls.deciding_on(question)
   var last_pressed: Choice? = none
 
@@ -253,17 +248,17 @@ view AnswerButtons(sheet: Form, seat: Seat, question: Question) {
           "What's your answer?"
         }
       </b>
-      if sheet.ended_by is some(cause) {
-        " Your earlier yes ended when {describe(cause, sheet.child_name)}."
+      if form.ended_by is some(cause) {
+        " Your earlier yes ended when {describe(cause, form.child_name)}."
       }
-      if reach_of(seat, sheet.sessions) is some(note) { <span class="muted">" {note}"</span> }
+      if reach_of(seat, form.sessions) is some(note) { <span class="muted">" {note}"</span> }
     </p>
     // A button is faded if it has `aria-busy` at all, so an idle one mustn't have it as false.
     <div class="choices">
       for choice in Choice.all {
         <button
           class="choice-{choice.name}"
-          aria-label="Say {choice.name} to {question.terms.title} for {sheet.child_name}"
+          aria-label="Say {choice.name} to {question.terms.title} for {form.child_name}"
           aria-pressed={question.my_choice == choice}
           aria-busy={if send.running and @last_pressed == choice { true }}
           on.click={

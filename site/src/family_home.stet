@@ -43,7 +43,7 @@ pub view FormList(forms: List<Form>) {
     if forms.is_empty() {
       <p class="empty">"There's nothing to answer at the moment."</p>
     }
-    for sheet in forms key "{sheet.activity.id} {sheet.child_id}" { <ConsentForm sheet={sheet}/> }
+    for form in forms key "{form.activity.id} {form.child_id}" { <ConsentForm form={form}/> }
   </section>
 }
 
