@@ -181,7 +181,8 @@ pub fn may_cancel(db: State, viewer: Viewer, child_id: Str, invitation: Invitati
 }
 
 // A disabled account can't say no. So a leader mustn't disable anyone who is in one of their own
-// families, or has an open invitation to one.
+// families, or has been invited to one. An invitation counts until it expires, even if it has
+// ended.
 pub fn may_disable(db: State, leader_id: Str, account_id: Str, now: Moment) -> Bool {
   claim result == every child_id: Text {
     if db.ties.has((child_id, leader_id)) { not is_in_or_invited(db, child_id, account_id, now) }

@@ -1,16 +1,138 @@
-// An invitation that has ended stays ended.
-import server/scenarios
+import test_tabs { css }
+import server/scenarios { checkpoint, last_as_reply, wait }
+import ../share/child { Details }
 import ../share/consent { Seat }
 import ./account { joined, signed_in }
 import ./children
 import ./family
-import ./helpers/actions { accepting, enrolled, inviting, made_leader, set_disabled }
+import ./helpers/actions {
+  accepting, enrolled, inviting, linked, made_leader, registered, set_disabled, unlinking,
+}
 import ./helpers/clubs { set_up }
-import ./helpers/readings { invitees_of }
-import ./helpers/samples { ivy }
+import ./helpers/readings { invitees_of, own_child }
+import ./helpers/samples { ivy, maya }
 import ./main { play, skip_days }
 import ./people { id_of, invited }
 import ./roles { Role }
+
+// ## Sending and accepting
+
+test "an invitation is mailed, and only its address can accept it, in any case" with scenarios {
+  play(() => {
+    (ann, own, mal) = (joined("ann"), joined("maya"), joined("mal"))
+    (id, since) = (enrolled(ann, maya()), checkpoint())
+    ann.send(inviting(id, :young_person, "MAYA"))
+    wait(20s)
+    expect last_as_reply(since.outgoing_calls("MAIL maya@example.com"))
+      .contains("ann has invited you")
+    expect mal.send(accepting(own)) fails e and e.kind is :not_found
+    expect own.send(Server.children.profile(id)) fails e and e.kind is :not_found
+    own.send(accepting(own))
+    expect own.send(Server.children.profile(id)).child.details == maya()
+  })
+}
+
+test "nobody is invited to a pending child, or by a stranger" with scenarios {
+  play(() => {
+    ann = joined("ann")
+    call = inviting(registered(ann, maya()).id, :parent, "bo")
+    expect ann.send(call) fails e and e.kind is :forbidden
+    expect joined("mal").send(call) fails e and e.kind is :not_found
+  })
+}
+
+test "a parent can't flood an address by inviting it over and over" with scenarios {
+  play(() => {
+    ann = joined("ann")
+    (id, since) = (enrolled(ann, maya()), checkpoint())
+    for _ in 0..60 {
+      _ = ann.post_call(inviting(id, :parent, "bo"))
+      _ = ann.post_call(Server.family.cancel_invitation(id, "bo@example.com"))
+    }
+
+    wait(5m)
+    expect since.outgoing_calls("MAIL bo@example.com").size == 50
+  })
+}
+
+test "a parent can send all of ten children's invitations in a day, and a leader more"
+    with scenarios {
+  play(() => {
+    (ann, leader) = (joined("ann"), signed_in("admin"))
+    is_leader = each(false, true)
+    sender = if is_leader { copy leader } else { copy ann }
+    for number in 1..=10 {
+      id = enrolled(ann, Details { ..maya(), name: "Child {number}" })
+      for relative in 1..=5 { sender.send(inviting(id, :parent, "relative-{relative}")) }
+    }
+
+    one_more = inviting(enrolled(ann, maya()), :young_person, "maya")
+    if not is_leader {
+      expect ann.send(one_more) fails e and e.message.contains("too many invitations")
+      bo = joined("bo")
+      expect bo.send(inviting(enrolled(bo, maya()), :parent, "cy")) succeeds
+      wait(24h)
+    }
+
+    expect sender.send(one_more) succeeds
+  })
+}
+
+// ## Ending
+
+test "a leader's invitation ends if they join that family as its young person" with scenarios {
+  play(() => {
+    (ann, (own, _), friend) = (joined("ann"), invited("own", :leader), joined("friend"))
+    id = enrolled(ann, maya())
+    own.send(inviting(id, :parent, "friend"))
+    call = accepting(friend)
+    ann.send(inviting(id, :young_person, "own"))
+    own.send(accepting(own))
+    expect friend.send(call) fails e and e.message.contains("no longer open")
+  })
+}
+
+test "however an invitation ends, it isn't offered or taken, and doesn't hold up another"
+    with scenarios {
+  play(() => {
+    ((ann, ann_id), (lee, lee_id)) = (invited("ann"), invited("lee", :leader))
+    (id, bo, admin) = (enrolled(ann, maya()), joined("bo"), signed_in("admin"))
+    _ = linked(ann, id, :parent, "cy")
+    ending = each("canceled", "declined", "old", "unlinked", "disabled", "demoted", "left")
+    (sender, seat) = (if ending == "demoted" { copy lee } else { copy ann }, each(Seat.all))
+    sender.send(inviting(id, seat, "bo"))
+    call = accepting(bo)
+    match ending {
+      "canceled" => ann.send(Server.family.cancel_invitation(id, "bo@example.com"))
+      "declined" => bo.send(Server.family.decline(id))
+      "old" => skip_days(15)
+      "unlinked" => admin.send(unlinking(id, "ann"))
+      "disabled" => admin.send(Server.people.set_disabled(ann_id, true))
+      "demoted" => admin.send(Server.people.set_role(lee_id, :member))
+      else => admin.send(Server.children.mark_as_left(Seen.of(own_child(ann, id))))
+    }
+
+    expect signed_in("bo").send(call) fails e and e.message.contains("no longer open")
+    expect bo.send(Server.family.offers()).is_empty()
+
+    if ending == "left" {
+      admin.send(Server.children.admit(Seen.of(own_child(ann, id))))
+    }
+
+    expect signed_in("cy").send(inviting(id, seat, each("bo", "di"))) succeeds
+  })
+}
+
+test "a child whose invitation has stopped working can be invited again" with scenarios {
+  play(() => {
+    (ann, own, (lee, lee_id)) = (joined("ann"), joined("own"), invited("lee", :leader))
+    id = enrolled(ann, maya())
+    lee.send(inviting(id, :young_person, "own"))
+    signed_in("admin").send(Server.people.set_role(lee_id, :member))
+    expect ann.send(inviting(id, :young_person, "own")) succeeds
+    expect own.send(accepting(own)) succeeds
+  })
+}
 
 test "enabling an account doesn't revive the invitations that were replaced" with scenarios {
   play(() => {
@@ -64,6 +186,23 @@ test "an ended invitation keeps a leader in the family from disabling its invite
     skip_days(1)
     expect invitees_of(id, true) == "" and invitees_of(id, false) == ""
     expect signed_in("ann").send(disabling) succeeds
+  })
+}
+
+test "a family sees that an invitation has stopped working, and sends another"
+    with scenarios, test_tabs {
+  play(() => {
+    (ann, (lee, lee_id)) = (joined("ann"), invited("lee", :leader))
+    id = enrolled(ann, maya())
+    lee.send(inviting(id, :young_person, "maya"))
+    tab = ann.open_tab("/children/{id}")
+    signed_in("admin").send(Server.people.set_disabled(lee_id, true))
+    wait(5s)
+    expect tab.is_visible("Young person · needs a new invitation")
+    tab.click("Invite Maya")
+    tab.type("Their email", "maya@example.com")
+    tab.click("Send invitation")
+    expect tab.texts(css(".family small")) == ["Parent · ann@example.com", "Young person · invited"]
   })
 }
 

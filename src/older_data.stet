@@ -10,7 +10,6 @@ import server/rules
 import ../share/consent { Seat }
 import ./access
 import ./family
-import ./invitations
 import ./people
 import ./state { database, Ending, Invitation, SkipLog, State }
 
@@ -36,7 +35,7 @@ fn end_earlier_invitations() {
 
   database.change(rules.no_caller(), (db, tx) => {
     keys = unrecorded_endings(db, tx.members, tx.now)
-    invitations.end(edit db.invitations, keys)
+    family.end_invitations(edit db.invitations, keys)
   })
 }
 
@@ -50,7 +49,7 @@ fn unrecorded_endings(db: State, everyone: Members, now: Moment) -> List<(Text, 
     has_room =
       newer.size < family.max_invitations and not (it.seat is :young_person and newer.has(it.seat))
     if has_room
-        and not invitations.has_lapsed(db, everyone, key.0, it)
+        and not family.has_lapsed(db, everyone, key.0, it)
         and not was_sender_disabled_since(db, key.0, it) {
       newer.push(it.seat)
     } else {

@@ -15,7 +15,7 @@ import ../share/queue { Places, Queue }
 import ../share/skipping { Move }
 import ../share/terms { Paragraph, Terms }
 import ./facts
-import ./invitations
+import ./family
 import ./promotions
 import ./proofs/past_days
 import ./proofs/skips
@@ -317,7 +317,7 @@ pub State is saved_state.Stored {
 
   // This is part of every change, and comes just before the rules.
   fn add_to_change(before: State, edit after: State, edit tx: Tx) {
-    after.invitations = invitations.settled(after, tx)
+    after.invitations = family.settled_invitations(after, tx)
     after.queues = queues.settled(before, after, tx.now)
     promotions.announce(before, after, edit tx)
   }
