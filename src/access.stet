@@ -19,12 +19,12 @@ pub fn viewer(db: State, user: User, now: Moment) -> Viewer {
   claim result.id == user.id and result.is_leader == (user.role >= Role.leader.rank())
   claim result.today == db.today(now)
 
-  Viewer { id: user.id, is_leader: user.role >= Role.leader.rank(), today: db.today(now) }
+  Viewer { id: user.id, is_leader: roles.is_leader(user.role), today: db.today(now) }
 }
 
 // The same for a mutation, whose rules go by its transaction.
 pub fn writer(db: State, tx: Tx) -> Viewer {
-  Viewer { id: tx.user_id, is_leader: tx.role >= Role.leader.rank(), today: db.today(tx.now) }
+  Viewer { id: tx.user_id, is_leader: roles.is_leader(tx.role), today: db.today(tx.now) }
 }
 
 // The queues take every family into account, whoever made the change, and so does an upgrade. A
@@ -33,13 +33,18 @@ pub fn registrar(db: State, now: Moment) -> Viewer {
   Viewer { id: "", is_leader: true, today: db.today(now) }
 }
 
+// A leader sees every child, and anyone else just those in their own family.
+fn may_see(db: State, viewer: Viewer, child_id: Str) -> Bool {
+  viewer.is_leader or db.seat_of(child_id, viewer.id) is not none
+}
+
 // Each private row's owner is a child. This is the only way for a query to look inside one.
 pub fn open<T>(db: State, viewer: Viewer, stored: Private<T>) -> read T? {
   from stored
 
   claim (result is not none) == (viewer.is_leader or db.ties.has((stored.owner, viewer.id)))
 
-  if not viewer.is_leader and db.seat_of(stored.owner, viewer.id) is none { return none }
+  if not may_see(db, viewer, stored.owner) { return none }
   stored.read(private_rows.read_as(stored.owner))
 }
 
@@ -104,7 +109,7 @@ pub data FormerRecord {
 pub fn former_records(db: State, viewer: Viewer, child_id: Str) -> List<FormerRecord> {
   claim if facts.may_see(db, viewer, child_id) { facts.are_former_records(result, db, child_id) }
 
-  if not viewer.is_leader and db.seat_of(child_id, viewer.id) is none { return [] }
+  if not may_see(db, viewer, child_id) { return [] }
   db.amendments.keys_in(:under(child_id)).map(key => former_record_at(db, viewer, key))
 }
 
@@ -158,7 +163,7 @@ pub fn may_invite(db: State, child_id: Str, account_id: Str, is_leader: Bool) ->
 }
 
 // A leader may have the whole club to invite in one day.
-pub fn may_mail_freely(user: User) -> Bool { user.role >= Role.leader.rank() }
+pub fn may_mail_freely(user: User) -> Bool { roles.is_leader(user.role) }
 
 // Returns why the viewer may not invite someone to this child's family, or none if they may.
 pub fn invitation_refusal(db: State, viewer: Viewer, saved: Child) -> Text? {
@@ -273,7 +278,7 @@ pub fn answers(db: State, viewer: Viewer, activity_id: Str, child_id: Str) -> Li
     facts.are_saved_answers(result, db, activity_id, child_id)
   }
 
-  if not viewer.is_leader and db.seat_of(child_id, viewer.id) is none { return [] }
+  if not may_see(db, viewer, child_id) { return [] }
   db.answers.keys_in(:under((activity_id, child_id)))
     .map(key => (key.2, answer_at(db, viewer, key)))
 }
@@ -314,7 +319,7 @@ pub fn skips(db: State, viewer: Viewer, activity_id: Str, child_id: Str) -> Map<
     facts.are_saved_skips(result, db, activity_id, child_id)
   }
 
-  if not viewer.is_leader and db.seat_of(child_id, viewer.id) is none { return Map() }
+  if not may_see(db, viewer, child_id) { return Map() }
   keys = db.skips.keys_in(:under((child_id, activity_id)))
   var logs = Map<Date, SkipLog>()
   for done, key in keys {
@@ -334,7 +339,7 @@ pub fn skips(db: State, viewer: Viewer, activity_id: Str, child_id: Str) -> Map<
 
 // Each skip and undo for a child, with its session's date, even if the activity has been deleted.
 pub fn all_skips(db: State, viewer: Viewer, child_id: Str) -> List<(Date, SkipEntry)> {
-  if not viewer.is_leader and db.seat_of(child_id, viewer.id) is none { return [] }
+  if not may_see(db, viewer, child_id) { return [] }
   db.skips.keys_in(:under(child_id))
     .flat_map(key => skip_log_at(db, viewer, key).entries.map(entry => (key.2, copy entry)))
 }

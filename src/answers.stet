@@ -11,6 +11,7 @@ import ../share/skipping { Plan }
 import ../share/standing { Standing }
 import ../share/terms { Terms }
 import ./access { Viewer }
+import ./children
 import ./facts { Occasion }
 import ./sheet { Sheet }
 import ./skips
@@ -190,11 +191,8 @@ export mutation give(edit db: State, edit tx: Tx, seen: Seen<Question>, choice: 
 }
 
 fn check_has_a_say(db: State, sheet: Sheet, seat: Seat, today: Date) {
+  children.check_is_in_club(sheet.child)
   (name, sessions) = (sheet.child.details.name, sheet.coming(db))
-  if sheet.child.membership is not :member(_) {
-    fail calls.invalid("{name} isn't in the club at the moment.")
-  }
-
   if sheet.activity.days_from(today).is_empty() { fail calls.invalid("That activity is over.") }
   if sessions.is_empty() {
     fail calls.invalid("{name} is outside this activity's age range for every session that's left.")

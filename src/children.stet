@@ -122,6 +122,13 @@ export mutation admit(_: Staff, edit db: State, edit tx: Tx, seen: Seen<Child>) 
   }
 }
 
+// Nobody answers or skips for a child who is pending or has left.
+pub fn check_is_in_club(subject: Child) {
+  if subject.membership is not :member(_) {
+    fail calls.invalid("{subject.details.name} isn't in the club at the moment.")
+  }
+}
+
 // Takes a child off the register from today. Earlier days keep them. Their yeses and invitations
 // end.
 export mutation mark_as_left(_: Staff, edit db: State, edit tx: Tx, seen: Seen<Child>) {

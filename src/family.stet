@@ -11,7 +11,7 @@ import ../share/consent { Seat }
 import ./access { Viewer }
 import ./letters { Letter }
 import ./older_data
-import ./roles { Role }
+import ./roles
 import ./state { Ending, Invitation, InvitationIndexes, State }
 
 pub data Relative { key id: Text, name: Text, email: Text, seat: Seat }

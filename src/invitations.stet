@@ -193,7 +193,7 @@ pub fn settled_invitations(db: State, tx: Tx) -> Invitations {
 // The sender is always found, since an account that has been used is never removed.
 pub fn has_lapsed(db: State, everyone: Members, child_id: Str, invitation: Invitation) -> Bool {
   sender = everyone.get(invitation.sender_id) else return false
-  is_leader = sender.role >= Role.leader.rank()
+  is_leader = roles.is_leader(sender.role)
   sender.disabled or not access.may_invite(db, child_id, invitation.sender_id, is_leader)
 }
 

@@ -133,13 +133,7 @@ export mutation set_canceled(
   for done, day in days {
     invariant every earlier in days[..done] { earlier >= viewer.today }
 
-    if not sessions.has(day) {
-      fail calls.invalid("This activity has no session on that date.")
-    }
-
-    if day < viewer.today {
-      fail calls.invalid("That session's date has already passed.")
-    }
+    check_is_coming(day, sessions, viewer.today)
   }
 
   canceled =
@@ -153,6 +147,17 @@ export mutation set_canceled(
     if day < viewer.today {
       facts.goes_ahead(db, id, day) == facts.goes_ahead(old db, id, day)
     }
+  }
+}
+
+// Refuses a day that isn't one of an activity's sessions, or that has passed.
+pub fn check_is_coming(day: Date, sessions: [Date], today: Date) {
+  if not sessions.has(day) {
+    fail calls.invalid("This activity has no session on that date.")
+  }
+
+  if day < today {
+    fail calls.invalid("That session's date has already passed.")
   }
 }
 

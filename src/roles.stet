@@ -16,6 +16,9 @@ pub fn with_rank(rank: Int) -> Role {
   Role.all.filter(role => role.rank() <= rank).max_by(role => role.rank()) else :member
 }
 
+// An admin is a leader too.
+pub fn is_leader(rank: Int) -> Bool { rank >= Role.leader.rank() }
+
 pub fn check_at_least(rank: Int, least: Role) {
   if rank < least.rank() { fail calls.forbidden("You aren't allowed to do that.") }
 }

@@ -8,7 +8,9 @@ import ../share/consent { Seat, is_needed }
 import ../share/skipping { Plan, Stake }
 import ../share/standing { Standing }
 import ./access
+import ./children
 import ./facts { Occasion }
+import ./planning
 import ./sheet { Sheet }
 import ./state { SkipEntry, SkipLog, State }
 
@@ -74,7 +76,7 @@ export mutation make(
   sheet =
     Sheet(db, viewer, access.child(db, viewer, child_id), access.activity(db, viewer, activity_id))
   seat = access.seat_to_answer_in(db, viewer, child_id)
-  check_is_coming_session(db, sheet, day)
+  check_is_expected_on(db, sheet, day)
   session = sheet.standing_on(db, day)
   check_has_a_say(seat, session, sheet.child.details.name)
   plan = plan_for(sheet, tx.user_id, seat, session)
@@ -123,21 +125,11 @@ spec fn may_move(db: State, account_id: Str, key: (Text, Text, Date), today: Dat
     }
 }
 
-fn check_is_coming_session(db: State, sheet: Sheet, day: Date) {
-  name = sheet.child.details.name
-  if not sheet.activity.terms.schedule.days().has(day) {
-    fail calls.invalid("This activity has no session on that date.")
-  }
-
-  if day < sheet.today {
-    fail calls.invalid("That session's date has already passed.")
-  }
-
-  if sheet.child.membership is not :member(_) {
-    fail calls.invalid("{name} isn't in the club at the moment.")
-  }
-
+fn check_is_expected_on(db: State, sheet: Sheet, day: Date) {
+  planning.check_is_coming(day, sheet.activity.terms.schedule.days(), sheet.today)
+  children.check_is_in_club(sheet.child)
   if not sheet.is_on_register(db, day) {
+    name = sheet.child.details.name
     fail calls.invalid("{name} is outside this activity's age range on that date.")
   }
 }
