@@ -8,13 +8,6 @@ fn is_outside_leader(before: State, tx: Tx, child_id: Str) -> Bool {
   is_leader(tx) and not before.ties.has((child_id, tx.user_id))
 }
 
-// A rule has to see every family's rows. The claim in main.stet keeps this from any other use.
-fn inside<T>(row: Private<T>) -> read T? {
-  from row
-
-  row.read(private_rows.read_as(row.owner))
-}
-
 // ## The club
 
 fn only_own_account(before: State, after: State, tx: Tx) -> Bool {
@@ -86,12 +79,6 @@ fn memberships_change_from_today(before: State, after: State, tx: Tx) -> Bool {
   })
 }
 
-// A child who has no row is on no register, just like one who is pending.
-pub fn membership_in(row: Private<Registration>?) -> Membership {
-  saved = row else return :pending
-  inside(saved)?.membership else :pending
-}
-
 fn ties_are_safe(before: State, after: State, tx: Tx) -> Bool {
   after.ties.all_changes(before.ties, (key, old_seat, new_seat) => {
     (child_id, account_id) = key
@@ -122,10 +109,6 @@ fn only_parents_and_leaders_invite(before: State, after: State, tx: Tx) -> Bool 
   })
 }
 
-pub fn is_ending(old_row: Invitation?, new_row: Invitation?) -> Bool {
-  old_row is some(it) and new_row == Invitation { ..it, has_ended: true }
-}
-
 // Until it expires, an invitation is only removed by its sender, its invitee or an outside leader.
 // Others may only replace one that has stopped working. An upgrade, which has no caller, may end
 // one.
@@ -142,14 +125,6 @@ fn open_invitations_are_safe(before: State, after: State, tx: Tx) -> Bool {
       or (new_row is not none and has_lapsed)
       or (tx.user_id == "" and is_ending(old_row, new_row))
   })
-}
-
-pub fn can_no_longer_invite(db: State, tx: Tx, child_id: Str, sender_id: Str) -> Bool {
-  sender = tx.members.get(sender_id) else return false
-  sender.disabled or match db.ties.get((child_id, sender_id)) {
-    some(seat) => seat is :young_person
-    none => sender.role < Role.leader.rank()
-  }
 }
 
 // No change leaves an invitation open that its sender couldn't send.
@@ -280,26 +255,12 @@ fn only_adds_own_skips(before: State, after: State, tx: Tx) -> Bool {
   })
 }
 
-pub fn has_skippers(row: Private<SkipLog>?) -> Bool {
-  row is some(saved) and inside(saved) is some(log) and log.skippers is not none
-}
-
-pub fn skip_entries_in(row: Private<SkipLog>?) -> List<SkipEntry> {
-  saved = row else return []
-  inside(saved)?.entries else []
-}
-
 fn others_skips_stay(before: State, after: State, tx: Tx) -> Bool {
   after.skips.all_changes(before.skips, (_, old_row, new_row) => {
     (was, now) = (standing_skips_in(old_row), standing_skips_in(new_row))
     was.all(it => it.0 == tx.user_id or now.has(it))
       and now.all(it => it.0 == tx.user_id or was.has(it))
   })
-}
-
-pub fn standing_skips_in(row: Private<SkipLog>?) -> List<(Text, Seat)> {
-  saved = row else return []
-  inside(saved)?.standing_skips() else []
 }
 
 fn past_skips_stay(before: State, after: State, tx: Tx) -> Bool {
