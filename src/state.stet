@@ -1,6 +1,8 @@
-// What the server saves, and the rules that it follows. Rows are held in memory, and each change is
-// synced to a log on disk before the reply is sent.
-part rules, state/amendments, state/lookups, state/readers
+// What the server saves, and what it does at every change. Rows are held in memory, and each change
+// is synced to a log on disk before the reply is sent.
+part state/amendments, state/lookups, state/readers
+part rules/amendments, rules/answers, rules/club, rules/families, rules/invariants
+part rules/invitations, rules/queues, rules/skips
 
 import time { Date }
 import tzdata
@@ -195,130 +197,15 @@ pub State is saved_state.Stored {
 
   // This runs after every change, whichever mutation, job or sign-up made it. If a rule is broken,
   // nothing is saved. A rule that's followed by `proved require` is also proved of every mutation.
+  // Each group is a file in rules/. A row there is none before it's added, and after it's removed.
   fn rules(before: State, after: State, edit tx: Tx) {
-    tx.guard_rule("only a leader can set someone else's name", only_own_account(before, after, tx))
-
-    kept_club =
-      tx.keeps_rule("only a leader runs the club", only_leaders_run_the_club(before, after, tx))
-    proved require kept_club
-
-    kept_date = tx.keeps_rule(
-      "once there's an activity, no change moves the club's date",
-      date_stays(before, after, tx),
-    )
-    proved require kept_date
-
-    kept_ages = tx.keeps_rule(
-      "the ages change from today, and their history is never rewritten",
-      ages_change_from_today(before, after, tx),
-    )
-    proved require kept_ages
-
-    kept_memberships = tx.keeps_rule(
-      "a child joins or leaves from today, and is never erased once confirmed",
-      memberships_change_from_today(before, after, tx),
-    )
-    proved require kept_memberships
-
-    kept_admissions =
-      tx.keeps_rule("only a leader confirms a registration", only_leaders_admit(before, after, tx))
-    proved require kept_admissions
-
-    kept_registrations = tx.keeps_rule(
-      "only its family or a leader changes or removes a registration",
-      registrations_are_safe(before, after, tx),
-    )
-    proved require kept_registrations
-
-    kept_children = tx.keeps_rule(
-      "only a leader from outside the family changes a confirmed child's record",
-      confirmed_children_are_safe(before, after, tx),
-    )
-    proved require kept_children
-
-    kept_ties = tx.keeps_rule(
-      "people join a family themselves, and only a leader from outside it unlinks them",
-      ties_are_safe(before, after, tx),
-    )
-    proved require kept_ties
-
-    kept_invitations = tx.keeps_rule(
-      "joining a child's family takes an open invitation from a parent or an outside leader",
-      only_invitees_join(before, after, tx) and only_parents_and_leaders_invite(before, after, tx),
-    )
-    proved require kept_invitations
-
-    kept_open_invitations = tx.keeps_rule(
-      "nobody in a family cancels an invitation that someone else sent",
-      open_invitations_are_safe(before, after, tx),
-    )
-    proved require kept_open_invitations
-
-    tx.guard_rule(
-      "a child has at most five open invitations",
-      few_invitations_are_open(before, after, tx),
-    )
-
-    kept_records = tx.keeps_rule(
-      "a change to a confirmed child's record keeps what it was, for good",
-      changes_are_recorded(before, after) and amendments_are_true(before, after, tx),
-    )
-    proved require kept_records
-
-    kept_own_answers = tx.keeps_rule(
-      "everyone answers for themselves, in their own seat",
-      only_own_answers(before, after, tx),
-    )
-    proved require kept_own_answers
-
-    kept_dates = tx.keeps_rule(
-      "an answer has the day and time when it was given",
-      answers_are_dated_when_given(before, after, tx),
-    )
-    proved require kept_dates
-
-    // A proof doesn't know that a new id sorts after the earlier ones.
-    tx.guard_rule(
-      "a new answer, amendment or change of ages is the latest",
-      new_rows_come_last(before, after),
-    )
-
-    kept_answers =
-      tx.keeps_rule("an answer is never rewritten or erased", answers_stay(before, after))
-    proved require kept_answers
-
-    kept_terms = tx.keeps_rule(
-      "an activity's terms are fixed once it has an answer",
-      answered_terms_stay(before, after),
-    )
-    proved require kept_terms
-
-    kept_skips = tx.keeps_rule(
-      "everyone skips or undoes in their own name, and the earlier ones are kept",
-      only_adds_own_skips(before, after, tx),
-    )
-    proved require kept_skips
-
-    kept_others_skips = tx.keeps_rule(
-      "nobody undoes another person's skip, or makes one stand",
-      others_skips_stay(before, after, tx),
-    )
-    proved require kept_others_skips
-
-    kept_past_skips =
-      tx.keeps_rule("a past session's skips never change", past_skips_stay(before, after, tx))
-    proved require kept_past_skips
-
-    kept_past_queues = tx.keeps_rule(
-      "a past day keeps its places and its queue",
-      past_queues_stay(before, after, tx),
-    )
-    proved require kept_past_queues
-
-    tx.guard_rule(
-      "nobody who stays in a queue loses their place or is passed",
-      nobody_is_set_back(before, after),
-    )
+    keep_club_rules(before, after, edit tx)
+    keep_family_rules(before, after, edit tx)
+    keep_invitation_rules(before, after, edit tx)
+    keep_amendment_rules(before, after, edit tx)
+    keep_answer_rules(before, after, edit tx)
+    keep_skip_rules(before, after, edit tx)
+    keep_queue_rules(before, after, edit tx)
 
     // These eight are proved of every mutation, and aren't checked as it runs.
     if not tx.skips_proof {

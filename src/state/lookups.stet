@@ -1,5 +1,4 @@
-// Small questions and edits that several modules put to the saved rows. None of these looks inside
-// a private row.
+// Lookups and small edits that several modules share. None of them looks inside a private row.
 part of state
 
 // ## The club's date and ages

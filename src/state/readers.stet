@@ -1,5 +1,5 @@
-// What a row says, in the words that the store's rules share with the claims about mutations. The
-// mutations themselves never call these. A row is none before it's added, and after it's removed.
+// How the store's rules read a row or a change. Claims and proof steps elsewhere use these too, to
+// speak of the same things, but the code that they check never calls them.
 part of state
 
 // A rule has to see every family's rows. The claim in main.stet keeps this from any other use.
@@ -43,4 +43,12 @@ pub fn can_no_longer_invite(db: State, tx: Tx, child_id: Str, sender_id: Str) ->
     some(seat) => seat is :young_person
     none => sender.role < Role.leader.rank()
   }
+}
+
+// ## Who is making the change
+
+fn is_leader(tx: Tx) -> Bool { tx.role >= Role.leader.rank() }
+
+fn is_outside_leader(before: State, tx: Tx, child_id: Str) -> Bool {
+  is_leader(tx) and not before.ties.has((child_id, tx.user_id))
 }
