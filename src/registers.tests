@@ -1,5 +1,5 @@
 import calls { Seen }
-import test_tabs { BrowserTab, css }
+import test_tabs { css }
 import server/scenarios { wait }
 import ../share/child { Details }
 import ./account { joined, signed_in }
@@ -9,13 +9,9 @@ import ./helpers/actions {
   answering, enrolled, listed, mark_as_left, registered, say, set_ages, set_time_zone, skip,
 }
 import ./helpers/clubs { mixed_answers, set_up }
+import ./helpers/readings { rows_on }
 import ./helpers/samples { climbing, day, maya, terms_of }
 import ./main { play, skip_days }
-
-fn rows_on(tab: BrowserTab, date: Str) -> List<Text> {
-  tab.visit("/calendar?date={date}")
-  tab.texts(css("tbody tr > *")).chunks(5).map(row => row.join(" | "))
-}
 
 test "the register follows each child's age on its date" with scenarios, test_tabs {
   play(() => {

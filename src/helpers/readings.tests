@@ -73,6 +73,12 @@ pub fn month_of(child_id: Str) -> Text {
   words.join(", ")
 }
 
+// Opens a day's register on the page, and returns its rows.
+pub fn rows_on(tab: BrowserTab, date: Str) -> List<Text> {
+  tab.visit("/calendar?date={date}")
+  tab.texts(css("tbody tr > *")).chunks(5).map(row => row.join(" | "))
+}
+
 // ## Mail about places
 
 // Returns each mail that the change causes, as its recipient, the child and the dates in March.
