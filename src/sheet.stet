@@ -15,7 +15,7 @@ pub type Sheet {
   pub readonly child: Child,
   pub readonly activity: Listing,
   family: List<(Text, Seat)>,          // Answers from any other account don't count.
-  names: List<Text>,                   // theirs, so that they aren't looked up for each session
+  names: List<Text>,                   // of the family, to save looking them up for each session
   former_records: List<FormerRecord>,  // oldest first
   answers: List<(Text, Answer)>,       // with their ids, oldest first
   skips: Map<Date, SkipLog>,
@@ -83,7 +83,7 @@ fn Sheet.cutoff_for(self, db: State, day: Date) -> Cutoff? {
 }
 
 // Returns the child's record as it was at the cutoff, or none if it hasn't been amended since.
-fn Sheet.record_at(self, cutoff: Cutoff?) -> read FormerRecord? {
+fn Sheet.former_record_at(self, cutoff: Cutoff?) -> read FormerRecord? {
   from self
 
   end = try cutoff
@@ -104,7 +104,7 @@ fn Sheet.record_on(self, db: State, day: Date) -> DayRecord {
 
   cutoff = @cutoff_for(db, day)
   proof record_is_the_days(db, self, day, cutoff)
-  if @record_at(cutoff) is some(former) {
+  if @former_record_at(cutoff) is some(former) {
     DayRecord { child: former.child, family: former.family, names: [], cutoff }
   } else {
     DayRecord { child: @child, family: @family, names: @names, cutoff }
@@ -383,7 +383,7 @@ spec fn Sheet.fits(self, db: State, day: Date, cutoff: Cutoff?, family: [(Text, 
 
 proof fn record_is_the_days(db: State, sheet: Sheet, day: Date, cutoff: Cutoff?) {
   claim if sheet.is_from(db, sheet.today) and sheet.is_cutoff_for(cutoff, db, day) {
-    sheet.record_at(cutoff) == facts.record_on(db, sheet.child.id, day, sheet.today)
+    sheet.former_record_at(cutoff) == facts.record_on(db, sheet.child.id, day, sheet.today)
   }
 }
 

@@ -1,5 +1,4 @@
 // The clubs that scenes start from.
-import server/scenarios
 import ../../share/child { Details }
 import ../../share/queue { Places }
 import ../../share/terms { Terms }
